@@ -1,0 +1,14 @@
+# Notes
+
+## Open questions about the spec
+- **What is a starving run?** We take it to be a run that has blocks left on disk and holds no buffer, either loaded or being read into. Every run that isn't empty starts out starving. One spare buffer is kept back for each of them, even while its disk is busy.
+- **May a free disk be left idle?** The spec gives a spare buffer to the best run on a free disk, so we never hold one back for a more urgent run on a busy disk, unless that run is starving. A fast disk can therefore fill the pool with blocks that aren't needed yet.
+- **What is plain double buffering?** We give each run two buffers of its own. A buffer is sent for refilling as soon as it's empty, and each disk serves its requests in the order that they came. At the start, it reads its runs' first blocks, and then their second ones.
+
+## Rules that must always hold
+1. Every record comes out exactly once, in order of key. Equal keys come out by run number, and within a run in the order that they had.
+2. A spare buffer goes to the run that's forecast to empty first, among those whose disks are free.
+3. Read-ahead never takes the last buffer from a starving run, so one buffer for each run is enough to finish.
+4. The merge never uses more buffers than it was given, and never overwrites a record that it hasn't merged yet.
+5. The stall times are those of the simulated disks, each of which reads one block at a time, and the two policies are timed on the same work.
+6. A run that isn't sorted is refused, and never merged into a wrong order.

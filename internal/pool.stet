@@ -2,7 +2,13 @@
 // holds a block that's loaded or being read. Buffers are only numbers here.
 
 // A run's buffers, from the oldest to the newest. `first` and `last` mean nothing if it holds none.
-type Chain { unread_blocks: Size, held: Size = 0, first: Size = 0, last: Size = 0 }
+type Chain {
+  unread_blocks: Size,
+  held: Size = 0,
+  first: Size = 0,
+  last: Size = 0,
+  buffers: ProofOnly<List<Size>> = proof_only([]),
+}
 
 // The merge can't get past a starving run until that run is given a buffer.
 fn Chain.is_starving(self) -> Bool { @held == 0 and @unread_blocks > 0 }
@@ -12,12 +18,19 @@ pub type Pool {
   next_in_chain: List<Size>,  // There's an item for each buffer.
   spare: List<Size>,
   starving: Size,
+  holders: ProofOnly<List<Size?>>,  // The run that has each buffer, or none if it's spare.
 }
   // There's always a spare buffer for every starving run.
   claim @starving == @chains.count(chain => chain.is_starving())
   claim @spare.size >= @starving
   // No buffer is lost, and none is made up.
   claim @spare.size + @chains.sum(chain => chain.held) == @next_in_chain.size
+  // No buffer is in two places.
+  claim @holders.size == @next_in_chain.size
+  claim are_held_by(none, @spare, @holders)
+  claim every run, chain in @chains { are_held_by(run, chain.buffers, @holders) }
+  // Following a chain's links gives its buffers in the order that it got them.
+  claim every chain in @chains { chain.is_linked(@next_in_chain) }
 
 pub fn Pool.new(blocks_of_runs: [Size], buffers: Size) -> Pool {
   require buffers >= blocks_of_runs.count(blocks => blocks > 0)
@@ -28,6 +41,7 @@ pub fn Pool.new(blocks_of_runs: [Size], buffers: Size) -> Pool {
     next_in_chain: List.filled(buffers, 0),
     spare: List.filled_by(buffers, buffer => buffer),
     starving: blocks_of_runs.count(blocks => blocks > 0),
+    holders: proof_only(List.filled(buffers, none)),
   }
 }
 
@@ -35,6 +49,9 @@ pub fn Pool.unread_blocks(self, run: Size) -> Size { @chains[run].unread_blocks 
 
 // The buffer that has the run's earliest block that isn't merged yet.
 pub fn Pool.oldest(self, run: Size) -> Size? {
+  require run < @chains.size
+  claim result == @chains[run].buffers.first()
+
   chain = @chains[run]
   if chain.held > 0 { chain.first } else { none }
 }
@@ -58,6 +75,12 @@ pub fn Pool.give(edit self, run: Size) -> Size? {
 
   claim @only_changed(run, old self)
 
+  // The buffer goes to the end of the chain, and no run was using it.
+  claim if result is some(buffer) {
+    @chains[run].buffers == before.buffers + [buffer]
+      and every chain in old @chains { not chain.buffers.has(buffer) }
+  }
+
   edit chain = @chains[run]
   is_read_ahead = chain.held > 0
   if chain.unread_blocks == 0 or (is_read_ahead and @spare.size <= @starving) { return none }
@@ -73,18 +96,22 @@ pub fn Pool.give(edit self, run: Size) -> Size? {
   chain.last = buffer
   chain.held += 1
   chain.unread_blocks -= 1
+  chain.buffers = proof_only(chain.buffers + [buffer])
+  @holders = proof_only(with_holder(@holders, buffer, run))
   buffer
 }
 
 // Makes the run's oldest buffer spare again, once all of its records have been merged.
 pub fn Pool.release(edit self, run: Size) {
   require run < @chains.size and @chains[run].held > 0
-  claim @chains[run].held == old @chains[run].held - 1
+  claim @chains[run].buffers == (old @chains)[run].buffers[1..]
   claim @chains[run].unread_blocks == old @chains[run].unread_blocks
   claim @only_changed(run, old self)
 
   edit chain = @chains[run]
   @spare.push(chain.first)
+  @holders = proof_only(with_holder(@holders, chain.first, none))
+  chain.buffers = proof_only(chain.buffers[1..])
   chain.first = @next_in_chain[chain.first]
   chain.held -= 1
   if chain.is_starving() { @starving += 1 }
@@ -94,4 +121,22 @@ spec fn Pool.only_changed(self, run: Size, before: Pool) -> Bool {
   @next_in_chain.size == before.next_in_chain.size
     and @chains.size == before.chains.size
     and every other, chain in @chains { other == run or identical(chain, before.chains[other]) }
+}
+
+// Whether these buffers are all different, and all have this holder.
+spec fn are_held_by(holder: Size?, buffers: [Size], holders: [Size?]) -> Bool {
+  (every buffer in buffers { buffer < holders.size and holders[buffer] == holder })
+    and every j in 0..buffers.size {
+      every i in 0..j { buffers[i] != buffers[j] }
+    }
+}
+
+spec fn Chain.is_linked(self, next_in_chain: [Size]) -> Bool {
+  @buffers.size == @held
+    and (@held == 0 or (@buffers[0] == @first and @buffers[@held - 1] == @last))
+    and every i in 1..@held { next_in_chain.get(@buffers[i - 1]) == @buffers[i] }
+}
+
+spec fn with_holder(holders: [Size?], buffer: Size, holder: Size?) -> [Size?] {
+  range_list(0, holders.size).map(other => if other == buffer { holder } else { holders[other] })
 }

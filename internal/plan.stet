@@ -44,3 +44,14 @@ pub fn Setup.check(self, runs: [Run]) fails SetupError {
     if serial_ns > Int.max_value() { fail :too_long }
   }
 }
+
+// Leaves out room that these runs could never fill. That saves memory, and changes no read or time.
+pub fn Setup.fitted_to(self, runs: [Run]) -> Setup {
+  longest = runs.map(run => run.records).max() else 0
+
+  Setup {
+    ..self,
+    buffers: min(@buffers, runs.sum(run => Int(@blocks_in(run)))),
+    block_records: min(@block_records, max(longest, 1)),
+  }
+}

@@ -1,0 +1,128 @@
+import forecast_merge { Read, Report, Run, Setup, merge, merge_lists }
+import random
+import ./model { Record, simulate_merge }
+
+data Case { runs: List<Run>, records: List<List<Record>>, setup: Setup }
+data Observed { output: List<Record>, reads: List<Read>, report: Report }
+
+// The numbers are small, so that keys tie and disks finish together. Some runs are empty, some
+// cover other ranges of keys than the rest, and the pool is often as small as it can be.
+fn random_case(seed: Int) -> Case {
+  var rng = random.new(seed), runs = List<Run>(), records = List<List<Record>>()
+  disk_read_ns = List.filled_by(1 + rng.below(4), _ => forecast_merge.Positive(1 + rng.below(9)))
+  for run in 0..rng.below(10) {
+    lowest = rng.below(3) * 10
+    spread = 1 + rng.below(30)
+    keys = List.filled_by(rng.below(20), _ => lowest + rng.below(spread)).sorted()
+    runs.push(Run { records: keys.size, disk: rng.below(disk_read_ns.size) })
+    records.push(List.filled_by(keys.size, position => Record {
+      key: keys[position],
+      run,
+      position,
+    }))
+  }
+
+  extra_buffers = rng.below(1 << rng.below(7))
+  buffers = runs.count(run => run.records > 0) + extra_buffers
+  setup = Setup { buffers, block_records: 1 + rng.below(5), disk_read_ns, record_ns: rng.below(4) }
+  Case { runs, records, setup }
+}
+
+fn observe(case: Case) -> Observed {
+  var output = List<Record>(), reads = List<Read>()
+  blank = Record { key: -1, run: 0, position: 0 }
+  report = merge(
+    case.runs,
+    case.setup,
+    blank,
+    record => record.key,
+    (block, edit into) => {
+      reads.push(block)
+      into.copy_from(
+        case.records[block.run][block.first_record..block.first_record + block.records]
+      )
+    },
+    slice => output.extend(slice),
+  )
+
+  Observed { output, reads, report }
+}
+
+fn expect_same_as_model(case: Case) {
+  real = observe(case)
+  forecasting = simulate_merge(:forecasting, case.runs, case.records, case.setup)
+  expect real.output == forecasting.output
+  expect real.reads == forecasting.reads
+  expect real.report.forecasting == forecasting.timing
+
+  double_buffering = simulate_merge(:double_buffering, case.runs, case.records, case.setup)
+  expect real.report.double_buffering == double_buffering.timing
+}
+
+test "the output, every read and both timings are the model's" (seed: Int) {
+  expect_same_as_model(random_case(seed))
+}
+
+test "they are also the model's for a fixed set of cases" {
+  for seed in 0..400 { expect_same_as_model(random_case(seed)) }
+}
+
+// The tests below don't use the model, so they would notice a mistake that it shares.
+
+test "each record is read once, and no disk does two reads at a time" (seed: Int) {
+  case = random_case(seed)
+  var next_record = case.runs.map(_ => 0), free_ns = case.setup.disk_read_ns.map(_ => 0)
+  for read in observe(case).reads {
+    disk = case.runs[read.run].disk
+    expect read.first_record == next_record[read.run] and read.start_ns >= free_ns[disk]
+    next_record[read.run] += read.records
+    free_ns[disk] = read.end_ns
+  }
+
+  expect next_record == case.runs.map(run => Int(run.records))
+}
+
+test "all of the time is startup, stalls or merging" (seed: Int) {
+  case = random_case(seed)
+  real = observe(case)
+  for timing in [real.report.forecasting, real.report.double_buffering] {
+    expect timing.elapsed_ns
+      == timing.startup_ns + timing.stall_ns + real.output.size * case.setup.record_ns
+  }
+}
+
+// This is the classic result for forecasting: Knuth, The Art of Computer Programming, 5.4.6.
+test "with two buffers a run, one disk that keeps pace never stalls the merge" (seed: Int) {
+  var rng = random.new(seed)
+  lists = List.filled_by(1 + rng.below(12), _ => {
+    spread = 1 + rng.below(200)
+    List.filled_by(4 * rng.below(15), _ => rng.below(spread)).sorted()
+  })
+
+  setup = Setup { buffers: 2 * lists.size, block_records: 4, disk_read_ns: [40], record_ns: 10 }
+  expect merge_lists(lists, setup, n => n, _ => {}).forecasting.stalls == 0
+}
+
+test "hundreds of runs finish with one buffer each, however uneven the disks" {
+  var rng = random.new(7), output = List<Int>()
+  lists = List.filled_by(300, _ => List.filled_by(rng.below(40), _ => rng.below(999)).sorted())
+  setup = Setup { buffers: 300, block_records: 3, disk_read_ns: [1, 1, 5000], record_ns: 2 }
+  _ = merge_lists(lists, setup, n => n, slice => output.extend(slice))
+  expect output == lists.flatten().sorted()
+}
+
+test "any runs are either merged or refused for a real fault" (lists: List<List<u8>>) {
+  var output = List<u8>()
+  setup = Setup { buffers: lists.size + 1, block_records: 2, disk_read_ns: [3, 4], record_ns: 1 }
+  _ = merge_lists(
+    lists,
+    setup,
+    n => n,
+    slice => output.extend(slice),
+  ) catch forecast_merge.Unsorted(e) {
+    expect lists[e.run][e.record] < lists[e.run][e.record - 1] and output.is_sorted()
+    return
+  }
+
+  expect lists.all(list => list.is_sorted()) and output == lists.flatten().sorted()
+}

@@ -50,6 +50,11 @@ test "a run that's out of order is refused, within a block or between two" {
   expect slices_of<F64>([[1.0], [0.0 / 0.0]], small_setup()) fails Unsorted { run: 1, record: 0 }
 }
 
+test "a NaN is refused even where an earlier part of the key puts it in order" {
+  lists: List<List<(Int, F64)>> = [[(0, 1.0), (1, 0.0 / 0.0)], [(1, 2.0)]]
+  expect slices_of(lists, small_setup()) fails Unsorted { run: 0, record: 1 }
+}
+
 test "a setup that can't work is refused" {
   expect slices_of<Int>([[1], [2]], Setup { ..small_setup(), buffers: 1 }) fails :too_few_buffers(2)
   expect slices_of<Int>([[1]], Setup { ..small_setup(), disk_read_ns: [] }) fails :no_such_disk(0)

@@ -47,7 +47,9 @@ pub fn Buffers.load<T: Owned, K: Ordered + Copy + Owned, E>(
   var last_key = @last_key_of_run[block.run] else key(records[0])
   for index, record in records {
     next_key = key(record)
-    if not last_key <= next_key {
+
+    // A key with a NaN anywhere in it isn't equal to itself.
+    if not last_key <= next_key or next_key != next_key {
       fail Unsorted { run: block.run, record: block.first_record + index }
     }
 

@@ -35,6 +35,7 @@ pub type Pool {
 pub fn Pool.new(blocks_of_runs: [Size], buffers: Size) -> Pool {
   require buffers >= blocks_of_runs.count(blocks => blocks > 0)
   claim result.next_in_chain.size == buffers and result.spare.size == buffers
+  claim result.chains.map(chain => chain.unread_blocks) == blocks_of_runs
 
   Pool {
     chains: blocks_of_runs.map(blocks => Chain { unread_blocks: blocks }),
@@ -60,6 +61,7 @@ pub fn Pool.oldest(self, run: Size) -> Size? {
 // block, or if every spare buffer is being kept for a starving run.
 pub fn Pool.give(edit self, run: Size) -> Size? {
   require run < @chains.size
+  claim never panics
 
   // A starving run is never refused, and nor is read-ahead that leaves enough for those that
   // starve.
@@ -104,6 +106,7 @@ pub fn Pool.give(edit self, run: Size) -> Size? {
 // Makes the run's oldest buffer spare again, once all of its records have been merged.
 pub fn Pool.release(edit self, run: Size) {
   require run < @chains.size and @chains[run].held > 0
+  claim never panics
   claim @chains[run].buffers == (old @chains)[run].buffers[1..]
   claim @chains[run].unread_blocks == old @chains[run].unread_blocks
   claim @only_changed(run, old self)

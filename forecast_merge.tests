@@ -90,3 +90,8 @@ test "a failure of read or emit ends the merge" {
     _ => fail DiskFull {},
   ) fails DiskFull {}
 }
+
+test "failures say what's wrong" {
+  expect "{Unsorted { run: 3, record: 7 }}" == "run 3 is out of order at record 7"
+  expect "{SetupError.too_few_buffers(5)}" == "the merge needs at least 5 buffers, one for each run"
+}

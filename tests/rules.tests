@@ -126,3 +126,11 @@ test "any runs are either merged or refused for a real fault" (lists: List<List<
 
   expect lists.all(list => list.is_sorted()) and output == lists.flatten().sorted()
 }
+
+// README.md warns of this. It follows from giving every spare buffer to a free disk.
+test "a fast disk can fill the pool with blocks that are needed last" {
+  lists = [List.filled_by(100, n => n), List.filled_by(100, n => 100 + n)]
+  setup = Setup { buffers: 4, block_records: 10, disk_read_ns: [10, 1], record_ns: 1 }
+  report = merge_lists(lists, setup, n => n, _ => {})
+  expect report.forecasting.stall_ns == 90 and report.double_buffering.stall_ns == 0
+}

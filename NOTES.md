@@ -12,3 +12,12 @@
 4. The merge never uses more buffers than it was given, and never overwrites a record that it hasn't merged yet.
 5. The stall times are those of the simulated disks, each of which reads one block at a time, and the two policies are timed on the same work.
 6. A run that isn't sorted is refused, and never merged into a wrong order.
+
+## Other rules
+- Each run is on one disk. A run that hasn't loaded a block yet is forecast before all that have, and ties go to the lower run number.
+- A disk takes the same time for every block, even a run's short last one. Taking the output takes no simulated time.
+- Merging starts when every run has its first block. When a block empties, it waits for that run's next one.
+- Disks that finish at the same instant are all free before any spare buffer is handed out, and a buffer that empties at that instant is spare by then.
+- An empty run needs no buffer, and is never read.
+- A key that holds a NaN counts as out of order.
+- A setup is refused if its reads and its merging, done one after another, would overflow a 64-bit count of nanoseconds.

@@ -6,12 +6,12 @@
 
 pub module
 
-import ./internal/buffers { Buffers }
-import ./internal/double_buffering { DoubleBuffering }
-import ./internal/forecast { Forecaster }
+import ./internal/buffers
+import ./internal/by_record
+import ./internal/forecast
 import ./internal/plan
+import ./internal/supply { Supply }
 import ./internal/timing
-import ./internal/tournament { Entry, Tournament }
 
 pub type Positive = plan.Positive
 
@@ -24,13 +24,6 @@ pub type Unsorted = buffers.Unsorted
 
 // The same merge, timed with the setup's buffers and with two for each run.
 pub data Report { forecasting: Timing, double_buffering: Timing }
-
-// What's left of a run's current block, as positions in `Buffers.records`, and of the run after it.
-type Cursor { at: Size = 0, end: Size = 0, records_after: Size }
-
-// How far ahead of a cursor to prefetch, in records. The processor can't follow hundreds of
-// streams.
-const prefetch_distance = 8
 
 // Merges the runs in order of key. Equal keys come out by run number, and keep their order in a
 // run.
@@ -49,75 +42,9 @@ pub fn merge<T: Copy + Owned, K: Ordered + Copy + Owned, E>(
   emit: fn([T]) fails E,
 ) -> Report fails E | SetupError | Unsorted {
   setup.check(runs)
-  fitted = setup.fitted_to(runs)
-  var memory = Buffers<T, K>.new(runs.size, fitted.buffers, fitted.block_records, blank)
-  var baseline = DoubleBuffering(runs, fitted)
-  var forecaster =
-    Forecaster<K>.start(runs, fitted, (block, buffer) => memory.load(block, buffer, key, read))
-
-  var cursors = runs.map(run => Cursor { records_after: run.records })
-  var first_keys = List<Entry<K>>()
-  for run, edit cursor in cursors {
-    buffer = forecaster.current_buffer(run) else continue
-    cursor.enter_block(memory.start_of(buffer), fitted.block_records)
-    first_keys.push(Entry { key: key(memory.records[cursor.at]), run })
-  }
-
-  var tree = Tournament<K>.new(first_keys)
-  var output = List.filled(fitted.block_records, blank), filled: Size = 0, work_ns = 0
-  while tree.winner() is not none {
-    (merged, emptied) =
-      merge_some(memory.records, edit cursors, edit tree, edit output[filled..], key)
-    work_ns += merged * fitted.record_ns
-    filled += merged
-    if filled == output.size {
-      emit(output)
-      filled = 0
-    }
-
-    run = emptied else continue
-    baseline.empty_block(run, work_ns)
-    forecaster.empty_block(run, work_ns, (block, buffer) => memory.load(block, buffer, key, read))
-    work_ns = 0
-    if forecaster.current_buffer(run) is some(buffer) {
-      cursors[run].enter_block(memory.start_of(buffer), fitted.block_records)
-      tree.advance(run, key(memory.records[cursors[run].at]))
-    } else {
-      tree.remove(run)
-    }
-  }
-
-  if filled > 0 { emit(output[..filled]) }
-  Report { forecasting: forecaster.timing, double_buffering: baseline.timing }
-}
-
-fn Cursor.enter_block(edit self, start: Size, block_records: Size) {
-  records = min(block_records, @records_after)
-  @at = start
-  @end = start + records
-  @records_after -= records
-}
-
-// The hot loop. Moves records to `output` until that's full or a block is empty. Returns how many
-// it moved, and the run of the empty block, whose next key the tree then has to be told.
-fn merge_some<T: Copy + Owned, K: Ordered + Copy + Owned>(
-  records: [T],
-  edit cursors: [Cursor],
-  edit tree: Tournament<K>,
-  edit output: [T],
-  key: pure fn(T) -> K,
-) -> (Size, Size?) {
-  for moved in 0..output.size {
-    run = tree.winner() else panic("the caller stops when the last run has finished")
-    edit cursor = cursors[run]
-    output[moved] = records[cursor.at]
-    cursor.at += 1
-    if cursor.at == cursor.end { return (moved + 1, run) }
-    records.prefetch(cursor.at + prefetch_distance)
-    tree.advance(run, key(records[cursor.at]))
-  }
-
-  (output.size, none)
+  var supply = Supply<T, K>.start(runs, setup.fitted_to(runs), blank, key, read)
+  by_record.merge(runs, edit supply, blank, key, read, emit)
+  Report { forecasting: supply.forecaster.timing, double_buffering: supply.baseline.timing }
 }
 
 // Merges runs that are already in memory, and deals them out to the disks in turn: run 0 is on disk

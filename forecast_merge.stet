@@ -8,6 +8,7 @@ pub module
 
 import ./internal/buffers
 import ./internal/by_record
+import ./internal/by_window
 import ./internal/forecast
 import ./internal/plan
 import ./internal/supply { Supply }
@@ -43,7 +44,12 @@ pub fn merge<T: Copy + Owned, K: Ordered + Copy + Owned, E>(
 ) -> Report fails E | SetupError | Unsorted {
   setup.check(runs)
   var supply = Supply<T, K>.start(runs, setup.fitted_to(runs), blank, key, read)
-  by_record.merge(runs, edit supply, blank, key, read, emit)
+  if by_window.suits(runs, supply.setup) {
+    by_window.merge(runs, edit supply, by_window.PartSizes {}, blank, key, read, emit)
+  } else {
+    by_record.merge(runs, edit supply, blank, key, read, emit)
+  }
+
   Report { forecasting: supply.forecaster.timing, double_buffering: supply.baseline.timing }
 }
 

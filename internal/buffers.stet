@@ -10,10 +10,13 @@ Unsorted is Shown {
   fn text(self) -> Text { "run {@run} is out of order at record {@record}" }
 }
 
+type KeyRange<K: Owned> { first: K, last: K }
+
 pub type Buffers<T: Owned, K: Owned> {
   pub readonly records: List<T>,
   block_records: Size,
   last_key_of_run: List<K?>,
+  key_ranges: List<KeyRange<K>?>,  // For each buffer, so that choosing among them needs no record.
 }
 
 pub fn Buffers.new<T: Copy + Owned, K: Copy + Owned>(
@@ -26,10 +29,19 @@ pub fn Buffers.new<T: Copy + Owned, K: Copy + Owned>(
     records: List.filled(buffers * block_records, blank),
     block_records,
     last_key_of_run: List.filled(runs, none),
+    key_ranges: List.filled(buffers, none),
   }
 }
 
 pub fn Buffers.start_of(self, buffer: Size) -> Size { buffer * @block_records }
+
+pub fn Buffers.first_key(self, buffer: Size) -> read K {
+  (@key_ranges[buffer] else panic("a buffer in a chain has been loaded")).first
+}
+
+pub fn Buffers.last_key(self, buffer: Size) -> read K {
+  (@key_ranges[buffer] else panic("a buffer in a chain has been loaded")).last
+}
 
 // Has `fill` load a block, and returns its last key. The order is checked here, before any of the
 // block is merged, because the forecast depends on it as much as the output does.
@@ -57,5 +69,6 @@ pub fn Buffers.load<T: Owned, K: Ordered + Copy + Owned, E>(
   }
 
   @last_key_of_run[block.run] = last_key
+  @key_ranges[buffer] = KeyRange { first: key(records[0]), last: last_key }
   last_key
 }

@@ -1,4 +1,5 @@
-// Merges one record at a time, through a winner tree.
+// Merges one record at a time, through a winner tree. This is for blocks that are too short, or
+// runs that are too many, for by_window.stet.
 
 import ./buffers { Unsorted }
 import ./forecast { Read }

@@ -78,6 +78,9 @@ pub fn Forecaster.start<K: Ordered + Copy + Owned, E>(
 // The buffer that the merge should take the run's records from, or none if it has merged them all.
 pub fn Forecaster.current_buffer(self, run: Size) -> Size? { @pool.oldest(run) }
 
+// The buffer with the run's next block, if its read has begun.
+pub fn Forecaster.buffer_after(self, run: Size, buffer: Size) -> Size? { @pool.after(run, buffer) }
+
 // After `work_ns` more of merging, the run's current buffer is empty. This frees it, and waits for
 // the run's next block if it has one.
 pub fn Forecaster.empty_block<K: Ordered + Copy + Owned, E>(

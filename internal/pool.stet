@@ -57,6 +57,11 @@ pub fn Pool.oldest(self, run: Size) -> Size? {
   if chain.held > 0 { chain.first } else { none }
 }
 
+// The buffer that follows this one in the run's chain.
+pub fn Pool.after(self, run: Size, buffer: Size) -> Size? {
+  if buffer == @chains[run].last { none } else { @next_in_chain[buffer] }
+}
+
 // Adds a spare buffer to the run's chain, for its next block. Returns none if there's no such
 // block, or if every spare buffer is being kept for a starving run.
 pub fn Pool.give(edit self, run: Size) -> Size? {

@@ -134,3 +134,16 @@ test "a fast disk can fill the pool with blocks that are needed last" {
   report = merge_lists(lists, setup, n => n, _ => {})
   expect report.forecasting.stall_ns == 90 and report.double_buffering.stall_ns == 0
 }
+
+test "long blocks, which are merged on several threads, also give the model's answers" {
+  set_time_limit(120s)
+  var rng = random.new(each(0..3))
+  records = List.filled_by(5, run => {
+    keys = List.filled_by(300 + rng.below(600), _ => rng.below(500)).sorted()
+    List.filled_by(keys.size, position => Record { key: keys[position], run, position })
+  })
+
+  runs = List.filled_by(5, run => Run { records: records[run].size, disk: run % 2 })
+  setup = Setup { buffers: 12, block_records: 128, disk_read_ns: [200, 300], record_ns: 1 }
+  expect_same_as_model(Case { runs, records, setup })
+}

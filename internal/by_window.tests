@@ -1,0 +1,173 @@
+// Merging by windows has to look just like merging by records, which tests/ compares with a model.
+
+import random
+import ./by_record
+import ./timing { Timing }
+
+data Record<K> { key: K, run: Size, position: Size }
+data Case { keys: List<List<Int>>, runs: List<Run>, setup: Setup, sizes: PartSizes }
+
+// All that a caller can observe. A slice is given as its records' runs and positions.
+type Event =
+  | block_read(Read)
+  | emitted(List<(Int, Int)>)
+  | refused(Unsorted)
+  | timed(Timing, Timing)
+
+port Observer {
+  note(take event: Event)
+}
+
+type Journal { events: List<Event> = [] }
+
+Journal is Observer {
+  fn note(edit self, take event: Event) { @events.push(event) }
+}
+
+type Method = windows | records
+
+// `key_of` turns the case's numbers into keys, and has to keep their order.
+fn events_of<K: Ordered + Copy + Owned>(
+  method: Method,
+  case: Case,
+  key_of: fn(Int, Size) -> K,
+) -> List<Event> {
+  var journal = Journal {}
+  with Observer = edit journal {
+    merge_observed(method, case, key_of) catch Unsorted(e) { Observer.note(:refused(e)) }
+  }
+
+  journal.events
+}
+
+fn merge_observed<K: Ordered + Copy + Owned>(
+  method: Method,
+  case: Case,
+  key_of: fn(Int, Size) -> K,
+) {
+  blank = Record<K> { key: key_of(0, 0), run: 0, position: 0 }
+  setup = case.setup.fitted_to(case.runs)
+  var supply = Supply<Record<K>, K>.start(
+    case.runs,
+    setup,
+    blank,
+    record => record.key,
+    (block, edit into) => read_block(case, block, edit into, key_of),
+  )
+
+  match method {
+    :windows => merge(
+      case.runs,
+      edit supply,
+      case.sizes,
+      blank,
+      record => record.key,
+      (block, edit into) => read_block(case, block, edit into, key_of),
+      note_slice,
+    )
+    :records => by_record.merge(
+      case.runs,
+      edit supply,
+      blank,
+      record => record.key,
+      (block, edit into) => read_block(case, block, edit into, key_of),
+      note_slice,
+    )
+  }
+
+  Observer.note(:timed(supply.forecaster.timing, supply.baseline.timing))
+}
+
+fn read_block<K: Owned>(
+  case: Case,
+  block: Read,
+  edit into: [Record<K>],
+  key_of: fn(Int, Size) -> K,
+) {
+  Observer.note(:block_read(block))
+  for index, edit record in into {
+    position = block.first_record + index
+    record = Record {
+      key: key_of(case.keys[block.run][position], block.run),
+      run: block.run,
+      position,
+    }
+  }
+}
+
+fn note_slice<K: Owned>(slice: [Record<K>]) {
+  Observer.note(:emitted(slice.map(record => (Int(record.run), Int(record.position)))))
+}
+
+fn expect_same<K: Ordered + Copy + Owned>(case: Case, key_of: fn(Int, Size) -> K) {
+  expect events_of(:windows, case, key_of) == events_of(:records, case, key_of)
+}
+
+// Runs may be empty, overlap or not, and have anything from one key to no ties. Parts may be tiny.
+fn random_case(seed: Int, most_runs: Int, most_records: Int) -> Case {
+  var rng = random.new(seed)
+  spread = 1 << rng.below(12)
+  stagger = rng.below(3) * rng.below(spread)
+  keys = List.filled_by(rng.below(most_runs + 1), run => {
+    lowest = stagger * (if seed % 2 == 0 { run } else { rng.below(4) })
+    List.filled_by(rng.below(most_records + 1), _ => lowest + rng.below(spread)).sorted()
+  })
+
+  disk_read_ns = List.filled_by(1 + rng.below(4), _ => plan.Positive(1 + rng.below(40)))
+  runs = keys.map(run => Run { records: run.size, disk: rng.below(disk_read_ns.size) })
+  setup = Setup {
+    buffers: runs.count(run => run.records > 0) + rng.below(1 << rng.below(10)),
+    block_records: 1 + rng.below(1 << rng.below(6)),
+    disk_read_ns,
+    record_ns: rng.below(4),
+  }
+
+  Case { keys, runs, setup, sizes: PartSizes { least: 1, most: 1 + rng.below(1 << rng.below(11)) } }
+}
+
+test "every read, slice and time is the same, and in the same order" (seed: Int) {
+  expect_same(random_case(seed, 12, 80), (n, _) => n)
+}
+
+test "they are also the same for a fixed set of cases" {
+  for seed in 0..300 { expect_same(random_case(seed, 12, 80), (n, _) => n) }
+}
+
+test "they are the same with hundreds of runs" {
+  set_time_limit(120s)
+  for seed in 0..24 { expect_same(random_case(seed, 400, 24), (n, _) => n) }
+}
+
+test "they are the same for text, tuples, and zeros that tie despite their signs" {
+  set_time_limit(120s)
+  case = random_case(each(0..8), each(12, 300), 30)
+  expect_same(case, (n, _) => "shared/prefix/{(n / 3).zero_pad(9)}{"z".repeat(n % 3)}")
+  expect_same(case, (n, _) => (n / 8, u8(n % 8)))
+  expect_same(case, (n, run) => F64(n / 4) * (if n < 4 and run % 2 == 0 { -1.0 } else { 1.0 }))
+}
+
+test "a run that's out of order is refused at the same point" (seed: Int, place: u8) {
+  var case = random_case(seed, 12, 80)
+  edit keys = case.keys.last_where(run => run.size > 1) else return
+  at = 1 + place % (keys.size - 1)
+  keys[at] = keys[at - 1] - 1
+  expect events_of(:windows, case, (n, _) => n).last() is some(:refused(_))
+  expect_same(case, (n, _) => n)
+}
+
+test "a pool that holds more blocks than a window takes is merged in several" {
+  spread = each(1, 7, 100_000)
+  keys = List.filled_by(3, run => List.filled_by(900, n => (n * (run + 1)) * spread / 900))
+  runs = keys.map(run => Run { records: run.size, disk: 0 })
+  setup = Setup { buffers: 2000, block_records: 2, disk_read_ns: [1], record_ns: 900 }
+  expect_same(Case { keys, runs, setup, sizes: PartSizes {} }, (n, _) => n)
+}
+
+test "windows suit long blocks, unless there are far more runs than a window has records" {
+  setup = Setup { buffers: 750, block_records: 2048, disk_read_ns: List.filled(8, 1), record_ns: 1 }
+  long = Run { records: 100_000, disk: 0 }
+  expect suits(List.filled(500, long), setup)
+  expect not suits(List.filled(500, long), Setup { ..setup, block_records: 16 })
+  expect not suits(List.filled(5000, long), Setup { ..setup, buffers: 5000 })
+  expect not suits([Run { records: 9, disk: 0 }], setup) and not suits([], setup)
+}

@@ -45,7 +45,7 @@ pub fn merge<T: Copy + Owned, K: Ordered + Copy + Owned, E>(
   setup.check(runs)
   var supply = Supply<T, K>.start(runs, setup.fitted_to(runs), blank, key, read)
   if by_window.suits(runs, supply.setup) {
-    by_window.merge(runs, edit supply, by_window.PartSizes {}, blank, key, read, emit)
+    by_window.merge(runs, edit supply, by_window.Tuning {}, blank, key, read, emit)
   } else {
     by_record.merge(runs, edit supply, blank, key, read, emit)
   }

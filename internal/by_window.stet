@@ -4,21 +4,30 @@
 // be merged before anything more is read. The supply then hears of each block that emptied, and the
 // caller gets each slice, in just the order that a merge of one record at a time would give.
 
-import parallel
 import ./buffers { Unsorted }
 import ./forecast { Read }
 import ./outlet { Outlet }
-import ./part { Part }
-import ./plan { Run, Setup }
+import ./indexed_part { IndexedPart }
+import ./sorted_part { SortedPart }
+import ./plan { Positive, Run, Setup }
 import ./supply { Supply }
-import ./window { Bound, Piece, Progress }
+import ./window { Piece, Progress }
 
-// How many parts are merged at once. `read` and `emit` only run on the caller's thread, so more
-// would gain little.
-const parts_at_once = 4
+// How many parts are merged before their records are emitted. `read` and `emit` only run on the
+// caller's thread, so more threads would gain little. Indexed parts start one after another, so
+// there are more of them, and they're smaller.
+const sorted_at_once = 4
+const indexed_at_once = 8
 
-// Parts have about `most` records or fewer, and aren't divided to leave fewer than `least`.
-pub data PartSizes { least: Size = 512, most: Size = 16_384 }
+// Tests use smaller numbers, to reach every case with a few records.
+pub data Tuning {
+  // A window with this many runs or fewer is merged in indexed parts, and any other in sorted ones.
+  few_runs: Size = 128,
+  // About how many records are merged before any is emitted. The scratch space grows with this.
+  round_records: Positive = 65_536,
+  // A window isn't divided into parts with fewer records than this.
+  least_part_records: Positive = 512,
+}
 
 // Finding a window takes a look at every run, so it has to hold several records for each. However
 // slow the disks are, it has about a block for each one that can be kept reading ahead.
@@ -34,32 +43,37 @@ pub fn suits(runs: [Run], setup: Setup) -> Bool {
 pub fn merge<T: Copy + Owned, K: Ordered + Copy + Owned, E>(
   runs: [Run],
   edit supply: Supply<T, K>,
-  sizes: PartSizes,
+  tuning: Tuning,
   blank: T,
   key: pure fn(T) -> K,
   read: fn(Read, edit [T]) fails E,
   emit: fn([T]) fails E,
 ) fails E | Unsorted {
   var progress = runs.map(run => Progress { records_left: run.records })
-  var parts = List.filled_by(parts_at_once, _ => Part<T>.new())
+  var sorted = List.filled_by(sorted_at_once, _ => SortedPart<T>.new())
+  var indexed = List.filled_by(indexed_at_once, _ => IndexedPart<K>.new())
   var outlet = Outlet<T>.new(supply.setup.block_records, blank), merged: Size = 0
-  while window.take_next(supply, edit progress, key) is some(taken) {
-    var pieces = taken
-    count = sizes.parts_for(pieces)
-    bounds = window.choose_bounds(supply.memory.records, pieces, count, key)
-    for first in 0..count by parts_at_once {
-      edit round = parts[..min(parts_at_once, count - first)]
-      merge_parts(supply.memory.records, edit pieces, bounds[first..], edit round, key)
-      for edit part in round {
-        var used: Size = 0
-        for end in part.block_ends {
-          used += outlet.emit_full(edit part.output[used..end.merged], emit)
-          supply.empty_block(end.run, merged + end.merged, key, read)
+  loop {
+    var pieces = window.take_next(supply, edit progress, key) else break
+    is_indexed = window.count_runs(pieces) <= tuning.few_runs
+    at_once = if is_indexed { indexed_at_once } else { sorted_at_once }
+    parts = tuning.parts_for(pieces, at_once)
+    bounds = window.choose_bounds(supply.memory.records, pieces, parts, key)
+    for first in 0..parts by at_once {
+      count = min(at_once, parts - first)
+      division = window.divide(supply.memory.records, edit pieces, bounds[first..], count, key)
+      if is_indexed {
+        indexed_part.merge_all(edit indexed[..count], supply.memory.records, division, key)
+        for part in indexed[..count] {
+          deliver_indexed(part, merged, edit supply, edit outlet, key, read, emit)
+          merged += part.size
         }
-
-        used += outlet.emit_full(edit part.output[used..part.size], emit)
-        outlet.keep(edit part.output[used..part.size])
-        merged += part.size
+      } else {
+        sorted_part.merge_all(edit sorted[..count], supply.memory.records, division, key)
+        for edit part in sorted[..count] {
+          deliver_sorted(edit part, merged, edit supply, edit outlet, key, read, emit)
+          merged += part.size
+        }
       }
     }
   }
@@ -67,45 +81,49 @@ pub fn merge<T: Copy + Owned, K: Ordered + Copy + Owned, E>(
   outlet.finish(emit)
 }
 
-// Every part searches every piece, so it needs several records from each to be worth having.
-fn PartSizes.parts_for(self, pieces: [Piece]) -> Size {
+// Every part searches every piece, so it needs a few records from each to be worth having.
+fn Tuning.parts_for(self, pieces: [Piece], at_once: Size) -> Size {
   records = pieces.sum(piece => Int(piece.size()))
-  even_share = records.ceil_div(@most).round_up(parts_at_once)
-  max(1, min(even_share, records / max(@least, 2 * pieces.size)))
+  rounds = records.ceil_div(@round_records)
+  max(1, min(rounds * at_once, records / max(@least_part_records, 2 * pieces.size)))
 }
 
-// Merges a part for each of the first bounds, and one for the rest of the pieces if there are too
-// few of those. Leaves the pieces with what remains after the last part.
-fn merge_parts<T: Copy + Owned, K: Ordered + Copy + Owned>(
-  records: [T],
-  edit pieces: [Piece],
-  bounds: [Bound<K>],
-  edit parts: [Part<T>],
+// This and the next emit a part that follows `merged` other records, and free each of its blocks
+// that empties as the output passes that point.
+fn deliver_sorted<T: Owned, K: Ordered + Copy + Owned, E>(
+  edit part: SortedPart<T>,
+  merged: Size,
+  edit supply: Supply<T, K>,
+  edit outlet: Outlet<T>,
   key: pure fn(T) -> K,
-) {
-  cuts = parallel.filled_by(parts.size, part => {
-    bound = bounds.get(part) else return pieces.map(piece => piece.end)
-    window.cut(records, pieces, bound, key)
-  })
+  read: fn(Read, edit [T]) fails E,
+  emit: fn([T]) fails E,
+) fails E | Unsorted {
+  var used: Size = 0
+  for end in part.block_ends {
+    used += outlet.emit_full(edit part.output[used..end.merged], emit)
+    supply.empty_block(end.run, merged + end.merged, key, read)
+  }
 
-  parts.parallel_each((index, edit part) => {
-    var own = List<Piece>()
-    own.reserve(pieces.size)
-    for number, piece in pieces {
-      start = if index == 0 { piece.start } else { cuts[index - 1][number] }
-      end = cuts[index][number]
-      if start < end {
-        own.push(Piece {
-          run: piece.run,
-          start,
-          end,
-          ends_block: piece.ends_block and end == piece.end,
-        })
-      }
-    }
+  used += outlet.emit_full(edit part.output[used..part.size], emit)
+  outlet.keep(edit part.output[used..part.size])
+}
 
-    part.merge(records, own, key)
-  })
+fn deliver_indexed<T: Copy + Owned, K: Ordered + Copy + Owned, E>(
+  part: IndexedPart<K>,
+  merged: Size,
+  edit supply: Supply<T, K>,
+  edit outlet: Outlet<T>,
+  key: pure fn(T) -> K,
+  read: fn(Read, edit [T]) fails E,
+  emit: fn([T]) fails E,
+) fails E | Unsorted {
+  var used: Size = 0
+  for end in part.block_ends {
+    outlet.gather(supply.memory.records, part.places, part.order[used..end.merged], emit)
+    used = end.merged
+    supply.empty_block(end.run, merged + end.merged, key, read)
+  }
 
-  for number, edit piece in pieces { piece.start = cuts[parts.size - 1][number] }
+  outlet.gather(supply.memory.records, part.places, part.order[used..part.size], emit)
 }

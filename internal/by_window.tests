@@ -5,7 +5,7 @@ import ./by_record
 import ./timing { Timing }
 
 data Record<K> { key: K, run: Size, position: Size }
-data Case { keys: List<List<Int>>, runs: List<Run>, setup: Setup, sizes: PartSizes }
+data Case { keys: List<List<Int>>, runs: List<Run>, setup: Setup, tuning: Tuning }
 
 // All that a caller can observe. A slice is given as its records' runs and positions.
 type Event =
@@ -59,7 +59,7 @@ fn merge_observed<K: Ordered + Copy + Owned>(
     :windows => merge(
       case.runs,
       edit supply,
-      case.sizes,
+      case.tuning,
       blank,
       record => record.key,
       (block, edit into) => read_block(case, block, edit into, key_of),
@@ -103,7 +103,8 @@ fn expect_same<K: Ordered + Copy + Owned>(case: Case, key_of: fn(Int, Size) -> K
   expect events_of(:windows, case, key_of) == events_of(:records, case, key_of)
 }
 
-// Runs may be empty, overlap or not, and have anything from one key to no ties. Parts may be tiny.
+// Runs may be empty, overlap or not, and have anything from one key to no ties. Parts may be tiny,
+// and of either kind or both.
 fn random_case(seed: Int, most_runs: Int, most_records: Int) -> Case {
   var rng = random.new(seed)
   spread = 1 << rng.below(12)
@@ -122,7 +123,13 @@ fn random_case(seed: Int, most_runs: Int, most_records: Int) -> Case {
     record_ns: rng.below(4),
   }
 
-  Case { keys, runs, setup, sizes: PartSizes { least: 1, most: 1 + rng.below(1 << rng.below(11)) } }
+  tuning = Tuning {
+    few_runs: rng.below(2 * keys.size + 1) * rng.below(2),
+    round_records: 1 + rng.below(1 << rng.below(13)),
+    least_part_records: 1,
+  }
+
+  Case { keys, runs, setup, tuning }
 }
 
 test "every read, slice and time is the same, and in the same order" (seed: Int) {
@@ -160,7 +167,7 @@ test "a pool that holds more blocks than a window takes is merged in several" {
   keys = List.filled_by(3, run => List.filled_by(900, n => (n * (run + 1)) * spread / 900))
   runs = keys.map(run => Run { records: run.size, disk: 0 })
   setup = Setup { buffers: 2000, block_records: 2, disk_read_ns: [1], record_ns: 900 }
-  expect_same(Case { keys, runs, setup, sizes: PartSizes {} }, (n, _) => n)
+  expect_same(Case { keys, runs, setup, tuning: Tuning { few_runs: each(0, 128) } }, (n, _) => n)
 }
 
 test "windows suit long blocks, unless there are far more runs than a window has records" {

@@ -37,3 +37,31 @@ pub fn Outlet.keep<T: Owned>(edit self, edit records: [T]) {
 pub fn Outlet.finish<T: Owned, E>(self, emit: fn([T]) fails E) fails E {
   if @filled > 0 { emit(@slice[..@filled]) }
 }
+
+// How many records ahead `gather` prefetches. The processor can't follow dozens of streams.
+const prefetch_distance = 32
+
+// Copies out `records[places[index]]` for each index in `order`, and emits each slice that fills.
+pub fn Outlet.gather<T: Copy + Owned, E>(
+  edit self,
+  records: [T],
+  places: [Size],
+  order: [u32],
+  emit: fn([T]) fails E,
+) fails E {
+  var rest = order
+  while not rest.is_empty() {
+    count = min(rest.size, @slice.size - @filled)
+    for at, edit record in @slice[@filled..@filled + count] {
+      if rest.get(at + prefetch_distance) is some(ahead) { records.prefetch(places[Int(ahead)]) }
+      record = records[places[Int(rest[at])]]
+    }
+
+    rest = rest[count..]
+    @filled += count
+    if @filled == @slice.size {
+      emit(@slice)
+      @filled = 0
+    }
+  }
+}

@@ -1,21 +1,27 @@
-// Merges one range of keys. A part shares nothing with the others, so each can have a thread.
+// Merges one range of keys by copying its records out and sorting them. With hundreds of runs,
+// std's sort beats merging, since it knows how to sort numbers and text with few comparisons.
 
-import ./window { Piece }
-
-// The run's current block is empty once this many of the part's records have been merged.
-pub data BlockEnd { merged: Size, run: Size }
+import ./window { BlockEnd, Division, Piece }
 
 // `output` is used again for later parts, so only its first `size` records count.
-pub type Part<T: Owned> {
+pub type SortedPart<T: Owned> {
   pub output: List<T> = [],
   pub readonly size: Size = 0,
   pub readonly block_ends: List<BlockEnd> = [],
 }
 
-pub fn Part.new<T: Owned>() -> Part<T> { Part {} }
+pub fn SortedPart.new<T: Owned>() -> SortedPart<T> { SortedPart {} }
 
-// No piece may be empty.
-pub fn Part.merge<T: Copy + Owned, K: Ordered + Copy + Owned>(
+pub fn merge_all<T: Copy + Owned, K: Ordered + Copy + Owned>(
+  edit parts: [SortedPart<T>],
+  records: [T],
+  division: Division,
+  key: pure fn(T) -> K,
+) {
+  parts.parallel_each((number, edit part) => part.merge(records, division.pieces_of(number), key))
+}
+
+fn SortedPart.merge<T: Copy + Owned, K: Ordered + Copy + Owned>(
   edit self,
   records: [T],
   pieces: [Piece],

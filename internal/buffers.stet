@@ -56,19 +56,38 @@ pub fn Buffers.load<T: Owned, K: Ordered + Copy + Owned, E>(
   edit records = @records[start..start + block.records]
   fill(block, edit records)
 
-  var last_key = @last_key_of_run[block.run] else key(records[0])
-  for index, record in records {
+  first_key = key(records[0])
+  previous_key = @last_key_of_run[block.run] else first_key
+  if count_unsorted(previous_key, records, key) > 0 {
+    var index: Size = 0, before = previous_key
+    while count_unsorted(before, records[index..index + 1], key) == 0 {
+      before = key(records[index])
+      index += 1
+    }
+
+    fail Unsorted { run: block.run, record: block.first_record + index }
+  }
+
+  last_key = key(records[records.size - 1])
+  @last_key_of_run[block.run] = last_key
+  @key_ranges[buffer] = KeyRange { first: first_key, last: last_key }
+  last_key
+}
+
+// Counts the records that are out of order. It doesn't stop at the first, so that it's vectorized.
+simd fn count_unsorted<T: Owned, K: Ordered + Copy + Owned>(
+  previous_key: K,
+  records: [T],
+  key: pure fn(T) -> K,
+) -> Int {
+  var last_key = previous_key, count = 0
+  for record in records {
     next_key = key(record)
 
     // A key with a NaN anywhere in it isn't equal to itself.
-    if not last_key <= next_key or next_key != next_key {
-      fail Unsorted { run: block.run, record: block.first_record + index }
-    }
-
+    count += Int((not last_key <= next_key) | (next_key != next_key))
     last_key = next_key
   }
 
-  @last_key_of_run[block.run] = last_key
-  @key_ranges[buffer] = KeyRange { first: key(records[0]), last: last_key }
-  last_key
+  count
 }

@@ -21,23 +21,26 @@ const indexed_at_once = 8
 
 // Tests use smaller numbers, to reach every case with a few records.
 pub data Tuning {
-  // A window with this many runs or fewer is merged in indexed parts, and any other in sorted ones.
+  // A window is merged in indexed parts if it has at most `few_runs` runs, and they average at
+  // least `long_run_records`. Any other is merged in sorted parts.
   few_runs: Size = 128,
+  long_run_records: u16 = 64,
   // About how many records are merged before any is emitted. The scratch space grows with this.
-  round_records: Positive = 65_536,
+  round_records: Positive = 131_072,
   // A window isn't divided into parts with fewer records than this.
   least_part_records: Positive = 512,
 }
 
-// Finding a window takes a look at every run, so it has to hold several records for each. However
-// slow the disks are, it has about a block for each one that can be kept reading ahead.
+// Whether windows would be faster than a winner tree, by measurements of both. A tree of a few runs
+// is very quick, and finding a window takes a look at every run, so it has to hold enough records.
 pub fn suits(runs: [Run], setup: Setup) -> Bool {
-  blocks = runs.sum(run => Int(setup.blocks_in(run)))
-  if blocks == 0 { return false }
-  block_records = runs.sum(run => i128(run.records)) / blocks
   unfinished = runs.count(run => run.records > 0)
-  blocks_ahead = min(setup.buffers - unfinished + 1, min(setup.disk_read_ns.size, 8))
-  block_records >= 64 and block_records * blocks_ahead >= 2 * runs.size
+  if unfinished <= 4 { return false }
+
+  // However slow the disks are, a window has about a block for each one that can read ahead.
+  block_records = runs.sum(run => i128(run.records)) / runs.sum(run => Int(setup.blocks_in(run)))
+  window_blocks = min(setup.buffers - unfinished + 1, min(setup.disk_read_ns.size, 8))
+  block_records >= 64 and block_records * window_blocks >= max(512, 2 * runs.size)
 }
 
 pub fn merge<T: Copy + Owned, K: Ordered + Copy + Owned, E>(
@@ -55,7 +58,7 @@ pub fn merge<T: Copy + Owned, K: Ordered + Copy + Owned, E>(
   var outlet = Outlet<T>.new(supply.setup.block_records, blank), merged: Size = 0
   loop {
     var pieces = window.take_next(supply, edit progress, key) else break
-    is_indexed = window.count_runs(pieces) <= tuning.few_runs
+    is_indexed = tuning.is_for_indexed_parts(pieces)
     at_once = if is_indexed { indexed_at_once } else { sorted_at_once }
     parts = tuning.parts_for(pieces, at_once)
     bounds = window.choose_bounds(supply.memory.records, pieces, parts, key)
@@ -81,9 +84,14 @@ pub fn merge<T: Copy + Owned, K: Ordered + Copy + Owned, E>(
   outlet.finish(emit)
 }
 
+fn Tuning.is_for_indexed_parts(self, pieces: [Piece]) -> Bool {
+  runs = window.count_runs(pieces)
+  runs <= @few_runs and window.count_records(pieces) >= runs * @long_run_records
+}
+
 // Every part searches every piece, so it needs a few records from each to be worth having.
 fn Tuning.parts_for(self, pieces: [Piece], at_once: Size) -> Size {
-  records = pieces.sum(piece => Int(piece.size()))
+  records = window.count_records(pieces)
   rounds = records.ceil_div(@round_records)
   max(1, min(rounds * at_once, records / max(@least_part_records, 2 * pieces.size)))
 }

@@ -125,6 +125,7 @@ fn random_case(seed: Int, most_runs: Int, most_records: Int) -> Case {
 
   tuning = Tuning {
     few_runs: rng.below(2 * keys.size + 1) * rng.below(2),
+    long_run_records: u16(rng.below(3)),
     round_records: 1 + rng.below(1 << rng.below(13)),
     least_part_records: 1,
   }
@@ -167,14 +168,18 @@ test "a pool that holds more blocks than a window takes is merged in several" {
   keys = List.filled_by(3, run => List.filled_by(900, n => (n * (run + 1)) * spread / 900))
   runs = keys.map(run => Run { records: run.size, disk: 0 })
   setup = Setup { buffers: 2000, block_records: 2, disk_read_ns: [1], record_ns: 900 }
-  expect_same(Case { keys, runs, setup, tuning: Tuning { few_runs: each(0, 128) } }, (n, _) => n)
+  expect_same(
+    Case { keys, runs, setup, tuning: Tuning { few_runs: each(0, 128), long_run_records: 1 } },
+    (n, _) => n,
+  )
 }
 
-test "windows suit long blocks, unless there are far more runs than a window has records" {
+test "windows suit long blocks, unless the runs are very few, or outnumber a window's records" {
   setup = Setup { buffers: 750, block_records: 2048, disk_read_ns: List.filled(8, 1), record_ns: 1 }
   long = Run { records: 100_000, disk: 0 }
   expect suits(List.filled(500, long), setup)
   expect not suits(List.filled(500, long), Setup { ..setup, block_records: 16 })
   expect not suits(List.filled(5000, long), Setup { ..setup, buffers: 5000 })
-  expect not suits([Run { records: 9, disk: 0 }], setup) and not suits([], setup)
+  expect not suits(List.filled(9, Run { records: 9, disk: 0 }), setup)
+  expect not suits([long, long], setup) and not suits([], setup)
 }

@@ -48,7 +48,7 @@ fn IndexedPart.take_keys<K: Copy + Owned, T: Owned>(
   pieces: [Piece],
   key: pure fn(T) -> K,
 ) {
-  @size = pieces.sum(piece => Int(piece.size()))
+  @size = window.count_records(pieces)
   if @keys.size < @size { @keys.grow_to(@size, key(records[pieces[0].start])) }
   @places.grow_to(@size, 0)
   var filled: Size = 0

@@ -27,7 +27,7 @@ fn SortedPart.merge<T: Copy + Owned, K: Ordered + Copy + Owned>(
   pieces: [Piece],
   key: pure fn(T) -> K,
 ) {
-  @size = pieces.sum(piece => Int(piece.size()))
+  @size = window.count_records(pieces)
   if @output.size < @size { @output.grow_to(@size, records[pieces[0].start]) }
 
   // Threads share a lock when they free or allocate in bulk, so old records are replaced singly.

@@ -110,6 +110,8 @@ fn find_horizon<T: Owned, K: Ordered + Copy + Owned>(
   horizon
 }
 
+pub fn count_records(pieces: [Piece]) -> Size { pieces.sum(piece => Int(piece.size())) }
+
 pub fn count_runs(pieces: [Piece]) -> Size {
   var runs: Size = 0
   for number, piece in pieces { runs += Int(pieces.get(number + 1)?.run != piece.run) }
@@ -124,7 +126,7 @@ pub fn choose_bounds<T: Owned, K: Ordered + Copy + Owned>(
   key: pure fn(T) -> K,
 ) -> List<Bound<K>> {
   if parts <= 1 { return [] }
-  stride = max(1, pieces.sum(piece => Int(piece.size())) / (parts * samples_per_part))
+  stride = max(1, count_records(pieces) / (parts * samples_per_part))
   var samples = List<Bound<K>>()
   for number, piece in pieces {
     // If every piece were sampled at the same places, the samples of similar runs would bunch up.

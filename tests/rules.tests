@@ -144,6 +144,6 @@ test "long blocks, which are merged on several threads, also give the model's an
   })
 
   runs = List.filled_by(5, run => Run { records: records[run].size, disk: run % 2 })
-  setup = Setup { buffers: 12, block_records: 128, disk_read_ns: [200, 300], record_ns: 1 }
+  setup = Setup { buffers: 12, block_records: 256, disk_read_ns: [200, 300], record_ns: 1 }
   expect_same_as_model(Case { runs, records, setup })
 }

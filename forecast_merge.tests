@@ -1,3 +1,7 @@
+import keys { FakeKeys }
+
+with Keys, KeyChecks = FakeKeys.new()
+
 fn small_setup() -> Setup {
   Setup { buffers: 4, block_records: 2, disk_read_ns: [10, 10], record_ns: 1 }
 }
@@ -94,4 +98,21 @@ test "a failure of read or emit ends the merge" {
 test "failures say what's wrong" {
   expect "{Unsorted { run: 3, record: 7 }}" == "run 3 is out of order at record 7"
   expect "{SetupError.too_few_buffers(5)}" == "the merge needs at least 5 buffers, one for each run"
+}
+
+data Signed { number: Int, signer: keys.Key }
+
+// This wouldn't compile if a parallel loop could see the records.
+test "a record may hold a handle that has to stay on its thread" {
+  signer = Keys.random()
+  lists = List.filled_by(5, run => List.filled_by(600, n => Signed { number: 5 * n + run, signer }))
+  setup = Setup { ..small_setup(), buffers: 10, block_records: 300 }
+  var numbers = List<Int>()
+  _ = merge_lists(
+    lists,
+    setup,
+    record => record.number,
+    slice => numbers.append(slice.map(record => record.number)),
+  )
+  expect numbers == List.filled_by(3000, n => n)
 }

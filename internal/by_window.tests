@@ -103,8 +103,7 @@ fn expect_same<K: Ordered + Copy + Owned>(case: Case, key_of: fn(Int, Size) -> K
   expect events_of(:windows, case, key_of) == events_of(:records, case, key_of)
 }
 
-// Runs may be empty, overlap or not, and have anything from one key to no ties. Parts may be tiny,
-// and of either kind or both.
+// Runs may be empty, overlap or not, and have anything from one key to no ties. Parts may be tiny.
 fn random_case(seed: Int, most_runs: Int, most_records: Int) -> Case {
   var rng = random.new(seed)
   spread = 1 << rng.below(12)
@@ -123,12 +122,7 @@ fn random_case(seed: Int, most_runs: Int, most_records: Int) -> Case {
     record_ns: rng.below(4),
   }
 
-  tuning = Tuning {
-    few_runs: rng.below(2 * keys.size + 1) * rng.below(2),
-    long_run_records: u16(rng.below(3)),
-    round_records: 1 + rng.below(1 << rng.below(13)),
-    least_part_records: 1,
-  }
+  tuning = Tuning { round_records: 1 + rng.below(1 << rng.below(13)), least_part_records: 1 }
 
   Case { keys, runs, setup, tuning }
 }
@@ -168,10 +162,7 @@ test "a pool that holds more blocks than a window takes is merged in several" {
   keys = List.filled_by(3, run => List.filled_by(900, n => (n * (run + 1)) * spread / 900))
   runs = keys.map(run => Run { records: run.size, disk: 0 })
   setup = Setup { buffers: 2000, block_records: 2, disk_read_ns: [1], record_ns: 900 }
-  expect_same(
-    Case { keys, runs, setup, tuning: Tuning { few_runs: each(0, 128), long_run_records: 1 } },
-    (n, _) => n,
-  )
+  expect_same(Case { keys, runs, setup, tuning: Tuning {} }, (n, _) => n)
 }
 
 test "windows suit long blocks, unless the runs are very few, or outnumber a window's records" {
@@ -181,5 +172,6 @@ test "windows suit long blocks, unless the runs are very few, or outnumber a win
   expect not suits(List.filled(500, long), Setup { ..setup, block_records: 16 })
   expect not suits(List.filled(5000, long), Setup { ..setup, buffers: 5000 })
   expect not suits(List.filled(9, Run { records: 9, disk: 0 }), setup)
+  expect not suits(List.filled(500, long), Setup { ..setup, buffers: 1 << 21 })
   expect not suits([long, long], setup) and not suits([], setup)
 }

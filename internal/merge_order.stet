@@ -1,65 +1,173 @@
 // Works out the order in which sorted runs of keys merge, by merging their indexes two runs at a
 // time.
+//
+// Each step of a merge has to wait for the one before it. So the hot loop works on both ends of two
+// merges at once.
 
 import hint
 
-// What's left of a merge: two runs of indexes, and where their output goes.
+// Two runs of indexes, and where their output goes. Ties go to the left one.
 type Merge { left: Size, left_size: Size, right: Size, right_size: Size, out: Size }
 
 // Fills the first half of `order` with the indexes of the keys, by key and then by index. The
-// second half is scratch space. Run r is `keys[edges[r]..edges[r + 1]]`, and none is empty.
+// second half is scratch space. Run r is `keys[edges[r]..edges[r + 1]]`.
 pub fn find<K: Ordered>(keys: [K], edges: [Size], edit order: [u32]) {
   require order.size == 2 * keys.size
 
-  size = keys.size
-  for index in 0..size {
-    order[index] = u32(index)
-    order[size + index] = u32(index)
+  // Each level of merges reads one half and writes the other, so a run has to start out in both.
+  for at, edit index in order[..keys.size] { index = u32(at) }
+  order.copy_items(0, keys.size, keys.size)
+
+  groups = groups_of(edges)
+  var merges = List<Merge>(), lanes = List.filled(2, Lane {})
+  for number, group in reverse groups {
+    (from, to) = if group.depth % 2 == 0 { (keys.size, 0) } else { (0, keys.size) }
+    (start, middle, end) = (edges[group.first], edges[group.split], edges[group.last])
+    merges.push(Merge {
+      left: from + start,
+      left_size: middle - start,
+      right: from + middle,
+      right_size: end - middle,
+      out: to + start,
+    })
+
+    if groups.get(number - 1)?.depth != group.depth {
+      merge_all(keys, edit order, edit merges, edit lanes)
+    }
+  }
+}
+
+// A node of the tree of merges, which joins the runs between three edges.
+type Group { first: Size, split: Size, last: Size, depth: Size }
+
+// Lists the tree's nodes, a level at a time from its root.
+fn groups_of(edges: [Size]) -> List<Group> {
+  var groups = List<Group>(), next: Size = 0
+  groups.reserve(edges.size)
+  if edges.size > 2 { groups.push(group_of(edges, 0, edges.size - 1, 0)) }
+  while groups.get(next) is some(found) {
+    Group { first, split, last, depth } = found
+    if split - first > 1 { groups.push(group_of(edges, first, split, depth + 1)) }
+    if last - split > 1 { groups.push(group_of(edges, split, last, depth + 1)) }
+    next += 1
   }
 
-  merge_runs(keys, edges, edit order, 0, size)
+  groups
 }
 
-// Merges the runs into the half of `order` at `to`, by way of the half at `from`. A run that hasn't
-// been merged yet is still in both.
-fn merge_runs<K: Ordered>(keys: [K], edges: [Size], edit order: [u32], to: Size, from: Size) {
-  if edges.size <= 2 { return }
-  split = even_split(edges)
-  merge_runs(keys, edges[..split + 1], edit order, from, to)
-  merge_runs(keys, edges[split..], edit order, from, to)
-
-  (start, middle, end) = (edges[0], edges[split], edges[edges.size - 1])
-  merge_pair(keys, edit order, Merge {
-    left: from + start,
-    left_size: middle - start,
-    right: from + middle,
-    right_size: end - middle,
-    out: to + start,
-  })
+// Splits at the edge nearest the middle, so that long runs are merged fewer times than short ones.
+fn group_of(edges: [Size], first: Size, last: Size, depth: Size) -> Group {
+  total = edges[first] + edges[last]
+  var split = first + 1
+  for at in first + 1..last - 1 { split += Int(edges[at] + edges[at + 1] < total) }
+  Group { first, split, last, depth }
 }
 
-// The inner edge that's nearest the middle, so that long runs are merged fewer times than short
-// ones.
-fn even_split(edges: [Size]) -> Size {
-  middle = (edges[0] + edges[edges.size - 1]) / 2
-  above = 1 + edges[1..edges.size - 2].partition_point(edge => edge < middle)
-  if above > 1 and middle - edges[above - 1] < edges[above] - middle { above - 1 } else { above }
-}
+// One end of a merge: the next position in each run, and in the output.
+type End { left: Int = 0, right: Int = 0, out: Int = 0 }
 
-// Each step of a merge has to wait for the one before it. So this divides the merge in two, and
-// works on both ends of both halves at once.
-fn merge_pair<K: Ordered>(keys: [K], edit order: [u32], whole: Merge) {
-  var (low, high) = halves(keys, order, whole)
+// A merge in progress. It's finished after `steps` more steps from each end.
+type Lane { front: End = End {}, back: End = End {}, steps: Size = 0 }
+
+// A level's last merge is shared between the lanes if it has this many steps left.
+const least_steps_to_share = 32
+
+// Carries out merges that don't depend on each other, and leaves the list empty.
+fn merge_all<K: Ordered>(
+  keys: [K],
+  edit order: [u32],
+  edit merges: List<Merge>,
+  edit lanes: [Lane],
+) {
+  require lanes.size == 2
+
   loop {
-    steps = min(min(low.left_size, low.right_size), min(high.left_size, high.right_size))
-    if steps < 2 { break }
-    merge_ends(keys, edit order, edit low, edit high, steps)
-  }
+    for edit lane in lanes {
+      while lane.steps == 0 and merges.pop() is some(next) { lane = start(keys, edit order, next) }
+    }
 
-  finish(keys, edit order, low)
-  finish(keys, edit order, high)
+    if lanes[0].steps == 0 or lanes[1].steps == 0 {
+      last = if lanes[0].steps == 0 { lanes[1] } else { lanes[0] }
+      if last.steps == 0 { return }
+      if last.steps >= least_steps_to_share {
+        (low, high) = halves(keys, order, last.rest())
+        merges.extend([low, high])
+        lanes.fill(Lane {})
+        continue
+      }
+
+      // Both lanes do the same work, which takes no longer than one would.
+      lanes.fill(last)
+    }
+
+    steps = min(lanes[0].steps_within(order.size), lanes[1].steps_within(order.size))
+    take_steps(keys, edit order, edit lanes, steps)
+  }
 }
 
+// The hot loop never asks if a run has ended. So wherever one would end before the middle of the
+// output, this first copies the part of the other run that lies beyond it.
+fn start<K: Ordered>(keys: [K], edit order: [u32], merge: Merge) -> Lane {
+  var left = merge.left, left_size = merge.left_size, out = merge.out
+  var right = merge.right, right_size = merge.right_size
+  while left_size > 0 and right_size > 0 {
+    steps = (left_size + right_size + 1) / 2
+    (left_end, right_end) = (left + left_size, right + right_size)
+    (left_last, right_last) = (left_end - 1, right_end - 1)
+    out_end = out + left_size + right_size
+
+    // The longer run has to have more than this many records before the shorter one's last, and as
+    // many after its first.
+    keep = steps - 1 - min(left_size, right_size)
+    beyond = max(left_size, right_size) - keep
+    if keep >= 0 and left_size < right_size {
+      if not is_before(keys, order, right + keep, left_last) {
+        order.copy_items(right + keep, out_end - beyond, beyond)
+        right_size = keep
+        continue
+      }
+
+      if is_before(keys, order, right_last - keep, left) {
+        order.copy_items(right, out, beyond)
+        (right, right_size, out) = (right + beyond, keep, out + beyond)
+        continue
+      }
+    } else if keep >= 0 {
+      if is_before(keys, order, right_last, left + keep) {
+        order.copy_items(left + keep, out_end - beyond, beyond)
+        left_size = keep
+        continue
+      }
+
+      if not is_before(keys, order, right, left_last - keep) {
+        order.copy_items(left, out, beyond)
+        (left, left_size, out) = (left + beyond, keep, out + beyond)
+        continue
+      }
+    }
+
+    return Lane {
+      front: End { left, right, out },
+      back: End { left: left_last, right: right_last, out: out_end - 1 },
+      steps,
+    }
+  }
+
+  order.copy_items(if left_size > 0 { left } else { right }, out, left_size + right_size)
+  Lane {}
+}
+
+fn Lane.rest(self) -> Merge {
+  Merge {
+    left: @front.left,
+    left_size: @back.left + 1 - @front.left,
+    right: @front.right,
+    right_size: @back.right + 1 - @front.right,
+    out: @front.out,
+  }
+}
+
+// Divides a merge into those of the first and second halves of its output.
 fn halves<K: Ordered>(keys: [K], order: [u32], whole: Merge) -> (Merge, Merge) {
   half = (whole.left_size + whole.right_size) / 2
 
@@ -67,7 +175,7 @@ fn halves<K: Ordered>(keys: [K], order: [u32], whole: Merge) -> (Merge, Merge) {
   var least = max(0, half - whole.right_size), most = min(half, whole.left_size)
   while least < most {
     guess = (least + most) / 2
-    if keys[Int(order[whole.right + half - guess - 1])] < keys[Int(order[whole.left + guess])] {
+    if is_before(keys, order, whole.right + half - guess - 1, whole.left + guess) {
       most = guess
     } else {
       least = guess + 1
@@ -86,101 +194,77 @@ fn halves<K: Ordered>(keys: [K], order: [u32], whole: Merge) -> (Merge, Merge) {
   )
 }
 
-fn Merge.has_room(self, steps: Size, size: Size) -> Bool {
-  steps <= @left_size
-    and steps <= @right_size
-    and @left + @left_size <= size
-    and @right + @right_size <= size
-    and @out + @left_size + @right_size <= size
+// Whether the right run's record at this position comes out before the left run's.
+inline fn is_before<K: Ordered>(keys: [K], order: [u32], right: Int, left: Int) -> Bool {
+  keys[Int(order[right])] < keys[Int(order[left])]
 }
 
-// The hot loop. Takes this many steps from the front and the back of each merge.
-fn merge_ends<K: Ordered>(
-  keys: [K],
-  edit order: [u32],
-  edit low: Merge,
-  edit high: Merge,
-  steps: Size,
-) {
-  require low.has_room(steps, order.size), high.has_room(steps, order.size)
+// The hot loop. A comparison's result can't be predicted, so it's written to compile with no branch
+// on one. That depends on the positions staying in memory and being moved on by addition: with them
+// in locals, either text or tuple keys get branches, and take twice as long.
+fn take_steps<K: Ordered>(keys: [K], edit order: [u32], edit lanes: [Lane], steps: Size) {
+  require steps > 0,
+    lanes.size == 2,
+    lanes[0].has_room(steps, order.size),
+    lanes[1].has_room(steps, order.size)
 
   hint.no_inline()
 
-  var low_front = low.front()
-  var low_back = low.back()
-  var high_front = high.front()
-  var high_back = high.back()
-  low_last = low.out + low.left_size + low.right_size - 1
-  high_last = high.out + high.left_size + high.right_size - 1
   for step in 0..steps {
-    invariant low_front.is_within(low.front(), step), low.back().is_within(low_back, step)
-    invariant high_front.is_within(high.front(), step), high.back().is_within(high_back, step)
+    invariant lanes[0].is_within(step, old lanes[0]), lanes[1].is_within(step, old lanes[1])
 
-    low_front.take_first(low_front.is_right_less(keys, order), edit order, low.out + step)
-    low_back.take_last(low_back.is_right_less(keys, order), edit order, low_last - step)
-    high_front.take_first(high_front.is_right_less(keys, order), edit order, high.out + step)
-    high_back.take_last(high_back.is_right_less(keys, order), edit order, high_last - step)
+    edit first = lanes[0]
+    first.front.take_first(first.front.is_right_first(keys, order), edit order, step)
+    first.back.take_last(first.back.is_right_first(keys, order), edit order, step)
+    edit second = lanes[1]
+    second.front.take_first(second.front.is_right_first(keys, order), edit order, step)
+    second.back.take_last(second.back.is_right_first(keys, order), edit order, step)
   }
 
-  low = between(low_front, low_back, low.out + steps)
-  high = between(high_front, high_back, high.out + steps)
-}
-
-// A position in each run.
-type Heads { left: Int, right: Int }
-
-fn Merge.front(self) -> Heads { Heads { left: @left, right: @right } }
-
-fn Merge.back(self) -> Heads {
-  Heads { left: @left + @left_size - 1, right: @right + @right_size - 1 }
-}
-
-fn between(front: Heads, back: Heads, out: Size) -> Merge {
-  Merge {
-    left: front.left,
-    left_size: back.left + 1 - front.left,
-    right: front.right,
-    right_size: back.right + 1 - front.right,
-    out,
+  for edit lane in lanes {
+    lane.front.out += steps
+    lane.back.out -= steps
+    lane.steps -= steps
   }
 }
 
-spec fn Heads.is_within(self, start: Heads, steps: Int) -> Bool {
-  start.left <= @left <= start.left + steps and start.right <= @right <= start.right + steps
-}
-
-// A match can't be predicted, so these three are written to compile to conditional moves. If the
-// comparison moves into the other two, or they advance by adding, tuple keys get branches and take
-// twice as long.
-inline fn Heads.is_right_less<K: Ordered>(self, keys: [K], order: [u32]) -> Bool {
-  keys[Int(order[@right])] < keys[Int(order[@left])]
-}
-
-inline fn Heads.take_first(edit self, is_right_less: Bool, edit order: [u32], out: Int) {
+inline fn End.take_first(edit self, is_right_first: Bool, edit order: [u32], step: Size) {
   (left, right) = (order[@left], order[@right])
-  order[out] = if is_right_less { right } else { left }
-  @right = if is_right_less { @right + 1 } else { @right }
-  @left = if is_right_less { @left } else { @left + 1 }
+  order[@out + step] = if is_right_first { right } else { left }
+  @right += Int(is_right_first)
+  @left += Int(not is_right_first)
 }
 
-inline fn Heads.take_last(edit self, is_right_less: Bool, edit order: [u32], out: Int) {
+inline fn End.take_last(edit self, is_right_first: Bool, edit order: [u32], step: Size) {
   (left, right) = (order[@left], order[@right])
-  order[out] = if is_right_less { left } else { right }
-  @left = if is_right_less { @left - 1 } else { @left }
-  @right = if is_right_less { @right } else { @right - 1 }
+  order[@out - step] = if is_right_first { left } else { right }
+  @left -= Int(is_right_first)
+  @right -= Int(not is_right_first)
 }
 
-fn finish<K: Ordered>(keys: [K], edit order: [u32], rest: Merge) {
-  var heads = rest.front(), out = rest.out
-  last = rest.back()
-  while heads.left <= last.left and heads.right <= last.right {
-    heads.take_first(heads.is_right_less(keys, order), edit order, out)
-    out += 1
-  }
+inline fn End.is_right_first<K: Ordered>(self, keys: [K], order: [u32]) -> Bool {
+  is_before(keys, order, @right, @left)
+}
 
-  if heads.left <= last.left {
-    order.copy_items(heads.left, out, last.left + 1 - heads.left)
-  } else {
-    order.copy_items(heads.right, out, last.right + 1 - heads.right)
-  }
+// The rest lets the compiler drop the hot loop's checks of its positions, since they'd stay in
+// `order` whichever run each step took from.
+fn Lane.steps_within(self, size: Size) -> Size {
+  min(@steps, min(size - @front.right, @back.left + 1))
+}
+
+fn Lane.has_room(self, steps: Size, size: Size) -> Bool {
+  @front.is_between(0, size - steps) and @back.is_between(steps - 1, size - 1)
+}
+
+fn End.is_between(self, low: Int, high: Int) -> Bool {
+  low <= @left <= high and low <= @right <= high and low <= @out <= high
+}
+
+spec fn Lane.is_within(self, steps: Int, start: Lane) -> Bool {
+  start.front.left <= @front.left <= start.front.left + steps
+    and start.front.right <= @front.right <= start.front.right + steps
+    and start.back.left - steps <= @back.left <= start.back.left
+    and start.back.right - steps <= @back.right <= start.back.right
+    and @front.out == start.front.out
+    and @back.out == start.back.out
 }

@@ -21,6 +21,6 @@ test "it's also so for long runs of very different lengths and ranges" (seed: In
 }
 
 test "a long run is merged last, with all the short ones" {
-  expect even_split([0, 1, 2, 3, 100]) == 3
-  expect even_split([0, 97, 98, 99, 100]) == 1
+  expect group_of([0, 1, 2, 3, 100], 0, 4, 0).split == 3
+  expect group_of([0, 97, 98, 99, 100], 0, 4, 0).split == 1
 }

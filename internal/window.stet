@@ -1,7 +1,6 @@
 // Finds the loaded records that can be merged without waiting for another read, and divides them by
 // key into parts that can be merged independently.
 
-import parallel
 import ./supply { Supply }
 
 // Records of one block, as positions in `Buffers.records`. Pieces are always listed by run and then
@@ -10,26 +9,21 @@ pub data Piece { run: Size, start: Size, end: Size, ends_block: Bool }
 
 pub fn Piece.size(self) -> Size { @end - @start }
 
-// The run's current block is empty once this many of a part's records have been merged.
-pub data BlockEnd { merged: Size, run: Size }
-
 // A place in the output: just after the record with this key that's at `end - 1`, in this piece.
-pub type Bound<K: Owned> { key: K, piece: Size, end: Size }
+pub data Bound<K: Owned> { key: K, piece: Size, end: Size }
 
 // How much of a run no window has taken yet, and where that starts in the run's current block.
 pub data Progress { records_left: Size, offset: Size = 0 }
 
 // The runs offer a window about this many blocks between them, beyond three each. Every part
-// searches each piece, so a window has to stay short even if the pool holds the whole input.
+// looks at each piece, so a window has to stay short even if the pool holds the whole input.
 const blocks_on_offer = 256
-
-const searches_at_once = 64
 
 // Part sizes are then within about a tenth of each other.
 const samples_per_part = 96
 
-// Takes all the records up to the first last key of a run that has more to come. Returns none when
-// the runs are finished.
+// Takes every record up to the horizon, which is where a run that has more to come first runs out.
+// Returns none when the runs are finished.
 pub fn take_next<T: Owned, K: Ordered + Copy + Owned>(
   supply: Supply<T, K>,
   edit runs: [Progress],
@@ -112,12 +106,6 @@ fn find_horizon<T: Owned, K: Ordered + Copy + Owned>(
 
 pub fn count_records(pieces: [Piece]) -> Size { pieces.sum(piece => Int(piece.size())) }
 
-pub fn count_runs(pieces: [Piece]) -> Size {
-  var runs: Size = 0
-  for number, piece in pieces { runs += Int(pieces.get(number + 1)?.run != piece.run) }
-  runs
-}
-
 // Chooses the bounds between this many parts of about equal size, from an even sample of the keys.
 pub fn choose_bounds<T: Owned, K: Ordered + Copy + Owned>(
   records: [T],
@@ -141,43 +129,6 @@ pub fn choose_bounds<T: Owned, K: Ordered + Copy + Owned>(
   List.filled_by(parts - 1, part => samples[(part + 1) * samples.size / parts])
 }
 
-// Some neighboring parts of a window. Part k has piece n's records from `cuts[k][n]` up to
-// `cuts[k + 1][n]`.
-pub type Division { pieces: List<Piece>, cuts: List<List<Size>> }
-
-// Takes this many parts off the front of the pieces. They end at the first bounds, except that the
-// last takes all that's left if the bounds have run out.
-pub fn divide<T: Owned, K: Ordered + Copy + Owned>(
-  records: [T],
-  edit pieces: List<Piece>,
-  bounds: [Bound<K>],
-  parts: Size,
-  key: pure fn(T) -> K,
-) -> Division {
-  cuts = parallel.filled_by(parts + 1, edge => {
-    if edge == 0 { return pieces.map(piece => piece.start) }
-    bound = bounds.get(edge - 1) else return pieces.map(piece => piece.end)
-    cut(records, pieces, bound, key)
-  })
-
-  division = Division { pieces, cuts }
-  for number, edit piece in pieces { piece.start = division.cuts[parts][number] }
-  division
-}
-
-// A part's own pieces, none of which is empty.
-pub fn Division.pieces_of(self, part: Size) -> List<Piece> {
-  var own = List<Piece>()
-  own.reserve(@pieces.size)
-  for number, piece in @pieces {
-    (start, end) = (@cuts[part][number], @cuts[part + 1][number])
-    ends_block = piece.ends_block and end == piece.end
-    if start < end { own.push(Piece { run: piece.run, start, end, ends_block }) }
-  }
-
-  own
-}
-
 // A binary search that has narrowed its answer to `at..=at + size`.
 type Search { at: Size, size: Size }
 
@@ -189,20 +140,9 @@ fn cut<T: Owned, K: Ordered + Copy + Owned>(
   key: pure fn(T) -> K,
 ) -> List<Size> {
   var searches = pieces.map(piece => Search { at: piece.start, size: piece.size() })
-  for number in 1..pieces.size {
-    // A run's later blocks are usually beyond the bound, which one look can tell.
-    (previous, piece) = (pieces[number - 1], pieces[number])
-    is_later = piece.run == previous.run and previous.size() > 0 and piece.size() > 0
-    if is_later and key(records[piece.start]) > bound.key { searches[number].size = 0 }
-  }
-
   searches[bound.piece] = Search { at: bound.end, size: 0 }
-  searches.parallel_chunks(searches_at_once, (first, edit chunk) => {
-    earlier = (bound.piece - first).clamp(0, chunk.size)
-    search_all(records, edit chunk[..earlier], record => key(record) <= bound.key)
-    search_all(records, edit chunk[earlier..], record => key(record) < bound.key)
-  })
-
+  search_all(records, edit searches[..bound.piece], record => key(record) <= bound.key)
+  search_all(records, edit searches[bound.piece..], record => key(record) < bound.key)
   searches.map(search => search.at)
 }
 

@@ -19,7 +19,7 @@ const parts_at_once = 7
 // Tests use smaller numbers, to reach every case with a few records.
 pub data Tuning {
   // About how many records are merged before any is emitted. The scratch space grows with this.
-  round_records: Positive = 131_072,
+  round_records: Positive = 65_536,
   // A window isn't divided into parts with fewer records than this.
   least_part_records: Positive = 512,
 }

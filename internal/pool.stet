@@ -59,6 +59,11 @@ pub fn Pool.oldest(self, run: Size) -> Size? {
 
 // The buffer that follows this one in the run's chain.
 pub fn Pool.after(self, run: Size, buffer: Size) -> Size? {
+  require run < @chains.size
+  claim every at, held in @chains[run].buffers {
+    held != buffer or result == @chains[run].buffers.get(at + 1)
+  }
+
   if buffer == @chains[run].last { none } else { @next_in_chain[buffer] }
 }
 

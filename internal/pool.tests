@@ -35,6 +35,9 @@ test "chains are queues that never share a buffer" (steps: List<Step>) {
       }
     }
 
-    for run, queue in queues { expect pool.oldest(run) == queue.first() }
+    for run, queue in queues {
+      expect pool.oldest(run) == queue.first()
+      for at, buffer in queue { expect pool.after(run, buffer) == queue.get(at + 1) }
+    }
   }
 }

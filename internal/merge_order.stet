@@ -4,8 +4,6 @@
 // Each step of a merge has to wait for the one before it. So the hot loop works on both ends of two
 // merges at once.
 
-import hint
-
 // Two runs of indexes, and where their output goes. Ties go to the left one.
 type Merge { left: Size, left_size: Size, right: Size, right_size: Size, out: Size }
 
@@ -207,8 +205,6 @@ fn take_steps<K: Ordered>(keys: [K], edit order: [u32], edit lanes: [Lane], step
     lanes.size == 2,
     lanes[0].has_room(steps, order.size),
     lanes[1].has_room(steps, order.size)
-
-  hint.no_inline()
 
   for step in 0..steps {
     invariant lanes[0].is_within(step, old lanes[0]), lanes[1].is_within(step, old lanes[1])

@@ -207,6 +207,7 @@ fn take_steps<K: Ordered>(keys: [K], edit order: [u32], edit lanes: [Lane], step
     lanes[1].has_room(steps, order.size)
 
   for step in 0..steps {
+    // No claim needs this, but without it the loop keeps twelve checks of its positions.
     invariant lanes[0].is_within(step, old lanes[0]), lanes[1].is_within(step, old lanes[1])
 
     edit first = lanes[0]

@@ -12,6 +12,8 @@
 4. The merge never uses more buffers than it was given, and never overwrites a record that it hasn't merged yet.
 5. The stall times are those of the simulated disks, each of which reads one block at a time, and the two policies are timed on the same work.
 6. A run that isn't sorted is refused, and never merged into a wrong order.
+7. A caller sees the same reads, slices, failures and times, in the same order, however the merge is done and on however many cores.
+8. Records stay on the caller's thread, so a record may hold a handle such as a `keys.Key`. Only keys go to other threads.
 
 ## Other rules
 - Each run is on one disk. A run that hasn't loaded a block yet is forecast before all that have, and ties go to the lower run number.

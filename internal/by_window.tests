@@ -14,14 +14,19 @@ type Event =
   | refused(Unsorted)
   | timed(Timing, Timing)
 
+data Broken {}
+
 port Observer {
-  note(take event: Event)
+  note(take event: Event) fails Broken
 }
 
-type Journal { events: List<Event> = [] }
+type Journal { events: List<Event> = [], failing_event: Size? = none }
 
 Journal is Observer {
-  fn note(edit self, take event: Event) { @events.push(event) }
+  fn note(edit self, take event: Event) fails Broken {
+    @events.push(event)
+    if @events.size - 1 == @failing_event { fail Broken {} }
+  }
 }
 
 type Method = windows | records
@@ -155,6 +160,25 @@ test "a run that's out of order is refused at the same point" (seed: Int, place:
   keys[at] = keys[at - 1] - 1
   expect events_of(:windows, case, (n, _) => n).last() is some(:refused(_))
   expect_same(case, (n, _) => n)
+}
+
+test "a read or an emit that fails is the last call, and its failure is passed on" (
+  seed: Int,
+  pick: u16,
+) {
+  case = random_case(seed, 12, 80)
+  calls = events_of(:records, case, (n, _) => n).filter(event => event is not :timed(_, _))
+  if calls.is_empty() { return }
+
+  last = Int(pick) % calls.size
+  for method in Method.all {
+    var journal = Journal { failing_event: last }
+    with Observer = edit journal {
+      expect merge_observed(method, case, (n, _) => n) fails Broken {}
+    }
+
+    expect journal.events == calls[..=last]
+  }
 }
 
 test "a pool that holds more blocks than a window takes is merged in several" {

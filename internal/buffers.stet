@@ -25,6 +25,8 @@ pub fn Buffers.new<T: Copy + Owned, K: Copy + Owned>(
   block_records: Size,
   blank: T,
 ) -> Buffers<T, K> {
+  claim result.records.size == buffers * block_records
+
   Buffers {
     records: List.filled(buffers * block_records, blank),
     block_records,
@@ -52,6 +54,28 @@ pub fn Buffers.load<T: Owned, K: Ordered + Copy + Owned, E>(
   key: pure fn(T) -> K,
   fill: fn(Read, edit [T]) fails E,
 ) -> K fails E | Unsorted {
+  spec from = buffer * old @block_records
+  spec to = from + block.records
+  spec previous = (old @last_key_of_run)[block.run]
+
+  claim @records.size == old @records.size
+
+  // A block is only accepted if it's in order, after the run's block before it.
+  claim if succeeds {
+    is_sorted_after(previous, @records[from..to], key)
+      and result == key(@records[to - 1])
+      and @last_key_of_run[block.run] == result
+  }
+
+  // A refusal names the first record that's out of order.
+  claim if fails Unsorted(fault) {
+    at = from + fault.record - block.first_record
+    fault.run == block.run
+      and from <= at < to
+      and is_sorted_after(previous, @records[from..at], key)
+      and not is_sorted_after(previous, @records[from..at + 1], key)
+  }
+
   start = @start_of(buffer)
   edit records = @records[start..start + block.records]
   fill(block, edit records)
@@ -61,6 +85,9 @@ pub fn Buffers.load<T: Owned, K: Ordered + Copy + Owned, E>(
   if count_unsorted(previous_key, records, key) > 0 {
     var index: Size = 0, before = previous_key
     while count_unsorted(before, records[index..index + 1], key) == 0 {
+      invariant index <= records.size and is_sorted_after(previous_key, records[..index], key)
+      invariant identical(before, if index == 0 { previous_key } else { key(records[index - 1]) })
+
       before = key(records[index])
       index += 1
     }
@@ -80,8 +107,14 @@ simd fn count_unsorted<T: Owned, K: Ordered + Copy + Owned>(
   records: [T],
   key: pure fn(T) -> K,
 ) -> Int {
+  claim result >= 0
+  claim (result == 0) == is_sorted_after(previous_key, records, key)
+
   var last_key = previous_key, count = 0
-  for record in records {
+  for _at, record in records {
+    invariant count >= 0, (count == 0) == is_sorted_after(previous_key, records[.._at], key)
+    invariant identical(last_key, if _at == 0 { previous_key } else { key(records[_at - 1]) })
+
     next_key = key(record)
 
     // A key with a NaN anywhere in it isn't equal to itself.
@@ -90,4 +123,19 @@ simd fn count_unsorted<T: Owned, K: Ordered + Copy + Owned>(
   }
 
   count
+}
+
+spec fn is_sorted_after<T: Exact, K: Ordered + Exact>(
+  previous: K?,
+  records: [T],
+  key: pure fn(T) -> K,
+) -> Bool {
+  every at, record in records {
+    key(record) == key(record)
+      and if at > 0 {
+        key(records[at - 1]) <= key(record)
+      } else {
+        if previous is some(last) { last <= key(record) }
+      }
+  }
 }

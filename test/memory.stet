@@ -1,6 +1,6 @@
 // Checks what README.md says of memory, by merging under a limit that leaves little to spare.
 
-import forecast_merge { Run, Setup, merge }
+import forecast_merge { Report, Run, Setup, merge }
 import tasks
 
 const record_bytes = 8
@@ -9,37 +9,43 @@ const block_records = 1 << 18
 // For the lists that have an item for each run, buffer or disk.
 const bookkeeping_bytes = 256 * 1024
 
-fn fits_in(memory: Int, run_count: Size, setup: Setup) -> Bool {
+fn merge_runs(run_count: Size, setup: Setup) -> Report {
   runs = List.filled_by(run_count, run => Run { records: 5 * setup.block_records, disk: run % 2 })
-  tasks.isolated(limits: tasks.Limits { memory }, () => {
-    _ = merge(
-      runs,
-      setup,
-      0,
-      n => n,
-      (block, edit into) => {
-        for index, edit record in into { record = block.first_record + index }
-      },
-      _ => {},
-    )
-  }) catch tasks.StopReport(report) {
-    if report.reason is not :memory { panic("the merge stopped: {report}") }
-    return false
-  }
+  merge(
+    runs,
+    setup,
+    0,
+    n => n,
+    (block, edit into) => {
+      for index, edit record in into { record = block.first_record + index }
+    },
+    _ => {},
+  )
+}
 
-  true
+// Returns none if the merge needs more memory than this.
+fn merge_within(memory: Int, run_count: Size, setup: Setup) -> Report? {
+  tasks.isolated(
+    limits: tasks.Limits { memory },
+    () => merge_runs(run_count, setup),
+  ) catch tasks.StopReport(stop) {
+    if stop.reason is not :memory { panic("the merge stopped: {stop}") }
+    return none
+  }
 }
 
 fn check(run_count: Size, scratch_bytes: Int) {
   setup = Setup { buffers: 2 * run_count, block_records, disk_read_ns: [9, 9], record_ns: 1 }
-
   block_bytes = setup.block_records * record_bytes
   promised = (setup.buffers + 1) * block_bytes + scratch_bytes + bookkeeping_bytes
-  if not fits_in(promised, run_count, setup) {
-    panic("a merge of {run_count} runs took more than {promised} bytes")
-  }
+  report = merge_within(promised, run_count, setup)
+    else panic("a merge of {run_count} runs took more than {promised} bytes")
 
-  if fits_in(setup.buffers * block_bytes, run_count, setup) { panic("the limit isn't enforced") }
+  // Under a limit, parallel work stays on one core.
+  if report != merge_runs(run_count, setup) { panic("the report depends on the number of cores") }
+  if merge_within(setup.buffers * block_bytes, run_count, setup) is not none {
+    panic("the limit isn't enforced")
+  }
 }
 
 // Windows keep about 65,000 keys with 8 bytes beside each, and a sample of one key in a hundred

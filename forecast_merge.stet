@@ -7,12 +7,10 @@
 pub module
 
 import ./internal/buffers
-import ./internal/by_record
-import ./internal/by_window
 import ./internal/forecast
 import ./internal/plan
-import ./internal/supply { Supply }
 import ./internal/timing
+import ./internal/whole_merge
 
 pub type Positive = plan.Positive
 
@@ -42,15 +40,8 @@ pub fn merge<T: Copy + Owned, K: Ordered + Copy + Owned, E>(
   read: fn(Read, edit [T]) fails E,
   emit: fn([T]) fails E,
 ) -> Report fails E | SetupError | Unsorted {
-  setup.check(runs)
-  var supply = Supply<T, K>.start(runs, setup.fitted_to(runs), blank, key, read)
-  if by_window.suits(runs, supply.setup) {
-    by_window.merge(runs, edit supply, by_window.Tuning {}, blank, key, read, emit)
-  } else {
-    by_record.merge(runs, edit supply, blank, key, read, emit)
-  }
-
-  Report { forecasting: supply.forecaster.timing, double_buffering: supply.baseline.timing }
+  outcome = whole_merge.run(runs, setup, blank, key, read, emit)
+  Report { forecasting: outcome.forecasting, double_buffering: outcome.double_buffering }
 }
 
 // Merges runs that are already in memory, and deals them out to the disks in turn: run 0 is on disk

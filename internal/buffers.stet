@@ -19,7 +19,7 @@ pub type Buffers<T: Owned, K: Owned> {
   key_ranges: List<KeyRange<K>?>,  // For each buffer, so that choosing among them needs no record.
 }
 
-pub fn Buffers.new<T: Copy + Owned, K: Copy + Owned>(
+internal fn Buffers.new<T: Copy + Owned, K: Copy + Owned>(
   runs: Size,
   buffers: Size,
   block_records: Size,
@@ -35,19 +35,19 @@ pub fn Buffers.new<T: Copy + Owned, K: Copy + Owned>(
   }
 }
 
-pub fn Buffers.start_of(self, buffer: Size) -> Size { buffer * @block_records }
+internal fn Buffers.start_of(self, buffer: Size) -> Size { buffer * @block_records }
 
-pub fn Buffers.first_key(self, buffer: Size) -> read K {
+internal fn Buffers.first_key(self, buffer: Size) -> read K {
   (@key_ranges[buffer] else panic("a buffer in a chain has been loaded")).first
 }
 
-pub fn Buffers.last_key(self, buffer: Size) -> read K {
+internal fn Buffers.last_key(self, buffer: Size) -> read K {
   (@key_ranges[buffer] else panic("a buffer in a chain has been loaded")).last
 }
 
 // Has `fill` load a block, and returns its last key. The order is checked here, before any of the
 // block is merged, because the forecast depends on it as much as the output does.
-pub fn Buffers.load<T: Owned, K: Ordered + Copy + Owned, E>(
+internal fn Buffers.load<T: Owned, K: Ordered + Copy + Owned, E>(
   edit self,
   block: Read,
   buffer: Size,

@@ -14,7 +14,7 @@ type Cursor { at: Size = 0, end: Size = 0, records_after: Size }
 // streams.
 const prefetch_distance = 8
 
-pub fn merge<T: Copy + Owned, K: Ordered + Copy + Owned, E>(
+internal fn merge<T: Copy + Owned, K: Ordered + Copy + Owned, E>(
   runs: [Run],
   edit supply: Supply<T, K>,
   blank: T,

@@ -39,7 +39,7 @@ pub fn suits(runs: [Run], setup: Setup) -> Bool {
   block_records >= 64 and block_records * window_blocks >= max(512, 2 * runs.size)
 }
 
-pub fn merge<T: Copy + Owned, K: Ordered + Copy + Owned, E>(
+internal fn merge<T: Copy + Owned, K: Ordered + Copy + Owned, E>(
   runs: [Run],
   edit supply: Supply<T, K>,
   tuning: Tuning,

@@ -14,7 +14,7 @@ type Pair { disk: Size, unread_blocks: Size, next_ready_ns: Int? = none }
 pub type DoubleBuffering { disks: List<Disk>, pairs: List<Pair>, pub readonly timing: Timing }
 
 // Waits for each run's first block, and queues its second.
-pub fn DoubleBuffering.new(runs: [Run], setup: Setup) -> DoubleBuffering {
+internal fn DoubleBuffering.new(runs: [Run], setup: Setup) -> DoubleBuffering {
   var disks = setup.disk_read_ns.map(read_ns => Disk { read_ns })
   var pairs = runs.map(run => Pair { disk: run.disk, unread_blocks: setup.blocks_in(run) })
   var startup_ns = 0
@@ -29,7 +29,7 @@ pub fn DoubleBuffering.new(runs: [Run], setup: Setup) -> DoubleBuffering {
 
 // After `work_ns` more of merging, the run's buffer is empty. It's sent for refilling, and the
 // merge waits for the other one.
-pub fn DoubleBuffering.empty_block(edit self, run: Size, work_ns: Int) {
+internal fn DoubleBuffering.empty_block(edit self, run: Size, work_ns: Int) {
   @timing.elapsed_ns += work_ns
   edit pair = @pairs[run]
   ready_ns = pair.next_ready_ns else return

@@ -41,7 +41,7 @@ pub type Forecaster<K: Owned> {
 
 // Returns once every run has its first block. Here and below, `load` fills the given buffer and
 // returns its last key.
-pub fn Forecaster.start<K: Ordered + Copy + Owned, E>(
+internal fn Forecaster.start<K: Ordered + Copy + Owned, E>(
   runs: [Run],
   setup: Setup,
   load: fn(Read, Size) -> K fails E,
@@ -76,14 +76,14 @@ pub fn Forecaster.start<K: Ordered + Copy + Owned, E>(
 }
 
 // The buffer that the merge should take the run's records from, or none if it has merged them all.
-pub fn Forecaster.current_buffer(self, run: Size) -> Size? { @pool.oldest(run) }
+internal fn Forecaster.current_buffer(self, run: Size) -> Size? { @pool.oldest(run) }
 
 // The buffer with the run's next block, if its read has begun.
-pub fn Forecaster.buffer_after(self, run: Size, buffer: Size) -> Size? { @pool.after(run, buffer) }
+internal fn Forecaster.buffer_after(self, run: Size, buffer: Size) -> Size? { @pool.after(run, buffer) }
 
 // After `work_ns` more of merging, the run's current buffer is empty. This frees it, and waits for
 // the run's next block if it has one.
-pub fn Forecaster.empty_block<K: Ordered + Copy + Owned, E>(
+internal fn Forecaster.empty_block<K: Ordered + Copy + Owned, E>(
   edit self,
   run: Size,
   work_ns: Int,

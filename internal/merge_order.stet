@@ -9,7 +9,7 @@ type Merge { left: Size, left_size: Size, right: Size, right_size: Size, out: Si
 
 // Fills the first half of `order` with the indexes of the keys, by key and then by index. The
 // second half is scratch space. Run r is `keys[edges[r]..edges[r + 1]]`.
-pub fn find<K: Ordered>(keys: [K], edges: [Size], edit order: [u32]) {
+internal fn find<K: Ordered>(keys: [K], edges: [Size], edit order: [u32]) {
   require order.size == 2 * keys.size
 
   // Each level of merges reads one half and writes the other, so a run has to start out in both.

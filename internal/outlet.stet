@@ -5,12 +5,12 @@ const prefetch_distance = 32
 
 pub type Outlet<T: Owned> { slice: List<T>, filled: Size = 0 }
 
-pub fn Outlet.new<T: Copy + Owned>(slice_records: Size, blank: T) -> Outlet<T> {
+internal fn Outlet.new<T: Copy + Owned>(slice_records: Size, blank: T) -> Outlet<T> {
   Outlet { slice: List.filled(slice_records, blank) }
 }
 
 // Copies out the records at these places, and emits each slice that fills.
-pub fn Outlet.gather<T: Copy + Owned, E>(
+internal fn Outlet.gather<T: Copy + Owned, E>(
   edit self,
   records: [T],
   places: [u32],
@@ -38,6 +38,6 @@ fn copy_out<T: Copy + Owned>(records: [T], places: [u32], edit into: [T]) {
   }
 }
 
-pub fn Outlet.finish<T: Owned, E>(self, emit: fn([T]) fails E) fails E {
+internal fn Outlet.finish<T: Owned, E>(self, emit: fn([T]) fails E) fails E {
   if @filled > 0 { emit(@slice[..@filled]) }
 }

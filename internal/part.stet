@@ -27,16 +27,16 @@ pub type Part<K: Owned> {
   pub readonly block_ends: List<BlockEnd> = [],
 }
 
-pub fn Part.new<K: Owned>() -> Part<K> { Part {} }
+internal fn Part.new<K: Owned>() -> Part<K> { Part {} }
 
 // The positions of the part's records in `Buffers.records`, in the order that they come out.
-pub fn Part.places(self) -> [u32] { @order[..@size] }
+internal fn Part.places(self) -> [u32] { @order[..@size] }
 
 // Takes parts off the front of the pieces, and merges them. They end at the first bounds, except
 // that the last takes all that's left if the bounds have run out. This thread takes each part's
 // keys in turn, while other threads merge those that it has taken.
 // allow(may-not-terminate): each call has one part fewer, and there are only a handful.
-pub fn merge_all<T: Owned, K: Ordered + Copy + Owned>(
+internal fn merge_all<T: Owned, K: Ordered + Copy + Owned>(
   edit parts: [Part<K>],
   records: [T],
   edit pieces: [Piece],

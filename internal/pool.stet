@@ -32,7 +32,7 @@ pub type Pool {
   // Following a chain's links gives its buffers in the order that it got them.
   claim every chain in @chains { chain.is_linked(@next_in_chain) }
 
-pub fn Pool.new(blocks_of_runs: [Size], buffers: Size) -> Pool {
+internal fn Pool.new(blocks_of_runs: [Size], buffers: Size) -> Pool {
   require buffers >= blocks_of_runs.count(blocks => blocks > 0)
   claim result.next_in_chain.size == buffers and result.spare.size == buffers
   claim result.chains.map(chain => chain.unread_blocks) == blocks_of_runs
@@ -46,10 +46,10 @@ pub fn Pool.new(blocks_of_runs: [Size], buffers: Size) -> Pool {
   }
 }
 
-pub fn Pool.unread_blocks(self, run: Size) -> Size { @chains[run].unread_blocks }
+internal fn Pool.unread_blocks(self, run: Size) -> Size { @chains[run].unread_blocks }
 
 // The buffer that has the run's earliest block that isn't merged yet.
-pub fn Pool.oldest(self, run: Size) -> Size? {
+internal fn Pool.oldest(self, run: Size) -> Size? {
   require run < @chains.size
   claim result == @chains[run].buffers.first()
 
@@ -58,7 +58,7 @@ pub fn Pool.oldest(self, run: Size) -> Size? {
 }
 
 // The buffer that follows this one in the run's chain.
-pub fn Pool.after(self, run: Size, buffer: Size) -> Size? {
+internal fn Pool.after(self, run: Size, buffer: Size) -> Size? {
   require run < @chains.size
   claim every at, held in @chains[run].buffers {
     held != buffer or result == @chains[run].buffers.get(at + 1)
@@ -69,7 +69,7 @@ pub fn Pool.after(self, run: Size, buffer: Size) -> Size? {
 
 // Adds a spare buffer to the run's chain, for its next block. Returns none if there's no such
 // block, or if every spare buffer is being kept for a starving run.
-pub fn Pool.give(edit self, run: Size) -> Size? {
+internal fn Pool.give(edit self, run: Size) -> Size? {
   require run < @chains.size
   claim never panics
 
@@ -114,7 +114,7 @@ pub fn Pool.give(edit self, run: Size) -> Size? {
 }
 
 // Makes the run's oldest buffer spare again, once all of its records have been merged.
-pub fn Pool.release(edit self, run: Size) {
+internal fn Pool.release(edit self, run: Size) {
   require run < @chains.size and @chains[run].held > 0
   claim never panics
   claim @chains[run].buffers == (old @chains)[run].buffers[1..]

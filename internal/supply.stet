@@ -15,7 +15,7 @@ pub type Supply<T: Owned, K: Owned> {
 }
 
 // Returns once every run has its first block.
-pub fn Supply.start<T: Copy + Owned, K: Ordered + Copy + Owned, E>(
+internal fn Supply.start<T: Copy + Owned, K: Ordered + Copy + Owned, E>(
   runs: [Run],
   setup: Setup,
   blank: T,
@@ -30,7 +30,7 @@ pub fn Supply.start<T: Copy + Owned, K: Ordered + Copy + Owned, E>(
 
 // The run's current block emptied when the output reached `merged` records. This frees its buffer,
 // makes the reads that are due by then, and waits for the run's next block if it has one.
-pub fn Supply.empty_block<T: Owned, K: Ordered + Copy + Owned, E>(
+internal fn Supply.empty_block<T: Owned, K: Ordered + Copy + Owned, E>(
   edit self,
   run: Size,
   merged: Size,

@@ -10,10 +10,10 @@ pub data Timing {
   elapsed_ns: Int = 0,
 }
 
-pub fn starting_at(startup_ns: Int) -> Timing { Timing { startup_ns, elapsed_ns: startup_ns } }
+internal fn starting_at(startup_ns: Int) -> Timing { Timing { startup_ns, elapsed_ns: startup_ns } }
 
 // Waits for a block, unless it has already arrived.
-pub fn wait_until(edit timing: Timing, ready_ns: Int) {
+internal fn wait_until(edit timing: Timing, ready_ns: Int) {
   if ready_ns <= timing.elapsed_ns { return }
   wait_ns = ready_ns - timing.elapsed_ns
   timing.stalls += 1

@@ -11,7 +11,7 @@ pub type Tournament<K: Owned> {
 }
 
 // Takes the first key of each run that has one. No run may appear twice.
-pub fn Tournament.new<K: Ordered + Copy + Owned>(entries: [Entry<K>]) -> Tournament<K> {
+internal fn Tournament.new<K: Ordered + Copy + Owned>(entries: [Entry<K>]) -> Tournament<K> {
   var nodes = entries.repeat(2), leaf_of_run = List<Size>()
   for index, entry in entries {
     leaf_of_run.grow_to(entry.run + 1, 0)
@@ -24,15 +24,15 @@ pub fn Tournament.new<K: Ordered + Copy + Owned>(entries: [Entry<K>]) -> Tournam
 }
 
 // The run with the smallest key, or the lowest such run if there's a tie.
-pub fn Tournament.winner(self) -> Size? { @nodes.get(1)?.run }
+internal fn Tournament.winner(self) -> Size? { @nodes.get(1)?.run }
 
 // Gives a run that's still in the tree its next key.
-pub inline fn Tournament.advance<K: Ordered + Copy + Owned>(edit self, run: Size, key: K) {
+internal inline fn Tournament.advance<K: Ordered + Copy + Owned>(edit self, run: Size, key: K) {
   replay(edit @nodes, @leaf_of_run[run], Entry { key, run })
 }
 
 // Takes out a run that's still in the tree.
-pub fn Tournament.remove<K: Ordered + Copy + Owned>(edit self, run: Size) {
+internal fn Tournament.remove<K: Ordered + Copy + Owned>(edit self, run: Size) {
   last = @nodes.size - 1
   if last > 1 {
     // The last leaf fills the gap, and then its sibling moves up to replace their parent.

@@ -7,7 +7,7 @@ import ./supply { Supply }
 // by block, which is the order in which their equal keys come out.
 pub data Piece { run: Size, start: Size, end: Size, ends_block: Bool }
 
-pub fn Piece.size(self) -> Size { @end - @start }
+internal fn Piece.size(self) -> Size { @end - @start }
 
 // A place in the output: just after the record with this key that's at `end - 1`, in this piece.
 pub data Bound<K: Owned> { key: K, piece: Size, end: Size }
@@ -24,7 +24,7 @@ const samples_per_part = 96
 
 // Takes every record up to the horizon, which is where a run that has more to come first runs out.
 // Returns none when the runs are finished.
-pub fn take_next<T: Owned, K: Ordered + Copy + Owned>(
+internal fn take_next<T: Owned, K: Ordered + Copy + Owned>(
   supply: Supply<T, K>,
   edit runs: [Progress],
   key: pure fn(T) -> K,
@@ -104,10 +104,10 @@ fn find_horizon<T: Owned, K: Ordered + Copy + Owned>(
   horizon
 }
 
-pub fn count_records(pieces: [Piece]) -> Size { pieces.sum(piece => Int(piece.size())) }
+internal fn count_records(pieces: [Piece]) -> Size { pieces.sum(piece => Int(piece.size())) }
 
 // Chooses the bounds between this many parts of about equal size, from an even sample of the keys.
-pub fn choose_bounds<T: Owned, K: Ordered + Copy + Owned>(
+internal fn choose_bounds<T: Owned, K: Ordered + Copy + Owned>(
   records: [T],
   pieces: [Piece],
   parts: Size,

@@ -3,7 +3,7 @@
 // Blocks empty in the same order however they're buffered. So this only needs to hear of each one
 // that the real merge empties, and never touches a record.
 
-import ./plan { Run, Setup }
+import ./plan { Job, Run, Setup }
 import ./timing { Timing }
 
 type Disk { read_ns: Int, free_ns: Int = 0 }
@@ -11,37 +11,107 @@ type Disk { read_ns: Int, free_ns: Int = 0 }
 // `next_ready_ns` is when the run's second buffer is full, or none if there's no block for it.
 type Pair { disk: Size, unread_blocks: Size, next_ready_ns: Int? = none }
 
-pub type DoubleBuffering { disks: List<Disk>, pairs: List<Pair>, pub readonly timing: Timing }
+pub type DoubleBuffering {
+  disks: List<Disk>,
+  pairs: List<Pair>,
+  pub readonly timing: Timing,
+  pub readonly job: ProofOnly<Job>,
+}
+  claim are_for(@job, @disks, @pairs) and timing.is_consistent(@timing)
+  // The clock has room for all the reading and merging that's left, after any time that's known.
+  claim has_room(@job, @disks, @pairs, @job.work_left_ns(@timing))
+  claim @timing.elapsed_ns <= @job.latest_ns(unread(@pairs), @job.work_left_ns(@timing))
 
 // Waits for each run's first block, and queues its second.
 internal fn DoubleBuffering.new(runs: [Run], setup: Setup) -> DoubleBuffering {
+  proved require setup.can_merge(runs)
+  claim never panics
+  claim result.job == Job { runs, setup } and timing.work_ns(result.timing) == 0
+
+  job: ProofOnly<Job> = proof_only(Job { runs, setup })
+  spec work_ns = plan.total_records(runs) * setup.record_ns
   var disks = setup.disk_read_ns.map(read_ns => Disk { read_ns })
   var pairs = runs.map(run => Pair { disk: run.disk, unread_blocks: setup.blocks_in(run) })
   var startup_ns = 0
-  for edit pair in pairs {
-    if pair.queue_read(edit disks, 0) is some(ready_ns) { startup_ns = max(startup_ns, ready_ns) }
+  proof plan.time_is_reading_and_merging(setup, runs, unread(pairs))
+  for run in 0..runs.size {
+    invariant are_for(job, disks, pairs) and has_room(job, disks, pairs, work_ns)
+    invariant 0 <= startup_ns <= job.latest_ns(unread(pairs), work_ns)
+
+    ready_ns = queue_read(edit disks, edit pairs, run, 0, job, proof_only(work_ns)) else continue
+    startup_ns = max(startup_ns, ready_ns)
   }
 
-  for edit pair in pairs { pair.next_ready_ns = pair.queue_read(edit disks, 0) }
+  for run in 0..runs.size {
+    invariant are_for(job, disks, pairs) and has_room(job, disks, pairs, work_ns)
+    invariant startup_ns <= job.latest_ns(unread(pairs), work_ns)
 
-  DoubleBuffering { disks, pairs, timing: timing.starting_at(startup_ns) }
+    pairs[run].next_ready_ns = queue_read(edit disks, edit pairs, run, 0, job, proof_only(work_ns))
+  }
+
+  DoubleBuffering { disks, pairs, timing: timing.starting_at(startup_ns), job }
 }
 
 // After `work_ns` more of merging, the run's buffer is empty. It's sent for refilling, and the
 // merge waits for the other one.
 internal fn DoubleBuffering.empty_block(edit self, run: Size, work_ns: Int) {
+  proved require run < @job.runs.size and 0 <= work_ns <= @job.work_left_ns(@timing)
+  claim never panics
+  claim @job == old @job and timing.work_ns(@timing) == timing.work_ns(old @timing) + work_ns
+
   @timing.elapsed_ns += work_ns
-  edit pair = @pairs[run]
-  ready_ns = pair.next_ready_ns else return
-  pair.next_ready_ns = pair.queue_read(edit @disks, @timing.elapsed_ns)
+  ready_ns = @pairs[run].next_ready_ns else return
+  @pairs[run].next_ready_ns = queue_read(
+    edit @disks,
+    edit @pairs,
+    run,
+    @timing.elapsed_ns,
+    @job,
+    proof_only(@job.work_left_ns(@timing)),
+  )
   timing.wait_until(edit @timing, ready_ns)
 }
 
 // Asks for the run's next block, if it has one, and returns when that will arrive.
-fn Pair.queue_read(edit self, edit disks: [Disk], now_ns: Int) -> Int? {
-  if @unread_blocks == 0 { return none }
-  @unread_blocks -= 1
-  edit disk = disks[@disk]
+fn queue_read(
+  edit disks: [Disk],
+  edit pairs: [Pair],
+  run: Size,
+  now_ns: Int,
+  job: ProofOnly<Job>,
+  work_ns: ProofOnly<Int>,
+) -> Int? {
+  proved require are_for(job, disks, pairs) and has_room(job, disks, pairs, work_ns)
+  proved require run < pairs.size
+    and work_ns >= 0
+    and now_ns <= job.latest_ns(unread(pairs), work_ns)
+  claim never panics
+  claim are_for(job, disks, pairs) and has_room(job, disks, pairs, work_ns)
+  claim job.latest_ns(unread(pairs), work_ns) >= job.latest_ns(unread(old pairs), work_ns)
+  claim if result is some(ready_ns) { ready_ns <= job.latest_ns(unread(pairs), work_ns) }
+
+  spec before = unread(pairs)
+  if pairs[run].unread_blocks == 0 { return none }
+  pairs[run].unread_blocks -= 1
+  proof plan.one_block_fewer(job.setup, job.runs, before, unread(pairs), run)
+  edit disk = disks[pairs[run].disk]
   disk.free_ns = max(disk.free_ns, now_ns) + disk.read_ns
   disk.free_ns
+}
+
+spec fn unread(pairs: [Pair]) -> [Size] { pairs.map(pair => pair.unread_blocks) }
+
+spec fn are_for(job: Job, disks: [Disk], pairs: [Pair]) -> Bool {
+  disks.size == job.setup.disk_read_ns.size
+    and pairs.size == job.runs.size
+    and (every number, disk in disks { disk.read_ns == job.setup.disk_read_ns[number] })
+    and every run, pair in pairs { pair.disk == job.runs[run].disk and pair.disk < disks.size }
+}
+
+// Whether the unread blocks and `work_ns` of merging still fit after every read that's queued.
+spec fn has_room(job: Job, disks: [Disk], pairs: [Pair], work_ns: Int) -> Bool {
+  latest_ns = job.latest_ns(unread(pairs), work_ns)
+  (every disk in disks { disk.free_ns <= latest_ns }) and every pair in pairs {
+    if pair.next_ready_ns is some(ready_ns) { ready_ns <= latest_ns }
+  }
 }

@@ -79,7 +79,9 @@ internal fn Forecaster.start<K: Ordered + Copy + Owned, E>(
 internal fn Forecaster.current_buffer(self, run: Size) -> Size? { @pool.oldest(run) }
 
 // The buffer with the run's next block, if its read has begun.
-internal fn Forecaster.buffer_after(self, run: Size, buffer: Size) -> Size? { @pool.after(run, buffer) }
+internal fn Forecaster.buffer_after(self, run: Size, buffer: Size) -> Size? {
+  @pool.after(run, buffer)
+}
 
 // After `work_ns` more of merging, the run's current buffer is empty. This frees it, and waits for
 // the run's next block if it has one.

@@ -1,4 +1,5 @@
-// A merge from start to finish. This is the only way in to the merging code from outside the folder.
+// A merge from start to finish. This is the only way in to the merging code from outside the
+// folder.
 //
 // A function with a `proved require` mustn't be `pub`, here or in the modules beside this one. Each
 // importer's release would have to prove it again for its own types, and might not be able to.

@@ -1,3 +1,5 @@
+import ./supply { Supply }
+
 // Each block has one record, so a run is just the last keys of its blocks.
 data Case { keys: List<List<Int>>, disks: List<Size>, disk_read_ns: List<Positive>, buffers: Size }
 
@@ -15,9 +17,20 @@ fn reads_in(case: Case, emptied: [Size]) -> List<(Int, Int)> {
   }
 
   var reads = List<(Int, Int)>()
-  var forecaster = Forecaster<Int>.start(runs, setup, (read, _) => note(edit reads, case, read))
-  for run in emptied {
-    forecaster.empty_block(run, 100, (read, _) => note(edit reads, case, read))
+  var supply = Supply<Int, Int>.start(
+    runs,
+    setup,
+    0,
+    n => n,
+    (read, edit into) => into[0] = note(edit reads, case, read),
+  )
+  for done, run in emptied {
+    supply.empty_block(
+      run,
+      done + 1,
+      n => n,
+      (read, edit into) => into[0] = note(edit reads, case, read),
+    )
   }
 
   reads

@@ -67,11 +67,21 @@ internal fn Pool.after(self, run: Size, buffer: Size) -> Size? {
   if buffer == @chains[run].last { none } else { @next_in_chain[buffer] }
 }
 
+// The buffer that `give` would return.
+internal fn Pool.offer(self, run: Size) -> Size? {
+  require run < @chains.size
+
+  chain = @chains[run]
+  if chain.unread_blocks == 0 or (chain.held > 0 and @spare.size <= @starving) { return none }
+  @spare.last() else panic("a buffer is kept for each starving run")
+}
+
 // Adds a spare buffer to the run's chain, for its next block. Returns none if there's no such
 // block, or if every spare buffer is being kept for a starving run.
 internal fn Pool.give(edit self, run: Size) -> Size? {
   require run < @chains.size
   claim never panics
+  claim result == (old self).offer(run)
 
   // A starving run is never refused, and nor is read-ahead that leaves enough for those that
   // starve.
@@ -93,12 +103,10 @@ internal fn Pool.give(edit self, run: Size) -> Size? {
       and every chain in old @chains { not chain.buffers.has(buffer) }
   }
 
+  buffer = try @offer(run)
+  _ = @spare.pop()
   edit chain = @chains[run]
-  is_read_ahead = chain.held > 0
-  if chain.unread_blocks == 0 or (is_read_ahead and @spare.size <= @starving) { return none }
-
-  buffer = @spare.pop() else panic("a buffer is kept for each starving run")
-  if is_read_ahead {
+  if chain.held > 0 {
     @next_in_chain[chain.last] = buffer
   } else {
     chain.first = buffer

@@ -15,36 +15,186 @@ fn empties_sooner<K: Ordered + Owned>(a: Forecast<K>, b: Forecast<K>) -> Bool {
   }
 }
 
-// Each run with blocks left to read is in `candidates` or in `waiting`.
+// The rule that `empties_sooner` has to follow. A run that has loaded nothing comes first.
+internal spec fn is_sooner<K: Ordered + Owned>(a: Forecast<K>, b: Forecast<K>) -> Bool {
+  a_key = a.last_key else return b.last_key is not none or a.run < b.run
+  b.last_key is some(b_key) and (a_key < b_key or (a_key == b_key and a.run < b.run))
+}
+
+type Queue<K: Ordered + Copy + Owned> { heap: Heap<Forecast<K>> = Heap() }
+  claim is_heap(@heap.items(), empties_sooner)
+  claim every forecast in @heap.items() { @heap.items().count_of(forecast) == 1 }
+
+spec fn Queue.has(self, forecast: Forecast<K>) -> Bool {
+  opaque
+
+  @heap.items().has(forecast)
+}
+
+fn Queue.new() -> Queue<K> {
+  claim every forecast: Forecast<K> { not result.has(forecast) }
+
+  Queue {}
+}
+
+fn Queue.first(self) -> read Forecast<K>? {
+  claim if result is some(first) { @has(first) }
+  claim every other: Forecast<K> {
+    if @has(other) { result is some(first) and not is_sooner(other, first) }
+  }
+
+  proof heap_root_is_minimum(@heap.items(), empties_sooner)
+  @heap.peek()
+}
+
+fn Queue.push(edit self, take forecast: Forecast<K>) {
+  proved require not @has(forecast)
+  claim every other: Forecast<K> { @has(other) == ((old self).has(other) or other == forecast) }
+
+  @heap.push(forecast, empties_sooner)
+}
+
+fn Queue.pop(edit self) -> Forecast<K>? {
+  claim result == (old self).first()
+  claim every other: Forecast<K> { @has(other) == ((old self).has(other) and other != result) }
+
+  @heap.pop(empties_sooner)
+}
+
 pub type Agenda<K: Ordered + Copy + Owned> {
-  candidates: Heap<Forecast<K>>,     // The most urgent run of each free disk.
-  waiting: List<Heap<Forecast<K>>>,  // Each disk's other runs.
+  candidates: Queue<K>,     // The most urgent run of each free disk.
+  waiting: List<Queue<K>>,  // Each disk's other runs.
+  pub readonly runs: ProofOnly<List<Run>>,
+  pub readonly forecasts: ProofOnly<List<Forecast<K>?>>,  // None for a run with nothing to read.
+  pub readonly is_free: ProofOnly<List<Bool>>,            // For each disk.
+}
+  claim @forecasts.size == @runs.size and @is_free.size == @waiting.size
+  claim every run in @runs { run.disk < @waiting.size }
+  claim every run, entry in @forecasts {
+    if entry is some(forecast) { forecast.run == run }
+  }
+  // Each run with blocks left to read is in one queue, and nothing else is in any.
+  claim every forecast: Forecast<K> {
+    if @candidates.has(forecast) {
+      is_current(forecast, @forecasts) and @is_free[@runs[forecast.run].disk]
+    }
+  }
+  claim every disk, queue in @waiting {
+    every forecast: Forecast<K> {
+      queue.has(forecast)
+        == (is_current(forecast, @forecasts)
+          and @runs[forecast.run].disk == disk
+          and not @candidates.has(forecast))
+    }
+  }
+  // A run only waits on a free disk behind a more urgent one.
+  claim every run, entry in @forecasts {
+    if entry is some(forecast) and @is_free[@runs[run].disk] {
+      any first: Forecast<K> {
+        @candidates.has(first)
+          and @runs[first.run].disk == @runs[run].disk
+          and not is_sooner(forecast, first)
+      }
+    }
+  }
+  claim every a: Forecast<K> {
+    every b: Forecast<K> {
+      if @candidates.has(a) and @candidates.has(b) and @runs[a.run].disk == @runs[b.run].disk {
+        a == b
+      }
+    }
+  }
+
+spec fn is_current<K: Ordered + Owned>(forecast: Forecast<K>, forecasts: [Forecast<K>?]) -> Bool {
+  forecast.run < forecasts.size and forecasts[forecast.run] == forecast
 }
 
 // Every disk starts out free.
 internal fn Agenda.new(runs: [Run], disks: Size) -> Agenda<K> {
-  var waiting = List.filled_by(disks, _ => Heap<Forecast<K>>())
+  proved require every run in runs { run.disk < disks }
+  claim result.runs == runs
+    and result.is_free.size == disks
+    and every is_free in result.is_free { is_free }
+  claim every number, run in runs {
+    result.forecasts[number]
+      == if run.records > 0 { Forecast<K> { last_key: none, run: number } } else { none }
+  }
+
+  spec forecasts = range_list(0, runs.size)
+    .map(run => if runs[run].records > 0 { Forecast<K> { last_key: none, run } } else { none })
+  var waiting = List.filled(disks, Queue<K>.new())
   for number, run in runs {
+    invariant waiting.size == disks
+    invariant every disk, queue in waiting {
+      every forecast: Forecast<K> {
+        queue.has(forecast)
+          == (forecast.run < number
+            and is_current(forecast, forecasts)
+            and runs[forecast.run].disk == disk)
+      }
+    }
+
     if run.records > 0 {
-      waiting[run.disk].push(Forecast { last_key: none, run: number }, empties_sooner)
+      waiting[run.disk].push(Forecast { last_key: none, run: number })
     }
   }
 
-  var agenda = Agenda<K> { candidates: Heap(), waiting }
-  for disk in 0..disks { agenda.free_disk(disk) }
+  var agenda = Agenda<K> {
+    candidates: Queue<K>.new(),
+    waiting,
+    runs: proof_only(runs),
+    forecasts: proof_only(forecasts),
+    is_free: proof_only(List.filled(disks, false)),
+  }
+
+  for disk in 0..disks {
+    invariant agenda.runs == runs and agenda.forecasts == forecasts and agenda.is_free.size == disks
+    invariant every other, is_free in agenda.is_free { is_free == (other < disk) }
+
+    agenda.free_disk(disk)
+  }
+
   agenda
 }
 
 // The most urgent run on a free disk.
-internal fn Agenda.first(self) -> Size? { @candidates.peek()?.run }
+internal fn Agenda.first(self) -> Size? {
+  claim if result is some(run) {
+    run < @runs.size and @is_free[@runs[run].disk] and @forecasts[run] is not none
+  }
+
+  claim every run, entry in @forecasts {
+    if entry is some(other) and @is_free[@runs[run].disk] {
+      result is some(first)
+        and @forecasts[first] is some(forecast)
+        and (first == run or is_sooner(forecast, other))
+    }
+  }
+
+  @candidates.first()?.run
+}
 
 // The first run's disk has begun to read it. `next` is the run's new forecast, or none if that was
 // its last block.
 internal fn Agenda.serve_first(edit self, disk: Size, take next: Forecast<K>?) {
-  @candidates.pop(empties_sooner)
-  if take next is some(forecast) { @waiting[disk].push(forecast, empties_sooner) }
+  proved require @first() is some(run)
+    and @runs[run].disk == disk
+    and if next is some(forecast) { forecast.run == run }
+  claim @runs == old @runs and @is_free == (old @is_free).with_item_at(disk, false)
+  claim (old self).first() is some(run) and @forecasts == (old @forecasts).with_item_at(run, next)
+
+  spec served = @first() else 0
+  _ = @candidates.pop()
+  @is_free = proof_only(@is_free.with_item_at(disk, false))
+  @forecasts = proof_only(@forecasts.with_item_at(served, next))
+  if take next is some(forecast) { @waiting[disk].push(forecast) }
 }
 
 internal fn Agenda.free_disk(edit self, disk: Size) {
-  if @waiting[disk].pop(empties_sooner) is some(first) { @candidates.push(first, empties_sooner) }
+  proved require disk < @is_free.size and not @is_free[disk]
+  claim @runs == old @runs and @forecasts == old @forecasts
+  claim @is_free == (old @is_free).with_item_at(disk, true)
+
+  if @waiting[disk].pop() is some(first) { @candidates.push(first) }
+  @is_free = proof_only(@is_free.with_item_at(disk, true))
 }

@@ -1,7 +1,7 @@
 // Decides which block is read next, and simulates the disks that read them.
 
-import ./agenda { Agenda, Forecast }
-import ./plan { Run, Setup }
+import ./agenda { Agenda, Forecast, is_sooner }
+import ./plan { Job, Run, Setup }
 import ./pool { Pool }
 import ./timing { Timing }
 
@@ -16,17 +16,45 @@ type BusyDisk { disk: Size, until_ns: Int }
 fn finishes_sooner(a: BusyDisk, b: BusyDisk) -> Bool { a.until_ns < b.until_ns }
 
 pub type Forecaster<K: Ordered + Copy + Owned> {
-  runs: List<Run>,
-  setup: Setup,
-  pool: Pool,
-  agenda: Agenda<K>,
+  pub readonly runs: List<Run>,
+  pub readonly setup: Setup,
+  pub readonly pool: Pool,
+  pub readonly agenda: Agenda<K>,
   busy_disks: Heap<BusyDisk>,
-  now_ns: Int,          // The time that the disks have reached.
-  ready_ns: List<Int>,  // When each buffer's latest read ends.
+  pub readonly now_ns: Int,  // The time that the disks have reached.
+  ready_ns: List<Int>,       // When each buffer's latest read ends.
   pub readonly timing: Timing,
+  free_ns: ProofOnly<List<Int>>,  // When each disk's latest read ends.
 }
+  claim @pool.unread().size == @runs.size and @agenda.runs == @runs
+  claim @pool.buffer_count() == @setup.buffers and @ready_ns.size == @setup.buffers
+  claim @free_ns.size == @setup.disk_read_ns.size and @agenda.is_free.size == @free_ns.size
+  // The agenda knows which runs have blocks left to read, and which disks are free.
+  claim every run, blocks in @pool.unread() {
+    blocks <= @setup.blocks_in(@runs[run]) and (@agenda.forecasts[run] is none) == (blocks == 0)
+  }
+  claim every disk, is_free in @agenda.is_free { is_free == (@free_ns[disk] <= @now_ns) }
+  claim lists_busy_disks(@busy_disks.items(), @agenda.is_free, @free_ns)
+  claim every run, buffers in @pool.held() {
+    every buffer in buffers { @ready_ns[buffer] <= @free_ns[@runs[run].disk] }
+  }
+  claim starving_runs_come_first(@agenda.forecasts, @pool.held())
+  // The clock has room for all the reading and merging that's left, after any time that's known.
+  claim timing.is_consistent(@timing) and @job().work_left_ns(@timing) >= 0
+  claim 0 <= @now_ns <= @latest_ns() and @timing.elapsed_ns <= @latest_ns()
+  claim every end_ns in @free_ns { end_ns <= @latest_ns() }
+  claim every method { @runs == old @runs and @setup == old @setup }
 
 internal fn Forecaster.new(runs: [Run], setup: Setup) -> Forecaster<K> {
+  proved require setup.can_merge(runs)
+  claim result.runs == runs and result.setup == setup and result.timing == Timing {}
+  claim every number, run in runs {
+    result.pool.unread()[number] == setup.blocks_in(run)
+      and result.pool.held()[number].is_empty()
+      and result.last_key(number) is none
+  }
+
+  proof plan.time_is_reading_and_merging(setup, runs, runs.map(run => setup.blocks_in(run)))
   Forecaster {
     runs: runs.list(),
     setup,
@@ -36,6 +64,7 @@ internal fn Forecaster.new(runs: [Run], setup: Setup) -> Forecaster<K> {
     now_ns: 0,
     ready_ns: List.filled(setup.buffers, 0),
     timing: Timing {},
+    free_ns: proof_only(List.filled(setup.disk_read_ns.size, 0)),
   }
 }
 
@@ -49,12 +78,53 @@ internal fn Forecaster.buffer_after(self, run: Size, buffer: Size) -> Size? {
 
 // The read to start now, if there's a free disk with something to read and a buffer for it.
 internal fn Forecaster.next_read(self) -> Assignment? {
+  claim never panics
+
+  // A spare buffer goes to the run that's forecast to empty first, among those whose disks are
+  // free.
+  claim if result is some(next) {
+    run = next.block.run
+    @can_read(run) and every other in 0..@runs.size {
+      if other != run and @can_read(other) { is_sooner(@forecast_of(run), @forecast_of(other)) }
+    }
+  }
+
+  // A free disk is only left idle to keep buffers for starving runs, and never if it has one
+  // itself.
+  claim if result is none {
+    every run in 0..@runs.size {
+      if @can_read(run) { not @is_starving(run) and not @pool.can_read_ahead() }
+    }
+  }
+
+  // The read is of the run's next block, takes its disk's time, and overwrites no run's buffer.
+  claim if result is some(Assignment { block, buffer }) {
+    file = @runs[block.run]
+    block.first_record
+        == (@setup.blocks_in(file) - @pool.unread()[block.run]) * @setup.block_records
+      and block.records == min(@setup.block_records, file.records - block.first_record)
+      and block.records > 0
+      and block.start_ns == @now_ns
+      and block.end_ns == @now_ns + @setup.disk_read_ns[file.disk]
+      and block.end_ns <= @latest_ns() + @setup.block_ns(file)
+      and @pool.offer(block.run) == buffer
+      and buffer < @setup.buffers
+      and every buffers in @pool.held() { not buffers.has(buffer) }
+  }
+
   // A starving run has been merged up to its last key, so it comes before every run that isn't
   // starving. If the pool refuses the first run, it would therefore refuse the rest.
   run = try @agenda.first()
   buffer = try @pool.offer(run)
 
   file = @runs[run]
+  proof plan.one_block_fewer(
+    @setup,
+    @runs,
+    @pool.unread(),
+    @pool.unread().with_item_at(run, @pool.unread()[run] - 1),
+    run,
+  )
   first_record = (@setup.blocks_in(file) - @pool.unread_blocks(run)) * @setup.block_records
   records = min(@setup.block_records, file.records - first_record)
   end_ns = @now_ns + @setup.disk_read_ns[file.disk]
@@ -64,9 +134,32 @@ internal fn Forecaster.next_read(self) -> Assignment? {
 // The records are really loaded at once. But their last key can't sway a decision before the read
 // ends, because the run's disk is busy until then.
 internal fn Forecaster.start_read(edit self, next: Assignment, take last_key: K) {
+  spec served = next.block.run
+  proved require @next_read() == next
+  proved require if @last_key(served) is some(previous) { previous <= last_key }
+  claim never panics
+  claim @timing == old @timing
+    and @now_ns == old @now_ns
+    and @steps_left() < (old self).steps_left()
+  claim @free_ns == (old @free_ns).with_item_at(@runs[served].disk, next.block.end_ns)
+  claim @pool.unread()[served] == (old @pool).unread()[served] - 1
+  claim @pool.held()[served] == (old @pool).held()[served] + [next.buffer]
+  claim @pool.unread()[served] == 0 or @last_key(served) == last_key
+  claim every other in 0..@runs.size {
+    if other != served {
+      @pool.unread()[other] == (old @pool).unread()[other]
+        and @pool.held()[other] == (old @pool).held()[other]
+        and @last_key(other) == (old self).last_key(other)
+    }
+  }
+
   run = next.block.run
   disk = @runs[run].disk
+  spec unread = @pool.unread()
   _ = @pool.give(run)
+  proof plan.one_block_fewer(@setup, @runs, unread, @pool.unread(), run)
+  prove @pool.unread() == unread.with_item_at(run, unread[run] - 1)
+  @free_ns = proof_only(@free_ns.with_item_at(disk, next.block.end_ns))
   @ready_ns[next.buffer] = next.block.end_ns
   @busy_disks.push(BusyDisk { disk, until_ns: next.block.end_ns }, finishes_sooner)
   @agenda.serve_first(
@@ -76,7 +169,27 @@ internal fn Forecaster.start_read(edit self, next: Assignment, take last_key: K)
 }
 
 // Frees the run's current buffer.
-internal fn Forecaster.release(edit self, run: Size) { @pool.release(run) }
+internal fn Forecaster.release(edit self, run: Size) {
+  proved require run < @runs.size and not @pool.held()[run].is_empty()
+
+  // If that leaves it starving, it has to be the run that was forecast to empty first.
+  proved require if @pool.held()[run].size == 1 and @pool.unread()[run] > 0 {
+    every other in 0..@runs.size {
+      if other != run and @pool.unread()[other] > 0 {
+        is_sooner(@forecast_of(run), @forecast_of(other))
+      }
+    }
+  }
+
+  claim never panics
+  claim @timing == old @timing and @now_ns == old @now_ns
+  claim @agenda.forecasts == old @agenda.forecasts and @pool.unread() == (old @pool).unread()
+  claim every other, buffers in (old @pool).held() {
+    @pool.held()[other] == if other == run { buffers[1..] } else { buffers }
+  }
+
+  @pool.release(run)
+}
 
 // Whether the run's next block has yet to arrive.
 internal fn Forecaster.is_waiting_for(self, run: Size) -> Bool {
@@ -94,26 +207,158 @@ internal fn Forecaster.is_behind(self) -> Bool {
 
 // Moves the disks on to the end of the next read.
 internal fn Forecaster.finish_read(edit self) {
+  // No time passes while there's a read to start.
+  proved require @next_read() is none
+  proved require @is_behind() or any run in 0..@runs.size { @is_waiting_for(run) }
+
+  // So a run that has to wait always has a read to wait for.
+  claim never panics
+  claim @only_time_passed(old self)
+    and @timing == old @timing
+    and @steps_left() < (old self).steps_left()
+  claim if (old self).is_behind() { @now_ns <= @timing.elapsed_ns }
+
+  proof heap_root_is_minimum(@busy_disks.items(), finishes_sooner)
   @move_to(
     @busy_disks.peek()?.until_ns else panic("a starving run is read as soon as its disk is free")
   )
 }
 
 // Moves the disks on to the time that the merge has reached.
-internal fn Forecaster.catch_up(edit self) { @move_to(@timing.elapsed_ns) }
+internal fn Forecaster.catch_up(edit self) {
+  proved require @next_read() is none and not @is_behind() and @now_ns <= @timing.elapsed_ns
+  claim never panics
+  claim @only_time_passed(old self) and @timing == old @timing
+
+  proof heap_root_is_minimum(@busy_disks.items(), finishes_sooner)
+  @move_to(@timing.elapsed_ns)
+}
 
 // Frees all the disks that finish at this time, before any spare buffer is handed out, so that the
 // forecast and not the order of the disks decides who gets it.
 fn Forecaster.move_to(edit self, now_ns: Int) {
+  proved require @now_ns <= now_ns <= @latest_ns()
+
+  // No disk finishes unnoticed on the way.
+  proved require every busy in @busy_disks.items() { busy.until_ns >= now_ns }
+  claim never panics
+  claim @only_time_passed(old self) and @timing == old @timing and @now_ns == now_ns
+  claim if (old @busy_disks).peek()?.until_ns == now_ns { @busy_disks.size < old @busy_disks.size }
+
   @now_ns = now_ns
   while @busy_disks.peek() is some(busy) and busy.until_ns <= now_ns {
+    invariant @agenda.runs == @runs and @agenda.forecasts == old @agenda.forecasts
+    invariant @agenda.is_free.size == @free_ns.size
+    invariant lists_busy_disks(@busy_disks.items(), @agenda.is_free, @free_ns)
+    invariant every disk, is_free in @agenda.is_free {
+      if is_free { @free_ns[disk] <= now_ns }
+    }
+
+    invariant @busy_disks.size < old @busy_disks.size or identical(@busy_disks, old @busy_disks)
+    decreases @busy_disks.size
+
     @agenda.free_disk(busy.disk)
     @busy_disks.pop(finishes_sooner)
   }
+
+  proof heap_root_is_minimum(@busy_disks.items(), finishes_sooner)
 }
 
-internal fn Forecaster.count_startup(edit self) { @timing = timing.starting_at(@now_ns) }
+internal fn Forecaster.count_startup(edit self) {
+  proved require @timing == Timing {}
+  claim @only_counted(old self) and timing.work_ns(@timing) == 0 and @timing.elapsed_ns == @now_ns
 
-internal fn Forecaster.count_work(edit self, work_ns: Int) { @timing.elapsed_ns += work_ns }
+  @timing = timing.starting_at(@now_ns)
+}
 
-internal fn Forecaster.count_stall(edit self) { timing.wait_until(edit @timing, @now_ns) }
+internal fn Forecaster.count_work(edit self, work_ns: Int) {
+  proved require 0 <= work_ns <= @job().work_left_ns(@timing)
+  claim never panics
+  claim @only_counted(old self) and @timing.elapsed_ns == old @timing.elapsed_ns + work_ns
+  claim timing.work_ns(@timing) == timing.work_ns(old @timing) + work_ns
+
+  @timing.elapsed_ns += work_ns
+}
+
+internal fn Forecaster.count_stall(edit self) {
+  claim never panics
+  claim @only_counted(old self) and @timing.elapsed_ns >= @now_ns
+  claim timing.work_ns(@timing) == timing.work_ns(old @timing)
+
+  timing.wait_until(edit @timing, @now_ns)
+}
+
+// Whether the run has blocks left to read, on a disk that's free.
+internal spec fn Forecaster.can_read(self, run: Int) -> Bool {
+  0 <= run < @runs.size and @pool.unread()[run] > 0 and @free_ns[@runs[run].disk] <= @now_ns
+}
+
+internal spec fn Forecaster.is_starving(self, run: Size) -> Bool {
+  run < @runs.size and @pool.held()[run].is_empty() and @pool.unread()[run] > 0
+}
+
+// The last key that was loaded, of a run that has more to read.
+internal spec fn Forecaster.last_key(self, run: Size) -> K? {
+  if run < @agenda.forecasts.size and @agenda.forecasts[run] is some(forecast) {
+    forecast.last_key
+  } else {
+    none
+  }
+}
+
+internal spec fn Forecaster.forecast_of(self, run: Size) -> Forecast<K> {
+  Forecast { last_key: @last_key(run), run }
+}
+
+// Each read starts once and ends once.
+internal spec fn Forecaster.steps_left(self) -> Int {
+  claim result >= 0
+
+  2 * @pool.unread().sum() + @busy_disks.size
+}
+
+internal spec fn Forecaster.job(self) -> Job { Job { runs: @runs, setup: @setup } }
+
+internal spec fn Forecaster.latest_ns(self) -> Int {
+  @job().latest_ns(@pool.unread(), @job().work_left_ns(@timing))
+}
+
+internal spec fn Forecaster.only_time_passed(self, before: Forecaster<K>) -> Bool {
+  identical(@pool, before.pool) and @agenda.forecasts == before.agenda.forecasts
+}
+
+internal spec fn Forecaster.only_counted(self, before: Forecaster<K>) -> Bool {
+  identical(@pool, before.pool) and identical(@agenda, before.agenda) and @now_ns == before.now_ns
+}
+
+spec fn lists_busy_disks(heap: [BusyDisk], is_free: [Bool], free_ns: [Int]) -> Bool {
+  is_free.size == free_ns.size
+    and is_heap(heap, finishes_sooner)
+    and (every busy in heap {
+      busy.disk < free_ns.size
+        and not is_free[busy.disk]
+        and busy.until_ns == free_ns[busy.disk]
+        and heap.count_of(busy) == 1
+    })
+    and every disk, until_ns in free_ns {
+      is_free[disk] or any busy in heap { busy.disk == disk and busy.until_ns == until_ns }
+    }
+}
+
+// A run with blocks to read and no buffer has either loaded nothing, or is the most urgent of all.
+spec fn starving_runs_come_first<K: Ordered + Owned>(
+  forecasts: [Forecast<K>?],
+  held: [List<Size>],
+) -> Bool {
+  held.size == forecasts.size and every run, entry in forecasts {
+    if entry is some(forecast) {
+      if forecast.last_key is none {
+        held[run].is_empty()
+      } else {
+        not held[run].is_empty() or every other_run, other_entry in forecasts {
+          if other_run != run and other_entry is some(other) { is_sooner(forecast, other) }
+        }
+      }
+    }
+  }
+}

@@ -36,6 +36,7 @@ internal fn Pool.new(blocks_of_runs: [Size], buffers: Size) -> Pool {
   require buffers >= blocks_of_runs.count(blocks => blocks > 0)
   claim result.next_in_chain.size == buffers and result.spare.size == buffers
   claim result.chains.map(chain => chain.unread_blocks) == blocks_of_runs
+  claim every chain in result.chains { chain.held == 0 }
 
   Pool {
     chains: blocks_of_runs.map(blocks => Chain { unread_blocks: blocks }),
@@ -137,6 +138,16 @@ internal fn Pool.release(edit self, run: Size) {
   chain.held -= 1
   if chain.is_starving() { @starving += 1 }
 }
+
+// Each run's buffers, from the oldest to the newest.
+internal spec fn Pool.held(self) -> [List<Size>] { @chains.map(chain => chain.buffers[..]) }
+
+internal spec fn Pool.unread(self) -> [Size] { @chains.map(chain => chain.unread_blocks) }
+
+internal spec fn Pool.buffer_count(self) -> Int { @next_in_chain.size }
+
+// Whether there are more spare buffers than starving runs.
+internal spec fn Pool.can_read_ahead(self) -> Bool { @spare.size > @starving }
 
 spec fn Pool.only_changed(self, run: Size, before: Pool) -> Bool {
   @next_in_chain.size == before.next_in_chain.size

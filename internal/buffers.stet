@@ -1,6 +1,8 @@
 // The records in memory: all the buffers, side by side in one allocation.
 
 import ./forecast { Read }
+import ./history { History, Tag }
+import ./plan { Run }
 
 // The record at this position has a smaller key than the one before it, or a key such as NaN that
 // has no place in the order.
@@ -12,26 +14,59 @@ Unsorted is Shown {
 
 type KeyRange<K: Owned> { first: K, last: K }
 
-pub type Buffers<T: Owned, K: Owned> {
+pub type Buffers<T: Owned, K: Ordered + Owned> {
   pub readonly records: List<T>,
-  block_records: Size,
+  pub readonly block_records: Size,
   last_key_of_run: List<K?>,
   key_ranges: List<KeyRange<K>?>,  // For each buffer, so that choosing among them needs no record.
+  pub readonly blocks: ProofOnly<List<Read?>>,  // What each buffer holds.
+  pub readonly inputs: ProofOnly<List<List<T>>>,  // All that `read` has given of each run.
+  pub readonly history: ProofOnly<History<K>>,
 }
+  claim @records.size == @blocks.size * @block_records and @key_ranges.size == @blocks.size
+  claim @history.is_valid()
+    and @inputs.size == @history.tags.size
+    and @last_key_of_run.size == @inputs.size
+  claim every run, tags in @history.tags {
+    @inputs[run].size == tags.size and @last_key_of_run[run] == @history.last_key(run)
+  }
+  // A block's records stay where they were put, until their buffer is loaded again.
+  claim every buffer, held in @blocks {
+    if held is some(block) {
+      block.run < @inputs.size
+        and 0 < block.records <= @block_records
+        and (buffer + 1) * @block_records <= @records.size
+        and is_laid_out(block, buffer * @block_records, @history.tags[block.run])
+        and @key_ranges[buffer] is some(range)
+        and range.first == @history.tags[block.run][block.first_record].key
+        and range.last == @history.tags[block.run][block.first_record + block.records - 1].key
+        and every position in block.first_record..block.first_record + block.records {
+          identical(
+            @inputs[block.run][position],
+            @records[buffer * @block_records + position - block.first_record],
+          )
+        }
+    }
+  }
 
-internal fn Buffers.new<T: Copy + Owned, K: Copy + Owned>(
-  runs: Size,
+internal fn Buffers.new<T: Copy + Owned, K: Ordered + Copy + Owned>(
+  runs: [Run],
   buffers: Size,
   block_records: Size,
   blank: T,
 ) -> Buffers<T, K> {
   claim result.records.size == buffers * block_records
+  claim result.blocks.size == buffers and result.block_records == block_records
+  claim result.history.runs == runs and every tags in result.history.tags { tags.is_empty() }
 
   Buffers {
     records: List.filled(buffers * block_records, blank),
     block_records,
-    last_key_of_run: List.filled(runs, none),
+    last_key_of_run: List.filled(runs.size, none),
     key_ranges: List.filled(buffers, none),
+    blocks: proof_only(List.filled(buffers, none)),
+    inputs: proof_only(runs.map(_ => nothing<T>())),
+    history: proof_only(History<K> { runs, tags: runs.map(_ => nothing<Tag<K>>()) }),
   }
 }
 
@@ -54,75 +89,117 @@ internal fn Buffers.load<T: Owned, K: Ordered + Copy + Owned, E>(
   key: pure fn(T) -> K,
   fill: fn(Read, edit [T]) fails E,
 ) -> K fails E | Unsorted {
-  spec from = buffer * old @block_records
-  spec to = from + block.records
-  spec previous = (old @last_key_of_run)[block.run]
-
-  claim @records.size == old @records.size
-
-  // A block is only accepted if it's in order, after the run's block before it.
-  claim if succeeds {
-    is_sorted_after(previous, @records[from..to], key)
-      and result == key(@records[to - 1])
-      and @last_key_of_run[block.run] == result
-  }
-
-  // A refusal names the first record that's out of order.
-  claim if fails Unsorted(fault) {
-    at = from + fault.record - block.first_record
-    fault.run == block.run
-      and from <= at < to
-      and is_sorted_after(previous, @records[from..at], key)
-      and not is_sorted_after(previous, @records[from..at + 1], key)
-  }
+  proved require @can_load(block, buffer) and @is_keyed_by(key)
+  claim @records.size == old @records.size and @block_records == old @block_records
+  claim if succeeds { @has_added(block, buffer, old self) }
+  claim if succeeds { @is_keyed_by(key) }
+  claim if succeeds { result == @history.last_key(block.run) }
 
   start = @start_of(buffer)
+  proof buffers_are_apart(@blocks.size, @block_records, buffer)
+  @blocks = proof_only(@blocks.with_item_at(buffer, none))
   edit records = @records[start..start + block.records]
   fill(block, edit records)
 
-  first_key = key(records[0])
-  previous_key = @last_key_of_run[block.run] else first_key
-  if count_unsorted(previous_key, records, key) > 0 {
-    var index: Size = 0, before = previous_key
-    while count_unsorted(before, records[index..index + 1], key) == 0 {
-      invariant index <= records.size and is_sorted_after(previous_key, records[..index], key)
-      invariant identical(before, if index == 0 { previous_key } else { key(records[index - 1]) })
+  keys = check_order(block, @last_key_of_run[block.run], records, key)
+  range = KeyRange { first: key(records[0]), last: key(records[records.size - 1]) }
+  @note_block(block, buffer, range, keys)
+  range.last
+}
 
-      before = key(records[index])
-      index += 1
-    }
-
-    fail Unsorted { run: block.run, record: block.first_record + index }
+fn Buffers.note_block<T: Owned, K: Ordered + Copy + Owned>(
+  edit self,
+  block: Read,
+  buffer: Size,
+  range: KeyRange<K>,
+  keys: ProofOnly<List<K>>,
+) {
+  spec from = buffer * old @block_records
+  proved require @can_load(block, buffer) and keys.size == block.records
+  proved require range.first == keys[0] and range.last == keys[keys.size - 1]
+  proved require if @last_key_of_run[block.run] is some(previous) { previous <= keys[0] }
+  proved require every at in 1..keys.size { keys[at - 1] <= keys[at] }
+  claim identical(@records, old @records) and @block_records == old @block_records
+  claim @has_added(block, buffer, old self) and @last_key_of_run[block.run] == range.last
+  claim every position in block.first_record..@inputs[block.run].size {
+    at = position - block.first_record
+    identical(@inputs[block.run][position], @records[from + at])
+      and @history.tags[block.run][position].key == keys[at]
   }
 
-  last_key = key(records[records.size - 1])
-  @last_key_of_run[block.run] = last_key
-  @key_ranges[buffer] = KeyRange { first: first_key, last: last_key }
-  last_key
+  @last_key_of_run[block.run] = range.last
+  @key_ranges[buffer] = range
+
+  proof buffers_are_apart(@blocks.size, @block_records, buffer)
+  spec tags = with_block(@history.tags[block.run], block.run, from, keys)
+  proof neighbors_give_order(tags)
+  @blocks = proof_only(@blocks.with_item_at(buffer, block))
+  @inputs = proof_only(with_records(@inputs, block.run, @records[from..from + block.records]))
+  @history = proof_only(History { ..@history, tags: @history.tags.with_item_at(block.run, tags) })
+}
+
+// Returns the records' keys, for proofs. `previous` is the last key of the run's block before.
+fn check_order<T: Owned, K: Ordered + Copy + Owned>(
+  block: Read,
+  previous: K?,
+  records: [T],
+  key: pure fn(T) -> K,
+) -> ProofOnly<List<K>> fails Unsorted {
+  // A block is refused if and only if it's out of order, and by the first record that's at fault.
+  claim succeeds == is_sorted_after(previous, records, key)
+  claim if fails Unsorted(fault) {
+    at = fault.record - block.first_record
+    fault.run == block.run
+      and 0 <= at < records.size
+      and is_sorted_after(previous, records[..at], key)
+      and not is_sorted_after(previous, records[..at + 1], key)
+  }
+
+  claim if succeeds { are_keys_of(result, records, key) }
+
+  previous_key = previous else key(records[0])
+  (unsorted, keys) = count_unsorted(previous_key, records, key)
+  if unsorted == 0 { return keys }
+
+  var index: Size = 0, before = previous_key
+  while count_unsorted(before, records[index..index + 1], key).0 == 0 {
+    invariant index <= records.size and is_sorted_after(previous_key, records[..index], key)
+    invariant identical(before, if index == 0 { previous_key } else { key(records[index - 1]) })
+
+    before = key(records[index])
+    index += 1
+  }
+
+  fail Unsorted { run: block.run, record: block.first_record + index }
 }
 
 // Counts the records that are out of order. It doesn't stop at the first, so that it's vectorized.
+// Proofs also get the records' keys.
 simd fn count_unsorted<T: Owned, K: Ordered + Copy + Owned>(
   previous_key: K,
   records: [T],
   key: pure fn(T) -> K,
-) -> Int {
-  claim result >= 0
-  claim (result == 0) == is_sorted_after(previous_key, records, key)
+) -> (Int, ProofOnly<List<K>>) {
+  claim result.0 >= 0
+  claim (result.0 == 0) == is_sorted_after(previous_key, records, key)
+  claim are_keys_of(result.1, records, key)
 
   var last_key = previous_key, count = 0
+  var keys: ProofOnly<List<K>> = proof_only([])
   for _at, record in records {
     invariant count >= 0, (count == 0) == is_sorted_after(previous_key, records[.._at], key)
     invariant identical(last_key, if _at == 0 { previous_key } else { key(records[_at - 1]) })
+    invariant are_keys_of(keys, records[.._at], key)
 
     next_key = key(record)
+    keys = proof_only(keys + [next_key])
 
     // A key with a NaN anywhere in it isn't equal to itself.
     count += Int((not last_key <= next_key) | (next_key != next_key))
     last_key = next_key
   }
 
-  count
+  (count, keys)
 }
 
 spec fn is_sorted_after<T: Exact, K: Ordered + Exact>(
@@ -138,4 +215,103 @@ spec fn is_sorted_after<T: Exact, K: Ordered + Exact>(
         if previous is some(last) { last <= key(record) }
       }
   }
+}
+
+internal spec fn Buffers.extends(self, before: Buffers<T, K>) -> Bool {
+  @history.extends(before.history) and history.each_extends(@inputs, before.inputs)
+}
+
+internal spec fn Buffers.is_keyed_by(self, key: pure fn(T) -> K) -> Bool {
+  every run, input in @inputs {
+    every position, record in input { @history.tags[run][position].key == key(record) }
+  }
+}
+
+// Whether a run's tags have this block's records side by side, from `start` on.
+internal spec fn is_laid_out<K: Ordered + Owned>(block: Read, start: Int, tags: [Tag<K>]) -> Bool {
+  end = block.first_record + block.records
+  end <= tags.size and every position in block.first_record..end {
+    tags[position].place == start + position - block.first_record
+      and tags[position].ends_block == (position == end - 1)
+  }
+}
+
+spec fn nothing<T: Exact>() -> [T] { [] }
+
+// A run's tags, after a block with these keys has been loaded at `start`.
+spec fn with_block<K: Ordered + Owned>(
+  tags: [Tag<K>],
+  run: Int,
+  start: Int,
+  keys: [K],
+) -> [Tag<K>] {
+  opaque
+
+  claim result.size == tags.size + keys.size
+  claim every position, tag in result {
+    at = position - tags.size
+    tag
+      == if at < 0 {
+        tags[position]
+      } else {
+        Tag<K> { key: keys[at], run, position, place: start + at, ends_block: at == keys.size - 1 }
+      }
+  }
+
+  tags + range_list(0, keys.size).map(at => Tag<K> {
+    key: keys[at],
+    run,
+    position: tags.size + at,
+    place: start + at,
+    ends_block: at == keys.size - 1,
+  })
+}
+
+spec fn with_records<T: Owned>(inputs: [List<T>], run: Size, records: [T]) -> [List<T>] {
+  require run < inputs.size
+
+  inputs.with_item_at(run, inputs[run] + records)
+}
+
+spec fn are_keys_of<T: Owned, K: Ordered + Owned>(
+  keys: [K],
+  records: [T],
+  key: pure fn(T) -> K,
+) -> Bool {
+  keys.size == records.size and every at, record in records { keys[at] == key(record) }
+}
+
+// Whether this is the run's next block, and fits the buffer.
+internal spec fn Buffers.can_load(self, block: Read, buffer: Size) -> Bool {
+  buffer < @blocks.size
+    and 0 < block.records <= @block_records
+    and block.run < @inputs.size
+    and block.first_record == @history.tags[block.run].size
+    and block.first_record + block.records <= @history.runs[block.run].records
+}
+
+internal spec fn Buffers.has_added(self, block: Read, buffer: Size, before: Buffers<T, K>) -> Bool {
+  @extends(before)
+    and buffer < before.blocks.size
+    and @blocks == before.blocks.with_item_at(buffer, block)
+    and every run, tags in @history.tags {
+      tags.size == before.history.tags[run].size + if run == block.run { block.records } else { 0 }
+    }
+}
+
+proof fn buffers_are_apart(count: Int, size: Size, buffer: Size) {
+  require buffer < count
+  claim (buffer + 1) * size <= count * size
+  claim every other in 0..count {
+    other == buffer or (other + 1) * size <= buffer * size or (buffer + 1) * size <= other * size
+  }
+}
+
+proof fn neighbors_give_order<K: Ordered + Owned>(tags: [Tag<K>]) {
+  require every at in 1..tags.size { tags[at - 1].key <= tags[at].key }
+  claim every later in 0..tags.size {
+    every earlier in 0..later { tags[earlier].key <= tags[later].key }
+  }
+
+  if tags.size > 1 { neighbors_give_order(tags[..tags.size - 1]) }
 }

@@ -293,8 +293,8 @@ internal spec fn Forecaster.can_read(self, run: Int) -> Bool {
   0 <= run < @runs.size and @pool.unread()[run] > 0 and @free_ns[@runs[run].disk] <= @now_ns
 }
 
-internal spec fn Forecaster.is_starving(self, run: Size) -> Bool {
-  run < @runs.size and @pool.held()[run].is_empty() and @pool.unread()[run] > 0
+internal spec fn Forecaster.is_starving(self, run: Int) -> Bool {
+  0 <= run < @runs.size and @pool.held()[run].is_empty() and @pool.unread()[run] > 0
 }
 
 // The last key that was loaded, of a run that has more to read.

@@ -4,17 +4,22 @@
 // Spare buffers only appear then. So the disks can be left alone while records are merged, and
 // brought up to date afterward, with each decision made as of its own time.
 
+part proofs/supply
+
 import ./buffers { Buffers, Unsorted }
 import ./double_buffering { DoubleBuffering }
-import ./forecast { Forecaster, Read }
+import ./forecast { Assignment, Forecaster, Read }
+import ./history { History, Tag }
 import ./plan { Run, Setup }
+import ./timing
 
 pub type Supply<T: Owned, K: Ordered + Copy + Owned> {
   pub readonly setup: Setup,
   pub readonly memory: Buffers<T, K>,
   pub readonly forecaster: Forecaster<K>,
   pub readonly baseline: DoubleBuffering,
-  timed_records: Size = 0,  // How many merged records the clocks have counted.
+  pub readonly timed_records: Size = 0,        // How many merged records the clocks have counted.
+  pub readonly fronts: ProofOnly<List<Size>>,  // How many records are in each run's emptied blocks.
 }
 
 // Returns once every run has its first block.
@@ -25,15 +30,33 @@ internal fn Supply.start<T: Copy + Owned, K: Ordered + Copy + Owned, E>(
   key: pure fn(T) -> K,
   read: fn(Read, edit [T]) fails E,
 ) -> Supply<T, K> fails E | Unsorted {
-  var supply = Supply {
-    setup,
-    memory: Buffers<T, K>.new(runs.size, setup.buffers, setup.block_records, blank),
-    forecaster: Forecaster<K>.new(runs, setup),
-    baseline: DoubleBuffering(runs, setup),
+  proved require setup.can_merge(runs)
+  claim if succeeds {
+    result.is_ready(key)
+      and result.history().runs == runs
+      and result.setup == setup
+      and result.timed_records == 0
+      and every front in result.fronts { front == 0 }
   }
 
+  var supply = Supply {
+    setup,
+    memory: Buffers<T, K>.new(runs, setup.buffers, setup.block_records, blank),
+    forecaster: Forecaster<K>.new(runs, setup),
+    baseline: DoubleBuffering(runs, setup),
+    fronts: proof_only(List.filled(runs.size, 0)),
+  }
+
+  spec empty = supply
   supply.start_reads(key, read)
-  for run in 0..runs.size { supply.await_block(run, key, read) }
+  for run in 0..runs.size {
+    invariant supply.is_valid(key) and supply.forecaster.next_read() is none
+    invariant supply.only_read_since(empty)
+    invariant every earlier in 0..run { not supply.forecaster.is_starving(earlier) }
+
+    supply.await_block(run, key, read)
+  }
+
   supply.forecaster.count_startup()
   supply
 }
@@ -47,24 +70,68 @@ internal fn Supply.empty_block<T: Owned, K: Ordered + Copy + Owned, E>(
   key: pure fn(T) -> K,
   read: fn(Read, edit [T]) fails E,
 ) fails E | Unsorted {
+  proved require @is_ready(key) and @can_empty(run)
+  proved require @timed_records <= merged <= plan.total_records(@history().runs)
+  claim if succeeds {
+    @is_ready(key)
+      and @memory.extends(old @memory)
+      and @setup == old @setup
+      and @timed_records == merged
+      and @fronts == (old @fronts).with_item_at(run, (old self).block_end(run))
+  }
+
   @count_work(run, merged)
+  spec counted = self
   while @forecaster.is_behind() {
+    invariant @is_ready(key) and @only_read_since(counted)
+    decreases @forecaster.steps_left()
+
     @forecaster.finish_read()
     @start_reads(key, read)
   }
 
   @forecaster.catch_up()
-  @forecaster.release(run)
+  prove @can_empty(run)
+  @release(run)
   @start_reads(key, read)
   @await_block(run, key, read)
   @forecaster.count_stall()
 }
 
 fn Supply.count_work(edit self, run: Size, merged: Size) {
+  proved require @is_in_step() and run < @history().runs.size
+  proved require @timed_records <= merged <= plan.total_records(@history().runs)
+  claim never panics
+  claim @is_in_step() and @timed_records == merged and @forecaster.only_counted(old @forecaster)
+  claim @forecaster.timing.elapsed_ns >= old @forecaster.timing.elapsed_ns
+  claim identical(@memory, old @memory) and @fronts == old @fronts and @setup == old @setup
+
   work_ns = (merged - @timed_records) * @setup.record_ns
   @timed_records = merged
   @baseline.empty_block(run, work_ns)
   @forecaster.count_work(work_ns)
+}
+
+fn Supply.release(edit self, run: Size) {
+  proved require @is_in_step() and @has_chains_loaded() and @can_empty(run)
+  claim never panics
+  claim @is_in_step() and @has_chains_loaded()
+  claim @fronts == (old @fronts).with_item_at(run, (old self).block_end(run))
+  claim identical(@memory, old @memory)
+    and @timed_records == old @timed_records
+    and @setup == old @setup
+  claim every other in 0..@fronts.size {
+    if other != run and @forecaster.is_starving(other) { (old @forecaster).is_starving(other) }
+  }
+
+  spec before = self
+  spec end = @block_end(run)
+  @forecaster.release(run)
+  @fronts = proof_only(@fronts.with_item_at(run, end))
+  proof release_keeps_stretch(before.stretch_of(run), @stretch_of(run), @memory.blocks)
+  prove every other in 0..@fronts.size {
+    other == run or @stretch_of(other) == before.stretch_of(other)
+  }
 }
 
 // Runs the disks until the run has a loaded block, unless it has finished.
@@ -74,7 +141,18 @@ fn Supply.await_block<T: Owned, K: Ordered + Copy + Owned, E>(
   key: pure fn(T) -> K,
   read: fn(Read, edit [T]) fails E,
 ) fails E | Unsorted {
+  proved require @is_valid(key) and @forecaster.next_read() is none and run < @fronts.size
+  claim if succeeds {
+    @is_valid(key)
+      and @forecaster.next_read() is none
+      and @only_read_since(old self)
+      and not @forecaster.is_starving(run)
+  }
+
   while @forecaster.is_waiting_for(run) {
+    invariant @is_valid(key) and @forecaster.next_read() is none and @only_read_since(old self)
+    decreases @forecaster.steps_left()
+
     @forecaster.finish_read()
     @start_reads(key, read)
   }
@@ -85,7 +163,44 @@ fn Supply.start_reads<T: Owned, K: Ordered + Copy + Owned, E>(
   key: pure fn(T) -> K,
   read: fn(Read, edit [T]) fails E,
 ) fails E | Unsorted {
+  proved require @is_valid(key)
+  claim if succeeds {
+    @is_valid(key)
+      and @forecaster.next_read() is none
+      and @only_read_since(old self)
+      and @forecaster.now_ns == old @forecaster.now_ns
+  }
+
   while @forecaster.next_read() is some(next) {
-    @forecaster.start_read(next, @memory.load(next.block, next.buffer, key, read))
+    invariant @is_valid(key) and @only_read_since(old self)
+    invariant @forecaster.now_ns == old @forecaster.now_ns
+    decreases @forecaster.steps_left()
+
+    @start_read(next, key, read)
+  }
+}
+
+fn Supply.start_read<T: Owned, K: Ordered + Copy + Owned, E>(
+  edit self,
+  next: Assignment,
+  key: pure fn(T) -> K,
+  read: fn(Read, edit [T]) fails E,
+) fails E | Unsorted {
+  proved require @is_valid(key) and @forecaster.next_read() == next
+  claim if succeeds {
+    @is_valid(key)
+      and @only_read_since(old self)
+      and @forecaster.now_ns == old @forecaster.now_ns
+      and @forecaster.steps_left() < (old @forecaster).steps_left()
+  }
+
+  spec before = self
+  prove next.block.first_record == @history().tags[next.block.run].size by {
+    unfold @stretch_of(next.block.run).is_in(@memory.blocks)
+  }
+
+  @forecaster.start_read(next, @memory.load(next.block, next.buffer, key, read))
+  prove every run in 0..@fronts.size { @stretch_of(run).is_in(@memory.blocks) } by {
+    load_keeps_stretch(before.stretch_of(run), @stretch_of(run), before.memory.blocks, next)
   }
 }

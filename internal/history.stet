@@ -1,0 +1,69 @@
+// What the proofs know of the records that have been read. Nothing here is compiled.
+
+import ./plan { Run }
+
+// One record: its key, where it is in its run, and where it was put in `Buffers.records`.
+pub spec data Tag<K: Ordered + Owned> {
+  key: K,
+  run: Int,
+  position: Int,
+  place: Int,
+  ends_block: Bool,
+}
+
+// The order of the output: by key, then by run number, and then as they were in the run.
+pub spec fn Tag.precedes(self, other: Tag<K>) -> Bool {
+  @key < other.key or (@key == other.key and @wins_tie_with(other))
+}
+
+pub spec fn Tag.wins_tie_with(self, other: Tag<K>) -> Bool {
+  @run < other.run or (@run == other.run and @position < other.position)
+}
+
+// For each run, a tag for every record that has been read, even if its buffer has been used again.
+pub spec data History<K: Ordered + Owned> { runs: List<Run>, tags: List<List<Tag<K>>> }
+
+pub spec fn History.is_valid(self) -> Bool {
+  @tags.size == @runs.size
+    and (every run, tags in @tags { tags.size <= @runs[run].records })
+    and (every run, tags in @tags {
+      every position, tag in tags { tag.run == run and tag.position == position }
+    })
+    and every tags in @tags {
+      every later in 0..tags.size {
+        every earlier in 0..later { tags[earlier].key <= tags[later].key }
+      }
+    }
+}
+
+pub spec fn History.has(self, tag: Tag<K>) -> Bool {
+  0 <= tag.run < @tags.size
+    and 0 <= tag.position < @tags[tag.run].size
+    and @tags[tag.run][tag.position] == tag
+}
+
+// Whether no record that's still on a disk could come before this one.
+pub spec fn History.is_settled(self, tag: Tag<K>) -> Bool {
+  @tags.size == @runs.size and every run, tags in @tags {
+    if tags.size < @runs[run].records { tags.size > 0 and not tags[tags.size - 1].precedes(tag) }
+  }
+}
+
+pub spec fn History.extends(self, before: History<K>) -> Bool {
+  @runs == before.runs and each_extends(@tags, before.tags)
+}
+
+pub spec fn each_extends<T: Exact>(lists: [List<T>], before: [List<T>]) -> Bool {
+  lists.size == before.size and every run, list in before {
+    list.size <= lists[run].size
+      and every position, item in list { identical(lists[run][position], item) }
+  }
+}
+
+pub spec fn History.last_key(self, run: Int) -> K? {
+  if 0 <= run < @tags.size and @tags[run].size > 0 {
+    @tags[run][@tags[run].size - 1].key
+  } else {
+    none
+  }
+}

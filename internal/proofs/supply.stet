@@ -1,0 +1,163 @@
+// How a Supply's parts agree with each other, and what a merge can rely on.
+
+part of supply
+
+internal spec fn Supply.history(self) -> History<K> { @memory.history }
+
+// The state between a merge's calls. Every run that has records left has its current block.
+internal spec fn Supply.is_ready(self, key: pure fn(T) -> K) -> Bool {
+  @is_valid(key)
+    and @forecaster.next_read() is none
+    and @forecaster.now_ns <= @forecaster.timing.elapsed_ns
+    and every run in 0..@fronts.size { not @forecaster.is_starving(run) }
+}
+
+// Where the run's current block ends.
+internal spec fn Supply.block_end(self, run: Int) -> Size {
+  require 0 <= run < @fronts.size, run < @history().runs.size
+
+  min(@fronts[run] + @setup.block_records, @history().runs[run].records)
+}
+
+// A merge can only have emptied a block if no unread record could come before its last one.
+internal spec fn Supply.can_empty(self, run: Size) -> Bool {
+  run < @fronts.size
+    and run < @history().runs.size
+    and @fronts[run] < @block_end(run) <= @history().tags[run].size
+    and @history().is_settled(@history().tags[run][@block_end(run) - 1])
+}
+
+internal spec fn Supply.is_valid(self, key: pure fn(T) -> K) -> Bool {
+  @is_in_step() and @has_chains_loaded() and @memory.is_keyed_by(key)
+}
+
+// The parts are all for the same merge, and both clocks have counted the same work.
+internal spec fn Supply.is_in_step(self) -> Bool {
+  @forecaster.runs == @history().runs
+    and @forecaster.setup == @setup
+    and @baseline.job == @forecaster.job()
+    and @memory.block_records == @setup.block_records
+    and @memory.blocks.size == @setup.buffers
+    and timing.work_ns(@forecaster.timing) == @timed_records * @setup.record_ns
+    and timing.work_ns(@baseline.timing) == @timed_records * @setup.record_ns
+}
+
+// Each run's chain holds the blocks between its front and all that has been read of it, and its
+// forecast is by the last key of those.
+internal spec fn Supply.has_chains_loaded(self) -> Bool {
+  @fronts.size == @forecaster.runs.size
+    and @fronts.size == @history().runs.size
+    and (every run in 0..@fronts.size { @stretch_of(run).is_in(@memory.blocks) })
+    and every run, unread in @forecaster.pool.unread() {
+      unread == 0 or @forecaster.last_key(run) == @history().last_key(run)
+    }
+}
+
+// The part of a run that's in memory, from record `front` up to `back`, and the buffers that hold
+// it.
+spec data Stretch {
+  run: Int,
+  records: Int,
+  block_records: Int,
+  blocks: Int,
+  unread_blocks: Int,
+  front: Int,
+  back: Int,
+  chain: List<Size>,
+}
+
+spec fn Supply.stretch_of(self, run: Int) -> Stretch {
+  require 0 <= run < @fronts.size, run < @forecaster.runs.size, run < @history().runs.size
+
+  Stretch {
+    run,
+    records: @forecaster.runs[run].records,
+    block_records: @setup.block_records,
+    blocks: @setup.blocks_in(@forecaster.runs[run]),
+    unread_blocks: @forecaster.pool.unread()[run],
+    front: @fronts[run],
+    back: @history().tags[run].size,
+    chain: @forecaster.pool.held()[run],
+  }
+}
+
+spec fn Stretch.is_in(self, buffers: [Read?]) -> Bool {
+  opaque
+
+  claim if result {
+    (@unread_blocks == 0) == (@back == @records)
+      and @front <= @back
+      and @chain.is_empty() == (@front == @back)
+  }
+
+  claim if result and @chain.size == 1 { @back == min(@front + @block_records, @records) }
+
+  @adds_up() and every at, buffer in @chain {
+    buffer < buffers.size and buffers[buffer] is some(block) and @has_block(at, block)
+  }
+}
+
+spec fn Stretch.adds_up(self) -> Bool {
+  blocks_read = @blocks - @unread_blocks
+  @block_records > 0
+    and @unread_blocks >= 0
+    and (@blocks - 1) * @block_records < @records <= @blocks * @block_records
+    and @back == min(blocks_read * @block_records, @records)
+    and @front == min((blocks_read - @chain.size) * @block_records, @records)
+}
+
+spec fn Stretch.has_block(self, at: Int, block: Read) -> Bool {
+  block.run == @run
+    and block.first_record == @front + at * @block_records
+    and block.records == min(@block_records, @records - block.first_record)
+}
+
+// Loading a block into a spare buffer lengthens its run's stretch, and leaves any other alone.
+proof fn load_keeps_stretch(before: Stretch, after: Stretch, buffers: [Read?], next: Assignment) {
+  require before.is_in(buffers), next.buffer < buffers.size, not before.chain.has(next.buffer)
+  require if next.block.run != before.run {
+    after == before
+  } else {
+    before.unread_blocks > 0
+      and next.block.first_record == (before.blocks - before.unread_blocks) * before.block_records
+      and next.block.records == min(before.block_records, before.records - next.block.first_record)
+      and after == Stretch {
+        ..before,
+        unread_blocks: before.unread_blocks - 1,
+        back: before.back + next.block.records,
+        chain: before.chain + [next.buffer],
+      }
+  }
+
+  claim after.is_in(buffers.with_item_at(next.buffer, next.block))
+
+  unfold before.is_in(buffers)
+  unfold after.is_in(buffers.with_item_at(next.buffer, next.block))
+}
+
+proof fn release_keeps_stretch(before: Stretch, after: Stretch, buffers: [Read?]) {
+  require before.is_in(buffers), not before.chain.is_empty()
+  require after == Stretch {
+    ..before,
+    front: min(before.front + before.block_records, before.records),
+    chain: before.chain[1..],
+  }
+
+  claim after.is_in(buffers)
+
+  unfold before.is_in(buffers)
+  unfold after.is_in(buffers)
+}
+
+// Whether all that has happened is that the disks have run.
+spec fn Supply.only_read_since(self, before: Supply<T, K>) -> Bool {
+  @memory.extends(before.memory)
+    and @setup == before.setup
+    and @fronts == before.fronts
+    and @timed_records == before.timed_records
+    and @forecaster.timing == before.forecaster.timing
+    and @forecaster.steps_left() <= before.forecaster.steps_left()
+    and every run in 0..@fronts.size {
+      if @forecaster.is_starving(run) { before.forecaster.is_starving(run) }
+    }
+}

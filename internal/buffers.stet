@@ -222,9 +222,7 @@ internal spec fn Buffers.extends(self, before: Buffers<T, K>) -> Bool {
 }
 
 internal spec fn Buffers.is_keyed_by(self, key: pure fn(T) -> K) -> Bool {
-  every run, input in @inputs {
-    every position, record in input { @history.tags[run][position].key == key(record) }
-  }
+  @history.has_keys_of(@inputs, key)
 }
 
 // Whether a run's tags have this block's records side by side, from `start` on.

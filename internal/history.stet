@@ -67,3 +67,37 @@ pub spec fn History.last_key(self, run: Int) -> K? {
     none
   }
 }
+
+internal spec fn History.has_keys_of<K: Ordered + Owned, T: Owned>(
+  self,
+  inputs: [List<T>],
+  key: pure fn(T) -> K,
+) -> Bool {
+  inputs.size == @tags.size and every run, input in inputs {
+    input.size == @tags[run].size
+      and every position, record in input { @tags[run][position].key == key(record) }
+  }
+}
+
+internal spec fn stays_settled<K: Ordered + Owned>(
+  tag: Tag<K>,
+  before: History<K>,
+  after: History<K>,
+) -> Bool {
+  after.has(tag) and after.is_settled(tag) and every other: Tag<K> {
+    if after.has(other) { before.has(other) or tag.precedes(other) }
+  }
+}
+
+internal proof fn settled_for_good<K: Ordered + Owned>(
+  tag: Tag<K>,
+  before: History<K>,
+  after: History<K>,
+) {
+  require before.is_valid(),
+    after.is_valid(),
+    after.extends(before),
+    before.has(tag),
+    before.is_settled(tag)
+  claim stays_settled(tag, before, after)
+}

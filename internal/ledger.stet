@@ -1,0 +1,179 @@
+// What the proofs know of the output, and what it means to be a merge. Nothing here is compiled.
+//
+// Both ways of merging show that each record that they take `is_next`. The rest follows from that.
+
+import ./history { History, Tag, settled_for_good, stays_settled }
+import ./plan
+
+pub spec data Origin { run: Int, position: Int }
+
+// All the records that `emit` has accepted, and where each one came from.
+pub spec data Output<T: Owned> { records: List<T>, origins: List<Origin> }
+
+// The spec's first rule.
+pub spec fn Output.is_merge_of<T: Owned, K: Ordered + Owned>(
+  self,
+  inputs: [List<T>],
+  key: pure fn(T) -> K,
+) -> Bool {
+  // Each record is one of the inputs', unchanged.
+  @origins.size == @records.size
+    and (every at, origin in @origins {
+      0 <= origin.run < inputs.size
+        and 0 <= origin.position < inputs[origin.run].size
+        and identical(@records[at], inputs[origin.run][origin.position])
+    })
+    // None is left out.
+    and (every run, input in inputs {
+      every position in 0..input.size { @origins.has(Origin { run, position }) }
+    })
+    // They rise strictly by key, run and position, so none comes out twice.
+    and every at in 1..@records.size {
+      (a, b) = (@origins[at - 1], @origins[at])
+      (a_key, b_key) = (key(inputs[a.run][a.position]), key(inputs[b.run][b.position]))
+      a_key < b_key
+        or (a_key == b_key and (a.run < b.run or (a.run == b.run and a.position < b.position)))
+    }
+}
+
+// The records that a merge has taken, in order, and how many that is of each run.
+pub spec data Ledger<K: Ordered + Owned> { tags: List<Tag<K>>, taken: List<Int> }
+
+internal spec fn Ledger.new(history: History<K>) -> Ledger<K> {
+  claim if history.is_valid() { result.is_valid(history) }
+
+  Ledger { tags: [], taken: history.runs.map(_ => 0) }
+}
+
+// Whether this is how the merge has to begin, whatever the unread records are.
+internal spec fn Ledger.is_valid(self, history: History<K>) -> Bool {
+  opaque
+
+  claim if result { history.is_valid() and @fits(history) }
+
+  history.is_valid()
+    and @fits(history)
+    and @tags.size == @taken.sum()
+    and (every tag in @tags { history.has(tag) and history.is_settled(tag) })
+    and (every at in 1..@tags.size { @tags[at - 1].precedes(@tags[at]) })
+    and every other: Tag<K> {
+      if history.has(other) {
+        if @has_taken(other) {
+          @tags.has(other)
+        } else {
+          every tag in @tags { tag.precedes(other) }
+        }
+      }
+    }
+}
+
+internal spec fn Ledger.fits(self, history: History<K>) -> Bool {
+  @taken.size == history.tags.size
+    and every run, count in @taken { 0 <= count <= history.tags[run].size }
+}
+
+internal spec fn Ledger.has_taken(self, tag: Tag<K>) -> Bool {
+  0 <= tag.run < @taken.size and tag.position < @taken[tag.run]
+}
+
+// Whether this is the first of all the records that are left, in memory or on a disk.
+internal spec fn Ledger.is_next(self, tag: Tag<K>, history: History<K>) -> Bool {
+  history.has(tag) and history.is_settled(tag) and not @has_taken(tag) and every other: Tag<K> {
+    if history.has(other) and other.precedes(tag) { @has_taken(other) }
+  }
+}
+
+internal spec fn Ledger.after(self, tag: Tag<K>) -> Ledger<K> {
+  if not 0 <= tag.run < @taken.size { return self }
+  Ledger { tags: @tags + [tag], taken: @taken.with_item_at(tag.run, tag.position + 1) }
+}
+
+internal proof fn take_next<K: Ordered + Owned>(
+  ledger: Ledger<K>,
+  tag: Tag<K>,
+  history: History<K>,
+) {
+  require ledger.is_valid(history), ledger.is_next(tag, history)
+  claim tag.position == ledger.taken[tag.run]
+  claim ledger.after(tag).is_valid(history)
+
+  prove history.has(history.tags[tag.run][ledger.taken[tag.run]])
+  prove tag.position == ledger.taken[tag.run]
+
+  unfold ledger.is_valid(history)
+  unfold ledger.after(tag).is_valid(history)
+}
+
+internal proof fn read_more<K: Ordered + Owned>(
+  ledger: Ledger<K>,
+  before: History<K>,
+  after: History<K>,
+) {
+  require ledger.is_valid(before), after.is_valid(), after.extends(before)
+  claim ledger.is_valid(after)
+
+  unfold ledger.is_valid(before)
+  prove every tag in ledger.tags { stays_settled(tag, before, after) } by {
+    settled_for_good(tag, before, after)
+  }
+
+  unfold ledger.is_valid(after)
+}
+
+internal proof fn within_total<K: Ordered + Owned>(ledger: Ledger<K>, history: History<K>) {
+  require ledger.is_valid(history)
+  claim ledger.tags.size <= plan.total_records(history.runs)
+
+  unfold ledger.is_valid(history)
+  counts_within_total(ledger.taken, history.runs)
+}
+
+proof fn counts_within_total(counts: [Int], runs: [plan.Run]) {
+  require counts.size == runs.size, every run, count in counts { count <= runs[run].records }
+  claim counts.sum() <= plan.total_records(runs)
+
+  if runs.size > 0 {
+    counts_within_total(counts[..runs.size - 1], runs[..runs.size - 1])
+  }
+}
+
+internal spec fn are_records_of<T: Owned, K: Ordered + Owned>(
+  tags: [Tag<K>],
+  records: [T],
+  inputs: [List<T>],
+) -> Bool {
+  records.size == tags.size and every at, tag in tags {
+    0 <= tag.run < inputs.size
+      and 0 <= tag.position < inputs[tag.run].size
+      and identical(records[at], inputs[tag.run][tag.position])
+  }
+}
+
+internal spec fn Ledger.output<K: Ordered + Owned, T: Owned>(self, records: [T]) -> Output<T> {
+  Output { records, origins: @tags.map(tag => Origin { run: tag.run, position: tag.position }) }
+}
+
+internal proof fn finish<T: Owned, K: Ordered + Owned>(
+  ledger: Ledger<K>,
+  history: History<K>,
+  records: [T],
+  inputs: [List<T>],
+  key: pure fn(T) -> K,
+) {
+  require ledger.is_valid(history), are_records_of(ledger.tags, records, inputs)
+  require history.has_keys_of(inputs, key)
+  require every run, count in ledger.taken { count == history.runs[run].records }
+  claim ledger.output(records).is_merge_of(inputs, key)
+
+  unfold ledger.is_valid(history)
+  spec origins = ledger.output(records).origins
+  prove every at, tag in ledger.tags {
+    origins[at] == Origin { run: tag.run, position: tag.position }
+  }
+
+  prove every run, input in inputs {
+    every position in 0..input.size { origins.has(Origin { run, position }) }
+  } by {
+    prove history.has(history.tags[run][position])
+  }
+}

@@ -3,8 +3,10 @@
 
 import ./buffers { Unsorted }
 import ./forecast { Read }
+import ./ledger { Ledger, Output, are_records_of, finish, read_more, take_next, within_total }
+import ./outlet
 import ./plan { Run }
-import ./supply { Supply }
+import ./supply { Supply, ready_to_merge }
 import ./tournament { Entry, Tournament }
 
 // What's left of a run's current block, as positions in `Buffers.records`, and of the run after it.
@@ -21,39 +23,135 @@ internal fn merge<T: Copy + Owned, K: Ordered + Copy + Owned, E>(
   key: pure fn(T) -> K,
   read: fn(Read, edit [T]) fails E,
   emit: fn([T]) fails E,
-) fails E | Unsorted {
+) -> ProofOnly<Output<T>> fails E | Unsorted {
+  proved require supply.is_fresh(runs, key)
+  claim if succeeds {
+    result.is_merge_of(supply.memory.inputs, key) and supply.is_spent(runs, old supply.setup)
+  }
+
+  proof ready_to_merge(supply, key)
+  var done: ProofOnly<Ledger<K>> = proof_only(Ledger<K>.new(supply.history()))
   block_records = supply.setup.block_records
   var cursors = runs.map(run => Cursor { records_after: run.records })
   var first_keys = List<Entry<K>>()
-  for run, edit cursor in cursors {
+  for run in 0..runs.size {
+    invariant cursors.size == runs.size
+    invariant every other, cursor in cursors {
+      if other >= run {
+        cursor.records_after == runs[other].records
+      } else {
+        runs[other].records == 0
+          or (cursor.is_at(other, 0, supply) and any entry in first_keys { entry.run == other })
+      }
+    }
+
+    invariant every entry in first_keys {
+      entry.run < run
+        and supply.history().tags[entry.run].size > 0
+        and entry.key == supply.history().tags[entry.run][0].key
+    }
+
+    invariant every j in 0..first_keys.size {
+      every i in 0..j { first_keys[i].run != first_keys[j].run }
+    }
+
+    prove supply.has_current_block(run)
     buffer = supply.forecaster.current_buffer(run) else continue
+    prove supply.history().has(supply.history().tags[run][0])
+    edit cursor = cursors[run]
     cursor.enter_block(supply.memory.start_of(buffer), block_records)
     first_keys.push(Entry { key: key(supply.memory.records[cursor.at]), run })
   }
 
   var tree = Tournament<K>.new(first_keys)
   var output = List.filled(block_records, blank), filled: Size = 0, merged: Size = 0
+  var sent: ProofOnly<List<T>> = proof_only([])
   while tree.winner() is not none {
-    (moved, emptied) =
-      merge_some(supply.memory.records, edit cursors, edit tree, edit output[filled..], key)
+    invariant supply.is_ready(key)
+      and supply.history().runs == runs
+      and supply.setup == old supply.setup
+    invariant done.is_valid(supply.history())
+      and supply.timed_records <= merged
+      and merged == done.tags.size
+    invariant cursors.size == runs.size
+      and every other: Size { is_tracked(other, cursors, tree, done, supply) }
+    invariant filled < output.size and output.size == block_records
+    invariant are_records_of(done.tags, sent + output[..filled], supply.memory.inputs)
+    invariant tree.winner() is not none or supply.timed_records == merged
+    decreases plan.total_records(runs) - merged
+
+    proof ready_to_merge(supply, key)
+    (moved, emptied) = merge_some(
+      supply.memory.records,
+      edit cursors,
+      edit tree,
+      edit output[filled..],
+      key,
+      edit done,
+      proof_only(supply),
+    )
+    proof within_total(done, supply.history())
     merged += moved
     filled += moved
     if filled == output.size {
-      emit(output)
+      outlet.send(output, edit sent, emit)
       filled = 0
     }
 
     run = emptied else continue
+    spec before = supply
     supply.empty_block(run, merged, key, read)
-    if supply.forecaster.current_buffer(run) is some(buffer) {
-      cursors[run].enter_block(supply.memory.start_of(buffer), block_records)
-      tree.advance(run, key(supply.memory.records[cursors[run].at]))
-    } else {
-      tree.remove(run)
+    proof read_more(done, before.history(), supply.history())
+    prove every other: Size {
+      other == run or is_tracked(other, cursors, tree, done, supply)
+    } by {
+      prove other == run or is_tracked(other, cursors, tree, done, before)
     }
+
+    enter_next_block(supply, run, edit cursors, edit tree, key, done)
   }
 
-  if filled > 0 { emit(output[..filled]) }
+  if filled > 0 { outlet.send(output[..filled], edit sent, emit) }
+  prove every run in 0..runs.size { done.taken[run] == runs[run].records } by {
+    prove is_tracked(run, cursors, tree, done, supply)
+  }
+
+  proof finish(done, supply.history(), sent, supply.memory.inputs, key)
+  proof_only(done.output(sent))
+}
+
+// Moves on to the run's next block, or takes the run out of the tree if it has none.
+fn enter_next_block<T: Owned, K: Ordered + Copy + Owned>(
+  supply: Supply<T, K>,
+  run: Size,
+  edit cursors: [Cursor],
+  edit tree: Tournament<K>,
+  key: pure fn(T) -> K,
+  done: ProofOnly<Ledger<K>>,
+) {
+  proved require supply.is_ready(key)
+    and done.fits(supply.history())
+    and cursors.size == supply.fronts.size
+  proved require run < cursors.size
+    and tree.key_of(run) is not none
+    and done.taken[run] == supply.fronts[run]
+  proved require cursors[run].records_after
+    == supply.history().runs[run].records - supply.fronts[run]
+  proved require every other: Size {
+    other == run or is_tracked(other, cursors, tree, done, supply)
+  }
+
+  claim every other: Size { is_tracked(other, cursors, tree, done, supply) }
+
+  proof ready_to_merge(supply, key)
+  prove supply.has_current_block(run)
+  if supply.forecaster.current_buffer(run) is some(buffer) {
+    prove supply.history().has(supply.history().tags[run][supply.fronts[run]])
+    cursors[run].enter_block(supply.memory.start_of(buffer), supply.setup.block_records)
+    tree.advance(run, key(supply.memory.records[cursors[run].at]))
+  } else {
+    tree.remove(run)
+  }
 }
 
 fn Cursor.enter_block(edit self, start: Size, block_records: Size) {
@@ -71,16 +169,112 @@ fn merge_some<T: Copy + Owned, K: Ordered + Copy + Owned>(
   edit tree: Tournament<K>,
   edit output: [T],
   key: pure fn(T) -> K,
+  edit done: ProofOnly<Ledger<K>>,
+  supply: ProofOnly<Supply<T, K>>,
 ) -> (Size, Size?) {
+  spec known = supply.history()
+  spec earlier = old done.tags
+  proved require identical(records, supply.memory.records) and supply.has_unmerged_records(key)
+  proved require every run in 0..supply.fronts.size { supply.has_current_block(run) }
+  proved require done.is_valid(known) and cursors.size == supply.fronts.size
+  proved require every run: Size { is_tracked(run, cursors, tree, done, supply) }
+  claim done.is_valid(known) and min(1, output.size) <= result.0 <= output.size
+  claim earlier.is_prefix_of(done.tags)
+    and are_records_of(done.tags[earlier.size..], output[..result.0], supply.memory.inputs)
+  claim every run: Size {
+    run == result.1 or is_tracked(run, cursors, tree, done, supply)
+  }
+
+  claim if result.1 is some(run) {
+    supply.can_empty(run)
+      and done.taken[run] == supply.block_end(run)
+      and tree.key_of(run) is not none
+      and cursors[run].records_after == known.runs[run].records - supply.block_end(run)
+  }
+
   for moved in 0..output.size {
+    invariant done.is_valid(known) and earlier.is_prefix_of(done.tags)
+    invariant are_records_of(done.tags[earlier.size..], output[..moved], supply.memory.inputs)
+    invariant every other: Size { is_tracked(other, cursors, tree, done, supply) }
+
     run = tree.winner() else panic("the caller stops when the last run has finished")
+    prove is_tracked(run, cursors, tree, done, supply) and supply.has_current_block(run)
+    spec tag = known.tags[run][done.taken[run]]
+    proof {
+      winner_is_next(run, cursors, tree, done, supply)
+      take_next(done, tag, known)
+    }
+
+    done = proof_only(done.after(tag))
     edit cursor = cursors[run]
     output[moved] = records[cursor.at]
     cursor.at += 1
     if cursor.at == cursor.end { return (moved + 1, run) }
+    prove known.has(known.tags[run][tag.position + 1])
     records.prefetch(cursor.at + prefetch_distance)
     tree.advance(run, key(records[cursor.at]))
   }
 
   (output.size, none)
+}
+
+// Whether the cursor is at this position, in the run's current block.
+spec fn Cursor.is_at<T: Owned, K: Ordered + Copy + Owned>(
+  self,
+  run: Size,
+  position: Int,
+  supply: Supply<T, K>,
+) -> Bool {
+  known = supply.history()
+  run < supply.fronts.size
+    and run < known.runs.size
+    and supply.fronts[run] <= position < supply.block_end(run) <= known.tags[run].size
+    and @at == known.tags[run][position].place
+    and @end == @at + supply.block_end(run) - position
+    and @records_after == known.runs[run].records - supply.block_end(run)
+}
+
+// Whether the run's cursor and the tree both have its next record, if there is one.
+spec fn is_tracked<T: Owned, K: Ordered + Copy + Owned>(
+  run: Size,
+  cursors: [Cursor],
+  tree: Tournament<K>,
+  done: Ledger<K>,
+  supply: Supply<T, K>,
+) -> Bool {
+  known = supply.history()
+  if run >= known.runs.size { return tree.key_of(run) is none }
+  run < cursors.size
+    and run < done.taken.size
+    and if done.taken[run] == known.runs[run].records {
+      tree.key_of(run) is none
+    } else {
+      cursors[run].is_at(run, done.taken[run], supply)
+        and tree.key_of(run) == known.tags[run][done.taken[run]].key
+    }
+}
+
+proof fn winner_is_next<T: Owned, K: Ordered + Copy + Owned>(
+  run: Size,
+  cursors: [Cursor],
+  tree: Tournament<K>,
+  done: Ledger<K>,
+  supply: Supply<T, K>,
+) {
+  spec known = supply.history()
+
+  require cursors.size == known.runs.size, cursors.size <= Size.max_items()
+  require done.fits(known), run < done.taken.size, done.taken[run] < known.tags[run].size
+  require tree.winner() == run, every other: Size { is_tracked(other, cursors, tree, done, supply) }
+
+  claim done.is_next(known.tags[run][done.taken[run]], known)
+
+  prove is_tracked(run, cursors, tree, done, supply)
+  prove every other, tags in known.tags {
+    done.taken[other] == known.runs[other].records
+      or (done.taken[other] < tags.size
+        and not tags[done.taken[other]].precedes(known.tags[run][done.taken[run]]))
+  } by {
+    prove is_tracked(other, cursors, tree, done, supply)
+  }
 }

@@ -70,7 +70,7 @@ fn merge_observed<K: Ordered + Copy + Owned>(
       (block, edit into) => read_block(case, block, edit into, key_of),
       note_slice,
     )
-    :records => by_record.merge(
+    :records => _ = by_record.merge(
       case.runs,
       edit supply,
       blank,

@@ -131,6 +131,9 @@ internal proof fn within_total<K: Ordered + Owned>(ledger: Ledger<K>, history: H
 proof fn counts_within_total(counts: [Int], runs: [plan.Run]) {
   require counts.size == runs.size, every run, count in counts { count <= runs[run].records }
   claim counts.sum() <= plan.total_records(runs)
+  claim if every run, count in counts { count == runs[run].records } {
+    counts.sum() == plan.total_records(runs)
+  }
 
   if runs.size > 0 {
     counts_within_total(counts[..runs.size - 1], runs[..runs.size - 1])
@@ -164,7 +167,9 @@ internal proof fn finish<T: Owned, K: Ordered + Owned>(
   require history.has_keys_of(inputs, key)
   require every run, count in ledger.taken { count == history.runs[run].records }
   claim ledger.output(records).is_merge_of(inputs, key)
+  claim ledger.tags.size == plan.total_records(history.runs)
 
+  counts_within_total(ledger.taken, history.runs)
   unfold ledger.is_valid(history)
   spec origins = ledger.output(records).origins
   prove every at, tag in ledger.tags {

@@ -3,6 +3,18 @@
 // How many records ahead to prefetch. The processor can't follow hundreds of streams.
 const prefetch_distance = 32
 
+// Every call of `emit` is made here, so that `sent` is all that it has accepted.
+internal inline fn send<T: Owned, E>(
+  slice: [T],
+  edit sent: ProofOnly<List<T>>,
+  emit: fn([T]) fails E,
+) fails E {
+  claim if succeeds { identical(sent, old sent + slice) }
+
+  emit(slice)
+  sent = proof_only(sent + slice)
+}
+
 pub type Outlet<T: Owned> { slice: List<T>, filled: Size = 0 }
 
 internal fn Outlet.new<T: Copy + Owned>(slice_records: Size, blank: T) -> Outlet<T> {

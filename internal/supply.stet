@@ -31,13 +31,7 @@ internal fn Supply.start<T: Copy + Owned, K: Ordered + Copy + Owned, E>(
   read: fn(Read, edit [T]) fails E,
 ) -> Supply<T, K> fails E | Unsorted {
   proved require setup.can_merge(runs)
-  claim if succeeds {
-    result.is_ready(key)
-      and result.history().runs == runs
-      and result.setup == setup
-      and result.timed_records == 0
-      and every front in result.fronts { front == 0 }
-  }
+  claim if succeeds { result.is_fresh(runs, key) and result.setup == setup }
 
   var supply = Supply {
     setup,

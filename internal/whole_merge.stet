@@ -27,7 +27,7 @@ pub fn run<T: Copy + Owned, K: Ordered + Copy + Owned, E>(
   if by_window.suits(runs, supply.setup) {
     by_window.merge(runs, edit supply, by_window.Tuning {}, blank, key, read, emit)
   } else {
-    by_record.merge(runs, edit supply, blank, key, read, emit)
+    _ = by_record.merge(runs, edit supply, blank, key, read, emit)
   }
 
   Outcome { forecasting: supply.forecaster.timing, double_buffering: supply.baseline.timing }

@@ -12,6 +12,23 @@ internal spec fn Supply.is_ready(self, key: pure fn(T) -> K) -> Bool {
     and every run in 0..@fronts.size { not @forecaster.is_starving(run) }
 }
 
+// Whether nothing has been merged yet.
+internal spec fn Supply.is_fresh(self, runs: [Run], key: pure fn(T) -> K) -> Bool {
+  @is_ready(key)
+    and @history().runs == runs
+    and @timed_records == 0
+    and every front in @fronts { front == 0 }
+}
+
+// Whether all of the runs' records have been read, and counted by both clocks.
+internal spec fn Supply.is_spent(self, runs: [Run], setup: Setup) -> Bool {
+  @is_in_step()
+    and @setup == setup
+    and @timed_records == plan.total_records(runs)
+    and @memory.inputs.size == runs.size
+    and every number, run in runs { @memory.inputs[number].size == run.records }
+}
+
 // Where the run's current block ends.
 internal spec fn Supply.block_end(self, run: Int) -> Size {
   require 0 <= run < @fronts.size, run < @history().runs.size
@@ -25,6 +42,92 @@ internal spec fn Supply.can_empty(self, run: Size) -> Bool {
     and run < @history().runs.size
     and @fronts[run] < @block_end(run) <= @history().tags[run].size
     and @history().is_settled(@history().tags[run][@block_end(run) - 1])
+}
+
+// Every record that has been read, and whose block hasn't been emptied, is at its tag's place.
+internal spec fn Supply.has_unmerged_records(self, key: pure fn(T) -> K) -> Bool {
+  @fronts.size == @history().tags.size and every tag: Tag<K> {
+    if @history().has(tag) and tag.position >= @fronts[tag.run] {
+      0 <= tag.place < @memory.records.size
+        and identical(@memory.records[tag.place], @memory.inputs[tag.run][tag.position])
+        and key(@memory.records[tag.place]) == tag.key
+    }
+  }
+}
+
+internal spec fn Supply.chain(self, run: Int) -> [Size] {
+  if 0 <= run < @forecaster.runs.size { @forecaster.pool.held()[run] } else { [] }
+}
+
+// Whether this buffer has the run's block that starts with record `first`.
+internal spec fn Supply.has_block(self, run: Int, first: Int, buffer: Size) -> Bool {
+  buffer < @memory.blocks.size
+    and @memory.blocks[buffer] is some(block)
+    and block.run == run
+    and block.first_record == first
+    and block.records == min(@setup.block_records, @history().runs[run].records - first)
+}
+
+// Each run's chain has its blocks in order, from its front to the last one that was read.
+internal proof fn chains_are_in_order<T: Owned, K: Ordered + Copy + Owned>(
+  supply: Supply<T, K>,
+  run: Int,
+) {
+  spec chain = supply.chain(run)
+  spec size = supply.setup.block_records
+
+  require supply.is_in_step(), supply.has_chains_loaded(), 0 <= run < supply.fronts.size
+
+  claim every at, buffer in chain {
+    supply.has_block(run, supply.fronts[run] + at * size, buffer)
+  }
+
+  claim supply.history().tags[run].size
+    == min(supply.fronts[run] + chain.size * size, supply.history().runs[run].records)
+
+  unfold supply.stretch_of(run).is_in(supply.memory.blocks)
+}
+
+// Whether the run has finished, or else has its current block.
+internal spec fn Supply.has_current_block(self, run: Int) -> Bool {
+  0 <= run < @fronts.size
+    and run < @history().runs.size
+    and if @chain(run).is_empty() {
+      @fronts[run] == @history().runs[run].records and @fronts[run] == @history().tags[run].size
+    } else {
+      @has_block(run, @fronts[run], @chain(run)[0])
+    }
+}
+
+internal proof fn ready_to_merge<T: Owned, K: Ordered + Copy + Owned>(
+  supply: Supply<T, K>,
+  key: pure fn(T) -> K,
+) {
+  require supply.is_ready(key)
+  claim supply.has_unmerged_records(key)
+  claim every run in 0..supply.fronts.size { supply.has_current_block(run) }
+
+  prove every run in 0..supply.fronts.size { supply.has_current_block(run) } by {
+    chains_are_in_order(supply, run)
+    prove supply.stretch_of(run).is_in(supply.memory.blocks)
+      and not supply.forecaster.is_starving(run)
+  }
+
+  prove every tag: Tag<K> {
+    if supply.history().has(tag) and tag.position >= supply.fronts[tag.run] {
+      0 <= tag.place < supply.memory.records.size
+        and identical(supply.memory.records[tag.place], supply.memory.inputs[tag.run][tag.position])
+    }
+  } by {
+    chains_are_in_order(supply, tag.run)
+    at = (tag.position - supply.fronts[tag.run]) / supply.setup.block_records
+    prove 0 <= at < supply.chain(tag.run).size
+    prove supply.has_block(
+      tag.run,
+      supply.fronts[tag.run] + at * supply.setup.block_records,
+      supply.chain(tag.run)[at],
+    )
+  }
 }
 
 internal spec fn Supply.is_valid(self, key: pure fn(T) -> K) -> Bool {

@@ -54,7 +54,8 @@ internal fn merge<T: Copy + Owned, K: Ordered + Copy + Owned, E>(
   loop {
     var pieces = window.take_next(supply, edit progress, key) else break
     count = tuning.parts_for(pieces)
-    bounds = window.choose_bounds(supply.memory.records, pieces, count, key)
+    bounds =
+      window.choose_bounds(supply.memory.records, pieces, count, key, proof_only(supply.history()))
     for first in 0..count by parts_at_once {
       edit round = parts[..min(parts_at_once, count - first)]
       part.merge_all(edit round, supply.memory.records, edit pieces, bounds[first..], key)

@@ -1,0 +1,362 @@
+// What pieces, bounds and progress stand for, in terms of the records that have been read.
+
+part of window
+
+// Where the piece starts and ends in its run.
+internal spec fn Piece.first(self) -> Int { @start + @shift }
+internal spec fn Piece.beyond(self) -> Int { @end + @shift }
+
+internal spec fn Piece.has<K: Ordered + Owned>(self, tag: Tag<K>) -> Bool {
+  tag.run == @run and @first() <= tag.position < @beyond()
+}
+
+internal spec fn hold<K: Ordered + Owned>(pieces: [Piece], tag: Tag<K>) -> Bool {
+  any piece in pieces { piece.has(tag) }
+}
+
+internal spec fn Piece.fits<K: Ordered + Owned>(self, known: History<K>) -> Bool {
+  @run < known.tags.size
+    and 0 <= @first() <= @beyond() <= known.tags[@run].size
+    and every position in @first()..@beyond() {
+      tag = known.tags[@run][position]
+      tag.place == position - @shift
+        and tag.ends_block == (@ends_block and position == @beyond() - 1)
+    }
+}
+
+internal spec fn Piece.ends_by(self, run: Int, position: Int) -> Bool {
+  @run < run or (@run == run and @beyond() <= position)
+}
+
+internal spec fn are_pieces<K: Ordered + Owned>(pieces: [Piece], known: History<K>) -> Bool {
+  known.is_valid() and (every piece in pieces { piece.fits(known) }) and every j in 0..pieces.size {
+    every i in 0..j { pieces[i].ends_by(pieces[j].run, pieces[j].first()) }
+  }
+}
+
+// Whether the piece's records are still in memory.
+internal spec fn Piece.is_in<T: Owned, K: Ordered + Owned>(
+  self,
+  records: [T],
+  known: History<K>,
+  key: pure fn(T) -> K,
+) -> Bool {
+  @run < known.tags.size
+    and 0 <= @first()
+    and @beyond() <= known.tags[@run].size
+    and every position in @first()..@beyond() {
+      position - @shift < records.size
+        and key(records[position - @shift]) == known.tags[@run][position].key
+    }
+}
+
+// Whether these are the same pieces as before, less some records at their fronts.
+internal spec fn are_rest_of(pieces: [Piece], before: [Piece]) -> Bool {
+  pieces.size == before.size and every number, piece in pieces {
+    was = before[number]
+    was.start <= piece.start <= piece.end
+      and piece.end == was.end
+      and piece.run == was.run
+      and piece.shift == was.shift
+      and piece.ends_block == was.ends_block
+  }
+}
+
+// Whether the bound is just after this record.
+internal spec fn Bound.marks(self, pieces: [Piece], known: History<K>) -> Bool {
+  known.has(@last)
+    and @key == @last.key
+    and @piece < pieces.size
+    and @last.run == pieces[@piece].run
+    and @last.position == @end - 1 + pieces[@piece].shift
+    and @end <= pieces[@piece].end
+    and every earlier in 0..@piece { pieces[earlier].ends_by(@last.run, @last.position) }
+}
+
+// Whether a block starts at `front`, and hasn't ended before `position`.
+internal spec fn starts_block<K: Ordered + Owned>(
+  tags: [Tag<K>],
+  front: Int,
+  position: Int,
+) -> Bool {
+  0 <= front <= position <= tags.size
+    and (front == 0 or tags[front - 1].ends_block)
+    and every at in front..position { not tags[at].ends_block }
+}
+
+// How many records windows have taken from each run.
+internal spec fn taken_by(progress: [Progress], runs: [Run]) -> [Int] {
+  opaque
+
+  claim result.size == min(progress.size, runs.size)
+  claim every run, count in result { count == runs[run].records - progress[run].records_left }
+
+  range_list(0, min(progress.size, runs.size))
+    .map(run => runs[run].records - progress[run].records_left)
+}
+
+internal spec fn is_progress<K: Ordered + Owned>(progress: [Progress], known: History<K>) -> Bool {
+  progress.size == known.runs.size
+    and known.tags.size == known.runs.size
+    and every run, each in progress {
+      taken = known.runs[run].records - each.records_left
+      starts_block(known.tags[run], taken - each.offset, taken)
+    }
+}
+
+// Whether the supply has heard of every block that these records emptied, and of no other.
+internal spec fn is_up_to_date<T: Owned, K: Ordered + Copy + Owned>(
+  supply: Supply<T, K>,
+  taken: [Int],
+) -> Bool {
+  taken.size == supply.fronts.size
+    and taken.size == supply.history().tags.size
+    and every run, count in taken {
+      starts_block(supply.history().tags[run], supply.fronts[run], count)
+    }
+}
+
+// Whether the pieces have each run's records from `from` up to `to`, and no record that's left out,
+// in memory or on a disk, comes before any of those.
+internal spec fn is_window<K: Ordered + Owned>(
+  pieces: [Piece],
+  from: [Int],
+  to: [Int],
+  known: History<K>,
+) -> Bool {
+  are_counted(pieces, from, to, known) and every tag: Tag<K> {
+    if known.has(tag) and from[tag.run] <= tag.position < to[tag.run] {
+      known.is_settled(tag) and every other: Tag<K> {
+        if known.has(other) and other.precedes(tag) { other.position < to[other.run] }
+      }
+    }
+  }
+}
+
+// Whether the run's progress is in its current block, or the run has finished.
+spec fn Progress.is_current<T: Owned, K: Ordered + Copy + Owned>(
+  self,
+  run: Int,
+  supply: Supply<T, K>,
+) -> Bool {
+  supply.has_current_block(run)
+    and supply.fronts[run] + @offset + @records_left == supply.history().runs[run].records
+    and (supply.chain(run).is_empty() or supply.fronts[run] + @offset < supply.block_end(run))
+}
+
+proof fn progress_is_current<T: Owned, K: Ordered + Copy + Owned>(
+  progress: Progress,
+  run: Int,
+  supply: Supply<T, K>,
+) {
+  spec tags = supply.history().tags[run]
+  spec taken = supply.history().runs[run].records - progress.records_left
+
+  require supply.has_current_block(run)
+  require starts_block(tags, taken - progress.offset, taken),
+    starts_block(tags, supply.fronts[run], taken)
+
+  claim progress.is_current(run, supply)
+
+  if not supply.chain(run).is_empty() { prove tags[supply.block_end(run) - 1].ends_block }
+}
+
+// Whether the horizon's record is the last one in its buffer.
+spec fn Horizon.is_in<K: Ordered + Copy + Owned, T: Owned>(self, supply: Supply<T, K>) -> Bool {
+  size = supply.setup.block_records
+  supply.history().has(@last)
+    and @key == @last.key
+    and @last.run < supply.fronts.size
+    and supply.chain(@last.run).get(@link) == @buffer
+    and @last.position + 1 == min(
+      supply.fronts[@last.run] + @link * size + size,
+      supply.history().runs[@last.run].records,
+    )
+}
+
+spec fn is_within<K: Ordered + Owned>(tag: Tag<K>, horizon: Horizon<K>?) -> Bool {
+  if horizon is some(limit) { not limit.last.precedes(tag) }
+}
+
+// Whether the pieces have every record that's within the horizon and not taken yet, as far as this
+// position of this run, and the bound is at the horizon if they've reached that.
+spec fn is_listed_to<K: Ordered + Owned>(
+  run: Int,
+  position: Int,
+  pieces: [Piece],
+  bound: Bound<K>?,
+  horizon: Horizon<K>?,
+  taken: [Int],
+  known: History<K>,
+) -> Bool {
+  opaque
+
+  claim if result {
+    (bound is not none) == (horizon is some(limit) and is_earlier(limit.last, run, position))
+  }
+
+  are_pieces(pieces, known)
+    and taken.size == known.tags.size
+    and (every piece in pieces {
+      piece.start < piece.end
+        and piece.ends_block
+        and piece.first() >= taken[piece.run]
+        and piece.ends_by(run, position)
+    })
+    and (every tag: Tag<K> {
+      if known.has(tag)
+          and tag.position >= taken[tag.run]
+          and is_within(tag, horizon)
+          and is_earlier(tag, run, position) {
+        hold(pieces, tag)
+      }
+    })
+    and (bound is not none) == (horizon is some(limit) and is_earlier(limit.last, run, position))
+    and if bound is some(end) and horizon is some(limit) {
+      end.last == limit.last and end.marks(pieces, known) and pieces[end.piece].start < end.end
+    }
+}
+
+spec fn is_earlier<K: Ordered + Owned>(tag: Tag<K>, run: Int, position: Int) -> Bool {
+  tag.run < run or (tag.run == run and tag.position < position)
+}
+
+proof fn list_piece<K: Ordered + Owned>(
+  piece: Piece,
+  pieces: [Piece],
+  before: Bound<K>?,
+  after: Bound<K>?,
+  horizon: Horizon<K>?,
+  taken: [Int],
+  known: History<K>,
+) {
+  require is_listed_to(piece.run, piece.first(), pieces, before, horizon, taken, known)
+  require piece.fits(known),
+    piece.start < piece.end,
+    piece.ends_block,
+    piece.run < taken.size,
+    piece.first() >= taken[piece.run]
+  require if horizon is some(limit) and piece.has(limit.last) {
+    known.has(limit.last)
+      and limit.last.position == piece.beyond() - 1
+      and after is some(end)
+      and end.last == limit.last
+      and end.key == limit.last.key
+      and end.piece == pieces.size
+      and end.end == piece.end
+  } else {
+    identical(after, before)
+  }
+
+  claim is_listed_to(piece.run, piece.beyond(), pieces + [piece], after, horizon, taken, known)
+
+  unfold is_listed_to(piece.run, piece.first(), pieces, before, horizon, taken, known)
+  prove every tag: Tag<K> {
+    hold(pieces + [piece], tag) == (hold(pieces, tag) or piece.has(tag))
+  }
+
+  unfold is_listed_to(piece.run, piece.beyond(), pieces + [piece], after, horizon, taken, known)
+}
+
+proof fn skip_rest_of_run<K: Ordered + Owned>(
+  run: Int,
+  position: Int,
+  pieces: [Piece],
+  bound: Bound<K>?,
+  horizon: Horizon<K>?,
+  taken: [Int],
+  known: History<K>,
+) {
+  require is_listed_to(run, position, pieces, bound, horizon, taken, known)
+  require 0 <= run < known.tags.size,
+    0 <= position,
+    if horizon is some(limit) { known.has(limit.last) }
+  require position >= known.tags[run].size or not is_within(known.tags[run][position], horizon)
+  claim is_listed_to(run + 1, 0, pieces, bound, horizon, taken, known)
+
+  unfold is_listed_to(run, position, pieces, bound, horizon, taken, known)
+  unfold is_listed_to(run + 1, 0, pieces, bound, horizon, taken, known)
+}
+
+proof fn skip_taken<K: Ordered + Owned>(
+  run: Int,
+  pieces: [Piece],
+  bound: Bound<K>?,
+  horizon: Horizon<K>?,
+  taken: [Int],
+  known: History<K>,
+) {
+  require is_listed_to(run, 0, pieces, bound, horizon, taken, known),
+    0 <= run < taken.size,
+    taken[run] >= 0
+  require if horizon is some(limit) and limit.last.run == run { limit.last.position >= taken[run] }
+  claim is_listed_to(run, taken[run], pieces, bound, horizon, taken, known)
+
+  unfold is_listed_to(run, 0, pieces, bound, horizon, taken, known)
+  unfold is_listed_to(run, taken[run], pieces, bound, horizon, taken, known)
+}
+
+internal proof fn unmerged_pieces_are_in_memory<T: Owned, K: Ordered + Copy + Owned>(
+  pieces: [Piece],
+  known: History<K>,
+  supply: Supply<T, K>,
+  key: pure fn(T) -> K,
+) {
+  require are_pieces(pieces, known),
+    supply.history().extends(known),
+    supply.has_unmerged_records(key)
+  require every piece in pieces {
+    piece.start == piece.end or piece.first() >= supply.fronts[piece.run]
+  }
+
+  claim every piece in pieces { piece.is_in(supply.memory.records, known, key) }
+
+  prove every piece in pieces {
+    every position in piece.first()..piece.beyond() {
+      supply.history().has(known.tags[piece.run][position])
+    }
+  }
+}
+
+spec fn are_counted<K: Ordered + Owned>(
+  pieces: [Piece],
+  from: [Int],
+  to: [Int],
+  known: History<K>,
+) -> Bool {
+  from.size == known.tags.size
+    and to.size == from.size
+    and (every run, tags in known.tags { 0 <= from[run] <= to[run] <= tags.size })
+    and every tag: Tag<K> {
+      if known.has(tag) {
+        hold(pieces, tag) == (from[tag.run] <= tag.position < to[tag.run])
+      }
+    }
+}
+
+// Whether all of the run's records that are within the horizon have been read.
+spec fn is_loaded_to<K: Ordered + Owned>(
+  horizon: Horizon<K>?,
+  run: Int,
+  known: History<K>,
+) -> Bool {
+  require 0 <= run < known.tags.size, run < known.runs.size
+
+  tags = known.tags[run]
+  tags.size == known.runs[run].records
+    or (horizon is some(limit) and tags.size > 0 and not tags[tags.size - 1].precedes(limit.last))
+}
+
+spec fn Search.narrows<T>(
+  self,
+  whole: Search,
+  records: [T],
+  is_before: pure fn(T) -> Bool,
+) -> Bool {
+  whole.at <= @at
+    and @at + @size <= whole.at + whole.size
+    and every place in whole.at..whole.at + whole.size {
+      place < records.size
+        and (@at <= place < @at + @size or is_before(records[place]) == (place < @at))
+    }
+}

@@ -58,7 +58,14 @@ internal fn merge<T: Copy + Owned, K: Ordered + Copy + Owned, E>(
       window.choose_bounds(supply.memory.records, pieces, count, key, proof_only(supply.history()))
     for first in 0..count by parts_at_once {
       edit round = parts[..min(parts_at_once, count - first)]
-      part.merge_all(edit round, supply.memory.records, edit pieces, bounds[first..], key)
+      part.merge_all(
+        edit round,
+        supply.memory.records,
+        edit pieces,
+        bounds[first..],
+        key,
+        proof_only(supply.history()),
+      )
       for done in round {
         places = done.places()
         var used: Size = 0

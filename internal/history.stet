@@ -20,6 +20,12 @@ pub spec fn Tag.wins_tie_with(self, other: Tag<K>) -> Bool {
   @run < other.run or (@run == other.run and @position < other.position)
 }
 
+internal spec fn are_in_order<K: Ordered + Owned>(tags: [Tag<K>]) -> Bool {
+  every j in 0..tags.size {
+    every i in 0..j { tags[i].precedes(tags[j]) }
+  }
+}
+
 // For each run, a tag for every record that has been read, even if its buffer has been used again.
 pub spec data History<K: Ordered + Owned> { runs: List<Run>, tags: List<List<Tag<K>>> }
 

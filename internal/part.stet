@@ -3,9 +3,12 @@
 // Only keys go to other threads. A record may hold a handle, such as an open file, that can't, and
 // a parallel loop that saw the records wouldn't compile for such a caller.
 
+part proofs/part
+
 import parallel
-import ./merge_order
-import ./window { Bound, Piece }
+import ./history { History, Tag, are_in_order }
+import ./merge_order { are_run_edges, comes_first, is_order_of }
+import ./window { Bound, Piece, are_pieces, are_rest_of, hold }
 
 // How far ahead to prefetch. The records were loaded long ago, so they've often left the cache.
 const pieces_ahead = 6
@@ -18,16 +21,19 @@ pub data BlockEnd { merged: Size, run: Size }
 type Span { start: u32, end: u32 }
 
 // The lists are used again for later parts.
-pub type Part<K: Owned> {
+pub type Part<K: Ordered + Owned> {
   spans: List<Span> = [],
   keys: List<K> = [],  // The first `size` are those of the spans' records.
   size: Size = 0,
   order: List<u32> = [],
   // Until the part is merged, these count the keys in the order that they were taken.
   pub readonly block_ends: List<BlockEnd> = [],
+  // These are also in that order, until the part is merged.
+  pub readonly tags: ProofOnly<List<Tag<K>>> = proof_only([]),
+  pub readonly pieces_left: ProofOnly<List<Piece>> = proof_only([]),
 }
 
-internal fn Part.new<K: Owned>() -> Part<K> { Part {} }
+internal fn Part.new<K: Ordered + Owned>() -> Part<K> { Part {} }
 
 // The positions of the part's records in `Buffers.records`, in the order that they come out.
 internal fn Part.places(self) -> [u32] { @order[..@size] }
@@ -42,12 +48,22 @@ internal fn merge_all<T: Owned, K: Ordered + Copy + Owned>(
   edit pieces: [Piece],
   bounds: [Bound<K>],
   key: pure fn(T) -> K,
+  known: ProofOnly<History<K>>,
 ) {
-  parts[0].take_keys(records, edit pieces, bounds.first(), key)
+  proved require are_pieces(pieces, known)
+    and every piece in pieces { piece.is_in(records, known, key) }
+  proved require every bound in bounds { bound.marks(pieces, known) }
+  claim are_pieces(pieces, known) and are_rest_of(pieces, old pieces)
+  claim are_merged_fronts(parts, old pieces, pieces, known)
+  claim if bounds.size < parts.size {
+    every piece in pieces { piece.start == piece.end }
+  }
+
+  parts[0].take_keys(records, edit pieces, bounds.first(), key, known)
   if parts.size == 1 { return parts[0].merge() }
   parts.edit_split(1, (edit taken, edit later) => {
     _ = parallel.both_complete(
-      () => merge_all(edit later, records, edit pieces, bounds[1..], key),
+      () => merge_all(edit later, records, edit pieces, bounds[1..], key, known),
       () => taken[0].merge(),
     )
   })
@@ -59,16 +75,49 @@ fn Part.take_keys<K: Ordered + Copy + Owned, T: Owned>(
   edit pieces: [Piece],
   bound: read Bound<K>?,
   key: pure fn(T) -> K,
+  known: ProofOnly<History<K>>,
 ) {
+  proved require are_pieces(pieces, known)
+    and every piece in pieces { piece.is_in(records, known, key) }
+  proved require if bound is some(last) { last.marks(pieces, known) }
+  claim are_pieces(pieces, known) and are_rest_of(pieces, old pieces)
+  claim @is_taken()
+    and are_front_of(@tags, old pieces, pieces, known)
+    and identical(@pieces_left, pieces)
+  claim if bound is none {
+    every piece in pieces { piece.start == piece.end }
+  }
+
+  @tags = proof_only([])
   @spans.clear()
   @block_ends.clear()
   @size = 0
   for number in 0..pieces.size {
+    invariant @is_taken() and are_rest_of(pieces, old pieces)
+    invariant every at, each in pieces {
+      if at < number {
+        is_cut_at(each, (old pieces)[at], bound, known)
+          and (bound is not none or each.start == each.end)
+      } else {
+        each.start == (old pieces)[at].start
+      }
+    }
+
+    invariant every tag: Tag<K> {
+      @tags.has(tag)
+        == (known.has(tag) and hold((old pieces)[..number], tag) and is_within(tag, bound))
+    }
+
     if pieces.get(number + pieces_ahead) is some(later) {
       for line in 0..3 { records.prefetch(later.start + 8 * line) }
     }
 
     edit piece = pieces[number]
+    spec in_run = known.tags[piece.run]
+    prove every place in piece.start..piece.end {
+      place < records.size and key(records[place]) == in_run[place + piece.shift].key
+    }
+
     end = match bound {
       none => @take_while(records, piece.start, piece.end, key, _ => true)
       some(last) if number < last.piece =>
@@ -78,19 +127,62 @@ fn Part.take_keys<K: Ordered + Copy + Owned, T: Owned>(
       some(last) => @take_while(records, piece.start, last.end, key, _ => true)
     }
 
-    if end == piece.start { continue }
-    @spans.push(Span { start: u32(piece.start), end: u32(end) })
-    if piece.ends_block and end == piece.end {
-      @block_ends.push(BlockEnd { merged: @size, run: piece.run })
+    prove end <= piece.end and every position in piece.first()..piece.beyond() {
+      is_within(in_run[position], bound) == (position < end + piece.shift)
     }
 
+    prove every tag: Tag<K> {
+      hold((old pieces)[..number + 1], tag) == (hold((old pieces)[..number], tag) or piece.has(tag))
+    }
+
+    if end == piece.start { continue }
+    spec added = in_run[piece.first()..end + piece.shift]
+    prove every tag: Tag<K> {
+      added.has(tag) == (known.has(tag) and piece.has(tag) and is_within(tag, bound))
+    } by {
+      if known.has(tag) and piece.has(tag) and is_within(tag, bound) {
+        prove added[tag.position - piece.first()] == tag
+      }
+    }
+
+    @add_span(piece, end, proof_only(added))
     piece.start = end
+  }
+
+  @pieces_left = proof_only(pieces)
+  prove every tag: Tag<K> {
+    if known.has(tag) {
+      hold(pieces, tag) == (hold(old pieces, tag) and not is_within(tag, bound))
+    }
+  }
+}
+
+// Notes where the keys that were just taken came from.
+inline fn Part.add_span(edit self, piece: Piece, end: Size, added: ProofOnly<List<Tag<K>>>) {
+  proved require Part { ..self, size: min(@tags.size, @size) }.is_taken()
+  proved require added.size == end - piece.start > 0
+    and @tags.size + added.size == @size <= @keys.size
+  proved require every at, tag in added {
+    tag.run == piece.run
+      and tag.position == piece.first() + at
+      and tag.place == piece.start + at
+      and tag.key == @keys[@tags.size + at]
+      and tag.ends_block == (piece.ends_block and tag.place == piece.end - 1)
+  }
+
+  proved require end <= piece.end and every tag in @tags { tag.wins_tie_with(added[0]) }
+  claim @is_taken() and @tags == old @tags + added
+
+  @tags = proof_only(@tags + added)
+  @spans.push(Span { start: u32(piece.start), end: u32(end) })
+  if piece.ends_block and end == piece.end {
+    @block_ends.push(BlockEnd { merged: @size, run: piece.run })
   }
 }
 
 // Takes keys from `start` on, and returns where it stopped. An earlier part's keys are replaced one
 // at a time, since freeing many at once and then allocating them again is slow.
-inline fn Part.take_while<K: Owned, T>(
+inline fn Part.take_while<K: Ordered + Owned, T>(
   edit self,
   records: [T],
   start: Size,
@@ -98,8 +190,22 @@ inline fn Part.take_while<K: Owned, T>(
   key: pure fn(T) -> K,
   is_wanted: fn(K) -> Bool,
 ) -> Size {
+  claim start <= result <= end <= records.size and @size == old @size + result - start
+  claim if old @size <= old @keys.size {
+    has_added_keys(@keys, old @keys, old @size, records[start..result], key)
+  }
+
+  claim every place in start..result { is_wanted(key(records[place])) }
+  claim result == end or not is_wanted(key(records[result]))
+
   var size = @size
   for at, record in records[start..end] {
+    invariant size == @size + at
+      and every place in start..start + at { is_wanted(key(records[place])) }
+    invariant if @size <= old @keys.size {
+      has_added_keys(@keys, old @keys, @size, records[start..start + at], key)
+    }
+
     records.prefetch(start + at + records_ahead)
     next = key(record)
     if not is_wanted(next) { break }
@@ -113,34 +219,108 @@ inline fn Part.take_while<K: Owned, T>(
 }
 
 fn Part.merge<K: Ordered + Owned>(edit self) {
+  proved require @is_taken()
+  claim @is_merged() and identical(@pieces_left, old @pieces_left)
+  claim every tag: Tag<K> { @tags.has(tag) == (old @tags).has(tag) }
+
   keys = @keys[..@size]
   @order.grow_to(2 * keys.size, 0)
   edit order = @order[..2 * keys.size]
   merge_order.find(keys, run_edges(keys, @spans.size), edit order)
 
-  for edit end in @block_ends {
-    end.merged = count_through(keys, order[..keys.size], end.merged - 1)
+  proof reordering_sorts(@tags, keys, order[..keys.size])
+  recount(edit @block_ends, keys, order[..keys.size], @tags)
+  @tags = proof_only(reordered(@tags, order[..keys.size]))
+  look_up_places(edit order, keys.size, @spans)
+}
+
+// Has the block ends count the keys in the order that they come out.
+fn recount<K: Ordered + Owned>(
+  edit ends: [BlockEnd],
+  keys: [K],
+  order: [u32],
+  tags: ProofOnly<List<Tag<K>>>,
+) {
+  proved require order.size == keys.size
+    and tags.size == keys.size
+    and is_order_of(keys, order)
+    and are_block_ends(ends, tags)
+  claim are_block_ends(ends, reordered(tags, order))
+
+  for _number, edit end in ends {
+    invariant every at, each in ends {
+      was = (old ends)[at]
+      each.run == was.run
+        and if at < _number {
+          1 <= each.merged <= order.size and order[each.merged - 1] == was.merged - 1
+        } else {
+          each == was
+        }
+    }
+
+    end.merged = count_through(keys, order, end.merged - 1)
   }
 
-  @block_ends.sort_by(end => end.merged)
+  prove has_block_ends(ends, reordered(tags, order))
+  prove every j in 0..ends.size {
+    every i in 0..j { ends[i].merged != ends[j].merged }
+  }
+
+  ends.sort_by(end => end.merged)
+}
+
+// Turns the indexes of the spans' keys, in the first half of `order`, into their records' places.
+fn look_up_places(edit order: [u32], size: Size, spans: [Span]) {
+  require order.size == 2 * size
+  proved require places_in(spans).size == size and every at in 0..size { order[at] < size }
+  claim every at in 0..size { order[at] == places_in(spans)[Int((old order)[at])] }
 
   // The scratch half of `order` is free now. It gets each key's place, to look the indexes up in.
-  var filled = keys.size
-  for span in @spans {
-    size = Int(span.end - span.start)
-    for at, edit place in order[filled..filled + size] { place = span.start + u32(at) }
-    filled += size
+  var filled = size
+  for _number, span in spans {
+    invariant filled == size + places_in(spans[.._number]).size and filled <= order.size
+    invariant every at in 0..filled {
+      order[at]
+        == if at < size { Int((old order)[at]) } else { places_in(spans[.._number])[at - size] }
+    }
+
+    prove places_in(spans[.._number + 1])
+      == places_in(spans[.._number]) + range_list(span.start, span.end)
+    length = Int(span.end - span.start)
+    for at, edit place in order[filled..filled + length] { place = span.start + u32(at) }
+    filled += length
   }
 
-  for at in 0..keys.size { order[at] = order[keys.size + order[at]] }
+  for at in 0..size {
+    invariant every each in size..order.size { order[each] == places_in(spans)[each - size] }
+    invariant every each in 0..size {
+      order[each]
+        == if each < at { places_in(spans)[Int((old order)[each])] } else { Int((old order)[each]) }
+    }
+
+    order[at] = order[size + order[at]]
+  }
 }
 
 // Where each sorted stretch of keys starts, and then where the last one ends. Spans that follow on
 // from each other make one stretch. Reading the keys in order also brings them to this core
 // quickly.
 fn run_edges<K: Ordered>(keys: [K], spans: Size) -> List<Size> {
+  claim are_run_edges(keys, result)
+
   var edges = List.filled(spans + 2, Size(0)), count: Size = 1
   for at in 1..keys.size {
+    invariant 1 <= count <= edges.size and edges[0] == 0 and edges[count - 1] < at
+    invariant every j in 0..count {
+      every i in 0..j { edges[i] <= edges[j] }
+    }
+
+    invariant every run in 1..count {
+      every each in edges[run - 1] + 1..edges[run] { keys[each - 1] <= keys[each] }
+    }
+
+    invariant every each in edges[count - 1] + 1..at { keys[each - 1] <= keys[each] }
+
     edges[count] = at
     count += Int(keys[at] < keys[at - 1])
   }
@@ -152,6 +332,9 @@ fn run_edges<K: Ordered>(keys: [K], spans: Size) -> List<Size> {
 
 // Returns how many keys come out before the one at `last`, plus one for that.
 fn count_through<K: Ordered>(keys: [K], order: [u32], last: Size) -> Size {
+  proved require order.size == keys.size and is_order_of(keys, order) and last < keys.size
+  claim 1 <= result <= order.size and order[result - 1] == last
+
   order.partition_point(index => {
     if index <= last { keys[Int(index)] <= keys[last] } else { keys[Int(index)] < keys[last] }
   })

@@ -14,6 +14,9 @@ Unsorted is Shown {
 
 type KeyRange<K: Owned> { first: K, last: K }
 
+// A key in a proof's list. A bare text there could be of any length, so it couldn't be compared.
+type Seen<K: Owned> { key: K }
+
 pub type Buffers<T: Owned, K: Ordered + Owned> {
   pub readonly records: List<T>,
   pub readonly block_records: Size,
@@ -112,19 +115,19 @@ fn Buffers.note_block<T: Owned, K: Ordered + Copy + Owned>(
   block: Read,
   buffer: Size,
   range: KeyRange<K>,
-  keys: ProofOnly<List<K>>,
+  keys: ProofOnly<List<Seen<K>>>,
 ) {
   spec from = buffer * old @block_records
   proved require @can_load(block, buffer) and keys.size == block.records
-  proved require range.first == keys[0] and range.last == keys[keys.size - 1]
-  proved require if @last_key_of_run[block.run] is some(previous) { previous <= keys[0] }
-  proved require every at in 1..keys.size { keys[at - 1] <= keys[at] }
+  proved require range.first == keys[0].key and range.last == keys[keys.size - 1].key
+  proved require if @last_key_of_run[block.run] is some(previous) { previous <= keys[0].key }
+  proved require every at in 1..keys.size { keys[at - 1].key <= keys[at].key }
   claim identical(@records, old @records) and @block_records == old @block_records
   claim @has_added(block, buffer, old self) and @last_key_of_run[block.run] == range.last
   claim every position in block.first_record..@inputs[block.run].size {
     at = position - block.first_record
     identical(@inputs[block.run][position], @records[from + at])
-      and @history.tags[block.run][position].key == keys[at]
+      and @history.tags[block.run][position].key == keys[at].key
   }
 
   @last_key_of_run[block.run] = range.last
@@ -144,7 +147,7 @@ fn check_order<T: Owned, K: Ordered + Copy + Owned>(
   previous: K?,
   records: [T],
   key: pure fn(T) -> K,
-) -> ProofOnly<List<K>> fails Unsorted {
+) -> ProofOnly<List<Seen<K>>> fails Unsorted {
   // A block is refused if and only if it's out of order, and by the first record that's at fault.
   claim succeeds == is_sorted_after(previous, records, key)
   claim if fails Unsorted(fault) {
@@ -179,20 +182,20 @@ simd fn count_unsorted<T: Owned, K: Ordered + Copy + Owned>(
   previous_key: K,
   records: [T],
   key: pure fn(T) -> K,
-) -> (Int, ProofOnly<List<K>>) {
+) -> (Int, ProofOnly<List<Seen<K>>>) {
   claim result.0 >= 0
   claim (result.0 == 0) == is_sorted_after(previous_key, records, key)
   claim are_keys_of(result.1, records, key)
 
   var last_key = previous_key, count = 0
-  var keys: ProofOnly<List<K>> = proof_only([])
+  var keys: ProofOnly<List<Seen<K>>> = proof_only([])
   for _at, record in records {
     invariant count >= 0, (count == 0) == is_sorted_after(previous_key, records[.._at], key)
     invariant identical(last_key, if _at == 0 { previous_key } else { key(records[_at - 1]) })
     invariant are_keys_of(keys, records[.._at], key)
 
     next_key = key(record)
-    keys = proof_only(keys + [next_key])
+    keys = proof_only(keys + [Seen { key: next_key }])
 
     // A key with a NaN anywhere in it isn't equal to itself.
     count += Int((not last_key <= next_key) | (next_key != next_key))
@@ -241,7 +244,7 @@ spec fn with_block<K: Ordered + Owned>(
   tags: [Tag<K>],
   run: Int,
   start: Int,
-  keys: [K],
+  keys: [Seen<K>],
 ) -> [Tag<K>] {
   opaque
 
@@ -252,12 +255,18 @@ spec fn with_block<K: Ordered + Owned>(
       == if at < 0 {
         tags[position]
       } else {
-        Tag<K> { key: keys[at], run, position, place: start + at, ends_block: at == keys.size - 1 }
+        Tag<K> {
+          key: keys[at].key,
+          run,
+          position,
+          place: start + at,
+          ends_block: at == keys.size - 1,
+        }
       }
   }
 
   tags + range_list(0, keys.size).map(at => Tag<K> {
-    key: keys[at],
+    key: keys[at].key,
     run,
     position: tags.size + at,
     place: start + at,
@@ -272,11 +281,11 @@ spec fn with_records<T: Owned>(inputs: [List<T>], run: Size, records: [T]) -> [L
 }
 
 spec fn are_keys_of<T: Owned, K: Ordered + Owned>(
-  keys: [K],
+  keys: [Seen<K>],
   records: [T],
   key: pure fn(T) -> K,
 ) -> Bool {
-  keys.size == records.size and every at, record in records { keys[at] == key(record) }
+  keys.size == records.size and every at, record in records { keys[at].key == key(record) }
 }
 
 // Whether this is the run's next block, and fits the buffer.

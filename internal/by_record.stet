@@ -174,7 +174,7 @@ fn merge_some<T: Copy + Owned, K: Ordered + Copy + Owned>(
 ) -> (Size, Size?) {
   spec known = supply.history()
   spec earlier = old done.tags
-  proved require identical(records, supply.memory.records) and supply.has_unmerged_records(key)
+  proved require identical(records, supply.memory.records) and supply.has_unmerged_keys(key)
   proved require every run in 0..supply.fronts.size { supply.has_current_block(run) }
   proved require done.is_valid(known) and cursors.size == supply.fronts.size
   proved require every run: Size { is_tracked(run, cursors, tree, done, supply) }

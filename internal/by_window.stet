@@ -4,13 +4,20 @@
 // be merged before anything more is read. The supply then hears of each block that emptied, and the
 // caller gets each slice, in just the order that a merge of one record at a time would give.
 
+part proofs/by_window
+
 import ./buffers { Unsorted }
 import ./forecast { Read }
+import ./history { History, Tag, are_in_order }
+import ./ledger {
+  Ledger, Output, adds_up, are_records_of, finish, first_are_next, has_record, read_more,
+  rest_are_next, still_next, take_all, within_total,
+}
 import ./outlet { Outlet }
-import ./part { Part }
+import ./part { Part, are_front_of, left_after }
 import ./plan { Positive, Run, Setup }
-import ./supply { Supply }
-import ./window { Piece, Progress }
+import ./supply { Supply, ready_to_merge }
+import ./window { Piece, Progress, are_pieces, hold, is_up_to_date, is_window, starts_block }
 
 // How many parts are merged before their records are emitted. The caller's thread takes their keys
 // one after another, and then has time to merge one while three other threads each merge two.
@@ -47,41 +54,216 @@ internal fn merge<T: Copy + Owned, K: Ordered + Copy + Owned, E>(
   key: pure fn(T) -> K,
   read: fn(Read, edit [T]) fails E,
   emit: fn([T]) fails E,
-) fails E | Unsorted {
+) -> ProofOnly<Output<T>> fails E | Unsorted {
+  proved require supply.is_fresh(runs, key)
+  claim if succeeds {
+    result.is_merge_of(supply.memory.inputs, key) and supply.is_spent(runs, old supply.setup)
+  }
+
   var progress = runs.map(run => Progress { records_left: run.records })
   var parts = List.filled_by(parts_at_once, _ => Part<K>.new())
-  var outlet = Outlet<T>.new(supply.setup.block_records, blank), merged: Size = 0
-  loop {
-    var pieces = window.take_next(supply, edit progress, key) else break
-    count = tuning.parts_for(pieces)
-    bounds =
-      window.choose_bounds(supply.memory.records, pieces, count, key, proof_only(supply.history()))
-    for first in 0..count by parts_at_once {
-      edit round = parts[..min(parts_at_once, count - first)]
-      part.merge_all(
-        edit round,
-        supply.memory.records,
-        edit pieces,
-        bounds[first..],
-        key,
-        proof_only(supply.history()),
-      )
-      for done in round {
-        places = done.places()
-        var used: Size = 0
-        for end in done.block_ends {
-          outlet.gather(supply.memory.records, places[used..end.merged], emit)
-          used = end.merged
-          supply.empty_block(end.run, merged + used, key, read)
-        }
+  var sink = Sink<T, K> {
+    outlet: Outlet<T>.new(supply.setup.block_records, blank),
+    ledger: proof_only(Ledger<K>.new(supply.history())),
+  }
 
-        outlet.gather(supply.memory.records, places[used..], emit)
-        merged += places.size
-      }
+  loop {
+    invariant sink.is_in_step(supply, key) and has_gone_on(supply, old supply)
+    invariant window.is_progress(progress, supply.history())
+      and window.taken_by(progress, runs) == sink.ledger.taken
+    decreases plan.total_records(runs) - sink.merged
+
+    pieces = window.take_next(supply, edit progress, key) else break
+    sink.merge_window(
+      pieces,
+      edit parts,
+      tuning,
+      edit supply,
+      key,
+      read,
+      emit,
+      proof_only(window.taken_by(progress, runs)),
+    )
+    proof within_total(sink.ledger, supply.history())
+  }
+
+  proof all_blocks_emptied(supply, sink.ledger.taken, key)
+  sink.outlet.finish(emit)
+  proof finish(sink.ledger, supply.history(), sink.outlet.sent, supply.memory.inputs, key)
+  proof_only(sink.ledger.output(sink.outlet.sent))
+}
+
+// Where the merged records go, and how many there have been.
+type Sink<T: Copy + Owned, K: Ordered + Copy + Owned> {
+  outlet: Outlet<T>,
+  merged: Size = 0,
+  ledger: ProofOnly<Ledger<K>>,
+}
+
+// `to` is how far the window reaches in each run.
+fn Sink.merge_window<T: Copy + Owned, K: Ordered + Copy + Owned, E>(
+  edit self,
+  take pieces: List<Piece>,
+  edit parts: [Part<K>],
+  tuning: Tuning,
+  edit supply: Supply<T, K>,
+  key: pure fn(T) -> K,
+  read: fn(Read, edit [T]) fails E,
+  emit: fn([T]) fails E,
+  to: ProofOnly<List<Int>>,
+) fails E | Unsorted {
+  spec known = (old supply).history()
+  proved require @is_in_step(supply, key) and are_pieces(pieces, known)
+  proved require is_window(pieces, @ledger.taken, to, known)
+    and any piece in pieces { piece.start < piece.end }
+  claim if succeeds {
+    @is_in_step(supply, key) and has_gone_on(supply, old supply) and @ledger.taken == to
+  }
+
+  claim if succeeds { @merged > old @merged }
+
+  proof {
+    pieces_span_window(pieces, @ledger.taken, to, known)
+    ready_to_merge(supply, key)
+    window.unmerged_pieces_are_in_memory(pieces, known, supply, key)
+  }
+
+  prove @ledger.taken.sum() < to.sum()
+  count = tuning.parts_for(pieces)
+  bounds = window.choose_bounds(supply.memory.records, pieces, count, key, proof_only(known))
+  for first in 0..count by parts_at_once {
+    invariant @is_in_step(supply, key) and has_gone_on(supply, old supply)
+    invariant are_pieces(pieces, known) and is_window(pieces, @ledger.taken, to, known)
+    invariant every bound in bounds { bound.marks(pieces, known) }
+
+    proof {
+      pieces_span_window(pieces, @ledger.taken, to, known)
+      ready_to_merge(supply, key)
+      window.unmerged_pieces_are_in_memory(pieces, known, supply, key)
+    }
+
+    spec uncut = pieces
+    edit round = parts[..min(parts_at_once, count - first)]
+    part.merge_all(
+      edit round,
+      supply.memory.records,
+      edit pieces,
+      bounds[first..],
+      key,
+      proof_only(known),
+    )
+    for _number, done in round {
+      spec left = left_after(_number, round, uncut)
+
+      invariant @is_in_step(supply, key) and has_gone_on(supply, old supply)
+      invariant is_window(left, @ledger.taken, to, known)
+
+      spec was = @ledger
+      proof front_is_next(done.tags, left, done.pieces_left, was, to, known, supply.history())
+      @add_part(done, edit supply, key, read, emit)
+      proof rest_is_a_window(done.tags, left, done.pieces_left, was, @ledger, to, known)
     }
   }
 
-  outlet.finish(emit)
+  proof pieces_span_window(pieces, @ledger.taken, to, known)
+}
+
+// Adds a merged part's records, and tells the supply of each block as it empties.
+fn Sink.add_part<T: Copy + Owned, K: Ordered + Copy + Owned, E>(
+  edit self,
+  done: Part<K>,
+  edit supply: Supply<T, K>,
+  key: pure fn(T) -> K,
+  read: fn(Read, edit [T]) fails E,
+  emit: fn([T]) fails E,
+) fails E | Unsorted {
+  spec tags = done.tags
+  proved require @is_in_step(supply, key)
+    and done.is_merged()
+    and @ledger.are_next(tags, supply.history())
+  claim if succeeds {
+    @is_in_step(supply, key) and has_gone_on(supply, old supply) and @ledger.adds(tags, old @ledger)
+  }
+
+  places = done.places()
+  var used: Size = 0
+  for _number, end in done.block_ends {
+    invariant used == if _number == 0 { 0 } else { done.block_ends[_number - 1].merged }
+    invariant @is_in_step(supply, key) and has_gone_on(supply, old supply)
+    invariant @ledger.adds(tags[..used], old @ledger)
+      and @ledger.are_next(tags[used..], supply.history())
+
+    spec (was, next) = (@ledger, tags[used..end.merged])
+    proof first_are_next(was, tags[used..], next.size, supply.history())
+    prove tags[used..][..next.size] == next and tags[..used] + next == tags[..end.merged]
+    prove every at in used..end.merged - 1 { not tags[at].ends_block }
+    proof ready_to_merge(supply, key)
+    @add(places[used..end.merged], supply, emit, proof_only(next))
+    proof {
+      only_last_ends_block(next, was, @ledger, supply)
+      adds_up(old @ledger, was, @ledger, tags[..used], next)
+    }
+
+    @empty_block(end.run, edit supply, key, read)
+    used = end.merged
+    proof {
+      still_next(old @ledger, tags, (old supply).history(), supply.history())
+      rest_are_next(old @ledger, @ledger, tags, used, supply.history())
+    }
+  }
+
+  spec (was, next) = (@ledger, tags[used..])
+  prove every at in used..tags.size { not tags[at].ends_block }
+  proof ready_to_merge(supply, key)
+  @add(places[used..], supply, emit, proof_only(next))
+  proof {
+    only_last_ends_block(next, was, @ledger, supply)
+    adds_up(old @ledger, was, @ledger, tags[..used], next)
+    prove tags[..used] + next == tags
+  }
+}
+
+fn Sink.add<T: Copy + Owned, K: Ordered + Copy + Owned, E>(
+  edit self,
+  places: [u32],
+  supply: Supply<T, K>,
+  emit: fn([T]) fails E,
+  tags: ProofOnly<List<Tag<K>>>,
+) fails E {
+  proved require @is_valid(supply) and @ledger.are_next(tags, supply.history())
+  proved require supply.has_unmerged_records() and is_up_to_date(supply, @ledger.taken)
+  proved require places.size == tags.size and every at, tag in tags { places[at] == tag.place }
+  claim if succeeds { @is_valid(supply) and @ledger.adds(tags, old @ledger) }
+
+  proof take_all(@ledger, tags, supply.history())
+  prove every tag in tags { supply.history().has(tag) and not @ledger.has_taken(tag) } by {
+    unfold @ledger.are_next(tags, supply.history())
+  }
+
+  @outlet.gather(supply.memory.records, places, emit)
+  @merged += places.size
+  @ledger = proof_only(@ledger.after_all(tags))
+}
+
+fn Sink.empty_block<T: Copy + Owned, K: Ordered + Copy + Owned, E>(
+  self,
+  run: Size,
+  edit supply: Supply<T, K>,
+  key: pure fn(T) -> K,
+  read: fn(Read, edit [T]) fails E,
+) fails E | Unsorted {
+  spec known = (old supply).history()
+  proved require supply.is_ready(key) and @is_valid(supply) and supply.can_empty(run)
+  proved require @ledger.taken[run] == supply.block_end(run)
+    and known.tags[run][supply.block_end(run) - 1].ends_block
+  proved require every other, count in @ledger.taken {
+    other == run or starts_block(known.tags[other], supply.fronts[other], count)
+  }
+
+  claim if succeeds { @is_in_step(supply, key) and has_gone_on(supply, old supply) }
+
+  supply.empty_block(run, @merged, key, read)
+  proof read_more(@ledger, known, supply.history())
 }
 
 // Every part looks at every piece, so it needs a few records from each to be worth having.

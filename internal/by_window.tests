@@ -61,7 +61,7 @@ fn merge_observed<K: Ordered + Copy + Owned>(
   )
 
   match method {
-    :windows => merge(
+    :windows => _ = merge(
       case.runs,
       edit supply,
       case.tuning,

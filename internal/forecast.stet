@@ -324,7 +324,10 @@ internal spec fn Forecaster.latest_ns(self) -> Int {
 }
 
 internal spec fn Forecaster.only_time_passed(self, before: Forecaster<K>) -> Bool {
-  identical(@pool, before.pool) and @agenda.forecasts == before.agenda.forecasts
+  identical(@pool, before.pool)
+    and @agenda.forecasts == before.agenda.forecasts
+    and @busy_disks.size <= before.busy_disks.size
+    and @free_ns == before.free_ns
 }
 
 internal spec fn Forecaster.only_counted(self, before: Forecaster<K>) -> Bool {

@@ -2,7 +2,7 @@
 //
 // Both ways of merging show that each record that they take `is_next`. The rest follows from that.
 
-import ./history { History, Tag, settled_for_good, stays_settled }
+import ./history { History, Tag, are_in_order, settled_for_good, stays_settled }
 import ./plan
 
 pub spec data Origin { run: Int, position: Int }
@@ -49,7 +49,9 @@ internal spec fn Ledger.new(history: History<K>) -> Ledger<K> {
 internal spec fn Ledger.is_valid(self, history: History<K>) -> Bool {
   opaque
 
-  claim if result { history.is_valid() and @fits(history) }
+  claim if result {
+    history.is_valid() and @fits(history) and @tags.size == @taken.sum()
+  }
 
   history.is_valid()
     and @fits(history)
@@ -118,6 +120,133 @@ internal proof fn read_more<K: Ordered + Owned>(
   }
 
   unfold ledger.is_valid(after)
+}
+
+// Whether these are the next records of the merge, in order.
+internal spec fn Ledger.are_next(self, tags: [Tag<K>], history: History<K>) -> Bool {
+  opaque
+
+  are_in_order(tags) and every tag in tags {
+    history.has(tag) and history.is_settled(tag) and not @has_taken(tag) and every other: Tag<K> {
+      if history.has(other) and other.precedes(tag) { @has_taken(other) or tags.has(other) }
+    }
+  }
+}
+
+// Whether it has taken just these records more than `before` had.
+internal spec fn Ledger.adds(self, tags: [Tag<K>], before: Ledger<K>) -> Bool {
+  opaque
+
+  claim if result { @tags == before.tags + tags }
+
+  @tags == before.tags + tags
+    and @taken.size == before.taken.size
+    and (every tag in tags { @has_taken(tag) })
+    and every run, count in @taken {
+      before.taken[run] <= count
+        and every position in before.taken[run]..count { has_record(tags, run, position) }
+    }
+}
+
+internal spec fn has_record<K: Ordered + Owned>(tags: [Tag<K>], run: Int, position: Int) -> Bool {
+  any tag in tags { tag.run == run and tag.position == position }
+}
+
+internal spec fn Ledger.after_all(self, tags: [Tag<K>]) -> Ledger<K> {
+  last = tags.last() else return self
+  @after_all(tags[..tags.size - 1]).after(last)
+}
+
+internal proof fn take_all<K: Ordered + Owned>(
+  ledger: Ledger<K>,
+  tags: [Tag<K>],
+  history: History<K>,
+) {
+  require ledger.is_valid(history), ledger.are_next(tags, history)
+  decreases tags.size
+  claim ledger.after_all(tags).is_valid(history) and ledger.after_all(tags).adds(tags, ledger)
+
+  if tags.is_empty() { return }
+  count = tags.size - 1
+  so_far = ledger.after_all(tags[..count])
+  first_are_next(ledger, tags, count, history)
+  take_all(ledger, tags[..count], history)
+  rest_are_next(ledger, so_far, tags, count, history)
+  unfold so_far.are_next(tags[count..], history)
+  prove tags[count..] == [tags[count]]
+  take_next(so_far, tags[count], history)
+  prove so_far.after(tags[count]).adds([tags[count]], so_far)
+  adds_up(ledger, so_far, so_far.after(tags[count]), tags[..count], [tags[count]])
+  prove tags[..count] + [tags[count]] == tags
+}
+
+internal proof fn first_are_next<K: Ordered + Owned>(
+  ledger: Ledger<K>,
+  tags: [Tag<K>],
+  count: Int,
+  history: History<K>,
+) {
+  require ledger.are_next(tags, history), 0 <= count <= tags.size
+  claim ledger.are_next(tags[..count], history)
+
+  unfold ledger.are_next(tags, history)
+  prove every at in 0..count { tags[..count].has(tags[at]) }
+  unfold ledger.are_next(tags[..count], history)
+}
+
+internal proof fn rest_are_next<K: Ordered + Owned>(
+  before: Ledger<K>,
+  after: Ledger<K>,
+  tags: [Tag<K>],
+  count: Int,
+  history: History<K>,
+) {
+  require before.are_next(tags, history), 0 <= count <= tags.size, after.adds(tags[..count], before)
+  claim after.are_next(tags[count..], history)
+
+  unfold before.are_next(tags, history)
+  unfold after.adds(tags[..count], before)
+  prove every at in 0..count {
+    after.has_taken(tags[..count][at]) and after.has_taken(tags[at])
+  }
+
+  prove every at in count..tags.size {
+    tags[count..].has(tags[at]) and not has_record(tags[..count], tags[at].run, tags[at].position)
+  }
+
+  unfold after.are_next(tags[count..], history)
+}
+
+internal proof fn still_next<K: Ordered + Owned>(
+  ledger: Ledger<K>,
+  tags: [Tag<K>],
+  before: History<K>,
+  after: History<K>,
+) {
+  require ledger.are_next(tags, before), before.is_valid(), after.is_valid(), after.extends(before)
+  claim ledger.are_next(tags, after)
+
+  unfold ledger.are_next(tags, before)
+  prove every tag in tags { stays_settled(tag, before, after) } by {
+    settled_for_good(tag, before, after)
+  }
+
+  unfold ledger.are_next(tags, after)
+}
+
+internal proof fn adds_up<K: Ordered + Owned>(
+  a: Ledger<K>,
+  b: Ledger<K>,
+  c: Ledger<K>,
+  first: [Tag<K>],
+  second: [Tag<K>],
+) {
+  require b.adds(first, a), c.adds(second, b)
+  claim c.adds(first + second, a)
+
+  unfold b.adds(first, a)
+  unfold c.adds(second, b)
+  unfold c.adds(first + second, a)
 }
 
 internal proof fn within_total<K: Ordered + Owned>(ledger: Ledger<K>, history: History<K>) {

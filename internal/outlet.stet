@@ -15,9 +15,15 @@ internal inline fn send<T: Owned, E>(
   sent = proof_only(sent + slice)
 }
 
-pub type Outlet<T: Owned> { slice: List<T>, filled: Size = 0 }
+pub type Outlet<T: Owned> {
+  slice: List<T>,
+  filled: Size = 0,
+  pub readonly sent: ProofOnly<List<T>> = proof_only([]),
+}
 
 internal fn Outlet.new<T: Copy + Owned>(slice_records: Size, blank: T) -> Outlet<T> {
+  claim result.gathered().is_empty() and result.slice.size == slice_records
+
   Outlet { slice: List.filled(slice_records, blank) }
 }
 
@@ -28,14 +34,28 @@ internal fn Outlet.gather<T: Copy + Owned, E>(
   places: [u32],
   emit: fn([T]) fails E,
 ) fails E {
+  proved require @has_room() and every place in places { place < records.size }
+  claim if succeeds {
+    @has_room() and are_copied(@gathered(), (old self).gathered(), records, places)
+  }
+
   var rest = places
   while not rest.is_empty() {
+    invariant @has_room() and rest.size <= places.size and rest == places[places.size - rest.size..]
+    invariant are_copied(
+      @gathered(),
+      (old self).gathered(),
+      records,
+      places[..places.size - rest.size],
+    )
+    decreases rest.size
+
     count = min(rest.size, @slice.size - @filled)
     copy_out(records, rest, edit @slice[@filled..@filled + count])
     rest = rest[count..]
     @filled += count
     if @filled == @slice.size {
-      emit(@slice)
+      send(@slice, edit @sent, emit)
       @filled = 0
     }
   }
@@ -43,6 +63,9 @@ internal fn Outlet.gather<T: Copy + Owned, E>(
 
 fn copy_out<T: Copy + Owned>(records: [T], places: [u32], edit into: [T]) {
   require into.size <= places.size
+  claim every at, record in into {
+    places[at] < records.size and identical(record, records[Int(places[at])])
+  }
 
   for at, edit record in into {
     if places.get(at + prefetch_distance) is some(ahead) { records.prefetch(Int(ahead)) }
@@ -50,6 +73,24 @@ fn copy_out<T: Copy + Owned>(records: [T], places: [u32], edit into: [T]) {
   }
 }
 
-internal fn Outlet.finish<T: Owned, E>(self, emit: fn([T]) fails E) fails E {
-  if @filled > 0 { emit(@slice[..@filled]) }
+internal fn Outlet.finish<T: Owned, E>(edit self, emit: fn([T]) fails E) fails E {
+  claim if succeeds { identical(@sent, (old self).gathered()) }
+
+  if @filled > 0 { send(@slice[..@filled], edit @sent, emit) }
+}
+
+internal spec fn Outlet.has_room(self) -> Bool { @filled < @slice.size }
+
+internal spec fn Outlet.gathered(self) -> [T] { @sent + @slice[..min(@filled, @slice.size)] }
+
+// Whether `all` is `before`, and then the records at these places.
+internal spec fn are_copied<T: Owned>(all: [T], before: [T], records: [T], places: [u32]) -> Bool {
+  all.size == before.size + places.size and every at, record in all {
+    if at < before.size {
+      identical(record, before[at])
+    } else {
+      places[at - before.size] < records.size
+        and identical(record, records[Int(places[at - before.size])])
+    }
+  }
 }

@@ -75,9 +75,29 @@ internal fn Supply.empty_block<T: Owned, K: Ordered + Copy + Owned, E>(
   }
 
   @count_work(run, merged)
-  spec counted = self
+  @catch_up(key, read)
+  proof history.settled_for_good((old self).last_of_block(run), (old self).history(), @history())
+  prove @memory.extends(old @memory) and @can_empty(run)
+  @release(run)
+  @start_reads(key, read)
+  prove @memory.extends(old @memory)
+  @await_block(run, key, read)
+  prove @memory.extends(old @memory)
+  prove every other in 0..@fronts.size { not @forecaster.is_starving(other) }
+  @forecaster.count_stall()
+}
+
+// Runs the disks up to the time that the merge has reached, but starts no read at that time.
+fn Supply.catch_up<T: Owned, K: Ordered + Copy + Owned, E>(
+  edit self,
+  key: pure fn(T) -> K,
+  read: fn(Read, edit [T]) fails E,
+) fails E | Unsorted {
+  proved require @is_ready(key)
+  claim if succeeds { @is_valid(key) and @only_read_since(old self) }
+
   while @forecaster.is_behind() {
-    invariant @is_ready(key) and @only_read_since(counted)
+    invariant @is_ready(key) and @only_read_since(old self)
     decreases @forecaster.steps_left()
 
     @forecaster.finish_read()
@@ -85,11 +105,6 @@ internal fn Supply.empty_block<T: Owned, K: Ordered + Copy + Owned, E>(
   }
 
   @forecaster.catch_up()
-  prove @can_empty(run)
-  @release(run)
-  @start_reads(key, read)
-  @await_block(run, key, read)
-  @forecaster.count_stall()
 }
 
 fn Supply.count_work(edit self, run: Size, merged: Size) {
@@ -140,7 +155,7 @@ fn Supply.await_block<T: Owned, K: Ordered + Copy + Owned, E>(
     @is_valid(key)
       and @forecaster.next_read() is none
       and @only_read_since(old self)
-      and not @forecaster.is_starving(run)
+      and not @forecaster.is_waiting_for(run)
   }
 
   while @forecaster.is_waiting_for(run) {

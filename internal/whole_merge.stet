@@ -8,11 +8,18 @@ import ./buffers { Unsorted }
 import ./by_record
 import ./by_window
 import ./forecast { Read }
+import ./ledger { Output }
 import ./plan { Run, Setup, SetupError }
 import ./supply { Supply }
 import ./timing { Timing }
 
-pub data Outcome { forecasting: Timing, double_buffering: Timing }
+pub data Outcome<T: Owned> {
+  forecasting: Timing,
+  double_buffering: Timing,
+  inputs: ProofOnly<List<List<T>>>,  // All that `read` gave of each run.
+  output: ProofOnly<Output<T>>,
+  buffered_records: ProofOnly<Size>,  // How many records the buffers had room for.
+}
 
 pub fn run<T: Copy + Owned, K: Ordered + Copy + Owned, E>(
   runs: [Run],
@@ -21,14 +28,40 @@ pub fn run<T: Copy + Owned, K: Ordered + Copy + Owned, E>(
   key: pure fn(T) -> K,
   read: fn(Read, edit [T]) fails E,
   emit: fn([T]) fails E,
-) -> Outcome fails E | SetupError | Unsorted {
-  setup.check(runs)
-  var supply = Supply<T, K>.start(runs, setup.fitted_to(runs), blank, key, read)
-  if by_window.suits(runs, supply.setup) {
-    by_window.merge(runs, edit supply, by_window.Tuning {}, blank, key, read, emit)
-  } else {
-    _ = by_record.merge(runs, edit supply, blank, key, read, emit)
+) -> Outcome<T> fails E | SetupError | Unsorted {
+  // Every record comes out once, in order of key, with ties by run number and then as they were.
+  claim if succeeds { result.output.is_merge_of(result.inputs, key) }
+  claim if succeeds {
+    result.inputs.size == runs.size
+      and every number, file in runs { result.inputs[number].size == file.records }
   }
 
-  Outcome { forecasting: supply.forecaster.timing, double_buffering: supply.baseline.timing }
+  // Both policies are timed on the same work, and the rest of each one's time is startup or stalls.
+  claim if succeeds {
+    work_ns = plan.total_records(runs) * setup.record_ns
+    timing.work_ns(result.forecasting) == work_ns
+      and timing.work_ns(result.double_buffering) == work_ns
+  }
+
+  claim if succeeds {
+    result.buffered_records <= setup.buffers * setup.block_records
+  }
+
+  claim (fails SetupError(_)) == not setup.can_merge(runs)
+
+  setup.check(runs)
+  var supply = Supply<T, K>.start(runs, setup.fitted_to(runs), blank, key, read)
+  output = if by_window.suits(runs, supply.setup) {
+    by_window.merge(runs, edit supply, by_window.Tuning {}, blank, key, read, emit)
+  } else {
+    by_record.merge(runs, edit supply, blank, key, read, emit)
+  }
+
+  Outcome {
+    forecasting: supply.forecaster.timing,
+    double_buffering: supply.baseline.timing,
+    inputs: supply.memory.inputs,
+    output,
+    buffered_records: proof_only(supply.memory.records.size),
+  }
 }

@@ -41,16 +41,32 @@ internal spec fn Supply.can_empty(self, run: Size) -> Bool {
   run < @fronts.size
     and run < @history().runs.size
     and @fronts[run] < @block_end(run) <= @history().tags[run].size
-    and @history().is_settled(@history().tags[run][@block_end(run) - 1])
+    and @history().is_settled(@last_of_block(run))
+}
+
+internal spec fn Supply.last_of_block(self, run: Size) -> Tag<K> {
+  require run < @fronts.size,
+    run < @history().runs.size,
+    0 < @block_end(run) <= @history().tags[run].size
+
+  @history().tags[run][@block_end(run) - 1]
 }
 
 // Every record that has been read, and whose block hasn't been emptied, is at its tag's place.
-internal spec fn Supply.has_unmerged_records(self, key: pure fn(T) -> K) -> Bool {
+internal spec fn Supply.has_unmerged_records(self) -> Bool {
   @fronts.size == @history().tags.size and every tag: Tag<K> {
     if @history().has(tag) and tag.position >= @fronts[tag.run] {
       0 <= tag.place < @memory.records.size
         and identical(@memory.records[tag.place], @memory.inputs[tag.run][tag.position])
-        and key(@memory.records[tag.place]) == tag.key
+    }
+  }
+}
+
+// It also has its tag's key.
+internal spec fn Supply.has_unmerged_keys(self, key: pure fn(T) -> K) -> Bool {
+  @has_unmerged_records() and every tag: Tag<K> {
+    if @history().has(tag) and tag.position >= @fronts[tag.run] {
+      key(@memory.records[tag.place]) == tag.key
     }
   }
 }
@@ -104,7 +120,7 @@ internal proof fn ready_to_merge<T: Owned, K: Ordered + Copy + Owned>(
   key: pure fn(T) -> K,
 ) {
   require supply.is_ready(key)
-  claim supply.has_unmerged_records(key)
+  claim supply.has_unmerged_keys(key)
   claim every run in 0..supply.fronts.size { supply.has_current_block(run) }
 
   prove every run in 0..supply.fronts.size { supply.has_current_block(run) } by {

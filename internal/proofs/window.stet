@@ -302,9 +302,7 @@ internal proof fn unmerged_pieces_are_in_memory<T: Owned, K: Ordered + Copy + Ow
   supply: Supply<T, K>,
   key: pure fn(T) -> K,
 ) {
-  require are_pieces(pieces, known),
-    supply.history().extends(known),
-    supply.has_unmerged_records(key)
+  require are_pieces(pieces, known), supply.history().extends(known), supply.has_unmerged_keys(key)
   require every piece in pieces {
     piece.start == piece.end or piece.first() >= supply.fronts[piece.run]
   }

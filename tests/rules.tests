@@ -147,3 +147,22 @@ test "long blocks, which are merged on several threads, also give the model's an
   setup = Setup { buffers: 12, block_records: 256, disk_read_ns: [200, 300], record_ns: 1 }
   expect_same_as_model(Case { runs, records, setup })
 }
+
+test "every slice has from one record to a block's worth" (seed: Int) {
+  case = random_case(seed)
+  var sizes = List<Size>()
+  _ = merge_lists(case.records, case.setup, record => record.key, slice => sizes.push(slice.size))
+  expect sizes.all(size => 1 <= size <= case.setup.block_records)
+}
+
+// With one buffer, nothing overlaps, so the merge takes all the time that the setup's check allows
+// for.
+test "a merge can take the clock to its last nanosecond, and no further" {
+  lists = [List.filled_by(511, n => n)]
+  read_ns = Int.max_value() / 511 - 1
+  setup = Setup { buffers: 1, block_records: 1, disk_read_ns: [read_ns], record_ns: 1 }
+  report = merge_lists(lists, setup, n => n, _ => {})
+  expect report.forecasting.elapsed_ns == Int.max_value()
+  expect report.double_buffering.elapsed_ns == 511 * read_ns + 1
+  expect merge_lists(lists, Setup { ..setup, record_ns: 2 }, n => n, _ => {}) fails :too_long
+}

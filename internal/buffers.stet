@@ -1,5 +1,7 @@
 // The records in memory: all the buffers, side by side in one allocation.
 
+part proofs/buffers
+
 import ./forecast { Read }
 import ./history { History, Tag }
 import ./plan { Run }
@@ -13,9 +15,6 @@ Unsorted is Shown {
 }
 
 type KeyRange<K: Owned> { first: K, last: K }
-
-// A key in a proof's list. A bare text there could be of any length, so it couldn't be compared.
-type Seen<K: Owned> { key: K }
 
 pub type Buffers<T: Owned, K: Ordered + Owned> {
   pub readonly records: List<T>,
@@ -218,107 +217,4 @@ spec fn is_sorted_after<T: Exact, K: Ordered + Exact>(
         if previous is some(last) { last <= key(record) }
       }
   }
-}
-
-internal spec fn Buffers.extends(self, before: Buffers<T, K>) -> Bool {
-  @history.extends(before.history) and history.each_extends(@inputs, before.inputs)
-}
-
-internal spec fn Buffers.is_keyed_by(self, key: pure fn(T) -> K) -> Bool {
-  @history.has_keys_of(@inputs, key)
-}
-
-// Whether a run's tags have this block's records side by side, from `start` on.
-internal spec fn is_laid_out<K: Ordered + Owned>(block: Read, start: Int, tags: [Tag<K>]) -> Bool {
-  end = block.first_record + block.records
-  end <= tags.size and every position in block.first_record..end {
-    tags[position].place == start + position - block.first_record
-      and tags[position].ends_block == (position == end - 1)
-  }
-}
-
-spec fn nothing<T: Exact>() -> [T] { [] }
-
-// A run's tags, after a block with these keys has been loaded at `start`.
-spec fn with_block<K: Ordered + Owned>(
-  tags: [Tag<K>],
-  run: Int,
-  start: Int,
-  keys: [Seen<K>],
-) -> [Tag<K>] {
-  opaque
-
-  claim result.size == tags.size + keys.size
-  claim every position, tag in result {
-    at = position - tags.size
-    tag
-      == if at < 0 {
-        tags[position]
-      } else {
-        Tag<K> {
-          key: keys[at].key,
-          run,
-          position,
-          place: start + at,
-          ends_block: at == keys.size - 1,
-        }
-      }
-  }
-
-  tags + range_list(0, keys.size).map(at => Tag<K> {
-    key: keys[at].key,
-    run,
-    position: tags.size + at,
-    place: start + at,
-    ends_block: at == keys.size - 1,
-  })
-}
-
-spec fn with_records<T: Owned>(inputs: [List<T>], run: Size, records: [T]) -> [List<T>] {
-  require run < inputs.size
-
-  inputs.with_item_at(run, inputs[run] + records)
-}
-
-spec fn are_keys_of<T: Owned, K: Ordered + Owned>(
-  keys: [Seen<K>],
-  records: [T],
-  key: pure fn(T) -> K,
-) -> Bool {
-  keys.size == records.size and every at, record in records { keys[at].key == key(record) }
-}
-
-// Whether this is the run's next block, and fits the buffer.
-internal spec fn Buffers.can_load(self, block: Read, buffer: Size) -> Bool {
-  buffer < @blocks.size
-    and 0 < block.records <= @block_records
-    and block.run < @inputs.size
-    and block.first_record == @history.tags[block.run].size
-    and block.first_record + block.records <= @history.runs[block.run].records
-}
-
-internal spec fn Buffers.has_added(self, block: Read, buffer: Size, before: Buffers<T, K>) -> Bool {
-  @extends(before)
-    and buffer < before.blocks.size
-    and @blocks == before.blocks.with_item_at(buffer, block)
-    and every run, tags in @history.tags {
-      tags.size == before.history.tags[run].size + if run == block.run { block.records } else { 0 }
-    }
-}
-
-proof fn buffers_are_apart(count: Int, size: Size, buffer: Size) {
-  require buffer < count
-  claim (buffer + 1) * size <= count * size
-  claim every other in 0..count {
-    other == buffer or (other + 1) * size <= buffer * size or (buffer + 1) * size <= other * size
-  }
-}
-
-proof fn neighbors_give_order<K: Ordered + Owned>(tags: [Tag<K>]) {
-  require every at in 1..tags.size { tags[at - 1].key <= tags[at].key }
-  claim every later in 0..tags.size {
-    every earlier in 0..later { tags[earlier].key <= tags[later].key }
-  }
-
-  if tags.size > 1 { neighbors_give_order(tags[..tags.size - 1]) }
 }

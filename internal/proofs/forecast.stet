@@ -1,0 +1,59 @@
+// What the forecaster's claims say of its clock, its disks and its starving runs.
+
+part of forecast
+
+// Each read starts once and ends once.
+internal spec fn Forecaster.steps_left(self) -> Int {
+  claim result >= 0
+
+  2 * @pool.unread().sum() + @busy_disks.size
+}
+
+internal spec fn Forecaster.job(self) -> Job { Job { runs: @runs, setup: @setup } }
+
+internal spec fn Forecaster.latest_ns(self) -> Int {
+  @job().latest_ns(@pool.unread(), @job().work_left_ns(@timing))
+}
+
+internal spec fn Forecaster.only_time_passed(self, before: Forecaster<K>) -> Bool {
+  identical(@pool, before.pool)
+    and @agenda.forecasts == before.agenda.forecasts
+    and @busy_disks.size <= before.busy_disks.size
+    and @free_ns == before.free_ns
+}
+
+internal spec fn Forecaster.only_counted(self, before: Forecaster<K>) -> Bool {
+  identical(@pool, before.pool) and identical(@agenda, before.agenda) and @now_ns == before.now_ns
+}
+
+spec fn lists_busy_disks(heap: [BusyDisk], is_free: [Bool], free_ns: [Int]) -> Bool {
+  is_free.size == free_ns.size
+    and is_heap(heap, finishes_sooner)
+    and (every busy in heap {
+      busy.disk < free_ns.size
+        and not is_free[busy.disk]
+        and busy.until_ns == free_ns[busy.disk]
+        and heap.count_of(busy) == 1
+    })
+    and every disk, until_ns in free_ns {
+      is_free[disk] or any busy in heap { busy.disk == disk and busy.until_ns == until_ns }
+    }
+}
+
+// A run with blocks to read and no buffer has either loaded nothing, or is the most urgent of all.
+spec fn starving_runs_come_first<K: Ordered + Owned>(
+  forecasts: [Forecast<K>?],
+  held: [List<Size>],
+) -> Bool {
+  held.size == forecasts.size and every run, entry in forecasts {
+    if entry is some(forecast) {
+      if forecast.last_key is none {
+        held[run].is_empty()
+      } else {
+        not held[run].is_empty() or every other_run, other_entry in forecasts {
+          if other_run != run and other_entry is some(other) { is_sooner(forecast, other) }
+        }
+      }
+    }
+  }
+}

@@ -43,7 +43,6 @@ fn Queue.first(self) -> read Forecast<K>? {
     if @has(other) { result is some(first) and not is_sooner(other, first) }
   }
 
-  proof heap_root_is_minimum(@heap.items(), empties_sooner)
   @heap.peek()
 }
 

@@ -98,7 +98,6 @@ internal fn Buffers.load<T: Owned, K: Ordered + Copy + Owned, E>(
   claim if succeeds { result == @history.last_key(block.run) }
 
   start = @start_of(buffer)
-  proof buffers_are_apart(@blocks.size, @block_records, buffer)
   @blocks = proof_only(@blocks.with_item_at(buffer, none))
   edit records = @records[start..start + block.records]
   fill(block, edit records)
@@ -189,9 +188,7 @@ simd fn count_unsorted<T: Owned, K: Ordered + Copy + Owned>(
   var last_key = previous_key, count = 0
   var keys: ProofOnly<List<Seen<K>>> = proof_only([])
   for _at, record in records {
-    invariant count >= 0, (count == 0) == is_sorted_after(previous_key, records[.._at], key)
     invariant identical(last_key, if _at == 0 { previous_key } else { key(records[_at - 1]) })
-    invariant are_keys_of(keys, records[.._at], key)
 
     next_key = key(record)
     keys = proof_only(keys + [Seen { key: next_key }])

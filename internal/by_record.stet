@@ -77,8 +77,10 @@ internal fn merge<T: Copy + Owned, K: Ordered + Copy + Owned, E>(
       and merged == done.tags.size
     invariant cursors.size == runs.size
       and every other: Size { is_tracked(other, cursors, tree, done, supply) }
-    invariant filled < output.size and output.size == block_records
-    invariant are_records_of(done.tags, sent + output[..filled], supply.memory.inputs)
+
+    // Each record that was taken has either been emitted, or is waiting in `output`.
+    invariant filled < output.size
+      and are_records_of(done.tags, sent + output[..filled], supply.memory.inputs)
     invariant tree.winner() is not none or supply.timed_records == merged
     decreases plan.total_records(runs) - merged
 
@@ -106,17 +108,12 @@ internal fn merge<T: Copy + Owned, K: Ordered + Copy + Owned, E>(
     proof read_more(done, before.history(), supply.history())
     prove every other: Size {
       other == run or is_tracked(other, cursors, tree, done, supply)
-    } by {
-      prove other == run or is_tracked(other, cursors, tree, done, before)
     }
 
     enter_next_block(supply, run, edit cursors, edit tree, key, done)
   }
 
   if filled > 0 { outlet.send(output[..filled], edit sent, emit) }
-  prove every run in 0..runs.size { done.taken[run] == runs[run].records } by {
-    prove is_tracked(run, cursors, tree, done, supply)
-  }
 
   proof finish(done, supply.history(), sent, supply.memory.inputs, key)
   proof_only(done.output(sent))

@@ -132,9 +132,8 @@ fn Sink.merge_window<T: Copy + Owned, K: Ordered + Copy + Owned, E>(
   count = tuning.parts_for(pieces)
   bounds = window.choose_bounds(supply.memory.records, pieces, count, key, proof_only(known))
   for first in 0..count by parts_at_once {
-    invariant @is_in_step(supply, key) and has_gone_on(supply, old supply)
+    // What's left of the pieces is still a window, although more blocks have been read since.
     invariant are_pieces(pieces, known) and is_window(pieces, @ledger.taken, to, known)
-    invariant every bound in bounds { bound.marks(pieces, known) }
 
     proof {
       pieces_span_window(pieces, @ledger.taken, to, known)
@@ -190,13 +189,9 @@ fn Sink.add_part<T: Copy + Owned, K: Ordered + Copy + Owned, E>(
   for _number, end in done.block_ends {
     invariant used == if _number == 0 { 0 } else { done.block_ends[_number - 1].merged }
     invariant @is_in_step(supply, key) and has_gone_on(supply, old supply)
-    invariant @ledger.adds(tags[..used], old @ledger)
-      and @ledger.are_next(tags[used..], supply.history())
 
     spec (was, next) = (@ledger, tags[used..end.merged])
     proof first_are_next(was, tags[used..], next.size, supply.history())
-    prove tags[used..][..next.size] == next and tags[..used] + next == tags[..end.merged]
-    prove every at in used..end.merged - 1 { not tags[at].ends_block }
     proof ready_to_merge(supply, key)
     @add(places[used..end.merged], supply, emit, proof_only(next))
     proof {
@@ -216,11 +211,7 @@ fn Sink.add_part<T: Copy + Owned, K: Ordered + Copy + Owned, E>(
   prove every at in used..tags.size { not tags[at].ends_block }
   proof ready_to_merge(supply, key)
   @add(places[used..], supply, emit, proof_only(next))
-  proof {
-    only_last_ends_block(next, was, @ledger, supply)
-    adds_up(old @ledger, was, @ledger, tags[..used], next)
-    prove tags[..used] + next == tags
-  }
+  proof only_last_ends_block(next, was, @ledger, supply)
 }
 
 fn Sink.add<T: Copy + Owned, K: Ordered + Copy + Owned, E>(

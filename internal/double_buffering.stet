@@ -35,7 +35,6 @@ internal fn DoubleBuffering.new(runs: [Run], setup: Setup) -> DoubleBuffering {
   var startup_ns = 0
   proof plan.time_is_reading_and_merging(setup, runs, unread(pairs))
   for run in 0..runs.size {
-    invariant are_for(job, disks, pairs) and has_room(job, disks, pairs, work_ns)
     invariant 0 <= startup_ns <= job.latest_ns(unread(pairs), work_ns)
 
     ready_ns = queue_read(edit disks, edit pairs, run, 0, job, proof_only(work_ns)) else continue

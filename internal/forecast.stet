@@ -220,7 +220,6 @@ internal fn Forecaster.finish_read(edit self) {
     and @steps_left() < (old self).steps_left()
   claim if (old self).is_behind() { @now_ns <= @timing.elapsed_ns }
 
-  proof heap_root_is_minimum(@busy_disks.items(), finishes_sooner)
   @move_to(
     @busy_disks.peek()?.until_ns else panic("a starving run is read as soon as its disk is free")
   )
@@ -232,7 +231,6 @@ internal fn Forecaster.catch_up(edit self) {
   claim never panics
   claim @only_time_passed(old self) and @timing == old @timing
 
-  proof heap_root_is_minimum(@busy_disks.items(), finishes_sooner)
   @move_to(@timing.elapsed_ns)
 }
 
@@ -249,7 +247,6 @@ fn Forecaster.move_to(edit self, now_ns: Int) {
 
   @now_ns = now_ns
   while @busy_disks.peek() is some(busy) and busy.until_ns <= now_ns {
-    invariant @agenda.runs == @runs and @agenda.forecasts == old @agenda.forecasts
     invariant @agenda.is_free.size == @free_ns.size
     invariant lists_busy_disks(@busy_disks.items(), @agenda.is_free, @free_ns)
     invariant every disk, is_free in @agenda.is_free {

@@ -144,6 +144,7 @@ fn merge_all<K: Ordered>(
   claim order == goal.order and merges.is_empty() and lanes[0].steps == 0 and lanes[1].steps == 0
 
   loop {
+    // Every position that isn't right yet belongs to a merge in the list, or to a lane.
     invariant is_work_left(merges, lanes, goal, keys, order)
 
     for lane in 0..2 {
@@ -195,9 +196,6 @@ fn start<K: Ordered>(keys: [K], edit order: [u32], merge: Merge, goal: ProofOnly
     spec rest = Merge { left, left_size, right, right_size, out }
 
     invariant goal.is_no_further(order, old order) and rest.is_part_of(goal, keys)
-    invariant every at in 0..order.size {
-      if merge.writes(at) { rest.writes(at) or order[at] == goal.order[at] }
-    }
 
     steps = (left_size + right_size + 1) / 2
     (left_end, right_end) = (left + left_size, right + right_size)
@@ -246,7 +244,6 @@ fn start<K: Ordered>(keys: [K], edit order: [u32], merge: Merge, goal: ProofOnly
     }
   }
 
-  proof one_run_is_copied(Merge { left, left_size, right, right_size, out }, goal, keys)
   order.copy_items(if left_size > 0 { left } else { right }, out, left_size + right_size)
   Lane {}
 }
@@ -280,8 +277,6 @@ fn halves<K: Ordered>(
   var least = max(0, half - whole.right_size), most = min(half, whole.left_size)
   while least < most {
     invariant max(0, half - whole.right_size) <= least <= most <= min(half, whole.left_size)
-    invariant least == max(0, half - whole.right_size)
-      or not goal.is_before(keys, whole.right + half - least, whole.left + least - 1)
     invariant most == min(half, whole.left_size)
       or goal.is_before(keys, whole.right + half - most - 1, whole.left + most)
 
@@ -338,7 +333,6 @@ fn take_steps<K: Ordered>(
     // No claim needs this, but without it the loop keeps twelve checks of its positions.
     invariant lanes[0].is_within(step, old lanes[0]), lanes[1].is_within(step, old lanes[1])
     invariant goal.is_no_further(order, old order)
-    invariant lanes[0].steps == old lanes[0].steps, lanes[1].steps == old lanes[1].steps
     invariant lanes[0].is_on_course(goal, keys, step), lanes[1].is_on_course(goal, keys, step)
     invariant lanes[0].has_written(goal, order, step), lanes[1].has_written(goal, order, step)
 

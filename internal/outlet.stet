@@ -42,12 +42,6 @@ internal fn Outlet.gather<T: Copy + Owned, E>(
   var rest = places
   while not rest.is_empty() {
     invariant @has_room() and rest.size <= places.size and rest == places[places.size - rest.size..]
-    invariant are_copied(
-      @gathered(),
-      (old self).gathered(),
-      records,
-      places[..places.size - rest.size],
-    )
     decreases rest.size
 
     count = min(rest.size, @slice.size - @filled)

@@ -139,10 +139,6 @@ fn Part.take_keys<K: Ordered + Copy + Owned, T: Owned>(
     spec added = in_run[piece.first()..end + piece.shift]
     prove every tag: Tag<K> {
       added.has(tag) == (known.has(tag) and piece.has(tag) and is_within(tag, bound))
-    } by {
-      if known.has(tag) and piece.has(tag) and is_within(tag, bound) {
-        prove added[tag.position - piece.first()] == tag
-      }
     }
 
     @add_span(piece, end, proof_only(added))
@@ -200,12 +196,6 @@ inline fn Part.take_while<K: Ordered + Owned, T>(
 
   var size = @size
   for at, record in records[start..end] {
-    invariant size == @size + at
-      and every place in start..start + at { is_wanted(key(records[place])) }
-    invariant if @size <= old @keys.size {
-      has_added_keys(@keys, old @keys, @size, records[start..start + at], key)
-    }
-
     records.prefetch(start + at + records_ahead)
     next = key(record)
     if not is_wanted(next) { break }
@@ -284,22 +274,12 @@ fn look_up_places(edit order: [u32], size: Size, spans: [Span]) {
         == if at < size { Int((old order)[at]) } else { places_in(spans[.._number])[at - size] }
     }
 
-    prove places_in(spans[.._number + 1])
-      == places_in(spans[.._number]) + range_list(span.start, span.end)
     length = Int(span.end - span.start)
     for at, edit place in order[filled..filled + length] { place = span.start + u32(at) }
     filled += length
   }
 
-  for at in 0..size {
-    invariant every each in size..order.size { order[each] == places_in(spans)[each - size] }
-    invariant every each in 0..size {
-      order[each]
-        == if each < at { places_in(spans)[Int((old order)[each])] } else { Int((old order)[each]) }
-    }
-
-    order[at] = order[size + order[at]]
-  }
+  for at in 0..size { order[at] = order[size + order[at]] }
 }
 
 // Where each sorted stretch of keys starts, and then where the last one ends. Spans that follow on
@@ -310,17 +290,6 @@ fn run_edges<K: Ordered>(keys: [K], spans: Size) -> List<Size> {
 
   var edges = List.filled(spans + 2, Size(0)), count: Size = 1
   for at in 1..keys.size {
-    invariant 1 <= count <= edges.size and edges[0] == 0 and edges[count - 1] < at
-    invariant every j in 0..count {
-      every i in 0..j { edges[i] <= edges[j] }
-    }
-
-    invariant every run in 1..count {
-      every each in edges[run - 1] + 1..edges[run] { keys[each - 1] <= keys[each] }
-    }
-
-    invariant every each in edges[count - 1] + 1..at { keys[each - 1] <= keys[each] }
-
     edges[count] = at
     count += Int(keys[at] < keys[at - 1])
   }

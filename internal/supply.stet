@@ -41,11 +41,8 @@ internal fn Supply.start<T: Copy + Owned, K: Ordered + Copy + Owned, E>(
     fronts: proof_only(List.filled(runs.size, 0)),
   }
 
-  spec empty = supply
   supply.start_reads(key, read)
   for run in 0..runs.size {
-    invariant supply.is_valid(key) and supply.forecaster.next_read() is none
-    invariant supply.only_read_since(empty)
     invariant every earlier in 0..run { not supply.forecaster.is_starving(earlier) }
 
     supply.await_block(run, key, read)
@@ -77,10 +74,8 @@ internal fn Supply.empty_block<T: Owned, K: Ordered + Copy + Owned, E>(
   @count_work(run, merged)
   @catch_up(key, read)
   proof history.settled_for_good((old self).last_of_block(run), (old self).history(), @history())
-  prove @memory.extends(old @memory) and @can_empty(run)
   @release(run)
   @start_reads(key, read)
-  prove @memory.extends(old @memory)
   @await_block(run, key, read)
   prove @memory.extends(old @memory)
   prove every other in 0..@fronts.size { not @forecaster.is_starving(other) }
@@ -182,7 +177,6 @@ fn Supply.start_reads<T: Owned, K: Ordered + Copy + Owned, E>(
 
   while @forecaster.next_read() is some(next) {
     invariant @is_valid(key) and @only_read_since(old self)
-    invariant @forecaster.now_ns == old @forecaster.now_ns
     decreases @forecaster.steps_left()
 
     @start_read(next, key, read)
@@ -204,9 +198,7 @@ fn Supply.start_read<T: Owned, K: Ordered + Copy + Owned, E>(
   }
 
   spec before = self
-  prove next.block.first_record == @history().tags[next.block.run].size by {
-    unfold @stretch_of(next.block.run).is_in(@memory.blocks)
-  }
+  prove next.block.first_record == @history().tags[next.block.run].size
 
   @forecaster.start_read(next, @memory.load(next.block, next.buffer, key, read))
   prove every run in 0..@fronts.size { @stretch_of(run).is_in(@memory.blocks) } by {

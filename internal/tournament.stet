@@ -35,8 +35,6 @@ internal fn Tournament.new<K: Ordered + Copy + Owned>(entries: [Entry<K>]) -> To
   }
 
   for at in reverse 1..entries.size {
-    invariant nodes.size == 2 * entries.size
-    invariant every leaf in entries.size..nodes.size { nodes[leaf] == entries[leaf - entries.size] }
     invariant every later in max(at, 1)..entries.size { is_played(nodes, later) }
 
     nodes[at] = earlier(nodes[2 * at], nodes[2 * at + 1])
@@ -119,10 +117,6 @@ inline fn replay<K: Ordered + Copy + Owned>(edit nodes: [Entry<K>], leaf: Size, 
       best == entry
     } else {
       1 <= at <= leaf / 2 and leaf < nodes.size and nodes[leaf] == entry
-    }
-
-    invariant every other in leaf / 2 + 1..nodes.size {
-      other == leaf or nodes[other] == (old nodes)[other]
     }
 
     invariant at == leaf

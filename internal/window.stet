@@ -207,21 +207,6 @@ fn trim<T: Owned, K: Ordered + Copy + Owned>(
     piece.end = ends[number]
   }
 
-  prove every number, was in old pieces {
-    identical(pieces[number], Piece {
-      ..was,
-      end: ends[number],
-      ends_block: ends[number] == was.end,
-    })
-  }
-
-  prove are_pieces(pieces, known)
-  prove every tag: Tag<K> {
-    if known.has(tag) {
-      hold(pieces, tag) == (hold(old pieces, tag) and not bound.last.precedes(tag))
-    }
-  }
-
   pieces.retain(piece => piece.size() > 0)
 }
 
@@ -253,12 +238,7 @@ fn count_taken<K: Ordered + Owned>(
     spec next = taken_by(runs, known.runs)[piece.run]
     spec first = known.tags[piece.run][piece.first()]
     prove known.has(first) and hold(pieces, first) and not hold(pieces[.._number], first)
-    prove from[piece.run] <= next <= piece.first()
     prove known.has(known.tags[piece.run][next]) and hold(pieces, known.tags[piece.run][next])
-    prove next == piece.first()
-    prove every tag: Tag<K> {
-      hold(pieces[.._number + 1], tag) == (hold(pieces[.._number], tag) or piece.has(tag))
-    }
 
     edit progress = runs[piece.run]
     progress.records_left -= piece.size()
@@ -341,8 +321,6 @@ internal fn choose_bounds<T: Owned, K: Ordered + Copy + Owned>(
     // If every piece were sampled at the same places, the samples of similar runs would bunch up.
     var at = piece.start + Int((u64(number) *% 0x9e37_79b9_7f4a_7c15).mul_high(u64(stride)))
     while at < piece.end {
-      invariant at >= piece.start and every sample in samples { sample.marks(pieces, known) }
-
       spec last = known.tags[piece.run][at + piece.shift]
       samples.push(Bound {
         key: key(records[at]),
@@ -381,12 +359,6 @@ fn cut<T: Owned, K: Ordered + Copy + Owned>(
     }
   }
 
-  prove every piece in pieces {
-    every place in piece.start..piece.end {
-      place < records.size and key(records[place]) == known.tags[piece.run][place + piece.shift].key
-    }
-  }
-
   var searches = pieces.map(piece => Search { at: piece.start, size: piece.size() })
   searches[bound.piece] = Search { at: bound.end, size: 0 }
   search_all(records, edit searches[..bound.piece], record => key(record) <= bound.key)
@@ -422,12 +394,7 @@ fn search_all<T>(records: [T], edit searches: [Search], is_before: pure fn(T) ->
     }
 
     prove longest >> (_round + 1) == (longest >> _round) / 2
-    for _turn, edit search in searches {
-      invariant every number, each in searches {
-        each.size <= (if number < _turn { (longest >> _round) / 2 } else { longest >> _round })
-          and each.narrows((old searches)[number], records, is_before)
-      }
-
+    for edit search in searches {
       if search.size == 0 { continue }
       half = search.size / 2
       search.at += (search.size - half) * Int(is_before(records[search.at + half]))

@@ -52,13 +52,4 @@ proof fn winner_is_next<T: Owned, K: Ordered + Copy + Owned>(
   require tree.winner() == run, every other: Size { is_tracked(other, cursors, tree, done, supply) }
 
   claim done.is_next(known.tags[run][done.taken[run]], known)
-
-  prove is_tracked(run, cursors, tree, done, supply)
-  prove every other, tags in known.tags {
-    done.taken[other] == known.runs[other].records
-      or (done.taken[other] < tags.size
-        and not tags[done.taken[other]].precedes(known.tags[run][done.taken[run]]))
-  } by {
-    prove is_tracked(other, cursors, tree, done, supply)
-  }
 }

@@ -85,11 +85,6 @@ proof fn front_is_next<K: Ordered + Owned>(
     are_front_of(tags, before, after, known),
     are_in_order(tags)
   claim ledger.are_next(tags, now)
-
-  unfold are_front_of(tags, before, after, known)
-  prove every tag in tags { tags.has(tag) and known.has(tag) and hold(before, tag) }
-  unfold ledger.are_next(tags, known)
-  still_next(ledger, tags, known, now)
 }
 
 proof fn rest_is_a_window<K: Ordered + Owned>(
@@ -104,17 +99,6 @@ proof fn rest_is_a_window<K: Ordered + Owned>(
   require known.is_valid(), ledger.adds(tags, was)
   require is_window(before, was.taken, to, known), are_front_of(tags, before, after, known)
   claim is_window(after, ledger.taken, to, known)
-
-  unfold are_front_of(tags, before, after, known)
-  unfold ledger.adds(tags, was)
-  prove every tag in tags { tags.has(tag) and known.has(tag) and hold(before, tag) }
-  prove every run, count in ledger.taken {
-    count == was.taken[run] or has_record(tags, run, count - 1)
-  }
-
-  prove every tag: Tag<K> {
-    if known.has(tag) { tags.has(tag) == has_record(tags, tag.run, tag.position) }
-  }
 }
 
 proof fn pieces_span_window<K: Ordered + Owned>(
@@ -153,8 +137,5 @@ proof fn all_blocks_emptied<T: Owned, K: Ordered + Copy + Owned>(
   ready_to_merge(supply, key)
   prove every run, count in taken { supply.fronts[run] == count } by {
     prove supply.has_current_block(run)
-    if not supply.chain(run).is_empty() {
-      prove supply.history().tags[run][supply.block_end(run) - 1].ends_block
-    }
   }
 }

@@ -12,10 +12,6 @@ internal proof fn take_next<K: Ordered + Owned>(
   claim ledger.after(tag).is_valid(history)
 
   prove history.has(history.tags[tag.run][ledger.taken[tag.run]])
-  prove tag.position == ledger.taken[tag.run]
-
-  unfold ledger.is_valid(history)
-  unfold ledger.after(tag).is_valid(history)
 }
 
 internal proof fn read_more<K: Ordered + Owned>(
@@ -27,11 +23,6 @@ internal proof fn read_more<K: Ordered + Owned>(
   claim ledger.is_valid(after)
 
   unfold ledger.is_valid(before)
-  prove every tag in ledger.tags { stays_settled(tag, before, after) } by {
-    settled_for_good(tag, before, after)
-  }
-
-  unfold ledger.is_valid(after)
 }
 
 internal proof fn take_all<K: Ordered + Owned>(
@@ -46,15 +37,12 @@ internal proof fn take_all<K: Ordered + Owned>(
   if tags.is_empty() { return }
   count = tags.size - 1
   so_far = ledger.after_all(tags[..count])
-  first_are_next(ledger, tags, count, history)
   take_all(ledger, tags[..count], history)
   rest_are_next(ledger, so_far, tags, count, history)
   unfold so_far.are_next(tags[count..], history)
-  prove tags[count..] == [tags[count]]
   take_next(so_far, tags[count], history)
   prove so_far.after(tags[count]).adds([tags[count]], so_far)
   adds_up(ledger, so_far, so_far.after(tags[count]), tags[..count], [tags[count]])
-  prove tags[..count] + [tags[count]] == tags
 }
 
 internal proof fn first_are_next<K: Ordered + Owned>(
@@ -65,10 +53,6 @@ internal proof fn first_are_next<K: Ordered + Owned>(
 ) {
   require ledger.are_next(tags, history), 0 <= count <= tags.size
   claim ledger.are_next(tags[..count], history)
-
-  unfold ledger.are_next(tags, history)
-  prove every at in 0..count { tags[..count].has(tags[at]) }
-  unfold ledger.are_next(tags[..count], history)
 }
 
 internal proof fn rest_are_next<K: Ordered + Owned>(
@@ -81,17 +65,9 @@ internal proof fn rest_are_next<K: Ordered + Owned>(
   require before.are_next(tags, history), 0 <= count <= tags.size, after.adds(tags[..count], before)
   claim after.are_next(tags[count..], history)
 
-  unfold before.are_next(tags, history)
-  unfold after.adds(tags[..count], before)
-  prove every at in 0..count {
-    after.has_taken(tags[..count][at]) and after.has_taken(tags[at])
-  }
-
   prove every at in count..tags.size {
     tags[count..].has(tags[at]) and not has_record(tags[..count], tags[at].run, tags[at].position)
   }
-
-  unfold after.are_next(tags[count..], history)
 }
 
 internal proof fn still_next<K: Ordered + Owned>(
@@ -102,13 +78,6 @@ internal proof fn still_next<K: Ordered + Owned>(
 ) {
   require ledger.are_next(tags, before), before.is_valid(), after.is_valid(), after.extends(before)
   claim ledger.are_next(tags, after)
-
-  unfold ledger.are_next(tags, before)
-  prove every tag in tags { stays_settled(tag, before, after) } by {
-    settled_for_good(tag, before, after)
-  }
-
-  unfold ledger.are_next(tags, after)
 }
 
 internal proof fn adds_up<K: Ordered + Owned>(
@@ -120,18 +89,11 @@ internal proof fn adds_up<K: Ordered + Owned>(
 ) {
   require b.adds(first, a), c.adds(second, b)
   claim c.adds(first + second, a)
-
-  unfold b.adds(first, a)
-  unfold c.adds(second, b)
-  unfold c.adds(first + second, a)
 }
 
 internal proof fn within_total<K: Ordered + Owned>(ledger: Ledger<K>, history: History<K>) {
   require ledger.is_valid(history)
   claim ledger.tags.size <= plan.total_records(history.runs)
-
-  unfold ledger.is_valid(history)
-  counts_within_total(ledger.taken, history.runs)
 }
 
 proof fn counts_within_total(counts: [Int], runs: [plan.Run]) {
@@ -162,13 +124,8 @@ internal proof fn finish<T: Owned, K: Ordered + Owned>(
   counts_within_total(ledger.taken, history.runs)
   unfold ledger.is_valid(history)
   spec origins = ledger.output(records).origins
-  prove every at, tag in ledger.tags {
-    origins[at] == Origin { run: tag.run, position: tag.position }
-  }
 
   prove every run, input in inputs {
     every position in 0..input.size { origins.has(Origin { run, position }) }
-  } by {
-    prove history.has(history.tags[run][position])
   }
 }

@@ -60,10 +60,8 @@ proof fn merged_rises<K: Ordered>(keys: [K], left: [u32], right: [u32]) {
   if left.is_empty() or right.is_empty() { return }
   if comes_first(keys, right[0], left[0]) {
     merged_rises(keys, left, right[1..])
-    prove every index in merged(keys, left, right[1..]) { comes_first(keys, right[0], index) }
   } else {
     merged_rises(keys, left[1..], right)
-    prove every index in merged(keys, left[1..], right) { comes_first(keys, left[0], index) }
   }
 }
 
@@ -77,17 +75,9 @@ proof fn merged_splits<K: Ordered>(keys: [K], left: [u32], right: [u32], i: Int,
 
   if i + j == 0 or left.is_empty() or right.is_empty() { return }
   if comes_first(keys, right[0], left[0]) {
-    prove j > 0
     merged_splits(keys, left, right[1..], i, j - 1)
-    prove right[1..][..j - 1] == right[..j][1..] and right[1..][j - 1..] == right[j..]
-    prove merged(keys, left[..i], right[..j])
-      == [right[0]] + merged(keys, left[..i], right[..j][1..])
   } else {
-    prove i > 0
     merged_splits(keys, left[1..], right, i - 1, j)
-    prove left[1..][..i - 1] == left[..i][1..] and left[1..][i - 1..] == left[i..]
-    prove merged(keys, left[..i], right[..j])
-      == [left[0]] + merged(keys, left[..i][1..], right[..j])
   }
 }
 
@@ -191,15 +181,6 @@ proof fn runs_are_sorted<K: Ordered>(whole: Merge, goal: Goal, keys: [K]) {
       goal.order[left] < goal.order[right] < keys.size
     }
   }
-
-  unfold whole.is_part_of(goal, keys)
-  prove every at in whole.left..whole.left_end() {
-    goal.order[at] == goal.order[whole.left..whole.left_end()][at - whole.left]
-  }
-
-  prove every at in whole.right..whole.right_end() {
-    goal.order[at] == goal.order[whole.right..whole.right_end()][at - whole.right]
-  }
 }
 
 proof fn split_at<K: Ordered>(whole: Merge, goal: Goal, keys: [K], left: Int, right: Int) {
@@ -207,35 +188,10 @@ proof fn split_at<K: Ordered>(whole: Merge, goal: Goal, keys: [K], left: Int, ri
   claim whole.up_to(left, right).is_part_of(goal, keys)
   claim whole.on_from(left, right).is_part_of(goal, keys)
 
-  unfold whole.is_part_of(goal, keys)
   lefts = goal.order[whole.left..whole.left_end()]
   rights = goal.order[whole.right..whole.right_end()]
-  outs = goal.order[whole.out..whole.out_end()]
   (i, j) = (left - whole.left, right - whole.right)
   merged_splits(keys, lefts, rights, i, j)
-  prove lefts[..i] == goal.order[whole.left..left]
-    and lefts[i..] == goal.order[left..whole.left_end()]
-  prove rights[..j] == goal.order[whole.right..right]
-    and rights[j..] == goal.order[right..whole.right_end()]
-  prove outs[..i + j] == merged(keys, lefts[..i], rights[..j])
-    and outs[i + j..] == merged(keys, lefts[i..], rights[j..])
-  prove can_merge(keys, lefts[..i], rights[..j]) and can_merge(keys, lefts[i..], rights[j..])
-  unfold whole.up_to(left, right).is_part_of(goal, keys)
-  unfold whole.on_from(left, right).is_part_of(goal, keys)
-}
-
-// A merge with one run is a copy.
-proof fn one_run_is_copied<K: Ordered>(whole: Merge, goal: Goal, keys: [K]) {
-  require whole.is_part_of(goal, keys), whole.left_size == 0 or whole.right_size == 0
-  claim every at in whole.out..whole.out_end() {
-    goal.order[at]
-      == goal.order[at - whole.out + if whole.left_size > 0 { whole.left } else { whole.right }]
-  }
-
-  unfold whole.is_part_of(goal, keys)
-  prove every at in whole.out..whole.out_end() {
-    goal.order[at] == goal.order[whole.out..whole.out_end()][at - whole.out]
-  }
 }
 
 proof fn trim_front<K: Ordered>(whole: Merge, goal: Goal, keys: [K], left: Int, right: Int) {
@@ -249,7 +205,6 @@ proof fn trim_front<K: Ordered>(whole: Merge, goal: Goal, keys: [K], left: Int, 
   }
 
   split_at(whole, goal, keys, left, right)
-  one_run_is_copied(whole.up_to(left, right), goal, keys)
 }
 
 proof fn trim_back<K: Ordered>(whole: Merge, goal: Goal, keys: [K], left: Int, right: Int) {
@@ -265,7 +220,6 @@ proof fn trim_back<K: Ordered>(whole: Merge, goal: Goal, keys: [K], left: Int, r
   }
 
   split_at(whole, goal, keys, left, right)
-  one_run_is_copied(whole.on_from(left, right), goal, keys)
 }
 
 spec fn Merge.steps(self) -> Int { (@left_size + @right_size + 1) / 2 }
@@ -298,17 +252,8 @@ proof fn step_forward<K: Ordered>(whole: Merge, goal: Goal, keys: [K], left: Int
   claim whole.passes(goal, keys, left + Int(not is_right), right + Int(is_right))
   claim goal.order[whole.out_at(left, right)] == goal.order[if is_right { right } else { left }]
 
-  unfold whole.suits_lane(goal, keys)
   runs_are_sorted(whole, goal, keys)
-  prove left < whole.left_end() and right < whole.right_end()
   split_at(whole, goal, keys, left, right)
-  trim_front(
-    whole.on_from(left, right),
-    goal,
-    keys,
-    left + Int(not is_right),
-    right + Int(is_right),
-  )
 }
 
 // `left` and `right` are the last positions that haven't been taken.
@@ -322,9 +267,7 @@ proof fn step_back<K: Ordered>(whole: Merge, goal: Goal, keys: [K], left: Int, r
   claim whole.passes(goal, keys, left + Int(not is_left), right + Int(is_left))
   claim goal.order[whole.out_at(left, right) + 1] == goal.order[if is_left { left } else { right }]
 
-  unfold whole.suits_lane(goal, keys)
   runs_are_sorted(whole, goal, keys)
-  prove left >= whole.left and right >= whole.right
   split_at(whole, goal, keys, left + 1, right + 1)
   trim_back(
     whole.up_to(left + 1, right + 1),
@@ -388,8 +331,6 @@ proof fn step_both_ends<K: Ordered>(lane: Lane, goal: Goal, keys: [K], step: Int
     right: back.right - Int(not takes_left),
   }.trails(whole, goal, keys, step + 1)
 
-  unfold front.leads(whole, goal, keys, step)
-  unfold back.trails(whole, goal, keys, step)
   step_forward(whole, goal, keys, front.left, front.right)
   step_back(whole, goal, keys, back.left, back.right)
 }
@@ -424,8 +365,6 @@ proof fn rest_is_a_merge<K: Ordered>(lane: Lane, rest: Merge, goal: Goal, keys: 
   require rest.left_end() == lane.back.left + 1, rest.right_end() == lane.back.right + 1
   claim rest.is_part_of(goal, keys) and rest.out_end() == lane.back.out + 1
 
-  unfold lane.front.leads(lane.whole, goal, keys, 0)
-  unfold lane.back.trails(lane.whole, goal, keys, 0)
   split_at(lane.whole, goal, keys, rest.left, rest.right)
   split_at(lane.whole.on_from(rest.left, rest.right), goal, keys, rest.left_end(), rest.right_end())
 }
@@ -555,16 +494,6 @@ proof fn is_left_alone<K: Ordered>(merge: Merge, order: [u32], keys: [K], from: 
   }
 }
 
-proof fn keys_rise<K: Ordered>(keys: [K], start: Int, end: Int) {
-  require 0 <= start, end <= keys.size, every at in start + 1..end { keys[at - 1] <= keys[at] }
-  decreases max(end, 0)
-  claim every j in start..end {
-    every i in start..j { keys[i] <= keys[j] }
-  }
-
-  if start < end { keys_rise(keys, start, end - 1) }
-}
-
 proof fn nothing_is_merged<K: Ordered>(groups: [Group], edges: [Size], keys: [K], order: [u32]) {
   require order.size == 2 * keys.size,
     are_run_edges(keys, edges),
@@ -578,11 +507,7 @@ proof fn nothing_is_merged<K: Ordered>(groups: [Group], edges: [Size], keys: [K]
   prove every run in 1..edges.size {
     has_run(keys, order, 0, edges[run - 1], edges[run])
       and has_run(keys, order, keys.size, edges[run - 1], edges[run])
-  } by {
-    keys_rise(keys, edges[run - 1], edges[run])
   }
-
-  unfold is_merged_from(groups.size, groups, edges, keys, order)
 }
 
 proof fn merge_joins_runs<K: Ordered>(
@@ -610,16 +535,7 @@ proof fn merge_joins_runs<K: Ordered>(
 
   lefts = order[merge.left..merge.left_end()]
   rights = order[merge.right..merge.right_end()]
-  unfold is_run(keys, lefts, start, middle)
-  unfold is_run(keys, rights, middle, end)
   merged_rises(keys, lefts, rights)
-  prove is_run(keys, merged(keys, lefts, rights), start, end)
-  prove after[merge.out..merge.out_end()] == merged(keys, lefts, rights) by {
-    unfold merge.applied_to(order, keys)
-  }
-
-  is_left_alone(merge, order, keys, merge.left, merge.left_end())
-  is_left_alone(merge, order, keys, merge.right, merge.right_end())
 }
 
 proof fn group_is_merged<K: Ordered>(
@@ -642,7 +558,6 @@ proof fn group_is_merged<K: Ordered>(
     keys,
   )
 
-  unfold is_merged_from(number + 1, groups, edges, keys, order)
   group = groups[number]
   from = half_for(group.depth + 1, keys.size)
   prove has_run(keys, order, from, edges[group.first], edges[group.split])
@@ -656,18 +571,12 @@ proof fn group_is_merged<K: Ordered>(
     is_left_alone(merge, order, keys, half + edges[other.split], half + edges[other.last])
     is_left_alone(merge, order, keys, half + edges[other.first], half + edges[other.last])
   }
-
-  unfold is_merged_from(number, groups, edges, keys, after)
 }
 
 proof fn stays_part_of<K: Ordered>(earlier: Merge, merge: Merge, goal: Goal, keys: [K]) {
   require earlier.is_part_of(goal, keys), earlier.is_apart_from(merge.out, merge.out_end())
   require merge.is_apart_from(goal.source, goal.source + goal.size)
   claim earlier.is_part_of(Goal { ..goal, order: merge.applied_to(goal.order, keys) }, keys)
-
-  is_left_alone(merge, goal.order, keys, earlier.left, earlier.left_end())
-  is_left_alone(merge, goal.order, keys, earlier.right, earlier.right_end())
-  is_left_alone(merge, goal.order, keys, earlier.out, earlier.out_end())
 }
 
 spec fn Merge.is_apart_from(self, from: Int, to: Int) -> Bool { to <= @out or @out_end() <= from }
@@ -676,11 +585,9 @@ proof fn all_is_merged<K: Ordered>(groups: [Group], edges: [Size], keys: [K], or
   require is_merged_from(0, groups, edges, keys, order)
   claim is_order_of(keys, order)
 
-  unfold is_merged_from(0, groups, edges, keys, order)
   prove has_run(keys, order, 0, 0, keys.size)
+
   run = order[..keys.size]
-  unfold is_run(keys, run, 0, keys.size)
-  prove every at in 0..keys.size { order[at] == run[at] }
   prove every index in 0..keys.size {
     any at in 0..keys.size { order[at] == index }
   } by {

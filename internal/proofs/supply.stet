@@ -125,8 +125,6 @@ internal proof fn ready_to_merge<T: Owned, K: Ordered + Copy + Owned>(
 
   prove every run in 0..supply.fronts.size { supply.has_current_block(run) } by {
     chains_are_in_order(supply, run)
-    prove supply.stretch_of(run).is_in(supply.memory.blocks)
-      and not supply.forecaster.is_starving(run)
   }
 
   prove every tag: Tag<K> {
@@ -137,7 +135,6 @@ internal proof fn ready_to_merge<T: Owned, K: Ordered + Copy + Owned>(
   } by {
     chains_are_in_order(supply, tag.run)
     at = (tag.position - supply.fronts[tag.run]) / supply.setup.block_records
-    prove 0 <= at < supply.chain(tag.run).size
     prove supply.has_block(
       tag.run,
       supply.fronts[tag.run] + at * supply.setup.block_records,
@@ -249,9 +246,6 @@ proof fn load_keeps_stretch(before: Stretch, after: Stretch, buffers: [Read?], n
   }
 
   claim after.is_in(buffers.with_item_at(next.buffer, next.block))
-
-  unfold before.is_in(buffers)
-  unfold after.is_in(buffers.with_item_at(next.buffer, next.block))
 }
 
 proof fn release_keeps_stretch(before: Stretch, after: Stretch, buffers: [Read?]) {
@@ -263,9 +257,6 @@ proof fn release_keeps_stretch(before: Stretch, after: Stretch, buffers: [Read?]
   }
 
   claim after.is_in(buffers)
-
-  unfold before.is_in(buffers)
-  unfold after.is_in(buffers)
 }
 
 // Whether all that has happened is that the disks have run.

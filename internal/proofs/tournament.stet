@@ -21,10 +21,7 @@ proof fn root_is_first<K: Ordered + Owned>(nodes: [Entry<K>], at: Int) {
   decreases at
   claim not beats(nodes[at], nodes[1])
 
-  if at > 1 {
-    root_is_first(nodes, at / 2)
-    prove is_played(nodes, at / 2)
-  }
+  if at > 1 { root_is_first(nodes, at / 2) }
 }
 
 proof fn node_is_a_leaf<K: Ordered + Owned>(tree: Tournament<K>, at: Int) {
@@ -33,7 +30,6 @@ proof fn node_is_a_leaf<K: Ordered + Owned>(tree: Tournament<K>, at: Int) {
   claim tree.key_of(tree.nodes[at].run) == tree.nodes[at].key
 
   if at < tree.nodes.size / 2 {
-    prove is_played(tree.nodes, at)
     node_is_a_leaf(tree, 2 * at)
     node_is_a_leaf(tree, 2 * at + 1)
   }

@@ -157,8 +157,6 @@ proof fn progress_is_current<T: Owned, K: Ordered + Copy + Owned>(
     starts_block(tags, supply.fronts[run], taken)
 
   claim progress.is_current(run, supply)
-
-  if not supply.chain(run).is_empty() { prove tags[supply.block_end(run) - 1].ends_block }
 }
 
 // Whether the horizon's record is the last one in its buffer.
@@ -249,13 +247,6 @@ proof fn list_piece<K: Ordered + Owned>(
   }
 
   claim is_listed_to(piece.run, piece.beyond(), pieces + [piece], after, horizon, taken, known)
-
-  unfold is_listed_to(piece.run, piece.first(), pieces, before, horizon, taken, known)
-  prove every tag: Tag<K> {
-    hold(pieces + [piece], tag) == (hold(pieces, tag) or piece.has(tag))
-  }
-
-  unfold is_listed_to(piece.run, piece.beyond(), pieces + [piece], after, horizon, taken, known)
 }
 
 proof fn skip_rest_of_run<K: Ordered + Owned>(
@@ -273,9 +264,6 @@ proof fn skip_rest_of_run<K: Ordered + Owned>(
     if horizon is some(limit) { known.has(limit.last) }
   require position >= known.tags[run].size or not is_within(known.tags[run][position], horizon)
   claim is_listed_to(run + 1, 0, pieces, bound, horizon, taken, known)
-
-  unfold is_listed_to(run, position, pieces, bound, horizon, taken, known)
-  unfold is_listed_to(run + 1, 0, pieces, bound, horizon, taken, known)
 }
 
 proof fn skip_taken<K: Ordered + Owned>(
@@ -291,9 +279,6 @@ proof fn skip_taken<K: Ordered + Owned>(
     taken[run] >= 0
   require if horizon is some(limit) and limit.last.run == run { limit.last.position >= taken[run] }
   claim is_listed_to(run, taken[run], pieces, bound, horizon, taken, known)
-
-  unfold is_listed_to(run, 0, pieces, bound, horizon, taken, known)
-  unfold is_listed_to(run, taken[run], pieces, bound, horizon, taken, known)
 }
 
 internal proof fn unmerged_pieces_are_in_memory<T: Owned, K: Ordered + Copy + Owned>(
@@ -308,12 +293,6 @@ internal proof fn unmerged_pieces_are_in_memory<T: Owned, K: Ordered + Copy + Ow
   }
 
   claim every piece in pieces { piece.is_in(supply.memory.records, known, key) }
-
-  prove every piece in pieces {
-    every position in piece.first()..piece.beyond() {
-      supply.history().has(known.tags[piece.run][position])
-    }
-  }
 }
 
 spec fn are_counted<K: Ordered + Owned>(

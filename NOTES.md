@@ -14,6 +14,8 @@
 6. A run that isn't sorted is refused, and never merged into a wrong order.
 7. A caller sees the same reads, slices, failures and times, in the same order, however the merge is done and on however many cores.
 8. Records stay on the caller's thread, so a record may hold a handle such as a `keys.Key`. Only keys go to other threads.
+9. A failure of `read` or `emit` ends the merge at once, and is passed on.
+10. A program that imports the package can be released without proving the package's claims for its own types. So no `pub` function has a `proved require`.
 
 ## Other rules
 - Each run is on one disk. A run that hasn't loaded a block yet is forecast before all that have, and ties go to the lower run number.

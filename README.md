@@ -35,7 +35,7 @@ This prints `[1, 2]` to `[11, 12]`, and stalls of 0 ns and 200 ns.
 - Equal keys come out by run number, and keep their order within a run.
 - Both calls return a `Report`, with a `Timing` for each policy: the wait at startup, the count, total and longest of the stalls after that, and the elapsed time.
 - They fail with a `SetupError` before anything is read, or with `Unsorted` when a block that's out of order is loaded. A failure of `read` or `emit` is passed on. After a failure, throw away what was emitted.
-- Memory for `buffers` blocks, and one more for the output, is allocated at the start. A large merge also keeps about 65,000 keys as scratch space, with 8 bytes beside each, and samples about one loaded key in a hundred, with 16 bytes beside each.
+- Memory for `buffers` blocks, and one more for the output, is allocated at the start. A large merge also keeps about 65,000 keys as scratch space, with 8 bytes beside each, and a sample of about one loaded key in a hundred, with their positions.
 - A large merge compares keys on several cores, and `STET_CORES=1` keeps it to one. `key`, `read` and `emit` are only called on your own thread, and `read` and `emit` in the same order on any machine.
 
 ## What forecasting gains
@@ -65,11 +65,32 @@ bench/last_pass.stet times the last pass of an external sort: 500 runs on 8 disk
 Simulated disks that fall behind the merge leave shorter windows, and the 8-byte keys then take 1.1 s. In bench/main.stet, a plain merge of 500 runs with the standard Heap takes about six times as long as this package does.
 
 ## What's proved
-These are proved of the pool that hands out the buffers (internal/pool.stet):
-- There's always a spare buffer for every starving run, which is a run that has blocks left to read and holds no buffer. The pool never refuses such a run, and refuses to read ahead only when that would take one of those buffers or there are none.
-- No buffer is lost, made up or in two places at once, and the pool gives back each run's buffers in the order that it got them.
+**The output.** When a merge succeeds, it has read all of every run, and `emit` has accepted each record exactly once and unchanged. They came in order of key, with ties by run number and then as they were in the run. This holds for the winner tree and for windows alike. The claim is on `run` in internal/whole_merge.stet, and internal/ledger.stet defines it as `Output.is_merge_of`.
+
+**The forecast.** Each read is for the run whose last loaded key is smallest, among those that have blocks left and whose disks are free. It takes its disk's time, and goes to a buffer that no run is using. A free disk with something to read is only left idle when there's no spare buffer beyond those kept for starving runs (`next_read` in internal/forecast.stet).
+
+**Starving runs.** A run is starving if it has blocks left to read and holds no buffer.
+- There's always a spare buffer for every starving run, so read-ahead never takes the last one (internal/pool.stet).
+- The disks' time never moves on while a starving run's disk is free. A run that waits always has a read to wait for, and the wait ends, even with just one buffer for each run (internal/forecast.stet and internal/supply.stet).
+
+**The buffers.** They have room for at most `buffers` blocks. None is lost, made up or in two places at once, and no record is overwritten before it's merged.
+
+**Unsorted runs.** A block is refused if and only if its keys fall, either within it or from the run's block before. The failure names the block's first record that's at fault (`check_order` in internal/buffers.stet). No merge of an unsorted run succeeds.
+
+**The clocks.** A setup is refused if and only if a run has no disk, there are too few buffers, or the reads and the merging would overflow the clock if done one after another. With any other, neither policy's clock can overflow. Each policy's elapsed time is its startup, plus its stalls, plus the time to merge every record.
+
+## Where the proofs stop
+- They're for the types and closures that this repository's demos, benchmarks and scripts use, whose keys are integers, a pair of integers, and text. Floats are only tested, and so is refusing a NaN.
+- They start from what `read` left in a buffer, and end at the slices that `emit` accepted. `Buffers.load` and `outlet.send` make those calls and note them for the proofs, so read those two functions as part of the claims.
+- They're about `whole_merge.run`. `merge` only copies its timings to the `Report`, and `merge_lists` gives it a `read` of its own. Both are only tested.
+- They don't say that a merge succeeds. The merging code keeps checks of its indexes that would panic on a bug, and most of its inner loops aren't proved to end.
+- They assume that work on several threads gives the same result as on one, which Stet guarantees.
 
 ## What's only tested
-The order of the output, the choice of run for each spare buffer, and both policies' times are compared with a slow model on generated merges (tests/). Separate tests check that each record is read once, that no disk does two reads at a time, and that one disk that keeps pace never stalls a merge of full blocks with two buffers a run, as Knuth showed. Merging by windows is compared with the winner tree on generated merges, for every read, slice, failure and time, in order. The scripts in test/ check every record of two large merges, on real threads.
+- **The stall times.** Both policies' figures, and every read, are compared with a slow model on generated merges (tests/). Another test checks that one disk that keeps pace never stalls a merge of full blocks with two buffers a run, as Knuth showed.
+- **Failures of `read` and `emit`.** Each call in turn is made to fail, in both ways of merging. The merge has to make no further call, and pass the failure on.
+- **That windows look just like the winner tree.** They're compared on generated merges, for every read, slice, failure and time, in order. The sizes of the slices are tested too.
+- **All the memory that a merge takes.** test/memory.stet runs both ways of merging under a limit that's worked out from the figures above.
+- **Real sizes and threads.** Two scripts in test/ check every record of a large merge, and test/importer.sh releases a program that uses the package.
 
 That each run is sorted is checked at run time, as each block is loaded.

@@ -35,7 +35,7 @@ This prints `[1, 2]` to `[11, 12]`, and stalls of 0 ns and 200 ns.
 - Equal keys come out by run number, and keep their order within a run.
 - Both calls return a `Report`, with a `Timing` for each policy: the wait at startup, the count, total and longest of the stalls after that, and the elapsed time.
 - They fail with a `SetupError` before anything is read, or with `Unsorted` when a block that's out of order is loaded. A failure of `read` or `emit` is passed on. After a failure, throw away what was emitted.
-- Memory for `buffers` blocks, and one more for the output, is allocated at the start. A large merge also keeps about 65,000 keys as scratch space, with 8 bytes beside each, and a sample of about one loaded key in a hundred, with their positions.
+- Memory for `buffers` blocks, and one more for the output, is allocated at the start. `merge` fills it with copies of `blank`, so keep that small, and `merge_lists` with copies of your records in turn. A large merge also keeps about 65,000 keys as scratch space, with 8 bytes beside each, and a sample of about one loaded key in a hundred, with their positions.
 - A large merge compares keys on several cores, and `STET_CORES=1` keeps it to one. `key`, `read` and `emit` are only called on your own thread, and `read` and `emit` in the same order on any machine.
 
 ## What forecasting gains
@@ -82,7 +82,7 @@ Simulated disks that fall behind the merge leave shorter windows, and the 8-byte
 ## Where the proofs stop
 - They're for the types and closures that this repository's demos, benchmarks and scripts use, whose keys are integers, a pair of integers, and text. Floats are only tested, and so is refusing a NaN.
 - They start from what `read` left in a buffer, and end at the slices that `emit` accepted. `Buffers.load` and `outlet.send` make those calls and note them for the proofs, so read those two functions as part of the claims.
-- They're about `whole_merge.run`. `merge` only copies its timings to the `Report`, and `merge_lists` gives it a `read` of its own. Both are only tested.
+- They're about `whole_merge.run`. `merge` and `merge_lists` copy its timings to the `Report`, and `merge_lists` gives it a `read` of its own. Those steps are only tested.
 - They don't say that a merge succeeds. The merging code keeps checks of its indexes that would panic on a bug, and most of its inner loops aren't proved to end.
 - They assume that work on several threads gives the same result as on one, which Stet guarantees.
 
@@ -90,7 +90,7 @@ Simulated disks that fall behind the merge leave shorter windows, and the 8-byte
 - **The stall times.** Both policies' figures, and every read, are compared with a slow model on generated merges (tests/). Another test checks that one disk that keeps pace never stalls a merge of full blocks with two buffers a run, as Knuth showed.
 - **Failures of `read` and `emit`.** Each call in turn is made to fail, in both ways of merging. The merge has to make no further call, and pass the failure on.
 - **That windows look just like the winner tree.** They're compared on generated merges, for every read, slice, failure and time, in order. The sizes of the slices are tested too.
-- **All the memory that a merge takes.** test/memory.stet runs both ways of merging under a limit that's worked out from the figures above.
+- **All the memory that a merge takes.** test/memory.stet runs both ways of merging under a limit that's worked out from the figures above. tests/memory.tests does the same for `merge_lists`, with one record that's far larger than the rest.
 - **Real sizes and threads.** Two scripts in test/ check every record of a large merge, and test/importer.sh releases a program that uses the package.
 
 That each run is sorted is checked at run time, as each block is loaded.

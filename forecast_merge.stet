@@ -26,7 +26,7 @@ pub data Report { forecasting: Timing, double_buffering: Timing }
 
 // Merges the runs in order of key. Equal keys come out by run number, and keep their order in a
 // run.
-// - `blank`: any record, to fill the buffers with at first.
+// - `blank`: a record to fill the buffers with at first. Every place gets a copy, so keep it small.
 // - `read`: fills all of the slice with a block's records. It's called once for each block, in the
 //   order that the simulated disks start on them, so each run is read from front to back.
 // - `emit`: receives the output, in slices of 1 to `block_records` records.
@@ -40,8 +40,7 @@ pub fn merge<T: Copy + Owned, K: Ordered + Copy + Owned, E>(
   read: fn(Read, edit [T]) fails E,
   emit: fn([T]) fails E,
 ) -> Report fails E | SetupError | Unsorted {
-  outcome = whole_merge.run(runs, setup, blank, key, read, emit)
-  Report { forecasting: outcome.forecasting, double_buffering: outcome.double_buffering }
+  report_of(whole_merge.run(runs, setup, count => List.filled(count, blank), key, read, emit))
 }
 
 // Merges runs that are already in memory, and deals them out to the disks in turn: run 0 is on disk
@@ -55,11 +54,37 @@ pub fn merge_lists<T: Copy + Owned, K: Ordered + Copy + Owned, E>(
   disks = setup.disk_read_ns.size
   if disks == 0 and not lists.is_empty() { fail SetupError.no_such_disk(0) }
   runs = List.filled_by(lists.size, run => Run { records: lists[run].size, disk: run % disks })
-  any_list = lists.first_where(list => not list.is_empty())
-    else return Report { forecasting: Timing {}, double_buffering: Timing {} }
+  if lists.all(list => list.is_empty()) {
+    return Report { forecasting: Timing {}, double_buffering: Timing {} }
+  }
 
-  merge(runs, setup, any_list[0], key, (block, edit into) => {
-    source = lists[block.run][block.first_record..]
-    for index, edit record in into { record = source[index] }
-  }, emit)
+  outcome = whole_merge.run(
+    runs,
+    setup,
+    count => in_turn(lists, count),
+    key,
+    (block, edit into) => {
+      source = lists[block.run][block.first_record..]
+      for index, edit record in into { record = source[index] }
+    },
+    emit,
+  )
+
+  report_of(outcome)
+}
+
+// Copies the records in turn, and starts again when they run out. Any one record might be huge, so
+// filling the buffers with copies of it could take far more memory than the merge needs.
+fn in_turn<T: Copy + Owned>(lists: [List<T>], count: Size) -> List<T> {
+  claim result.size == count
+
+  var records = List<T>()
+  records.reserve_exact(count)
+  for list in lists { records.extend(list.first_items(count - records.size)) }
+  for at in 0..count - records.size { records.push(records[at]) }
+  records
+}
+
+fn report_of<T: Owned>(outcome: whole_merge.Outcome<T>) -> Report {
+  Report { forecasting: outcome.forecasting, double_buffering: outcome.double_buffering }
 }

@@ -55,14 +55,14 @@ internal fn Buffers.new<T: Copy + Owned, K: Ordered + Copy + Owned>(
   runs: [Run],
   buffers: Size,
   block_records: Size,
-  blank: T,
+  blanks: fn(Size) -> List<T>,
 ) -> Buffers<T, K> {
   claim result.records.size == buffers * block_records
   claim result.blocks.size == buffers and result.block_records == block_records
   claim result.history.runs == runs and every tags in result.history.tags { tags.is_empty() }
 
   Buffers {
-    records: List.filled(buffers * block_records, blank),
+    records: blanks(buffers * block_records),
     block_records,
     last_key_of_run: List.filled(runs.size, none),
     key_ranges: List.filled(buffers, none),

@@ -21,7 +21,7 @@ const prefetch_distance = 8
 internal fn merge<T: Copy + Owned, K: Ordered + Copy + Owned, E>(
   runs: [Run],
   edit supply: Supply<T, K>,
-  blank: T,
+  blanks: fn(Size) -> List<T>,
   key: pure fn(T) -> K,
   read: fn(Read, edit [T]) fails E,
   emit: fn([T]) fails E,
@@ -66,7 +66,7 @@ internal fn merge<T: Copy + Owned, K: Ordered + Copy + Owned, E>(
   }
 
   var tree = Tournament<K>.new(first_keys)
-  var output = List.filled(block_records, blank), filled: Size = 0, merged: Size = 0
+  var output = blanks(block_records), filled: Size = 0, merged: Size = 0
   var sent: ProofOnly<List<T>> = proof_only([])
   while tree.winner() is not none {
     invariant supply.is_ready(key)

@@ -50,7 +50,7 @@ internal fn merge<T: Copy + Owned, K: Ordered + Copy + Owned, E>(
   runs: [Run],
   edit supply: Supply<T, K>,
   tuning: Tuning,
-  blank: T,
+  blanks: fn(Size) -> List<T>,
   key: pure fn(T) -> K,
   read: fn(Read, edit [T]) fails E,
   emit: fn([T]) fails E,
@@ -63,7 +63,7 @@ internal fn merge<T: Copy + Owned, K: Ordered + Copy + Owned, E>(
   var progress = runs.map(run => Progress { records_left: run.records })
   var parts = List.filled_by(parts_at_once, _ => Part<K>.new())
   var sink = Sink<T, K> {
-    outlet: Outlet<T>.new(supply.setup.block_records, blank),
+    outlet: Outlet<T>.new(blanks(supply.setup.block_records)),
     ledger: proof_only(Ledger<K>.new(supply.history())),
   }
 

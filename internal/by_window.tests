@@ -55,7 +55,7 @@ fn merge_observed<K: Ordered + Copy + Owned>(
   var supply = Supply<Record<K>, K>.start(
     case.runs,
     setup,
-    blank,
+    count => List.filled(count, blank),
     record => record.key,
     (block, edit into) => read_block(case, block, edit into, key_of),
   )
@@ -65,7 +65,7 @@ fn merge_observed<K: Ordered + Copy + Owned>(
       case.runs,
       edit supply,
       case.tuning,
-      blank,
+      count => List.filled(count, blank),
       record => record.key,
       (block, edit into) => read_block(case, block, edit into, key_of),
       note_slice,
@@ -73,7 +73,7 @@ fn merge_observed<K: Ordered + Copy + Owned>(
     :records => _ = by_record.merge(
       case.runs,
       edit supply,
-      blank,
+      count => List.filled(count, blank),
       record => record.key,
       (block, edit into) => read_block(case, block, edit into, key_of),
       note_slice,

@@ -20,7 +20,7 @@ fn reads_in(case: Case, emptied: [Size]) -> List<(Int, Int)> {
   var supply = Supply<Int, Int>.start(
     runs,
     setup,
-    0,
+    count => List.filled(count, 0),
     n => n,
     (read, edit into) => into[0] = note(edit reads, case, read),
   )

@@ -21,10 +21,11 @@ pub type Outlet<T: Owned> {
   pub readonly sent: ProofOnly<List<T>> = proof_only([]),
 }
 
-internal fn Outlet.new<T: Copy + Owned>(slice_records: Size, blank: T) -> Outlet<T> {
-  claim result.gathered().is_empty() and result.slice.size == slice_records
+// Takes the room for a slice. The records that are in it are only there to be overwritten.
+internal fn Outlet.new<T: Owned>(take slice: List<T>) -> Outlet<T> {
+  claim result.gathered().is_empty() and result.slice.size == slice.size
 
-  Outlet { slice: List.filled(slice_records, blank) }
+  Outlet { slice }
 }
 
 // Copies out the records at these places, and emits each slice that fills.

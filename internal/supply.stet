@@ -26,7 +26,7 @@ pub type Supply<T: Owned, K: Ordered + Copy + Owned> {
 internal fn Supply.start<T: Copy + Owned, K: Ordered + Copy + Owned, E>(
   runs: [Run],
   setup: Setup,
-  blank: T,
+  blanks: fn(Size) -> List<T>,
   key: pure fn(T) -> K,
   read: fn(Read, edit [T]) fails E,
 ) -> Supply<T, K> fails E | Unsorted {
@@ -35,7 +35,7 @@ internal fn Supply.start<T: Copy + Owned, K: Ordered + Copy + Owned, E>(
 
   var supply = Supply {
     setup,
-    memory: Buffers<T, K>.new(runs, setup.buffers, setup.block_records, blank),
+    memory: Buffers<T, K>.new(runs, setup.buffers, setup.block_records, blanks),
     forecaster: Forecaster<K>.new(runs, setup),
     baseline: DoubleBuffering(runs, setup),
     fronts: proof_only(List.filled(runs.size, 0)),

@@ -21,10 +21,11 @@ pub data Outcome<T: Owned> {
   buffered_records: ProofOnly<Size>,  // How many records the buffers had room for.
 }
 
+// `blanks` returns the given number of records, to fill the buffers and the output with at first.
 pub fn run<T: Copy + Owned, K: Ordered + Copy + Owned, E>(
   runs: [Run],
   setup: Setup,
-  blank: T,
+  blanks: fn(Size) -> List<T>,
   key: pure fn(T) -> K,
   read: fn(Read, edit [T]) fails E,
   emit: fn([T]) fails E,
@@ -50,11 +51,11 @@ pub fn run<T: Copy + Owned, K: Ordered + Copy + Owned, E>(
   claim (fails SetupError(_)) == not setup.can_merge(runs)
 
   setup.check(runs)
-  var supply = Supply<T, K>.start(runs, setup.fitted_to(runs), blank, key, read)
+  var supply = Supply<T, K>.start(runs, setup.fitted_to(runs), blanks, key, read)
   output = if by_window.suits(runs, supply.setup) {
-    by_window.merge(runs, edit supply, by_window.Tuning {}, blank, key, read, emit)
+    by_window.merge(runs, edit supply, by_window.Tuning {}, blanks, key, read, emit)
   } else {
-    by_record.merge(runs, edit supply, blank, key, read, emit)
+    by_record.merge(runs, edit supply, blanks, key, read, emit)
   }
 
   Outcome {

@@ -67,6 +67,26 @@ test "they are also the model's for a fixed set of cases" {
   for seed in 0..400 { expect_same_as_model(random_case(seed)) }
 }
 
+test "merge_lists gives the model's answers for runs that are dealt to the disks in turn" (
+  seed: Int,
+  more_disks: u8,
+) {
+  var case = random_case(seed)
+  case.setup.disk_read_ns.extend(
+    List.filled_by(more_disks % 8, n => forecast_merge.Positive(1 + n))
+  )
+  for number, edit run in case.runs { run.disk = number % case.setup.disk_read_ns.size }
+
+  var output = List<Record>()
+  report =
+    merge_lists(case.records, case.setup, record => record.key, slice => output.extend(slice))
+  forecasting = simulate_merge(:forecasting, case.runs, case.records, case.setup)
+  double_buffering = simulate_merge(:double_buffering, case.runs, case.records, case.setup)
+  expect output == forecasting.output
+  expect report
+    == Report { forecasting: forecasting.timing, double_buffering: double_buffering.timing }
+}
+
 // The tests below don't use the model, so they would notice a mistake that it shares.
 
 test "each record is read once, and no disk does two reads at a time" (seed: Int) {

@@ -35,7 +35,8 @@ This prints `[1, 2]` to `[11, 12]`, and stalls of 0 ns and 200 ns.
 - Equal keys come out by run number, and keep their order within a run.
 - Both calls return a `Report`, with a `Timing` for each policy: the wait at startup, the count, total and longest of the stalls after that, and the elapsed time.
 - They fail with a `SetupError` before anything is read, or with `Unsorted` when a block that's out of order is loaded. A failure of `read` or `emit` is passed on. After a failure, throw away what was emitted.
-- Memory for `buffers` blocks, and one more for the output, is allocated at the start. `merge` fills it with copies of `blank`, so keep that small, and `merge_lists` with copies of your records in turn. A large merge also keeps about 65,000 keys as scratch space, with 8 bytes beside each, and a sample of about one loaded key in a hundred, with their positions.
+- Memory for `buffers` blocks, and one more for the output, is allocated at the start. `merge` fills it with copies of `blank`, so keep that small, and `merge_lists` with copies of your records in turn. Each run takes a few hundred bytes more.
+- A large merge also keeps scratch space: about 65,000 keys, or up to 170 for each run if that's more, with 8 bytes beside each. It also samples about one loaded key in a hundred, with their positions.
 - A large merge compares keys on several cores, and `STET_CORES=1` keeps it to one. `key`, `read` and `emit` are only called on your own thread, and `read` and `emit` in the same order on any machine.
 
 ## What forecasting gains

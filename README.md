@@ -68,7 +68,7 @@ Simulated disks that fall behind the merge leave shorter windows, and the 8-byte
 ## What's proved
 **The output.** When a merge succeeds, it has read all of every run, and `emit` has accepted each record exactly once and unchanged. They came in order of key, with ties by run number and then as they were in the run. This holds for the winner tree and for windows alike. The claim is on `run` in internal/whole_merge.stet, and internal/ledger.stet defines it as `Output.is_merge_of`.
 
-**The forecast.** Each read is for the run whose last loaded key is smallest, among those that have blocks left and whose disks are free. It takes its disk's time, and goes to a buffer that no run is using. A free disk with something to read is only left idle when there's no spare buffer beyond those kept for starving runs (`next_read` in internal/forecast.stet).
+**The forecast.** Each read is for the run whose last loaded key is smallest, among those that have blocks left and whose disks are free. It takes its disk's time, and goes to a buffer that no run is using. A free disk with something to read is only left idle when there's no spare buffer beyond those kept for starving runs (`next_read` in internal/forecast.stet). The disks are run up to the merge's clock before a buffer is freed.
 
 **Starving runs.** A run is starving if it has blocks left to read and holds no buffer.
 - There's always a spare buffer for every starving run, so read-ahead never takes the last one (internal/pool.stet).

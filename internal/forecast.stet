@@ -174,6 +174,9 @@ internal fn Forecaster.start_read(edit self, next: Assignment, take last_key: K)
 internal fn Forecaster.release(edit self, run: Size) {
   proved require run < @runs.size and not @pool.held()[run].is_empty()
 
+  // The disks have reached the merge's time, or a read could start in the buffer before it emptied.
+  proved require @now_ns == @timing.elapsed_ns
+
   // If that leaves it starving, it has to be the run that was forecast to empty first.
   proved require if @pool.held()[run].size == 1 and @pool.unread()[run] > 0 {
     every other in 0..@runs.size {
@@ -229,7 +232,7 @@ internal fn Forecaster.finish_read(edit self) {
 internal fn Forecaster.catch_up(edit self) {
   proved require @next_read() is none and not @is_behind() and @now_ns <= @timing.elapsed_ns
   claim never panics
-  claim @only_time_passed(old self) and @timing == old @timing
+  claim @only_time_passed(old self) and @timing == old @timing and @now_ns == @timing.elapsed_ns
 
   @move_to(@timing.elapsed_ns)
 }

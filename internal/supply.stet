@@ -90,6 +90,7 @@ fn Supply.catch_up<T: Owned, K: Ordered + Copy + Owned, E>(
 ) fails E | Unsorted {
   proved require @is_ready(key)
   claim if succeeds { @is_valid(key) and @only_read_since(old self) }
+  claim if succeeds { @forecaster.now_ns == @forecaster.timing.elapsed_ns }
 
   while @forecaster.is_behind() {
     invariant @is_ready(key) and @only_read_since(old self)
@@ -118,6 +119,7 @@ fn Supply.count_work(edit self, run: Size, merged: Size) {
 
 fn Supply.release(edit self, run: Size) {
   proved require @is_in_step() and @has_chains_loaded() and @can_empty(run)
+  proved require @forecaster.now_ns == @forecaster.timing.elapsed_ns
   claim never panics
   claim @is_in_step() and @has_chains_loaded()
   claim @fronts == (old @fronts).with_item_at(run, (old self).block_end(run))

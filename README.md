@@ -76,7 +76,7 @@ Simulated disks that fall behind the merge leave shorter windows, and the 8-byte
 
 **The buffers.** They have room for at most `buffers` blocks. None is lost, made up or in two places at once, and no record is overwritten before it's merged.
 
-**Unsorted runs.** A block is refused if and only if its keys fall, either within it or from the run's block before. The failure names the block's first record that's at fault (`check_order` in internal/buffers.stet). No merge of an unsorted run succeeds.
+**Unsorted runs.** Loading a block fails with `Unsorted` if and only if its keys fall, either within it or from the run's block before. The check finds the block's first record that's at fault (`load` and `check_order` in internal/buffers.stet). No merge of an unsorted run succeeds.
 
 **The clocks.** A setup is refused if and only if a run has no disk, there are too few buffers, or the reads and the merging would overflow the clock if done one after another. With any other, neither policy's clock can overflow. Each policy's elapsed time is its startup, plus its stalls, plus the time to merge every record.
 
@@ -84,7 +84,7 @@ Simulated disks that fall behind the merge leave shorter windows, and the 8-byte
 - They're for the types and closures that this repository's demos, benchmarks and scripts use, whose keys are integers, a pair of integers, and text. Floats are only tested, and so is refusing a NaN.
 - They start from what `read` left in a buffer, and end at the slices that `emit` accepted. `Buffers.load` and `outlet.send` make those calls and note them for the proofs, so read those two functions as part of the claims.
 - They're about `whole_merge.run`. `merge` and `merge_lists` copy its timings to the `Report`, and `merge_lists` gives it a `read` of its own. Those steps are only tested.
-- They don't say that a merge succeeds. The merging code keeps checks of its indexes that would panic on a bug, and most of its inner loops aren't proved to end.
+- They don't say that a merge of sorted runs succeeds, or that a failure reaches you unchanged. The merging code keeps checks of its indexes that would panic on a bug, and most of its inner loops aren't proved to end.
 - They assume that work on several threads gives the same result as on one, which Stet guarantees.
 
 ## What's only tested

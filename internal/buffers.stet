@@ -97,6 +97,12 @@ internal fn Buffers.load<T: Owned, K: Ordered + Copy + Owned, E>(
   claim if succeeds { @is_keyed_by(key) }
   claim if succeeds { result == @history.last_key(block.run) }
 
+  // A block is only refused if what `fill` gave is out of order.
+  claim if fails Unsorted(fault) {
+    given = @records[buffer * @block_records..buffer * @block_records + block.records]
+    fault.run == block.run and not is_sorted_after((old @history).last_key(block.run), given, key)
+  }
+
   start = @start_of(buffer)
   @blocks = proof_only(@blocks.with_item_at(buffer, none))
   edit records = @records[start..start + block.records]

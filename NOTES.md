@@ -4,6 +4,7 @@
 - **What is a starving run?** We take it to be a run that has blocks left on disk and holds no buffer, either loaded or being read into. Every run that isn't empty starts out starving. One spare buffer is kept back for each of them, even while its disk is busy.
 - **May a free disk be left idle?** The spec gives a spare buffer to the best run on a free disk, so we never hold one back for a more urgent run on a busy disk, unless that run is starving. A fast disk can therefore fill the pool with blocks that aren't needed yet.
 - **What is plain double buffering?** We give each run two buffers of its own. A buffer is sent for refilling as soon as it's empty, and each disk serves its requests in the order that they came. At the start, it reads its runs' first blocks, and then their second ones.
+- **Should a pool that's too large for memory be refused?** We allocate it all at the start, and the program stops if that doesn't fit. Every buffer is as long as the longest block, so one long run among many short ones makes them all large. The alternative is a `SetupError`, which would need a limit from the caller.
 
 ## Rules that must always hold
 1. Every record comes out exactly once, in order of key. Equal keys come out by run number, and within a run in the order that they had.

@@ -31,7 +31,7 @@ This prints `[1, 2]` to `[11, 12]`, and stalls of 0 ns and 200 ns.
 | `merge_lists(lists, setup, key, emit)` | Runs that are in memory. They're dealt out to the disks in turn. |
 | `merge(runs, setup, blank, key, read, emit)` | Runs of any size, from anywhere. Each `Run` gives its length and its disk, and your `read` fills one buffer at a time. demo/files.stet does that with real files. |
 
-- A record is any type that can be copied, and a key is any that can be ordered. Each key is made at least twice, so numbers and tuples of numbers are the fastest.
+- A record is any type that can be copied, and a key is any that can also be ordered. Neither may borrow, so use `Text` and not `Str`. Each key is made at least twice, so numbers and tuples of numbers are the fastest.
 - Equal keys come out by run number, and keep their order within a run.
 - Both calls return a `Report`, with a `Timing` for each policy: the wait at startup, the count, total and longest of the stalls after that, and the elapsed time.
 - They fail with a `SetupError` before anything is read, or with `Unsorted` when a block that's out of order is loaded. A failure of `read` or `emit` is passed on. After a failure, throw away what was emitted.
@@ -88,7 +88,7 @@ Simulated disks that fall behind the merge leave shorter windows, and the 8-byte
 - They assume that work on several threads gives the same result as on one, which Stet guarantees.
 
 ## What's only tested
-- **The stall times.** Both policies' figures, and every read, are compared with a slow model on generated merges (tests/). Another test checks that one disk that keeps pace never stalls a merge of full blocks with two buffers a run, as Knuth showed.
+- **The stall times.** Both policies' figures, and every read, are compared with a slow model on generated merges (tests/). That includes waiting until a block has arrived, and how `merge_lists` deals its lists to the disks. Another test checks that one disk that keeps pace never stalls a merge of full blocks with two buffers a run, as Knuth showed.
 - **Failures of `read` and `emit`.** Each call in turn is made to fail, in both ways of merging. The merge has to make no further call, and pass the failure on.
 - **That windows look just like the winner tree.** They're compared on generated merges, for every read, slice, failure and time, in order. The sizes of the slices are tested too.
 - **All the memory that a merge takes.** test/memory.stet runs both ways of merging under a limit that's worked out from the figures above. tests/memory.tests does the same for `merge_lists`, with one record that's far larger than the rest.

@@ -11,8 +11,9 @@ import ./plan { Run }
 import ./supply { Supply, ready_to_merge }
 import ./tournament { Entry, Tournament }
 
-// What's left of a run's current block, as positions in `Buffers.records`, and of the run after it.
-type Cursor { at: Size = 0, end: Size = 0, records_after: Size }
+// What's left of a run's current block, as positions in `Buffers.records`, and where in the run its
+// next block starts.
+type Cursor { at: Size = 0, end: Size = 0, next_block: Size = 0 }
 
 // How far ahead of a cursor to prefetch, in records. The processor can't follow hundreds of
 // streams.
@@ -34,13 +35,13 @@ internal fn merge<T: Copy + Owned, K: Ordered + Copy + Owned, E>(
   proof ready_to_merge(supply, key)
   var done: ProofOnly<Ledger<K>> = proof_only(Ledger<K>.new(supply.history()))
   block_records = supply.setup.block_records
-  var cursors = runs.map(run => Cursor { records_after: run.records })
+  var cursors = List.filled(runs.size, Cursor {})
   var first_keys = List<Entry<K>>()
   for run in 0..runs.size {
     invariant cursors.size == runs.size
     invariant every other, cursor in cursors {
       if other >= run {
-        cursor.records_after == runs[other].records
+        cursor.next_block == 0
       } else {
         runs[other].records == 0
           or (cursor.is_at(other, 0, supply) and any entry in first_keys { entry.run == other })
@@ -61,7 +62,7 @@ internal fn merge<T: Copy + Owned, K: Ordered + Copy + Owned, E>(
     buffer = supply.forecaster.current_buffer(run) else continue
     prove supply.history().has(supply.history().tags[run][0])
     edit cursor = cursors[run]
-    cursor.enter_block(supply.memory.start_of(buffer), block_records)
+    cursor.enter_block(supply.memory.start_of(buffer), block_records, supply.records_in(run))
     first_keys.push(Entry { key: key(supply.memory.records[cursor.at]), run })
   }
 
@@ -134,8 +135,7 @@ fn enter_next_block<T: Owned, K: Ordered + Copy + Owned>(
   proved require run < cursors.size
     and tree.key_of(run) is not none
     and done.taken[run] == supply.fronts[run]
-  proved require cursors[run].records_after
-    == supply.history().runs[run].records - supply.fronts[run]
+  proved require cursors[run].next_block == supply.fronts[run]
   proved require every other: Size {
     other == run or is_tracked(other, cursors, tree, done, supply)
   }
@@ -146,18 +146,22 @@ fn enter_next_block<T: Owned, K: Ordered + Copy + Owned>(
   prove supply.has_current_block(run)
   if supply.forecaster.current_buffer(run) is some(buffer) {
     prove supply.history().has(supply.history().tags[run][supply.fronts[run]])
-    cursors[run].enter_block(supply.memory.start_of(buffer), supply.setup.block_records)
+    cursors[run].enter_block(
+      supply.memory.start_of(buffer),
+      supply.setup.block_records,
+      supply.records_in(run),
+    )
     tree.advance(run, key(supply.memory.records[cursors[run].at]))
   } else {
     tree.remove(run)
   }
 }
 
-fn Cursor.enter_block(edit self, start: Size, block_records: Size) {
-  records = min(block_records, @records_after)
+fn Cursor.enter_block(edit self, start: Size, block_records: Size, run_records: Size) {
+  records = min(block_records, run_records - @next_block)
   @at = start
   @end = start + records
-  @records_after -= records
+  @next_block += records
 }
 
 // The hot loop. Moves records to `output` until that's full or a block is empty. Returns how many
@@ -188,7 +192,7 @@ fn merge_some<T: Copy + Owned, K: Ordered + Copy + Owned>(
     supply.can_empty(run)
       and done.taken[run] == supply.block_end(run)
       and tree.key_of(run) is not none
-      and cursors[run].records_after == known.runs[run].records - supply.block_end(run)
+      and cursors[run].next_block == supply.block_end(run)
   }
 
   for moved in 0..output.size {

@@ -60,7 +60,7 @@ internal fn merge<T: Copy + Owned, K: Ordered + Copy + Owned, E>(
     result.is_merge_of(supply.memory.inputs, key) and supply.is_spent(runs, old supply.setup)
   }
 
-  var progress = runs.map(run => Progress { records_left: run.records })
+  var progress = List.filled(runs.size, Progress {})
   var parts = List.filled_by(parts_at_once, _ => Part<K>.new())
   var sink = Sink<T, K> {
     outlet: Outlet<T>.new(blanks(supply.setup.block_records)),
@@ -70,7 +70,7 @@ internal fn merge<T: Copy + Owned, K: Ordered + Copy + Owned, E>(
   loop {
     invariant sink.is_in_step(supply, key) and has_gone_on(supply, old supply)
     invariant window.is_progress(progress, supply.history())
-      and window.taken_by(progress, runs) == sink.ledger.taken
+      and window.taken_by(progress) == sink.ledger.taken
     decreases plan.total_records(runs) - sink.merged
 
     pieces = window.take_next(supply, edit progress, key) else break
@@ -82,7 +82,7 @@ internal fn merge<T: Copy + Owned, K: Ordered + Copy + Owned, E>(
       key,
       read,
       emit,
-      proof_only(window.taken_by(progress, runs)),
+      proof_only(window.taken_by(progress)),
     )
     proof within_total(sink.ledger, supply.history())
   }

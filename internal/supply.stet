@@ -52,6 +52,8 @@ internal fn Supply.start<T: Copy + Owned, K: Ordered + Copy + Owned, E>(
   supply
 }
 
+internal fn Supply.records_in(self, run: Size) -> Size { @forecaster.runs[run].records }
+
 // The run's current block emptied when the output reached `merged` records. This frees its buffer,
 // makes the reads that are due by then, and waits for the run's next block if it has one.
 internal fn Supply.empty_block<T: Owned, K: Ordered + Copy + Owned, E>(

@@ -4,7 +4,6 @@
 part proofs/window
 
 import ./history { History, Tag }
-import ./plan { Run }
 import ./supply { Supply, chains_are_in_order, ready_to_merge }
 
 // Records of one block, as positions in `Buffers.records`. Pieces are always listed by run and then
@@ -22,8 +21,8 @@ internal fn Piece.size(self) -> Size { @end - @start }
 // A place in the output: just after the record with this key that's at `end - 1`, in this piece.
 pub data Bound<K: Ordered + Owned> { key: K, piece: Size, end: Size, last: ProofOnly<Tag<K>> }
 
-// How much of a run no window has taken yet, and where that starts in the run's current block.
-pub data Progress { records_left: Size, offset: Size = 0 }
+// How many records windows have taken from a run, and how many of those are in its current block.
+pub data Progress { taken: Size = 0, offset: Size = 0 }
 
 // The runs offer a window about this many blocks between them, beyond three each. Every part
 // looks at each piece, so a window has to stay short even if the pool holds the whole input.
@@ -40,17 +39,24 @@ internal fn take_next<T: Owned, K: Ordered + Copy + Owned>(
   key: pure fn(T) -> K,
 ) -> List<Piece>? {
   spec known = supply.history()
-  spec taken = taken_by(old runs, known.runs)
+  spec taken = taken_by(old runs)
   proved require supply.is_ready(key) and is_progress(runs, known) and is_up_to_date(supply, taken)
   claim is_progress(runs, known)
-  claim (result is none) == every run in old runs { run.records_left == 0 }
+  claim (result is none) == every run, count in taken { count == known.runs[run].records }
   claim if result is some(pieces) {
     are_pieces(pieces, known)
-      and is_window(pieces, taken, taken_by(runs, known.runs), known)
+      and is_window(pieces, taken, taken_by(runs), known)
       and any piece in pieces { piece.start < piece.end }
   }
 
-  unfinished = runs.count(run => run.records_left > 0)
+  var unfinished: Size = 0
+  for run, progress in runs {
+    invariant (unfinished == 0)
+      == every earlier in 0..run { taken[earlier] == known.runs[earlier].records }
+
+    unfinished += Int(progress.taken < supply.records_in(run))
+  }
+
   if unfinished == 0 { return none }
 
   proof ready_to_merge(supply, key)
@@ -61,7 +67,7 @@ internal fn take_next<T: Owned, K: Ordered + Copy + Owned>(
   horizon = find_horizon(supply, runs, 3 + blocks_on_offer / unfinished)
   prove if horizon is some(limit) { limit.last.position >= taken[limit.last.run] }
   prove every run, progress in runs {
-    progress.records_left == 0
+    progress.taken == known.runs[run].records
       or (taken[run] < known.tags[run].size and known.has(known.tags[run][taken[run]]))
   }
 
@@ -123,7 +129,7 @@ fn list_pieces<T: Owned, K: Ordered + Copy + Owned>(
     skip_taken(run, pieces, bound, horizon, taken, known)
   }
 
-  var left = progress.records_left, offset = progress.offset
+  var left = supply.records_in(run) - progress.taken, offset = progress.offset
   var next = supply.forecaster.current_buffer(run)
   spec var link = 0
   spec var position = taken[run]
@@ -215,7 +221,7 @@ fn count_taken<K: Ordered + Owned>(
   edit runs: [Progress],
   known: ProofOnly<History<K>>,
 ) {
-  spec from = taken_by(old runs, known.runs)
+  spec from = taken_by(old runs)
   proved require are_pieces(pieces, known)
     and is_progress(runs, known)
     and every piece in pieces { piece.start < piece.end }
@@ -229,19 +235,19 @@ fn count_taken<K: Ordered + Owned>(
     }
   }
 
-  claim is_progress(runs, known) and are_counted(pieces, from, taken_by(runs, known.runs), known)
+  claim is_progress(runs, known) and are_counted(pieces, from, taken_by(runs), known)
 
   for _number, piece in pieces {
     invariant is_progress(runs, known)
-      and are_counted(pieces[.._number], from, taken_by(runs, known.runs), known)
+      and are_counted(pieces[.._number], from, taken_by(runs), known)
 
-    spec next = taken_by(runs, known.runs)[piece.run]
+    spec next = taken_by(runs)[piece.run]
     spec first = known.tags[piece.run][piece.first()]
     prove known.has(first) and hold(pieces, first) and not hold(pieces[.._number], first)
     prove known.has(known.tags[piece.run][next]) and hold(pieces, known.tags[piece.run][next])
 
     edit progress = runs[piece.run]
-    progress.records_left -= piece.size()
+    progress.taken += piece.size()
     progress.offset = if piece.ends_block { 0 } else { progress.offset + piece.size() }
   }
 }
@@ -283,7 +289,8 @@ fn find_horizon<T: Owned, K: Ordered + Copy + Owned>(
     }
 
     prove blocks * block_records <= supply.chain(run).size * block_records
-    if progress.offset + progress.records_left <= blocks * block_records { continue }
+    left = supply.records_in(run) - progress.taken
+    if progress.offset + left <= blocks * block_records { continue }
     prove supply.has_block(run, supply.fronts[run] + (blocks - 1) * block_records, buffer)
     spec last = known.tags[run][supply.fronts[run] + blocks * block_records - 1]
     if horizon is some(first) and first.key <= supply.memory.last_key(buffer) { continue }

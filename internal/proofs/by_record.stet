@@ -15,7 +15,7 @@ spec fn Cursor.is_at<T: Owned, K: Ordered + Copy + Owned>(
     and supply.fronts[run] <= position < supply.block_end(run) <= known.tags[run].size
     and @at == known.tags[run][position].place
     and @end == @at + supply.block_end(run) - position
-    and @records_after == known.runs[run].records - supply.block_end(run)
+    and @next_block == supply.block_end(run)
 }
 
 // Whether the run's cursor and the tree both have its next record, if there is one.

@@ -85,22 +85,20 @@ internal spec fn starts_block<K: Ordered + Owned>(
 }
 
 // How many records windows have taken from each run.
-internal spec fn taken_by(progress: [Progress], runs: [Run]) -> [Int] {
+internal spec fn taken_by(progress: [Progress]) -> [Int] {
   opaque
 
-  claim result.size == min(progress.size, runs.size)
-  claim every run, count in result { count == runs[run].records - progress[run].records_left }
+  claim result.size == progress.size
+  claim every run, count in result { count == progress[run].taken }
 
-  range_list(0, min(progress.size, runs.size))
-    .map(run => runs[run].records - progress[run].records_left)
+  progress.map(each => Int(each.taken))
 }
 
 internal spec fn is_progress<K: Ordered + Owned>(progress: [Progress], known: History<K>) -> Bool {
   progress.size == known.runs.size
     and known.tags.size == known.runs.size
     and every run, each in progress {
-      taken = known.runs[run].records - each.records_left
-      starts_block(known.tags[run], taken - each.offset, taken)
+      starts_block(known.tags[run], each.taken - each.offset, each.taken)
     }
 }
 
@@ -140,7 +138,7 @@ spec fn Progress.is_current<T: Owned, K: Ordered + Copy + Owned>(
   supply: Supply<T, K>,
 ) -> Bool {
   supply.has_current_block(run)
-    and supply.fronts[run] + @offset + @records_left == supply.history().runs[run].records
+    and supply.fronts[run] + @offset == @taken
     and (supply.chain(run).is_empty() or supply.fronts[run] + @offset < supply.block_end(run))
 }
 
@@ -150,7 +148,7 @@ proof fn progress_is_current<T: Owned, K: Ordered + Copy + Owned>(
   supply: Supply<T, K>,
 ) {
   spec tags = supply.history().tags[run]
-  spec taken = supply.history().runs[run].records - progress.records_left
+  spec taken = progress.taken
 
   require supply.has_current_block(run)
   require starts_block(tags, taken - progress.offset, taken),

@@ -2,6 +2,9 @@
 //
 // Blocks empty in the same order however they're buffered. So this only needs to hear of each one
 // that the real merge empties, and never touches a record.
+//
+// It asks for a block before the one ahead of it has arrived, so it has to know whether the run
+// goes on. It's therefore only told that a block has emptied once the real merge has read the next.
 
 import ./plan { Job, Run, Setup }
 import ./timing { Timing }
@@ -18,47 +21,67 @@ pub type DoubleBuffering {
   pub readonly job: ProofOnly<Job>,
 }
   claim are_for(@job, @disks, @pairs) and timing.is_consistent(@timing)
+  claim @job.work_left_ns(@timing) >= 0
   // The clock has room for all the reading and merging that's left, after any time that's known.
   claim has_room(@job, @disks, @pairs, @job.work_left_ns(@timing))
   claim @timing.elapsed_ns <= @job.latest_ns(unread(@pairs), @job.work_left_ns(@timing))
 
-// Waits for each run's first block, and queues its second.
 internal fn DoubleBuffering.new(runs: [Run], setup: Setup) -> DoubleBuffering {
   proved require setup.can_merge(runs)
   claim never panics
-  claim result.job == Job { runs, setup } and timing.work_ns(result.timing) == 0
+  claim result.job == Job { runs, setup } and result.timing == Timing {}
 
-  job: ProofOnly<Job> = proof_only(Job { runs, setup })
-  spec work_ns = plan.total_records(runs) * setup.record_ns
-  var disks = setup.disk_read_ns.map(read_ns => Disk { read_ns })
-  var pairs = runs.map(run => Pair { disk: run.disk, unread_blocks: setup.blocks_in(run) })
-  var startup_ns = 0
+  pairs = runs.map(run => Pair { disk: run.disk, unread_blocks: setup.blocks_in(run) })
   proof plan.time_is_reading_and_merging(setup, runs, unread(pairs))
-  for run in 0..runs.size {
-    invariant 0 <= startup_ns <= job.latest_ns(unread(pairs), work_ns)
+  DoubleBuffering {
+    disks: setup.disk_read_ns.map(read_ns => Disk { read_ns }),
+    pairs,
+    timing: Timing {},
+    job: proof_only(Job { runs, setup }),
+  }
+}
 
-    ready_ns = queue_read(edit disks, edit pairs, run, 0, job, proof_only(work_ns)) else continue
+// Waits for each run's first block, and queues its second.
+internal fn DoubleBuffering.start(edit self) {
+  proved require @timing == Timing {}
+  claim never panics
+  claim @job == old @job and timing.work_ns(@timing) == 0
+
+  spec work_ns = @job.work_left_ns(@timing)
+  var startup_ns = 0
+  for run in 0..@pairs.size {
+    invariant are_for(@job, @disks, @pairs) and has_room(@job, @disks, @pairs, work_ns)
+    invariant 0 <= startup_ns <= @job.latest_ns(unread(@pairs), work_ns)
+
+    ready_ns = queue_read(edit @disks, edit @pairs, run, 0, @job, proof_only(work_ns)) else continue
     startup_ns = max(startup_ns, ready_ns)
   }
 
-  for run in 0..runs.size {
-    invariant are_for(job, disks, pairs) and has_room(job, disks, pairs, work_ns)
-    invariant startup_ns <= job.latest_ns(unread(pairs), work_ns)
+  for run in 0..@pairs.size {
+    invariant are_for(@job, @disks, @pairs) and has_room(@job, @disks, @pairs, work_ns)
+    invariant startup_ns <= @job.latest_ns(unread(@pairs), work_ns)
 
-    pairs[run].next_ready_ns = queue_read(edit disks, edit pairs, run, 0, job, proof_only(work_ns))
+    @pairs[run].next_ready_ns =
+      queue_read(edit @disks, edit @pairs, run, 0, @job, proof_only(work_ns))
   }
 
-  DoubleBuffering { disks, pairs, timing: timing.starting_at(startup_ns), job }
+  @timing = timing.starting_at(startup_ns)
 }
 
-// After `work_ns` more of merging, the run's buffer is empty. It's sent for refilling, and the
-// merge waits for the other one.
-internal fn DoubleBuffering.empty_block(edit self, run: Size, work_ns: Int) {
-  proved require run < @job.runs.size and 0 <= work_ns <= @job.work_left_ns(@timing)
+internal fn DoubleBuffering.count_work(edit self, work_ns: Int) {
+  proved require 0 <= work_ns <= @job.work_left_ns(@timing)
   claim never panics
   claim @job == old @job and timing.work_ns(@timing) == timing.work_ns(old @timing) + work_ns
 
   @timing.elapsed_ns += work_ns
+}
+
+// The run's buffer is empty. It's sent for refilling, and the merge waits for the other one.
+internal fn DoubleBuffering.empty_block(edit self, run: Size) {
+  proved require run < @job.runs.size
+  claim never panics
+  claim @job == old @job and timing.work_ns(@timing) == timing.work_ns(old @timing)
+
   ready_ns = @pairs[run].next_ready_ns else return
   @pairs[run].next_ready_ns = queue_read(
     edit @disks,

@@ -49,6 +49,7 @@ internal fn Supply.start<T: Copy + Owned, K: Ordered + Copy + Owned, E>(
   }
 
   supply.forecaster.count_startup()
+  supply.baseline.start()
   supply
 }
 
@@ -73,7 +74,7 @@ internal fn Supply.empty_block<T: Owned, K: Ordered + Copy + Owned, E>(
       and @fronts == (old @fronts).with_item_at(run, (old self).block_end(run))
   }
 
-  @count_work(run, merged)
+  @count_work(merged)
   @catch_up(key, read)
   proof history.settled_for_good((old self).last_of_block(run), (old self).history(), @history())
   @release(run)
@@ -82,6 +83,7 @@ internal fn Supply.empty_block<T: Owned, K: Ordered + Copy + Owned, E>(
   prove @memory.extends(old @memory)
   prove every other in 0..@fronts.size { not @forecaster.is_starving(other) }
   @forecaster.count_stall()
+  @baseline.empty_block(run)
 }
 
 // Runs the disks up to the time that the merge has reached, but starts no read at that time.
@@ -105,8 +107,8 @@ fn Supply.catch_up<T: Owned, K: Ordered + Copy + Owned, E>(
   @forecaster.catch_up()
 }
 
-fn Supply.count_work(edit self, run: Size, merged: Size) {
-  proved require @is_in_step() and run < @history().runs.size
+fn Supply.count_work(edit self, merged: Size) {
+  proved require @is_in_step()
   proved require @timed_records <= merged <= plan.total_records(@history().runs)
   claim never panics
   claim @is_in_step() and @timed_records == merged and @forecaster.only_counted(old @forecaster)
@@ -115,7 +117,7 @@ fn Supply.count_work(edit self, run: Size, merged: Size) {
 
   work_ns = (merged - @timed_records) * @setup.record_ns
   @timed_records = merged
-  @baseline.empty_block(run, work_ns)
+  @baseline.count_work(work_ns)
   @forecaster.count_work(work_ns)
 }
 

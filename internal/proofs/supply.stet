@@ -266,6 +266,7 @@ spec fn Supply.only_read_since(self, before: Supply<T, K>) -> Bool {
     and @fronts == before.fronts
     and @timed_records == before.timed_records
     and @forecaster.timing == before.forecaster.timing
+    and @baseline.timing == before.baseline.timing
     and @forecaster.steps_left() <= before.forecaster.steps_left()
     and every run in 0..@fronts.size {
       if @forecaster.is_starving(run) { before.forecaster.is_starving(run) }

@@ -1,5 +1,8 @@
 // Keeps track of the floating buffers. Each one is either spare or in one run's chain, where it
 // holds a block that's loaded or being read. Buffers are only numbers here.
+//
+// A probe is a read that gives no records, and so finds the end of a run that has no length. Its
+// buffer is kept beside the chain, because it's spare again as soon as the read ends.
 
 // A run's buffers, from the oldest to the newest. `first` and `last` mean nothing if it holds none.
 type Chain {
@@ -7,6 +10,7 @@ type Chain {
   held: Size = 0,
   first: Size = 0,
   last: Size = 0,
+  probe: Size? = none,
   buffers: ProofOnly<List<Size>> = proof_only([]),
 }
 
@@ -24,11 +28,17 @@ pub type Pool {
   claim @starving == @chains.count(chain => chain.is_starving())
   claim @spare.size >= @starving
   // No buffer is lost, and none is made up.
-  claim @spare.size + @chains.sum(chain => chain.held) == @next_in_chain.size
+  claim @spare.size + @chains.sum(chain => chain.held + Int(chain.probe is not none))
+    == @next_in_chain.size
   // No buffer is in two places.
   claim @holders.size == @next_in_chain.size
   claim are_held_by(none, @spare, @holders)
   claim every run, chain in @chains { are_held_by(run, chain.buffers, @holders) }
+  claim every run, chain in @chains {
+    if chain.probe is some(buffer) {
+      buffer < @holders.size and @holders[buffer] == run and not chain.buffers.has(buffer)
+    }
+  }
   // Following a chain's links gives its buffers in the order that it got them.
   claim every chain in @chains { chain.is_linked(@next_in_chain) }
 
@@ -36,7 +46,7 @@ internal fn Pool.new(blocks_of_runs: [Size], buffers: Size) -> Pool {
   require buffers >= blocks_of_runs.count(blocks => blocks > 0)
   claim result.next_in_chain.size == buffers and result.spare.size == buffers
   claim result.chains.map(chain => chain.unread_blocks) == blocks_of_runs
-  claim every chain in result.chains { chain.held == 0 }
+  claim every chain in result.chains { chain.held == 0 and chain.probe is none }
 
   Pool {
     chains: blocks_of_runs.map(blocks => Chain { unread_blocks: blocks }),
@@ -48,6 +58,18 @@ internal fn Pool.new(blocks_of_runs: [Size], buffers: Size) -> Pool {
 }
 
 internal fn Pool.unread_blocks(self, run: Size) -> Size { @chains[run].unread_blocks }
+
+internal fn Pool.is_probing(self, run: Size) -> Bool { @chains[run].probe is not none }
+
+// The run's next block has turned out not to be its last.
+internal fn Pool.add_block(edit self, run: Size) {
+  require run < @chains.size and @chains[run].unread_blocks > 0
+  claim @unread() == (old self).unread().with_item_at(run, (old self).unread()[run] + 1)
+  claim @held() == (old self).held() and @probing() == (old self).probing()
+  claim @spare == old @spare and @starving == old @starving and @only_changed(run, old self)
+
+  @chains[run].unread_blocks += 1
+}
 
 // The buffer that has the run's earliest block that isn't merged yet.
 internal fn Pool.oldest(self, run: Size) -> Size? {
@@ -96,12 +118,12 @@ internal fn Pool.give(edit self, run: Size) -> Size? {
     @chains[run].held == before.held + 1 and @chains[run].unread_blocks == before.unread_blocks - 1
   }
 
-  claim @only_changed(run, old self)
+  claim @only_changed(run, old self) and @probing() == (old self).probing()
 
   // The buffer goes to the end of the chain, and no run was using it.
   claim if result is some(buffer) {
     @chains[run].buffers == before.buffers + [buffer]
-      and every chain in old @chains { not chain.buffers.has(buffer) }
+      and every chain in old @chains { not chain.buffers.has(buffer) and chain.probe != buffer }
   }
 
   buffer = try @offer(run)
@@ -128,7 +150,7 @@ internal fn Pool.release(edit self, run: Size) {
   claim never panics
   claim @chains[run].buffers == (old @chains)[run].buffers[1..]
   claim @chains[run].unread_blocks == old @chains[run].unread_blocks
-  claim @only_changed(run, old self)
+  claim @only_changed(run, old self) and @probing() == (old self).probing()
 
   edit chain = @chains[run]
   @spare.push(chain.first)
@@ -139,10 +161,40 @@ internal fn Pool.release(edit self, run: Size) {
   if chain.is_starving() { @starving += 1 }
 }
 
+// Takes the buffer that's on offer for the run's last read, which gives no records.
+internal fn Pool.start_probe(edit self, run: Size) {
+  require run < @chains.size and @chains[run].unread_blocks == 1
+  require @offer(run) is not none and not @is_probing(run)
+  claim never panics
+  claim @chains[run].probe == (old self).offer(run) and @only_changed(run, old self)
+  claim @unread() == (old self).unread().with_item_at(run, 0) and @held() == (old self).held()
+  claim @probing() == (old self).probing().with_item_at(run, true)
+
+  buffer = @spare.pop() else panic("a buffer is on offer")
+  edit chain = @chains[run]
+  if chain.is_starving() { @starving -= 1 }
+  chain.unread_blocks = 0
+  chain.probe = buffer
+  @holders = proof_only(with_holder(@holders, buffer, run))
+}
+
+internal fn Pool.end_probe(edit self, run: Size) {
+  require run < @chains.size and @is_probing(run)
+  claim never panics
+  claim @unread() == (old self).unread() and @held() == (old self).held()
+  claim @probing() == (old self).probing().with_item_at(run, false) and @only_changed(run, old self)
+
+  buffer = @chains[run].probe.take() else panic("the run is probing")
+  @spare.push(buffer)
+  @holders = proof_only(with_holder(@holders, buffer, none))
+}
+
 // Each run's buffers, from the oldest to the newest.
 internal spec fn Pool.held(self) -> [List<Size>] { @chains.map(chain => chain.buffers[..]) }
 
 internal spec fn Pool.unread(self) -> [Size] { @chains.map(chain => chain.unread_blocks) }
+
+internal spec fn Pool.probing(self) -> [Bool] { @chains.map(chain => chain.probe is not none) }
 
 internal spec fn Pool.buffer_count(self) -> Int { @next_in_chain.size }
 

@@ -18,6 +18,25 @@ test "a finished run's buffer floats to another run" {
   expect pool.give(0) is none and pool.give(1) == buffer
 }
 
+test "a probe's buffer is spare when it ends, although older ones aren't" {
+  var pool = Pool([1, 5], 3)
+  pool.add_block(0)
+  block = pool.give(0)
+  probe = pool.offer(0)
+  pool.start_probe(0)
+  expect pool.give(1) is not none and pool.give(1) is none
+
+  pool.end_probe(0)
+  expect pool.oldest(0) == block and pool.give(0) is none and pool.give(1) == probe
+}
+
+test "no buffer is kept for a run that's probing, since it has one" {
+  var pool = Pool([1, 5], 3)
+  pool.start_probe(0)
+  expect pool.oldest(0) is none and pool.is_probing(0)
+  expect pool.give(1) is not none and pool.give(1) is not none and pool.give(1) is none
+}
+
 type RunNumber = Int where 0 <= it <= 2
 type Step = give(RunNumber) | release(RunNumber)
 

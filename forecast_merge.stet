@@ -40,7 +40,16 @@ pub fn merge<T: Copy + Owned, K: Ordered + Copy + Owned, E>(
   read: fn(Read, edit [T]) fails E,
   emit: fn([T]) fails E,
 ) -> Report fails E | SetupError | Unsorted {
-  report_of(whole_merge.run(runs, setup, count => List.filled(count, blank), key, read, emit))
+  report_of(
+    whole_merge.run(
+      runs.map(plan.extent_of),
+      setup,
+      count => List.filled(count, blank),
+      key,
+      read,
+      emit,
+    )
+  )
 }
 
 // Merges runs that are already in memory, and deals them out to the disks in turn: run 0 is on disk
@@ -53,7 +62,8 @@ pub fn merge_lists<T: Copy + Owned, K: Ordered + Copy + Owned, E>(
 ) -> Report fails E | SetupError | Unsorted {
   disks = setup.disk_read_ns.size
   if disks == 0 and not lists.is_empty() { fail SetupError.no_such_disk(0) }
-  runs = List.filled_by(lists.size, run => Run { records: lists[run].size, disk: run % disks })
+  runs =
+    List.filled_by(lists.size, run => plan.Extent { records: lists[run].size, disk: run % disks })
   if lists.all(list => list.is_empty()) {
     return Report { forecasting: Timing {}, double_buffering: Timing {} }
   }

@@ -1,6 +1,6 @@
 // Keeps the runs that have blocks left to read, in the order that they're forecast to empty.
 
-import ./plan { Run }
+import ./plan { Extent }
 
 // `last_key` is none until the run's first block has been read.
 pub data Forecast<K: Owned> { last_key: K?, run: Size }
@@ -63,7 +63,7 @@ fn Queue.pop(edit self) -> Forecast<K>? {
 pub type Agenda<K: Ordered + Copy + Owned> {
   candidates: Queue<K>,     // The most urgent run of each free disk.
   waiting: List<Queue<K>>,  // Each disk's other runs.
-  pub readonly runs: ProofOnly<List<Run>>,
+  pub readonly runs: ProofOnly<List<Extent>>,
   pub readonly forecasts: ProofOnly<List<Forecast<K>?>>,  // None for a run with nothing to read.
   pub readonly is_free: ProofOnly<List<Bool>>,            // For each disk.
 }
@@ -109,18 +109,18 @@ spec fn is_current<K: Ordered + Owned>(forecast: Forecast<K>, forecasts: [Foreca
 }
 
 // Every disk starts out free.
-internal fn Agenda.new(runs: [Run], disks: Size) -> Agenda<K> {
+internal fn Agenda.new(runs: [Extent], disks: Size) -> Agenda<K> {
   proved require every run in runs { run.disk < disks }
   claim result.runs == runs
     and result.is_free.size == disks
     and every is_free in result.is_free { is_free }
   claim every number, run in runs {
     result.forecasts[number]
-      == if run.records > 0 { Forecast<K> { last_key: none, run: number } } else { none }
+      == if run.needs_reading() { Forecast<K> { last_key: none, run: number } } else { none }
   }
 
   spec forecasts = range_list(0, runs.size)
-    .map(run => if runs[run].records > 0 { Forecast<K> { last_key: none, run } } else { none })
+    .map(run => if runs[run].needs_reading() { Forecast<K> { last_key: none, run } } else { none })
   var waiting = List.filled(disks, Queue<K>.new())
   for number, run in runs {
     invariant waiting.size == disks
@@ -133,7 +133,7 @@ internal fn Agenda.new(runs: [Run], disks: Size) -> Agenda<K> {
       }
     }
 
-    if run.records > 0 {
+    if run.needs_reading() {
       waiting[run.disk].push(Forecast { last_key: none, run: number })
     }
   }

@@ -4,7 +4,7 @@ part proofs/buffers
 
 import ./forecast { Read }
 import ./history { History, Tag }
-import ./plan { Run }
+import ./plan { Extent }
 
 // The record at this position has a smaller key than the one before it, or a key such as NaN that
 // has no place in the order.
@@ -52,7 +52,7 @@ pub type Buffers<T: Owned, K: Ordered + Owned> {
   }
 
 internal fn Buffers.new<T: Copy + Owned, K: Ordered + Copy + Owned>(
-  runs: [Run],
+  runs: [Extent],
   buffers: Size,
   block_records: Size,
   blanks: fn(Size) -> List<T>,

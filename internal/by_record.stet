@@ -7,7 +7,7 @@ import ./buffers { Unsorted }
 import ./forecast { Read }
 import ./ledger { Ledger, Output, are_records_of, finish, read_more, take_next, within_total }
 import ./outlet
-import ./plan { Run }
+import ./plan { Extent }
 import ./supply { Supply, ready_to_merge }
 import ./tournament { Entry, Tournament }
 
@@ -20,7 +20,7 @@ type Cursor { at: Size = 0, end: Size = 0, next_block: Size = 0 }
 const prefetch_distance = 8
 
 internal fn merge<T: Copy + Owned, K: Ordered + Copy + Owned, E>(
-  runs: [Run],
+  runs: [Extent],
   edit supply: Supply<T, K>,
   blanks: fn(Size) -> List<T>,
   key: pure fn(T) -> K,

@@ -15,7 +15,7 @@ import ./ledger {
 }
 import ./outlet { Outlet }
 import ./part { Part, are_front_of, left_after }
-import ./plan { Positive, Run, Setup }
+import ./plan { Positive, Extent, Setup }
 import ./supply { Supply, ready_to_merge }
 import ./window { Piece, Progress, are_pieces, hold, is_up_to_date, is_window, starts_block }
 
@@ -33,7 +33,7 @@ pub data Tuning {
 
 // Whether windows would be faster than a winner tree, by measurements of both. A tree of a few runs
 // is very quick, and finding a window takes a look at every run, so it has to hold enough records.
-pub fn suits(runs: [Run], setup: Setup) -> Bool {
+pub fn suits(runs: [Extent], setup: Setup) -> Bool {
   unfinished = runs.count(run => run.records > 0)
   if unfinished <= 4 { return false }
 
@@ -41,13 +41,13 @@ pub fn suits(runs: [Run], setup: Setup) -> Bool {
   if i128(setup.buffers) * setup.block_records > u32.max_value() { return false }
 
   // However slow the disks are, a window has about a block for each one that can read ahead.
-  block_records = runs.sum(run => i128(run.records)) / runs.sum(run => Int(setup.blocks_in(run)))
+  block_records = runs.sum(run => i128(run.records)) / runs.sum(run => Int(setup.blocks_of(run)))
   window_blocks = min(setup.buffers - unfinished + 1, min(setup.disk_read_ns.size, 8))
   block_records >= 64 and block_records * window_blocks >= max(512, 2 * runs.size)
 }
 
 internal fn merge<T: Copy + Owned, K: Ordered + Copy + Owned, E>(
-  runs: [Run],
+  runs: [Extent],
   edit supply: Supply<T, K>,
   tuning: Tuning,
   blanks: fn(Size) -> List<T>,

@@ -5,7 +5,7 @@ import ./by_record
 import ./timing { Timing }
 
 data Record<K> { key: K, run: Size, position: Size }
-data Case { keys: List<List<Int>>, runs: List<Run>, setup: Setup, tuning: Tuning }
+data Case { keys: List<List<Int>>, runs: List<Extent>, setup: Setup, tuning: Tuning }
 
 // All that a caller can observe. A slice is given as its records' runs and positions.
 type Event =
@@ -51,7 +51,7 @@ fn merge_observed<K: Ordered + Copy + Owned>(
   key_of: fn(Int, Size) -> K,
 ) {
   blank = Record<K> { key: key_of(0, 0), run: 0, position: 0 }
-  setup = case.setup.fitted_to(case.runs)
+  setup = plan.fitted(case.setup, case.runs)
   var supply = Supply<Record<K>, K>.start(
     case.runs,
     setup,
@@ -119,7 +119,7 @@ fn random_case(seed: Int, most_runs: Int, most_records: Int) -> Case {
   })
 
   disk_read_ns = List.filled_by(1 + rng.below(4), _ => plan.Positive(1 + rng.below(40)))
-  runs = keys.map(run => Run { records: run.size, disk: rng.below(disk_read_ns.size) })
+  runs = keys.map(run => Extent { records: run.size, disk: rng.below(disk_read_ns.size) })
   setup = Setup {
     buffers: runs.count(run => run.records > 0) + rng.below(1 << rng.below(10)),
     block_records: 1 + rng.below(1 << rng.below(6)),
@@ -184,18 +184,18 @@ test "a read or an emit that fails is the last call, and its failure is passed o
 test "a pool that holds more blocks than a window takes is merged in several" {
   spread = each(1, 7, 100_000)
   keys = List.filled_by(3, run => List.filled_by(900, n => (n * (run + 1)) * spread / 900))
-  runs = keys.map(run => Run { records: run.size, disk: 0 })
+  runs = keys.map(run => Extent { records: run.size, disk: 0 })
   setup = Setup { buffers: 2000, block_records: 2, disk_read_ns: [1], record_ns: 900 }
   expect_same(Case { keys, runs, setup, tuning: Tuning {} }, (n, _) => n)
 }
 
 test "windows suit long blocks, unless the runs are very few, or outnumber a window's records" {
   setup = Setup { buffers: 750, block_records: 2048, disk_read_ns: List.filled(8, 1), record_ns: 1 }
-  long = Run { records: 100_000, disk: 0 }
+  long = Extent { records: 100_000, disk: 0 }
   expect suits(List.filled(500, long), setup)
   expect not suits(List.filled(500, long), Setup { ..setup, block_records: 16 })
   expect not suits(List.filled(5000, long), Setup { ..setup, buffers: 5000 })
-  expect not suits(List.filled(9, Run { records: 9, disk: 0 }), setup)
+  expect not suits(List.filled(9, Extent { records: 9, disk: 0 }), setup)
   expect not suits(List.filled(500, long), Setup { ..setup, buffers: 1 << 21 })
   expect not suits([long, long], setup) and not suits([], setup)
 }

@@ -6,7 +6,7 @@
 // It asks for a block before the one ahead of it has arrived, so it has to know whether the run
 // goes on. It's therefore only told that a block has emptied once the real merge has read the next.
 
-import ./plan { Job, Run, Setup }
+import ./plan { Job, Extent, Setup }
 import ./timing { Timing }
 
 type Disk { read_ns: Int, free_ns: Int = 0 }
@@ -26,12 +26,12 @@ pub type DoubleBuffering {
   claim has_room(@job, @disks, @pairs, @job.work_left_ns(@timing))
   claim @timing.elapsed_ns <= @job.latest_ns(unread(@pairs), @job.work_left_ns(@timing))
 
-internal fn DoubleBuffering.new(runs: [Run], setup: Setup) -> DoubleBuffering {
+internal fn DoubleBuffering.new(runs: [Extent], setup: Setup) -> DoubleBuffering {
   proved require setup.can_merge(runs)
   claim never panics
   claim result.job == Job { runs, setup } and result.timing == Timing {}
 
-  pairs = runs.map(run => Pair { disk: run.disk, unread_blocks: setup.blocks_in(run) })
+  pairs = runs.map(run => Pair { disk: run.disk, unread_blocks: setup.reads_of(run) })
   proof plan.time_is_reading_and_merging(setup, runs, unread(pairs))
   DoubleBuffering {
     disks: setup.disk_read_ns.map(read_ns => Disk { read_ns }),

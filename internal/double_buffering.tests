@@ -3,7 +3,7 @@ fn single_record_blocks() -> Setup {
 }
 
 // Empties a block of each of these runs in turn, after `work_ns` of merging each.
-fn timing_of(runs: [Run], emptied: [Size], work_ns: Int) -> Timing {
+fn timing_of(runs: [Extent], emptied: [Size], work_ns: Int) -> Timing {
   var baseline = DoubleBuffering(runs, single_record_blocks())
   baseline.start()
   for run in emptied {
@@ -15,7 +15,7 @@ fn timing_of(runs: [Run], emptied: [Size], work_ns: Int) -> Timing {
 }
 
 test "a block that's needed waits in the disk's queue behind one that isn't" {
-  runs = [Run { records: 2, disk: 0 }, Run { records: 2, disk: 0 }]
+  runs = [Extent { records: 2, disk: 0 }, Extent { records: 2, disk: 0 }]
 
   // The first blocks arrive at 10 and 20, and the second ones at 30 and 40.
   expect timing_of(runs, [1, 1, 0, 0], 1)
@@ -23,6 +23,6 @@ test "a block that's needed waits in the disk's queue behind one that isn't" {
 }
 
 test "disks work at once, and a block that arrives just in time is no stall" {
-  runs = [Run { records: 3, disk: 0 }, Run { records: 3, disk: 1 }]
+  runs = [Extent { records: 3, disk: 0 }, Extent { records: 3, disk: 1 }]
   expect timing_of(runs, [0, 1, 0, 1, 0, 1], 10) == Timing { startup_ns: 10, elapsed_ns: 70 }
 }

@@ -3,7 +3,7 @@
 part proofs/forecast
 
 import ./agenda { Agenda, Forecast, is_sooner }
-import ./plan { Job, Run, Setup }
+import ./plan { Job, Extent, Setup }
 import ./pool { Pool }
 import ./timing { Timing }
 
@@ -18,7 +18,7 @@ type BusyDisk { disk: Size, until_ns: Int }
 fn finishes_sooner(a: BusyDisk, b: BusyDisk) -> Bool { a.until_ns < b.until_ns }
 
 pub type Forecaster<K: Ordered + Copy + Owned> {
-  pub readonly runs: List<Run>,
+  pub readonly runs: List<Extent>,
   pub readonly setup: Setup,
   pub readonly pool: Pool,
   pub readonly agenda: Agenda<K>,
@@ -33,7 +33,7 @@ pub type Forecaster<K: Ordered + Copy + Owned> {
   claim @free_ns.size == @setup.disk_read_ns.size and @agenda.is_free.size == @free_ns.size
   // The agenda knows which runs have blocks left to read, and which disks are free.
   claim every run, blocks in @pool.unread() {
-    blocks <= @setup.blocks_in(@runs[run]) and (@agenda.forecasts[run] is none) == (blocks == 0)
+    blocks <= @setup.reads_of(@runs[run]) and (@agenda.forecasts[run] is none) == (blocks == 0)
   }
   claim every disk, is_free in @agenda.is_free { is_free == (@free_ns[disk] <= @now_ns) }
   claim lists_busy_disks(@busy_disks.items(), @agenda.is_free, @free_ns)
@@ -47,20 +47,20 @@ pub type Forecaster<K: Ordered + Copy + Owned> {
   claim every end_ns in @free_ns { end_ns <= @latest_ns() }
   claim every method { @runs == old @runs and @setup == old @setup }
 
-internal fn Forecaster.new(runs: [Run], setup: Setup) -> Forecaster<K> {
+internal fn Forecaster.new(runs: [Extent], setup: Setup) -> Forecaster<K> {
   proved require setup.can_merge(runs)
   claim result.runs == runs and result.setup == setup and result.timing == Timing {}
   claim every number, run in runs {
-    result.pool.unread()[number] == setup.blocks_in(run)
+    result.pool.unread()[number] == setup.reads_of(run)
       and result.pool.held()[number].is_empty()
       and result.last_key(number) is none
   }
 
-  proof plan.time_is_reading_and_merging(setup, runs, runs.map(run => setup.blocks_in(run)))
+  proof plan.time_is_reading_and_merging(setup, runs, runs.map(run => setup.reads_of(run)))
   Forecaster {
     runs: runs.list(),
     setup,
-    pool: Pool(runs.map(run => setup.blocks_in(run)), setup.buffers),
+    pool: Pool(runs.map(run => setup.reads_of(run)), setup.buffers),
     agenda: Agenda<K>.new(runs, setup.disk_read_ns.size),
     busy_disks: Heap(),
     now_ns: 0,
@@ -102,8 +102,7 @@ internal fn Forecaster.next_read(self) -> Assignment? {
   // The read is of the run's next block, takes its disk's time, and overwrites no run's buffer.
   claim if result is some(Assignment { block, buffer }) {
     file = @runs[block.run]
-    block.first_record
-        == (@setup.blocks_in(file) - @pool.unread()[block.run]) * @setup.block_records
+    block.first_record == (@setup.reads_of(file) - @pool.unread()[block.run]) * @setup.block_records
       and block.records == min(@setup.block_records, file.records - block.first_record)
       and block.records > 0
       and block.start_ns == @now_ns
@@ -127,7 +126,7 @@ internal fn Forecaster.next_read(self) -> Assignment? {
     @pool.unread().with_item_at(run, @pool.unread()[run] - 1),
     run,
   )
-  first_record = (@setup.blocks_in(file) - @pool.unread_blocks(run)) * @setup.block_records
+  first_record = (@setup.reads_of(file) - @pool.unread_blocks(run)) * @setup.block_records
   records = min(@setup.block_records, file.records - first_record)
   end_ns = @now_ns + @setup.disk_read_ns[file.disk]
   Assignment { block: Read { run, first_record, records, start_ns: @now_ns, end_ns }, buffer }

@@ -8,7 +8,7 @@ type Positive = plan.Positive
 // Empties blocks of the given runs, 100 ns apart. Returns each read's run and starting time.
 fn reads_in(case: Case, emptied: [Size]) -> List<(Int, Int)> {
   runs =
-    List.filled_by(case.keys.size, n => Run { records: case.keys[n].size, disk: case.disks[n] })
+    List.filled_by(case.keys.size, n => Extent { records: case.keys[n].size, disk: case.disks[n] })
   setup = Setup {
     buffers: case.buffers,
     block_records: 1,

@@ -1,6 +1,6 @@
 // What the proofs know of the records that have been read. Nothing here is compiled.
 
-import ./plan { Run }
+import ./plan { Extent }
 
 // One record: its key, where it is in its run, and where it was put in `Buffers.records`.
 pub spec data Tag<K: Ordered + Owned> {
@@ -27,7 +27,7 @@ internal spec fn are_in_order<K: Ordered + Owned>(tags: [Tag<K>]) -> Bool {
 }
 
 // For each run, a tag for every record that has been read, even if its buffer has been used again.
-pub spec data History<K: Ordered + Owned> { runs: List<Run>, tags: List<List<Tag<K>>> }
+pub spec data History<K: Ordered + Owned> { runs: List<Extent>, tags: List<List<Tag<K>>> }
 
 pub spec fn History.is_valid(self) -> Bool {
   @tags.size == @runs.size

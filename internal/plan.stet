@@ -7,9 +7,23 @@ pub type Positive = Size where it > 0
 // A sorted file. Its run number is its place in the list of runs.
 pub data Run { records: Size, disk: Size }
 
+// What's known of a run so far. While it's open, `records` only counts those that have been read.
+pub data Extent { records: Size, disk: Size, end: End = :known }
+
+pub type End =
+  | known   // The length was given, or a short block has shown it.
+  | open    // There's no length, and every block so far was full.
+  | probed  // A read has given no records.
+
+pub fn Extent.is_open(self) -> Bool { @end is :open }
+
+pub fn Extent.needs_reading(self) -> Bool { @records > 0 or @end is not :known }
+
+pub fn extent_of(run: Run) -> Extent { Extent { records: run.records, disk: run.disk } }
+
 // The simulated machine. Its times are in nanoseconds, since a Duration is too coarse for a record.
 pub data Setup {
-  buffers: Size,  // All the runs share these. Each run that isn't empty needs at least one.
+  buffers: Size,  // All the runs share these. Each run needs one, unless its length is 0.
   block_records: Positive,  // How many records a buffer holds, and a disk reads at once.
   disk_read_ns: List<Positive>,  // For each disk, the time to read a block, even a short one.
   record_ns: Size,  // The time to merge one record.
@@ -27,72 +41,104 @@ SetupError is Shown {
   }
 }
 
-pub fn Setup.blocks_in(self, run: Run) -> Size {
+// Importers can ask these of runs that have lengths.
+pub fn Setup.blocks_in(self, run: Run) -> Size { @blocks_of(extent_of(run)) }
+pub fn Setup.check(self, runs: [Run]) fails SetupError { check(self, runs.map(extent_of)) }
+pub fn Setup.fitted_to(self, runs: [Run]) -> Setup { fitted(self, runs.map(extent_of)) }
+
+internal fn Setup.blocks_of(self, run: Extent) -> Size {
   claim (result - 1) * @block_records < run.records <= result * @block_records
 
   run.records.ceil_div(@block_records)
 }
 
-pub fn Setup.check(self, runs: [Run]) fails SetupError {
-  claim succeeds == @can_merge(runs)
+// How many reads the run is known to take. An open run takes at least one more than it has blocks.
+internal fn Setup.reads_of(self, run: Extent) -> Size {
+  claim (result > 0) == run.needs_reading()
 
-  if runs.find_where(run => run.disk >= @disk_read_ns.size) is some(run) { fail :no_such_disk(run) }
+  Int(@blocks_of(run)) + Int(run.end is not :known)
+}
 
-  needed = runs.count(run => run.records > 0)
-  if @buffers < needed { fail :too_few_buffers(needed) }
+internal fn check(setup: Setup, runs: [Extent]) fails SetupError {
+  claim succeeds == setup.can_merge(runs)
 
-  // At every moment a disk is reading or a record is being merged, so no time can exceed this sum.
+  if runs.find_where(run => run.disk >= setup.disk_read_ns.size) is some(run) {
+    fail :no_such_disk(run)
+  }
+
+  needed = runs.count(run => run.needs_reading())
+  if setup.buffers < needed { fail :too_few_buffers(needed) }
+  if setup.total_ns(runs) is none { fail :too_long }
+}
+
+// At every moment a disk is reading or a record is being merged, so no time can exceed this sum.
+// Returns none if it would overflow the clock.
+internal fn Setup.total_ns(self, runs: [Extent]) -> Int? {
+  proved require every run in runs { run.disk < @disk_read_ns.size }
+  claim if result is some(ns) { ns == @serial_ns(runs) } else { @serial_ns(runs) > Int.max_value() }
+
   var serial_ns: i128 = 0
   for _done, run in runs {
     invariant serial_ns == @serial_ns(runs[.._done]) and serial_ns <= Int.max_value()
 
-    serial_ns += i128(@blocks_in(run)) * @disk_read_ns[run.disk] + i128(run.records) * @record_ns
-    if serial_ns > Int.max_value() { fail :too_long }
+    serial_ns += @run_ns(run)
+    if serial_ns > Int.max_value() { return none }
   }
+
+  Int(serial_ns)
+}
+
+// How long it takes to read and merge all that's known of the run.
+internal fn Setup.run_ns(self, run: Extent) -> i128 {
+  i128(@reads_of(run)) * @disk_read_ns[run.disk] + i128(run.records) * @record_ns
 }
 
 // Leaves out room that these runs could never fill. That saves memory, and changes no read or time.
-pub fn Setup.fitted_to(self, runs: [Run]) -> Setup {
-  claim if @can_merge(runs) { result.can_merge(runs) }
-  claim result.buffers <= @buffers and result.block_records <= @block_records
-  claim result.disk_read_ns == @disk_read_ns and result.record_ns == @record_ns
-  claim every run in runs { result.blocks_in(run) == @blocks_in(run) }
+internal fn fitted(setup: Setup, runs: [Extent]) -> Setup {
+  claim if setup.can_merge(runs) { result.can_merge(runs) }
+  claim result.buffers <= setup.buffers and result.block_records <= setup.block_records
+  claim result.disk_read_ns == setup.disk_read_ns and result.record_ns == setup.record_ns
+  claim every run in runs { result.blocks_of(run) == setup.blocks_of(run) }
+  claim if any run in runs { run.end is not :known } { result == setup }
 
+  if runs.any(run => run.end is not :known) { return setup }
   longest = runs.map(run => run.records).max() else 0
 
   Setup {
-    ..self,
-    buffers: min(@buffers, runs.sum(run => Int(@blocks_in(run)))),
-    block_records: min(@block_records, max(longest, 1)),
+    ..setup,
+    buffers: min(setup.buffers, runs.sum(run => Int(setup.blocks_of(run)))),
+    block_records: min(setup.block_records, max(longest, 1)),
   }
 }
 
-pub spec fn Setup.can_merge(self, runs: [Run]) -> Bool {
+internal spec fn Setup.can_merge(self, runs: [Extent]) -> Bool {
   (every run in runs { run.disk < @disk_read_ns.size })
-    and @buffers >= runs.count(run => run.records > 0)
+    and @buffers >= runs.count(run => run.needs_reading())
     and @serial_ns(runs) <= Int.max_value()
 }
 
 // How long all of the reads and the merging would take, one after another.
-pub spec fn Setup.serial_ns(self, runs: [Run]) -> Int {
-  runs.sum(run => @blocks_in(run) * @block_ns(run) + run.records * @record_ns)
+internal spec fn Setup.serial_ns(self, runs: [Extent]) -> Int {
+  runs.sum(run => @reads_of(run) * @block_ns(run) + run.records * @record_ns)
 }
 
-pub spec fn Setup.block_ns(self, run: Run) -> Int { Int(@disk_read_ns.get(run.disk) else 1) }
+internal spec fn Setup.block_ns(self, run: Extent) -> Int {
+  Int(@disk_read_ns.get(run.disk) else 1)
+}
 
 // How long it takes to read this many blocks of each run, one after another.
-internal spec fn Setup.reading_ns(self, runs: [Run], blocks: [Size]) -> Int {
+internal spec fn Setup.reading_ns(self, runs: [Extent], blocks: [Size]) -> Int {
   claim result >= 0
 
   last = runs.last() else return 0
   @reading_ns(runs[..runs.size - 1], blocks) + (blocks.get(runs.size - 1) else 0) * @block_ns(last)
 }
 
-internal spec fn total_records(runs: [Run]) -> Int { runs.sum(run => run.records) }
+internal spec fn total_records(runs: [Extent]) -> Int { runs.sum(run => run.records) }
 
-internal proof fn time_is_reading_and_merging(setup: Setup, runs: [Run], blocks: [Size]) {
+internal proof fn time_is_reading_and_merging(setup: Setup, runs: [Extent], blocks: [Size]) {
   require blocks.size >= runs.size,
-    every number, run in runs { blocks[number] == setup.blocks_in(run) }
+    every number, run in runs { blocks[number] == setup.reads_of(run) }
   claim setup.serial_ns(runs)
     == setup.reading_ns(runs, blocks) + total_records(runs) * setup.record_ns
 
@@ -103,7 +149,7 @@ internal proof fn time_is_reading_and_merging(setup: Setup, runs: [Run], blocks:
 
 internal proof fn one_block_fewer(
   setup: Setup,
-  runs: [Run],
+  runs: [Extent],
   before: [Size],
   after: [Size],
   run: Size,
@@ -119,7 +165,7 @@ internal proof fn one_block_fewer(
 }
 
 // What a policy's clock is timing.
-pub spec data Job { runs: List<Run>, setup: Setup }
+pub spec data Job { runs: List<Extent>, setup: Setup }
 
 internal spec fn Job.work_left_ns(self, so_far: Timing) -> Int {
   total_records(@runs) * @setup.record_ns - timing.work_ns(so_far)

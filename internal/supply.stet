@@ -10,7 +10,7 @@ import ./buffers { Buffers, Unsorted }
 import ./double_buffering { DoubleBuffering }
 import ./forecast { Assignment, Forecaster, Read }
 import ./history { History, Tag }
-import ./plan { Run, Setup }
+import ./plan { Extent, Setup }
 import ./timing
 
 pub type Supply<T: Owned, K: Ordered + Copy + Owned> {
@@ -24,7 +24,7 @@ pub type Supply<T: Owned, K: Ordered + Copy + Owned> {
 
 // Returns once every run has its first block.
 internal fn Supply.start<T: Copy + Owned, K: Ordered + Copy + Owned, E>(
-  runs: [Run],
+  runs: [Extent],
   setup: Setup,
   blanks: fn(Size) -> List<T>,
   key: pure fn(T) -> K,

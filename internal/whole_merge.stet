@@ -9,7 +9,7 @@ import ./by_record
 import ./by_window
 import ./forecast { Read }
 import ./ledger { Output }
-import ./plan { Run, Setup, SetupError }
+import ./plan { Extent, Setup, SetupError }
 import ./supply { Supply }
 import ./timing { Timing }
 
@@ -23,7 +23,7 @@ pub data Outcome<T: Owned> {
 
 // `blanks` returns the given number of records, to fill the buffers and the output with at first.
 pub fn run<T: Copy + Owned, K: Ordered + Copy + Owned, E>(
-  runs: [Run],
+  runs: [Extent],
   setup: Setup,
   blanks: fn(Size) -> List<T>,
   key: pure fn(T) -> K,
@@ -50,8 +50,8 @@ pub fn run<T: Copy + Owned, K: Ordered + Copy + Owned, E>(
 
   claim (fails SetupError(_)) == not setup.can_merge(runs)
 
-  setup.check(runs)
-  var supply = Supply<T, K>.start(runs, setup.fitted_to(runs), blanks, key, read)
+  plan.check(setup, runs)
+  var supply = Supply<T, K>.start(runs, plan.fitted(setup, runs), blanks, key, read)
   output = if by_window.suits(runs, supply.setup) {
     by_window.merge(runs, edit supply, by_window.Tuning {}, blanks, key, read, emit)
   } else {

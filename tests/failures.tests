@@ -2,6 +2,7 @@
 
 import forecast_merge { Run, Setup, merge, merge_lists }
 import ../internal/by_window
+import ../internal/plan
 
 data Broken {}
 
@@ -50,7 +51,7 @@ Calls is Caller {
 test "whichever read or emit fails, the merge stops there and passes the failure on" {
   (count, is_by_window) = each((3, false), (5, true))
   runs = runs_of(count)
-  expect by_window.suits(runs, long_blocks()) == is_by_window
+  expect by_window.suits(runs.map(plan.extent_of), long_blocks()) == is_by_window
 
   var all = Calls {}
   merge_counting(runs, edit all)

@@ -96,7 +96,7 @@ internal proof fn within_total<K: Ordered + Owned>(ledger: Ledger<K>, history: H
   claim ledger.tags.size <= plan.total_records(history.runs)
 }
 
-proof fn counts_within_total(counts: [Int], runs: [plan.Run]) {
+proof fn counts_within_total(counts: [Int], runs: [plan.Extent]) {
   require counts.size == runs.size, every run, count in counts { count <= runs[run].records }
   claim counts.sum() <= plan.total_records(runs)
   claim if every run, count in counts { count == runs[run].records } {

@@ -13,7 +13,7 @@ internal spec fn Supply.is_ready(self, key: pure fn(T) -> K) -> Bool {
 }
 
 // Whether nothing has been merged yet.
-internal spec fn Supply.is_fresh(self, runs: [Run], key: pure fn(T) -> K) -> Bool {
+internal spec fn Supply.is_fresh(self, runs: [Extent], key: pure fn(T) -> K) -> Bool {
   @is_ready(key)
     and @history().runs == runs
     and @timed_records == 0
@@ -21,7 +21,7 @@ internal spec fn Supply.is_fresh(self, runs: [Run], key: pure fn(T) -> K) -> Boo
 }
 
 // Whether all of the runs' records have been read, and counted by both clocks.
-internal spec fn Supply.is_spent(self, runs: [Run], setup: Setup) -> Bool {
+internal spec fn Supply.is_spent(self, runs: [Extent], setup: Setup) -> Bool {
   @is_in_step()
     and @setup == setup
     and @timed_records == plan.total_records(runs)
@@ -189,7 +189,7 @@ spec fn Supply.stretch_of(self, run: Int) -> Stretch {
     run,
     records: @forecaster.runs[run].records,
     block_records: @setup.block_records,
-    blocks: @setup.blocks_in(@forecaster.runs[run]),
+    blocks: @setup.blocks_of(@forecaster.runs[run]),
     unread_blocks: @forecaster.pool.unread()[run],
     front: @fronts[run],
     back: @history().tags[run].size,

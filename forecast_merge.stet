@@ -46,7 +46,10 @@ pub fn merge<T: Copy + Owned, K: Ordered + Copy + Owned, E>(
       setup,
       count => List.filled(count, blank),
       key,
-      read,
+      (block, edit into) => {
+        read(block, edit into)
+        block.records
+      },
       emit,
     )
   )
@@ -76,6 +79,7 @@ pub fn merge_lists<T: Copy + Owned, K: Ordered + Copy + Owned, E>(
     (block, edit into) => {
       source = lists[block.run][block.first_record..]
       for index, edit record in into { record = source[index] }
+      block.records
     },
     emit,
   )

@@ -24,6 +24,7 @@ pub type Buffers<T: Owned, K: Ordered + Owned> {
   pub readonly blocks: ProofOnly<List<Read?>>,  // What each buffer holds.
   pub readonly inputs: ProofOnly<List<List<T>>>,  // All that `read` has given of each run.
   pub readonly history: ProofOnly<History<K>>,
+  pub readonly last_count: ProofOnly<Size> = proof_only(0),  // What `read` last answered.
 }
   claim @records.size == @blocks.size * @block_records and @key_ranges.size == @blocks.size
   claim @history.is_valid()
@@ -82,36 +83,54 @@ internal fn Buffers.last_key(self, buffer: Size) -> read K {
   (@key_ranges[buffer] else panic("a buffer in a chain has been loaded")).last
 }
 
-// Has `fill` load a block, and returns its last key. The order is checked here, before any of the
-// block is merged, because the forecast depends on it as much as the output does.
+// Has `fill` load a block of `file`. Returns what's then known of that run, and the block's last
+// key if it has any records. The order is checked here, before any of the block is merged, because
+// the forecast depends on it as much as the output does.
 internal fn Buffers.load<T: Owned, K: Ordered + Copy + Owned, E>(
   edit self,
   block: Read,
   buffer: Size,
+  file: Extent,
   key: pure fn(T) -> K,
-  fill: fn(Read, edit [T]) fails E,
-) -> K fails E | Unsorted {
-  proved require @can_load(block, buffer) and @is_keyed_by(key)
-  claim @records.size == old @records.size and @block_records == old @block_records
-  claim if succeeds { @has_added(block, buffer, old self) }
-  claim if succeeds { @is_keyed_by(key) }
-  claim if succeeds { result == @history.last_key(block.run) }
+  fill: fn(Read, edit [T]) -> Size fails E,
+) -> (Extent, K?) fails E | Unsorted {
+  proved require @can_load(block, buffer) and @is_keyed_by(key) and file == @history.runs[block.run]
 
-  // A block is only refused if what `fill` gave is out of order.
+  // A run that has ended is never read again.
+  proved require @history.may_have_more(block.run)
+  claim @records.size == old @records.size and @block_records == old @block_records
+  claim if succeeds { result.0.follows_read(file, block.records, @last_count) }
+  claim if succeeds {
+    @has_added(Read { ..block, records: @last_count }, buffer, result.0, old self)
+  }
+
+  claim if succeeds { @is_keyed_by(key) }
+  claim if succeeds {
+    result.1 == if @last_count > 0 { @history.last_key(block.run) } else { none }
+  }
+
+  // A block is only refused if what `fill` counted is out of order.
   claim if fails Unsorted(fault) {
-    given = @records[buffer * @block_records..buffer * @block_records + block.records]
+    given = @records[buffer * @block_records..buffer * @block_records + @last_count]
     fault.run == block.run and not is_sorted_after((old @history).last_key(block.run), given, key)
   }
 
   start = @start_of(buffer)
   @blocks = proof_only(@blocks.with_item_at(buffer, none))
-  edit records = @records[start..start + block.records]
-  fill(block, edit records)
+  count = fill(block, edit @records[start..start + block.records])
+  @last_count = proof_only(count)
+  found = file.after_read(block.records, count)
+  if count == 0 {
+    @history =
+      proof_only(History { ..@history, runs: @history.runs.with_item_at(block.run, found) })
+    return (found, none)
+  }
 
+  records = @records[start..start + count]
   keys = check_order(block, @last_key_of_run[block.run], records, key)
   range = KeyRange { first: key(records[0]), last: key(records[records.size - 1]) }
-  @note_block(block, buffer, range, keys)
-  range.last
+  @note_block(Read { ..block, records: count }, buffer, range, keys, proof_only(found))
+  (found, range.last)
 }
 
 fn Buffers.note_block<T: Owned, K: Ordered + Copy + Owned>(
@@ -120,14 +139,23 @@ fn Buffers.note_block<T: Owned, K: Ordered + Copy + Owned>(
   buffer: Size,
   range: KeyRange<K>,
   keys: ProofOnly<List<Seen<K>>>,
+  found: ProofOnly<Extent>,
 ) {
   spec from = buffer * old @block_records
   proved require @can_load(block, buffer) and keys.size == block.records
+  proved require if @history.runs[block.run].is_open() {
+    found.disk == @history.runs[block.run].disk
+      and found.records == block.first_record + block.records
+  } else {
+    found == @history.runs[block.run]
+  }
+
   proved require range.first == keys[0].key and range.last == keys[keys.size - 1].key
   proved require if @last_key_of_run[block.run] is some(previous) { previous <= keys[0].key }
   proved require every at in 1..keys.size { keys[at - 1].key <= keys[at].key }
   claim identical(@records, old @records) and @block_records == old @block_records
-  claim @has_added(block, buffer, old self) and @last_key_of_run[block.run] == range.last
+  claim @last_count == old @last_count
+  claim @has_added(block, buffer, found, old self) and @last_key_of_run[block.run] == range.last
   claim every position in block.first_record..@inputs[block.run].size {
     at = position - block.first_record
     identical(@inputs[block.run][position], @records[from + at])
@@ -142,7 +170,12 @@ fn Buffers.note_block<T: Owned, K: Ordered + Copy + Owned>(
   proof neighbors_give_order(tags)
   @blocks = proof_only(@blocks.with_item_at(buffer, block))
   @inputs = proof_only(with_records(@inputs, block.run, @records[from..from + block.records]))
-  @history = proof_only(History { ..@history, tags: @history.tags.with_item_at(block.run, tags) })
+  @history = proof_only(
+    History<K> {
+      runs: @history.runs.with_item_at(block.run, found),
+      tags: @history.tags.with_item_at(block.run, tags),
+    }
+  )
 }
 
 // Returns the records' keys, for proofs. `previous` is the last key of the run's block before.

@@ -7,7 +7,7 @@ import ./buffers { Unsorted }
 import ./forecast { Read }
 import ./ledger { Ledger, Output, are_records_of, finish, read_more, take_next, within_total }
 import ./outlet
-import ./plan { Extent }
+import ./plan { SetupError }
 import ./supply { Supply, ready_to_merge }
 import ./tournament { Entry, Tournament }
 
@@ -20,30 +20,30 @@ type Cursor { at: Size = 0, end: Size = 0, next_block: Size = 0 }
 const prefetch_distance = 8
 
 internal fn merge<T: Copy + Owned, K: Ordered + Copy + Owned, E>(
-  runs: [Extent],
   edit supply: Supply<T, K>,
   blanks: fn(Size) -> List<T>,
   key: pure fn(T) -> K,
-  read: fn(Read, edit [T]) fails E,
+  read: fn(Read, edit [T]) -> Size fails E,
   emit: fn([T]) fails E,
-) -> ProofOnly<Output<T>> fails E | Unsorted {
-  proved require supply.is_fresh(runs, key)
+) -> ProofOnly<Output<T>> fails E | SetupError | Unsorted {
+  proved require supply.is_fresh(key)
   claim if succeeds {
-    result.is_merge_of(supply.memory.inputs, key) and supply.is_spent(runs, old supply.setup)
+    result.is_merge_of(supply.memory.inputs, key) and supply.is_spent(old supply)
   }
 
   proof ready_to_merge(supply, key)
   var done: ProofOnly<Ledger<K>> = proof_only(Ledger<K>.new(supply.history()))
   block_records = supply.setup.block_records
-  var cursors = List.filled(runs.size, Cursor {})
+  run_count = supply.forecaster.runs.size
+  var cursors = List.filled(run_count, Cursor {})
   var first_keys = List<Entry<K>>()
-  for run in 0..runs.size {
-    invariant cursors.size == runs.size
+  for run in 0..run_count {
+    invariant cursors.size == run_count
     invariant every other, cursor in cursors {
       if other >= run {
         cursor.next_block == 0
       } else {
-        runs[other].records == 0
+        supply.history().runs[other].records == 0
           or (cursor.is_at(other, 0, supply) and any entry in first_keys { entry.run == other })
       }
     }
@@ -71,19 +71,19 @@ internal fn merge<T: Copy + Owned, K: Ordered + Copy + Owned, E>(
   var sent: ProofOnly<List<T>> = proof_only([])
   while tree.winner() is not none {
     invariant supply.is_ready(key)
-      and supply.history().runs == runs
+      and plan.have_grown(supply.history().runs, (old supply).history().runs)
       and supply.setup == old supply.setup
     invariant done.is_valid(supply.history())
       and supply.timed_records <= merged
       and merged == done.tags.size
-    invariant cursors.size == runs.size
+    invariant cursors.size == run_count
       and every other: Size { is_tracked(other, cursors, tree, done, supply) }
 
     // Each record that was taken has either been emitted, or is waiting in `output`.
     invariant filled < output.size
       and are_records_of(done.tags, sent + output[..filled], supply.memory.inputs)
     invariant tree.winner() is not none or supply.timed_records == merged
-    decreases plan.total_records(runs) - merged
+    decreases Size.largest() - merged
 
     proof ready_to_merge(supply, key)
     (moved, emptied) = merge_some(

@@ -15,7 +15,7 @@ import ./ledger {
 }
 import ./outlet { Outlet }
 import ./part { Part, are_front_of, left_after }
-import ./plan { Positive, Extent, Setup }
+import ./plan { Extent, Positive, Setup, SetupError }
 import ./supply { Supply, ready_to_merge }
 import ./window { Piece, Progress, are_pieces, hold, is_up_to_date, is_window, starts_block }
 
@@ -40,27 +40,32 @@ pub fn suits(runs: [Extent], setup: Setup) -> Bool {
   // A part keeps its records' places as u32s.
   if i128(setup.buffers) * setup.block_records > u32.max_value() { return false }
 
+  // A run that's still open after its first block is taken to be long.
+  block_records = if runs.any(run => run.is_open()) {
+    i128(setup.block_records)
+  } else {
+    runs.sum(run => i128(run.records)) / runs.sum(run => Int(setup.blocks_of(run)))
+  }
+
   // However slow the disks are, a window has about a block for each one that can read ahead.
-  block_records = runs.sum(run => i128(run.records)) / runs.sum(run => Int(setup.blocks_of(run)))
   window_blocks = min(setup.buffers - unfinished + 1, min(setup.disk_read_ns.size, 8))
   block_records >= 64 and block_records * window_blocks >= max(512, 2 * runs.size)
 }
 
 internal fn merge<T: Copy + Owned, K: Ordered + Copy + Owned, E>(
-  runs: [Extent],
   edit supply: Supply<T, K>,
   tuning: Tuning,
   blanks: fn(Size) -> List<T>,
   key: pure fn(T) -> K,
-  read: fn(Read, edit [T]) fails E,
+  read: fn(Read, edit [T]) -> Size fails E,
   emit: fn([T]) fails E,
-) -> ProofOnly<Output<T>> fails E | Unsorted {
-  proved require supply.is_fresh(runs, key)
+) -> ProofOnly<Output<T>> fails E | SetupError | Unsorted {
+  proved require supply.is_fresh(key)
   claim if succeeds {
-    result.is_merge_of(supply.memory.inputs, key) and supply.is_spent(runs, old supply.setup)
+    result.is_merge_of(supply.memory.inputs, key) and supply.is_spent(old supply)
   }
 
-  var progress = List.filled(runs.size, Progress {})
+  var progress = List.filled(supply.forecaster.runs.size, Progress {})
   var parts = List.filled_by(parts_at_once, _ => Part<K>.new())
   var sink = Sink<T, K> {
     outlet: Outlet<T>.new(blanks(supply.setup.block_records)),
@@ -71,7 +76,7 @@ internal fn merge<T: Copy + Owned, K: Ordered + Copy + Owned, E>(
     invariant sink.is_in_step(supply, key) and has_gone_on(supply, old supply)
     invariant window.is_progress(progress, supply.history())
       and window.taken_by(progress) == sink.ledger.taken
-    decreases plan.total_records(runs) - sink.merged
+    decreases Size.largest() - sink.merged
 
     pieces = window.take_next(supply, edit progress, key) else break
     sink.merge_window(
@@ -108,10 +113,10 @@ fn Sink.merge_window<T: Copy + Owned, K: Ordered + Copy + Owned, E>(
   tuning: Tuning,
   edit supply: Supply<T, K>,
   key: pure fn(T) -> K,
-  read: fn(Read, edit [T]) fails E,
+  read: fn(Read, edit [T]) -> Size fails E,
   emit: fn([T]) fails E,
   to: ProofOnly<List<Int>>,
-) fails E | Unsorted {
+) fails E | SetupError | Unsorted {
   spec known = (old supply).history()
   proved require @is_in_step(supply, key) and are_pieces(pieces, known)
   proved require is_window(pieces, @ledger.taken, to, known)
@@ -173,9 +178,9 @@ fn Sink.add_part<T: Copy + Owned, K: Ordered + Copy + Owned, E>(
   done: Part<K>,
   edit supply: Supply<T, K>,
   key: pure fn(T) -> K,
-  read: fn(Read, edit [T]) fails E,
+  read: fn(Read, edit [T]) -> Size fails E,
   emit: fn([T]) fails E,
-) fails E | Unsorted {
+) fails E | SetupError | Unsorted {
   spec tags = done.tags
   proved require @is_in_step(supply, key)
     and done.is_merged()
@@ -241,8 +246,8 @@ fn Sink.empty_block<T: Copy + Owned, K: Ordered + Copy + Owned, E>(
   run: Size,
   edit supply: Supply<T, K>,
   key: pure fn(T) -> K,
-  read: fn(Read, edit [T]) fails E,
-) fails E | Unsorted {
+  read: fn(Read, edit [T]) -> Size fails E,
+) fails E | SetupError | Unsorted {
   spec known = (old supply).history()
   proved require supply.is_ready(key) and @is_valid(supply) and supply.can_empty(run)
   proved require @ledger.taken[run] == supply.block_end(run)

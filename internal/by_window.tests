@@ -62,7 +62,6 @@ fn merge_observed<K: Ordered + Copy + Owned>(
 
   match method {
     :windows => _ = merge(
-      case.runs,
       edit supply,
       case.tuning,
       count => List.filled(count, blank),
@@ -71,7 +70,6 @@ fn merge_observed<K: Ordered + Copy + Owned>(
       note_slice,
     )
     :records => _ = by_record.merge(
-      case.runs,
       edit supply,
       count => List.filled(count, blank),
       record => record.key,
@@ -88,9 +86,10 @@ fn read_block<K: Owned>(
   block: Read,
   edit into: [Record<K>],
   key_of: fn(Int, Size) -> K,
-) {
+) -> Size {
   Observer.note(:block_read(block))
-  for index, edit record in into {
+  count = min(into.size, case.keys[block.run].size - block.first_record)
+  for index, edit record in into[..count] {
     position = block.first_record + index
     record = Record {
       key: key_of(case.keys[block.run][position], block.run),
@@ -98,6 +97,8 @@ fn read_block<K: Owned>(
       position,
     }
   }
+
+  count
 }
 
 fn note_slice<K: Owned>(slice: [Record<K>]) {
@@ -138,6 +139,34 @@ test "every read, slice and time is the same, and in the same order" (seed: Int)
 
 test "they are also the same for a fixed set of cases" {
   for seed in 0..300 { expect_same(random_case(seed, 12, 80), (n, _) => n) }
+}
+
+// Leaves out the lengths of all the runs, or of about half.
+fn without_lengths(take case: Case, seed: Int) -> Case {
+  var rng = random.new(seed)
+  is_mixed = rng.below(2) == 0
+  for edit run in case.runs {
+    if is_mixed and rng.below(2) == 0 { continue }
+    if run.records == 0 { case.setup.buffers += 1 }
+    run = Extent { records: 0, disk: run.disk, end: :open }
+  }
+
+  case
+}
+
+test "they are the same when lengths are missing" (seed: Int) {
+  expect_same(without_lengths(random_case(seed, 12, 80), seed), (n, _) => n)
+}
+
+test "they are the same for a fixed set of cases with lengths missing" {
+  set_time_limit(120s)
+  for seed in 0..300 {
+    expect_same(without_lengths(random_case(seed, 12, 80), seed), (n, _) => n)
+  }
+
+  for seed in 0..8 {
+    expect_same(without_lengths(random_case(seed, 400, 24), seed), (n, _) => n)
+  }
 }
 
 test "they are the same with hundreds of runs" {
@@ -198,4 +227,11 @@ test "windows suit long blocks, unless the runs are very few, or outnumber a win
   expect not suits(List.filled(9, Extent { records: 9, disk: 0 }), setup)
   expect not suits(List.filled(500, long), Setup { ..setup, buffers: 1 << 21 })
   expect not suits([long, long], setup) and not suits([], setup)
+}
+
+test "one run that's still open may outweigh any number that have ended" {
+  setup = Setup { buffers: 750, block_records: 2048, disk_read_ns: List.filled(8, 1), record_ns: 1 }
+  short = List.filled(499, Extent { records: 9, disk: 0 })
+  expect suits(short + [Extent { records: 2048, disk: 0, end: :open }], setup)
+  expect not suits(short + [Extent { records: 2048, disk: 0, end: :probed }], setup)
 }

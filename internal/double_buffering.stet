@@ -6,7 +6,7 @@
 // It asks for a block before the one ahead of it has arrived, so it has to know whether the run
 // goes on. It's therefore only told that a block has emptied once the real merge has read the next.
 
-import ./plan { Job, Extent, Setup }
+import ./plan { Extent, Job, Setup }
 import ./timing { Timing }
 
 type Disk { read_ns: Int, free_ns: Int = 0 }
@@ -21,7 +21,7 @@ pub type DoubleBuffering {
   pub readonly job: ProofOnly<Job>,
 }
   claim are_for(@job, @disks, @pairs) and timing.is_consistent(@timing)
-  claim @job.work_left_ns(@timing) >= 0
+  claim @job.work_left_ns(@timing) >= 0 and @job.serial_ns() <= Int.max_value()
   // The clock has room for all the reading and merging that's left, after any time that's known.
   claim has_room(@job, @disks, @pairs, @job.work_left_ns(@timing))
   claim @timing.elapsed_ns <= @job.latest_ns(unread(@pairs), @job.work_left_ns(@timing))
@@ -39,6 +39,16 @@ internal fn DoubleBuffering.new(runs: [Extent], setup: Setup) -> DoubleBuffering
     timing: Timing {},
     job: proof_only(Job { runs, setup }),
   }
+}
+
+// A read of an open run has shown this much of it.
+internal fn DoubleBuffering.lengthen(edit self, run: Size, found: Extent) {
+  proved require run < @job.runs.size and @job.setup.lengthens(@job.runs[run], found)
+  proved require @job.with_run(run, found).serial_ns() <= Int.max_value()
+  claim @job == (old @job).with_run(run, found) and @timing == old @timing
+
+  @pairs[run].unread_blocks += Int(found.is_open())
+  @job = proof_only(@job.with_run(run, found))
 }
 
 // Waits for each run's first block, and queues its second.
@@ -106,6 +116,7 @@ fn queue_read(
   proved require are_for(job, disks, pairs) and has_room(job, disks, pairs, work_ns)
   proved require run < pairs.size
     and work_ns >= 0
+    and job.serial_ns() <= Int.max_value()
     and now_ns <= job.latest_ns(unread(pairs), work_ns)
   claim never panics
   claim are_for(job, disks, pairs) and has_room(job, disks, pairs, work_ns)

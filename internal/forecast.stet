@@ -3,11 +3,12 @@
 part proofs/forecast
 
 import ./agenda { Agenda, Forecast, is_sooner }
-import ./plan { Job, Extent, Setup }
+import ./plan { Extent, Job, Setup, SetupError }
 import ./pool { Pool }
 import ./timing { Timing }
 
-// One block's read, and when its simulated disk was busy with it.
+// One block's read, and when its simulated disk was busy with it. `records` is the room that it
+// has, which a run with no length may not fill.
 pub data Read { run: Size, first_record: Size, records: Size, start_ns: Int, end_ns: Int }
 
 // A block, and the spare buffer that it's to be read into.
@@ -23,12 +24,17 @@ pub type Forecaster<K: Ordered + Copy + Owned> {
   pub readonly pool: Pool,
   pub readonly agenda: Agenda<K>,
   busy_disks: Heap<BusyDisk>,
+  probes: List<Size?>,  // For each disk, the run that it's reading, if that gives no records.
+  serial_ns: Int,  // The time for all the reads and merging that are known of, one after another.
   pub readonly now_ns: Int,  // The time that the disks have reached.
-  ready_ns: List<Int>,       // When each buffer's latest read ends.
+  ready_ns: List<Int>,  // When each buffer's latest read ends.
   pub readonly timing: Timing,
   free_ns: ProofOnly<List<Int>>,  // When each disk's latest read ends.
 }
-  claim @pool.unread().size == @runs.size and @agenda.runs == @runs
+  claim @pool.unread().size == @runs.size and @agenda.runs.size == @runs.size
+  claim every number, run in @runs {
+    @agenda.runs[number].disk == run.disk and @setup.has_full_blocks(run)
+  }
   claim @pool.buffer_count() == @setup.buffers and @ready_ns.size == @setup.buffers
   claim @free_ns.size == @setup.disk_read_ns.size and @agenda.is_free.size == @free_ns.size
   // The agenda knows which runs have blocks left to read, and which disks are free.
@@ -40,15 +46,18 @@ pub type Forecaster<K: Ordered + Copy + Owned> {
   claim every run, buffers in @pool.held() {
     every buffer in buffers { @ready_ns[buffer] <= @free_ns[@runs[run].disk] }
   }
+  claim lists_probes(@probes, @pool.probing(), @agenda.runs, @agenda.is_free)
   claim starving_runs_come_first(@agenda.forecasts, @pool.held())
   // The clock has room for all the reading and merging that's left, after any time that's known.
+  claim @serial_ns == @job().serial_ns()
   claim timing.is_consistent(@timing) and @job().work_left_ns(@timing) >= 0
   claim 0 <= @now_ns <= @latest_ns() and @timing.elapsed_ns <= @latest_ns()
   claim every end_ns in @free_ns { end_ns <= @latest_ns() }
-  claim every method { @runs == old @runs and @setup == old @setup }
+  claim every method { @setup == old @setup }
+  claim every method except [lengthen] { @runs == old @runs }
 
 internal fn Forecaster.new(runs: [Extent], setup: Setup) -> Forecaster<K> {
-  proved require setup.can_merge(runs)
+  proved require setup.can_merge(runs) and every run in runs { setup.has_full_blocks(run) }
   claim result.runs == runs and result.setup == setup and result.timing == Timing {}
   claim every number, run in runs {
     result.pool.unread()[number] == setup.reads_of(run)
@@ -63,6 +72,8 @@ internal fn Forecaster.new(runs: [Extent], setup: Setup) -> Forecaster<K> {
     pool: Pool(runs.map(run => setup.reads_of(run)), setup.buffers),
     agenda: Agenda<K>.new(runs, setup.disk_read_ns.size),
     busy_disks: Heap(),
+    probes: List.filled(setup.disk_read_ns.size, none),
+    serial_ns: setup.total_ns(runs) else panic("the setup has been checked"),
     now_ns: 0,
     ready_ns: List.filled(setup.buffers, 0),
     timing: Timing {},
@@ -103,7 +114,12 @@ internal fn Forecaster.next_read(self) -> Assignment? {
   claim if result is some(Assignment { block, buffer }) {
     file = @runs[block.run]
     block.first_record == (@setup.reads_of(file) - @pool.unread()[block.run]) * @setup.block_records
-      and block.records == min(@setup.block_records, file.records - block.first_record)
+      and block.records
+        == if file.end is :known {
+          min(@setup.block_records, file.records - block.first_record)
+        } else {
+          @setup.block_records
+        }
       and block.records > 0
       and block.start_ns == @now_ns
       and block.end_ns == @now_ns + @setup.disk_read_ns[file.disk]
@@ -127,24 +143,63 @@ internal fn Forecaster.next_read(self) -> Assignment? {
     run,
   )
   first_record = (@setup.reads_of(file) - @pool.unread_blocks(run)) * @setup.block_records
-  records = min(@setup.block_records, file.records - first_record)
+  var records: Size = @setup.block_records
+  if file.end is :known { records = min(records, file.records - first_record) }
   end_ns = @now_ns + @setup.disk_read_ns[file.disk]
   Assignment { block: Read { run, first_record, records, start_ns: @now_ns, end_ns }, buffer }
 }
 
+// The read that's about to start is of an open run, and has shown this much of it.
+internal fn Forecaster.lengthen(edit self, run: Size, found: Extent) fails SetupError {
+  proved require run < @runs.size and @pool.unread()[run] > 0
+  proved require @setup.lengthens(@runs[run], found)
+
+  // It's only too long if the reads and the records that are certain to come would overflow the
+  // clock.
+  claim fails == ((old self).job().with_run(run, found).serial_ns() > Int.max_value())
+  claim if succeeds {
+    @runs == (old @runs).with_item_at(run, found)
+      and @pool.unread()
+        == (old @pool).unread().with_item_at(run, (old @pool).unread()[run] + Int(found.is_open()))
+      and @pool.held() == (old @pool).held()
+      and @pool.offer(run) == (old @pool).offer(run)
+      and identical(@agenda, old @agenda)
+      and @timing == old @timing
+      and @now_ns == old @now_ns
+      and @steps_left() == (old self).steps_left() + 2 * Int(found.is_open())
+  }
+
+  serial_ns = @serial_ns - @setup.run_ns(@runs[run]) + @setup.run_ns(found)
+  if serial_ns > Int.max_value() { fail :too_long }
+  @serial_ns = Int(serial_ns)
+  @runs[run] = found
+  if found.is_open() { @pool.add_block(run) }
+}
+
 // The records are really loaded at once. But their last key can't sway a decision before the read
-// ends, because the run's disk is busy until then.
-internal fn Forecaster.start_read(edit self, next: Assignment, take last_key: K) {
+// ends, because the run's disk is busy until then. There's no key if the read gave no records.
+internal fn Forecaster.start_read(edit self, next: Assignment, take last_key: K?) {
   spec served = next.block.run
-  proved require @next_read() == next
-  proved require if @last_key(served) is some(previous) { previous <= last_key }
+  proved require @is_due(next)
+  proved require if last_key is some(loaded) {
+    if @last_key(served) is some(previous) { previous <= loaded }
+  } else {
+    @pool.unread()[served] == 1
+  }
+
   claim never panics
   claim @timing == old @timing
     and @now_ns == old @now_ns
-    and @steps_left() < (old self).steps_left()
+    and @steps_left() == (old self).steps_left() - if last_key is none { 1 } else { 3 }
   claim @free_ns == (old @free_ns).with_item_at(@runs[served].disk, next.block.end_ns)
   claim @pool.unread()[served] == (old @pool).unread()[served] - 1
-  claim @pool.held()[served] == (old @pool).held()[served] + [next.buffer]
+  claim @pool.held()[served]
+    == if last_key is none {
+      (old @pool).held()[served]
+    } else {
+      (old @pool).held()[served] + [next.buffer]
+    }
+
   claim @pool.unread()[served] == 0 or @last_key(served) == last_key
   claim every other in 0..@runs.size {
     if other != served {
@@ -157,7 +212,13 @@ internal fn Forecaster.start_read(edit self, next: Assignment, take last_key: K)
   run = next.block.run
   disk = @runs[run].disk
   spec unread = @pool.unread()
-  _ = @pool.give(run)
+  if last_key is none {
+    @pool.start_probe(run)
+    @probes[disk] = run
+  } else {
+    _ = @pool.give(run)
+  }
+
   proof plan.one_block_fewer(@setup, @runs, unread, @pool.unread(), run)
   prove @pool.unread() == unread.with_item_at(run, unread[run] - 1)
   @free_ns = proof_only(@free_ns.with_item_at(disk, next.block.end_ns))
@@ -195,12 +256,12 @@ internal fn Forecaster.release(edit self, run: Size) {
   @pool.release(run)
 }
 
-// Whether the run's next block has yet to arrive.
+// Whether the run's next block, or its end, has yet to arrive.
 internal fn Forecaster.is_waiting_for(self, run: Size) -> Bool {
   if @pool.oldest(run) is some(buffer) {
     @ready_ns[buffer] > @now_ns
   } else {
-    @pool.unread_blocks(run) > 0
+    @pool.unread_blocks(run) > 0 or @pool.is_probing(run)
   }
 }
 
@@ -255,9 +316,12 @@ fn Forecaster.move_to(edit self, now_ns: Int) {
       if is_free { @free_ns[disk] <= now_ns }
     }
 
+    invariant lists_probes(@probes, @pool.probing(), @agenda.runs, @agenda.is_free)
+    invariant @pool.has_same_chains(old @pool)
     invariant @busy_disks.size < old @busy_disks.size or identical(@busy_disks, old @busy_disks)
     decreases @busy_disks.size
 
+    if @probes[busy.disk].take() is some(run) { @pool.end_probe(run) }
     @agenda.free_disk(busy.disk)
     @busy_disks.pop(finishes_sooner)
   }
@@ -287,6 +351,14 @@ internal fn Forecaster.count_stall(edit self) {
   claim timing.work_ns(@timing) == timing.work_ns(old @timing)
 
   timing.wait_until(edit @timing, @now_ns)
+}
+
+// Whether this is the read to start now, whatever it has turned out to hold.
+internal spec fn Forecaster.is_due(self, next: Assignment) -> Bool {
+  run = next.block.run
+  @agenda.first() == run
+    and @pool.offer(run) == next.buffer
+    and next.block.end_ns == @now_ns + @setup.block_ns(@runs[run])
 }
 
 // Whether the run has blocks left to read, on a disk that's free.

@@ -22,23 +22,24 @@ fn reads_in(case: Case, emptied: [Size]) -> List<(Int, Int)> {
     setup,
     count => List.filled(count, 0),
     n => n,
-    (read, edit into) => into[0] = note(edit reads, case, read),
+    (read, edit into) => load(edit reads, case, read, edit into),
   )
   for done, run in emptied {
     supply.empty_block(
       run,
       done + 1,
       n => n,
-      (read, edit into) => into[0] = note(edit reads, case, read),
+      (read, edit into) => load(edit reads, case, read, edit into),
     )
   }
 
   reads
 }
 
-fn note(edit reads: List<(Int, Int)>, case: Case, read: Read) -> Int {
+fn load(edit reads: List<(Int, Int)>, case: Case, read: Read, edit into: [Int]) -> Size {
   reads.push((read.run, read.start_ns))
-  case.keys[read.run][read.first_record]
+  into[0] = case.keys[read.run][read.first_record]
+  1
 }
 
 test "the spare buffer goes to the run with the smallest last key, and then the lowest number" {

@@ -1,6 +1,6 @@
 // What the proofs know of the records that have been read. Nothing here is compiled.
 
-import ./plan { Extent }
+import ./plan { Extent, have_grown }
 
 // One record: its key, where it is in its run, and where it was put in `Buffers.records`.
 pub spec data Tag<K: Ordered + Owned> {
@@ -31,7 +31,10 @@ pub spec data History<K: Ordered + Owned> { runs: List<Extent>, tags: List<List<
 
 pub spec fn History.is_valid(self) -> Bool {
   @tags.size == @runs.size
-    and (every run, tags in @tags { tags.size <= @runs[run].records })
+    and (every run, tags in @tags {
+      tags.size <= @runs[run].records
+        and if @runs[run].is_open() { tags.size == @runs[run].records }
+    })
     and (every run, tags in @tags {
       every position, tag in tags { tag.run == run and tag.position == position }
     })
@@ -48,15 +51,21 @@ pub spec fn History.has(self, tag: Tag<K>) -> Bool {
     and @tags[tag.run][tag.position] == tag
 }
 
+pub spec fn History.may_have_more(self, run: Int) -> Bool {
+  0 <= run < @runs.size
+    and run < @tags.size
+    and (@runs[run].is_open() or @tags[run].size < @runs[run].records)
+}
+
 // Whether no record that's still on a disk could come before this one.
 pub spec fn History.is_settled(self, tag: Tag<K>) -> Bool {
   @tags.size == @runs.size and every run, tags in @tags {
-    if tags.size < @runs[run].records { tags.size > 0 and not tags[tags.size - 1].precedes(tag) }
+    if @may_have_more(run) { tags.size > 0 and not tags[tags.size - 1].precedes(tag) }
   }
 }
 
 pub spec fn History.extends(self, before: History<K>) -> Bool {
-  @runs == before.runs and each_extends(@tags, before.tags)
+  have_grown(@runs, before.runs) and each_extends(@tags, before.tags)
 }
 
 pub spec fn each_extends<T: Exact>(lists: [List<T>], before: [List<T>]) -> Bool {

@@ -9,6 +9,7 @@ pub data Run { records: Size, disk: Size }
 
 // What's known of a run so far. While it's open, `records` only counts those that have been read.
 pub data Extent { records: Size, disk: Size, end: End = :known }
+  where end is :known or records < Size.largest()
 
 pub type End =
   | known   // The length was given, or a short block has shown it.
@@ -18,6 +19,38 @@ pub type End =
 pub fn Extent.is_open(self) -> Bool { @end is :open }
 
 pub fn Extent.needs_reading(self) -> Bool { @records > 0 or @end is not :known }
+
+// What's known once a read has put `count` records in room for `room`.
+internal fn Extent.after_read(self, room: Size, count: Size) -> Extent {
+  require count == room or (@is_open() and count < room)
+  claim result.follows_read(self, room, count)
+
+  if not @is_open() { return self }
+  end: End = if count == room { :open } else if count > 0 { :known } else { :probed }
+  Extent { ..self, records: @records + count, end }
+}
+
+// Only an open run changes, and any count that's less than the room ends it.
+pub spec fn Extent.follows_read(self, before: Extent, room: Int, count: Int) -> Bool {
+  if not before.is_open() { return self == before and count == room }
+  0 <= count <= room
+    and @disk == before.disk
+    and @records == before.records + count
+    and @is_open() == (count == room)
+    and (@end is :probed) == (count == 0 and room > 0)
+}
+
+// Whether these are the same runs, after any number of reads.
+pub spec fn have_grown(runs: [Extent], before: [Extent]) -> Bool {
+  runs.size == before.size and every number, run in runs {
+    was = before[number]
+    if was.is_open() { run.disk == was.disk and run.records >= was.records } else { run == was }
+  }
+}
+
+pub spec fn have_ends(runs: [Extent]) -> Bool {
+  every run in runs { not run.is_open() }
+}
 
 pub fn extent_of(run: Run) -> Extent { Extent { records: run.records, disk: run.disk } }
 
@@ -117,6 +150,17 @@ internal spec fn Setup.can_merge(self, runs: [Extent]) -> Bool {
     and @serial_ns(runs) <= Int.max_value()
 }
 
+internal spec fn Setup.has_full_blocks(self, run: Extent) -> Bool {
+  if run.is_open() { run.records == @blocks_of(run) * @block_records }
+}
+
+// Whether one more read of an open run could show this.
+internal spec fn Setup.lengthens(self, before: Extent, after: Extent) -> Bool {
+  before.is_open()
+    and @has_full_blocks(before)
+    and after.follows_read(before, @block_records, after.records - before.records)
+}
+
 // How long all of the reads and the merging would take, one after another.
 internal spec fn Setup.serial_ns(self, runs: [Extent]) -> Int {
   runs.sum(run => @reads_of(run) * @block_ns(run) + run.records * @record_ns)
@@ -171,7 +215,16 @@ internal spec fn Job.work_left_ns(self, so_far: Timing) -> Int {
   total_records(@runs) * @setup.record_ns - timing.work_ns(so_far)
 }
 
-// The latest time that leaves the clock room to read these blocks, and then to merge for `work_ns`.
+// The latest time that leaves room, within the job's serial time, to read these blocks and then to
+// merge for `work_ns`.
 internal spec fn Job.latest_ns(self, unread_blocks: [Size], work_ns: Int) -> Int {
-  Int.max_value() - @setup.reading_ns(@runs, unread_blocks) - work_ns
+  @serial_ns() - @setup.reading_ns(@runs, unread_blocks) - work_ns
+}
+
+internal spec fn Job.serial_ns(self) -> Int { @setup.serial_ns(@runs) }
+
+internal spec fn Job.with_run(self, number: Size, run: Extent) -> Job {
+  require number < @runs.size
+
+  Job { runs: @runs.with_item_at(number, run), setup: @setup }
 }

@@ -198,6 +198,19 @@ internal spec fn Pool.probing(self) -> [Bool] { @chains.map(chain => chain.probe
 
 internal spec fn Pool.buffer_count(self) -> Int { @next_in_chain.size }
 
+internal spec fn Pool.has_same_chains(self, other: Pool) -> Bool {
+  @held() == other.held()
+    and @unread() == other.unread()
+    and @buffer_count() == other.buffer_count()
+}
+
+// How many buffers are in no chain.
+internal spec fn Pool.unchained(self) -> Int {
+  claim result >= 0
+
+  @next_in_chain.size - @chains.sum(chain => chain.held)
+}
+
 // Whether there are more spare buffers than starving runs.
 internal spec fn Pool.can_read_ahead(self) -> Bool { @spare.size > @starving }
 

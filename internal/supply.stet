@@ -10,7 +10,7 @@ import ./buffers { Buffers, Unsorted }
 import ./double_buffering { DoubleBuffering }
 import ./forecast { Assignment, Forecaster, Read }
 import ./history { History, Tag }
-import ./plan { Extent, Setup }
+import ./plan { Extent, Setup, SetupError }
 import ./timing
 
 pub type Supply<T: Owned, K: Ordered + Copy + Owned> {
@@ -22,16 +22,19 @@ pub type Supply<T: Owned, K: Ordered + Copy + Owned> {
   pub readonly fronts: ProofOnly<List<Size>>,  // How many records are in each run's emptied blocks.
 }
 
-// Returns once every run has its first block.
+// Returns once every run has its first block, or its end.
 internal fn Supply.start<T: Copy + Owned, K: Ordered + Copy + Owned, E>(
   runs: [Extent],
   setup: Setup,
   blanks: fn(Size) -> List<T>,
   key: pure fn(T) -> K,
-  read: fn(Read, edit [T]) fails E,
-) -> Supply<T, K> fails E | Unsorted {
+  read: fn(Read, edit [T]) -> Size fails E,
+) -> Supply<T, K> fails E | SetupError | Unsorted {
   proved require setup.can_merge(runs)
-  claim if succeeds { result.is_fresh(runs, key) and result.setup == setup }
+    and every run in runs { not run.is_open() or run.records == 0 }
+  claim if succeeds {
+    result.is_fresh(key) and result.setup == setup and plan.have_grown(result.history().runs, runs)
+  }
 
   var supply = Supply {
     setup,
@@ -53,17 +56,20 @@ internal fn Supply.start<T: Copy + Owned, K: Ordered + Copy + Owned, E>(
   supply
 }
 
+// How many records the run is known to have, which includes all that are loaded.
 internal fn Supply.records_in(self, run: Size) -> Size { @forecaster.runs[run].records }
 
+internal fn Supply.is_open(self, run: Size) -> Bool { @forecaster.runs[run].is_open() }
+
 // The run's current block emptied when the output reached `merged` records. This frees its buffer,
-// makes the reads that are due by then, and waits for the run's next block if it has one.
+// makes the reads that are due by then, and waits for the run's next block if it may have one.
 internal fn Supply.empty_block<T: Owned, K: Ordered + Copy + Owned, E>(
   edit self,
   run: Size,
   merged: Size,
   key: pure fn(T) -> K,
-  read: fn(Read, edit [T]) fails E,
-) fails E | Unsorted {
+  read: fn(Read, edit [T]) -> Size fails E,
+) fails E | SetupError | Unsorted {
   proved require @is_ready(key) and @can_empty(run)
   proved require @timed_records <= merged <= plan.total_records(@history().runs)
   claim if succeeds {
@@ -90,8 +96,8 @@ internal fn Supply.empty_block<T: Owned, K: Ordered + Copy + Owned, E>(
 fn Supply.catch_up<T: Owned, K: Ordered + Copy + Owned, E>(
   edit self,
   key: pure fn(T) -> K,
-  read: fn(Read, edit [T]) fails E,
-) fails E | Unsorted {
+  read: fn(Read, edit [T]) -> Size fails E,
+) fails E | SetupError | Unsorted {
   proved require @is_ready(key)
   claim if succeeds { @is_valid(key) and @only_read_since(old self) }
   claim if succeeds { @forecaster.now_ns == @forecaster.timing.elapsed_ns }
@@ -149,8 +155,8 @@ fn Supply.await_block<T: Owned, K: Ordered + Copy + Owned, E>(
   edit self,
   run: Size,
   key: pure fn(T) -> K,
-  read: fn(Read, edit [T]) fails E,
-) fails E | Unsorted {
+  read: fn(Read, edit [T]) -> Size fails E,
+) fails E | SetupError | Unsorted {
   proved require @is_valid(key) and @forecaster.next_read() is none and run < @fronts.size
   claim if succeeds {
     @is_valid(key)
@@ -171,8 +177,8 @@ fn Supply.await_block<T: Owned, K: Ordered + Copy + Owned, E>(
 fn Supply.start_reads<T: Owned, K: Ordered + Copy + Owned, E>(
   edit self,
   key: pure fn(T) -> K,
-  read: fn(Read, edit [T]) fails E,
-) fails E | Unsorted {
+  read: fn(Read, edit [T]) -> Size fails E,
+) fails E | SetupError | Unsorted {
   proved require @is_valid(key)
   claim if succeeds {
     @is_valid(key)
@@ -193,8 +199,8 @@ fn Supply.start_read<T: Owned, K: Ordered + Copy + Owned, E>(
   edit self,
   next: Assignment,
   key: pure fn(T) -> K,
-  read: fn(Read, edit [T]) fails E,
-) fails E | Unsorted {
+  read: fn(Read, edit [T]) -> Size fails E,
+) fails E | SetupError | Unsorted {
   proved require @is_valid(key) and @forecaster.next_read() == next
   claim if succeeds {
     @is_valid(key)
@@ -206,7 +212,14 @@ fn Supply.start_read<T: Owned, K: Ordered + Copy + Owned, E>(
   spec before = self
   prove next.block.first_record == @history().tags[next.block.run].size
 
-  @forecaster.start_read(next, @memory.load(next.block, next.buffer, key, read))
+  file = @forecaster.runs[next.block.run]
+  (found, last_key) = @memory.load(next.block, next.buffer, file, key, read)
+  if file.is_open() {
+    @forecaster.lengthen(next.block.run, found)
+    @baseline.lengthen(next.block.run, found)
+  }
+
+  @forecaster.start_read(next, last_key)
   prove every run in 0..@fronts.size { @stretch_of(run).is_in(@memory.blocks) } by {
     load_keeps_stretch(before.stretch_of(run), @stretch_of(run), before.memory.blocks, next)
   }

@@ -261,7 +261,7 @@ type Horizon<K: Ordered + Owned> {
 }
 
 // Each run offers its loaded blocks, up to a limit. This finds the offer that runs out first, of
-// those that don't finish their run.
+// those that aren't known to finish their run.
 fn find_horizon<T: Owned, K: Ordered + Copy + Owned>(
   supply: Supply<T, K>,
   runs: [Progress],
@@ -290,7 +290,7 @@ fn find_horizon<T: Owned, K: Ordered + Copy + Owned>(
 
     prove blocks * block_records <= supply.chain(run).size * block_records
     left = supply.records_in(run) - progress.taken
-    if progress.offset + left <= blocks * block_records { continue }
+    if progress.offset + left <= blocks * block_records and not supply.is_open(run) { continue }
     prove supply.has_block(run, supply.fronts[run] + (blocks - 1) * block_records, buffer)
     spec last = known.tags[run][supply.fronts[run] + blocks * block_records - 1]
     if horizon is some(first) and first.key <= supply.memory.last_key(buffer) { continue }

@@ -79,13 +79,22 @@ internal spec fn Buffers.can_load(self, block: Read, buffer: Size) -> Bool {
     and 0 < block.records <= @block_records
     and block.run < @inputs.size
     and block.first_record == @history.tags[block.run].size
-    and block.first_record + block.records <= @history.runs[block.run].records
+    and (@history.runs[block.run].is_open()
+      or block.first_record + block.records <= @history.runs[block.run].records)
 }
 
-internal spec fn Buffers.has_added(self, block: Read, buffer: Size, before: Buffers<T, K>) -> Bool {
+internal spec fn Buffers.has_added(
+  self,
+  block: Read,
+  buffer: Size,
+  found: Extent,
+  before: Buffers<T, K>,
+) -> Bool {
   @extends(before)
     and buffer < before.blocks.size
-    and @blocks == before.blocks.with_item_at(buffer, block)
+    and @blocks == before.blocks.with_item_at(buffer, if block.records > 0 { block } else { none })
+    and block.run < before.history.runs.size
+    and @history.runs == before.history.runs.with_item_at(block.run, found)
     and every run, tags in @history.tags {
       tags.size == before.history.tags[run].size + if run == block.run { block.records } else { 0 }
     }

@@ -2,11 +2,11 @@
 
 part of forecast
 
-// Each read starts once and ends once.
+// Each read starts once and ends once. If it doesn't leave one fewer to make, it fills a buffer.
 internal spec fn Forecaster.steps_left(self) -> Int {
   claim result >= 0
 
-  2 * @pool.unread().sum() + @busy_disks.size
+  2 * (@pool.unread().sum() + @pool.unchained()) + @busy_disks.size
 }
 
 internal spec fn Forecaster.job(self) -> Job { Job { runs: @runs, setup: @setup } }
@@ -16,7 +16,8 @@ internal spec fn Forecaster.latest_ns(self) -> Int {
 }
 
 internal spec fn Forecaster.only_time_passed(self, before: Forecaster<K>) -> Bool {
-  identical(@pool, before.pool)
+  @pool.has_same_chains(before.pool)
+    and @pool.unchained() == before.pool.unchained()
     and @agenda.forecasts == before.agenda.forecasts
     and @busy_disks.size <= before.busy_disks.size
     and @free_ns == before.free_ns
@@ -37,6 +38,21 @@ spec fn lists_busy_disks(heap: [BusyDisk], is_free: [Bool], free_ns: [Int]) -> B
     })
     and every disk, until_ns in free_ns {
       is_free[disk] or any busy in heap { busy.disk == disk and busy.until_ns == until_ns }
+    }
+}
+
+// Whether each run that's probing is listed for its disk, which is busy, and nothing else is
+// listed.
+spec fn lists_probes(probes: [Size?], probing: [Bool], runs: [Extent], is_free: [Bool]) -> Bool {
+  probes.size == is_free.size
+    and probing.size == runs.size
+    and (every run, file in runs {
+      file.disk < probes.size and probing[run] == (probes[file.disk] == run)
+    })
+    and every disk, entry in probes {
+      if entry is some(run) {
+        run < runs.size and runs[run].disk == disk and not is_free[disk]
+      }
     }
 }
 

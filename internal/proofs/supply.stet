@@ -13,17 +13,17 @@ internal spec fn Supply.is_ready(self, key: pure fn(T) -> K) -> Bool {
 }
 
 // Whether nothing has been merged yet.
-internal spec fn Supply.is_fresh(self, runs: [Extent], key: pure fn(T) -> K) -> Bool {
-  @is_ready(key)
-    and @history().runs == runs
-    and @timed_records == 0
-    and every front in @fronts { front == 0 }
+internal spec fn Supply.is_fresh(self, key: pure fn(T) -> K) -> Bool {
+  @is_ready(key) and @timed_records == 0 and every front in @fronts { front == 0 }
 }
 
 // Whether all of the runs' records have been read, and counted by both clocks.
-internal spec fn Supply.is_spent(self, runs: [Extent], setup: Setup) -> Bool {
+internal spec fn Supply.is_spent(self, before: Supply<T, K>) -> Bool {
+  runs = @history().runs
   @is_in_step()
-    and @setup == setup
+    and @setup == before.setup
+    and plan.have_grown(runs, before.history().runs)
+    and plan.have_ends(runs)
     and @timed_records == plan.total_records(runs)
     and @memory.inputs.size == runs.size
     and every number, run in runs { @memory.inputs[number].size == run.records }

@@ -9,17 +9,20 @@ pub module
 import ./internal/buffers
 import ./internal/forecast
 import ./internal/plan
+import ./internal/stream
 import ./internal/timing
 import ./internal/whole_merge
 
 pub type Positive = plan.Positive
 
 pub type Run = plan.Run
+pub type Stream = stream.Stream
 pub type Setup = plan.Setup
 pub type SetupError = plan.SetupError
 pub type Read = forecast.Read
 pub type Timing = timing.Timing
 pub type Unsorted = buffers.Unsorted
+pub type BadCount = stream.BadCount
 
 // The same merge, timed with the setup's buffers and with two for each run.
 pub data Report { forecasting: Timing, double_buffering: Timing }
@@ -40,19 +43,47 @@ pub fn merge<T: Copy + Owned, K: Ordered + Copy + Owned, E>(
   read: fn(Read, edit [T]) fails E,
   emit: fn([T]) fails E,
 ) -> Report fails E | SetupError | Unsorted {
-  report_of(
-    whole_merge.run(
-      runs.map(plan.extent_of),
-      setup,
-      count => List.filled(count, blank),
-      key,
-      (block, edit into) => {
-        read(block, edit into)
-        block.records
-      },
-      emit,
-    )
+  outcome = whole_merge.run(
+    runs.map(plan.extent_of),
+    setup,
+    count => List.filled(count, blank),
+    key,
+    (block, edit into) => {
+      read(block, edit into)
+      block.records
+    },
+    emit,
   )
+
+  report_of(outcome)
+}
+
+// Like `merge`, but a run may leave out its length. `read` fills the slice from the front, and
+// returns how many records it put there. Whatever lies beyond those is ignored.
+// - A run with no length is offered a whole block each time. Any smaller count ends it, even 0, so
+//   wait for a slow source until the slice is full. It's never read again after that.
+// - A run with a length has to fill the slice.
+//
+// Any other count fails with `BadCount`. If a length is missing, all of the setup's buffers are
+// allocated, and `:too_long` may come partway through.
+pub fn merge_streams<T: Copy + Owned, K: Ordered + Copy + Owned, E>(
+  runs: [Stream],
+  setup: Setup,
+  blank: T,
+  key: pure fn(T) -> K,
+  read: fn(Read, edit [T]) -> Int fails E,
+  emit: fn([T]) fails E,
+) -> Report fails E | SetupError | Unsorted | BadCount {
+  outcome = whole_merge.run(
+    runs.map(stream.extent_of),
+    setup,
+    count => List.filled(count, blank),
+    key,
+    (block, edit into) => stream.check_count(runs[block.run], block, read(block, edit into)),
+    emit,
+  )
+
+  report_of(outcome)
 }
 
 // Merges runs that are already in memory, and deals them out to the disks in turn: run 0 is on disk

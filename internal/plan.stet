@@ -2,7 +2,7 @@
 
 import ./timing { Timing }
 
-pub type Positive = Size where it > 0
+pub type Positive = Int where it > 0
 
 // A sorted file. Its run number is its place in the list of runs.
 pub data Run { records: Size, disk: Size }
@@ -57,7 +57,7 @@ pub fn extent_of(run: Run) -> Extent { Extent { records: run.records, disk: run.
 // The simulated machine. Its times are in nanoseconds, since a Duration is too coarse for a record.
 pub data Setup {
   buffers: Size,  // All the runs share these. Each run needs one, unless its length is 0.
-  block_records: Positive,  // How many records a buffer holds, and a disk reads at once.
+  block_records: Size where it > 0,  // How many records a buffer holds, and a disk reads at once.
   disk_read_ns: List<Positive>,  // For each disk, the time to read a block, even a short one.
   record_ns: Size,  // The time to merge one record.
 }

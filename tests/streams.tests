@@ -195,3 +195,32 @@ test "merge passes on a bad count that its own reader fails with" {
     count: 9,
   }
 }
+
+test "the read that finds the end counts toward the clock's limit" {
+  setup = Setup { buffers: 1, block_records: 1, disk_read_ns: [1 << 61], record_ns: 0 }
+  report = merge_keys([[1, 2]], on_disks([0]), setup)
+  expect Journal.reads.size == 3 and report.forecasting.elapsed_ns == 3 * (1 << 61)
+  expect report.double_buffering.elapsed_ns == 3 * (1 << 61)
+
+  expect merge_keys([[1, 2, 3]], on_disks([0]), setup) fails :too_long
+  expect merge_keys([[1, 2, 3]], [Stream { disk: 0, records: 3 }], setup) succeeds
+}
+
+test "one read may take all of the clock" {
+  setup = Setup { buffers: 1, block_records: 2, disk_read_ns: [Int.max_value()], record_ns: 0 }
+  expect merge_keys([[1]], on_disks([0]), setup).forecasting.elapsed_ns == Int.max_value()
+  expect merge_keys([[1]], on_disks([0]), Setup { ..setup, record_ns: 1 }) fails :too_long
+  expect merge_keys([[1, 2]], on_disks([0]), setup) fails :too_long
+}
+
+test "only the records that were counted add to the time, and not the room for them" {
+  setup = Setup { buffers: 1, block_records: 1000, disk_read_ns: [1], record_ns: 1 << 56 }
+  expect merge_keys([List.filled(127, 0)], on_disks([0]), setup) succeeds
+  expect merge_keys([List.filled(128, 0)], on_disks([0]), setup) fails :too_long
+}
+
+test "disks that work at once are still too long if they would be one after another" {
+  setup = Setup { buffers: 4, block_records: 1, disk_read_ns: [1 << 61, 1 << 61], record_ns: 0 }
+  expect merge_keys([[1], []], on_disks([0, 1]), setup) succeeds
+  expect merge_keys([[1], [2]], on_disks([0, 1]), setup) fails :too_long
+}

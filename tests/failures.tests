@@ -1,6 +1,6 @@
 // A caller whose `read` or `emit` fails has to hear of it, or it would lose records and not know.
 
-import forecast_merge { Run, Setup, merge, merge_lists }
+import forecast_merge { BadCount, Run, Setup, Stream, merge, merge_lists, merge_streams }
 import ../internal/by_window
 import ../internal/plan
 
@@ -42,10 +42,12 @@ fn merge_counting(runs: [Run], edit calls: Calls) {
 
 port Caller {
   call() fails Broken
+  calls_made() -> Size
 }
 
 Calls is Caller {
   fn call(edit self) fails Broken { @make() }
+  fn calls_made(self) -> Size { @made }
 }
 
 test "whichever read or emit fails, the merge stops there and passes the failure on" {
@@ -71,4 +73,51 @@ test "merge_lists passes on the failure of any emit" {
     expect merge_lists(lists, long_blocks(), n => n, _ => calls.make()) fails Broken {}
     expect calls.made == call
   }
+}
+
+// The runs end on full blocks, so each one's last read gives no records. If the call that's
+// numbered `miscounted` is a read, it answers too many.
+fn merge_streams_counting(count: Size, edit calls: Calls, miscounted: Size? = none) {
+  with Caller = edit calls {
+    _ = merge_streams(
+      runs_of(count).map(run => Stream { disk: run.disk }),
+      long_blocks(),
+      0,
+      n => n,
+      (block, edit into) => {
+        Caller.call()
+        for index, edit record in into { record = block.first_record + index }
+        if Caller.calls_made() == miscounted { return 201 }
+        min(600 - block.first_record, 200)
+      },
+      _ => Caller.call(),
+    )
+  }
+}
+
+test "with no lengths, the merge also stops at whichever read or emit fails" {
+  count = each(3, 5)
+  var all = Calls {}
+  merge_streams_counting(count, edit all)
+  expect all.made == 4 * count + 3 * count
+
+  for call in 1..=all.made {
+    var calls = Calls { failing: call }
+    expect merge_streams_counting(count, edit calls) fails Broken {}
+    expect calls.made == call
+  }
+}
+
+test "whichever read answers a bad count, it's the last call" {
+  count = each(3, 5)
+  var refusals = 0
+  for call in 1..=7 * count {
+    var calls = Calls {}
+    merge_streams_counting(count, edit calls, call) catch BadCount(fault) {
+      expect fault.count == 201 and calls.made == call
+      refusals += 1
+    }
+  }
+
+  expect refusals == 4 * count
 }

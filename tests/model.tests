@@ -1,14 +1,21 @@
 // A slow, plain version of the whole merge, written from SPEC.md and NOTES.md. It counts buffers,
 // scans every run for each decision, and moves the clock on by one nanosecond at a time.
 
-import forecast_merge { Read, Run, Setup, Timing }
+import forecast_merge { Read, Setup, Stream, Timing }
 
 pub data Record { key: Int, run: Size, position: Size }
 pub data Outcome { output: List<Record>, reads: List<Read>, timing: Timing }
 pub type Policy = forecasting | double_buffering
 
-// These count records. A run's merged ones are loaded, and its loaded ones were asked for.
-data File { records: List<Record>, disk: Size, merged: Size = 0, loaded: Size = 0, asked: Size = 0 }
+// Nothing is known of a read until it ends.
+data File {
+  records: List<Record>,
+  run: Stream,
+  merged: Size = 0,
+  loaded: Size = 0,
+  reading: Read? = none,
+  has_ended: Bool,
+}
 
 data Machine {
   policy: Policy,
@@ -21,16 +28,19 @@ data Machine {
 
 pub fn simulate_merge(
   policy: Policy,
-  runs: [Run],
+  runs: [Stream],
   records: [List<Record>],
   setup: Setup,
 ) -> Outcome {
-  files = List.filled_by(runs.size, run => File { records: records[run], disk: runs[run].disk })
+  files = List.filled_by(runs.size, run => File {
+    records: records[run],
+    run: runs[run],
+    has_ended: runs[run].records == 0,
+  })
+
   var machine = Machine { policy, setup, files }
-  for round in 0..2 {
-    for run, file in files {
-      if file.records.size > round * setup.block_records { machine.requests.push(run) }
-    }
+  for _ in 0..2 {
+    for run in 0..runs.size { machine.requests.push(run) }
   }
 
   machine.start_reads()
@@ -65,14 +75,19 @@ pub fn simulate_merge(
 
 fn Machine.tick(edit self) {
   @now += 1
-  for read in @reads {
-    if read.end_ns == @now { @files[read.run].loaded += read.records }
+  for edit file in @files {
+    read = file.reading else continue
+    if read.end_ns != @now { continue }
+    count = min(read.records, file.records.size - file.loaded)
+    file.loaded += count
+    file.has_ended = count < read.records or file.loaded == file.run.records
+    file.reading = none
   }
 }
 
 fn Machine.wait_for_records(edit self) -> Int {
   start = @now
-  while @files.any(file => file.merged == file.loaded and file.loaded < file.records.size) {
+  while @files.any(file => file.merged == file.loaded and not file.has_ended) {
     @tick()
     @start_reads()
   }
@@ -81,31 +96,29 @@ fn Machine.wait_for_records(edit self) -> Int {
 }
 
 fn Machine.consume(edit self, run: Size) {
-  block = @setup.block_records
   edit file = @files[run]
   file.merged += 1
-  if file.merged % block == 0 and file.merged + block < file.records.size { @requests.push(run) }
+  if file.merged % @setup.block_records == 0 { @requests.push(run) }
 }
 
 fn Machine.is_free(self, disk: Size) -> Bool {
-  @files.all(file => file.disk != disk or file.loaded == file.asked)
+  @files.all(file => file.run.disk != disk or file.reading is none)
 }
 
 fn Machine.buffers_of(self, file: File) -> Int {
-  if file.merged == file.records.size { return 0 }
-  file.asked.ceil_div(@setup.block_records) - file.merged / @setup.block_records
+  being_read = Int(file.reading is not none)
+  if file.merged == file.loaded { return being_read }
+  being_read + file.loaded.ceil_div(@setup.block_records) - file.merged / @setup.block_records
 }
 
-fn Machine.is_starving(self, file: File) -> Bool {
-  @buffers_of(file) == 0 and file.asked < file.records.size
-}
+fn Machine.is_starving(self, file: File) -> Bool { @buffers_of(file) == 0 and not file.has_ended }
 
 fn Machine.forecast_choice(self) -> Size? {
   spare = @setup.buffers - @files.sum(file => @buffers_of(file))
   starving = @files.count(file => @is_starving(file))
   var choices = List<(Int, Size)>()
   for run, file in @files {
-    if file.asked == file.records.size or not @is_free(file.disk) { continue }
+    if file.has_ended or not @is_free(file.run.disk) { continue }
     last_key = if file.loaded == 0 { Int.min_value() } else { file.records[file.loaded - 1].key }
     choices.push((last_key, run))
   }
@@ -115,7 +128,8 @@ fn Machine.forecast_choice(self) -> Size? {
 }
 
 fn Machine.oldest_request(edit self) -> Size? {
-  at = try @requests.find_where(run => @is_free(@files[run].disk))
+  @requests.retain(run => not @files[run].has_ended)
+  at = try @requests.find_where(run => @is_free(@files[run].run.disk))
   @requests.remove(at)
 }
 
@@ -128,9 +142,11 @@ fn Machine.start_reads(edit self) {
 
     run = choice else return
     edit file = @files[run]
-    records = min(@setup.block_records, file.records.size - file.asked)
-    end_ns = @now + @setup.disk_read_ns[file.disk]
-    @reads.push(Read { run, first_record: file.asked, records, start_ns: @now, end_ns })
-    file.asked += records
+    var records: Size = @setup.block_records
+    if file.run.records is some(length) { records = min(records, length - file.loaded) }
+    end_ns = @now + @setup.disk_read_ns[file.run.disk]
+    read = Read { run, first_record: file.loaded, records, start_ns: @now, end_ns }
+    @reads.push(read)
+    file.reading = read
   }
 }

@@ -1,4 +1,4 @@
-import forecast_merge { Read, Report, Run, Setup, merge, merge_lists }
+import forecast_merge { Read, Report, Run, Setup, Stream, merge, merge_lists, merge_streams }
 import random
 import ./model { Record, simulate_merge }
 
@@ -48,14 +48,21 @@ fn observe(case: Case) -> Observed {
   Observed { output, reads, report }
 }
 
+fn with_lengths(case: Case) -> List<Stream> {
+  case.runs.map(run => Stream { disk: run.disk, records: run.records })
+}
+
 fn expect_same_as_model(case: Case) {
-  real = observe(case)
-  forecasting = simulate_merge(:forecasting, case.runs, case.records, case.setup)
+  expect_models_answers(observe(case), case, with_lengths(case))
+}
+
+fn expect_models_answers(real: Observed, case: Case, runs: [Stream]) {
+  forecasting = simulate_merge(:forecasting, runs, case.records, case.setup)
   expect real.output == forecasting.output
   expect real.reads == forecasting.reads
   expect real.report.forecasting == forecasting.timing
 
-  double_buffering = simulate_merge(:double_buffering, case.runs, case.records, case.setup)
+  double_buffering = simulate_merge(:double_buffering, runs, case.records, case.setup)
   expect real.report.double_buffering == double_buffering.timing
 }
 
@@ -80,11 +87,68 @@ test "merge_lists gives the model's answers for runs that are dealt to the disks
   var output = List<Record>()
   report =
     merge_lists(case.records, case.setup, record => record.key, slice => output.extend(slice))
-  forecasting = simulate_merge(:forecasting, case.runs, case.records, case.setup)
-  double_buffering = simulate_merge(:double_buffering, case.runs, case.records, case.setup)
+  forecasting = simulate_merge(:forecasting, with_lengths(case), case.records, case.setup)
+  double_buffering = simulate_merge(:double_buffering, with_lengths(case), case.records, case.setup)
   expect output == forecasting.output
   expect report
     == Report { forecasting: forecasting.timing, double_buffering: double_buffering.timing }
+}
+
+// Leaves out the lengths of all the runs, or of about half, and adds a buffer for each of those
+// that's empty.
+fn drop_lengths(edit case: Case, seed: Int) -> List<Stream> {
+  var rng = random.new(seed), runs = with_lengths(case)
+  is_mixed = rng.below(2) == 0
+  for edit run in runs {
+    if is_mixed and rng.below(2) == 0 { continue }
+    if run.records == 0 { case.setup.buffers += 1 }
+    run.records = none
+  }
+
+  runs
+}
+
+// The reader leaves records beyond its count that would be out of order, or come out, if they were
+// used.
+fn observe_streams(case: Case, runs: [Stream]) -> Observed {
+  var output = List<Record>(), reads = List<Read>()
+  report = merge_streams(
+    runs,
+    case.setup,
+    Record { key: -1, run: 0, position: 0 },
+    record => record.key,
+    (block, edit into) => {
+      expect into.size == block.records
+      reads.push(block)
+      left = case.records[block.run][block.first_record..]
+      for at, edit record in into {
+        record = left.get(at) else Record { key: -at, run: 0, position: 0 }
+      }
+
+      min(left.size, into.size)
+    },
+    slice => {
+      expect 1 <= slice.size <= case.setup.block_records
+      output.extend(slice)
+    },
+  )
+
+  Observed { output, reads, report }
+}
+
+fn expect_same_as_model_without_lengths(take case: Case, seed: Int) {
+  runs = drop_lengths(edit case, seed)
+  expect_models_answers(observe_streams(case, runs), case, runs)
+}
+
+test "with lengths missing, the output, every read and both timings are the model's" (seed: Int) {
+  expect_same_as_model_without_lengths(random_case(seed), seed)
+}
+
+test "they are also the model's for a fixed set of cases with lengths missing" {
+  for seed in 0..400 {
+    expect_same_as_model_without_lengths(random_case(seed), seed)
+  }
 }
 
 // The tests below don't use the model, so they would notice a mistake that it shares.
@@ -100,6 +164,42 @@ test "each record is read once, and no disk does two reads at a time" (seed: Int
   }
 
   expect next_record == case.runs.map(run => Int(run.records))
+}
+
+test "merge_streams with every length is the same as merge" (seed: Int) {
+  case = random_case(seed)
+  expect observe_streams(case, with_lengths(case)) == observe(case)
+}
+
+test "with one buffer for each run, each is read to its end and never again" (seed: Int) {
+  var case = random_case(seed)
+  runs = drop_lengths(edit case, seed)
+  case.setup.buffers = runs.count(run => run.records != 0)
+  real = observe_streams(case, runs)
+  expect real.output == case.records.flatten().sorted_by(record => record.key)
+
+  block = case.setup.block_records
+  for number, run in runs {
+    length = case.records[number].size
+    reads = if run.records is none { length / block + 1 } else { length.ceil_div(block) }
+    expect real.reads.filter(read => read.run == number).map(read => Int(read.first_record))
+      == List.filled_by(reads, n => n * block)
+  }
+}
+
+test "a merge with lengths missing is too long just when its reads and merging add up to that" (
+  seed: Int,
+) {
+  var case = random_case(seed)
+  runs = drop_lengths(edit case, seed)
+  real = observe_streams(case, runs)
+  if real.reads.is_empty() { return }
+
+  longest_read_ns = (Int.max_value() - real.output.size * case.setup.record_ns) / real.reads.size
+  case.setup.disk_read_ns.fill(longest_read_ns)
+  expect observe_streams(case, runs).output == real.output
+  case.setup.disk_read_ns.fill(longest_read_ns.checked_add(1) else return)
+  expect observe_streams(case, runs) fails :too_long
 }
 
 test "all of the time is startup, stalls or merging" (seed: Int) {
@@ -166,6 +266,7 @@ test "long blocks, which are merged on several threads, also give the model's an
   runs = List.filled_by(5, run => Run { records: records[run].size, disk: run % 2 })
   setup = Setup { buffers: 12, block_records: 256, disk_read_ns: [200, 300], record_ns: 1 }
   expect_same_as_model(Case { runs, records, setup })
+  expect_same_as_model_without_lengths(Case { runs, records, setup }, rng.below(100))
 }
 
 test "every slice has from one record to a block's worth" (seed: Int) {

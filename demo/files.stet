@@ -1,8 +1,9 @@
-// Merges real files, which may be larger than memory. Each holds sorted little-endian u64s.
+// Merges real files or pipes, which may be larger than memory. Each holds sorted little-endian
+// u64s, and is read in order to its end, whatever size it reports.
 //
 //     files OUTPUT INPUT...
 
-import forecast_merge { Run, Setup, merge }
+import forecast_merge { Setup, Stream, merge_streams }
 import io
 
 const record_bytes = 8
@@ -11,19 +12,11 @@ const block_records = 4096
 data PartialRecord { file: Text }
 
 PartialRecord is Shown {
-  fn text(self) -> Text {
-    "{@file} ends partway through a record, or shrank while it was read"
-  }
+  fn text(self) -> Text { "{@file} ends partway through a record" }
 }
 
 fn merge_files(output: Path, inputs: [io.File]) -> forecast_merge.Report {
-  var runs = List<Run>()
-  for number, file in inputs {
-    size = file.size()
-    if size % record_bytes != 0 { fail PartialRecord { file: file.name } }
-    runs.push(Run { records: size / record_bytes, disk: number % 4 })
-  }
-
+  runs = List.filled_by(inputs.size, number => Stream { disk: number % 4 })
   setup = Setup {
     buffers: 2 * runs.size,
     block_records,
@@ -33,7 +26,7 @@ fn merge_files(output: Path, inputs: [io.File]) -> forecast_merge.Report {
 
   var report: forecast_merge.Report? = none
   io.save_with(output, write => {
-    report = merge(
+    report = merge_streams(
       runs,
       setup,
       u64(0),
@@ -46,11 +39,15 @@ fn merge_files(output: Path, inputs: [io.File]) -> forecast_merge.Report {
   report else panic("save_with calls its closure")
 }
 
-fn read_block(file: io.File, first_record: Size, edit into: [u64]) {
-  bytes = file.read_exact(first_record * record_bytes, into.size * record_bytes)
-    else fail PartialRecord { file: file.name }
+// Returns how many records it gave. `read_at` waits for a pipe, and is only short at the end.
+fn read_block(file: io.File, first_record: Size, edit into: [u64]) -> Int {
+  var bytes = List.filled(into.size * record_bytes, u8(0))
+  size = file.read_at(first_record * record_bytes, edit bytes)
+  if size % record_bytes != 0 { fail PartialRecord { file: file.name } }
 
-  for index, edit key in into { key = bytes.load_le64(index * record_bytes) }
+  count = size / record_bytes
+  for index, edit key in into[..count] { key = bytes.load_le64(index * record_bytes) }
+  count
 }
 
 fn encoded(keys: [u64]) -> List<u8> {

@@ -21,3 +21,14 @@ test "a bad file leaves no output behind" {
   expect merge_files("out", [io.open("cut")]) fails PartialRecord { file: "cut" }
   expect not Fs.files.has("out")
 }
+
+test "a file may end on a full block, or partway through a record after one" {
+  keys = List.filled_by(each(1, 2) * block_records + each(-1, 0, 1), n => u64(n))
+  Fs.files["in"] = encoded(keys)
+  _ = merge_files("out", [io.open("in")])
+  expect Fs.files["out"] == encoded(keys)
+
+  Fs.files["cut"] = encoded(keys) + [0xff]
+  expect merge_files("out", [io.open("cut")]) fails PartialRecord { file: "cut" }
+  expect Fs.files["out"] == encoded(keys)
+}

@@ -1,17 +1,19 @@
 // Times the last pass of a large external sort: 500 runs whose lengths vary tenfold, on 8 disks,
 // with 750 buffers of 2,048 records.
 //
-//     last_pass keys|logs|names [DISK_READ_NS]
+//     last_pass keys|logs|names [DISK_READ_NS] [--no-lengths]
 //
 // The records are made up as they're read, so the program's memory is the merge's. The disks' speed
 // decides how far ahead of the merge the pool is loaded. By default they just keep up with it.
 
-import forecast_merge { Positive, Read, Run, Setup, merge }
+import forecast_merge { Positive, Read, Run, Setup, Stream, merge, merge_streams }
 import random
 
 const run_count = 500
 const disk_count = 8
 const block_records = 2048
+
+data Options { disk_read_ns: Positive, has_lengths: Bool }
 
 // Draws a run's values at random from a range, but in rising order.
 type Source { value: u64, mean_gap: u64, state: u64 }
@@ -48,7 +50,7 @@ fn mix(hash: u64, value: u64) -> u64 { hash.rotate_left(1) +% value }
 fn time_merge<T: Copy + Owned, K: Ordered + Copy + Owned>(
   runs: [Run],
   sources: [Source],
-  disk_read_ns: Positive,
+  options: Options,
   blank: T,
   key: pure fn(T) -> K,
   make: fn(edit Source, Size) -> T,
@@ -57,20 +59,35 @@ fn time_merge<T: Copy + Owned, K: Ordered + Copy + Owned>(
   setup = Setup {
     buffers: 750,
     block_records,
-    disk_read_ns: List.filled(disk_count, disk_read_ns),
+    disk_read_ns: List.filled(disk_count, options.disk_read_ns),
     record_ns: 20,
   }
 
   var unread = sources.list(), hash: u64 = 0
   start = Clock.monotonic()
-  report = merge(
-    runs,
-    setup,
-    blank,
-    key,
-    (block, edit into) => fill(edit unread[block.run], block.run, edit into, make),
-    slice => hash = hash_of(hash, slice, digest),
-  )
+  report = if options.has_lengths {
+    merge(
+      runs,
+      setup,
+      blank,
+      key,
+      (block, edit into) => fill(edit unread[block.run], block.run, edit into, make),
+      slice => hash = hash_of(hash, slice, digest),
+    )
+  } else {
+    merge_streams(
+      runs.map(run => Stream { disk: run.disk }),
+      setup,
+      blank,
+      key,
+      (block, edit into) => {
+        count = min(into.size, runs[block.run].records - block.first_record)
+        fill(edit unread[block.run], block.run, edit into[..count], make)
+        count
+      },
+      slice => hash = hash_of(hash, slice, digest),
+    )
+  }
 
   middle = Clock.monotonic()
   Console.print("{hash.hex(16)} {report}")
@@ -107,17 +124,17 @@ fn hash_of<T>(start: u64, records: [T], digest: fn(T) -> u64) -> u64 {
   hash
 }
 
-fn time_keys(disk_read_ns: Positive) {
+fn time_keys(options: Options) {
   runs = runs_of(100_000_000)
   sources = List.filled_by(run_count, run => Source(run, runs[run].records, 0, 1 << 56))
-  time_merge(runs, sources, disk_read_ns, u64(0), key => key, (edit from, _) => from.next(), n => n)
+  time_merge(runs, sources, options, u64(0), key => key, (edit from, _) => from.next(), n => n)
 }
 
 data LogRow { time_ms: Int, source: u32, level: u32, message: [u64; 6] }
 
 // Each run covers three minutes and starts ten seconds after the last, so it overlaps 34 others.
 // About eight rows share each millisecond, and there are 64 sources.
-fn time_logs(disk_read_ns: Positive) {
+fn time_logs(options: Options) {
   runs = runs_of(40_000_000)
   sources = List.filled_by(run_count, run => {
     Source(run, runs[run].records, u64(run * 10_000 * 64) << 8, (180_000 * 64) << 8)
@@ -126,7 +143,7 @@ fn time_logs(disk_read_ns: Positive) {
   time_merge(
     runs,
     sources,
-    disk_read_ns,
+    options,
     LogRow { time_ms: 0, source: 0, level: 0, message: [0; 6] },
     row => (row.time_ms, row.source),
     (edit from, run) => {
@@ -161,13 +178,13 @@ fn name_of(value: u64) -> Text {
   prefixes[Int(min(value >> 32, 15))] + letters.as_str()
 }
 
-fn time_names(disk_read_ns: Positive) {
+fn time_names(options: Options) {
   runs = runs_of(10_000_000)
   sources = List.filled_by(run_count, run => Source(run, runs[run].records, 0, 15 << 32))
   time_merge(
     runs,
     sources,
-    disk_read_ns,
+    options,
     NamedRow { name: "", id: 0 },
     row => row.name,
     (edit from, run) => NamedRow { name: name_of(from.next()), id: u64(run) },
@@ -176,14 +193,16 @@ fn time_names(disk_read_ns: Positive) {
 }
 
 fn main() -> u8 {
-  arguments = Env.args().map(argument => "{argument}")
-  disk_read_ns = Positive.of((arguments.get(1) else "300000").to_int() else 0)
-  match (arguments.first() else "", disk_read_ns) {
-    ("keys", some(read_ns)) => time_keys(read_ns)
-    ("logs", some(read_ns)) => time_logs(read_ns)
-    ("names", some(read_ns)) => time_names(read_ns)
+  var arguments = Env.args().map(argument => "{argument}")
+  has_lengths = not arguments.has("--no-lengths")
+  arguments.retain(argument => argument != "--no-lengths")
+  read_ns = Positive.of((arguments.get(1) else "300000").to_int() else 0)
+  match (arguments.first() else "", read_ns.map(ns => Options { disk_read_ns: ns, has_lengths })) {
+    ("keys", some(options)) => time_keys(options)
+    ("logs", some(options)) => time_logs(options)
+    ("names", some(options)) => time_names(options)
     else => {
-      Log.line("usage: last_pass keys|logs|names [DISK_READ_NS]")
+      Log.line("usage: last_pass keys|logs|names [DISK_READ_NS] [--no-lengths]")
       return 2
     }
   }

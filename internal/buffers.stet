@@ -58,6 +58,7 @@ internal fn Buffers.new<T: Copy + Owned, K: Ordered + Copy + Owned>(
   block_records: Size,
   blanks: fn(Size) -> List<T>,
 ) -> Buffers<T, K> {
+  proved require plan.are_unread(runs)
   claim result.records.size == buffers * block_records
   claim result.blocks.size == buffers and result.block_records == block_records
   claim result.history.runs == runs and every tags in result.history.tags { tags.is_empty() }

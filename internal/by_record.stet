@@ -27,6 +27,7 @@ internal fn merge<T: Copy + Owned, K: Ordered + Copy + Owned, E>(
   emit: fn([T]) fails E,
 ) -> ProofOnly<Output<T>> fails E | SetupError | Unsorted {
   proved require supply.is_fresh(key)
+  claim if (old supply).knows_lengths() { never fails SetupError(_) }
   claim if succeeds {
     result.is_merge_of(supply.memory.inputs, key) and supply.is_spent(old supply)
   }

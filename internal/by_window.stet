@@ -61,6 +61,7 @@ internal fn merge<T: Copy + Owned, K: Ordered + Copy + Owned, E>(
   emit: fn([T]) fails E,
 ) -> ProofOnly<Output<T>> fails E | SetupError | Unsorted {
   proved require supply.is_fresh(key)
+  claim if (old supply).knows_lengths() { never fails SetupError(_) }
   claim if succeeds {
     result.is_merge_of(supply.memory.inputs, key) and supply.is_spent(old supply)
   }
@@ -121,6 +122,7 @@ fn Sink.merge_window<T: Copy + Owned, K: Ordered + Copy + Owned, E>(
   proved require @is_in_step(supply, key) and are_pieces(pieces, known)
   proved require is_window(pieces, @ledger.taken, to, known)
     and any piece in pieces { piece.start < piece.end }
+  claim if (old supply).knows_lengths() { never fails SetupError(_) }
   claim if succeeds {
     @is_in_step(supply, key) and has_gone_on(supply, old supply) and @ledger.taken == to
   }
@@ -185,6 +187,7 @@ fn Sink.add_part<T: Copy + Owned, K: Ordered + Copy + Owned, E>(
   proved require @is_in_step(supply, key)
     and done.is_merged()
     and @ledger.are_next(tags, supply.history())
+  claim if (old supply).knows_lengths() { never fails SetupError(_) }
   claim if succeeds {
     @is_in_step(supply, key) and has_gone_on(supply, old supply) and @ledger.adds(tags, old @ledger)
   }
@@ -256,6 +259,7 @@ fn Sink.empty_block<T: Copy + Owned, K: Ordered + Copy + Owned, E>(
     other == run or starts_block(known.tags[other], supply.fronts[other], count)
   }
 
+  claim if (old supply).knows_lengths() { never fails SetupError(_) }
   claim if succeeds { @is_in_step(supply, key) and has_gone_on(supply, old supply) }
 
   supply.empty_block(run, @merged, key, read)

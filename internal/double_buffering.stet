@@ -47,7 +47,9 @@ internal fn DoubleBuffering.lengthen(edit self, run: Size, found: Extent) {
   proved require @job.with_run(run, found).serial_ns() <= Int.max_value()
   claim @job == (old @job).with_run(run, found) and @timing == old @timing
 
+  spec before = unread(@pairs)
   @pairs[run].unread_blocks += Int(found.is_open())
+  proof plan.lengthening_leaves_room(@job, run, found, before, unread(@pairs), @timing)
   @job = proof_only(@job.with_run(run, found))
 }
 

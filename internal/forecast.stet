@@ -143,8 +143,10 @@ internal fn Forecaster.next_read(self) -> Assignment? {
     run,
   )
   first_record = (@setup.reads_of(file) - @pool.unread_blocks(run)) * @setup.block_records
+  prove first_record <= (@setup.reads_of(file) - 1) * @setup.block_records <= file.records
   var records: Size = @setup.block_records
   if file.end is :known { records = min(records, file.records - first_record) }
+  prove @latest_ns() + @setup.block_ns(file) <= @serial_ns
   end_ns = @now_ns + @setup.disk_read_ns[file.disk]
   Assignment { block: Read { run, first_record, records, start_ns: @now_ns, end_ns }, buffer }
 }
@@ -169,11 +171,18 @@ internal fn Forecaster.lengthen(edit self, run: Size, found: Extent) fails Setup
       and @steps_left() == (old self).steps_left() + 2 * Int(found.is_open())
   }
 
+  spec (job, unread) = (@job(), @pool.unread())
+  proof {
+    plan.lengthening_adds_time(job, run, found)
+    plan.reads_after_lengthening(@setup, @runs[run], found)
+  }
+
   serial_ns = @serial_ns - @setup.run_ns(@runs[run]) + @setup.run_ns(found)
   if serial_ns > Int.max_value() { fail :too_long }
   @serial_ns = Int(serial_ns)
   @runs[run] = found
   if found.is_open() { @pool.add_block(run) }
+  proof plan.lengthening_leaves_room(job, run, found, unread, @pool.unread(), @timing)
 }
 
 // The records are really loaded at once. But their last key can't sway a decision before the read
@@ -221,13 +230,37 @@ internal fn Forecaster.start_read(edit self, next: Assignment, take last_key: K?
 
   proof plan.one_block_fewer(@setup, @runs, unread, @pool.unread(), run)
   prove @pool.unread() == unread.with_item_at(run, unread[run] - 1)
+  prove @pool.unread().sum() == unread.sum() - 1
+  mark_busy(
+    edit @busy_disks,
+    BusyDisk { disk, until_ns: next.block.end_ns },
+    @agenda.is_free,
+    @free_ns,
+  )
   @free_ns = proof_only(@free_ns.with_item_at(disk, next.block.end_ns))
   @ready_ns[next.buffer] = next.block.end_ns
-  @busy_disks.push(BusyDisk { disk, until_ns: next.block.end_ns }, finishes_sooner)
   @agenda.serve_first(
     disk,
     if @pool.unread_blocks(run) > 0 { Forecast { last_key, run } } else { none },
   )
+}
+
+fn mark_busy(
+  edit heap: Heap<BusyDisk>,
+  busy: BusyDisk,
+  is_free: ProofOnly<List<Bool>>,
+  free_ns: ProofOnly<List<Int>>,
+) {
+  proved require lists_busy_disks(heap.items(), is_free, free_ns)
+  proved require busy.disk < is_free.size and is_free[busy.disk]
+  claim heap.size == old heap.size + 1
+  claim lists_busy_disks(
+    heap.items(),
+    is_free.with_item_at(busy.disk, false),
+    free_ns.with_item_at(busy.disk, busy.until_ns),
+  )
+
+  heap.push(busy, finishes_sooner)
 }
 
 // Frees the run's current buffer.
@@ -282,6 +315,10 @@ internal fn Forecaster.finish_read(edit self) {
     and @timing == old @timing
     and @steps_left() < (old self).steps_left()
   claim if (old self).is_behind() { @now_ns <= @timing.elapsed_ns }
+
+  prove every run in 0..@runs.size {
+    if @is_waiting_for(run) { not @agenda.is_free[@runs[run].disk] }
+  }
 
   @move_to(
     @busy_disks.peek()?.until_ns else panic("a starving run is read as soon as its disk is free")

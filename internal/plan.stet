@@ -48,6 +48,10 @@ pub spec fn have_grown(runs: [Extent], before: [Extent]) -> Bool {
   }
 }
 
+pub spec fn are_unread(runs: [Extent]) -> Bool {
+  every run in runs { run.end is :known or (run.is_open() and run.records == 0) }
+}
+
 pub spec fn have_ends(runs: [Extent]) -> Bool {
   every run in runs { not run.is_open() }
 }
@@ -123,6 +127,9 @@ internal fn Setup.total_ns(self, runs: [Extent]) -> Int? {
 
 // How long it takes to read and merge all that's known of the run.
 internal fn Setup.run_ns(self, run: Extent) -> i128 {
+  require run.disk < @disk_read_ns.size
+  claim result == @time_of(run)
+
   i128(@reads_of(run)) * @disk_read_ns[run.disk] + i128(run.records) * @record_ns
 }
 
@@ -137,11 +144,15 @@ internal fn fitted(setup: Setup, runs: [Extent]) -> Setup {
   if runs.any(run => run.end is not :known) { return setup }
   longest = runs.map(run => run.records).max() else 0
 
-  Setup {
+  fitted_setup = Setup {
     ..setup,
     buffers: min(setup.buffers, runs.sum(run => Int(setup.blocks_of(run)))),
     block_records: min(setup.block_records, max(longest, 1)),
   }
+
+  prove every run in runs { fitted_setup.blocks_of(run) == setup.blocks_of(run) }
+  proof same_blocks_take_same_time(setup, fitted_setup, runs)
+  fitted_setup
 }
 
 internal spec fn Setup.can_merge(self, runs: [Extent]) -> Bool {
@@ -151,7 +162,7 @@ internal spec fn Setup.can_merge(self, runs: [Extent]) -> Bool {
 }
 
 internal spec fn Setup.has_full_blocks(self, run: Extent) -> Bool {
-  if run.is_open() { run.records == @blocks_of(run) * @block_records }
+  if run.end is not :known { run.records == @blocks_of(run) * @block_records }
 }
 
 // Whether one more read of an open run could show this.
@@ -162,8 +173,10 @@ internal spec fn Setup.lengthens(self, before: Extent, after: Extent) -> Bool {
 }
 
 // How long all of the reads and the merging would take, one after another.
-internal spec fn Setup.serial_ns(self, runs: [Extent]) -> Int {
-  runs.sum(run => @reads_of(run) * @block_ns(run) + run.records * @record_ns)
+internal spec fn Setup.serial_ns(self, runs: [Extent]) -> Int { runs.sum(run => @time_of(run)) }
+
+internal spec fn Setup.time_of(self, run: Extent) -> Int {
+  @reads_of(run) * @block_ns(run) + run.records * @record_ns
 }
 
 internal spec fn Setup.block_ns(self, run: Extent) -> Int {
@@ -208,6 +221,44 @@ internal proof fn one_block_fewer(
   }
 }
 
+proof fn same_blocks_take_same_time(a: Setup, b: Setup, runs: [Extent]) {
+  require a.disk_read_ns == b.disk_read_ns, a.record_ns == b.record_ns
+  require every run in runs { a.blocks_of(run) == b.blocks_of(run) }
+  claim a.serial_ns(runs) == b.serial_ns(runs)
+
+  if runs.size > 0 { same_blocks_take_same_time(a, b, runs[..runs.size - 1]) }
+}
+
+// Only a full block means another read.
+internal proof fn reads_after_lengthening(setup: Setup, before: Extent, after: Extent) {
+  require setup.lengthens(before, after)
+  claim setup.blocks_of(after) == setup.blocks_of(before) + Int(after.records > before.records)
+  claim setup.reads_of(after) == setup.reads_of(before) + Int(after.is_open())
+  claim setup.has_full_blocks(after)
+}
+
+proof fn same_disks_take_same_time(setup: Setup, a: [Extent], b: [Extent], blocks: [Size]) {
+  require a.size == b.size, every number, run in a { b[number].disk == run.disk }
+  claim setup.reading_ns(a, blocks) == setup.reading_ns(b, blocks)
+
+  if a.size > 0 {
+    same_disks_take_same_time(setup, a[..a.size - 1], b[..b.size - 1], blocks)
+  }
+}
+
+proof fn one_run_differs(setup: Setup, before: [Extent], after: [Extent], run: Size) {
+  require before.size == after.size
+  require every other in 0..before.size { other == run or after[other] == before[other] }
+  claim setup.serial_ns(after) - setup.serial_ns(before)
+    == if run < before.size { setup.time_of(after[run]) - setup.time_of(before[run]) } else { 0 }
+  claim total_records(after) - total_records(before)
+    == if run < before.size { after[run].records - before[run].records } else { 0 }
+
+  if before.size > 0 {
+    one_run_differs(setup, before[..before.size - 1], after[..after.size - 1], run)
+  }
+}
+
 // What a policy's clock is timing.
 pub spec data Job { runs: List<Extent>, setup: Setup }
 
@@ -227,4 +278,42 @@ internal spec fn Job.with_run(self, number: Size, run: Extent) -> Job {
   require number < @runs.size
 
   Job { runs: @runs.with_item_at(number, run), setup: @setup }
+}
+
+internal proof fn lengthening_adds_time(job: Job, run: Size, found: Extent) {
+  require run < job.runs.size
+  claim job.with_run(run, found).serial_ns()
+    == job.serial_ns() - job.setup.time_of(job.runs[run]) + job.setup.time_of(found)
+
+  one_run_differs(job.setup, job.runs, job.with_run(run, found).runs, run)
+}
+
+// A longer run adds as much to what's left to do as to the whole job.
+internal proof fn lengthening_leaves_room(
+  job: Job,
+  run: Size,
+  found: Extent,
+  before: [Size],
+  after: [Size],
+  so_far: Timing,
+) {
+  spec longer = job.with_run(run, found)
+
+  require run < job.runs.size, job.setup.lengthens(job.runs[run], found)
+  require before.size == job.runs.size, after.size == before.size
+  require after[run] == before[run] + Int(found.is_open())
+  require every other in 0..before.size { other == run or after[other] == before[other] }
+
+  claim longer.latest_ns(after, longer.work_left_ns(so_far))
+    == job.latest_ns(before, job.work_left_ns(so_far))
+  claim longer.work_left_ns(so_far) >= job.work_left_ns(so_far)
+
+  reads_after_lengthening(job.setup, job.runs[run], found)
+  one_run_differs(job.setup, job.runs, longer.runs, run)
+  same_disks_take_same_time(job.setup, job.runs, longer.runs, after)
+  if found.is_open() {
+    one_block_fewer(job.setup, job.runs, after, before, run)
+  } else {
+    prove after == before
+  }
 }

@@ -66,6 +66,7 @@ internal fn Pool.add_block(edit self, run: Size) {
   require run < @chains.size and @chains[run].unread_blocks > 0
   claim @unread() == (old self).unread().with_item_at(run, (old self).unread()[run] + 1)
   claim @held() == (old self).held() and @probing() == (old self).probing()
+  claim @unchained() == (old self).unchained()
   claim @spare == old @spare and @starving == old @starving and @only_changed(run, old self)
 
   @chains[run].unread_blocks += 1
@@ -120,6 +121,8 @@ internal fn Pool.give(edit self, run: Size) -> Size? {
 
   claim @only_changed(run, old self) and @probing() == (old self).probing()
 
+  claim @unchained() == (old self).unchained() - Int(result is not none)
+
   // The buffer goes to the end of the chain, and no run was using it.
   claim if result is some(buffer) {
     @chains[run].buffers == before.buffers + [buffer]
@@ -169,6 +172,7 @@ internal fn Pool.start_probe(edit self, run: Size) {
   claim @chains[run].probe == (old self).offer(run) and @only_changed(run, old self)
   claim @unread() == (old self).unread().with_item_at(run, 0) and @held() == (old self).held()
   claim @probing() == (old self).probing().with_item_at(run, true)
+    and @unchained() == (old self).unchained()
 
   buffer = @spare.pop() else panic("a buffer is on offer")
   edit chain = @chains[run]
@@ -181,7 +185,7 @@ internal fn Pool.start_probe(edit self, run: Size) {
 internal fn Pool.end_probe(edit self, run: Size) {
   require run < @chains.size and @is_probing(run)
   claim never panics
-  claim @unread() == (old self).unread() and @held() == (old self).held()
+  claim @has_same_chains(old self)
   claim @probing() == (old self).probing().with_item_at(run, false) and @only_changed(run, old self)
 
   buffer = @chains[run].probe.take() else panic("the run is probing")
@@ -202,6 +206,7 @@ internal spec fn Pool.has_same_chains(self, other: Pool) -> Bool {
   @held() == other.held()
     and @unread() == other.unread()
     and @buffer_count() == other.buffer_count()
+    and @unchained() == other.unchained()
 }
 
 // How many buffers are in no chain.

@@ -30,8 +30,8 @@ internal fn Supply.start<T: Copy + Owned, K: Ordered + Copy + Owned, E>(
   key: pure fn(T) -> K,
   read: fn(Read, edit [T]) -> Size fails E,
 ) -> Supply<T, K> fails E | SetupError | Unsorted {
-  proved require setup.can_merge(runs)
-    and every run in runs { not run.is_open() or run.records == 0 }
+  proved require setup.can_merge(runs) and plan.are_unread(runs)
+  claim if plan.have_ends(runs) { never fails SetupError(_) }
   claim if succeeds {
     result.is_fresh(key) and result.setup == setup and plan.have_grown(result.history().runs, runs)
   }
@@ -46,6 +46,7 @@ internal fn Supply.start<T: Copy + Owned, K: Ordered + Copy + Owned, E>(
 
   supply.start_reads(key, read)
   for run in 0..runs.size {
+    invariant plan.have_grown(supply.history().runs, runs)
     invariant every earlier in 0..run { not supply.forecaster.is_starving(earlier) }
 
     supply.await_block(run, key, read)
@@ -72,6 +73,7 @@ internal fn Supply.empty_block<T: Owned, K: Ordered + Copy + Owned, E>(
 ) fails E | SetupError | Unsorted {
   proved require @is_ready(key) and @can_empty(run)
   proved require @timed_records <= merged <= plan.total_records(@history().runs)
+  claim if (old self).knows_lengths() { never fails SetupError(_) }
   claim if succeeds {
     @is_ready(key)
       and @memory.extends(old @memory)
@@ -80,13 +82,21 @@ internal fn Supply.empty_block<T: Owned, K: Ordered + Copy + Owned, E>(
       and @fronts == (old @fronts).with_item_at(run, (old self).block_end(run))
   }
 
+  claim if succeeds {
+    every other in 0..@fronts.size {
+      other == run or @block_end(other) == (old self).block_end(other)
+    }
+  }
+
+  proof ready_to_merge(self, key)
   @count_work(merged)
   @catch_up(key, read)
-  proof history.settled_for_good((old self).last_of_block(run), (old self).history(), @history())
+  proof block_can_still_empty(old self, self, run)
   @release(run)
   @start_reads(key, read)
   @await_block(run, key, read)
   prove @memory.extends(old @memory)
+  proof current_blocks_stay(old self, self)
   prove every other in 0..@fronts.size { not @forecaster.is_starving(other) }
   @forecaster.count_stall()
   @baseline.empty_block(run)
@@ -99,6 +109,7 @@ fn Supply.catch_up<T: Owned, K: Ordered + Copy + Owned, E>(
   read: fn(Read, edit [T]) -> Size fails E,
 ) fails E | SetupError | Unsorted {
   proved require @is_ready(key)
+  claim if (old self).knows_lengths() { never fails SetupError(_) }
   claim if succeeds { @is_valid(key) and @only_read_since(old self) }
   claim if succeeds { @forecaster.now_ns == @forecaster.timing.elapsed_ns }
 
@@ -158,6 +169,7 @@ fn Supply.await_block<T: Owned, K: Ordered + Copy + Owned, E>(
   read: fn(Read, edit [T]) -> Size fails E,
 ) fails E | SetupError | Unsorted {
   proved require @is_valid(key) and @forecaster.next_read() is none and run < @fronts.size
+  claim if (old self).knows_lengths() { never fails SetupError(_) }
   claim if succeeds {
     @is_valid(key)
       and @forecaster.next_read() is none
@@ -180,6 +192,7 @@ fn Supply.start_reads<T: Owned, K: Ordered + Copy + Owned, E>(
   read: fn(Read, edit [T]) -> Size fails E,
 ) fails E | SetupError | Unsorted {
   proved require @is_valid(key)
+  claim if (old self).knows_lengths() { never fails SetupError(_) }
   claim if succeeds {
     @is_valid(key)
       and @forecaster.next_read() is none
@@ -202,6 +215,7 @@ fn Supply.start_read<T: Owned, K: Ordered + Copy + Owned, E>(
   read: fn(Read, edit [T]) -> Size fails E,
 ) fails E | SetupError | Unsorted {
   proved require @is_valid(key) and @forecaster.next_read() == next
+  claim if (old self).knows_lengths() { never fails SetupError(_) }
   claim if succeeds {
     @is_valid(key)
       and @only_read_since(old self)
@@ -210,17 +224,19 @@ fn Supply.start_read<T: Owned, K: Ordered + Copy + Owned, E>(
   }
 
   spec before = self
-  prove next.block.first_record == @history().tags[next.block.run].size
+  proof next_read_follows_on(self, next)
 
   file = @forecaster.runs[next.block.run]
   (found, last_key) = @memory.load(next.block, next.buffer, file, key, read)
   if file.is_open() {
+    proof plan.reads_after_lengthening(@setup, file, found)
     @forecaster.lengthen(next.block.run, found)
     @baseline.lengthen(next.block.run, found)
   }
 
   @forecaster.start_read(next, last_key)
+  spec loaded = Assignment { ..next, block: Read { ..next.block, records: @memory.last_count } }
   prove every run in 0..@fronts.size { @stretch_of(run).is_in(@memory.blocks) } by {
-    load_keeps_stretch(before.stretch_of(run), @stretch_of(run), before.memory.blocks, next)
+    load_keeps_stretch(before.stretch_of(run), @stretch_of(run), before.memory.blocks, loaded)
   }
 }

@@ -31,7 +31,7 @@ spec fn is_tracked<T: Owned, K: Ordered + Copy + Owned>(
   run < cursors.size
     and run < done.taken.size
     and if done.taken[run] == known.runs[run].records {
-      tree.key_of(run) is none
+      tree.key_of(run) is none and not known.runs[run].is_open()
     } else {
       cursors[run].is_at(run, done.taken[run], supply)
         and tree.key_of(run) == known.tags[run][done.taken[run]].key

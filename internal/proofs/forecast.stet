@@ -17,7 +17,6 @@ internal spec fn Forecaster.latest_ns(self) -> Int {
 
 internal spec fn Forecaster.only_time_passed(self, before: Forecaster<K>) -> Bool {
   @pool.has_same_chains(before.pool)
-    and @pool.unchained() == before.pool.unchained()
     and @agenda.forecasts == before.agenda.forecasts
     and @busy_disks.size <= before.busy_disks.size
     and @free_ns == before.free_ns

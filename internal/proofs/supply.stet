@@ -12,6 +12,9 @@ internal spec fn Supply.is_ready(self, key: pure fn(T) -> K) -> Bool {
     and every run in 0..@fronts.size { not @forecaster.is_starving(run) }
 }
 
+// Whether no run is open, so that nothing can turn out too long any more.
+internal spec fn Supply.knows_lengths(self) -> Bool { plan.have_ends(@history().runs) }
+
 // Whether nothing has been merged yet.
 internal spec fn Supply.is_fresh(self, key: pure fn(T) -> K) -> Bool {
   @is_ready(key) and @timed_records == 0 and every front in @fronts { front == 0 }
@@ -100,6 +103,9 @@ internal proof fn chains_are_in_order<T: Owned, K: Ordered + Copy + Owned>(
 
   claim supply.history().tags[run].size
     == min(supply.fronts[run] + chain.size * size, supply.history().runs[run].records)
+  claim if supply.history().runs[run].is_open() {
+    supply.history().runs[run].records == supply.fronts[run] + chain.size * size
+  }
 
   unfold supply.stretch_of(run).is_in(supply.memory.blocks)
 }
@@ -109,9 +115,12 @@ internal spec fn Supply.has_current_block(self, run: Int) -> Bool {
   0 <= run < @fronts.size
     and run < @history().runs.size
     and if @chain(run).is_empty() {
-      @fronts[run] == @history().runs[run].records and @fronts[run] == @history().tags[run].size
+      @fronts[run] == @history().tags[run].size and not @history().may_have_more(run)
     } else {
       @has_block(run, @fronts[run], @chain(run)[0])
+        and if @history().runs[run].is_open() {
+          @fronts[run] + @setup.block_records <= @history().runs[run].records
+        }
     }
 }
 
@@ -165,15 +174,18 @@ internal spec fn Supply.has_chains_loaded(self) -> Bool {
     and @fronts.size == @history().runs.size
     and (every run in 0..@fronts.size { @stretch_of(run).is_in(@memory.blocks) })
     and every run, unread in @forecaster.pool.unread() {
-      unread == 0 or @forecaster.last_key(run) == @history().last_key(run)
+      unread == 0
+        or (@forecaster.runs[run].end is not :probed
+          and @forecaster.last_key(run) == @history().last_key(run))
     }
 }
 
 // The part of a run that's in memory, from record `front` up to `back`, and the buffers that hold
-// it.
+// it. Its blocks are those that are known to have records.
 spec data Stretch {
   run: Int,
   records: Int,
+  is_open: Bool,
   block_records: Int,
   blocks: Int,
   unread_blocks: Int,
@@ -188,9 +200,10 @@ spec fn Supply.stretch_of(self, run: Int) -> Stretch {
   Stretch {
     run,
     records: @forecaster.runs[run].records,
+    is_open: @forecaster.runs[run].is_open(),
     block_records: @setup.block_records,
     blocks: @setup.blocks_of(@forecaster.runs[run]),
-    unread_blocks: @forecaster.pool.unread()[run],
+    unread_blocks: @forecaster.pool.unread()[run] - Int(@forecaster.runs[run].is_open()),
     front: @fronts[run],
     back: @history().tags[run].size,
     chain: @forecaster.pool.held()[run],
@@ -202,6 +215,8 @@ spec fn Stretch.is_in(self, buffers: [Read?]) -> Bool {
 
   claim if result {
     (@unread_blocks == 0) == (@back == @records)
+      and @unread_blocks >= 0
+      and (not @is_open or @unread_blocks == 0)
       and @front <= @back
       and @chain.is_empty() == (@front == @back)
   }
@@ -218,6 +233,7 @@ spec fn Stretch.adds_up(self) -> Bool {
   @block_records > 0
     and @unread_blocks >= 0
     and (@blocks - 1) * @block_records < @records <= @blocks * @block_records
+    and (not @is_open or (@unread_blocks == 0 and @records == @blocks * @block_records))
     and @back == min(blocks_read * @block_records, @records)
     and @front == min((blocks_read - @chain.size) * @block_records, @records)
 }
@@ -228,11 +244,42 @@ spec fn Stretch.has_block(self, at: Int, block: Read) -> Bool {
     and block.records == min(@block_records, @records - block.first_record)
 }
 
+// The forecaster's next read starts where the records that were loaded end.
+proof fn next_read_follows_on<T: Owned, K: Ordered + Copy + Owned>(
+  supply: Supply<T, K>,
+  next: Assignment,
+) {
+  spec run = next.block.run
+
+  require supply.is_in_step(), supply.has_chains_loaded(), supply.forecaster.next_read() == next
+
+  claim supply.memory.can_load(next.block, next.buffer) and supply.history().may_have_more(run)
+  claim if supply.forecaster.runs[run].is_open() {
+    supply.forecaster.pool.unread()[run] == 1 and next.block.records == supply.setup.block_records
+  }
+
+  unfold supply.stretch_of(run).is_in(supply.memory.blocks)
+  prove supply.stretch_of(run).adds_up()
+}
+
 // Loading a block into a spare buffer lengthens its run's stretch, and leaves any other alone.
 proof fn load_keeps_stretch(before: Stretch, after: Stretch, buffers: [Read?], next: Assignment) {
+  spec count = next.block.records
+
   require before.is_in(buffers), next.buffer < buffers.size, not before.chain.has(next.buffer)
   require if next.block.run != before.run {
     after == before
+  } else if before.is_open {
+    count <= before.block_records
+      and next.block.first_record == before.records
+      and after == Stretch {
+        ..before,
+        records: before.records + count,
+        is_open: count == before.block_records,
+        blocks: before.blocks + Int(count > 0),
+        back: before.back + count,
+        chain: if count > 0 { before.chain + [next.buffer] } else { before.chain },
+      }
   } else {
     before.unread_blocks > 0
       and next.block.first_record == (before.blocks - before.unread_blocks) * before.block_records
@@ -245,7 +292,7 @@ proof fn load_keeps_stretch(before: Stretch, after: Stretch, buffers: [Read?], n
       }
   }
 
-  claim after.is_in(buffers.with_item_at(next.buffer, next.block))
+  claim after.is_in(buffers.with_item_at(next.buffer, if count > 0 { next.block } else { none }))
 }
 
 proof fn release_keeps_stretch(before: Stretch, after: Stretch, buffers: [Read?]) {
@@ -271,4 +318,40 @@ spec fn Supply.only_read_since(self, before: Supply<T, K>) -> Bool {
     and every run in 0..@fronts.size {
       if @forecaster.is_starving(run) { before.forecaster.is_starving(run) }
     }
+}
+
+// A run only grows beyond its full blocks, so the one that's being merged keeps its size.
+proof fn current_blocks_stay<T: Owned, K: Ordered + Copy + Owned>(
+  before: Supply<T, K>,
+  after: Supply<T, K>,
+) {
+  require every run in 0..before.fronts.size { before.has_current_block(run) }
+  require plan.have_grown(after.history().runs, before.history().runs)
+  require after.setup == before.setup, after.fronts.size == before.fronts.size
+  claim every run in 0..before.fronts.size {
+    if after.fronts[run] == before.fronts[run] { after.block_end(run) == before.block_end(run) }
+  }
+
+  prove every run in 0..before.fronts.size {
+    if before.history().runs[run].is_open() {
+      before.fronts[run] + before.setup.block_records <= before.history().runs[run].records
+    }
+  } by {
+    prove before.has_current_block(run)
+  }
+}
+
+proof fn block_can_still_empty<T: Owned, K: Ordered + Copy + Owned>(
+  before: Supply<T, K>,
+  after: Supply<T, K>,
+  run: Size,
+) {
+  require every other in 0..before.fronts.size { before.has_current_block(other) }
+  require before.can_empty(run), after.history().extends(before.history())
+  require after.setup == before.setup, after.fronts == before.fronts
+  claim after.block_end(run) == before.block_end(run) and after.can_empty(run)
+
+  current_blocks_stay(before, after)
+  history.settled_for_good(before.last_of_block(run), before.history(), after.history())
+  prove after.last_of_block(run) == before.last_of_block(run)
 }

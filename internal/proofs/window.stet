@@ -318,7 +318,7 @@ spec fn is_loaded_to<K: Ordered + Owned>(
   require 0 <= run < known.tags.size, run < known.runs.size
 
   tags = known.tags[run]
-  tags.size == known.runs[run].records
+  not known.may_have_more(run)
     or (horizon is some(limit) and tags.size > 0 and not tags[tags.size - 1].precedes(limit.last))
 }
 

@@ -1,7 +1,7 @@
 # Notes
 
 ## Open questions about the spec
-None.
+- **Is a disk of 2^61 ns a valid setup?** The ticket for runs with no length says that the setup stays as it was, when a disk's time stopped at 2^56 ns, but has a case with such a disk. We take the case to be right, so `Positive` now goes up to the largest Int, in all three ways of merging.
 
 ## Rules that must always hold
 1. Every record that the reader gave or counted comes out exactly once, in order of key, and nothing else comes out. Equal keys come out by run number, and within a run in the order that they had.
@@ -21,7 +21,7 @@ None.
 - A run is starving if it has blocks left on disk and holds no buffer, either loaded or being read into. One spare buffer is kept back for each starving run, even while its disk is busy.
 - A free disk isn't left idle for a more urgent run on a busy disk, unless that run is starving.
 - Plain double buffering gives each run two buffers of its own. A buffer is sent for refilling as soon as it's empty, and each disk serves its requests in the order that they came. At the start, it reads its runs' first blocks, and then their second ones.
-- A disk takes the same time for every block, even a run's short last one. Taking the output takes no simulated time.
+- A disk takes the same time for every block, even a run's short last one, and that may be anything that the clock can count. Taking the output takes no simulated time.
 - Merging starts when every run has its first block. When a block empties, it waits for that run's next one.
 - Disks that finish at the same instant are all free before any spare buffer is handed out, and a buffer that empties at that instant is spare by then.
 - A run whose length is given as 0 needs no buffer, and is never read.

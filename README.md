@@ -29,15 +29,66 @@ This prints `[1, 2]` to `[11, 12]`, and stalls of 0 ns and 200 ns.
 | Call | What it merges |
 |-|-|
 | `merge_lists(lists, setup, key, emit)` | Runs that are in memory. They're dealt out to the disks in turn. |
-| `merge(runs, setup, blank, key, read, emit)` | Runs of any size, from anywhere. Each `Run` gives its length and its disk, and your `read` fills one buffer at a time. demo/files.stet does that with real files. |
+| `merge(runs, setup, blank, key, read, emit)` | Runs of any size, from anywhere. Each `Run` gives its length and its disk, and your `read` fills one buffer at a time. |
+| `merge_streams(runs, setup, blank, key, read, emit)` | The same, but each `Stream` may leave out its length, and your `read` returns how many records it gave. demo/files.stet does that with real files and pipes. |
 
 - A record is any type that can be copied, and a key is any that can also be ordered. Neither may borrow, so use `Text` and not `Str`. Each key is made at least twice, so numbers and tuples of numbers are the fastest.
 - Equal keys come out by run number, and keep their order within a run.
-- Both calls return a `Report`, with a `Timing` for each policy: the wait at startup, the count, total and longest of the stalls after that, and the elapsed time.
-- They fail with a `SetupError` before anything is read, or with `Unsorted` when a block that's out of order is loaded. A failure of `read` or `emit` is passed on. After a failure, throw away what was emitted.
-- Memory for `buffers` blocks, and one more for the output, is allocated at the start. `merge` fills it with copies of `blank`, so keep that small, and `merge_lists` with copies of your records in turn. Each run takes a few hundred bytes more.
+- Each call returns a `Report`, with a `Timing` for each policy: the wait at startup, the count, total and longest of the stalls after that, and the elapsed time.
+- They fail with a `SetupError` before anything is read (but see below for a missing length), or with `Unsorted` when a block that's out of order is loaded. A failure of `read` or `emit` is passed on. After a failure, throw away what was emitted.
+- Memory for `buffers` blocks, and one more for the output, is allocated at the start. `merge` and `merge_streams` fill it with copies of `blank`, so keep that small, and `merge_lists` with copies of your records in turn. Each run takes a few hundred bytes more.
+- A pool that's too large for memory isn't refused: it stops the program. Every buffer is as long as the longest block, so one long run among many short ones makes them all large.
 - A large merge also keeps scratch space: about 65,000 keys, or up to 170 for each run if that's more, with 8 bytes beside each. It also samples about one loaded key in a hundred, with their positions.
 - A large merge compares keys on several cores, and `STET_CORES=1` keeps it to one. `key`, `read` and `emit` are only called on your own thread, and `read` and `emit` in the same order on any machine.
+
+## Runs whose lengths aren't known
+This merges the sorted lines of the files or pipes that are named on its command line, and reads each just once.
+
+```stet
+import io
+import local/forecast_merge { Setup, Stream, merge_streams }
+
+data NotText { input: Text }
+
+// Fills `into` from the front, and returns how many lines it put there.
+fn read_lines(edit input: io.Reader, edit into: [Text]) -> Int {
+  for count, edit line in into {
+    bytes = input.read_line() else return count  // A short count ends the run.
+    line = bytes.into_text() else fail NotText { input: input.name }
+  }
+
+  into.size
+}
+
+fn main() {
+  var inputs = Env.args().map(path => io.reader("{path}"))
+
+  // A run whose length you do know can give it, as in `Stream { disk: 0, records: 500 }`.
+  runs = List.filled(inputs.size, Stream { disk: 0 })
+  setup = Setup {
+    buffers: 2 * runs.size,
+    block_records: 1024,
+    disk_read_ns: [100_000],
+    record_ns: 50,
+  }
+
+  _ = merge_streams(
+    runs,
+    setup,
+    "",
+    line => line,
+    (block, edit into) => read_lines(edit inputs[block.run], edit into),
+    lines => {
+      for line in lines { Console.print(line) }
+    },
+  )
+}
+```
+
+- A run with no length is offered a whole block each time. **Any smaller count ends it,** even 0, and it's never read again. So if a pipe has only part of a block ready, wait for the rest. Whatever lies beyond the count is ignored.
+- A run with a length has to fill the room that it's given. A count that's short for such a run, negative, or more than the room fails with `BadCount`, which gives the run and the count.
+- A run with no length that's empty, or ends on a full block, takes one more read to find its end. That takes a buffer and its disk's time under both policies, and the merge waits for it, even after the last record.
+- Every run with no length needs a buffer, even if it turns out empty. If any length is missing, all of the pool is allocated, and `:too_long` may come partway through.
 
 ## What forecasting gains
 `stet build demo/main.stet -o tmp/demo && tmp/demo` merges 200 runs with pools of several sizes. Part of what it prints:
@@ -63,35 +114,38 @@ bench/last_pass.stet times the last pass of an external sort: 500 runs on 8 disk
 | 40 million 64-byte log rows | 0.4 s | 0.7 s | 0.10 s | 98 MiB | 94 MiB |
 | 10 million rows keyed by text | 0.8 s | 1.1 s | 0.16 s | 119 MiB | about 95 MiB |
 
-Simulated disks that fall behind the merge leave shorter windows, and the 8-byte keys then take 1.1 s. In bench/main.stet, a plain merge of 500 runs with the standard Heap takes about six times as long as this package does.
+With `--no-lengths` it uses `merge_streams`, and takes about the same time and memory. Simulated disks that fall behind the merge leave shorter windows, and the 8-byte keys then take 1.1 s. In bench/main.stet, a plain merge of 500 runs with the standard Heap takes about six times as long as this package does.
 
 ## What's proved
-**The output.** When a merge succeeds, it has read all of every run, and `emit` has accepted each record exactly once and unchanged. They came in order of key, with ties by run number and then as they were in the run. This holds for the winner tree and for windows alike. The claim is on `run` in internal/whole_merge.stet, and internal/ledger.stet defines it as `Output.is_merge_of`.
+**The output.** When a merge succeeds, it has read every run to its end, and `emit` has accepted each record that `read` gave or counted, exactly once and unchanged, and nothing else. They came in order of key, with ties by run number and then as they were in the run. This holds for the winner tree and for windows alike. The claim is on `run` in internal/whole_merge.stet, and internal/ledger.stet defines it as `Output.is_merge_of`.
+
+**The ends of runs.** A run with no length ends at its first short count, and no run is read after its end, or at a place that has been read (`load` in internal/buffers.stet). `check_count` in internal/stream.stet refuses a count if and only if it can't be right.
 
 **The forecast.** Each read is for the run whose last loaded key is smallest, among those that have blocks left and whose disks are free. It takes its disk's time, and goes to a buffer that no run is using. A free disk with something to read is only left idle when there's no spare buffer beyond those kept for starving runs (`next_read` in internal/forecast.stet). The disks are run up to the merge's clock before a buffer is freed.
 
-**Starving runs.** A run is starving if it has blocks left to read and holds no buffer.
+**Starving runs.** A run is starving if it has blocks left to read, or an end to find, and holds no buffer.
 - There's always a spare buffer for every starving run, so read-ahead never takes the last one (internal/pool.stet).
-- The disks' time never moves on while a starving run's disk is free. A run that waits always has a read to wait for, and the wait ends, even with just one buffer for each run (internal/forecast.stet and internal/supply.stet).
+- The disks' time never moves on while a starving run's disk is free. A run that waits always has a read to wait for, and the wait ends, even with just one buffer for each run, wherever the runs end (internal/forecast.stet and internal/supply.stet).
 
 **The buffers.** They have room for at most `buffers` blocks. None is lost, made up or in two places at once, and no record is overwritten before it's merged.
 
-**Unsorted runs.** Loading a block fails with `Unsorted` if and only if its keys fall, either within it or from the run's block before. The check finds the block's first record that's at fault (`load` and `check_order` in internal/buffers.stet). No merge of an unsorted run succeeds.
+**Unsorted runs.** Loading a block fails with `Unsorted` if and only if the keys of the records that were counted fall, either within it or from the run's block before. The check finds the block's first record that's at fault (`load` and `check_order` in internal/buffers.stet). No merge of an unsorted run succeeds.
 
-**The clocks.** A setup is refused if and only if a run has no disk, there are too few buffers, or the reads and the merging would overflow the clock if done one after another. With any other, neither policy's clock can overflow. Each policy's elapsed time is its startup, plus its stalls, plus the time to merge every record.
+**The clocks.** A setup is refused at the start if and only if a run has no disk, there are too few buffers, or the reads and the merging would overflow the clock if done one after another. That counts one read for a run with no length. Each block of such a run is then refused as too long if and only if the reads and records that are known of would overflow it (`lengthen` in internal/forecast.stet). A merge with every length is never refused later, and none succeeds if its whole work would overflow. Neither policy's clock can overflow. Each policy's elapsed time is its startup, plus its stalls, plus the time to merge every record.
 
 ## Where the proofs stop
 - They're for the types and closures that this repository's demos, benchmarks and scripts use, whose keys are integers, a pair of integers, and text. Floats are only tested, and so is refusing a NaN.
-- They start from what `read` left in a buffer, and end at the slices that `emit` accepted. `Buffers.load` and `outlet.send` make those calls and note them for the proofs, so read those two functions as part of the claims.
-- They're about `whole_merge.run`. `merge` and `merge_lists` copy its timings to the `Report`, and `merge_lists` gives it a `read` of its own. Those steps are only tested.
+- They start from what `read` left in a buffer and the count that it answered, and end at the slices that `emit` accepted. `Buffers.load` and `outlet.send` make those calls and note them for the proofs, so read those two functions as part of the claims.
+- They're about `whole_merge.run`. The three calls describe the runs to it, give it a `read` that answers a count, and copy its timings to the `Report`. `merge_streams` passes each of your counts through `check_count`. Those steps are only tested.
 - They don't say that a merge of sorted runs succeeds, or that a failure reaches you unchanged. The merging code keeps checks of its indexes that would panic on a bug, and most of its inner loops aren't proved to end.
 - They assume that work on several threads gives the same result as on one, which Stet guarantees.
 
 ## What's only tested
-- **The stall times.** Both policies' figures, and every read, are compared with a slow model on generated merges (tests/). That includes waiting until a block has arrived, and how `merge_lists` deals its lists to the disks. Another test checks that one disk that keeps pace never stalls a merge of full blocks with two buffers a run, as Knuth showed.
-- **Failures of `read` and `emit`.** Each call in turn is made to fail, in both ways of merging. The merge has to make no further call, and pass the failure on.
+- **The stall times.** Both policies' figures, and every read, are compared with a slow model on generated merges (tests/). That includes waiting until a block has arrived, the read that finds a run's end and when its buffer is spare, and how `merge_lists` deals its lists to the disks. Another test checks that one disk that keeps pace never stalls a merge of full blocks with two buffers a run, as Knuth showed.
+- **Failures of `read` and `emit`.** Each call in turn is made to fail, in both ways of merging. The merge has to make no further call, and pass the failure on. Each read in turn also answers a bad count.
+- **That a merge with lengths missing is only too long when it has to be.** Generated merges are run with the slowest disks that fit the clock, and with disks a nanosecond slower.
 - **That windows look just like the winner tree.** They're compared on generated merges, for every read, slice, failure and time, in order. The sizes of the slices are tested too.
-- **All the memory that a merge takes.** test/memory.stet runs both ways of merging under a limit that's worked out from the figures above. tests/memory.tests does the same for `merge_lists`, with one record that's far larger than the rest.
-- **Real sizes and threads.** Two scripts in test/ check every record of a large merge, and test/importer.sh releases a program that uses the package.
+- **All the memory that a merge takes.** test/memory.stet runs both ways of merging under a limit that's worked out from the figures above. tests/memory.tests does the same for `merge_lists`, with one record that's far larger than the rest. test/no_lengths.stet merges runs with no lengths that are far larger than its limit.
+- **Real sizes and threads.** Three scripts in test/ check every record of a large merge, and test/pipes.sh gives the demo real pipes. test/importer.sh releases a program that uses the package, and then the example above that merges lines.
 
 That each run is sorted is checked at run time, as each block is loaded.

@@ -3,6 +3,7 @@
 # Its keys are floats, which those proofs don't cover. See internal/whole_merge.stet.
 set -e
 
+readme=$PWD/README.md
 work=$(mktemp -d)
 trap 'rm -rf "$work"' EXIT
 mkdir "$work/package"
@@ -26,3 +27,10 @@ STET
 stet add ../package local/forecast_merge
 stet release
 test "$(out/main)" = "[0.5, 1.5, 2.5]"
+
+# README.md's second example merges lines of text.
+awk '/^```/ { fence += 1; next } fence == 3' "$readme" > src/main.stet
+stet needs --fix
+stet release
+printf 'ant\ndog\n' > animals
+test "$(printf 'bee\ncat\nelk' | out/main animals /dev/null /dev/stdin | tr '\n' ' ')" = "ant bee cat dog elk "

@@ -110,6 +110,12 @@ internal fn Buffers.load<T: Owned, K: Ordered + Copy + Owned, E>(
     result.1 == if @last_count > 0 { @history.last_key(block.run) } else { none }
   }
 
+  claim if succeeds {
+    every run in 0..@inputs.size {
+      run == block.run or @history.last_key(run) == (old @history).last_key(run)
+    }
+  }
+
   // A block is only refused if what `fill` counted is out of order.
   claim if fails Unsorted(fault) {
     given = @records[buffer * @block_records..buffer * @block_records + @last_count]

@@ -235,6 +235,12 @@ fn Supply.start_read<T: Owned, K: Ordered + Copy + Owned, E>(
   }
 
   @forecaster.start_read(next, last_key)
+  prove @forecaster.pool.unread()[next.block.run] == 0
+    or @forecaster.last_key(next.block.run) == @history().last_key(next.block.run)
+  prove every run in 0..@fronts.size {
+    run == next.block.run or @forecaster.last_key(run) == before.forecaster.last_key(run)
+  }
+
   spec loaded = Assignment { ..next, block: Read { ..next.block, records: @memory.last_count } }
   prove every run in 0..@fronts.size { @stretch_of(run).is_in(@memory.blocks) } by {
     load_keeps_stretch(before.stretch_of(run), @stretch_of(run), before.memory.blocks, loaded)

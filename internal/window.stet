@@ -96,6 +96,7 @@ internal fn take_next<T: Owned, K: Ordered + Copy + Owned>(
     if is_within(tag, horizon) { known.is_settled(tag) }
   }
 
+  proof pieces_leave_no_gap(pieces, taken, horizon, known)
   count_taken<K>(pieces, edit runs, proof_only(known))
   pieces
 }

@@ -174,6 +174,34 @@ spec fn is_within<K: Ordered + Owned>(tag: Tag<K>, horizon: Horizon<K>?) -> Bool
   if horizon is some(limit) { not limit.last.precedes(tag) }
 }
 
+proof fn pieces_leave_no_gap<K: Ordered + Owned>(
+  pieces: [Piece],
+  taken: [Int],
+  horizon: Horizon<K>?,
+  known: History<K>,
+) {
+  require known.is_valid(), taken.size == known.tags.size, every count in taken { count >= 0 }
+  require every tag: Tag<K> {
+    if known.has(tag) {
+      hold(pieces, tag) == (tag.position >= taken[tag.run] and is_within(tag, horizon))
+    }
+  }
+
+  claim every tag: Tag<K> {
+    if known.has(tag) and hold(pieces, tag) {
+      every earlier in taken[tag.run]..tag.position { hold(pieces, known.tags[tag.run][earlier]) }
+    }
+  }
+
+  prove every tag: Tag<K> {
+    if known.has(tag) {
+      every earlier in 0..tag.position {
+        known.has(known.tags[tag.run][earlier]) and known.tags[tag.run][earlier].precedes(tag)
+      }
+    }
+  }
+}
+
 // Whether the pieces have every record that's within the horizon and not taken yet, as far as this
 // position of this run, and the bound is at the horizon if they've reached that.
 spec fn is_listed_to<K: Ordered + Owned>(

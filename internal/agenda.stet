@@ -123,7 +123,6 @@ internal fn Agenda.new(runs: [Extent], disks: Size) -> Agenda<K> {
     .map(run => if runs[run].needs_reading() { Forecast<K> { last_key: none, run } } else { none })
   var waiting = List.filled(disks, Queue<K>.new())
   for number, run in runs {
-    invariant waiting.size == disks
     invariant every disk, queue in waiting {
       every forecast: Forecast<K> {
         queue.has(forecast)

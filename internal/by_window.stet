@@ -132,7 +132,6 @@ fn Sink.merge_window<T: Copy + Owned, K: Ordered + Copy + Owned, E>(
   proof {
     pieces_span_window(pieces, @ledger.taken, to, known)
     ready_to_merge(supply, key)
-    window.unmerged_pieces_are_in_memory(pieces, known, supply, key)
   }
 
   prove @ledger.taken.sum() < to.sum()

@@ -62,7 +62,6 @@ internal fn DoubleBuffering.start(edit self) {
   spec work_ns = @job.work_left_ns(@timing)
   var startup_ns = 0
   for run in 0..@pairs.size {
-    invariant are_for(@job, @disks, @pairs) and has_room(@job, @disks, @pairs, work_ns)
     invariant 0 <= startup_ns <= @job.latest_ns(unread(@pairs), work_ns)
 
     ready_ns = queue_read(edit @disks, edit @pairs, run, 0, @job, proof_only(work_ns)) else continue
@@ -70,7 +69,6 @@ internal fn DoubleBuffering.start(edit self) {
   }
 
   for run in 0..@pairs.size {
-    invariant are_for(@job, @disks, @pairs) and has_room(@job, @disks, @pairs, work_ns)
     invariant startup_ns <= @job.latest_ns(unread(@pairs), work_ns)
 
     @pairs[run].next_ready_ns =

@@ -230,7 +230,6 @@ internal fn Forecaster.start_read(edit self, next: Assignment, take last_key: K?
 
   proof plan.one_block_fewer(@setup, @runs, unread, @pool.unread(), run)
   prove @pool.unread() == unread.with_item_at(run, unread[run] - 1)
-  prove @pool.unread().sum() == unread.sum() - 1
   mark_busy(
     edit @busy_disks,
     BusyDisk { disk, until_ns: next.block.end_ns },
@@ -316,6 +315,7 @@ internal fn Forecaster.finish_read(edit self) {
     and @steps_left() < (old self).steps_left()
   claim if (old self).is_behind() { @now_ns <= @timing.elapsed_ns }
 
+  // A run waits for a block or a probe that its disk is reading, or starves behind another's read.
   prove every run in 0..@runs.size {
     if @is_waiting_for(run) { not @agenda.is_free[@runs[run].disk] }
   }
@@ -354,7 +354,6 @@ fn Forecaster.move_to(edit self, now_ns: Int) {
     }
 
     invariant lists_probes(@probes, @pool.probing(), @agenda.runs, @agenda.is_free)
-    invariant @pool.has_same_chains(old @pool)
     invariant @busy_disks.size < old @busy_disks.size or identical(@busy_disks, old @busy_disks)
     decreases @busy_disks.size
 

@@ -284,8 +284,6 @@ internal proof fn lengthening_adds_time(job: Job, run: Size, found: Extent) {
   require run < job.runs.size
   claim job.with_run(run, found).serial_ns()
     == job.serial_ns() - job.setup.time_of(job.runs[run]) + job.setup.time_of(found)
-
-  one_run_differs(job.setup, job.runs, job.with_run(run, found).runs, run)
 }
 
 // A longer run adds as much to what's left to do as to the whole job.

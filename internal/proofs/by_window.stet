@@ -136,9 +136,4 @@ proof fn all_blocks_emptied<T: Owned, K: Ordered + Copy + Owned>(
   claim plan.have_ends(supply.history().runs)
 
   ready_to_merge(supply, key)
-  prove every run, count in taken {
-    supply.fronts[run] == count and not supply.history().runs[run].is_open()
-  } by {
-    prove supply.has_current_block(run)
-  }
 }

@@ -39,9 +39,7 @@ internal proof fn take_all<K: Ordered + Owned>(
   so_far = ledger.after_all(tags[..count])
   take_all(ledger, tags[..count], history)
   rest_are_next(ledger, so_far, tags, count, history)
-  unfold so_far.are_next(tags[count..], history)
   take_next(so_far, tags[count], history)
-  prove so_far.after(tags[count]).adds([tags[count]], so_far)
   adds_up(ledger, so_far, so_far.after(tags[count]), tags[..count], [tags[count]])
 }
 
@@ -96,18 +94,6 @@ internal proof fn within_total<K: Ordered + Owned>(ledger: Ledger<K>, history: H
   claim ledger.tags.size <= plan.total_records(history.runs)
 }
 
-proof fn counts_within_total(counts: [Int], runs: [plan.Extent]) {
-  require counts.size == runs.size, every run, count in counts { count <= runs[run].records }
-  claim counts.sum() <= plan.total_records(runs)
-  claim if every run, count in counts { count == runs[run].records } {
-    counts.sum() == plan.total_records(runs)
-  }
-
-  if runs.size > 0 {
-    counts_within_total(counts[..runs.size - 1], runs[..runs.size - 1])
-  }
-}
-
 internal proof fn finish<T: Owned, K: Ordered + Owned>(
   ledger: Ledger<K>,
   history: History<K>,
@@ -121,8 +107,6 @@ internal proof fn finish<T: Owned, K: Ordered + Owned>(
   claim ledger.output(records).is_merge_of(inputs, key)
   claim ledger.tags.size == plan.total_records(history.runs)
 
-  counts_within_total(ledger.taken, history.runs)
-  unfold ledger.is_valid(history)
   spec origins = ledger.output(records).origins
 
   prove every run, input in inputs {

@@ -585,8 +585,6 @@ proof fn all_is_merged<K: Ordered>(groups: [Group], edges: [Size], keys: [K], or
   require is_merged_from(0, groups, edges, keys, order)
   claim is_order_of(keys, order)
 
-  prove has_run(keys, order, 0, 0, keys.size)
-
   run = order[..keys.size]
   prove every index in 0..keys.size {
     any at in 0..keys.size { order[at] == index }

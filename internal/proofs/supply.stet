@@ -331,14 +331,6 @@ proof fn current_blocks_stay<T: Owned, K: Ordered + Copy + Owned>(
   claim every run in 0..before.fronts.size {
     if after.fronts[run] == before.fronts[run] { after.block_end(run) == before.block_end(run) }
   }
-
-  prove every run in 0..before.fronts.size {
-    if before.history().runs[run].is_open() {
-      before.fronts[run] + before.setup.block_records <= before.history().runs[run].records
-    }
-  } by {
-    prove before.has_current_block(run)
-  }
 }
 
 proof fn block_can_still_empty<T: Owned, K: Ordered + Copy + Owned>(
@@ -351,7 +343,5 @@ proof fn block_can_still_empty<T: Owned, K: Ordered + Copy + Owned>(
   require after.setup == before.setup, after.fronts == before.fronts
   claim after.block_end(run) == before.block_end(run) and after.can_empty(run)
 
-  current_blocks_stay(before, after)
   history.settled_for_good(before.last_of_block(run), before.history(), after.history())
-  prove after.last_of_block(run) == before.last_of_block(run)
 }

@@ -192,14 +192,6 @@ proof fn pieces_leave_no_gap<K: Ordered + Owned>(
       every earlier in taken[tag.run]..tag.position { hold(pieces, known.tags[tag.run][earlier]) }
     }
   }
-
-  prove every tag: Tag<K> {
-    if known.has(tag) {
-      every earlier in 0..tag.position {
-        known.has(known.tags[tag.run][earlier]) and known.tags[tag.run][earlier].precedes(tag)
-      }
-    }
-  }
 }
 
 // Whether the pieces have every record that's within the horizon and not taken yet, as far as this

@@ -1,11 +1,11 @@
 # Notes
 
 ## Open questions about the spec
-- **Is a disk of 2^61 ns a valid setup?** The ticket for runs with no length says that the setup stays as it was, when a disk's time stopped at 2^56 ns, but has a case with such a disk. We take the case to be right, so `Positive` now goes up to the largest Int, in all three ways of merging.
+- **What if a disk has more runs than its limit of buffers?** The merge needs a block of every unfinished run at once, so passing that disk over, as the ticket says to, would leave it waiting for ever. Rule 3 outranks the ticket, which also says that a limit never changes the output. So a starving run is read even at the limit, and such a disk goes over it, with one buffer for each run. The other choice is to refuse the setup.
 
 ## Rules that must always hold
 1. Every record that the reader gave or counted comes out exactly once, in order of key, and nothing else comes out. Equal keys come out by run number, and within a run in the order that they had.
-2. A spare buffer goes to the run that's forecast to empty first, among those whose disks are free.
+2. A spare buffer goes to the run that's forecast to empty first, among those whose disks are free and aren't passed over for the limit.
 3. Read-ahead never takes the last buffer from a starving run, so one buffer for each run is enough to finish, wherever the runs end.
 4. The merge never uses more buffers than it was given, and never overwrites a record that it hasn't merged yet. Its memory doesn't grow with the runs' lengths.
 5. The stall times are those of the simulated disks, each of which reads one block at a time, and the two policies are timed on the same work.
@@ -15,19 +15,29 @@
 9. A failure of `read` or `emit` ends the merge at once, and is passed on.
 10. A program that imports the package can be released without proving the package's claims for its own types. So no `pub` function has a `proved require`.
 11. No block is read twice, and once a run has ended, it's never read again.
+12. A limit on a disk's buffers changes when blocks are read, and never the merged records or their order.
+13. With no limit, or one as large as the pool, no disk is passed over for a buffer that it could have had. Leaving the limit out costs no speed.
 
 ## Other rules
 - Each run is on one disk. A run that hasn't loaded a block yet is forecast before all that have, and ties go to the lower run number.
 - A run is starving if it has blocks left on disk and holds no buffer, either loaded or being read into. One spare buffer is kept back for each starving run, even while its disk is busy.
 - A free disk isn't left idle for a more urgent run on a busy disk, unless that run is starving.
 - Plain double buffering gives each run two buffers of its own. A buffer is sent for refilling as soon as it's empty, and each disk serves its requests in the order that they came. At the start, it reads its runs' first blocks, and then their second ones.
-- A disk takes the same time for every block, even a run's short last one, and that may be anything that the clock can count. Taking the output takes no simulated time.
+- A disk takes the same time for every block, even a run's short last one. Taking the output takes no simulated time.
+- A disk may take any time that the clock can count, from 1 ns to the largest Int, in all three ways of merging.
 - Merging starts when every run has its first block. When a block empties, it waits for that run's next one.
 - Disks that finish at the same instant are all free before any spare buffer is handed out, and a buffer that empties at that instant is spare by then.
 - A run whose length is given as 0 needs no buffer, and is never read.
 - A key that holds a NaN counts as out of order.
 - A merge fails as too long if, and only if, its reads and its merging, done one after another, would overflow a 64-bit count of nanoseconds. If every length is given, that's before anything is read.
 - A pool that's too large for memory isn't refused. It's all allocated at the start, and the program stops if it doesn't fit.
+
+### The limit on a disk's buffers
+- A setup may give the most buffers that any one disk's runs may hold between them. It's one number for all the disks, at least 1, and applies to all three ways of merging. Double buffering ignores it.
+- A buffer counts against its disk from the moment that its read starts until it's spare again, even if the read gives no records.
+- A disk at its limit is passed over, as a busy one is, unless one of its runs is starving. If no other disk has a run to read, the buffer stays spare.
+- The disk is back in the choice at the instant that a buffer's becoming spare takes it below the limit, or leaves one of its runs starving.
+- No setup is refused for its limit, and a limit doesn't shrink the pool that's allocated.
 
 ### Runs with no length
 - Such a run is offered a whole block each time. Any smaller count ends it, and whatever lies beyond the count is ignored.

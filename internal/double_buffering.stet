@@ -27,7 +27,7 @@ pub type DoubleBuffering {
   claim @timing.elapsed_ns <= @job.latest_ns(unread(@pairs), @job.work_left_ns(@timing))
 
 internal fn DoubleBuffering.new(runs: [Extent], setup: Setup) -> DoubleBuffering {
-  proved require setup.can_merge(runs)
+  proved require setup.allows(runs)
   claim never panics
   claim result.job == Job { runs, setup } and result.timing == Timing {}
 

@@ -57,7 +57,7 @@ pub type Forecaster<K: Ordered + Copy + Owned> {
   claim every method except [lengthen] { @runs == old @runs }
 
 internal fn Forecaster.new(runs: [Extent], setup: Setup) -> Forecaster<K> {
-  proved require setup.can_merge(runs) and every run in runs { setup.has_full_blocks(run) }
+  proved require setup.allows(runs) and every run in runs { setup.has_full_blocks(run) }
   claim result.runs == runs and result.setup == setup and result.timing == Timing {}
   claim every number, run in runs {
     result.pool.unread()[number] == setup.reads_of(run)
@@ -123,7 +123,7 @@ internal fn Forecaster.next_read(self) -> Assignment? {
       and block.records > 0
       and block.start_ns == @now_ns
       and block.end_ns == @now_ns + @setup.disk_read_ns[file.disk]
-      and block.end_ns <= @latest_ns() + @setup.block_ns(file)
+      and block.end_ns <= @latest_ns() + @setup.read_ns(file)
       and @pool.offer(block.run) == buffer
       and buffer < @setup.buffers
       and every buffers in @pool.held() { not buffers.has(buffer) }
@@ -146,7 +146,7 @@ internal fn Forecaster.next_read(self) -> Assignment? {
   prove first_record <= (@setup.reads_of(file) - 1) * @setup.block_records <= file.records
   var records: Size = @setup.block_records
   if file.end is :known { records = min(records, file.records - first_record) }
-  prove @latest_ns() + @setup.block_ns(file) <= @serial_ns
+  prove @latest_ns() + @setup.read_ns(file) <= @serial_ns
   end_ns = @now_ns + @setup.disk_read_ns[file.disk]
   Assignment { block: Read { run, first_record, records, start_ns: @now_ns, end_ns }, buffer }
 }
@@ -394,7 +394,7 @@ internal spec fn Forecaster.is_due(self, next: Assignment) -> Bool {
   run = next.block.run
   @agenda.first() == run
     and @pool.offer(run) == next.buffer
-    and next.block.end_ns == @now_ns + @setup.block_ns(@runs[run])
+    and next.block.end_ns == @now_ns + @setup.read_ns(@runs[run])
 }
 
 // Whether the run has blocks left to read, on a disk that's free.

@@ -78,10 +78,52 @@ SetupError is Shown {
   }
 }
 
-// Importers can ask these of runs that have lengths.
-pub fn Setup.blocks_in(self, run: Run) -> Size { @blocks_of(extent_of(run)) }
-pub fn Setup.check(self, runs: [Run]) fails SetupError { check(self, runs.map(extent_of)) }
-pub fn Setup.fitted_to(self, runs: [Run]) -> Setup { fitted(self, runs.map(extent_of)) }
+// A setup's `pub` methods are for importers, who may rely on their claims. They take runs that have
+// lengths, and the `internal` ones below take extents.
+pub fn Setup.blocks_in(self, run: Run) -> Size {
+  claim (result - 1) * @block_records < run.records <= result * @block_records
+
+  @blocks_of(extent_of(run))
+}
+
+pub fn Setup.check(self, runs: [Run]) fails SetupError {
+  claim succeeds == @can_merge(runs)
+
+  proof extents_are_allowed_alike(self, runs)
+  check(self, runs.map(extent_of))
+}
+
+pub fn Setup.fitted_to(self, runs: [Run]) -> Setup {
+  claim if @can_merge(runs) { result.can_merge(runs) }
+  claim result.buffers <= @buffers and result.block_records <= @block_records
+  claim result.disk_read_ns == @disk_read_ns and result.record_ns == @record_ns
+  claim every run in runs { result.blocks_in(run) == @blocks_in(run) }
+
+  fitted_setup = fitted(self, runs.map(extent_of))
+  proof {
+    extents_are_allowed_alike(self, runs)
+    extents_are_allowed_alike(fitted_setup, runs)
+  }
+
+  fitted_setup
+}
+
+pub spec fn Setup.can_merge(self, runs: [Run]) -> Bool {
+  (every run in runs { run.disk < @disk_read_ns.size })
+    and @buffers >= runs.count(run => run.records > 0)
+    and @serial_ns(runs) <= Int.max_value()
+}
+
+// How long all of the reads and the merging would take, one after another.
+pub spec fn Setup.serial_ns(self, runs: [Run]) -> Int {
+  runs.sum(run => @blocks_in(run) * @block_ns(run) + run.records * @record_ns)
+}
+
+pub spec fn Setup.block_ns(self, run: Run) -> Int { Int(@disk_read_ns.get(run.disk) else 1) }
+
+proof fn extents_are_allowed_alike(setup: Setup, runs: [Run]) {
+  claim setup.allows(runs.map(extent_of)) == setup.can_merge(runs)
+}
 
 internal fn Setup.blocks_of(self, run: Extent) -> Size {
   claim (result - 1) * @block_records < run.records <= result * @block_records
@@ -97,7 +139,7 @@ internal fn Setup.reads_of(self, run: Extent) -> Size {
 }
 
 internal fn check(setup: Setup, runs: [Extent]) fails SetupError {
-  claim succeeds == setup.can_merge(runs)
+  claim succeeds == setup.allows(runs)
 
   if runs.find_where(run => run.disk >= setup.disk_read_ns.size) is some(run) {
     fail :no_such_disk(run)
@@ -112,11 +154,15 @@ internal fn check(setup: Setup, runs: [Extent]) fails SetupError {
 // Returns none if it would overflow the clock.
 internal fn Setup.total_ns(self, runs: [Extent]) -> Int? {
   proved require every run in runs { run.disk < @disk_read_ns.size }
-  claim if result is some(ns) { ns == @serial_ns(runs) } else { @serial_ns(runs) > Int.max_value() }
+  claim if result is some(ns) {
+    ns == @time_of_all(runs)
+  } else {
+    @time_of_all(runs) > Int.max_value()
+  }
 
   var serial_ns: i128 = 0
   for _done, run in runs {
-    invariant serial_ns == @serial_ns(runs[.._done]) and serial_ns <= Int.max_value()
+    invariant serial_ns == @time_of_all(runs[.._done]) and serial_ns <= Int.max_value()
 
     serial_ns += @run_ns(run)
     if serial_ns > Int.max_value() { return none }
@@ -135,7 +181,7 @@ internal fn Setup.run_ns(self, run: Extent) -> i128 {
 
 // Leaves out room that these runs could never fill. That saves memory, and changes no read or time.
 internal fn fitted(setup: Setup, runs: [Extent]) -> Setup {
-  claim if setup.can_merge(runs) { result.can_merge(runs) }
+  claim if setup.allows(runs) { result.allows(runs) }
   claim result.buffers <= setup.buffers and result.block_records <= setup.block_records
   claim result.disk_read_ns == setup.disk_read_ns and result.record_ns == setup.record_ns
   claim every run in runs { result.blocks_of(run) == setup.blocks_of(run) }
@@ -155,10 +201,10 @@ internal fn fitted(setup: Setup, runs: [Extent]) -> Setup {
   fitted_setup
 }
 
-internal spec fn Setup.can_merge(self, runs: [Extent]) -> Bool {
+internal spec fn Setup.allows(self, runs: [Extent]) -> Bool {
   (every run in runs { run.disk < @disk_read_ns.size })
     and @buffers >= runs.count(run => run.needs_reading())
-    and @serial_ns(runs) <= Int.max_value()
+    and @time_of_all(runs) <= Int.max_value()
 }
 
 internal spec fn Setup.has_full_blocks(self, run: Extent) -> Bool {
@@ -173,22 +219,20 @@ internal spec fn Setup.lengthens(self, before: Extent, after: Extent) -> Bool {
 }
 
 // How long all of the reads and the merging would take, one after another.
-internal spec fn Setup.serial_ns(self, runs: [Extent]) -> Int { runs.sum(run => @time_of(run)) }
+internal spec fn Setup.time_of_all(self, runs: [Extent]) -> Int { runs.sum(run => @time_of(run)) }
 
 internal spec fn Setup.time_of(self, run: Extent) -> Int {
-  @reads_of(run) * @block_ns(run) + run.records * @record_ns
+  @reads_of(run) * @read_ns(run) + run.records * @record_ns
 }
 
-internal spec fn Setup.block_ns(self, run: Extent) -> Int {
-  Int(@disk_read_ns.get(run.disk) else 1)
-}
+internal spec fn Setup.read_ns(self, run: Extent) -> Int { Int(@disk_read_ns.get(run.disk) else 1) }
 
 // How long it takes to read this many blocks of each run, one after another.
 internal spec fn Setup.reading_ns(self, runs: [Extent], blocks: [Size]) -> Int {
   claim result >= 0
 
   last = runs.last() else return 0
-  @reading_ns(runs[..runs.size - 1], blocks) + (blocks.get(runs.size - 1) else 0) * @block_ns(last)
+  @reading_ns(runs[..runs.size - 1], blocks) + (blocks.get(runs.size - 1) else 0) * @read_ns(last)
 }
 
 internal spec fn total_records(runs: [Extent]) -> Int { runs.sum(run => run.records) }
@@ -196,7 +240,7 @@ internal spec fn total_records(runs: [Extent]) -> Int { runs.sum(run => run.reco
 internal proof fn time_is_reading_and_merging(setup: Setup, runs: [Extent], blocks: [Size]) {
   require blocks.size >= runs.size,
     every number, run in runs { blocks[number] == setup.reads_of(run) }
-  claim setup.serial_ns(runs)
+  claim setup.time_of_all(runs)
     == setup.reading_ns(runs, blocks) + total_records(runs) * setup.record_ns
 
   if runs.size > 0 {
@@ -214,7 +258,7 @@ internal proof fn one_block_fewer(
   require run < before.size, after.size == before.size, after[run] == before[run] - 1
   require every other in 0..before.size { other == run or after[other] == before[other] }
   claim setup.reading_ns(runs, before)
-    == setup.reading_ns(runs, after) + if run < runs.size { setup.block_ns(runs[run]) } else { 0 }
+    == setup.reading_ns(runs, after) + if run < runs.size { setup.read_ns(runs[run]) } else { 0 }
 
   if runs.size > 0 {
     one_block_fewer(setup, runs[..runs.size - 1], before, after, run)
@@ -224,7 +268,7 @@ internal proof fn one_block_fewer(
 proof fn same_blocks_take_same_time(a: Setup, b: Setup, runs: [Extent]) {
   require a.disk_read_ns == b.disk_read_ns, a.record_ns == b.record_ns
   require every run in runs { a.blocks_of(run) == b.blocks_of(run) }
-  claim a.serial_ns(runs) == b.serial_ns(runs)
+  claim a.time_of_all(runs) == b.time_of_all(runs)
 
   if runs.size > 0 { same_blocks_take_same_time(a, b, runs[..runs.size - 1]) }
 }
@@ -249,7 +293,7 @@ proof fn same_disks_take_same_time(setup: Setup, a: [Extent], b: [Extent], block
 proof fn one_run_differs(setup: Setup, before: [Extent], after: [Extent], run: Size) {
   require before.size == after.size
   require every other in 0..before.size { other == run or after[other] == before[other] }
-  claim setup.serial_ns(after) - setup.serial_ns(before)
+  claim setup.time_of_all(after) - setup.time_of_all(before)
     == if run < before.size { setup.time_of(after[run]) - setup.time_of(before[run]) } else { 0 }
   claim total_records(after) - total_records(before)
     == if run < before.size { after[run].records - before[run].records } else { 0 }
@@ -272,7 +316,7 @@ internal spec fn Job.latest_ns(self, unread_blocks: [Size], work_ns: Int) -> Int
   @serial_ns() - @setup.reading_ns(@runs, unread_blocks) - work_ns
 }
 
-internal spec fn Job.serial_ns(self) -> Int { @setup.serial_ns(@runs) }
+internal spec fn Job.serial_ns(self) -> Int { @setup.time_of_all(@runs) }
 
 internal spec fn Job.with_run(self, number: Size, run: Extent) -> Job {
   require number < @runs.size

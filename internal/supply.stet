@@ -30,7 +30,7 @@ internal fn Supply.start<T: Copy + Owned, K: Ordered + Copy + Owned, E>(
   key: pure fn(T) -> K,
   read: fn(Read, edit [T]) -> Size fails E,
 ) -> Supply<T, K> fails E | SetupError | Unsorted {
-  proved require setup.can_merge(runs) and plan.are_unread(runs)
+  proved require setup.allows(runs) and plan.are_unread(runs)
   claim if plan.have_ends(runs) { never fails SetupError(_) }
   claim if succeeds {
     result.is_fresh(key) and result.setup == setup and plan.have_grown(result.history().runs, runs)

@@ -55,9 +55,9 @@ pub fn run<T: Copy + Owned, K: Ordered + Copy + Owned, E>(
   }
 
   // Only an open run can make a setup that passed its check turn out too long.
-  claim if not setup.can_merge(runs) { fails SetupError(_) }
-  claim if setup.can_merge(runs) and plan.have_ends(runs) { never fails SetupError(_) }
-  claim if succeeds { setup.serial_ns(result.runs) <= Int.max_value() }
+  claim if not setup.allows(runs) { fails SetupError(_) }
+  claim if setup.allows(runs) and plan.have_ends(runs) { never fails SetupError(_) }
+  claim if succeeds { setup.time_of_all(result.runs) <= Int.max_value() }
 
   plan.check(setup, runs)
   var supply = Supply<T, K>.start(runs, plan.fitted(setup, runs), blanks, key, read)

@@ -61,8 +61,9 @@ fn Queue.pop(edit self) -> Forecast<K>? {
 }
 
 pub type Agenda<K: Ordered + Copy + Owned> {
-  candidates: Queue<K>,     // The most urgent run of each free disk.
+  candidates: Queue<K>,  // The most urgent run of each free disk that isn't passed over.
   waiting: List<Queue<K>>,  // Each disk's other runs.
+  pub readonly is_passed_over: List<Bool>,  // Whether each disk is free, but out of the choice.
   pub readonly runs: ProofOnly<List<Extent>>,
   pub readonly forecasts: ProofOnly<List<Forecast<K>?>>,  // None for a run with nothing to read.
   pub readonly is_free: ProofOnly<List<Bool>>,            // For each disk.
@@ -140,6 +141,7 @@ internal fn Agenda.new(runs: [Extent], disks: Size) -> Agenda<K> {
   var agenda = Agenda<K> {
     candidates: Queue<K>.new(),
     waiting,
+    is_passed_over: List.filled(disks, false),
     runs: proof_only(runs),
     forecasts: proof_only(forecasts),
     is_free: proof_only(List.filled(disks, false)),
@@ -155,7 +157,7 @@ internal fn Agenda.new(runs: [Extent], disks: Size) -> Agenda<K> {
   agenda
 }
 
-// The most urgent run on a free disk.
+// The most urgent run on a free disk that isn't passed over.
 internal fn Agenda.first(self) -> Size? {
   claim if result is some(run) {
     run < @runs.size and @is_free[@runs[run].disk] and @forecasts[run] is not none
@@ -195,4 +197,16 @@ internal fn Agenda.free_disk(edit self, disk: Size) {
 
   if @waiting[disk].pop() is some(first) { @candidates.push(first) }
   @is_free = proof_only(@is_free.with_item_at(disk, true))
+}
+
+// The disk has finished its read, but stays out of the choice.
+internal fn Agenda.pass_over(edit self, disk: Size) {
+  @is_passed_over[disk] = true
+  @is_free = proof_only(@is_free.with_item_at(disk, true))
+}
+
+// Puts a disk that was passed over back in the choice.
+internal fn Agenda.readmit(edit self, disk: Size) {
+  if @waiting[disk].pop() is some(first) { @candidates.push(first) }
+  @is_passed_over[disk] = false
 }

@@ -5,6 +5,7 @@ part proofs/forecast
 import ./agenda { Agenda, Forecast, is_sooner }
 import ./plan { Extent, Job, Setup, SetupError }
 import ./pool { Pool }
+import ./quota { Quota }
 import ./timing { Timing }
 
 // One block's read, and when its simulated disk was busy with it. `records` is the room that it
@@ -69,7 +70,11 @@ internal fn Forecaster.new(runs: [Extent], setup: Setup) -> Forecaster<K> {
   Forecaster {
     runs: runs.list(),
     setup,
-    pool: Pool(runs.map(run => setup.reads_of(run)), setup.buffers),
+    pool: Pool(
+      runs.map(run => setup.reads_of(run)),
+      setup.buffers,
+      setup.max_buffers_per_disk.map(limit => Quota(limit, runs, setup.disk_read_ns.size)),
+    ),
     agenda: Agenda<K>.new(runs, setup.disk_read_ns.size),
     busy_disks: Heap(),
     probes: List.filled(setup.disk_read_ns.size, none),
@@ -286,6 +291,9 @@ internal fn Forecaster.release(edit self, run: Size) {
   }
 
   @pool.release(run)
+  if @setup.max_buffers_per_disk is none { return }
+  disk = @runs[run].disk
+  if @agenda.is_passed_over[disk] and not @pool.bars(disk) { @agenda.readmit(disk) }
 }
 
 // Whether the run's next block, or its end, has yet to arrive.
@@ -358,7 +366,7 @@ fn Forecaster.move_to(edit self, now_ns: Int) {
     decreases @busy_disks.size
 
     if @probes[busy.disk].take() is some(run) { @pool.end_probe(run) }
-    @agenda.free_disk(busy.disk)
+    if @pool.bars(busy.disk) { @agenda.pass_over(busy.disk) } else { @agenda.free_disk(busy.disk) }
     @busy_disks.pop(finishes_sooner)
   }
 

@@ -64,6 +64,9 @@ pub data Setup {
   block_records: Size where it > 0,  // How many records a buffer holds, and a disk reads at once.
   disk_read_ns: List<Positive>,  // For each disk, the time to read a block, even a short one.
   record_ns: Size,  // The time to merge one record.
+  // The most buffers that any one disk's runs may hold between them, though each can always have
+  // one. Double buffering ignores it.
+  max_buffers_per_disk: Positive? = none,
 }
 
 pub type SetupError = too_few_buffers(Size) | no_such_disk(Size) | too_long
@@ -97,6 +100,7 @@ pub fn Setup.fitted_to(self, runs: [Run]) -> Setup {
   claim if @can_merge(runs) { result.can_merge(runs) }
   claim result.buffers <= @buffers and result.block_records <= @block_records
   claim result.disk_read_ns == @disk_read_ns and result.record_ns == @record_ns
+  claim result.max_buffers_per_disk == @max_buffers_per_disk
   claim every run in runs { result.blocks_in(run) == @blocks_in(run) }
 
   fitted_setup = fitted(self, runs.map(extent_of))
@@ -184,6 +188,7 @@ internal fn fitted(setup: Setup, runs: [Extent]) -> Setup {
   claim if setup.allows(runs) { result.allows(runs) }
   claim result.buffers <= setup.buffers and result.block_records <= setup.block_records
   claim result.disk_read_ns == setup.disk_read_ns and result.record_ns == setup.record_ns
+  claim result.max_buffers_per_disk == setup.max_buffers_per_disk
   claim every run in runs { result.blocks_of(run) == setup.blocks_of(run) }
   claim if any run in runs { run.end is not :known } { result == setup }
 

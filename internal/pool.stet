@@ -4,6 +4,8 @@
 // A probe is a read that gives no records, and so finds the end of a run that has no length. Its
 // buffer is kept beside the chain, because it's spare again as soon as the read ends.
 
+import ./quota { Quota }
+
 // A run's buffers, from the oldest to the newest. `first` and `last` mean nothing if it holds none.
 type Chain {
   unread_blocks: Size,
@@ -22,6 +24,7 @@ pub type Pool {
   next_in_chain: List<Size>,  // There's an item for each buffer.
   spare: List<Size>,
   starving: Size,
+  quota: Quota?,                    // With no limit, nothing is counted.
   holders: ProofOnly<List<Size?>>,  // The run that has each buffer, or none if it's spare.
 }
   // There's always a spare buffer for every starving run.
@@ -42,7 +45,7 @@ pub type Pool {
   // Following a chain's links gives its buffers in the order that it got them.
   claim every chain in @chains { chain.is_linked(@next_in_chain) }
 
-internal fn Pool.new(blocks_of_runs: [Size], buffers: Size) -> Pool {
+internal fn Pool.new(blocks_of_runs: [Size], buffers: Size, take quota: Quota? = none) -> Pool {
   require buffers >= blocks_of_runs.count(blocks => blocks > 0)
   claim result.next_in_chain.size == buffers and result.spare.size == buffers
   claim result.chains.map(chain => chain.unread_blocks) == blocks_of_runs
@@ -53,6 +56,7 @@ internal fn Pool.new(blocks_of_runs: [Size], buffers: Size) -> Pool {
     next_in_chain: List.filled(buffers, 0),
     spare: List.filled_by(buffers, buffer => buffer),
     starving: blocks_of_runs.count(blocks => blocks > 0),
+    quota,
     holders: proof_only(List.filled(buffers, none)),
   }
 }
@@ -60,6 +64,9 @@ internal fn Pool.new(blocks_of_runs: [Size], buffers: Size) -> Pool {
 internal fn Pool.unread_blocks(self, run: Size) -> Size { @chains[run].unread_blocks }
 
 internal fn Pool.is_probing(self, run: Size) -> Bool { @chains[run].probe is not none }
+
+// Whether the disk is at its limit, and has no starving run.
+internal fn Pool.bars(self, disk: Size) -> Bool { @quota is some(quota) and quota.bars(disk) }
 
 // The run's next block has turned out not to be its last.
 internal fn Pool.add_block(edit self, run: Size) {
@@ -132,6 +139,7 @@ internal fn Pool.give(edit self, run: Size) -> Size? {
   buffer = try @offer(run)
   _ = @spare.pop()
   edit chain = @chains[run]
+  if edit @quota is some(quota) { quota.add_buffer(run, chain.is_starving()) }
   if chain.held > 0 {
     @next_in_chain[chain.last] = buffer
   } else {
@@ -162,6 +170,7 @@ internal fn Pool.release(edit self, run: Size) {
   chain.first = @next_in_chain[chain.first]
   chain.held -= 1
   if chain.is_starving() { @starving += 1 }
+  if edit @quota is some(quota) { quota.remove_buffer(run, chain.is_starving()) }
 }
 
 // Takes the buffer that's on offer for the run's last read, which gives no records.
@@ -177,6 +186,7 @@ internal fn Pool.start_probe(edit self, run: Size) {
   buffer = @spare.pop() else panic("a buffer is on offer")
   edit chain = @chains[run]
   if chain.is_starving() { @starving -= 1 }
+  if edit @quota is some(quota) { quota.add_buffer(run, chain.is_starving()) }
   chain.unread_blocks = 0
   chain.probe = buffer
   @holders = proof_only(with_holder(@holders, buffer, run))
@@ -190,6 +200,7 @@ internal fn Pool.end_probe(edit self, run: Size) {
 
   buffer = @chains[run].probe.take() else panic("the run is probing")
   @spare.push(buffer)
+  if edit @quota is some(quota) { quota.remove_buffer(run, is_starving: false) }
   @holders = proof_only(with_holder(@holders, buffer, none))
 }
 

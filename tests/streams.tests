@@ -1,54 +1,9 @@
 // Worked examples of merges whose runs leave out their lengths.
 
-import forecast_merge {
-  BadCount, Read, Report, Run, Setup, Stream, Timing, Unsorted, merge, merge_streams,
-}
-
-// A read is its run, its first record, the count that was answered, its start and its end.
-data Seen { reads: List<(Int, Int, Int, Int, Int)> = [], output: List<Int> = [] }
-
-port Journal {
-  note_read(block: Read, count: Int)
-  note_slice(slice: [Int])
-}
-
-Seen is Journal {
-  fn note_read(edit self, block: Read, count: Int) {
-    @reads.push((block.run, block.first_record, count, block.start_ns, block.end_ns))
-  }
-
-  fn note_slice(edit self, slice: [Int]) { @output.extend(slice) }
-}
+import forecast_merge { BadCount, Run, Setup, Stream, Unsorted, merge, merge_streams }
+import ./journal { Journal, Seen, merge_keys, on_disks, timing }
 
 with Journal = Seen {}
-
-fn merge_keys(keys: [List<Int>], runs: [Stream], setup: Setup) -> Report {
-  merge_streams(
-    runs,
-    setup,
-    0,
-    n => n,
-    (block, edit into) => {
-      given = keys[block.run][block.first_record..].first_items(into.size)
-      into[..given.size].copy_from(given)
-      Journal.note_read(block, given.size)
-      given.size
-    },
-    slice => Journal.note_slice(slice),
-  )
-}
-
-fn on_disks(disks: [Size]) -> List<Stream> { disks.map(disk => Stream { disk }) }
-
-fn timing(
-  startup_ns: Int,
-  stalls: Int,
-  stall_ns: Int,
-  longest_stall_ns: Int,
-  elapsed_ns: Int,
-) -> Timing {
-  Timing { startup_ns, stalls, stall_ns, longest_stall_ns, elapsed_ns }
-}
 
 test "a run that ends on a full block takes one more read, which stalls the merge" {
   setup = Setup { buffers: 1, block_records: 2, disk_read_ns: [100], record_ns: 10 }

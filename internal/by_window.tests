@@ -169,6 +169,14 @@ test "they are the same for a fixed set of cases with lengths missing" {
   }
 }
 
+test "they are the same when each disk's buffers are limited" (seed: Int, limit: u8) {
+  set_time_limit(120s)
+  var case = random_case(seed, 12, 80)
+  case.setup.max_buffers_per_disk = 1 + Int(limit) % 16
+  expect_same(case, (n, _) => n)
+  expect_same(without_lengths(case, seed), (n, _) => n)
+}
+
 test "they are the same with hundreds of runs" {
   set_time_limit(120s)
   for seed in 0..24 { expect_same(random_case(seed, 400, 24), (n, _) => n) }

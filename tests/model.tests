@@ -113,12 +113,18 @@ fn Machine.buffers_of(self, file: File) -> Int {
 
 fn Machine.is_starving(self, file: File) -> Bool { @buffers_of(file) == 0 and not file.has_ended }
 
+fn Machine.is_at_limit(self, disk: Size) -> Bool {
+  limit = @setup.max_buffers_per_disk else return false
+  @files.sum(file => if file.run.disk == disk { @buffers_of(file) } else { 0 }) >= limit
+}
+
 fn Machine.forecast_choice(self) -> Size? {
   spare = @setup.buffers - @files.sum(file => @buffers_of(file))
   starving = @files.count(file => @is_starving(file))
   var choices = List<(Int, Size)>()
   for run, file in @files {
     if file.has_ended or not @is_free(file.run.disk) { continue }
+    if @is_at_limit(file.run.disk) and not @is_starving(file) { continue }
     last_key = if file.loaded == 0 { Int.min_value() } else { file.records[file.loaded - 1].key }
     choices.push((last_key, run))
   }

@@ -28,6 +28,14 @@ fn random_case(seed: Int) -> Case {
   Case { runs, records, setup }
 }
 
+// The limit is anything from 1 to a few more than the runs of the disk that has the most.
+fn with_limit(take case: Case, seed: Int) -> Case {
+  var rng = random.new(~seed)
+  most_runs = case.runs.map(run => case.runs.count(other => other.disk == run.disk)).max() else 0
+  case.setup.max_buffers_per_disk = 1 + rng.below(most_runs + 5)
+  case
+}
+
 fn observe(case: Case) -> Observed {
   var output = List<Record>(), reads = List<Read>()
   blank = Record { key: -1, run: 0, position: 0 }
@@ -83,7 +91,11 @@ test "merge_lists gives the model's answers for runs that are dealt to the disks
     List.filled_by(more_disks % 8, n => forecast_merge.Positive(1 + n))
   )
   for number, edit run in case.runs { run.disk = number % case.setup.disk_read_ns.size }
+  expect_lists_same_as_model(case)
+  expect_lists_same_as_model(with_limit(case, seed))
+}
 
+fn expect_lists_same_as_model(case: Case) {
   var output = List<Record>()
   report =
     merge_lists(case.records, case.setup, record => record.key, slice => output.extend(slice))
@@ -151,7 +163,45 @@ test "they are also the model's for a fixed set of cases with lengths missing" {
   }
 }
 
+test "with a limit, the output, every read and both timings are the model's" (seed: Int) {
+  case = with_limit(random_case(seed), seed)
+  expect_same_as_model(case)
+  expect_same_as_model_without_lengths(case, seed)
+}
+
+test "they are also the model's for a fixed set of cases with limits" {
+  set_time_limit(120s)
+  for seed in 0..400 {
+    case = with_limit(random_case(seed), seed)
+    expect_same_as_model(case)
+    expect_same_as_model_without_lengths(case, seed)
+  }
+}
+
 // The tests below don't use the model, so they would notice a mistake that it shares.
+
+fn blocks_read(real: Observed) -> List<(Size, Size, Size)> {
+  real.reads.map(read => (read.run, read.first_record, read.records)).sorted()
+}
+
+test "a limit changes neither the output, nor which blocks are read, nor double buffering" (
+  seed: Int,
+) {
+  var case = random_case(seed)
+  runs = if each(false, true) { drop_lengths(edit case, seed) } else { with_lengths(case) }
+  unlimited = observe_streams(case, runs)
+  limited = observe_streams(with_limit(case, seed), runs)
+  expect limited.output == unlimited.output and blocks_read(limited) == blocks_read(unlimited)
+  expect limited.report.double_buffering == unlimited.report.double_buffering
+}
+
+test "a limit as large as the pool changes no read and no time" (seed: Int) {
+  var case = random_case(seed)
+  runs = if each(false, true) { drop_lengths(edit case, seed) } else { with_lengths(case) }
+  unlimited = observe_streams(case, runs)
+  case.setup.max_buffers_per_disk = max(case.setup.buffers, 1)
+  expect observe_streams(case, runs) == unlimited
+}
 
 test "each record is read once, and no disk does two reads at a time" (seed: Int) {
   case = random_case(seed)
@@ -267,6 +317,7 @@ test "long blocks, which are merged on several threads, also give the model's an
   setup = Setup { buffers: 12, block_records: 256, disk_read_ns: [200, 300], record_ns: 1 }
   expect_same_as_model(Case { runs, records, setup })
   expect_same_as_model_without_lengths(Case { runs, records, setup }, rng.below(100))
+  expect_same_as_model(with_limit(Case { runs, records, setup }, rng.below(100)))
 }
 
 test "every slice has from one record to a block's worth" (seed: Int) {

@@ -47,9 +47,21 @@ pub fn suits(runs: [Extent], setup: Setup) -> Bool {
     runs.sum(run => i128(run.records)) / runs.sum(run => Int(setup.blocks_of(run)))
   }
 
+  // A window ends where any run's blocks do, so the disk with the least room to read ahead decides.
+  var ahead: Int = setup.buffers - unfinished
+  if setup.max_buffers_per_disk is some(limit) {
+    ahead = min(ahead, max(limit - most_on_one_disk(runs, setup), 0))
+  }
+
   // However slow the disks are, a window has about a block for each one that can read ahead.
-  window_blocks = min(setup.buffers - unfinished + 1, min(setup.disk_read_ns.size, 8))
+  window_blocks = min(ahead + 1, min(setup.disk_read_ns.size, 8))
   block_records >= 64 and block_records * window_blocks >= max(512, 2 * runs.size)
+}
+
+fn most_on_one_disk(runs: [Extent], setup: Setup) -> Int {
+  var counts = List.filled(setup.disk_read_ns.size, 0)
+  for run in runs { counts[run.disk] += Int(run.records > 0) }
+  counts.max() else 0
 }
 
 internal fn merge<T: Copy + Owned, K: Ordered + Copy + Owned, E>(

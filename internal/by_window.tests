@@ -243,3 +243,10 @@ test "one run that's still open may outweigh any number that have ended" {
   expect suits(short + [Extent { records: 2048, disk: 0, end: :open }], setup)
   expect not suits(short + [Extent { records: 2048, disk: 0, end: :probed }], setup)
 }
+
+test "windows don't suit a limit that leaves a disk little room to read ahead" {
+  runs = List.filled_by(480, run => Extent { records: 100_000, disk: run % 8 })
+  setup = Setup { buffers: 960, block_records: 256, disk_read_ns: List.filled(8, 1), record_ns: 1 }
+  expect not suits(runs, Setup { ..setup, max_buffers_per_disk: Positive(each(1, 60, 61)) })
+  expect suits(runs, Setup { ..setup, max_buffers_per_disk: Positive(each(70, Int.max_value())) })
+}

@@ -69,6 +69,8 @@ pub type Agenda<K: Ordered + Copy + Owned> {
   pub readonly is_free: ProofOnly<List<Bool>>,            // For each disk.
 }
   claim @forecasts.size == @runs.size and @is_free.size == @waiting.size
+  claim @is_passed_over.size == @waiting.size
+  claim every disk, is_passed_over in @is_passed_over { @is_free[disk] or not is_passed_over }
   claim every run in @runs { run.disk < @waiting.size }
   claim every run, entry in @forecasts {
     if entry is some(forecast) { forecast.run == run }
@@ -76,7 +78,9 @@ pub type Agenda<K: Ordered + Copy + Owned> {
   // Each run with blocks left to read is in one queue, and nothing else is in any.
   claim every forecast: Forecast<K> {
     if @candidates.has(forecast) {
-      is_current(forecast, @forecasts) and @is_free[@runs[forecast.run].disk]
+      is_current(forecast, @forecasts)
+        and @is_free[@runs[forecast.run].disk]
+        and not @is_passed_over[@runs[forecast.run].disk]
     }
   }
   claim every disk, queue in @waiting {
@@ -87,9 +91,11 @@ pub type Agenda<K: Ordered + Copy + Owned> {
           and not @candidates.has(forecast))
     }
   }
-  // A run only waits on a free disk behind a more urgent one.
+  // On a disk that's in the choice, a run only waits behind a more urgent one.
   claim every run, entry in @forecasts {
-    if entry is some(forecast) and @is_free[@runs[run].disk] {
+    if entry is some(forecast)
+        and @is_free[@runs[run].disk]
+        and not @is_passed_over[@runs[run].disk] {
       any first: Forecast<K> {
         @candidates.has(first)
           and @runs[first.run].disk == @runs[run].disk
@@ -109,12 +115,16 @@ spec fn is_current<K: Ordered + Owned>(forecast: Forecast<K>, forecasts: [Foreca
   forecast.run < forecasts.size and forecasts[forecast.run] == forecast
 }
 
+internal spec fn Agenda.is_in_choice(self, disk: Size) -> Bool {
+  disk < @is_free.size and @is_free[disk] and not @is_passed_over[disk]
+}
+
 // Every disk starts out free.
 internal fn Agenda.new(runs: [Extent], disks: Size) -> Agenda<K> {
   proved require every run in runs { run.disk < disks }
   claim result.runs == runs
     and result.is_free.size == disks
-    and every is_free in result.is_free { is_free }
+    and every disk in 0..disks { result.is_in_choice(disk) }
   claim every number, run in runs {
     result.forecasts[number]
       == if run.needs_reading() { Forecast<K> { last_key: none, run: number } } else { none }
@@ -150,6 +160,7 @@ internal fn Agenda.new(runs: [Extent], disks: Size) -> Agenda<K> {
   for disk in 0..disks {
     invariant agenda.runs == runs and agenda.forecasts == forecasts and agenda.is_free.size == disks
     invariant every other, is_free in agenda.is_free { is_free == (other < disk) }
+    invariant not agenda.is_passed_over.has(true)
 
     agenda.free_disk(disk)
   }
@@ -160,11 +171,11 @@ internal fn Agenda.new(runs: [Extent], disks: Size) -> Agenda<K> {
 // The most urgent run on a free disk that isn't passed over.
 internal fn Agenda.first(self) -> Size? {
   claim if result is some(run) {
-    run < @runs.size and @is_free[@runs[run].disk] and @forecasts[run] is not none
+    run < @runs.size and @is_in_choice(@runs[run].disk) and @forecasts[run] is not none
   }
 
   claim every run, entry in @forecasts {
-    if entry is some(other) and @is_free[@runs[run].disk] {
+    if entry is some(other) and @is_in_choice(@runs[run].disk) {
       result is some(first)
         and @forecasts[first] is some(forecast)
         and (first == run or is_sooner(forecast, other))
@@ -181,6 +192,7 @@ internal fn Agenda.serve_first(edit self, disk: Size, take next: Forecast<K>?) {
     and @runs[run].disk == disk
     and if next is some(forecast) { forecast.run == run }
   claim @runs == old @runs and @is_free == (old @is_free).with_item_at(disk, false)
+  claim @is_passed_over == old @is_passed_over
   claim (old self).first() is some(run) and @forecasts == (old @forecasts).with_item_at(run, next)
 
   spec served = @first() else 0
@@ -194,6 +206,7 @@ internal fn Agenda.free_disk(edit self, disk: Size) {
   proved require disk < @is_free.size and not @is_free[disk]
   claim @runs == old @runs and @forecasts == old @forecasts
   claim @is_free == (old @is_free).with_item_at(disk, true)
+  claim @is_passed_over == old @is_passed_over
 
   if @waiting[disk].pop() is some(first) { @candidates.push(first) }
   @is_free = proof_only(@is_free.with_item_at(disk, true))
@@ -201,12 +214,21 @@ internal fn Agenda.free_disk(edit self, disk: Size) {
 
 // The disk has finished its read, but stays out of the choice.
 internal fn Agenda.pass_over(edit self, disk: Size) {
+  proved require disk < @is_free.size and not @is_free[disk]
+  claim @runs == old @runs and @forecasts == old @forecasts
+  claim @is_free == (old @is_free).with_item_at(disk, true)
+  claim @is_passed_over == (old @is_passed_over).with_item_at(disk, true)
+
   @is_passed_over[disk] = true
   @is_free = proof_only(@is_free.with_item_at(disk, true))
 }
 
 // Puts a disk that was passed over back in the choice.
 internal fn Agenda.readmit(edit self, disk: Size) {
+  proved require disk < @is_free.size and @is_passed_over[disk]
+  claim @runs == old @runs and @forecasts == old @forecasts and @is_free == old @is_free
+  claim @is_passed_over == (old @is_passed_over).with_item_at(disk, false)
+
   if @waiting[disk].pop() is some(first) { @candidates.push(first) }
   @is_passed_over[disk] = false
 }

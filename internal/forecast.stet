@@ -49,6 +49,9 @@ pub type Forecaster<K: Ordered + Copy + Owned> {
   }
   claim lists_probes(@probes, @pool.probing(), @agenda.runs, @agenda.is_free)
   claim starving_runs_come_first(@agenda.forecasts, @pool.held())
+  // A free disk is passed over for just as long as the setup's limit bars it.
+  claim has_limit_of(@setup, @runs, @pool)
+  claim lists_barred_disks(@agenda.is_passed_over, @agenda.is_free, @pool)
   // The clock has room for all the reading and merging that's left, after any time that's known.
   claim @serial_ns == @job().serial_ns()
   claim timing.is_consistent(@timing) and @job().work_left_ns(@timing) >= 0
@@ -99,7 +102,7 @@ internal fn Forecaster.next_read(self) -> Assignment? {
   claim never panics
 
   // A spare buffer goes to the run that's forecast to empty first, among those whose disks are
-  // free.
+  // free and below the limit. A starving run doesn't have to be below it.
   claim if result is some(next) {
     run = next.block.run
     @can_read(run) and every other in 0..@runs.size {
@@ -107,8 +110,8 @@ internal fn Forecaster.next_read(self) -> Assignment? {
     }
   }
 
-  // A free disk is only left idle to keep buffers for starving runs, and never if it has one
-  // itself.
+  // A free disk is only left idle at its limit or to keep buffers for starving runs, and never if
+  // it has one itself.
   claim if result is none {
     every run in 0..@runs.size {
       if @can_read(run) { not @is_starving(run) and not @pool.can_read_ahead() }
@@ -133,6 +136,8 @@ internal fn Forecaster.next_read(self) -> Assignment? {
       and buffer < @setup.buffers
       and every buffers in @pool.held() { not buffers.has(buffer) }
   }
+
+  proof first_keeps_to_limit(self)
 
   // A starving run has been merged up to its last key, so it comes before every run that isn't
   // starving. If the pool refuses the first run, it would therefore refuse the rest.
@@ -226,6 +231,7 @@ internal fn Forecaster.start_read(edit self, next: Assignment, take last_key: K?
   run = next.block.run
   disk = @runs[run].disk
   spec unread = @pool.unread()
+  proof first_keeps_to_limit(self)
   if last_key is none {
     @pool.start_probe(run)
     @probes[disk] = run
@@ -267,7 +273,7 @@ fn mark_busy(
   heap.push(busy, finishes_sooner)
 }
 
-// Frees the run's current buffer.
+// Frees the run's current buffer, which may put its disk back in the choice.
 internal fn Forecaster.release(edit self, run: Size) {
   proved require run < @runs.size and not @pool.held()[run].is_empty()
 
@@ -362,6 +368,8 @@ fn Forecaster.move_to(edit self, now_ns: Int) {
     }
 
     invariant lists_probes(@probes, @pool.probing(), @agenda.runs, @agenda.is_free)
+    invariant has_limit_of(@setup, @runs, @pool)
+    invariant lists_barred_disks(@agenda.is_passed_over, @agenda.is_free, @pool)
     invariant @busy_disks.size < old @busy_disks.size or identical(@busy_disks, old @busy_disks)
     decreases @busy_disks.size
 
@@ -405,9 +413,17 @@ internal spec fn Forecaster.is_due(self, next: Assignment) -> Bool {
     and next.block.end_ns == @now_ns + @setup.read_ns(@runs[run])
 }
 
-// Whether the run has blocks left to read, on a disk that's free.
+// Whether the run has blocks left to read, on a disk that's free, and is starving if that's at its
+// limit.
 internal spec fn Forecaster.can_read(self, run: Int) -> Bool {
-  0 <= run < @runs.size and @pool.unread()[run] > 0 and @free_ns[@runs[run].disk] <= @now_ns
+  0 <= run < @runs.size
+    and @pool.unread()[run] > 0
+    and @free_ns[@runs[run].disk] <= @now_ns
+    and (@is_starving(run) or not @is_at_limit(@runs[run].disk))
+}
+
+internal spec fn Forecaster.is_at_limit(self, disk: Size) -> Bool {
+  @pool.quota is some(quota) and quota.is_at_limit(disk)
 }
 
 internal spec fn Forecaster.is_starving(self, run: Int) -> Bool {

@@ -24,7 +24,7 @@ pub type Pool {
   next_in_chain: List<Size>,  // There's an item for each buffer.
   spare: List<Size>,
   starving: Size,
-  quota: Quota?,                    // With no limit, nothing is counted.
+  pub readonly quota: Quota?,       // With no limit, nothing is counted.
   holders: ProofOnly<List<Size?>>,  // The run that has each buffer, or none if it's spare.
 }
   // There's always a spare buffer for every starving run.
@@ -44,9 +44,25 @@ pub type Pool {
   }
   // Following a chain's links gives its buffers in the order that it got them.
   claim every chain in @chains { chain.is_linked(@next_in_chain) }
+  // A probe is its run's last read.
+  claim every chain in @chains { chain.probe is none or chain.unread_blocks == 0 }
+  // A buffer counts against its disk from the start of its read until it's spare.
+  claim if @quota is some(quota) {
+    quota.holdings.size == @chains.size and every run, chain in @chains {
+      quota.holdings[run].buffers == chain.held + Int(chain.probe is not none)
+        and quota.holdings[run].is_starving == chain.is_starving()
+    }
+  }
 
 internal fn Pool.new(blocks_of_runs: [Size], buffers: Size, take quota: Quota? = none) -> Pool {
   require buffers >= blocks_of_runs.count(blocks => blocks > 0)
+  proved require if quota is some(unused) {
+    unused.holdings.size == blocks_of_runs.size and every run, holding in unused.holdings {
+      holding.buffers == 0 and holding.is_starving == (blocks_of_runs[run] > 0)
+    }
+  }
+
+  claim identical(result.quota, quota)
   claim result.next_in_chain.size == buffers and result.spare.size == buffers
   claim result.chains.map(chain => chain.unread_blocks) == blocks_of_runs
   claim every chain in result.chains { chain.held == 0 and chain.probe is none }
@@ -73,7 +89,7 @@ internal fn Pool.add_block(edit self, run: Size) {
   require run < @chains.size and @chains[run].unread_blocks > 0
   claim @unread() == (old self).unread().with_item_at(run, (old self).unread()[run] + 1)
   claim @held() == (old self).held() and @probing() == (old self).probing()
-  claim @unchained() == (old self).unchained()
+  claim @unchained() == (old self).unchained() and identical(@quota, old @quota)
   claim @spare == old @spare and @starving == old @starving and @only_changed(run, old self)
 
   @chains[run].unread_blocks += 1
@@ -111,6 +127,7 @@ internal fn Pool.offer(self, run: Size) -> Size? {
 // block, or if every spare buffer is being kept for a starving run.
 internal fn Pool.give(edit self, run: Size) -> Size? {
   require run < @chains.size
+  proved require @has_room_for(run)
   claim never panics
   claim result == (old self).offer(run)
 
@@ -161,6 +178,7 @@ internal fn Pool.release(edit self, run: Size) {
   claim never panics
   claim @chains[run].buffers == (old @chains)[run].buffers[1..]
   claim @chains[run].unread_blocks == old @chains[run].unread_blocks
+  claim if @quota is some(quota) and @bars(quota.disks[run]) { (old self).bars(quota.disks[run]) }
   claim @only_changed(run, old self) and @probing() == (old self).probing()
 
   edit chain = @chains[run]
@@ -177,6 +195,7 @@ internal fn Pool.release(edit self, run: Size) {
 internal fn Pool.start_probe(edit self, run: Size) {
   require run < @chains.size and @chains[run].unread_blocks == 1
   require @offer(run) is not none and not @is_probing(run)
+  proved require @has_room_for(run)
   claim never panics
   claim @chains[run].probe == (old self).offer(run) and @only_changed(run, old self)
   claim @unread() == (old self).unread().with_item_at(run, 0) and @held() == (old self).held()
@@ -230,10 +249,19 @@ internal spec fn Pool.unchained(self) -> Int {
 // Whether there are more spare buffers than starving runs.
 internal spec fn Pool.can_read_ahead(self) -> Bool { @spare.size > @starving }
 
+internal spec fn Pool.has_room_for(self, run: Size) -> Bool {
+  if @quota is some(quota) { quota.has_room_for(run) }
+}
+
 spec fn Pool.only_changed(self, run: Size, before: Pool) -> Bool {
   @next_in_chain.size == before.next_in_chain.size
     and @chains.size == before.chains.size
     and every other, chain in @chains { other == run or identical(chain, before.chains[other]) }
+    and if @quota is some(quota) {
+      before.quota is some(was) and quota.only_changed(run, was)
+    } else {
+      before.quota is none
+    }
 }
 
 // Whether these buffers are all different, and all have this holder.

@@ -72,3 +72,33 @@ spec fn starving_runs_come_first<K: Ordered + Owned>(
     }
   }
 }
+
+spec fn has_limit_of(setup: Setup, runs: [Extent], pool: Pool) -> Bool {
+  quota = pool.quota else return setup.max_buffers_per_disk is none
+  quota.limit == setup.max_buffers_per_disk and quota.is_for(runs, setup.disk_read_ns.size)
+}
+
+spec fn lists_barred_disks(is_passed_over: [Bool], is_free: [Bool], pool: Pool) -> Bool {
+  is_passed_over.size == is_free.size
+    and (if pool.quota is some(quota) { quota.disk_count() == is_free.size })
+    and every disk, is_out in is_passed_over { is_out == (is_free[disk] and pool.bars(disk)) }
+}
+
+// The agenda chooses among whole disks. That's enough, since a disk's starving runs come first.
+proof fn first_keeps_to_limit<K: Ordered + Copy + Owned>(forecaster: Forecaster<K>) {
+  claim every run, file in forecaster.runs {
+    if forecaster.can_read(run) { forecaster.agenda.is_in_choice(file.disk) }
+  }
+
+  claim if forecaster.agenda.first() is some(run) {
+    forecaster.can_read(run) and forecaster.pool.has_room_for(run)
+  }
+
+  if forecaster.pool.quota is some(counts) {
+    prove every disk in 0..counts.disk_count() {
+      counts.bars(disk) == (counts.is_at_limit(disk) and not counts.has_starving_run(disk))
+    } by {
+      quota.bars_by_the_rule(counts, disk)
+    }
+  }
+}

@@ -16,7 +16,7 @@
 10. A program that imports the package can be released without proving the package's claims for its own types. So no `pub` function has a `proved require`.
 11. No block is read twice, and once a run has ended, it's never read again.
 12. A limit on a disk's buffers changes when blocks are read, and never the merged records or their order.
-13. With no limit, or one as large as the pool, no disk is passed over for a buffer that it could have had. Leaving the limit out costs no speed.
+13. A limit as large as the pool gives the same reads and times as none. Leaving the limit out costs no speed.
 
 ## Other rules
 - Each run is on one disk. A run that hasn't loaded a block yet is forecast before all that have, and ties go to the lower run number.

@@ -36,6 +36,7 @@ This prints `[1, 2]` to `[11, 12]`, and stalls of 0 ns and 200 ns.
 - Equal keys come out by run number, and keep their order within a run.
 - Each call returns a `Report`, with a `Timing` for each policy: the wait at startup, the count, total and longest of the stalls after that, and the elapsed time.
 - They fail with a `SetupError` before anything is read (but see below for a missing length), or with `Unsorted` when a block that's out of order is loaded. A failure of `read` or `emit` is passed on. After a failure, throw away what was emitted.
+- For runs with lengths, `setup.check(runs)` checks the setup without merging. It succeeds just when `setup.can_merge(runs)`, which you can write in a claim of your own.
 - Memory for `buffers` blocks, and one more for the output, is allocated at the start. `merge` and `merge_streams` fill it with copies of `blank`, so keep that small, and `merge_lists` with copies of your records in turn. Each run takes a few hundred bytes more.
 - A pool that's too large for memory isn't refused: it stops the program. Every buffer is as long as the longest block, so one long run among many short ones makes them all large.
 - A large merge also keeps scratch space: about 65,000 keys, or up to 170 for each run if that's more, with 8 bytes beside each. It also samples about one loaded key in a hundred, with their positions.
@@ -101,7 +102,20 @@ fn main() {
       forecasting            400         0    0.0 ms  419.0 ms
       double buffering       400         4   14.5 ms  433.5 ms
 
-It doesn't always win. A spare buffer goes to a disk that's free, so if one disk is much faster or less busy than another, it can fill the pool with blocks that are needed last.
+It doesn't always win. A spare buffer goes to a disk that's free, so if one disk is much faster or less busy than another, it can fill the pool with blocks that are needed last. A limit stops that.
+
+## When a limit helps
+`Setup { ..setup, max_buffers_per_disk: 50 }` lets the runs on any one disk hold at most 50 buffers between them. A buffer counts from the start of its read until it's spare again. A disk at its limit is passed over, as a busy one is, even if that leaves buffers spare. The limit works in all three calls, and changes when blocks are read, but never the output. Double buffering ignores it, and it doesn't save memory.
+
+It helps when one disk is much faster or less busy than the others, and they need to read ahead to keep up. These are the elapsed times for 100 runs of random keys and 200 buffers, on one disk of 50 µs and three of 380 µs, when a block takes 100 µs to merge. Double buffering takes 1,013 ms.
+
+| Limit | None | 125 | 100 | 50 | 30 | 25 |
+|-|-|-|-|-|-|-|
+| Forecasting | 1,511 ms | 1,511 ms | 1,013 ms | 1,009 ms | 1,096 ms | 3,954 ms |
+
+- If the runs are spread evenly, start with the pool divided by the number of disks. If the disks are also alike and equally busy, leave the limit out.
+- **Keep it well above the number of runs on any one disk,** which is 25 here. Only the difference is left for reading ahead. With little of that, the merge stalls, and a large one takes more real time too.
+- A run that has no buffer is always given one, since the merge can't go on without it. So a disk with more runs than the limit isn't refused. It goes over the limit, with one buffer for each run, and doesn't read ahead until enough of them have finished.
 
 ## Speed
 Everything up to the most urgent run's last loaded key can be merged before the next read. So a large merge takes that window of records at once, divides it by key, and merges the parts' keys on several threads. A winner tree is faster for up to four runs, for very short blocks, or for far more runs than a block has records, and is used for those. The answers are the same either way.
@@ -121,11 +135,13 @@ With `--no-lengths` it uses `merge_streams`, and takes about the same time and m
 
 **The ends of runs.** A run with no length ends at its first short count, and no run is read after its end, or at a place that has been read (`load` in internal/buffers.stet). `check_count` in internal/stream.stet refuses a count if and only if it can't be right.
 
-**The forecast.** Each read is for the run whose last loaded key is smallest, among those that have blocks left and whose disks are free. It takes its disk's time, and goes to a buffer that no run is using. A free disk with something to read is only left idle when there's no spare buffer beyond those kept for starving runs (`next_read` in internal/forecast.stet). The disks are run up to the merge's clock before a buffer is freed.
+**The forecast.** Each read is for the run whose last loaded key is smallest, among those that have blocks left and whose disks are free. If a disk is at its limit, only its starving runs count. The read takes its disk's time, and goes to a buffer that no run is using. A free disk with something to read is only left idle at its limit, or when there's no spare buffer beyond those kept for starving runs (`next_read` in internal/forecast.stet). The disks are run up to the merge's clock before a buffer is freed.
 
 **Starving runs.** A run is starving if it has blocks left to read, or an end to find, and holds no buffer.
 - There's always a spare buffer for every starving run, so read-ahead never takes the last one (internal/pool.stet).
-- The disks' time never moves on while a starving run's disk is free. A run that waits always has a read to wait for, and the wait ends, even with just one buffer for each run, wherever the runs end (internal/forecast.stet and internal/supply.stet).
+- The disks' time never moves on while a starving run's disk is free. A run that waits always has a read to wait for, and the wait ends, even with just one buffer for each run, wherever the runs end and whatever the limit (internal/forecast.stet and internal/supply.stet).
+
+**The limit.** A disk's runs never hold more buffers than the limit, unless none of them holds more than one (internal/quota.stet). That counts each buffer that's loaded or being read into, even by a read that gives no records (internal/pool.stet). All the other claims here hold with any limit.
 
 **The buffers.** They have room for at most `buffers` blocks. None is lost, made up or in two places at once, and no record is overwritten before it's merged.
 
@@ -141,11 +157,12 @@ With `--no-lengths` it uses `merge_streams`, and takes about the same time and m
 - They assume that work on several threads gives the same result as on one, which Stet guarantees.
 
 ## What's only tested
-- **The stall times.** Both policies' figures, and every read, are compared with a slow model on generated merges (tests/). That includes waiting until a block has arrived, the read that finds a run's end and when its buffer is spare, and how `merge_lists` deals its lists to the disks. Another test checks that one disk that keeps pace never stalls a merge of full blocks with two buffers a run, as Knuth showed.
+- **The stall times.** Both policies' figures, and every read, are compared with a slow model on generated merges (tests/). That's done with and without a limit, and includes waiting until a block has arrived, the read that finds a run's end and when its buffer is spare, and how `merge_lists` deals its lists to the disks. Another test checks that one disk that keeps pace never stalls a merge of full blocks with two buffers a run, as Knuth showed.
+- **That a limit changes nothing else.** One that's as large as the pool gives the same reads and times as none, and no limit changes double buffering's times.
 - **Failures of `read` and `emit`.** Each call in turn is made to fail, in both ways of merging. The merge has to make no further call, and pass the failure on. Each read in turn also answers a bad count.
 - **That a merge with lengths missing is only too long when it has to be.** Generated merges are run with the slowest disks that fit the clock, and with disks a nanosecond slower.
 - **That windows look just like the winner tree.** They're compared on generated merges, for every read, slice, failure and time, in order. The sizes of the slices are tested too.
 - **All the memory that a merge takes.** test/memory.stet runs both ways of merging under a limit that's worked out from the figures above. tests/memory.tests does the same for `merge_lists`, with one record that's far larger than the rest. test/no_lengths.stet merges runs with no lengths that are far larger than its limit.
-- **Real sizes and threads.** Three scripts in test/ check every record of a large merge, and test/pipes.sh gives the demo real pipes. test/importer.sh releases a program that uses the package, and then the example above that merges lines.
+- **Real sizes and threads.** Three scripts in test/ check every record of a large merge, and test/pipes.sh gives the demo real pipes. test/importer.sh releases a program that uses the package, one that makes claims about its setup, and then the example above that merges lines.
 
 That each run is sorted is checked at run time, as each block is loaded.

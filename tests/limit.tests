@@ -1,6 +1,7 @@
 // Worked examples of merges that limit the buffers of each disk.
 
-import forecast_merge { Report, Run, Setup, Timing, merge, merge_lists }
+import forecast_merge { Positive, Report, Run, Setup, Timing, merge, merge_lists }
+import random
 import ./journal { Journal, Seen, merge_keys, on_disks, timing }
 
 with Journal = Seen {}
@@ -19,7 +20,7 @@ fn merge_with_lengths(keys: [List<Int>], disks: [Size], setup: Setup) -> Report 
   )
 }
 
-fn limited(setup: Setup, limit: forecast_merge.Positive?) -> Setup {
+fn limited(setup: Setup, limit: Positive?) -> Setup {
   Setup { ..setup, max_buffers_per_disk: limit }
 }
 
@@ -130,3 +131,23 @@ test "a disk with more runs than its limit only reads those that starve, until e
   expect report.forecasting == timing(30, 1, 10, 10, 540)
   expect report.double_buffering == timing(30, 0, 0, 0, 530)
 }
+
+test "one fast disk and three slow ones take the times that README.md shows" {
+  set_time_limit(120s)
+  var rng = random.new(1)
+  lists = List.filled_by(100, _ => List.filled_by(1000, _ => rng.below(1_000_000)).sorted())
+  setup = Setup {
+    buffers: 200,
+    block_records: 10,
+    disk_read_ns: [50_000, 380_000, 380_000, 380_000],
+    record_ns: 10_000,
+  }
+
+  limits: List<Positive?> = [none, 125, 100, 50, 30, 25]
+  reports = limits.map(limit => merge_lists(lists, limited(setup, limit), n => n, _ => {}))
+  expect reports.map(report => elapsed_ms(report.forecasting))
+    == [1511, 1511, 1013, 1009, 1096, 3954]
+  expect reports.all(report => elapsed_ms(report.double_buffering) == 1013)
+}
+
+fn elapsed_ms(taken: Timing) -> Int { taken.elapsed_ns / 1_000_000 }

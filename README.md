@@ -105,7 +105,7 @@ fn main() {
 It doesn't always win. A spare buffer goes to a disk that's free, so if one disk is much faster or less busy than another, it can fill the pool with blocks that are needed last. A limit stops that.
 
 ## When a limit helps
-`Setup { ..setup, max_buffers_per_disk: 50 }` lets the runs on any one disk hold at most 50 buffers between them. A buffer counts from the start of its read until it's spare again. A disk at its limit is passed over, as a busy one is, even if that leaves buffers spare. The limit works in all three calls, and changes when blocks are read, but never the output. Double buffering ignores it, and it doesn't save memory.
+`Setup { ..setup, max_buffers_per_disk: 50 }` lets the runs on any one disk hold at most 50 buffers between them. A buffer counts from the start of its read until it's spare again. A disk at its limit is passed over, as a busy one is, even if that leaves buffers spare. The limit works in all three calls, and changes when blocks are read, but never the output. Double buffering ignores it, and it doesn't shrink the pool that's allocated.
 
 It helps when one disk is much faster or less busy than the others, and they need to read ahead to keep up. These are the elapsed times for 100 runs of random keys and 200 buffers, on one disk of 50 µs and three of 380 µs, when a block takes 100 µs to merge. Double buffering takes 1,013 ms.
 

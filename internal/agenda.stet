@@ -160,7 +160,6 @@ internal fn Agenda.new(runs: [Extent], disks: Size) -> Agenda<K> {
   for disk in 0..disks {
     invariant agenda.runs == runs and agenda.forecasts == forecasts and agenda.is_free.size == disks
     invariant every other, is_free in agenda.is_free { is_free == (other < disk) }
-    invariant not agenda.is_passed_over.has(true)
 
     agenda.free_disk(disk)
   }

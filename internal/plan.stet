@@ -104,10 +104,7 @@ pub fn Setup.fitted_to(self, runs: [Run]) -> Setup {
   claim every run in runs { result.blocks_in(run) == @blocks_in(run) }
 
   fitted_setup = fitted(self, runs.map(extent_of))
-  proof {
-    extents_are_allowed_alike(self, runs)
-    extents_are_allowed_alike(fitted_setup, runs)
-  }
+  proof { extents_are_allowed_alike(self, runs) }
 
   fitted_setup
 }

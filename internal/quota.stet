@@ -45,11 +45,7 @@ internal fn Quota.new(limit: Positive, runs: [Extent], disk_count: Size) -> Quot
   spec holdings =
     runs.map(run => Holding { disk: run.disk, buffers: 0, is_starving: run.needs_reading() })
   var shares = List.filled(disk_count, Share {})
-  for _done, run in runs {
-    invariant every disk, share in shares { share.is_right_for(disk, holdings[.._done], limit) }
-
-    shares[run.disk].starving_runs += Int(run.needs_reading())
-  }
+  for run in runs { shares[run.disk].starving_runs += Int(run.needs_reading()) }
 
   Quota { limit, disks: runs.map(run => run.disk), shares, holdings: proof_only(holdings) }
 }

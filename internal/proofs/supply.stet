@@ -343,5 +343,6 @@ proof fn block_can_still_empty<T: Owned, K: Ordered + Copy + Owned>(
   require after.setup == before.setup, after.fronts == before.fronts
   claim after.block_end(run) == before.block_end(run) and after.can_empty(run)
 
+  // No record that has been read since can come before the last one of the block.
   history.settled_for_good(before.last_of_block(run), before.history(), after.history())
 }

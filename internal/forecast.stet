@@ -2,7 +2,6 @@
 
 part proofs/forecast
 
-import hint
 import ./agenda { Agenda, Forecast, is_sooner }
 import ./plan { Extent, Job, Setup, SetupError }
 import ./pool { Pool }
@@ -375,13 +374,7 @@ fn Forecaster.move_to(edit self, now_ns: Int) {
     decreases @busy_disks.size
 
     if @probes[busy.disk].take() is some(run) { @pool.end_probe(run) }
-    if @pool.bars(busy.disk) {
-      hint.cold_path()  // This saves a merge with no limit about 20 instructions a block.
-      @agenda.pass_over(busy.disk)
-    } else {
-      @agenda.free_disk(busy.disk)
-    }
-
+    if @pool.bars(busy.disk) { @agenda.pass_over(busy.disk) } else { @agenda.free_disk(busy.disk) }
     @busy_disks.pop(finishes_sooner)
   }
 

@@ -131,30 +131,37 @@ bench/last_pass.stet times the last pass of an external sort: 500 runs on 8 disk
 With `--no-lengths` it uses `merge_streams`, and takes about the same time and memory. Simulated disks that fall behind the merge leave shorter windows, and the 8-byte keys then take 1.1 s. In bench/main.stet, a plain merge of 500 runs with the standard Heap takes about six times as long as this package does.
 
 ## What's proved
-**The output.** When a merge succeeds, it has read every run to its end, and `emit` has accepted each record that `read` gave or counted, exactly once and unchanged, and nothing else. They came in order of key, with ties by run number and then as they were in the run. This holds for the winner tree and for windows alike. The claim is on `run` in internal/whole_merge.stet, and internal/ledger.stet defines it as `Output.is_merge_of`.
+These rules are proved for the records and keys that this repository's demos and benchmarks use, and not for every type. The next section says what else is left out.
 
-**The ends of runs.** A run with no length ends at its first short count, and no run is read after its end, or at a place that has been read (`load` in internal/buffers.stet). `check_count` in internal/stream.stet refuses a count if and only if it can't be right.
+**The output.** When a merge succeeds, it has read every run to its end, and `emit` has accepted each record that `read` gave, exactly once and unchanged, and nothing else. They came in order of key, with ties by run number and then as they were in the run. This holds for the winner tree and for windows alike (`run` in internal/whole_merge.stet, and `Output.is_merge_of` in internal/ledger.stet).
 
-**The forecast.** Each read is for the run whose last loaded key is smallest, among those that have blocks left and whose disks are free. If a disk is at its limit, only its starving runs count. The read takes its disk's time, and goes to a buffer that no run is using. A free disk with something to read is only left idle at its limit, or when there's no spare buffer beyond those kept for starving runs (`next_read` in internal/forecast.stet). The disks are run up to the merge's clock before a buffer is freed.
+**The ends of runs.** A run with no length ends at its first short count. No run is read after its end, and no block is read twice (`load` in internal/buffers.stet). A count is refused if and only if it's negative, more than the room, or short for a run with a length (`check_count` in internal/stream.stet).
 
-**Starving runs.** A run is starving if it has blocks left to read, or an end to find, and holds no buffer.
+**Starving runs.** A run is starving if it holds no buffer, and has blocks left to read or an end to find.
 - There's always a spare buffer for every starving run, so read-ahead never takes the last one (internal/pool.stet).
-- The disks' time never moves on while a starving run's disk is free. A run that waits always has a read to wait for, and the wait ends, even with just one buffer for each run, wherever the runs end and whatever the limit (internal/forecast.stet and internal/supply.stet).
+- A starving run never waits while its disk is free. Every wait for a block ends, even with just one buffer for each run, wherever the runs end (internal/forecast.stet and internal/supply.stet).
 
-**The limit.** A disk's runs never hold more buffers than the limit, unless none of them holds more than one (internal/quota.stet). That counts each buffer that's loaded or being read into, even by a read that gives no records (internal/pool.stet). All the other claims here hold with any limit.
+**The forecast.** Each read is for the run whose last loaded key is smallest, among those that have blocks left and whose disks are free. On a disk that's at its limit, only a starving run can be chosen. The read takes its disk's time, and goes to a buffer that no run is using. A free disk with something to read is only left idle if it's at its limit, or if every spare buffer is being kept for a starving run (`next_read` in internal/forecast.stet).
+
+**The limit.** A disk only goes over the limit if it has more runs than that, and then each of them holds one buffer at most (internal/quota.stet). That counts each buffer that's loaded or being read into, even by a read that gives no records (internal/pool.stet). All the other rules here hold with any limit.
 
 **The buffers.** They have room for at most `buffers` blocks. None is lost, made up or in two places at once, and no record is overwritten before it's merged.
 
-**Unsorted runs.** Loading a block fails with `Unsorted` if and only if the keys of the records that were counted fall, either within it or from the run's block before. The check finds the block's first record that's at fault (`load` and `check_order` in internal/buffers.stet). No merge of an unsorted run succeeds.
+**Unsorted runs.** No merge of an unsorted run succeeds. A block is refused as `Unsorted` if and only if one of the records that `read` gave has a smaller key than the record before it in the run. The check finds the first such record (`load` and `check_order` in internal/buffers.stet).
 
-**The clocks.** A setup is refused at the start if and only if a run has no disk, there are too few buffers, or the reads and the merging would overflow the clock if done one after another. That counts one read for a run with no length. Each block of such a run is then refused as too long if and only if the reads and records that are known of would overflow it (`lengthen` in internal/forecast.stet). A merge with every length is never refused later, and none succeeds if its whole work would overflow. Neither policy's clock can overflow. Each policy's elapsed time is its startup, plus its stalls, plus the time to merge every record.
+**Setups that are refused.** A merge is too long if its reads and its merging, done one after another, would overflow the simulated clock.
+- A setup is refused at the start if and only if a run has no disk, there are too few buffers, or the merge is too long. At that point, a run with no length counts as one read (`check` in internal/plan.stet).
+- If every length is given, the setup is never refused later. Otherwise, a block is refused as `:too_long` if and only if the reads and records that are known by then make the merge too long (`lengthen` in internal/forecast.stet).
+
+**The clocks.** Neither policy's clock can overflow. Each policy's elapsed time is its startup, plus its stalls, plus the time to merge every record. That the startup and the stalls are the right ones is only tested, and so is the instant at which a buffer becomes spare.
 
 ## Where the proofs stop
-- They're for the types and closures that this repository's demos, benchmarks and scripts use, whose keys are integers, a pair of integers, and text. Floats are only tested, and so is refusing a NaN.
-- They start from what `read` left in a buffer and the count that it answered, and end at the slices that `emit` accepted. `Buffers.load` and `outlet.send` make those calls and note them for the proofs, so read those two functions as part of the claims.
-- They're about `whole_merge.run`. The three calls describe the runs to it, give it a `read` that answers a count, and copy its timings to the `Report`. `merge_streams` passes each of your counts through `check_count`. Those steps are only tested.
+- They're for the types and closures that the programs in demo/ and bench/ use. Those merge integers, and rows whose key is a pair of integers or a text field. Other records and keys, such as floats, are at most tested, and so is refusing a NaN.
+- They don't go through for floats, or for records that are plain `Text`, as in the example above that merges lines. That can stop your own release, if your function that calls a merge has a claim (see REVIEWS.md).
+- They start from what `read` left in a buffer and the count that it answered, and end at the slices that `emit` accepted. So if your `read` leaves part of a block unfilled in `merge`, whatever was there is taken for records. `Buffers.load` and `outlet.send` make those calls and note them for the proofs, so read those two functions as part of the claims.
+- They're about `whole_merge.run`, which all three calls use. What each call does around that is only tested: handing over your runs and blocks, passing each count through `check_count` in `merge_streams`, and copying the timings to the `Report`. So is the answer of `merge_lists` when it has no records or no disks.
 - They don't say that a merge of sorted runs succeeds, or that a failure reaches you unchanged. The merging code keeps checks of its indexes that would panic on a bug, and most of its inner loops aren't proved to end.
-- They assume that work on several threads gives the same result as on one, which Stet guarantees.
+- They assume that memory doesn't run out, and that work on several threads gives the same result as on one. Stet guarantees the second.
 
 ## What's only tested
 - **The stall times.** Both policies' figures, and every read, are compared with a slow model on generated merges (tests/). That's done with and without a limit, and includes waiting until a block has arrived, the read that finds a run's end and when its buffer is spare, and how `merge_lists` deals its lists to the disks. Another test checks that one disk that keeps pace never stalls a merge of full blocks with two buffers a run, as Knuth showed.

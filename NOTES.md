@@ -1,8 +1,5 @@
 # Notes
 
-## Open questions about the spec
-- **What if a disk has more runs than its limit of buffers?** The merge needs a block of every unfinished run at once, so passing that disk over, as the ticket says to, would leave it waiting for ever. Rule 3 outranks the ticket, which also says that a limit never changes the output. So a starving run is read even at the limit, and such a disk goes over it, with one buffer for each run. The other choice is to refuse the setup.
-
 ## Rules that must always hold
 1. Every record that the reader gave or counted comes out exactly once, in order of key, and nothing else comes out. Equal keys come out by run number, and within a run in the order that they had.
 2. A spare buffer goes to the run that's forecast to empty first, among those whose disks are free and aren't passed over for the limit.
@@ -37,6 +34,7 @@
 - A buffer counts against its disk from the moment that its read starts until it's spare again, even if the read gives no records.
 - A disk at its limit is passed over, as a busy one is, unless one of its runs is starving. If no other disk has a run to read, the buffer stays spare.
 - The disk is back in the choice at the instant that a buffer's becoming spare takes it below the limit, or leaves one of its runs starving.
+- A disk with more runs than the limit isn't refused. It goes over the limit, with one buffer for each run.
 - No setup is refused for its limit, and a limit doesn't shrink the pool that's allocated.
 
 ### Runs with no length

@@ -3,15 +3,8 @@
 # Its keys are floats, which those proofs don't cover. See internal/whole_merge.stet.
 set -e
 
-readme=$PWD/README.md
-work=$(mktemp -d)
-trap 'rm -rf "$work"' EXIT
-mkdir "$work/package"
-cp -R package.stet forecast_merge.stet internal "$work/package"
+. test/helpers/app.sh
 
-cd "$work"
-stet new app tool empty
-cd app
 cat > src/main.stet <<'STET'
 import local/forecast_merge { Setup, merge_lists }
 
@@ -24,7 +17,6 @@ fn main() {
 }
 STET
 
-stet add ../package local/forecast_merge
 stet release
 test "$(out/main)" = "[0.5, 1.5, 2.5]"
 
@@ -67,7 +59,7 @@ stet release
 test "$(out/main)" = "3 3"
 
 # README.md's second example merges lines of text.
-awk '/^```/ { fence += 1; next } fence == 3' "$readme" > src/main.stet
+lines_example > src/main.stet
 stet needs --fix
 stet release
 printf 'ant\ndog\n' > animals

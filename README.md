@@ -43,7 +43,7 @@ This prints `[1, 2]` to `[11, 12]`, and stalls of 0 ns and 200 ns.
 - A large merge compares keys on several cores, and `STET_CORES=1` keeps it to one. `key`, `read` and `emit` are only called on your own thread, and `read` and `emit` in the same order on any machine.
 
 ## Runs whose lengths aren't known
-This merges the sorted lines of the files or pipes that are named on its command line, and reads each just once.
+This merges the sorted lines of the files or pipes that are named on its command line, and reads each just once. A line is all the bytes before its LF, so it uses `read_until`: `read_line` would drop a CR or a byte-order mark. A last line with no LF is given one, and a line that isn't UTF-8 is refused.
 
 ```stet
 import io
@@ -54,7 +54,7 @@ data NotText { input: Text }
 // Fills `into` from the front, and returns how many lines it put there.
 fn read_lines(edit input: io.Reader, edit into: [Text]) -> Int {
   for count, edit line in into {
-    bytes = input.read_line() else return count  // A short count ends the run.
+    bytes = input.read_until('\n') else return count  // A short count ends the run.
     line = bytes.into_text() else fail NotText { input: input.name }
   }
 

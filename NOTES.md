@@ -4,7 +4,7 @@
 1. Every record that the reader gave or counted comes out exactly once, in order of key, and nothing else comes out. Equal keys come out by run number, and within a run in the order that they had.
 2. A spare buffer goes to the run that's forecast to empty first, among those whose disks are free and aren't passed over for the limit.
 3. Read-ahead never takes the last buffer from a starving run, so one buffer for each run is enough to finish, wherever the runs end.
-4. The merge never uses more buffers than it was given, and never overwrites a record that it hasn't merged yet. Its memory doesn't grow with the runs' lengths.
+4. The merge never uses more buffers than it was given, and never overwrites a record that it hasn't merged yet. Its memory doesn't grow with the runs' lengths, apart from any room that the reader keeps in its records by refilling them in place.
 5. The stall times are those of the simulated disks, each of which reads one block at a time, and the two policies are timed on the same work.
 6. A run that isn't sorted is refused, and never merged into a wrong order.
 7. A caller sees the same reads, slices, failures and times, in the same order, however the merge is done and on however many cores.

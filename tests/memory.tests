@@ -1,7 +1,8 @@
-// The memory that merge_lists takes, when its records own memory and their sizes vary.
+// The memory that a merge takes, when its records own memory and their sizes vary.
 
-import forecast_merge { Setup, merge_lists }
+import forecast_merge { Run, Setup, merge, merge_lists }
 import random
+import sim
 import tasks
 
 // Fails the test if the merge takes more bytes than this, beyond those of the lists.
@@ -54,4 +55,47 @@ test "wherever a long line is, the buffers only take what lines of average size 
   room = (setup.buffers + 1) * setup.block_records
   average_bytes = line_bytes + long_bytes / lists.sum(lines => lines.size)
   merge_within(room * average_bytes + copies_in_use * long_bytes + bookkeeping_bytes, lists, setup)
+}
+
+type Filling = assigned | in_place
+
+// Merges 10 runs in 13 MiB, when about one line in 1,000 has 100 KB.
+fn merge_filled(lines: Size, filling: Filling) {
+  setup = Setup { buffers: 20, block_records: 1024, disk_read_ns: [100_000], record_ns: 50 }
+  _ = tasks.isolated(
+    limits: tasks.Limits { memory: 13 << 20 },
+    () => merge(
+      List.filled(10, Run { records: lines, disk: 0 }),
+      setup,
+      "",
+      line => line,
+      (block, edit into) => fill(block, edit into, filling),
+      _ => {},
+    ),
+  )
+}
+
+fn fill(block: forecast_merge.Read, edit into: [Text], filling: Filling) {
+  var rng = random.new(block.start_ns)
+  for index, edit line in into {
+    var next = (block.first_record + index).zero_pad(7)
+    if rng.below(1000) == 0 { next.add("x".repeat(100_000)) }
+    match filling {
+      :assigned => line = next
+      :in_place => {
+        line.clear()
+        line.add(next)
+      }
+    }
+  }
+}
+
+test "longer runs take no more memory if the reader assigns each line" {
+  set_time_limit(120s)
+  merge_filled(each(100_000, 1_000_000), :assigned)
+}
+
+test "a reader that refills its lines in place keeps their room, as README.md warns" {
+  sim.allow_panics(1)
+  expect merge_filled(100_000, :in_place) fails tasks.StopReport { reason: :memory, .. }
 }

@@ -5,7 +5,14 @@ import ./by_record
 import ./timing { Timing }
 
 data Record<K> { key: K, run: Size, position: Size }
-data Case { keys: List<List<Int>>, runs: List<Extent>, setup: Setup, tuning: Tuning }
+
+data Case {
+  keys: List<List<Int>>,
+  runs: List<Extent>,
+  setup: Setup,
+  tuning: Tuning,
+  counts_keys: Bool = false,
+}
 
 // All that a caller can observe. A slice is given as its records' runs and positions.
 type Event =
@@ -27,6 +34,27 @@ Journal is Observer {
     @events.push(event)
     if @events.size - 1 == @failing_event { fail Broken {} }
   }
+}
+
+// A key function can't count its own calls, but a test can see those of a port.
+port Counter {
+  count(run: Size, position: Size) pure -> Bool
+}
+
+type Witness {}
+
+Witness is Counter {
+  fn count(self, _run: Size, _position: Size) -> Bool { true }
+}
+
+with Counter = Witness {}
+
+fn counted_key<K: Copy + Owned>(case: Case, record: Record<K>) -> K {
+  if case.counts_keys and not Counter.count(record.run, record.position) {
+    panic("the answer is only used so that the call is made")
+  }
+
+  record.key
 }
 
 type Method = windows | records
@@ -56,7 +84,7 @@ fn merge_observed<K: Ordered + Copy + Owned>(
     case.runs,
     setup,
     count => List.filled(count, blank),
-    record => record.key,
+    record => counted_key(case, record),
     (block, edit into) => read_block(case, block, edit into, key_of),
   )
 
@@ -65,14 +93,14 @@ fn merge_observed<K: Ordered + Copy + Owned>(
       edit supply,
       case.tuning,
       count => List.filled(count, blank),
-      record => record.key,
+      record => counted_key(case, record),
       (block, edit into) => read_block(case, block, edit into, key_of),
       note_slice,
     )
     :records => _ = by_record.merge(
       edit supply,
       count => List.filled(count, blank),
-      record => record.key,
+      record => counted_key(case, record),
       (block, edit into) => read_block(case, block, edit into, key_of),
       note_slice,
     )
@@ -215,6 +243,33 @@ test "a read or an emit that fails is the last call, and its failure is passed o
     }
 
     expect journal.events == calls[..=last]
+  }
+}
+
+// The most times that any one record's key is made.
+fn most_keys_made(method: Method, case: Case) -> Int {
+  before = Counter.count.calls.size
+  _ = events_of(method, Case { ..case, counts_keys: true }, (n, _) => n)
+  var made = Map<(Size, Size), Int>()
+  for call in Counter.count.calls[before..] { made.increment((call.args.run, call.args.position)) }
+  made.values().max() else 0
+}
+
+test "no record's key is made more than seven times, however long it waits" (seed: Int) {
+  set_time_limit(120s)
+  var case = random_case(seed, 8, 200), rng = random.new(~seed)
+  case.setup.block_records = 1 + rng.below(1 << rng.below(8))
+
+  // Some runs are far quieter than others.
+  for run, edit keys in case.keys {
+    one_in = 1 << rng.below(6)
+    keys.retain(_ => rng.below(one_in) == 0)
+    case.runs[run].records = keys.size
+  }
+
+  for method in Method.all {
+    expect most_keys_made(method, case) <= 7
+    expect most_keys_made(method, without_lengths(case, seed)) <= 7
   }
 }
 

@@ -14,6 +14,7 @@
 11. No block is read twice, and once a run has ended, it's never read again.
 12. A limit on a disk's buffers changes when blocks are read, and never the merged records or their order.
 13. A limit as large as the pool gives the same reads and times as none. Leaving the limit out costs no speed.
+14. A run that's only waiting doesn't have its keys made over and over. No record's key is made more than seven times, in any way of merging and on any number of cores.
 
 ## Other rules
 - Each run is on one disk. A run that hasn't loaded a block yet is forecast before all that have, and ties go to the lower run number.

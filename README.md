@@ -32,7 +32,8 @@ This prints `[1, 2]` to `[11, 12]`, and stalls of 0 ns and 200 ns.
 | `merge(runs, setup, blank, key, read, emit)` | Runs of any size, from anywhere. Each `Run` gives its length and its disk, and your `read` fills one buffer at a time. |
 | `merge_streams(runs, setup, blank, key, read, emit)` | The same, but each `Stream` may leave out its length, and your `read` returns how many records it gave. demo/files.stet does that with real files and pipes. |
 
-- A record is any type that can be copied, and a key is any that can also be ordered. Neither may borrow, so use `Text` and not `Str`. Each key is made at least twice, so numbers and tuples of numbers are the fastest.
+- A record is any type that can be copied, and a key is any that can also be ordered. Neither may borrow, so use `Text` and not `Str`.
+- A record's key is usually made twice, and never more than seven times, however long the record waits for its turn. Numbers and tuples of numbers are the fastest keys. If a key takes a lot of work, have `read` make it once and keep it in the record.
 - Equal keys come out by run number, and keep their order within a run.
 - Each call returns a `Report`, with a `Timing` for each policy: the wait at startup, the count, total and longest of the stalls after that, and the elapsed time.
 - They fail with a `SetupError` before anything is read (but see below for a missing length), or with `Unsorted` when a block that's out of order is loaded. A failure of `read` or `emit` is passed on. After a failure, throw away what was emitted.
@@ -40,7 +41,7 @@ This prints `[1, 2]` to `[11, 12]`, and stalls of 0 ns and 200 ns.
 - Memory for `buffers` blocks, and one more for the output, is allocated at the start. `merge` and `merge_streams` fill it with copies of `blank`, so keep that small, and `merge_lists` with copies of your records in turn. Each run takes a few hundred bytes more.
 - **Have `read` assign each record, as in `line = next`, if it holds a `Text` or a `List`.** One that's refilled in place, by `clear` and `add`, keeps the room of the longest value that it has ever held, so memory grows with the runs' lengths. With 20 buffers of 1,024, and one line in 1,000 of 100 KB, that takes hundreds of MiB on long runs, and assigning takes 13 MiB at most.
 - A pool that's too large for memory isn't refused: it stops the program. Every buffer is as long as the longest block, so one long run among many short ones makes them all large.
-- A large merge also keeps scratch space: about 65,000 keys, or up to 170 for each run if that's more, with 8 bytes beside each. It also samples about one loaded key in a hundred, with their positions.
+- A large merge also keeps scratch space: about 65,000 keys, or up to 170 for each run if that's more, with 8 bytes beside each. It also samples about one loaded key in a hundred, with their positions, and keeps a few waiting records' keys for each run: at most 12 with blocks of 1,024, and one more each time that doubles.
 - A large merge compares keys on several cores, and `STET_CORES=1` keeps it to one. `key`, `read` and `emit` are only called on your own thread, and `read` and `emit` in the same order on any machine.
 
 ## Runs whose lengths aren't known
@@ -170,6 +171,7 @@ These rules are proved for the records and keys that this repository's demos and
 - **Failures of `read` and `emit`.** Each call in turn is made to fail, in both ways of merging. The merge has to make no further call, and pass the failure on. Each read in turn also answers a bad count.
 - **That a merge with lengths missing is only too long when it has to be.** Generated merges are run with the slowest disks that fit the clock, and with disks a nanosecond slower.
 - **That windows look just like the winner tree.** They're compared on generated merges, for every read, slice, failure and time, in order. The sizes of the slices are tested too.
+- **How often a key is made.** Each record's are counted on generated merges, in both ways of merging, and tests/keys.tests counts those of one that waits. slow/quiet_runs.sh times one busy JSON log among 400 quiet ones.
 - **All the memory that a merge takes.** test/memory.stet runs both ways of merging under a limit that's worked out from the figures above. tests/memory.tests does the same for `merge_lists`, with one record that's far larger than the rest, and compares a `read` that assigns its lines with one that refills them. test/no_lengths.stet merges runs with no lengths that are far larger than its limit.
 - **Real sizes and threads.** Three scripts in test/ check every record of a large merge, and test/pipes.sh gives the demo real pipes. test/importer.sh releases a program that uses the package, one that makes claims about its setup, and then the example above that merges lines.
 

@@ -15,6 +15,7 @@ import ./ledger {
 }
 import ./outlet { Outlet }
 import ./part { Part, are_front_of, left_after }
+import ./peek { Peeks, peeks_stay_right }
 import ./plan { Extent, Positive, Setup, SetupError }
 import ./supply { Supply, ready_to_merge }
 import ./window { Piece, Progress, are_pieces, hold, is_up_to_date, is_window, starts_block }
@@ -79,6 +80,7 @@ internal fn merge<T: Copy + Owned, K: Ordered + Copy + Owned, E>(
   }
 
   var progress = List.filled(supply.forecaster.runs.size, Progress {})
+  var peeks = Peeks<K>.new(progress.size, proof_only(supply.history()))
   var parts = List.filled_by(parts_at_once, _ => Part<K>.new())
   var sink = Sink<T, K> {
     outlet: Outlet<T>.new(blanks(supply.setup.block_records)),
@@ -89,11 +91,14 @@ internal fn merge<T: Copy + Owned, K: Ordered + Copy + Owned, E>(
     invariant sink.is_in_step(supply, key) and has_gone_on(supply, old supply)
     invariant window.is_progress(progress, supply.history())
       and window.taken_by(progress) == sink.ledger.taken
+    invariant peeks.are_right(supply.history())
     decreases Size.largest() - sink.merged
 
-    pieces = window.take_next(supply, edit progress, key) else break
+    spec known = supply.history()
+    pieces = window.take_next(supply, edit progress, edit peeks, key) else break
     sink.merge_window(
       pieces,
+      edit peeks,
       edit parts,
       tuning,
       edit supply,
@@ -102,7 +107,10 @@ internal fn merge<T: Copy + Owned, K: Ordered + Copy + Owned, E>(
       emit,
       proof_only(window.taken_by(progress)),
     )
-    proof within_total(sink.ledger, supply.history())
+    proof {
+      within_total(sink.ledger, supply.history())
+      peeks_stay_right(peeks, known, supply.history())
+    }
   }
 
   proof all_blocks_emptied(supply, sink.ledger.taken, key)
@@ -122,6 +130,7 @@ type Sink<T: Copy + Owned, K: Ordered + Copy + Owned> {
 fn Sink.merge_window<T: Copy + Owned, K: Ordered + Copy + Owned, E>(
   edit self,
   take pieces: List<Piece>,
+  edit peeks: Peeks<K>,
   edit parts: [Part<K>],
   tuning: Tuning,
   edit supply: Supply<T, K>,
@@ -131,7 +140,7 @@ fn Sink.merge_window<T: Copy + Owned, K: Ordered + Copy + Owned, E>(
   to: ProofOnly<List<Int>>,
 ) fails E | SetupError | Unsorted {
   spec known = (old supply).history()
-  proved require @is_in_step(supply, key) and are_pieces(pieces, known)
+  proved require @is_in_step(supply, key) and are_pieces(pieces, known) and peeks.are_right(known)
   proved require is_window(pieces, @ledger.taken, to, known)
     and any piece in pieces { piece.start < piece.end }
   claim if (old supply).knows_lengths() { never fails SetupError(_) }
@@ -139,7 +148,7 @@ fn Sink.merge_window<T: Copy + Owned, K: Ordered + Copy + Owned, E>(
     @is_in_step(supply, key) and has_gone_on(supply, old supply) and @ledger.taken == to
   }
 
-  claim if succeeds { @merged > old @merged }
+  claim if succeeds { @merged > old @merged and peeks.are_right(known) }
 
   proof {
     pieces_span_window(pieces, @ledger.taken, to, known)
@@ -152,6 +161,7 @@ fn Sink.merge_window<T: Copy + Owned, K: Ordered + Copy + Owned, E>(
   for first in 0..count by parts_at_once {
     // What's left of the pieces is still a window, although more blocks have been read since.
     invariant are_pieces(pieces, known) and is_window(pieces, @ledger.taken, to, known)
+    invariant peeks.are_right(known)
 
     proof {
       pieces_span_window(pieces, @ledger.taken, to, known)
@@ -165,6 +175,7 @@ fn Sink.merge_window<T: Copy + Owned, K: Ordered + Copy + Owned, E>(
       edit round,
       supply.memory.records,
       edit pieces,
+      edit peeks,
       bounds[first..],
       key,
       proof_only(known),

@@ -8,7 +8,8 @@ part proofs/part
 import parallel
 import ./history { History, Tag, are_in_order }
 import ./merge_order { are_run_edges, comes_first, is_order_of }
-import ./window { Bound, Piece, are_pieces, are_rest_of, hold }
+import ./peek { Peek, Peeks }
+import ./window { Bound, Piece, are_pieces, are_rest_of, bound_divides_piece, hold }
 
 // How far ahead to prefetch. The records were loaded long ago, so they've often left the cache.
 const pieces_ahead = 6
@@ -46,6 +47,7 @@ internal fn merge_all<T: Owned, K: Ordered + Copy + Owned>(
   edit parts: [Part<K>],
   records: [T],
   edit pieces: [Piece],
+  edit peeks: Peeks<K>,
   bounds: [Bound<K>],
   key: pure fn(T) -> K,
   known: ProofOnly<History<K>>,
@@ -53,17 +55,18 @@ internal fn merge_all<T: Owned, K: Ordered + Copy + Owned>(
   proved require are_pieces(pieces, known)
     and every piece in pieces { piece.is_in(records, known, key) }
   proved require every bound in bounds { bound.marks(pieces, known) }
-  claim are_pieces(pieces, known) and are_rest_of(pieces, old pieces)
+  proved require peeks.are_right(known)
+  claim are_pieces(pieces, known) and are_rest_of(pieces, old pieces) and peeks.are_right(known)
   claim are_merged_fronts(parts, old pieces, pieces, known)
   claim if bounds.size < parts.size {
     every piece in pieces { piece.start == piece.end }
   }
 
-  parts[0].take_keys(records, edit pieces, bounds.first(), key, known)
+  parts[0].take_keys(records, edit pieces, edit peeks, bounds.first(), key, known)
   if parts.size == 1 { return parts[0].merge() }
   parts.edit_split(1, (edit taken, edit later) => {
     _ = parallel.both_complete(
-      () => merge_all(edit later, records, edit pieces, bounds[1..], key, known),
+      () => merge_all(edit later, records, edit pieces, edit peeks, bounds[1..], key, known),
       () => taken[0].merge(),
     )
   })
@@ -73,6 +76,7 @@ fn Part.take_keys<K: Ordered + Copy + Owned, T: Owned>(
   edit self,
   records: [T],
   edit pieces: [Piece],
+  edit peeks: Peeks<K>,
   bound: read Bound<K>?,
   key: pure fn(T) -> K,
   known: ProofOnly<History<K>>,
@@ -80,7 +84,8 @@ fn Part.take_keys<K: Ordered + Copy + Owned, T: Owned>(
   proved require are_pieces(pieces, known)
     and every piece in pieces { piece.is_in(records, known, key) }
   proved require if bound is some(last) { last.marks(pieces, known) }
-  claim are_pieces(pieces, known) and are_rest_of(pieces, old pieces)
+  proved require peeks.are_right(known)
+  claim are_pieces(pieces, known) and are_rest_of(pieces, old pieces) and peeks.are_right(known)
   claim @is_taken()
     and are_front_of(@tags, old pieces, pieces, known)
     and identical(@pieces_left, pieces)
@@ -93,7 +98,7 @@ fn Part.take_keys<K: Ordered + Copy + Owned, T: Owned>(
   @block_ends.clear()
   @size = 0
   for number in 0..pieces.size {
-    invariant @is_taken() and are_rest_of(pieces, old pieces)
+    invariant @is_taken() and are_rest_of(pieces, old pieces) and peeks.are_right(known)
     invariant every at, each in pieces {
       if at < number {
         is_cut_at(each, (old pieces)[at], bound, known)
@@ -112,29 +117,32 @@ fn Part.take_keys<K: Ordered + Copy + Owned, T: Owned>(
       for line in 0..3 { records.prefetch(later.start + 8 * line) }
     }
 
+    prove every tag: Tag<K> {
+      hold((old pieces)[..number + 1], tag)
+        == (hold((old pieces)[..number], tag) or pieces[number].has(tag))
+    }
+
+    if pieces[number].size() == 0 { continue }
+
+    // A run that has stopped in one block has nothing to give from its next.
+    if pieces.get(number - 1) is some(earlier)
+        and earlier.run == pieces[number].run
+        and earlier.size() > 0 {
+      spec stop = known.tags[earlier.run][earlier.first()]
+      prove known.has(stop)
+        and not is_within(stop, bound)
+        and stop.position < pieces[number].first()
+      prove every tag: Tag<K> {
+        if known.has(tag) and pieces[number].has(tag) { not is_within(tag, bound) }
+      }
+
+      continue
+    }
+
     edit piece = pieces[number]
     spec in_run = known.tags[piece.run]
-    prove every place in piece.start..piece.end {
-      place < records.size and key(records[place]) == in_run[place + piece.shift].key
-    }
-
-    end = match bound {
-      none => @take_while(records, piece.start, piece.end, key, _ => true)
-      some(last) if number < last.piece =>
-        @take_while(records, piece.start, piece.end, key, next => next <= last.key)
-      some(last) if number > last.piece =>
-        @take_while(records, piece.start, piece.end, key, next => next < last.key)
-      some(last) => @take_while(records, piece.start, last.end, key, _ => true)
-    }
-
-    prove end <= piece.end and every position in piece.first()..piece.beyond() {
-      is_within(in_run[position], bound) == (position < end + piece.shift)
-    }
-
-    prove every tag: Tag<K> {
-      hold((old pieces)[..number + 1], tag) == (hold((old pieces)[..number], tag) or piece.has(tag))
-    }
-
+    proof if bound is some(last) { bound_divides_piece(last, old pieces, number, known) }
+    end = @take_from(records, piece, number, edit peeks, bound, key, known)
     if end == piece.start { continue }
     spec added = in_run[piece.first()..end + piece.shift]
     prove every tag: Tag<K> {
@@ -150,6 +158,53 @@ fn Part.take_keys<K: Ordered + Copy + Owned, T: Owned>(
     if known.has(tag) {
       hold(pieces, tag) == (hold(old pieces, tag) and not is_within(tag, bound))
     }
+  }
+}
+
+// Takes the keys of the piece's records that are within the bound, and returns where it stopped. If
+// there are none, it keeps the first key for the next part.
+inline fn Part.take_from<K: Ordered + Copy + Owned, T: Owned>(
+  edit self,
+  records: [T],
+  piece: Piece,
+  number: Size,
+  edit peeks: Peeks<K>,
+  bound: read Bound<K>?,
+  key: pure fn(T) -> K,
+  known: ProofOnly<History<K>>,
+) -> Size {
+  proved require known.is_valid() and piece.is_in(records, known, key) and piece.start < piece.end
+  proved require peeks.are_right(known) and @size <= @keys.size
+  proved require if bound is some(last) { last.divides(piece, number, known) }
+  claim peeks.are_right(known)
+  claim piece.start <= result <= piece.end <= records.size
+    and @size == old @size + result - piece.start
+  claim has_added_keys(@keys, old @keys, old @size, records[piece.start..result], key)
+  claim every position in piece.first()..piece.beyond() {
+    is_within(known.tags[piece.run][position], bound) == (position < result + piece.shift)
+  }
+
+  prove every place in piece.start..piece.end {
+    place < records.size and key(records[place]) == known.tags[piece.run][place + piece.shift].key
+  }
+
+  front = piece.start + piece.shift
+  first = peeks.take_next(piece.run, front, known) else key(records[piece.start])
+  if bound is some(last) and not last.is_after(first, number, piece.start) {
+    peeks.keep_next(piece.run, Peek { position: front, key: first }, known)
+    return piece.start
+  }
+
+  put(edit @keys, @size, first)
+  @size += 1
+  second = piece.start + 1
+  match bound {
+    none => @take_while(records, second, piece.end, key, _ => true)
+    some(last) if number < last.piece =>
+      @take_while(records, second, piece.end, key, next => next <= last.key)
+    some(last) if number > last.piece =>
+      @take_while(records, second, piece.end, key, next => next < last.key)
+    some(last) => @take_while(records, second, last.end, key, _ => true)
   }
 }
 
@@ -176,8 +231,7 @@ inline fn Part.add_span(edit self, piece: Piece, end: Size, added: ProofOnly<Lis
   }
 }
 
-// Takes keys from `start` on, and returns where it stopped. An earlier part's keys are replaced one
-// at a time, since freeing many at once and then allocating them again is slow.
+// Takes keys from `start` on, and returns where it stopped.
 inline fn Part.take_while<K: Ordered + Owned, T>(
   edit self,
   records: [T],
@@ -199,13 +253,19 @@ inline fn Part.take_while<K: Ordered + Owned, T>(
     records.prefetch(start + at + records_ahead)
     next = key(record)
     if not is_wanted(next) { break }
-    if size < @keys.size { @keys[size] = next } else { @keys.push(next) }
+    put(edit @keys, size, next)
     size += 1
   }
 
   stopped = start + size - @size
   @size = size
   stopped
+}
+
+// An earlier part's keys are replaced one at a time, since freeing many at once and then allocating
+// them again is slow.
+inline fn put<K: Owned>(edit keys: List<K>, at: Size, take key: K) {
+  if at < keys.size { keys[at] = key } else { keys.push(key) }
 }
 
 fn Part.merge<K: Ordered + Owned>(edit self) {

@@ -4,6 +4,7 @@
 part proofs/window
 
 import ./history { History, Tag }
+import ./peek { Peek, Peeks }
 import ./supply { Supply, chains_are_in_order, ready_to_merge }
 
 // Records of one block, as positions in `Buffers.records`. Pieces are always listed by run and then
@@ -13,13 +14,18 @@ pub data Piece {
   start: Size,
   end: Size,
   ends_block: Bool,
-  shift: ProofOnly<Int>,  // What to add to those positions, to get positions in the run.
+  shift: Int,  // What to add to those positions, to get positions in the run.
 }
 
 internal fn Piece.size(self) -> Size { @end - @start }
 
 // A place in the output: just after the record with this key that's at `end - 1`, in this piece.
 pub data Bound<K: Ordered + Owned> { key: K, piece: Size, end: Size, last: ProofOnly<Tag<K>> }
+
+// Whether the record with this key, at this place in this piece, comes out before the bound.
+internal inline fn Bound.is_after(self, key: K, piece: Size, place: Size) -> Bool {
+  if piece < @piece { key <= @key } else if piece > @piece { key < @key } else { place < @end }
+}
 
 // How many records windows have taken from a run, and how many of those are in its current block.
 pub data Progress { taken: Size = 0, offset: Size = 0 }
@@ -36,12 +42,14 @@ const samples_per_part = 96
 internal fn take_next<T: Owned, K: Ordered + Copy + Owned>(
   supply: Supply<T, K>,
   edit runs: [Progress],
+  edit peeks: Peeks<K>,
   key: pure fn(T) -> K,
 ) -> List<Piece>? {
   spec known = supply.history()
   spec taken = taken_by(old runs)
   proved require supply.is_ready(key) and is_progress(runs, known) and is_up_to_date(supply, taken)
-  claim is_progress(runs, known)
+  proved require peeks.are_right(known)
+  claim is_progress(runs, known) and peeks.are_right(known)
   claim (result is none) == every run, count in taken { count == known.runs[run].records }
   claim if result is some(pieces) {
     are_pieces(pieces, known)
@@ -82,7 +90,7 @@ internal fn take_next<T: Owned, K: Ordered + Copy + Owned>(
   proof unfold is_listed_to(runs.size, 0, pieces, bound, horizon, taken, known)
   if bound is some(last) {
     proof unmerged_pieces_are_in_memory(pieces, known, supply, key)
-    trim(supply.memory.records, edit pieces, last, key, proof_only(known))
+    trim(supply.memory.records, edit pieces, last, edit peeks, key, proof_only(known))
   }
 
   prove every tag: Tag<K> {
@@ -156,12 +164,14 @@ fn list_pieces<T: Owned, K: Ordered + Copy + Owned>(
       // Ties only come before the horizon in its own run and those before it.
       first = supply.memory.first_key(buffer)
       prove first <= known.tags[run][position].key
-      if first > limit.key or (bound is not none and first == limit.key) { break }
+      last = limit.key(supply)
+      if first > last or (bound is not none and first == last) { break }
     }
 
     start = supply.memory.start_of(buffer) + offset
     end = start + min(left, supply.setup.block_records - offset)
-    piece = Piece { run, start, end, ends_block: true, shift: proof_only(position - start) }
+    shift = supply.records_in(run) - left - start
+    piece = Piece { run, start, end, ends_block: true, shift }
     prove piece.fits(known)
     spec (listed, unbounded) = (pieces, bound)
     pieces.push(piece)
@@ -169,7 +179,7 @@ fn list_pieces<T: Owned, K: Ordered + Copy + Owned>(
     if horizon is some(limit) and limit.buffer == buffer {
       proof chains_are_in_order(supply, limit.last.run)
       prove limit.last.run == run and limit.last.position == position - 1
-      bound = Bound { key: limit.key, piece: pieces.size - 1, end, last: limit.last }
+      bound = Bound { key: limit.key(supply), piece: pieces.size - 1, end, last: limit.last }
       proof list_piece(piece, listed, unbounded, bound, horizon, taken, known)
       break
     }
@@ -194,13 +204,16 @@ fn trim<T: Owned, K: Ordered + Copy + Owned>(
   records: [T],
   edit pieces: List<Piece>,
   bound: Bound<K>,
+  edit peeks: Peeks<K>,
   key: pure fn(T) -> K,
   known: ProofOnly<History<K>>,
 ) {
   proved require are_pieces(pieces, known)
     and bound.marks(pieces, known)
-    and pieces[bound.piece].start < bound.end
+    and pieces[bound.piece].start < bound.end == pieces[bound.piece].end
   proved require every piece in pieces { piece.ends_block and piece.is_in(records, known, key) }
+  proved require peeks.are_right(known)
+  claim peeks.are_right(known)
   claim are_pieces(pieces, known) and every piece in pieces { piece.start < piece.end }
   claim every tag: Tag<K> {
     if known.has(tag) {
@@ -208,7 +221,7 @@ fn trim<T: Owned, K: Ordered + Copy + Owned>(
     }
   }
 
-  ends = cut(records, pieces, bound, key, known)
+  ends = cut(records, pieces, bound, edit peeks, key, known)
   for number, edit piece in pieces {
     piece.ends_block = ends[number] == piece.end
     piece.end = ends[number]
@@ -253,12 +266,24 @@ fn count_taken<K: Ordered + Owned>(
   }
 }
 
-// A buffer and its last key.
+// The end of a buffer. Its key stays there, since a run may offer the same one for many windows.
 type Horizon<K: Ordered + Owned> {
-  key: K,
   buffer: Size,
   last: ProofOnly<Tag<K>>,
   link: ProofOnly<Size>,  // Where the buffer is in its run's chain.
+}
+
+inline fn Horizon.key<K: Ordered + Copy + Owned, T: Owned>(self, supply: Supply<T, K>) -> read K {
+  proved require supply.is_in_step() and supply.has_chains_loaded() and @is_in(supply)
+  claim result == @last.key
+
+  proof chains_are_in_order(supply, @last.run)
+  prove supply.has_block(
+    @last.run,
+    supply.fronts[@last.run] + @link * supply.setup.block_records,
+    @buffer,
+  )
+  supply.memory.last_key(@buffer)
 }
 
 // Each run offers its loaded blocks, up to a limit. This finds the offer that runs out first, of
@@ -294,13 +319,8 @@ fn find_horizon<T: Owned, K: Ordered + Copy + Owned>(
     if progress.offset + left <= blocks * block_records and not supply.is_open(run) { continue }
     prove supply.has_block(run, supply.fronts[run] + (blocks - 1) * block_records, buffer)
     spec last = known.tags[run][supply.fronts[run] + blocks * block_records - 1]
-    if horizon is some(first) and first.key <= supply.memory.last_key(buffer) { continue }
-    horizon = Horizon {
-      key: supply.memory.last_key(buffer),
-      buffer,
-      last: proof_only(last),
-      link: proof_only(blocks - 1),
-    }
+    if horizon is some(first) and first.key(supply) <= supply.memory.last_key(buffer) { continue }
+    horizon = Horizon { buffer, last: proof_only(last), link: proof_only(blocks - 1) }
   }
 
   horizon
@@ -353,13 +373,16 @@ fn cut<T: Owned, K: Ordered + Copy + Owned>(
   records: [T],
   pieces: [Piece],
   bound: Bound<K>,
+  edit peeks: Peeks<K>,
   key: pure fn(T) -> K,
   known: ProofOnly<History<K>>,
 ) -> List<Size> {
   proved require are_pieces(pieces, known)
     and bound.marks(pieces, known)
-    and pieces[bound.piece].start < bound.end
+    and pieces[bound.piece].start < bound.end == pieces[bound.piece].end
   proved require every piece in pieces { piece.is_in(records, known, key) }
+  proved require peeks.are_right(known)
+  claim peeks.are_right(known)
   claim result.size == pieces.size and every number, piece in pieces {
     piece.start <= result[number] <= piece.end and every position in piece.first()..piece.beyond() {
       (position - piece.shift >= result[number])
@@ -367,47 +390,111 @@ fn cut<T: Owned, K: Ordered + Copy + Owned>(
     }
   }
 
-  var searches = pieces.map(piece => Search { at: piece.start, size: piece.size() })
-  searches[bound.piece] = Search { at: bound.end, size: 0 }
-  search_all(records, edit searches[..bound.piece], record => key(record) <= bound.key)
-  search_all(records, edit searches[bound.piece..], record => key(record) < bound.key)
+  prove every number, piece in pieces { bound.divides(piece, number, known) } by {
+    bound_divides_piece(bound, pieces, number, known)
+  }
+
+  split = bound.piece + 1
+  search_all(records, pieces[..split], edit peeks, key, next => next <= bound.key, known)
+    + search_all(records, pieces[split..], edit peeks, key, next => next < bound.key, known)
+}
+
+// Returns, for each piece, where the keys that are before the bound end. Most steps miss the cache.
+// The searches take turns, so that many of those misses overlap.
+//
+// No two searches make the same record's key: either it's in this window, or its key is kept.
+fn search_all<T: Owned, K: Ordered + Copy + Owned>(
+  records: [T],
+  pieces: [Piece],
+  edit peeks: Peeks<K>,
+  key: pure fn(T) -> K,
+  is_before: pure fn(K) -> Bool,
+  known: ProofOnly<History<K>>,
+) -> List<Size> {
+  proved require peeks.are_right(known)
+  proved require every piece in pieces {
+    piece.is_in(records, known, key) and piece.is_divided_by(known, is_before)
+  }
+
+  claim peeks.are_right(known)
+  claim result.size == pieces.size and every number, piece in pieces {
+    piece.divides_within(result[number], result[number], known, is_before)
+  }
+
+  var searches = List.filled(pieces.size, Search { at: 0, size: 0 })
+  for number, piece in pieces {
+    invariant peeks.are_right(known) and searches.size == pieces.size
+    invariant every done in 0..number { searches[done].narrows(pieces[done], known, is_before) }
+
+    search = start_search(piece, edit peeks, is_before, known)
+    records.prefetch(search.at + search.size / 2)
+    searches[number] = search
+  }
+
+  var unfinished = List.filled_by(searches.size, number => number)
+  while not unfinished.is_empty() {
+    invariant peeks.are_right(known) and searches.size == pieces.size
+    invariant every at, piece in pieces { searches[at].narrows(piece, known, is_before) }
+    invariant every at, search in searches { search.size == 0 or unfinished.has(at) }
+
+    unfinished.retain(number => searches[number].size > 0)
+    for number in unfinished {
+      invariant peeks.are_right(known) and searches.size == pieces.size
+      invariant every at, piece in pieces { searches[at].narrows(piece, known, is_before) }
+      invariant every at, search in searches { search.size == 0 or unfinished.has(at) }
+
+      searches[number].halve(records, pieces[number], edit peeks, key, is_before, known)
+    }
+  }
+
   searches.map(search => search.at)
 }
 
-// Most steps miss the cache. The searches take turns, so that many of those misses overlap.
-fn search_all<T>(records: [T], edit searches: [Search], is_before: pure fn(T) -> Bool) {
-  proved require every search in searches {
-    every j in search.at..search.at + search.size {
-      j < records.size
-        and every i in search.at..j { is_before(records[i]) or not is_before(records[j]) }
-    }
+// Goes as far as it can with the keys that earlier searches kept.
+inline fn start_search<K: Ordered + Owned>(
+  piece: Piece,
+  edit peeks: Peeks<K>,
+  is_before: pure fn(K) -> Bool,
+  known: ProofOnly<History<K>>,
+) -> Search {
+  proved require peeks.are_right(known) and piece.is_divided_by(known, is_before)
+  claim peeks.are_right(known) and result.narrows(piece, known, is_before)
+
+  var at = piece.start
+  while peeks.nearest(piece.run, known) is some(nearest) {
+    invariant peeks.are_right(known) and piece.divides_within(at, piece.end, known, is_before)
+
+    place = nearest.position - piece.shift
+    if not at <= place < piece.end { panic("keys are only kept for the rest of a run's block") }
+    if not is_before(nearest.key) { return Search { at, size: place - at } }
+    at = place + 1
+    peeks.reach_nearest(piece.run, piece.start + piece.shift, known)
   }
 
-  claim every number, search in searches {
-    search.size == 0 and search.narrows((old searches)[number], records, is_before)
-  }
+  Search { at, size: piece.end - at }
+}
 
-  var longest: Size = 0
-  for _number, search in searches {
-    invariant every earlier in 0.._number { searches[earlier].size <= longest }
+// The comparison's result can't be predicted, so this is written to compile with no branch on it.
+inline fn Search.halve<T: Owned, K: Ordered + Owned>(
+  edit self,
+  records: [T],
+  piece: Piece,
+  edit peeks: Peeks<K>,
+  key: pure fn(T) -> K,
+  is_before: pure fn(K) -> Bool,
+  known: ProofOnly<History<K>>,
+) {
+  require @size > 0
+  proved require piece.is_in(records, known, key) and piece.is_divided_by(known, is_before)
+  proved require peeks.are_right(known) and @narrows(piece, known, is_before)
+  claim peeks.are_right(known) and @narrows(piece, known, is_before)
 
-    records.prefetch(search.at + search.size / 2)
-    longest = max(longest, search.size)
-  }
-
-  for _round in 0..u64(longest).bit_width() {
-    invariant every number, search in searches {
-      search.size <= longest >> _round
-        and search.narrows((old searches)[number], records, is_before)
-    }
-
-    prove longest >> (_round + 1) == (longest >> _round) / 2
-    for edit search in searches {
-      if search.size == 0 { continue }
-      half = search.size / 2
-      search.at += (search.size - half) * Int(is_before(records[search.at + half]))
-      search.size = half
-      records.prefetch(search.at + half / 2)
-    }
-  }
+  half = @size / 2
+  middle = Peek { position: @at + half + piece.shift, key: key(records[@at + half]) }
+  prove middle.is_right(piece.run, known)
+  is_passed = is_before(middle.key)
+  peeks.keep_later_unless(is_passed, piece.run, middle, known)
+  @at += (half + 1) * Int(is_passed)
+  @size = (@size - Int(is_passed)) / 2
+  records.prefetch(@at + @size / 2)
 }

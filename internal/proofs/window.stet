@@ -73,6 +73,33 @@ internal spec fn Bound.marks(self, pieces: [Piece], known: History<K>) -> Bool {
     and every earlier in 0..@piece { pieces[earlier].ends_by(@last.run, @last.position) }
 }
 
+// Whether `is_after` is right about each record of the piece that has this number.
+internal spec fn Bound.divides(self, piece: Piece, number: Int, known: History<K>) -> Bool {
+  piece.fits(known)
+    and (number != @piece or @end <= piece.end)
+    and every position in piece.first()..piece.beyond() {
+      tag = known.tags[piece.run][position]
+      @last.precedes(tag)
+        == if number < @piece {
+          tag.key > @key
+        } else if number > @piece {
+          tag.key >= @key
+        } else {
+          position - piece.shift >= @end
+        }
+    }
+}
+
+internal proof fn bound_divides_piece<K: Ordered + Owned>(
+  bound: Bound<K>,
+  pieces: [Piece],
+  number: Int,
+  known: History<K>,
+) {
+  require are_pieces(pieces, known), bound.marks(pieces, known), 0 <= number < pieces.size
+  claim bound.divides(pieces[number], number, known)
+}
+
 // Whether a block starts at `front`, and hasn't ended before `position`.
 internal spec fn starts_block<K: Ordered + Owned>(
   tags: [Tag<K>],
@@ -161,7 +188,6 @@ proof fn progress_is_current<T: Owned, K: Ordered + Copy + Owned>(
 spec fn Horizon.is_in<K: Ordered + Copy + Owned, T: Owned>(self, supply: Supply<T, K>) -> Bool {
   size = supply.setup.block_records
   supply.history().has(@last)
-    and @key == @last.key
     and @last.run < supply.fronts.size
     and supply.chain(@last.run).get(@link) == @buffer
     and @last.position + 1 == min(
@@ -229,7 +255,9 @@ spec fn is_listed_to<K: Ordered + Owned>(
     })
     and (bound is not none) == (horizon is some(limit) and is_earlier(limit.last, run, position))
     and if bound is some(end) and horizon is some(limit) {
-      end.last == limit.last and end.marks(pieces, known) and pieces[end.piece].start < end.end
+      end.last == limit.last
+        and end.marks(pieces, known)
+        and pieces[end.piece].start < end.end == pieces[end.piece].end
     }
 }
 
@@ -342,16 +370,47 @@ spec fn is_loaded_to<K: Ordered + Owned>(
     or (horizon is some(limit) and tags.size > 0 and not tags[tags.size - 1].precedes(limit.last))
 }
 
-spec fn Search.narrows<T>(
+// Whether the piece's keys that are before the bound all come first.
+spec fn Piece.is_divided_by<K: Ordered + Owned>(
   self,
-  whole: Search,
-  records: [T],
-  is_before: pure fn(T) -> Bool,
+  known: History<K>,
+  is_before: pure fn(K) -> Bool,
 ) -> Bool {
-  whole.at <= @at
-    and @at + @size <= whole.at + whole.size
-    and every place in whole.at..whole.at + whole.size {
-      place < records.size
-        and (@at <= place < @at + @size or is_before(records[place]) == (place < @at))
+  opaque
+
+  @run < known.tags.size
+    and 0 <= @first() <= @beyond() <= known.tags[@run].size
+    and every j in @first()..@beyond() {
+      every i in @first()..j {
+        is_before(known.tags[@run][i].key) or not is_before(known.tags[@run][j].key)
+      }
     }
+}
+
+// Whether its keys are before the bound up to the place `low`, and aren't from `high` on.
+spec fn Piece.divides_within<K: Ordered + Owned>(
+  self,
+  low: Int,
+  high: Int,
+  known: History<K>,
+  is_before: pure fn(K) -> Bool,
+) -> Bool {
+  @run < known.tags.size
+    and 0 <= @first() <= @beyond() <= known.tags[@run].size
+    and @start <= low <= high <= @end
+    and every position in @first()..@beyond() {
+      place = position - @shift
+      low <= place < high or is_before(known.tags[@run][position].key) == (place < low)
+    }
+}
+
+spec fn Search.narrows<K: Ordered + Owned>(
+  self,
+  piece: Piece,
+  known: History<K>,
+  is_before: pure fn(K) -> Bool,
+) -> Bool {
+  opaque
+
+  piece.divides_within(@at, @at + @size, known, is_before)
 }

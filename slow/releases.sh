@@ -1,0 +1,107 @@
+#!/bin/sh
+# A program that has a claim of its own has to be released. Each release proves the package's claims
+# again for the program's types and closures, which takes minutes. Run it from the project's top.
+set -e
+
+. test/helpers/app.sh
+
+# Releases the program on standard input, which should print these lines.
+expect_released() {
+  cat > src/main.stet
+  stet release
+  test "$(out/main)" = "$(printf '%s\n' "$@")"
+}
+
+# Adds a claim that has nothing to do with merging to the program on standard input.
+with_claim() {
+  cat
+  cat <<'STET'
+
+fn doubled(number: Int) -> Int {
+  claim result == 2 * number
+
+  number + number
+}
+STET
+}
+
+with_claim <<'STET' | expect_released 4 '["a"]' '["b"]' '["c"]'
+import local/forecast_merge { Setup, merge_lists }
+
+fn main() {
+  Console.print("{doubled(2)}")
+  runs: List<List<Text>> = [["a", "c"], ["b"]]
+  setup = Setup { buffers: 2, block_records: 1, disk_read_ns: [100], record_ns: 50 }
+  _ = merge_lists(runs, setup, record => record, slice => Console.print("{slice}"))
+}
+STET
+
+with_claim <<'STET' | expect_released 4 '["a"]' '["b"]' '["c"]'
+import local/forecast_merge { Run, Setup, merge }
+
+fn main() {
+  Console.print("{doubled(2)}")
+  runs: List<List<Text>> = [["a", "c"], ["b"]]
+  setup = Setup { buffers: 2, block_records: 1, disk_read_ns: [100], record_ns: 50 }
+  _ = merge(
+    runs.map(run => Run { records: run.size, disk: 0 }),
+    setup,
+    "",
+    record => record,
+    (block, edit into) => into[0] = runs[block.run][block.first_record],
+    slice => Console.print("{slice}"),
+  )
+}
+STET
+
+with_claim <<'STET' | expect_released 4 '["a"]' '["b"]' '["c"]'
+import local/forecast_merge { Setup, Stream, merge_streams }
+
+fn main() {
+  Console.print("{doubled(2)}")
+  runs: List<List<Text>> = [["a", "c"], ["b"]]
+  setup = Setup { buffers: 2, block_records: 1, disk_read_ns: [100], record_ns: 50 }
+  _ = merge_streams(
+    List.filled(runs.size, Stream { disk: 0 }),
+    setup,
+    "",
+    record => record,
+    (block, edit into) => {
+      into[0] = runs[block.run].get(block.first_record) else return 0
+      1
+    },
+    slice => Console.print("{slice}"),
+  )
+}
+STET
+
+expect_released '["a"]' '["b"]' '["c"]' 2 <<'STET'
+import local/forecast_merge { Setup, merge_lists }
+
+fn print_merged(runs: [List<Text>]) -> Int {
+  claim if succeeds { result == runs.size }
+
+  setup = Setup { buffers: 2, block_records: 1, disk_read_ns: [100], record_ns: 50 }
+  _ = merge_lists(runs, setup, record => record, slice => Console.print("{slice}"))
+  runs.size
+}
+
+fn main() { Console.print("{print_merged([["a", "c"], ["b"]])}") }
+STET
+
+# Its `emit` edits a variable, which the prover treats quite differently.
+expect_released '[1, 2]' <<'STET'
+import local/forecast_merge { Setup, merge_lists }
+
+fn first_two(runs: [List<Int>]) -> List<Int> {
+  claim if succeeds { result.size <= 2 }
+
+  setup = Setup { buffers: 2, block_records: 1, disk_read_ns: [100], record_ns: 50 }
+  var output = List<Int>()
+  _ = merge_lists(runs, setup, record => record, slice => output.extend(slice))
+  output.truncate(2)
+  output
+}
+
+fn main() { Console.print("{first_two([[1, 3], [2]])}") }
+STET

@@ -3,7 +3,7 @@
 part proofs/buffers
 
 import ./forecast { Read }
-import ./history { History, Tag }
+import ./history { History, Seen, Tag, all_seen }
 import ./plan { Extent }
 
 // The record at this position has a smaller key than the one before it, or a key such as NaN that
@@ -22,7 +22,7 @@ pub type Buffers<T: Owned, K: Ordered + Owned> {
   last_key_of_run: List<K?>,
   key_ranges: List<KeyRange<K>?>,  // For each buffer, so that choosing among them needs no record.
   pub readonly blocks: ProofOnly<List<Read?>>,  // What each buffer holds.
-  pub readonly inputs: ProofOnly<List<List<T>>>,  // All that `read` has given of each run.
+  pub readonly inputs: ProofOnly<List<List<Seen<T>>>>,  // All that `read` has given of each run.
   pub readonly history: ProofOnly<History<K>>,
   pub readonly last_count: ProofOnly<Size> = proof_only(0),  // What `read` last answered.
 }
@@ -45,7 +45,7 @@ pub type Buffers<T: Owned, K: Ordered + Owned> {
         and range.last == @history.tags[block.run][block.first_record + block.records - 1].key
         and every position in block.first_record..block.first_record + block.records {
           identical(
-            @inputs[block.run][position],
+            @inputs[block.run][position].value,
             @records[buffer * @block_records + position - block.first_record],
           )
         }
@@ -69,7 +69,7 @@ internal fn Buffers.new<T: Copy + Owned, K: Ordered + Copy + Owned>(
     last_key_of_run: List.filled(runs.size, none),
     key_ranges: List.filled(buffers, none),
     blocks: proof_only(List.filled(buffers, none)),
-    inputs: proof_only(runs.map(_ => nothing<T>())),
+    inputs: proof_only(runs.map(_ => nothing<Seen<T>>())),
     history: proof_only(History<K> { runs, tags: runs.map(_ => nothing<Tag<K>>()) }),
   }
 }
@@ -157,16 +157,16 @@ fn Buffers.note_block<T: Owned, K: Ordered + Copy + Owned>(
     found == @history.runs[block.run]
   }
 
-  proved require range.first == keys[0].key and range.last == keys[keys.size - 1].key
-  proved require if @last_key_of_run[block.run] is some(previous) { previous <= keys[0].key }
-  proved require every at in 1..keys.size { keys[at - 1].key <= keys[at].key }
+  proved require range.first == keys[0].value and range.last == keys[keys.size - 1].value
+  proved require if @last_key_of_run[block.run] is some(previous) { previous <= keys[0].value }
+  proved require every at in 1..keys.size { keys[at - 1].value <= keys[at].value }
   claim identical(@records, old @records) and @block_records == old @block_records
   claim @last_count == old @last_count
   claim @has_added(block, buffer, found, old self) and @last_key_of_run[block.run] == range.last
   claim every position in block.first_record..@inputs[block.run].size {
     at = position - block.first_record
-    identical(@inputs[block.run][position], @records[from + at])
-      and @history.tags[block.run][position].key == keys[at].key
+    identical(@inputs[block.run][position].value, @records[from + at])
+      and @history.tags[block.run][position].key == keys[at].value
   }
 
   @last_key_of_run[block.run] = range.last
@@ -237,7 +237,7 @@ simd fn count_unsorted<T: Owned, K: Ordered + Copy + Owned>(
     invariant identical(last_key, if _at == 0 { previous_key } else { key(records[_at - 1]) })
 
     next_key = key(record)
-    keys = proof_only(keys + [Seen { key: next_key }])
+    keys = proof_only(keys + [Seen { value: next_key }])
 
     // A key with a NaN anywhere in it isn't equal to itself.
     count += Int((not last_key <= next_key) | (next_key != next_key))

@@ -5,6 +5,7 @@ part proofs/by_record
 
 import ./buffers { Unsorted }
 import ./forecast { Read }
+import ./history { Seen, all_seen }
 import ./ledger { Ledger, Output, are_records_of, finish, read_more, take_next, within_total }
 import ./outlet
 import ./plan { SetupError }
@@ -69,7 +70,7 @@ internal fn merge<T: Copy + Owned, K: Ordered + Copy + Owned, E>(
 
   var tree = Tournament<K>.new(first_keys)
   var output = blanks(block_records), filled: Size = 0, merged: Size = 0
-  var sent: ProofOnly<List<T>> = proof_only([])
+  var sent: ProofOnly<List<Seen<T>>> = proof_only([])
   while tree.winner() is not none {
     invariant supply.is_ready(key)
       and plan.have_grown(supply.history().runs, (old supply).history().runs)
@@ -82,7 +83,7 @@ internal fn merge<T: Copy + Owned, K: Ordered + Copy + Owned, E>(
 
     // Each record that was taken has either been emitted, or is waiting in `output`.
     invariant filled < output.size
-      and are_records_of(done.tags, sent + output[..filled], supply.memory.inputs)
+      and are_records_of(done.tags, sent + all_seen(output[..filled]), supply.memory.inputs)
     invariant tree.winner() is not none or supply.timed_records == merged
     decreases Size.largest() - merged
 
@@ -184,7 +185,11 @@ fn merge_some<T: Copy + Owned, K: Ordered + Copy + Owned>(
   proved require every run: Size { is_tracked(run, cursors, tree, done, supply) }
   claim done.is_valid(known) and min(1, output.size) <= result.0 <= output.size
   claim earlier.is_prefix_of(done.tags)
-    and are_records_of(done.tags[earlier.size..], output[..result.0], supply.memory.inputs)
+    and are_records_of(
+      done.tags[earlier.size..],
+      all_seen(output[..result.0]),
+      supply.memory.inputs,
+    )
   claim every run: Size {
     run == result.1 or is_tracked(run, cursors, tree, done, supply)
   }
@@ -198,7 +203,11 @@ fn merge_some<T: Copy + Owned, K: Ordered + Copy + Owned>(
 
   for moved in 0..output.size {
     invariant done.is_valid(known) and earlier.is_prefix_of(done.tags)
-    invariant are_records_of(done.tags[earlier.size..], output[..moved], supply.memory.inputs)
+    invariant are_records_of(
+      done.tags[earlier.size..],
+      all_seen(output[..moved]),
+      supply.memory.inputs,
+    )
     invariant every other: Size { is_tracked(other, cursors, tree, done, supply) }
 
     run = tree.winner() else panic("the caller stops when the last run has finished")

@@ -2,6 +2,19 @@
 
 import ./plan { Extent, have_grown }
 
+// A record or a key in a proof's list. A bare text or list there could be of any length, so it
+// couldn't be compared, or given to the caller's `key`.
+pub data Seen<T: Owned> { value: T }
+
+internal spec fn all_seen<T: Owned>(values: [T]) -> [Seen<T>] {
+  opaque
+
+  claim result.size == values.size
+  claim every at, seen in result { identical(seen.value, values[at]) }
+
+  values.map(value => Seen<T> { value })
+}
+
 // One record: its key, where it is in its run, and where it was put in `Buffers.records`.
 pub spec data Tag<K: Ordered + Owned> {
   key: K,
@@ -85,12 +98,12 @@ pub spec fn History.last_key(self, run: Int) -> K? {
 
 internal spec fn History.has_keys_of<K: Ordered + Owned, T: Owned>(
   self,
-  inputs: [List<T>],
+  inputs: [List<Seen<T>>],
   key: pure fn(T) -> K,
 ) -> Bool {
   inputs.size == @tags.size and every run, input in inputs {
     input.size == @tags[run].size
-      and every position, record in input { @tags[run][position].key == key(record) }
+      and every position, record in input { @tags[run][position].key == key(record.value) }
   }
 }
 

@@ -4,18 +4,18 @@
 
 part proofs/ledger
 
-import ./history { History, Tag, are_in_order, settled_for_good, stays_settled }
+import ./history { History, Seen, Tag, are_in_order, settled_for_good, stays_settled }
 import ./plan
 
 pub spec data Origin { run: Int, position: Int }
 
 // All the records that `emit` has accepted, and where each one came from.
-pub spec data Output<T: Owned> { records: List<T>, origins: List<Origin> }
+pub spec data Output<T: Owned> { records: List<Seen<T>>, origins: List<Origin> }
 
 // The spec's first rule.
 pub spec fn Output.is_merge_of<T: Owned, K: Ordered + Owned>(
   self,
-  inputs: [List<T>],
+  inputs: [List<Seen<T>>],
   key: pure fn(T) -> K,
 ) -> Bool {
   // Each record is one of the inputs', unchanged.
@@ -23,7 +23,7 @@ pub spec fn Output.is_merge_of<T: Owned, K: Ordered + Owned>(
     and (every at, origin in @origins {
       0 <= origin.run < inputs.size
         and 0 <= origin.position < inputs[origin.run].size
-        and identical(@records[at], inputs[origin.run][origin.position])
+        and identical(@records[at].value, inputs[origin.run][origin.position].value)
     })
     // None is left out.
     and (every run, input in inputs {
@@ -32,7 +32,7 @@ pub spec fn Output.is_merge_of<T: Owned, K: Ordered + Owned>(
     // They rise strictly by key, run and position, so none comes out twice.
     and every at in 1..@records.size {
       (a, b) = (@origins[at - 1], @origins[at])
-      (a_key, b_key) = (key(inputs[a.run][a.position]), key(inputs[b.run][b.position]))
+      (a_key, b_key) = (key(inputs[a.run][a.position].value), key(inputs[b.run][b.position].value))
       a_key < b_key
         or (a_key == b_key and (a.run < b.run or (a.run == b.run and a.position < b.position)))
     }
@@ -129,16 +129,19 @@ internal spec fn Ledger.after_all(self, tags: [Tag<K>]) -> Ledger<K> {
 
 internal spec fn are_records_of<T: Owned, K: Ordered + Owned>(
   tags: [Tag<K>],
-  records: [T],
-  inputs: [List<T>],
+  records: [Seen<T>],
+  inputs: [List<Seen<T>>],
 ) -> Bool {
   records.size == tags.size and every at, tag in tags {
     0 <= tag.run < inputs.size
       and 0 <= tag.position < inputs[tag.run].size
-      and identical(records[at], inputs[tag.run][tag.position])
+      and identical(records[at].value, inputs[tag.run][tag.position].value)
   }
 }
 
-internal spec fn Ledger.output<K: Ordered + Owned, T: Owned>(self, records: [T]) -> Output<T> {
+internal spec fn Ledger.output<K: Ordered + Owned, T: Owned>(
+  self,
+  records: [Seen<T>],
+) -> Output<T> {
   Output { records, origins: @tags.map(tag => Origin { run: tag.run, position: tag.position }) }
 }

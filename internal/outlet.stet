@@ -1,29 +1,31 @@
 // Gathers the output into slices of one size.
 
+import ./history { Seen, all_seen }
+
 // How many records ahead to prefetch. The processor can't follow hundreds of streams.
 const prefetch_distance = 32
 
 // Every call of `emit` is made here, so that `sent` is all that it has accepted.
 internal inline fn send<T: Owned, E>(
   slice: [T],
-  edit sent: ProofOnly<List<T>>,
+  edit sent: ProofOnly<List<Seen<T>>>,
   emit: fn([T]) fails E,
 ) fails E {
-  claim if succeeds { identical(sent, old sent + slice) }
+  claim if succeeds { identical(sent, old sent + all_seen(slice)) }
 
   emit(slice)
-  sent = proof_only(sent + slice)
+  sent = proof_only(sent + all_seen(slice))
 }
 
 pub type Outlet<T: Owned> {
   slice: List<T>,
   filled: Size = 0,
-  pub readonly sent: ProofOnly<List<T>> = proof_only([]),
+  pub readonly sent: ProofOnly<List<Seen<T>>> = proof_only([]),
 }
 
 // Takes the room for a slice. The records that are in it are only there to be overwritten.
 internal fn Outlet.new<T: Owned>(take slice: List<T>) -> Outlet<T> {
-  claim result.gathered().is_empty() and result.slice.size == slice.size
+  claim result.gathered().size == 0 and result.slice.size == slice.size
 
   Outlet { slice }
 }
@@ -76,16 +78,23 @@ internal fn Outlet.finish<T: Owned, E>(edit self, emit: fn([T]) fails E) fails E
 
 internal spec fn Outlet.has_room(self) -> Bool { @filled < @slice.size }
 
-internal spec fn Outlet.gathered(self) -> [T] { @sent + @slice[..min(@filled, @slice.size)] }
+internal spec fn Outlet.gathered(self) -> [Seen<T>] {
+  @sent + all_seen(@slice[..min(@filled, @slice.size)])
+}
 
 // Whether `all` is `before`, and then the records at these places.
-internal spec fn are_copied<T: Owned>(all: [T], before: [T], records: [T], places: [u32]) -> Bool {
+internal spec fn are_copied<T: Owned>(
+  all: [Seen<T>],
+  before: [Seen<T>],
+  records: [T],
+  places: [u32],
+) -> Bool {
   all.size == before.size + places.size and every at, record in all {
     if at < before.size {
-      identical(record, before[at])
+      identical(record.value, before[at].value)
     } else {
       places[at - before.size] < records.size
-        and identical(record, records[Int(places[at - before.size])])
+        and identical(record.value, records[Int(places[at - before.size])])
     }
   }
 }

@@ -8,6 +8,7 @@ import ./buffers { Unsorted }
 import ./by_record
 import ./by_window
 import ./forecast { Read }
+import ./history { Seen }
 import ./ledger { Output }
 import ./plan { Extent, Setup, SetupError }
 import ./supply { Supply }
@@ -16,8 +17,8 @@ import ./timing { Timing }
 pub data Outcome<T: Owned> {
   forecasting: Timing,
   double_buffering: Timing,
-  inputs: ProofOnly<List<List<T>>>,  // All that `read` counted of each run.
-  runs: ProofOnly<List<Extent>>,     // The runs, as they turned out.
+  inputs: ProofOnly<List<List<Seen<T>>>>,  // All that `read` counted of each run.
+  runs: ProofOnly<List<Extent>>,           // The runs, as they turned out.
   output: ProofOnly<Output<T>>,
   buffered_records: ProofOnly<Size>,  // How many records the buffers had room for.
 }

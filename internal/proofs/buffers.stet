@@ -2,9 +2,6 @@
 
 part of buffers
 
-// A key in a proof's list. A bare text there could be of any length, so it couldn't be compared.
-type Seen<K: Owned> { key: K }
-
 internal spec fn Buffers.extends(self, before: Buffers<T, K>) -> Bool {
   @history.extends(before.history) and history.each_extends(@inputs, before.inputs)
 }
@@ -41,7 +38,7 @@ spec fn with_block<K: Ordered + Owned>(
         tags[position]
       } else {
         Tag<K> {
-          key: keys[at].key,
+          key: keys[at].value,
           run,
           position,
           place: start + at,
@@ -51,7 +48,7 @@ spec fn with_block<K: Ordered + Owned>(
   }
 
   tags + range_list(0, keys.size).map(at => Tag<K> {
-    key: keys[at].key,
+    key: keys[at].value,
     run,
     position: tags.size + at,
     place: start + at,
@@ -59,10 +56,14 @@ spec fn with_block<K: Ordered + Owned>(
   })
 }
 
-spec fn with_records<T: Owned>(inputs: [List<T>], run: Size, records: [T]) -> [List<T>] {
+spec fn with_records<T: Owned>(
+  inputs: [List<Seen<T>>],
+  run: Size,
+  records: [T],
+) -> [List<Seen<T>>] {
   require run < inputs.size
 
-  inputs.with_item_at(run, inputs[run] + records)
+  inputs.with_item_at(run, inputs[run] + all_seen(records))
 }
 
 spec fn are_keys_of<T: Owned, K: Ordered + Owned>(
@@ -70,7 +71,7 @@ spec fn are_keys_of<T: Owned, K: Ordered + Owned>(
   records: [T],
   key: pure fn(T) -> K,
 ) -> Bool {
-  keys.size == records.size and every at, record in records { keys[at].key == key(record) }
+  keys.size == records.size and every at, record in records { keys[at].value == key(record) }
 }
 
 // Whether this is the run's next block, and fits the buffer.

@@ -97,8 +97,8 @@ internal proof fn within_total<K: Ordered + Owned>(ledger: Ledger<K>, history: H
 internal proof fn finish<T: Owned, K: Ordered + Owned>(
   ledger: Ledger<K>,
   history: History<K>,
-  records: [T],
-  inputs: [List<T>],
+  records: [Seen<T>],
+  inputs: [List<Seen<T>>],
   key: pure fn(T) -> K,
 ) {
   require ledger.is_valid(history), are_records_of(ledger.tags, records, inputs)

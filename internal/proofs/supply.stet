@@ -60,7 +60,7 @@ internal spec fn Supply.has_unmerged_records(self) -> Bool {
   @fronts.size == @history().tags.size and every tag: Tag<K> {
     if @history().has(tag) and tag.position >= @fronts[tag.run] {
       0 <= tag.place < @memory.records.size
-        and identical(@memory.records[tag.place], @memory.inputs[tag.run][tag.position])
+        and identical(@memory.records[tag.place], @memory.inputs[tag.run][tag.position].value)
     }
   }
 }
@@ -139,7 +139,10 @@ internal proof fn ready_to_merge<T: Owned, K: Ordered + Copy + Owned>(
   prove every tag: Tag<K> {
     if supply.history().has(tag) and tag.position >= supply.fronts[tag.run] {
       0 <= tag.place < supply.memory.records.size
-        and identical(supply.memory.records[tag.place], supply.memory.inputs[tag.run][tag.position])
+        and identical(
+          supply.memory.records[tag.place],
+          supply.memory.inputs[tag.run][tag.position].value,
+        )
     }
   } by {
     chains_are_in_order(supply, tag.run)

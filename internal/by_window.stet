@@ -14,7 +14,7 @@ import ./ledger {
   rest_are_next, still_next, take_all, within_total,
 }
 import ./outlet { Outlet }
-import ./part { Part, are_front_of, left_after }
+import ./part { Part, are_front_of, are_merged_fronts, left_after }
 import ./peek { Peeks, peeks_stay_right }
 import ./plan { Extent, Positive, Setup, SetupError }
 import ./supply { Supply, ready_to_merge }
@@ -161,6 +161,7 @@ fn Sink.merge_window<T: Copy + Owned, K: Ordered + Copy + Owned, E>(
   for first in 0..count by parts_at_once {
     // What's left of the pieces is still a window, although more blocks have been read since.
     invariant are_pieces(pieces, known) and is_window(pieces, @ledger.taken, to, known)
+    invariant @is_in_step(supply, key) and has_gone_on(supply, old supply)
     invariant peeks.are_right(known)
 
     proof {
@@ -171,7 +172,7 @@ fn Sink.merge_window<T: Copy + Owned, K: Ordered + Copy + Owned, E>(
 
     spec uncut = pieces
     edit round = parts[..min(parts_at_once, count - first)]
-    part.merge_all(
+    part.merge_all<T, K, parts_at_once>(
       edit round,
       supply.memory.records,
       edit pieces,
@@ -180,20 +181,49 @@ fn Sink.merge_window<T: Copy + Owned, K: Ordered + Copy + Owned, E>(
       key,
       proof_only(known),
     )
-    for _number, done in round {
-      spec left = left_after(_number, round, uncut)
-
-      invariant @is_in_step(supply, key) and has_gone_on(supply, old supply)
-      invariant is_window(left, @ledger.taken, to, known)
-
-      spec was = @ledger
-      proof front_is_next(done.tags, left, done.pieces_left, was, to, known, supply.history())
-      @add_part(done, edit supply, key, read, emit)
-      proof rest_is_a_window(done.tags, left, done.pieces_left, was, @ledger, to, known)
-    }
+    @add_round(
+      round,
+      edit supply,
+      key,
+      read,
+      emit,
+      proof_only(Round { uncut, left: pieces, to, known }),
+    )
   }
 
   proof pieces_span_window(pieces, @ledger.taken, to, known)
+}
+
+fn Sink.add_round<T: Copy + Owned, K: Ordered + Copy + Owned, E>(
+  edit self,
+  parts: [Part<K>],
+  edit supply: Supply<T, K>,
+  key: pure fn(T) -> K,
+  read: fn(Read, edit [T]) -> Size fails E,
+  emit: fn([T]) fails E,
+  round: ProofOnly<Round<K>>,
+) fails E | SetupError | Unsorted {
+  spec to = round.to
+  spec known = round.known
+  proved require @is_in_step(supply, key) and known.is_valid() and supply.history().extends(known)
+  proved require is_window(round.uncut, @ledger.taken, to, known)
+  proved require are_merged_fronts(parts, round.uncut, round.left, known)
+  claim if (old supply).knows_lengths() { never fails SetupError(_) }
+  claim if succeeds { @is_in_step(supply, key) and has_gone_on(supply, old supply) }
+  claim if succeeds { is_window(round.left, @ledger.taken, to, known) }
+
+  proof unfold are_merged_fronts(parts, round.uncut, round.left, known)
+  for _number, done in parts {
+    spec left = left_after(_number, parts, round.uncut)
+
+    invariant @is_in_step(supply, key) and has_gone_on(supply, old supply)
+    invariant is_window(left, @ledger.taken, to, known)
+
+    spec was = @ledger
+    proof front_is_next(done.tags, left, done.pieces_left, was, to, known, supply.history())
+    @add_part(done, edit supply, key, read, emit)
+    proof rest_is_a_window(done.tags, left, done.pieces_left, was, @ledger, to, known)
+  }
 }
 
 // Adds a merged part's records, and tells the supply of each block as it empties.

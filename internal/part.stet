@@ -42,8 +42,10 @@ internal fn Part.places(self) -> [u32] { @order[..@size] }
 // Takes parts off the front of the pieces, and merges them. They end at the first bounds, except
 // that the last takes all that's left if the bounds have run out. This thread takes each part's
 // keys in turn, while other threads merge those that it has taken.
-// allow(may-not-terminate): each call has one part fewer, and there are only a handful.
-internal fn merge_all<T: Owned, K: Ordered + Copy + Owned>(
+//
+// There are at most `most` parts. That makes each level a function of its own. If one called itself
+// through `both_complete`, an importer whose `read` or `emit` edits a variable couldn't prove it.
+internal fn merge_all<T: Owned, K: Ordered + Copy + Owned, most>(
   edit parts: [Part<K>],
   records: [T],
   edit pieces: [Piece],
@@ -54,7 +56,7 @@ internal fn merge_all<T: Owned, K: Ordered + Copy + Owned>(
 ) {
   proved require are_pieces(pieces, known)
     and every piece in pieces { piece.is_in(records, known, key) }
-  proved require every bound in bounds { bound.marks(pieces, known) }
+  proved require parts.size <= most and every bound in bounds { bound.marks(pieces, known) }
   proved require peeks.are_right(known)
   claim are_pieces(pieces, known) and are_rest_of(pieces, old pieces) and peeks.are_right(known)
   claim are_merged_fronts(parts, old pieces, pieces, known)
@@ -63,13 +65,27 @@ internal fn merge_all<T: Owned, K: Ordered + Copy + Owned>(
   }
 
   parts[0].take_keys(records, edit pieces, edit peeks, bounds.first(), key, known)
-  if parts.size == 1 { return parts[0].merge() }
-  parts.edit_split(1, (edit taken, edit later) => {
-    _ = parallel.both_complete(
-      () => merge_all(edit later, records, edit pieces, edit peeks, bounds[1..], key, known),
-      () => taken[0].merge(),
-    )
-  })
+  spec (tags, left) = (parts[0].tags, pieces)
+  if parts.size == 1 {
+    parts[0].merge()
+  } else if most > 1 {
+    parts.edit_split(1, (edit taken, edit later) => {
+      _ = parallel.both_complete(
+        () => merge_all<T, K, most - 1>(
+          edit later,
+          records,
+          edit pieces,
+          edit peeks,
+          bounds[1..],
+          key,
+          known,
+        ),
+        () => taken[0].merge(),
+      )
+    })
+  }
+
+  proof first_joins_fronts(parts, tags, old pieces, left, pieces, known)
 }
 
 fn Part.take_keys<K: Ordered + Copy + Owned, T: Owned>(

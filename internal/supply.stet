@@ -44,8 +44,15 @@ internal fn Supply.start<T: Copy + Owned, K: Ordered + Copy + Owned, E>(
     fronts: proof_only(List.filled(runs.size, 0)),
   }
 
+  prove supply.is_in_step()
+  prove every run in 0..runs.size { supply.stretch_of(run).is_in(supply.memory.blocks) }
+  prove supply.is_valid(key)
+  spec unread = supply
   supply.start_reads(key, read)
   for run in 0..runs.size {
+    invariant supply.is_valid(key)
+      and supply.forecaster.next_read() is none
+      and supply.only_read_since(unread)
     invariant plan.have_grown(supply.history().runs, runs)
     invariant every earlier in 0..run { not supply.forecaster.is_starving(earlier) }
 

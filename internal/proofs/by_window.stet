@@ -2,6 +2,15 @@
 
 part of by_window
 
+// A window's pieces before and after a round of parts was taken, how far it reaches in each run,
+// and what had been read when it was found.
+spec data Round<K: Ordered + Owned> {
+  uncut: List<Piece>,
+  left: List<Piece>,
+  to: List<Int>,
+  known: History<K>,
+}
+
 // Whether the sink has the start of the merge, and the clocks have counted no more than that.
 spec fn Sink.is_valid(self, supply: Supply<T, K>) -> Bool {
   @ledger.is_valid(supply.history())

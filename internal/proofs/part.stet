@@ -74,9 +74,39 @@ internal spec fn are_merged_fronts<K: Ordered + Owned>(
   after: [Piece],
   known: History<K>,
 ) -> Bool {
+  opaque
+
   identical(left_after(parts.size, parts, before), after) and every number, part in parts {
     part.is_merged()
       and are_front_of(part.tags, left_after(number, parts, before), part.pieces_left, known)
+  }
+}
+
+// `tags` are those that the first part had before it was merged, and it left the pieces `between`.
+proof fn first_joins_fronts<K: Ordered + Owned>(
+  parts: [Part<K>],
+  tags: [Tag<K>],
+  before: [Piece],
+  between: [Piece],
+  after: [Piece],
+  known: History<K>,
+) {
+  require parts.size > 0, parts[0].is_merged(), identical(parts[0].pieces_left, between)
+  require are_front_of(tags, before, between, known)
+  require every tag: Tag<K> { parts[0].tags.has(tag) == tags.has(tag) }
+  require if parts.size == 1 {
+    identical(between, after)
+  } else {
+    are_merged_fronts(parts[1..], between, after, known)
+  }
+
+  claim are_merged_fronts(parts, before, after, known)
+
+  prove are_front_of(parts[0].tags, before, between, known)
+
+  unfold are_merged_fronts(parts[1..], between, after, known)
+  prove every number in 1..=parts.size {
+    identical(left_after(number, parts, before), left_after(number - 1, parts[1..], between))
   }
 }
 

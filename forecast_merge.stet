@@ -47,7 +47,7 @@ pub fn merge<T: Copy + Owned, K: Ordered + Copy + Owned, E>(
     runs.map(plan.extent_of),
     setup,
     count => List.filled(count, blank),
-    key,
+    record => key_of(record, key),
     (block, edit into) => {
       read(block, edit into)
       block.records
@@ -78,7 +78,7 @@ pub fn merge_streams<T: Copy + Owned, K: Ordered + Copy + Owned, E>(
     runs.map(stream.extent_of),
     setup,
     count => List.filled(count, blank),
-    key,
+    record => key_of(record, key),
     (block, edit into) => stream.check_count(runs[block.run], block, read(block, edit into)),
     emit,
   )
@@ -106,7 +106,7 @@ pub fn merge_lists<T: Copy + Owned, K: Ordered + Copy + Owned, E>(
     runs,
     setup,
     count => in_turn(lists, count),
-    key,
+    record => key_of(record, key),
     (block, edit into) => {
       source = lists[block.run][block.first_record..]
       for index, edit record in into { record = source[index] }
@@ -117,6 +117,10 @@ pub fn merge_lists<T: Copy + Owned, K: Ordered + Copy + Owned, E>(
 
   report_of(outcome)
 }
+
+// An importer's release may prove the package's claims again. A closure's code would be copied into
+// each of those proofs, and one that splits a line is enough to lose them. Here it's just a call.
+fn key_of<T: Owned, K: Owned>(record: T, key: pure fn(T) -> K) -> K { key(record) }
 
 // Copies the records in turn, and starts again when they run out. Any one record might be huge, so
 // filling the buffers with copies of it could take far more memory than the merge needs.

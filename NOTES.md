@@ -1,5 +1,8 @@
 # Notes
 
+## Open questions about the spec
+- **Does rule 10 cover a claim about the calls that `read` or `emit` makes?** `claim if is_quiet { Console.print never called }` isn't proved if `emit` prints, even where it's true, because the prover doesn't carry `is_quiet` into the merge. It's the program's claim that fails, and not the package's, so rule 10 is taken to leave it out. README.md gives a wording that's released.
+
 ## Rules that must always hold
 1. Every record that the reader gave or counted comes out exactly once, in order of key, and nothing else comes out. Equal keys come out by run number, and within a run in the order that they had.
 2. A spare buffer goes to the run that's forecast to empty first, among those whose disks are free and aren't passed over for the limit.
@@ -10,7 +13,7 @@
 7. A caller sees the same reads, slices, failures and times, in the same order, however the merge is done and on however many cores.
 8. Records stay on the caller's thread, so a record may hold a handle such as a `keys.Key`. Only keys go to other threads.
 9. A failure of `read` or `emit` ends the merge at once, and is passed on.
-10. A program that imports the package can be released without proving the package's claims for its own types. So no `pub` function has a `proved require`.
+10. Merging integers or text never stops a program with true claims of its own from being released. Such a release proves the package's claims again, so they have to go through for its types and closures with no saved proofs. A program with no claims is released without that, whatever it merges, so no `pub` function has a `proved require`.
 11. No block is read twice, and once a run has ended, it's never read again.
 12. A limit on a disk's buffers changes when blocks are read, and never the merged records or their order.
 13. A limit as large as the pool gives the same reads and times as none. Leaving the limit out costs no speed.

@@ -93,6 +93,14 @@ fn main() {
 - A run with no length that's empty, or ends on a full block, takes one more read to find its end. That takes a buffer and its disk's time under both policies, and the merge waits for it, even after the last record.
 - Every run with no length needs a buffer, even if it turns out empty. If any length is missing, all of the pool is allocated, and `:too_long` may come partway through.
 
+## If your program has claims
+Once a program has a claim of its own, anywhere, `stet release` proves about 190 of this package's claims again, for that program's records, keys and closures. That takes about a minute for each call that merges, or a few if `key` captures a value, and Stet keeps the proofs for next time. A program with no claims is released in seconds, whatever it merges.
+
+Integers and text go through in all three calls. So do tuples of those, and records that hold floats, as long as the key doesn't. Two things don't:
+
+- **A key that is or holds a float.** After some minutes you'll see `release: FAILED: 17 claims aren't proved`, or a similar count, with lines in deps/local.forecast_merge/. The proofs need every key to equal itself, and a NaN doesn't. **Make the key an integer, as in `x => (x + 0.0).ordered_bits()`.** The order is the same, and adding 0.0 keeps the two zeros tied. A NaN then sorts after infinity and isn't refused, so have `read` refuse it if you need that.
+- **A claim about when your closures make a call,** such as `claim if is_quiet { Console.print never called }` where `emit` prints. The prover doesn't carry `is_quiet` into the merge, so it says that the call "may break this claim". Put the merge in a function, and name that, as in `claim if is_quiet { print_merged never called }`.
+
 ## What forecasting gains
 `stet build demo/main.stet -o tmp/demo && tmp/demo` merges 200 runs with pools of several sizes. Part of what it prints:
 
@@ -158,8 +166,8 @@ These rules are proved for the records and keys that this repository's demos and
 **The clocks.** Neither policy's clock can overflow. Each policy's elapsed time is its startup, plus its stalls, plus the time to merge every record. That the startup and the stalls are the right ones is only tested, and so is the instant at which a buffer becomes spare.
 
 ## Where the proofs stop
-- They're for the types and closures that the programs in demo/ and bench/ use. Those merge integers, and rows whose key is a pair of integers or a text field. Other records and keys, such as floats, are at most tested, and so is refusing a NaN.
-- They don't go through for floats, or for records that are plain `Text`, as in the example above that merges lines. That can stop your own release, if your function that calls a merge has a claim (see REVIEWS.md).
+- They're for the types and closures that the programs in demo/ and bench/ use. Those merge integers, lines of text, and rows whose key is a pair of integers or a text field. Other records and keys, such as floats, are at most tested, and so is refusing a NaN.
+- They don't go through for keys that hold floats, which matters [if your program has claims](#if-your-program-has-claims).
 - They start from what `read` left in a buffer and the count that it answered, and end at the slices that `emit` accepted. So if your `read` leaves part of a block unfilled in `merge`, whatever was there is taken for records. `Buffers.load` and `outlet.send` make those calls and note them for the proofs, so read those two functions as part of the claims.
 - They're about `whole_merge.run`, which all three calls use. What each call does around that is only tested: handing over your runs and blocks, passing each count through `check_count` in `merge_streams`, and copying the timings to the `Report`. So is the answer of `merge_lists` when it has no records or no disks.
 - They don't say that a merge of sorted runs succeeds, or that a failure reaches you unchanged. The merging code keeps checks of its indexes that would panic on a bug, and most of its inner loops aren't proved to end.
@@ -173,6 +181,7 @@ These rules are proved for the records and keys that this repository's demos and
 - **That windows look just like the winner tree.** They're compared on generated merges, for every read, slice, failure and time, in order. The sizes of the slices are tested too.
 - **How often a key is made.** Each record's are counted on generated merges, in both ways of merging, and tests/keys.tests counts those of one that waits. slow/quiet_runs.sh times one busy JSON log among 400 quiet ones.
 - **All the memory that a merge takes.** test/memory.stet runs both ways of merging under a limit that's worked out from the figures above. tests/memory.tests does the same for `merge_lists`, with one record that's far larger than the rest, and compares a `read` that assigns its lines with one that refills them. test/no_lengths.stet merges runs with no lengths that are far larger than its limit.
-- **Real sizes and threads.** Three scripts in test/ check every record of a large merge, and test/pipes.sh gives the demo real pipes. test/importer.sh releases a program that uses the package, one that makes claims about its setup, and then the example above that merges lines.
+- **Real sizes and threads.** Three scripts in test/ check every record of a large merge, and test/pipes.sh gives the demo real pipes. test/importer.sh releases a program that uses the package, one that makes claims about its setup, and then the example above that merges lines. test/lines_example.sh checks that the example keeps every byte.
+- **Releasing a program that has claims.** slow/releases.sh does that with integers and text, in all three calls, and with both of the ways around that are given above. The scripts in slow/ take minutes, so run them by hand, from this folder.
 
 That each run is sorted is checked at run time, as each block is loaded.

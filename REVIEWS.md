@@ -1,4 +1,5 @@
 # Reviews
+These describe the code as it was. Both bugs below and the second review's two gaps have since been dealt with, except for keys that are floats. README.md says what holds today.
 
 ## 2027-01-08, after the limit on a disk's buffers
 I found one bug, and no wrong record, read or time.

@@ -1,8 +1,9 @@
 // A merge from start to finish. This is the only way in to the merging code from outside the
 // folder.
 //
-// A function with a `proved require` mustn't be `pub`, here or in the modules beside this one. Each
-// importer's release would have to prove it again for its own types, and might not be able to.
+// A function with a `proved require` mustn't be `pub`, here or in the modules beside this one. Even
+// an importer with no claims would have to prove it again for its own types, and might not be able
+// to. One that has claims proves all of these again, so run slow/releases.sh after changing them.
 
 import ./buffers { Unsorted }
 import ./by_record

@@ -105,3 +105,28 @@ fn first_two(runs: [List<Int>]) -> List<Int> {
 
 fn main() { Console.print("{first_two([[1, 3], [2]])}") }
 STET
+
+# Its `read` edits a variable, and its key has a loop and captures a value.
+lines_example | sed -e 's/^  var inputs/  column = Env.args().size\n&/' \
+  -e "s/line => line,/line => copy (line.split(',').get(column) else \"\"),/" | with_claim > src/main.stet
+stet needs --fix
+stet release
+test "$(printf 'b,1\na,2\n' | out/main /dev/stdin | tr '\n' ' ')" = "b,1 a,2 "
+
+# README.md's ways to ship with floats as keys, and with a claim about when `emit` prints.
+expect_released '[-1.5]' '[0]' '[-0]' '[2.5]' <<'STET'
+import local/forecast_merge { Setup, merge_lists }
+
+fn print_merged(runs: [List<F64>]) {
+  setup = Setup { buffers: 2, block_records: 1, disk_read_ns: [100], record_ns: 50 }
+  _ = merge_lists(runs, setup, x => (x + 0.0).ordered_bits(), slice => Console.print("{slice}"))
+}
+
+fn report(is_quiet: Bool) {
+  claim if is_quiet { print_merged never called }
+
+  if not is_quiet { print_merged([[0.0, 2.5], [-1.5, -0.0]]) }
+}
+
+fn main() { report(Env.args().size > 0) }
+STET

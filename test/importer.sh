@@ -1,5 +1,5 @@
 #!/bin/sh
-# A program that imports the package has to be released without proving the package's claims again.
+# A program with no claims of its own has to be released without proving the package's again.
 # Its keys are floats, which those proofs don't cover. See internal/whole_merge.stet.
 set -e
 

@@ -41,7 +41,7 @@ This prints `[1, 2]` to `[11, 12]`, and stalls of 0 ns and 200 ns.
 - Memory for `buffers` blocks, and one more for the output, is allocated at the start. `merge` and `merge_streams` fill it with copies of `blank`, so keep that small, and `merge_lists` with copies of your records in turn. Each run takes a few hundred bytes more.
 - **Have `read` assign each record, as in `line = next`, if it holds a `Text` or a `List`.** One that's refilled in place, by `clear` and `add`, keeps the room of the longest value that it has ever held, so memory grows with the runs' lengths. With 20 buffers of 1,024, and one line in 1,000 of 100 KB, that takes hundreds of MiB on long runs, and assigning takes 13 MiB at most.
 - A pool that's too large for memory isn't refused: it stops the program. Every buffer is as long as the longest block, so one long run among many short ones makes them all large.
-- A large merge also keeps scratch space: about 65,000 keys, or up to 170 for each run if that's more, with 8 bytes beside each. It also samples about one loaded key in a hundred, with their positions, and keeps a few waiting records' keys for each run: at most 12 with blocks of 1,024, and one more each time that doubles.
+- A large merge also keeps scratch space: about 65,000 keys, or up to 170 for each run if that's more, with 8 bytes beside each. It also samples about one loaded key in two hundred, with their positions, and keeps a few waiting records' keys for each run: at most 12 with blocks of 1,024, and one more each time that doubles.
 - A large merge compares keys on several cores, and `STET_CORES=1` keeps it to one. `key`, `read` and `emit` are only called on your own thread, and `read` and `emit` in the same order on any machine.
 
 ## Runs whose lengths aren't known

@@ -109,8 +109,15 @@ fn group_of(edges: [Size], first: Size, last: Size, depth: Size) -> Group {
   claim if last - first > 1 { first < result.split < last }
 
   total = edges[first] + edges[last]
-  var split = first + 1
-  for at in first + 1..last - 1 { split += Int(edges[at] + edges[at + 1] < total) }
+  var split = first + 1, size = last - first - 2
+  while size > 0 {
+    invariant first < split and split + size < last
+
+    half = size / 2
+    split += (size - half) * Int(edges[split + half] + edges[split + half + 1] < total)
+    size = half
+  }
+
   Group { first, split, last, depth }
 }
 

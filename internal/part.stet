@@ -15,6 +15,9 @@ import ./window { Bound, Piece, are_pieces, are_rest_of, bound_divides_piece, ho
 const pieces_ahead = 6
 const records_ahead = 48
 
+// With hundreds of runs, most spans have no more records than this.
+const short_span = 32
+
 // The run's current block is empty once this many of the part's records have been merged.
 pub data BlockEnd { merged: Size, run: Size }
 
@@ -351,7 +354,13 @@ fn look_up_places(edit order: [u32], size: Size, spans: [Span]) {
     }
 
     length = Int(span.end - span.start)
-    for at, edit place in order[filled..filled + length] { place = span.start + u32(at) }
+    if length <= short_span and filled + short_span <= order.size {
+      // A fixed count needs no unpredictable branch. Later spans overwrite what's beyond this one.
+      for at, edit place in order[filled..filled + short_span] { place = span.start +% u32(at) }
+    } else {
+      for at, edit place in order[filled..filled + length] { place = span.start + u32(at) }
+    }
+
     filled += length
   }
 

@@ -43,6 +43,8 @@ internal inline fn Peeks.take_next(
   claim @are_right(known)
   claim if result is some(key) { Peek { position, key }.is_right(run, known) }
 
+  // There's usually none, and this saves the write that `take` makes.
+  if @next[run] is none { return none }
   peek = try @next[run].take()
   if peek.position == position { peek.key } else { none }
 }

@@ -34,8 +34,8 @@ pub data Progress { taken: Size = 0, offset: Size = 0 }
 // looks at each piece, so a window has to stay short even if the pool holds the whole input.
 const blocks_on_offer = 256
 
-// Part sizes are then within about a tenth of each other.
-const samples_per_part = 96
+// Part sizes are then within about a seventh of each other.
+const samples_per_part = 48
 
 // Takes every record up to the horizon, which is where a run that has more to come first runs out.
 // Returns none when the runs are finished.

@@ -51,8 +51,8 @@ fn check(run_count: Size, setup: Setup, scratch_bytes: Int) {
 }
 
 // Windows keep about 65,000 keys, or up to 170 for each run, with 8 bytes beside each. They also
-// keep a sample of one key in a hundred, with 16. A list that grows by doubling holds up to three
-// times its size while it moves.
+// keep a sample of one key in a hundred at most, with 16. A list that grows by doubling holds up to
+// three times its size while it moves.
 fn window_scratch_bytes(run_count: Size, setup: Setup) -> Int {
   keys = max(65_536, 170 * run_count)
   samples = setup.buffers * setup.block_records / 100

@@ -44,6 +44,7 @@ internal fn Supply.start<T: Copy + Owned, K: Ordered + Copy + Owned, E>(
     fronts: proof_only(List.filled(runs.size, 0)),
   }
 
+  // Without these steps the proof only just passes, and importers have to find it afresh.
   prove supply.is_in_step()
   prove every run in 0..runs.size { supply.stretch_of(run).is_in(supply.memory.blocks) }
   prove supply.is_valid(key)

@@ -114,13 +114,15 @@ stet release
 test "$(printf 'b,1\na,2\n' | out/main /dev/stdin | tr '\n' ' ')" = "b,1 a,2 "
 
 # README.md's ways to ship with floats as keys, and with a claim about when `emit` prints.
-expect_released '[-1.5]' '[0]' '[-0]' '[2.5]' <<'STET'
+expect_released '-1.5 -1' '0 1' '0 -1' '2.5 1' <<'STET'
 import local/forecast_merge { Setup, merge_lists }
 
 fn print_merged(runs: [List<F64>]) {
   setup = Setup { buffers: 2, block_records: 1, disk_read_ns: [100], record_ns: 50 }
-  _ = merge_lists(runs, setup, x => (x + 0.0).ordered_bits(), slice => Console.print("{slice}"))
+  _ = merge_lists(runs, setup, x => (x + 0.0).ordered_bits(), slice => print_signed(slice[0]))
 }
+
+fn print_signed(x: F64) { Console.print("{x} {1.0.copysign(x)}") }
 
 fn report(is_quiet: Bool) {
   claim if is_quiet { print_merged never called }

@@ -12,19 +12,6 @@ expect_released() {
   test "$(out/main)" = "$(printf '%s\n' "$@")"
 }
 
-# Adds a claim that has nothing to do with merging to the program on standard input.
-with_claim() {
-  cat
-  cat <<'STET'
-
-fn doubled(number: Int) -> Int {
-  claim result == 2 * number
-
-  number + number
-}
-STET
-}
-
 with_claim <<'STET' | expect_released 4 '["a"]' '["b"]' '["c"]'
 import local/forecast_merge { Setup, merge_lists }
 

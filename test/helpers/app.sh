@@ -16,3 +16,16 @@ stet add ../package local/forecast_merge
 lines_example() {
   awk '/^```/ { fence += 1; next } fence == 3' "$project/README.md"
 }
+
+# Adds a claim that has nothing to do with merging to the program on standard input.
+with_claim() {
+  cat
+  cat <<'STET'
+
+fn doubled(number: Int) -> Int {
+  claim result == 2 * number
+
+  number + number
+}
+STET
+}

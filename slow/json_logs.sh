@@ -63,7 +63,7 @@ expect_released 'panic("not JSON")' \
   -e 's/into: \[Text\]/into: [(Int, Text)]/' \
   -e 's/edit line in into/edit record in into/' \
   -e 's/^    line = .*/&\n    record = (time_of(line), line)/' \
-  -e 's/^    "",/    (0, ""),/' \
+  -e 's/^    "",/    (0, copy ""),/' \
   -e 's/line => line,/record => record.0,/' \
   -e 's/for line in lines/for (_, line) in lines/'
 expect_bad_logs_refused

@@ -150,12 +150,12 @@ fn Sink.merge_window<T: Copy + Owned, K: Ordered + Copy + Owned, E>(
 
   claim if succeeds { @merged > old @merged and peeks.are_right(known) }
 
+  // These are lemmas to keep this proof short, since importers have to find it afresh.
   proof {
-    pieces_span_window(pieces, @ledger.taken, to, known)
-    ready_to_merge(supply, key)
+    window_takes_more(pieces, @ledger.taken, to, known)
+    window_is_in_memory(pieces, @ledger.taken, to, known, supply, key)
   }
 
-  prove @ledger.taken.sum() < to.sum()
   count = tuning.parts_for(pieces)
   bounds = window.choose_bounds(supply.memory.records, pieces, count, key, proof_only(known))
   for first in 0..count by parts_at_once {
@@ -164,12 +164,7 @@ fn Sink.merge_window<T: Copy + Owned, K: Ordered + Copy + Owned, E>(
     invariant @is_in_step(supply, key) and has_gone_on(supply, old supply)
     invariant peeks.are_right(known)
 
-    proof {
-      pieces_span_window(pieces, @ledger.taken, to, known)
-      ready_to_merge(supply, key)
-      window.unmerged_pieces_are_in_memory(pieces, known, supply, key)
-    }
-
+    proof window_is_in_memory(pieces, @ledger.taken, to, known, supply, key)
     spec uncut = pieces
     edit round = parts[..min(parts_at_once, count - first)]
     part.merge_all<T, K, parts_at_once>(

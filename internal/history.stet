@@ -129,3 +129,14 @@ internal proof fn settled_for_good<K: Ordered + Owned>(
     before.is_settled(tag)
   claim stays_settled(tag, before, after)
 }
+
+internal proof fn last_key_rises<K: Ordered + Owned>(
+  before: History<K>,
+  after: History<K>,
+  run: Int,
+) {
+  require after.is_valid(), after.extends(before)
+  claim if before.last_key(run) is some(previous) {
+    after.last_key(run) is some(loaded) and previous <= loaded
+  }
+}

@@ -236,6 +236,9 @@ fn Supply.start_read<T: Owned, K: Ordered + Copy + Owned, E>(
 
   file = @forecaster.runs[next.block.run]
   (found, last_key) = @memory.load(next.block, next.buffer, file, key, read)
+
+  // Without this step the proof only just passes for some keys.
+  proof history.last_key_rises(before.history(), @history(), next.block.run)
   if file.is_open() {
     proof plan.reads_after_lengthening(@setup, file, found)
     @forecaster.lengthen(next.block.run, found)

@@ -3,7 +3,8 @@
 //
 // A function with a `proved require` mustn't be `pub`, here or in the modules beside this one. Even
 // an importer with no claims would have to prove it again for its own types, and might not be able
-// to. One that has claims proves all of these again, so run slow/releases.sh after changing them.
+// to. One that has claims proves all of these again, so after changing them, run the scripts in
+// slow/ that make releases.
 
 import ./buffers { Unsorted }
 import ./by_record

@@ -6,7 +6,11 @@ internal spec fn Buffers.extends(self, before: Buffers<T, K>) -> Bool {
   @history.extends(before.history) and history.each_extends(@inputs, before.inputs)
 }
 
+// Facts about `key` are opaque, so that a proof that only passes one on doesn't search through an
+// importer's code. A JSON decoder there is enough to use up its steps.
 internal spec fn Buffers.is_keyed_by(self, key: pure fn(T) -> K) -> Bool {
+  opaque
+
   @history.has_keys_of(@inputs, key)
 }
 

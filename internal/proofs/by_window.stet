@@ -134,6 +134,36 @@ proof fn pieces_span_window<K: Ordered + Owned>(
   }
 }
 
+proof fn window_takes_more<K: Ordered + Owned>(
+  pieces: [Piece],
+  from: [Int],
+  to: [Int],
+  known: History<K>,
+) {
+  require are_pieces(pieces, known), is_window(pieces, from, to, known)
+  require any piece in pieces { piece.start < piece.end }
+  claim from.sum() < to.sum()
+
+  pieces_span_window(pieces, from, to, known)
+}
+
+proof fn window_is_in_memory<T: Owned, K: Ordered + Copy + Owned>(
+  pieces: [Piece],
+  from: [Int],
+  to: [Int],
+  known: History<K>,
+  supply: Supply<T, K>,
+  key: pure fn(T) -> K,
+) {
+  require are_pieces(pieces, known), is_window(pieces, from, to, known)
+  require supply.is_ready(key), supply.history().extends(known), is_up_to_date(supply, from)
+  claim every piece in pieces { piece.is_in(supply.memory.records, known, key) }
+
+  pieces_span_window(pieces, from, to, known)
+  ready_to_merge(supply, key)
+  window.unmerged_pieces_are_in_memory(pieces, known, supply, key)
+}
+
 proof fn all_blocks_emptied<T: Owned, K: Ordered + Copy + Owned>(
   supply: Supply<T, K>,
   taken: [Int],

@@ -67,6 +67,10 @@ internal spec fn Supply.has_unmerged_records(self) -> Bool {
 
 // It also has its tag's key.
 internal spec fn Supply.has_unmerged_keys(self, key: pure fn(T) -> K) -> Bool {
+  opaque
+
+  claim if result { @has_unmerged_records() }
+
   @has_unmerged_records() and every tag: Tag<K> {
     if @history().has(tag) and tag.position >= @fronts[tag.run] {
       key(@memory.records[tag.place]) == tag.key

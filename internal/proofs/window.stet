@@ -41,6 +41,8 @@ internal spec fn Piece.is_in<T: Owned, K: Ordered + Owned>(
   known: History<K>,
   key: pure fn(T) -> K,
 ) -> Bool {
+  opaque
+
   @run < known.tags.size
     and 0 <= @first()
     and @beyond() <= known.tags[@run].size

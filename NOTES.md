@@ -1,7 +1,7 @@
 # Notes
 
 ## Open questions about the spec
-- **Does rule 10 cover a claim about the calls that `read` or `emit` makes?** `claim if is_quiet { Console.print never called }` isn't proved if `emit` prints, even where it's true, because the prover doesn't carry `is_quiet` into the merge. It's the program's claim that fails, and not the package's, so rule 10 is taken to leave it out. README.md gives a wording that's released.
+None.
 
 ## Rules that must always hold
 1. Every record that the reader gave or counted comes out exactly once, in order of key, and nothing else comes out. Equal keys come out by run number, and within a run in the order that they had.
@@ -13,7 +13,7 @@
 7. A caller sees the same reads, slices, failures and times, in the same order, however the merge is done and on however many cores.
 8. Records stay on the caller's thread, so a record may hold a handle such as a `keys.Key`. Only keys go to other threads.
 9. A failure of `read` or `emit` ends the merge at once, and is passed on.
-10. Merging integers or text never stops a program with true claims of its own from being released. Such a release proves the package's claims again, so they have to go through for its types and closures with no saved proofs. A program with no claims is released without that, whatever it merges, so no `pub` function has a `proved require`.
+10. A program with true claims of its own can merge integers, text, or JSON logs by time, and be released, even if it refuses a line that isn't JSON. Such a release proves the package's claims again, for its types and closures and with no saved proofs. That search has a limit, so the promise is for the programs that test/ and slow/ release, and README.md says what to try if another fails. It leaves out a program's own claim about when its `read` or `emit` makes a call. A program with no claims is released without those proofs, whatever it merges, so no `pub` function has a `proved require`.
 11. No block is read twice, and once a run has ended, it's never read again.
 12. A limit on a disk's buffers changes when blocks are read, and never the merged records or their order.
 13. A limit as large as the pool gives the same reads and times as none. Leaving the limit out costs no speed.

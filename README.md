@@ -96,7 +96,23 @@ fn main() {
 ## If your program has claims
 Once a program has a claim of its own, anywhere, `stet release` proves about 190 of this package's claims again, for that program's records, keys and closures. That takes about a minute for each call that merges, or a few if `key` captures a value, and Stet keeps the proofs for next time. A program with no claims is released in seconds, whatever it merges.
 
-Integers and text go through in all three calls. So do tuples of those, and records that hold floats, as long as the key doesn't. Two things don't:
+The search for those proofs has a limit, and depends on your closures' code as well as your types, so it can't be promised for every key. It's tested with keys that are integers, pairs of integers and text. Those split lines, parse dates, loop, recurse or decode JSON, and some panic on a bad line. To merge JSON logs by time, give the example above `import json`, the key `line => time_of(line)`, and this:
+
+```stet
+data Event { time: Int }
+Event is json.Json
+
+fn time_of(line: Str) -> Int {
+  (json.decode<Event>(line) catch _ { panic("not JSON") }).time
+}
+```
+
+**If your release fails at a line in deps/local.forecast_merge/, don't edit the package.** It may say that a search "reached its limit", or that a claim "needs a `proved require` to give an answer" and leads to "ordinary code that may panic or never return". The second can also just mean that a search ran out, even in a function that it doesn't name. Try these:
+
+1. **Have `read` make the key, and keep it in the record,** so that `key` only picks a field. In the example, that's `record = (time_of(line), line)`, with `(0, copy "")` as the blank and `record => record.0` as the key. A bad line is still refused, and each line is only decoded once. For `merge_lists`, make the pairs first.
+2. **Make the key an integer or a text,** if it's any other type. A key that's a list of texts, for one, doesn't go through.
+
+Two other things are known not to:
 
 - **A key that is or holds a float.** After some minutes you'll see `release: FAILED: 17 claims aren't proved`, or a similar count, with lines in deps/local.forecast_merge/. The proofs need every key to equal itself, and a NaN doesn't. **Make the key an integer, as in `x => (x + 0.0).ordered_bits()`.** The order is the same, and adding 0.0 keeps the two zeros tied. A NaN then sorts after infinity and isn't refused, so have `read` refuse it if you need that.
 - **A claim about when your closures make a call,** such as `claim if is_quiet { Console.print never called }` where `emit` prints. The prover doesn't carry `is_quiet` into the merge, so it says that the call "may break this claim". Put the merge in a function, and name that, as in `claim if is_quiet { print_merged never called }`.
@@ -167,7 +183,7 @@ These rules are proved for the records and keys that this repository's demos and
 
 ## Where the proofs stop
 - They're for the types and closures that the programs in demo/ and bench/ use. Those merge integers, lines of text, and rows whose key is a pair of integers or a text field. Other records and keys, such as floats, are at most tested, and so is refusing a NaN.
-- They don't go through for keys that hold floats, which matters [if your program has claims](#if-your-program-has-claims).
+- They don't go through for every key, such as one that holds a float or is a list of texts, which matters [if your program has claims](#if-your-program-has-claims).
 - They start from what `read` left in a buffer and the count that it answered, and end at the slices that `emit` accepted. So if your `read` leaves part of a block unfilled in `merge`, whatever was there is taken for records. `Buffers.load` and `outlet.send` make those calls and note them for the proofs, so read those two functions as part of the claims.
 - They're about `whole_merge.run`, which all three calls use. What each call does around that is only tested: handing over your runs and blocks, passing each count through `check_count` in `merge_streams`, and copying the timings to the `Report`. So is the answer of `merge_lists` when it has no records or no disks.
 - They don't say that a merge of sorted runs succeeds, or that a failure reaches you unchanged. The merging code keeps checks of its indexes that would panic on a bug, and most of its inner loops aren't proved to end.
@@ -182,6 +198,6 @@ These rules are proved for the records and keys that this repository's demos and
 - **How often a key is made.** Each record's are counted on generated merges, in both ways of merging, and tests/keys.tests counts those of one that waits. slow/quiet_runs.sh times one busy JSON log among 400 quiet ones.
 - **All the memory that a merge takes.** test/memory.stet runs both ways of merging under a limit that's worked out from the figures above. tests/memory.tests does the same for `merge_lists`, with one record that's far larger than the rest, and compares a `read` that assigns its lines with one that refills them. test/no_lengths.stet merges runs with no lengths that are far larger than its limit.
 - **Real sizes and threads.** Three scripts in test/ check every record of a large merge, and test/pipes.sh gives the demo real pipes. test/importer.sh releases a program that uses the package, one that makes claims about its setup, and then the example above that merges lines. test/lines_example.sh checks that the example keeps every byte.
-- **Releasing a program that has claims.** slow/releases.sh does that with integers and text, in all three calls, and with both of the ways around that are given above. The scripts in slow/ take minutes, so run them by hand, from this folder.
+- **Releasing a program that has claims.** slow/releases.sh does that with integers and text, in all three calls, and with the ways around floats and claims about calls. slow/json_logs.sh merges JSON logs, with the time decoded by `key` and by `read`, and checks that bad lines are refused. slow/keys.sh tries four kinds of code with three types of key. The scripts in slow/ take minutes, so run them by hand, from this folder.
 
 That each run is sorted is checked at run time, as each block is loaded.

@@ -91,7 +91,6 @@ internal fn merge<T: Copy + Owned, K: Ordered + Copy + Owned, E>(
     invariant sink.is_in_step(supply, key) and has_gone_on(supply, old supply)
     invariant window.is_progress(progress, supply.history())
       and window.taken_by(progress) == sink.ledger.taken
-    invariant peeks.are_right(supply.history())
     decreases Size.largest() - sink.merged
 
     spec known = supply.history()

@@ -111,8 +111,6 @@ fn group_of(edges: [Size], first: Size, last: Size, depth: Size) -> Group {
   total = edges[first] + edges[last]
   var split = first + 1, size = last - first - 2
   while size > 0 {
-    invariant first < split and split + size < last
-
     half = size / 2
     split += (size - half) * Int(edges[split + half] + edges[split + half + 1] < total)
     size = half

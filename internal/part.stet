@@ -136,11 +136,6 @@ fn Part.take_keys<K: Ordered + Copy + Owned, T: Owned>(
       for line in 0..3 { records.prefetch(later.start + 8 * line) }
     }
 
-    prove every tag: Tag<K> {
-      hold((old pieces)[..number + 1], tag)
-        == (hold((old pieces)[..number], tag) or pieces[number].has(tag))
-    }
-
     if pieces[number].size() == 0 { continue }
 
     // A run that has stopped in one block has nothing to give from its next.
@@ -160,7 +155,6 @@ fn Part.take_keys<K: Ordered + Copy + Owned, T: Owned>(
 
     edit piece = pieces[number]
     spec in_run = known.tags[piece.run]
-    proof if bound is some(last) { bound_divides_piece(last, old pieces, number, known) }
     end = @take_from(records, piece, number, edit peeks, bound, key, known)
     if end == piece.start { continue }
     spec added = in_run[piece.first()..end + piece.shift]
@@ -201,10 +195,6 @@ inline fn Part.take_from<K: Ordered + Copy + Owned, T: Owned>(
   claim has_added_keys(@keys, old @keys, old @size, records[piece.start..result], key)
   claim every position in piece.first()..piece.beyond() {
     is_within(known.tags[piece.run][position], bound) == (position < result + piece.shift)
-  }
-
-  prove every place in piece.start..piece.end {
-    place < records.size and key(records[place]) == known.tags[piece.run][place + piece.shift].key
   }
 
   front = piece.start + piece.shift
@@ -297,6 +287,7 @@ fn Part.merge<K: Ordered + Owned>(edit self) {
   edit order = @order[..2 * keys.size]
   merge_order.find(keys, run_edges(keys, @spans.size), edit order)
 
+  // The tags were taken in the order that settles ties, so a stable order of their keys sorts them.
   proof reordering_sorts(@tags, keys, order[..keys.size])
   recount(edit @block_ends, keys, order[..keys.size], @tags)
   @tags = proof_only(reordered(@tags, order[..keys.size]))

@@ -278,11 +278,6 @@ inline fn Horizon.key<K: Ordered + Copy + Owned, T: Owned>(self, supply: Supply<
   claim result == @last.key
 
   proof chains_are_in_order(supply, @last.run)
-  prove supply.has_block(
-    @last.run,
-    supply.fronts[@last.run] + @link * supply.setup.block_records,
-    @buffer,
-  )
   supply.memory.last_key(@buffer)
 }
 
@@ -390,6 +385,7 @@ fn cut<T: Owned, K: Ordered + Copy + Owned>(
     }
   }
 
+  // A key that ties with the bound's is only before it in the bound's piece and those before that.
   prove every number, piece in pieces { bound.divides(piece, number, known) } by {
     bound_divides_piece(bound, pieces, number, known)
   }
@@ -423,7 +419,6 @@ fn search_all<T: Owned, K: Ordered + Copy + Owned>(
 
   var searches = List.filled(pieces.size, Search { at: 0, size: 0 })
   for number, piece in pieces {
-    invariant peeks.are_right(known) and searches.size == pieces.size
     invariant every done in 0..number { searches[done].narrows(pieces[done], known, is_before) }
 
     search = start_search(piece, edit peeks, is_before, known)
@@ -433,13 +428,10 @@ fn search_all<T: Owned, K: Ordered + Copy + Owned>(
 
   var unfinished = List.filled_by(searches.size, number => number)
   while not unfinished.is_empty() {
-    invariant peeks.are_right(known) and searches.size == pieces.size
-    invariant every at, piece in pieces { searches[at].narrows(piece, known, is_before) }
     invariant every at, search in searches { search.size == 0 or unfinished.has(at) }
 
     unfinished.retain(number => searches[number].size > 0)
     for number in unfinished {
-      invariant peeks.are_right(known) and searches.size == pieces.size
       invariant every at, piece in pieces { searches[at].narrows(piece, known, is_before) }
       invariant every at, search in searches { search.size == 0 or unfinished.has(at) }
 
@@ -462,8 +454,6 @@ inline fn start_search<K: Ordered + Owned>(
 
   var at = piece.start
   while peeks.nearest(piece.run, known) is some(nearest) {
-    invariant peeks.are_right(known) and piece.divides_within(at, piece.end, known, is_before)
-
     place = nearest.position - piece.shift
     if not at <= place < piece.end { panic("keys are only kept for the rest of a run's block") }
     if not is_before(nearest.key) { return Search { at, size: place - at } }
@@ -491,7 +481,6 @@ inline fn Search.halve<T: Owned, K: Ordered + Owned>(
 
   half = @size / 2
   middle = Peek { position: @at + half + piece.shift, key: key(records[@at + half]) }
-  prove middle.is_right(piece.run, known)
   is_passed = is_before(middle.key)
   peeks.keep_later_unless(is_passed, piece.run, middle, known)
   @at += (half + 1) * Int(is_passed)

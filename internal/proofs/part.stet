@@ -102,6 +102,7 @@ proof fn first_joins_fronts<K: Ordered + Owned>(
 
   claim are_merged_fronts(parts, before, after, known)
 
+  // The later parts are fronts of what the first one left.
   prove are_front_of(parts[0].tags, before, between, known)
 
   unfold are_merged_fronts(parts[1..], between, after, known)

@@ -112,7 +112,7 @@ fn time_of(line: Str) -> Int {
 1. **Have `read` make the key, and keep it in the record,** so that `key` only picks a field. In the example, that's `record = (time_of(line), line)`, with `(0, copy "")` as the blank and `record => record.0` as the key. A bad line is still refused, and each line is only decoded once. For `merge_lists`, make the pairs first.
 2. **Make the key an integer or a text,** if it's any other type. A key that's a list of texts, for one, doesn't go through.
 
-Two other things are known not to:
+Two other things are known to stop a release:
 
 - **A key that is or holds a float.** After some minutes you'll see `release: FAILED: 17 claims aren't proved`, or a similar count, with lines in deps/local.forecast_merge/. The proofs need every key to equal itself, and a NaN doesn't. **Make the key an integer, as in `x => (x + 0.0).ordered_bits()`.** The order is the same, and adding 0.0 keeps the two zeros tied. A NaN then sorts after infinity and isn't refused, so have `read` refuse it if you need that.
 - **A claim about when your closures make a call,** such as `claim if is_quiet { Console.print never called }` where `emit` prints. The prover doesn't carry `is_quiet` into the merge, so it says that the call "may break this claim". Put the merge in a function, and name that, as in `claim if is_quiet { print_merged never called }`.

@@ -1,6 +1,6 @@
 // What the worked examples share: a merge of numbers that notes its reads and its output.
 
-import forecast_merge { Read, Report, Setup, Stream, Timing, merge_streams }
+import forecast_merge { Read, Report, Run, Setup, Stream, Timing, merge, merge_streams }
 
 // A read is its run, its first record, the count that was answered, its start and its end.
 pub data Seen { reads: List<(Int, Int, Int, Int, Int)> = [], output: List<Int> = [] }
@@ -18,20 +18,36 @@ pub Seen is Journal {
   fn note_slice(edit self, slice: [Int]) { @output.extend(slice) }
 }
 
+// Merges by `merge_streams`, whether or not the runs give their lengths.
 pub fn merge_keys(keys: [List<Int>], runs: [Stream], setup: Setup) -> Report {
   merge_streams(
     runs,
     setup,
     0,
     n => n,
-    (block, edit into) => {
-      given = keys[block.run][block.first_record..].first_items(into.size)
-      into[..given.size].copy_from(given)
-      Journal.note_read(block, given.size)
-      given.size
-    },
+    (block, edit into) => read_keys(keys, block, edit into),
     slice => Journal.note_slice(slice),
   )
+}
+
+// Merges by `merge`.
+pub fn merge_with_lengths(keys: [List<Int>], disks: [Size], setup: Setup) -> Report {
+  merge(
+    List.filled_by(keys.size, run => Run { records: keys[run].size, disk: disks[run] }),
+    setup,
+    0,
+    n => n,
+    (block, edit into) => { expect read_keys(keys, block, edit into) == into.size },
+    slice => Journal.note_slice(slice),
+  )
+}
+
+fn read_keys(keys: [List<Int>], block: Read, edit into: [Int]) -> Int {
+  expect into.size == block.records
+  given = keys[block.run][block.first_record..].first_items(into.size)
+  into[..given.size].copy_from(given)
+  Journal.note_read(block, given.size)
+  given.size
 }
 
 pub fn on_disks(disks: [Size]) -> List<Stream> { disks.map(disk => Stream { disk }) }

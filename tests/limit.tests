@@ -1,24 +1,10 @@
 // Worked examples of merges that limit the buffers of each disk.
 
-import forecast_merge { Positive, Report, Run, Setup, Timing, merge, merge_lists }
+import forecast_merge { Positive, Report, Setup, Timing, merge_lists }
 import random
-import ./journal { Journal, Seen, merge_keys, on_disks, timing }
+import ./journal { Journal, Seen, merge_keys, merge_with_lengths, on_disks, timing }
 
 with Journal = Seen {}
-
-fn merge_with_lengths(keys: [List<Int>], disks: [Size], setup: Setup) -> Report {
-  merge(
-    List.filled_by(keys.size, run => Run { records: keys[run].size, disk: disks[run] }),
-    setup,
-    0,
-    n => n,
-    (block, edit into) => {
-      into.copy_from(keys[block.run][block.first_record..].first_items(block.records))
-      Journal.note_read(block, block.records)
-    },
-    slice => Journal.note_slice(slice),
-  )
-}
 
 fn limited(setup: Setup, limit: Positive?) -> Setup {
   Setup { ..setup, max_buffers_per_disk: limit }

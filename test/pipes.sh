@@ -1,5 +1,6 @@
 #!/bin/sh
-# The demo has to read each input to its end, although a pipe has no size, and may pause.
+# The demo has to read each input to its end, although a pipe has no size, and may pause. With
+# no input, it has to say how it's used.
 set -e
 
 work=$(mktemp -d)
@@ -38,3 +39,10 @@ fi
 
 grep -q "ends partway through a record" log
 cmp out expected
+
+code=0
+./files unmade > printed 2> log || code=$?
+test "$code" -eq 2
+test "$(cat log)" = "usage: files OUTPUT INPUT..."
+test ! -s printed
+test ! -e unmade

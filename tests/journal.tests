@@ -3,7 +3,11 @@
 import forecast_merge { Read, Report, Run, Setup, Stream, Timing, merge, merge_streams }
 
 // A read is its run, its first record, the count that was answered, its start and its end.
-pub data Seen { reads: List<(Int, Int, Int, Int, Int)> = [], output: List<Int> = [] }
+pub data Seen {
+  reads: List<(Int, Int, Int, Int, Int)> = [],
+  output: List<Int> = [],
+  slices: List<List<Int>> = [],
+}
 
 pub port Journal {
   note_read(block: Read, count: Int)
@@ -15,7 +19,10 @@ pub Seen is Journal {
     @reads.push((block.run, block.first_record, count, block.start_ns, block.end_ns))
   }
 
-  fn note_slice(edit self, slice: [Int]) { @output.extend(slice) }
+  fn note_slice(edit self, slice: [Int]) {
+    @output.extend(slice)
+    @slices.push(slice.list())
+  }
 }
 
 // Merges by `merge_streams`, whether or not the runs give their lengths.

@@ -118,6 +118,16 @@ test "a disk with more runs than its limit only reads those that starve, until e
   expect report.double_buffering == timing(30, 0, 0, 0, 530)
 }
 
+test "with a limit of 1 and no lengths, a run's end is only looked for once it starves" {
+  setup = Setup { buffers: 3, block_records: 2, disk_read_ns: [10], record_ns: 5 }
+  report = merge_keys([[1, 4], [2], []], on_disks([0, 0, 0]), limited(setup, 1))
+  expect Journal.slices == [[1, 2], [4]]
+  expect Journal.reads
+    == [(0, 0, 2, 0, 10), (1, 0, 1, 10, 20), (2, 0, 0, 20, 30), (0, 2, 0, 45, 55)]
+  expect report.forecasting == timing(30, 1, 10, 10, 55)
+  expect report.double_buffering == timing(30, 0, 0, 0, 45)
+}
+
 test "one fast disk and three slow ones take the times that README.md shows" {
   set_time_limit(120s)
   var rng = random.new(1)

@@ -7,6 +7,7 @@
 pub module
 
 import ./internal/buffers
+import ./internal/extent
 import ./internal/forecast
 import ./internal/plan
 import ./internal/stream
@@ -97,7 +98,7 @@ pub fn merge_lists<T: Copy + Owned, K: Ordered + Copy + Owned, E>(
   disks = setup.disk_read_ns.size
   if disks == 0 and not lists.is_empty() { fail SetupError.no_such_disk(0) }
   runs =
-    List.filled_by(lists.size, run => plan.Extent { records: lists[run].size, disk: run % disks })
+    List.filled_by(lists.size, run => extent.Extent { records: lists[run].size, disk: run % disks })
   if lists.all(list => list.is_empty()) {
     return Report { forecasting: Timing {}, double_buffering: Timing {} }
   }

@@ -1,6 +1,6 @@
 // Keeps the runs that have blocks left to read, in the order that they're forecast to empty.
 
-import ./plan { Extent }
+import ./extent { Extent }
 
 // `last_key` is none until the run's first block has been read.
 pub data Forecast<K: Owned> { last_key: K?, run: Size }

@@ -2,9 +2,9 @@
 
 part proofs/buffers
 
+import ./extent { Extent }
 import ./forecast { Read }
 import ./history { History, Seen, Tag, all_seen }
-import ./plan { Extent }
 
 // The record at this position has a smaller key than the one before it, or a key such as NaN that
 // has no place in the order.
@@ -58,7 +58,7 @@ internal fn Buffers.new<T: Copy + Owned, K: Ordered + Copy + Owned>(
   block_records: Size,
   blanks: fn(Size) -> List<T>,
 ) -> Buffers<T, K> {
-  proved require plan.are_unread(runs)
+  proved require extent.are_unread(runs)
   claim result.records.size == buffers * block_records
   claim result.blocks.size == buffers and result.block_records == block_records
   claim result.history.runs == runs and every tags in result.history.tags { tags.is_empty() }

@@ -4,6 +4,7 @@
 part proofs/by_record
 
 import ./buffers { Unsorted }
+import ./extent
 import ./forecast { Read }
 import ./history { Seen, all_seen }
 import ./ledger { Ledger, Output, are_records_of, finish, read_more, take_next, within_total }
@@ -73,7 +74,7 @@ internal fn merge<T: Copy + Owned, K: Ordered + Copy + Owned, E>(
   var sent: ProofOnly<List<Seen<T>>> = proof_only([])
   while tree.winner() is not none {
     invariant supply.is_ready(key)
-      and plan.have_grown(supply.history().runs, (old supply).history().runs)
+      and extent.have_grown(supply.history().runs, (old supply).history().runs)
       and supply.setup == old supply.setup
     invariant done.is_valid(supply.history())
       and supply.timed_records <= merged

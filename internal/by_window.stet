@@ -7,6 +7,7 @@
 part proofs/by_window
 
 import ./buffers { Unsorted }
+import ./extent { Extent }
 import ./forecast { Read }
 import ./history { History, Tag, are_in_order }
 import ./ledger {
@@ -16,7 +17,7 @@ import ./ledger {
 import ./outlet { Outlet }
 import ./part { Part, are_front_of, are_merged_fronts, left_after }
 import ./peek { Peeks, peeks_stay_right }
-import ./plan { Extent, Positive, Setup, SetupError }
+import ./plan { Positive, Setup, SetupError }
 import ./supply { Supply, ready_to_merge }
 import ./window { Piece, Progress, are_pieces, hold, is_up_to_date, is_window, starts_block }
 

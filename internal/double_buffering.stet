@@ -6,7 +6,9 @@
 // It asks for a block before the one ahead of it has arrived, so it has to know whether the run
 // goes on. It's therefore only told that a block has emptied once the real merge has read the next.
 
-import ./plan { Extent, Job, Setup }
+import ./extent { Extent }
+import ./job { Job, lengthening_leaves_room, one_block_fewer, time_is_reading_and_merging }
+import ./plan { Setup }
 import ./timing { Timing }
 
 type Disk { read_ns: Int, free_ns: Int = 0 }
@@ -32,7 +34,7 @@ internal fn DoubleBuffering.new(runs: [Extent], setup: Setup) -> DoubleBuffering
   claim result.job == Job { runs, setup } and result.timing == Timing {}
 
   pairs = runs.map(run => Pair { disk: run.disk, unread_blocks: setup.reads_of(run) })
-  proof plan.time_is_reading_and_merging(setup, runs, unread(pairs))
+  proof time_is_reading_and_merging(setup, runs, unread(pairs))
   DoubleBuffering {
     disks: setup.disk_read_ns.map(read_ns => Disk { read_ns }),
     pairs,
@@ -49,7 +51,7 @@ internal fn DoubleBuffering.lengthen(edit self, run: Size, found: Extent) {
 
   spec before = unread(@pairs)
   @pairs[run].unread_blocks += Int(found.is_open())
-  proof plan.lengthening_leaves_room(@job, run, found, before, unread(@pairs), @timing)
+  proof lengthening_leaves_room(@job, run, found, before, unread(@pairs), @timing)
   @job = proof_only(@job.with_run(run, found))
 }
 
@@ -126,7 +128,7 @@ fn queue_read(
   spec before = unread(pairs)
   if pairs[run].unread_blocks == 0 { return none }
   pairs[run].unread_blocks -= 1
-  proof plan.one_block_fewer(job.setup, job.runs, before, unread(pairs), run)
+  proof one_block_fewer(job.setup, job.runs, before, unread(pairs), run)
   edit disk = disks[pairs[run].disk]
   disk.free_ns = max(disk.free_ns, now_ns) + disk.read_ns
   disk.free_ns

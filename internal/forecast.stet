@@ -3,7 +3,11 @@
 part proofs/forecast
 
 import ./agenda { Agenda, Forecast, is_sooner }
-import ./plan { Extent, Job, Setup, SetupError }
+import ./extent { Extent }
+import ./job {
+  Job, lengthening_adds_time, lengthening_leaves_room, one_block_fewer, time_is_reading_and_merging,
+}
+import ./plan { Setup, SetupError }
 import ./pool { Pool }
 import ./quota { Quota }
 import ./timing { Timing }
@@ -69,7 +73,7 @@ internal fn Forecaster.new(runs: [Extent], setup: Setup) -> Forecaster<K> {
       and result.last_key(number) is none
   }
 
-  proof plan.time_is_reading_and_merging(setup, runs, runs.map(run => setup.reads_of(run)))
+  proof time_is_reading_and_merging(setup, runs, runs.map(run => setup.reads_of(run)))
   Forecaster {
     runs: runs.list(),
     setup,
@@ -145,7 +149,7 @@ internal fn Forecaster.next_read(self) -> Assignment? {
   buffer = try @pool.offer(run)
 
   file = @runs[run]
-  proof plan.one_block_fewer(
+  proof one_block_fewer(
     @setup,
     @runs,
     @pool.unread(),
@@ -183,7 +187,7 @@ internal fn Forecaster.lengthen(edit self, run: Size, found: Extent) fails Setup
 
   spec (job, unread) = (@job(), @pool.unread())
   proof {
-    plan.lengthening_adds_time(job, run, found)
+    lengthening_adds_time(job, run, found)
     plan.reads_after_lengthening(@setup, @runs[run], found)
   }
 
@@ -192,7 +196,7 @@ internal fn Forecaster.lengthen(edit self, run: Size, found: Extent) fails Setup
   @serial_ns = Int(serial_ns)
   @runs[run] = found
   if found.is_open() { @pool.add_block(run) }
-  proof plan.lengthening_leaves_room(job, run, found, unread, @pool.unread(), @timing)
+  proof lengthening_leaves_room(job, run, found, unread, @pool.unread(), @timing)
 }
 
 // The records are really loaded at once. But their last key can't sway a decision before the read
@@ -239,7 +243,7 @@ internal fn Forecaster.start_read(edit self, next: Assignment, take last_key: K?
     _ = @pool.give(run)
   }
 
-  proof plan.one_block_fewer(@setup, @runs, unread, @pool.unread(), run)
+  proof one_block_fewer(@setup, @runs, unread, @pool.unread(), run)
   prove @pool.unread() == unread.with_item_at(run, unread[run] - 1)
   mark_busy(
     edit @busy_disks,

@@ -1,6 +1,6 @@
 // What the proofs know of the records that have been read. Nothing here is compiled.
 
-import ./plan { Extent, have_grown }
+import ./extent { Extent, have_grown }
 
 // A record or a key in a proof's list. A bare text or list there could be of any length, so it
 // couldn't be compared, or given to the caller's `key`.

@@ -4,8 +4,8 @@
 
 part proofs/ledger
 
+import ./extent
 import ./history { History, Seen, Tag, are_in_order, settled_for_good, stays_settled }
-import ./plan
 
 pub spec data Origin { run: Int, position: Int }
 

@@ -1,60 +1,13 @@
 // What the caller asks for, and the checks that it passes before anything is read.
 
-import ./timing { Timing }
+part proofs/plan
+
+import ./extent { Extent }
 
 pub type Positive = Int where it > 0
 
 // A sorted file. Its run number is its place in the list of runs.
 pub data Run { records: Size, disk: Size }
-
-// What's known of a run so far. While it's open, `records` only counts those that have been read.
-pub data Extent { records: Size, disk: Size, end: End = :known }
-  where end is :known or records < Size.largest()
-
-pub type End =
-  | known   // The length was given, or a short block has shown it.
-  | open    // There's no length, and every block so far was full.
-  | probed  // A read has given no records.
-
-pub fn Extent.is_open(self) -> Bool { @end is :open }
-
-pub fn Extent.needs_reading(self) -> Bool { @records > 0 or @end is not :known }
-
-// What's known once a read has put `count` records in room for `room`.
-internal fn Extent.after_read(self, room: Size, count: Size) -> Extent {
-  require count == room or (@is_open() and count < room)
-  claim result.follows_read(self, room, count)
-
-  if not @is_open() { return self }
-  end: End = if count == room { :open } else if count > 0 { :known } else { :probed }
-  Extent { ..self, records: @records + count, end }
-}
-
-// Only an open run changes, and any count that's less than the room ends it.
-pub spec fn Extent.follows_read(self, before: Extent, room: Int, count: Int) -> Bool {
-  if not before.is_open() { return self == before and count == room }
-  0 <= count <= room
-    and @disk == before.disk
-    and @records == before.records + count
-    and @is_open() == (count == room)
-    and (@end is :probed) == (count == 0 and room > 0)
-}
-
-// Whether these are the same runs, after any number of reads.
-pub spec fn have_grown(runs: [Extent], before: [Extent]) -> Bool {
-  runs.size == before.size and every number, run in runs {
-    was = before[number]
-    if was.is_open() { run.disk == was.disk and run.records >= was.records } else { run == was }
-  }
-}
-
-pub spec fn are_unread(runs: [Extent]) -> Bool {
-  every run in runs { run.end is :known or (run.is_open() and run.records == 0) }
-}
-
-pub spec fn have_ends(runs: [Extent]) -> Bool {
-  every run in runs { not run.is_open() }
-}
 
 pub fn extent_of(run: Run) -> Extent { Extent { records: run.records, disk: run.disk } }
 
@@ -121,10 +74,6 @@ pub spec fn Setup.serial_ns(self, runs: [Run]) -> Int {
 }
 
 pub spec fn Setup.block_ns(self, run: Run) -> Int { Int(@disk_read_ns.get(run.disk) else 1) }
-
-proof fn extents_are_allowed_alike(setup: Setup, runs: [Run]) {
-  claim setup.allows(runs.map(extent_of)) == setup.can_merge(runs)
-}
 
 internal fn Setup.blocks_of(self, run: Extent) -> Size {
   claim (result - 1) * @block_records < run.records <= result * @block_records
@@ -209,17 +158,6 @@ internal spec fn Setup.allows(self, runs: [Extent]) -> Bool {
     and @time_of_all(runs) <= Int.max_value()
 }
 
-internal spec fn Setup.has_full_blocks(self, run: Extent) -> Bool {
-  if run.end is not :known { run.records == @blocks_of(run) * @block_records }
-}
-
-// Whether one more read of an open run could show this.
-internal spec fn Setup.lengthens(self, before: Extent, after: Extent) -> Bool {
-  before.is_open()
-    and @has_full_blocks(before)
-    and after.follows_read(before, @block_records, after.records - before.records)
-}
-
 // How long all of the reads and the merging would take, one after another.
 internal spec fn Setup.time_of_all(self, runs: [Extent]) -> Int { runs.sum(run => @time_of(run)) }
 
@@ -228,136 +166,3 @@ internal spec fn Setup.time_of(self, run: Extent) -> Int {
 }
 
 internal spec fn Setup.read_ns(self, run: Extent) -> Int { Int(@disk_read_ns.get(run.disk) else 1) }
-
-// How long it takes to read this many blocks of each run, one after another.
-internal spec fn Setup.reading_ns(self, runs: [Extent], blocks: [Size]) -> Int {
-  claim result >= 0
-
-  last = runs.last() else return 0
-  @reading_ns(runs[..runs.size - 1], blocks) + (blocks.get(runs.size - 1) else 0) * @read_ns(last)
-}
-
-internal spec fn total_records(runs: [Extent]) -> Int { runs.sum(run => run.records) }
-
-internal proof fn time_is_reading_and_merging(setup: Setup, runs: [Extent], blocks: [Size]) {
-  require blocks.size >= runs.size,
-    every number, run in runs { blocks[number] == setup.reads_of(run) }
-  claim setup.time_of_all(runs)
-    == setup.reading_ns(runs, blocks) + total_records(runs) * setup.record_ns
-
-  if runs.size > 0 {
-    time_is_reading_and_merging(setup, runs[..runs.size - 1], blocks)
-  }
-}
-
-internal proof fn one_block_fewer(
-  setup: Setup,
-  runs: [Extent],
-  before: [Size],
-  after: [Size],
-  run: Size,
-) {
-  require run < before.size, after.size == before.size, after[run] == before[run] - 1
-  require every other in 0..before.size { other == run or after[other] == before[other] }
-  claim setup.reading_ns(runs, before)
-    == setup.reading_ns(runs, after) + if run < runs.size { setup.read_ns(runs[run]) } else { 0 }
-
-  if runs.size > 0 {
-    one_block_fewer(setup, runs[..runs.size - 1], before, after, run)
-  }
-}
-
-proof fn same_blocks_take_same_time(a: Setup, b: Setup, runs: [Extent]) {
-  require a.disk_read_ns == b.disk_read_ns, a.record_ns == b.record_ns
-  require every run in runs { a.blocks_of(run) == b.blocks_of(run) }
-  claim a.time_of_all(runs) == b.time_of_all(runs)
-
-  if runs.size > 0 { same_blocks_take_same_time(a, b, runs[..runs.size - 1]) }
-}
-
-// Only a full block means another read.
-internal proof fn reads_after_lengthening(setup: Setup, before: Extent, after: Extent) {
-  require setup.lengthens(before, after)
-  claim setup.blocks_of(after) == setup.blocks_of(before) + Int(after.records > before.records)
-  claim setup.reads_of(after) == setup.reads_of(before) + Int(after.is_open())
-  claim setup.has_full_blocks(after)
-}
-
-proof fn same_disks_take_same_time(setup: Setup, a: [Extent], b: [Extent], blocks: [Size]) {
-  require a.size == b.size, every number, run in a { b[number].disk == run.disk }
-  claim setup.reading_ns(a, blocks) == setup.reading_ns(b, blocks)
-
-  if a.size > 0 {
-    same_disks_take_same_time(setup, a[..a.size - 1], b[..b.size - 1], blocks)
-  }
-}
-
-proof fn one_run_differs(setup: Setup, before: [Extent], after: [Extent], run: Size) {
-  require before.size == after.size
-  require every other in 0..before.size { other == run or after[other] == before[other] }
-  claim setup.time_of_all(after) - setup.time_of_all(before)
-    == if run < before.size { setup.time_of(after[run]) - setup.time_of(before[run]) } else { 0 }
-  claim total_records(after) - total_records(before)
-    == if run < before.size { after[run].records - before[run].records } else { 0 }
-
-  if before.size > 0 {
-    one_run_differs(setup, before[..before.size - 1], after[..after.size - 1], run)
-  }
-}
-
-// What a policy's clock is timing.
-pub spec data Job { runs: List<Extent>, setup: Setup }
-
-internal spec fn Job.work_left_ns(self, so_far: Timing) -> Int {
-  total_records(@runs) * @setup.record_ns - timing.work_ns(so_far)
-}
-
-// The latest time that leaves room, within the job's serial time, to read these blocks and then to
-// merge for `work_ns`.
-internal spec fn Job.latest_ns(self, unread_blocks: [Size], work_ns: Int) -> Int {
-  @serial_ns() - @setup.reading_ns(@runs, unread_blocks) - work_ns
-}
-
-internal spec fn Job.serial_ns(self) -> Int { @setup.time_of_all(@runs) }
-
-internal spec fn Job.with_run(self, number: Size, run: Extent) -> Job {
-  require number < @runs.size
-
-  Job { runs: @runs.with_item_at(number, run), setup: @setup }
-}
-
-internal proof fn lengthening_adds_time(job: Job, run: Size, found: Extent) {
-  require run < job.runs.size
-  claim job.with_run(run, found).serial_ns()
-    == job.serial_ns() - job.setup.time_of(job.runs[run]) + job.setup.time_of(found)
-}
-
-// A longer run adds as much to what's left to do as to the whole job.
-internal proof fn lengthening_leaves_room(
-  job: Job,
-  run: Size,
-  found: Extent,
-  before: [Size],
-  after: [Size],
-  so_far: Timing,
-) {
-  spec longer = job.with_run(run, found)
-
-  require run < job.runs.size, job.setup.lengthens(job.runs[run], found)
-  require before.size == job.runs.size, after.size == before.size
-  require after[run] == before[run] + Int(found.is_open())
-  require every other in 0..before.size { other == run or after[other] == before[other] }
-
-  claim longer.latest_ns(after, longer.work_left_ns(so_far))
-    == job.latest_ns(before, job.work_left_ns(so_far))
-  claim longer.work_left_ns(so_far) >= job.work_left_ns(so_far)
-
-  reads_after_lengthening(job.setup, job.runs[run], found)
-  one_run_differs(job.setup, job.runs, longer.runs, run)
-  same_disks_take_same_time(job.setup, job.runs, longer.runs, after)
-  if found.is_open() {
-    one_block_fewer(job.setup, job.runs, after, before, run)
-  } else {
-    prove after == before
-  }
-}

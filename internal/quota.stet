@@ -1,6 +1,7 @@
 // Counts the buffers that each disk's runs hold, for a setup that limits them.
 
-import ./plan { Extent, Positive }
+import ./extent { Extent }
+import ./plan { Positive }
 
 // What one disk's runs have between them.
 type Share { buffers: Int = 0, starving_runs: Size = 0 }

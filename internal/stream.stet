@@ -1,7 +1,7 @@
 // Runs that may leave out their lengths, and the check on what their reader answers.
 
+import ./extent { Extent }
 import ./forecast { Read }
-import ./plan { Extent }
 
 // A sorted file or pipe. Its run number is its place in the list of runs.
 pub data Stream { disk: Size, records: Size? = none }

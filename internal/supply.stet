@@ -8,9 +8,10 @@ part proofs/supply
 
 import ./buffers { Buffers, Unsorted }
 import ./double_buffering { DoubleBuffering }
+import ./extent { Extent }
 import ./forecast { Assignment, Forecaster, Read }
 import ./history { History, Tag }
-import ./plan { Extent, Setup, SetupError }
+import ./plan { Setup, SetupError }
 import ./timing
 
 pub type Supply<T: Owned, K: Ordered + Copy + Owned> {
@@ -30,10 +31,12 @@ internal fn Supply.start<T: Copy + Owned, K: Ordered + Copy + Owned, E>(
   key: pure fn(T) -> K,
   read: fn(Read, edit [T]) -> Size fails E,
 ) -> Supply<T, K> fails E | SetupError | Unsorted {
-  proved require setup.allows(runs) and plan.are_unread(runs)
-  claim if plan.have_ends(runs) { never fails SetupError(_) }
+  proved require setup.allows(runs) and extent.are_unread(runs)
+  claim if extent.have_ends(runs) { never fails SetupError(_) }
   claim if succeeds {
-    result.is_fresh(key) and result.setup == setup and plan.have_grown(result.history().runs, runs)
+    result.is_fresh(key)
+      and result.setup == setup
+      and extent.have_grown(result.history().runs, runs)
   }
 
   var supply = Supply {
@@ -54,7 +57,7 @@ internal fn Supply.start<T: Copy + Owned, K: Ordered + Copy + Owned, E>(
     invariant supply.is_valid(key)
       and supply.forecaster.next_read() is none
       and supply.only_read_since(unread)
-    invariant plan.have_grown(supply.history().runs, runs)
+    invariant extent.have_grown(supply.history().runs, runs)
     invariant every earlier in 0..run { not supply.forecaster.is_starving(earlier) }
 
     supply.await_block(run, key, read)
@@ -80,7 +83,7 @@ internal fn Supply.empty_block<T: Owned, K: Ordered + Copy + Owned, E>(
   read: fn(Read, edit [T]) -> Size fails E,
 ) fails E | SetupError | Unsorted {
   proved require @is_ready(key) and @can_empty(run)
-  proved require @timed_records <= merged <= plan.total_records(@history().runs)
+  proved require @timed_records <= merged <= extent.total_records(@history().runs)
   claim if (old self).knows_lengths() { never fails SetupError(_) }
   claim if succeeds {
     @is_ready(key)
@@ -134,7 +137,7 @@ fn Supply.catch_up<T: Owned, K: Ordered + Copy + Owned, E>(
 
 fn Supply.count_work(edit self, merged: Size) {
   proved require @is_in_step()
-  proved require @timed_records <= merged <= plan.total_records(@history().runs)
+  proved require @timed_records <= merged <= extent.total_records(@history().runs)
   claim never panics
   claim @is_in_step() and @timed_records == merged and @forecaster.only_counted(old @forecaster)
   claim @forecaster.timing.elapsed_ns >= old @forecaster.timing.elapsed_ns

@@ -9,10 +9,11 @@
 import ./buffers { Unsorted }
 import ./by_record
 import ./by_window
+import ./extent { Extent }
 import ./forecast { Read }
 import ./history { Seen }
 import ./ledger { Output }
-import ./plan { Extent, Setup, SetupError }
+import ./plan { Setup, SetupError }
 import ./supply { Supply }
 import ./timing { Timing }
 
@@ -40,15 +41,15 @@ pub fn run<T: Copy + Owned, K: Ordered + Copy + Owned, E>(
   // Every record comes out once, in order of key, with ties by run number and then as they were.
   claim if succeeds { result.output.is_merge_of(result.inputs, key) }
   claim if succeeds {
-    plan.have_grown(result.runs, runs)
-      and plan.have_ends(result.runs)
+    extent.have_grown(result.runs, runs)
+      and extent.have_ends(result.runs)
       and result.inputs.size == runs.size
       and every number, file in result.runs { result.inputs[number].size == file.records }
   }
 
   // Both policies are timed on the same work, and the rest of each one's time is startup or stalls.
   claim if succeeds {
-    work_ns = plan.total_records(result.runs) * setup.record_ns
+    work_ns = extent.total_records(result.runs) * setup.record_ns
     timing.work_ns(result.forecasting) == work_ns
       and timing.work_ns(result.double_buffering) == work_ns
   }
@@ -59,7 +60,7 @@ pub fn run<T: Copy + Owned, K: Ordered + Copy + Owned, E>(
 
   // Only an open run can make a setup that passed its check turn out too long.
   claim if not setup.allows(runs) { fails SetupError(_) }
-  claim if setup.allows(runs) and plan.have_ends(runs) { never fails SetupError(_) }
+  claim if setup.allows(runs) and extent.have_ends(runs) { never fails SetupError(_) }
   claim if succeeds { setup.time_of_all(result.runs) <= Int.max_value() }
 
   plan.check(setup, runs)

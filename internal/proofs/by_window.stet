@@ -172,7 +172,7 @@ proof fn all_blocks_emptied<T: Owned, K: Ordered + Copy + Owned>(
   require supply.is_ready(key), is_up_to_date(supply, taken)
   require every run, count in taken { count == supply.history().runs[run].records }
   claim every run, count in taken { supply.fronts[run] == count }
-  claim plan.have_ends(supply.history().runs)
+  claim extent.have_ends(supply.history().runs)
 
   ready_to_merge(supply, key)
 }

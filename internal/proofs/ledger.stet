@@ -91,7 +91,7 @@ internal proof fn adds_up<K: Ordered + Owned>(
 
 internal proof fn within_total<K: Ordered + Owned>(ledger: Ledger<K>, history: History<K>) {
   require ledger.is_valid(history)
-  claim ledger.tags.size <= plan.total_records(history.runs)
+  claim ledger.tags.size <= extent.total_records(history.runs)
 }
 
 internal proof fn finish<T: Owned, K: Ordered + Owned>(
@@ -105,7 +105,7 @@ internal proof fn finish<T: Owned, K: Ordered + Owned>(
   require history.has_keys_of(inputs, key)
   require every run, count in ledger.taken { count == history.runs[run].records }
   claim ledger.output(records).is_merge_of(inputs, key)
-  claim ledger.tags.size == plan.total_records(history.runs)
+  claim ledger.tags.size == extent.total_records(history.runs)
 
   spec origins = ledger.output(records).origins
 

@@ -13,7 +13,7 @@ internal spec fn Supply.is_ready(self, key: pure fn(T) -> K) -> Bool {
 }
 
 // Whether no run is open, so that nothing can turn out too long any more.
-internal spec fn Supply.knows_lengths(self) -> Bool { plan.have_ends(@history().runs) }
+internal spec fn Supply.knows_lengths(self) -> Bool { extent.have_ends(@history().runs) }
 
 // Whether nothing has been merged yet.
 internal spec fn Supply.is_fresh(self, key: pure fn(T) -> K) -> Bool {
@@ -25,9 +25,9 @@ internal spec fn Supply.is_spent(self, before: Supply<T, K>) -> Bool {
   runs = @history().runs
   @is_in_step()
     and @setup == before.setup
-    and plan.have_grown(runs, before.history().runs)
-    and plan.have_ends(runs)
-    and @timed_records == plan.total_records(runs)
+    and extent.have_grown(runs, before.history().runs)
+    and extent.have_ends(runs)
+    and @timed_records == extent.total_records(runs)
     and @memory.inputs.size == runs.size
     and every number, run in runs { @memory.inputs[number].size == run.records }
 }
@@ -333,7 +333,7 @@ proof fn current_blocks_stay<T: Owned, K: Ordered + Copy + Owned>(
   after: Supply<T, K>,
 ) {
   require every run in 0..before.fronts.size { before.has_current_block(run) }
-  require plan.have_grown(after.history().runs, before.history().runs)
+  require extent.have_grown(after.history().runs, before.history().runs)
   require after.setup == before.setup, after.fronts.size == before.fronts.size
   claim every run in 0..before.fronts.size {
     if after.fronts[run] == before.fronts[run] { after.block_end(run) == before.block_end(run) }

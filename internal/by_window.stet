@@ -46,7 +46,7 @@ pub fn suits(runs: [Extent], setup: Setup) -> Bool {
   block_records = if runs.any(run => run.is_open()) {
     i128(setup.block_records)
   } else {
-    runs.sum(run => i128(run.records)) / runs.sum(run => Int(setup.blocks_of(run)))
+    runs.sum(run => i128(run.records)) / runs.sum(run => Int(setup.blocks_in_extent(run)))
   }
 
   // A window ends where any run's blocks do, so the disk with the least room to read ahead decides.

@@ -79,7 +79,7 @@ fn merge_observed<K: Ordered + Copy + Owned>(
   key_of: fn(Int, Size) -> K,
 ) {
   blank = Record<K> { key: key_of(0, 0), run: 0, position: 0 }
-  setup = plan.fitted(case.setup, case.runs)
+  setup = case.setup.fitted_to_extents(case.runs)
   var supply = Supply<Record<K>, K>.start(
     case.runs,
     setup,

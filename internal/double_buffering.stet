@@ -29,11 +29,11 @@ pub type DoubleBuffering {
   claim @timing.elapsed_ns <= @job.latest_ns(unread(@pairs), @job.work_left_ns(@timing))
 
 internal fn DoubleBuffering.new(runs: [Extent], setup: Setup) -> DoubleBuffering {
-  proved require setup.allows(runs)
+  proved require setup.can_merge_extents(runs)
   claim never panics
   claim result.job == Job { runs, setup } and result.timing == Timing {}
 
-  pairs = runs.map(run => Pair { disk: run.disk, unread_blocks: setup.reads_of(run) })
+  pairs = runs.map(run => Pair { disk: run.disk, unread_blocks: setup.reads_in_extent(run) })
   proof time_is_reading_and_merging(setup, runs, unread(pairs))
   DoubleBuffering {
     disks: setup.disk_read_ns.map(read_ns => Disk { read_ns }),

@@ -44,7 +44,8 @@ pub type Forecaster<K: Ordered + Copy + Owned> {
   claim @free_ns.size == @setup.disk_read_ns.size and @agenda.is_free.size == @free_ns.size
   // The agenda knows which runs have blocks left to read, and which disks are free.
   claim every run, blocks in @pool.unread() {
-    blocks <= @setup.reads_of(@runs[run]) and (@agenda.forecasts[run] is none) == (blocks == 0)
+    blocks <= @setup.reads_in_extent(@runs[run])
+      and (@agenda.forecasts[run] is none) == (blocks == 0)
   }
   claim every disk, is_free in @agenda.is_free { is_free == (@free_ns[disk] <= @now_ns) }
   claim lists_busy_disks(@busy_disks.items(), @agenda.is_free, @free_ns)
@@ -65,27 +66,27 @@ pub type Forecaster<K: Ordered + Copy + Owned> {
   claim every method except [lengthen] { @runs == old @runs }
 
 internal fn Forecaster.new(runs: [Extent], setup: Setup) -> Forecaster<K> {
-  proved require setup.allows(runs) and every run in runs { setup.has_full_blocks(run) }
+  proved require setup.can_merge_extents(runs) and every run in runs { setup.has_full_blocks(run) }
   claim result.runs == runs and result.setup == setup and result.timing == Timing {}
   claim every number, run in runs {
-    result.pool.unread()[number] == setup.reads_of(run)
+    result.pool.unread()[number] == setup.reads_in_extent(run)
       and result.pool.held()[number].is_empty()
       and result.last_key(number) is none
   }
 
-  proof time_is_reading_and_merging(setup, runs, runs.map(run => setup.reads_of(run)))
+  proof time_is_reading_and_merging(setup, runs, runs.map(run => setup.reads_in_extent(run)))
   Forecaster {
     runs: runs.list(),
     setup,
     pool: Pool(
-      runs.map(run => setup.reads_of(run)),
+      runs.map(run => setup.reads_in_extent(run)),
       setup.buffers,
       setup.max_buffers_per_disk.map(limit => Quota(limit, runs, setup.disk_read_ns.size)),
     ),
     agenda: Agenda<K>.new(runs, setup.disk_read_ns.size),
     busy_disks: Heap(),
     probes: List.filled(setup.disk_read_ns.size, none),
-    serial_ns: setup.total_ns(runs) else panic("the setup has been checked"),
+    serial_ns: setup.compute_serial_ns_of_extents(runs) else panic("the setup has been checked"),
     now_ns: 0,
     ready_ns: List.filled(setup.buffers, 0),
     timing: Timing {},
@@ -125,7 +126,8 @@ internal fn Forecaster.next_read(self) -> Assignment? {
   // The read is of the run's next block, takes its disk's time, and overwrites no run's buffer.
   claim if result is some(Assignment { block, buffer }) {
     file = @runs[block.run]
-    block.first_record == (@setup.reads_of(file) - @pool.unread()[block.run]) * @setup.block_records
+    block.first_record
+        == (@setup.reads_in_extent(file) - @pool.unread()[block.run]) * @setup.block_records
       and block.records
         == if file.end is :known {
           min(@setup.block_records, file.records - block.first_record)
@@ -135,7 +137,7 @@ internal fn Forecaster.next_read(self) -> Assignment? {
       and block.records > 0
       and block.start_ns == @now_ns
       and block.end_ns == @now_ns + @setup.disk_read_ns[file.disk]
-      and block.end_ns <= @latest_ns() + @setup.read_ns(file)
+      and block.end_ns <= @latest_ns() + @setup.block_ns_of_extent(file)
       and @pool.offer(block.run) == buffer
       and buffer < @setup.buffers
       and every buffers in @pool.held() { not buffers.has(buffer) }
@@ -156,11 +158,11 @@ internal fn Forecaster.next_read(self) -> Assignment? {
     @pool.unread().with_item_at(run, @pool.unread()[run] - 1),
     run,
   )
-  first_record = (@setup.reads_of(file) - @pool.unread_blocks(run)) * @setup.block_records
-  prove first_record <= (@setup.reads_of(file) - 1) * @setup.block_records <= file.records
+  first_record = (@setup.reads_in_extent(file) - @pool.unread_blocks(run)) * @setup.block_records
+  prove first_record <= (@setup.reads_in_extent(file) - 1) * @setup.block_records <= file.records
   var records: Size = @setup.block_records
   if file.end is :known { records = min(records, file.records - first_record) }
-  prove @latest_ns() + @setup.read_ns(file) <= @serial_ns
+  prove @latest_ns() + @setup.block_ns_of_extent(file) <= @serial_ns
   end_ns = @now_ns + @setup.disk_read_ns[file.disk]
   Assignment { block: Read { run, first_record, records, start_ns: @now_ns, end_ns }, buffer }
 }
@@ -191,7 +193,9 @@ internal fn Forecaster.lengthen(edit self, run: Size, found: Extent) fails Setup
     plan.reads_after_lengthening(@setup, @runs[run], found)
   }
 
-  serial_ns = @serial_ns - @setup.run_ns(@runs[run]) + @setup.run_ns(found)
+  serial_ns = @serial_ns
+    - @setup.compute_serial_ns_of_extent(@runs[run])
+    + @setup.compute_serial_ns_of_extent(found)
   if serial_ns > Int.max_value() { fail :too_long }
   @serial_ns = Int(serial_ns)
   @runs[run] = found
@@ -414,7 +418,7 @@ internal spec fn Forecaster.is_due(self, next: Assignment) -> Bool {
   run = next.block.run
   @agenda.first() == run
     and @pool.offer(run) == next.buffer
-    and next.block.end_ns == @now_ns + @setup.read_ns(@runs[run])
+    and next.block.end_ns == @now_ns + @setup.block_ns_of_extent(@runs[run])
 }
 
 // Whether the run has blocks left to read, on a disk that's free, and is starving if that's at its

@@ -20,7 +20,7 @@ internal spec fn Job.latest_ns(self, unread_blocks: [Size], work_ns: Int) -> Int
   @serial_ns() - reading_ns(@setup, @runs, unread_blocks) - work_ns
 }
 
-internal spec fn Job.serial_ns(self) -> Int { @setup.time_of_all(@runs) }
+internal spec fn Job.serial_ns(self) -> Int { @setup.serial_ns_of_extents(@runs) }
 
 internal spec fn Job.with_run(self, number: Size, run: Extent) -> Job {
   require number < @runs.size
@@ -34,5 +34,5 @@ spec fn reading_ns(setup: Setup, runs: [Extent], blocks: [Size]) -> Int {
 
   last = runs.last() else return 0
   reading_ns(setup, runs[..runs.size - 1], blocks)
-    + (blocks.get(runs.size - 1) else 0) * setup.read_ns(last)
+    + (blocks.get(runs.size - 1) else 0) * setup.block_ns_of_extent(last)
 }

@@ -35,18 +35,18 @@ SetupError is Shown {
 }
 
 // A setup's `pub` methods are for importers, who may rely on their claims. They take runs that have
-// lengths, and the `internal` ones below take extents.
+// lengths.
 pub fn Setup.blocks_in(self, run: Run) -> Size {
   claim (result - 1) * @block_records < run.records <= result * @block_records
 
-  @blocks_of(extent_of(run))
+  @blocks_in_extent(extent_of(run))
 }
 
 pub fn Setup.check(self, runs: [Run]) fails SetupError {
   claim succeeds == @can_merge(runs)
 
-  proof extents_are_allowed_alike(self, runs)
-  check(self, runs.map(extent_of))
+  proof extents_merge_alike(self, runs)
+  @check_extents(runs.map(extent_of))
 }
 
 pub fn Setup.fitted_to(self, runs: [Run]) -> Setup {
@@ -56,8 +56,8 @@ pub fn Setup.fitted_to(self, runs: [Run]) -> Setup {
   claim result.max_buffers_per_disk == @max_buffers_per_disk
   claim every run in runs { result.blocks_in(run) == @blocks_in(run) }
 
-  fitted_setup = fitted(self, runs.map(extent_of))
-  proof { extents_are_allowed_alike(self, runs) }
+  fitted_setup = @fitted_to_extents(runs.map(extent_of))
+  proof { extents_merge_alike(self, runs) }
 
   fitted_setup
 }
@@ -75,46 +75,46 @@ pub spec fn Setup.serial_ns(self, runs: [Run]) -> Int {
 
 pub spec fn Setup.block_ns(self, run: Run) -> Int { Int(@disk_read_ns.get(run.disk) else 1) }
 
-internal fn Setup.blocks_of(self, run: Extent) -> Size {
+// The `internal` methods take extents, and are named after their twins above. One whose name starts
+// with `compute_` is the code for the spec function that has the rest of that name.
+internal fn Setup.blocks_in_extent(self, run: Extent) -> Size {
   claim (result - 1) * @block_records < run.records <= result * @block_records
 
   run.records.ceil_div(@block_records)
 }
 
 // How many reads the run is known to take. An open run takes at least one more than it has blocks.
-internal fn Setup.reads_of(self, run: Extent) -> Size {
+internal fn Setup.reads_in_extent(self, run: Extent) -> Size {
   claim (result > 0) == run.needs_reading()
 
-  Int(@blocks_of(run)) + Int(run.end is not :known)
+  Int(@blocks_in_extent(run)) + Int(run.end is not :known)
 }
 
-internal fn check(setup: Setup, runs: [Extent]) fails SetupError {
-  claim succeeds == setup.allows(runs)
+internal fn Setup.check_extents(self, runs: [Extent]) fails SetupError {
+  claim succeeds == @can_merge_extents(runs)
 
-  if runs.find_where(run => run.disk >= setup.disk_read_ns.size) is some(run) {
-    fail :no_such_disk(run)
-  }
+  if runs.find_where(run => run.disk >= @disk_read_ns.size) is some(run) { fail :no_such_disk(run) }
 
   needed = runs.count(run => run.needs_reading())
-  if setup.buffers < needed { fail :too_few_buffers(needed) }
-  if setup.total_ns(runs) is none { fail :too_long }
+  if @buffers < needed { fail :too_few_buffers(needed) }
+  if @compute_serial_ns_of_extents(runs) is none { fail :too_long }
 }
 
 // At every moment a disk is reading or a record is being merged, so no time can exceed this sum.
 // Returns none if it would overflow the clock.
-internal fn Setup.total_ns(self, runs: [Extent]) -> Int? {
+internal fn Setup.compute_serial_ns_of_extents(self, runs: [Extent]) -> Int? {
   proved require every run in runs { run.disk < @disk_read_ns.size }
   claim if result is some(ns) {
-    ns == @time_of_all(runs)
+    ns == @serial_ns_of_extents(runs)
   } else {
-    @time_of_all(runs) > Int.max_value()
+    @serial_ns_of_extents(runs) > Int.max_value()
   }
 
   var serial_ns: i128 = 0
   for _done, run in runs {
-    invariant serial_ns == @time_of_all(runs[.._done]) and serial_ns <= Int.max_value()
+    invariant serial_ns == @serial_ns_of_extents(runs[.._done]) and serial_ns <= Int.max_value()
 
-    serial_ns += @run_ns(run)
+    serial_ns += @compute_serial_ns_of_extent(run)
     if serial_ns > Int.max_value() { return none }
   }
 
@@ -122,47 +122,51 @@ internal fn Setup.total_ns(self, runs: [Extent]) -> Int? {
 }
 
 // How long it takes to read and merge all that's known of the run.
-internal fn Setup.run_ns(self, run: Extent) -> i128 {
+internal fn Setup.compute_serial_ns_of_extent(self, run: Extent) -> i128 {
   require run.disk < @disk_read_ns.size
-  claim result == @time_of(run)
+  claim result == @serial_ns_of_extent(run)
 
-  i128(@reads_of(run)) * @disk_read_ns[run.disk] + i128(run.records) * @record_ns
+  i128(@reads_in_extent(run)) * @disk_read_ns[run.disk] + i128(run.records) * @record_ns
 }
 
 // Leaves out room that these runs could never fill. That saves memory, and changes no read or time.
-internal fn fitted(setup: Setup, runs: [Extent]) -> Setup {
-  claim if setup.allows(runs) { result.allows(runs) }
-  claim result.buffers <= setup.buffers and result.block_records <= setup.block_records
-  claim result.disk_read_ns == setup.disk_read_ns and result.record_ns == setup.record_ns
-  claim result.max_buffers_per_disk == setup.max_buffers_per_disk
-  claim every run in runs { result.blocks_of(run) == setup.blocks_of(run) }
-  claim if any run in runs { run.end is not :known } { result == setup }
+internal fn Setup.fitted_to_extents(self, runs: [Extent]) -> Setup {
+  claim if @can_merge_extents(runs) { result.can_merge_extents(runs) }
+  claim result.buffers <= @buffers and result.block_records <= @block_records
+  claim result.disk_read_ns == @disk_read_ns and result.record_ns == @record_ns
+  claim result.max_buffers_per_disk == @max_buffers_per_disk
+  claim every run in runs { result.blocks_in_extent(run) == @blocks_in_extent(run) }
+  claim if any run in runs { run.end is not :known } { result == self }
 
-  if runs.any(run => run.end is not :known) { return setup }
+  if runs.any(run => run.end is not :known) { return self }
   longest = runs.map(run => run.records).max() else 0
 
   fitted_setup = Setup {
-    ..setup,
-    buffers: min(setup.buffers, runs.sum(run => Int(setup.blocks_of(run)))),
-    block_records: min(setup.block_records, max(longest, 1)),
+    ..self,
+    buffers: min(@buffers, runs.sum(run => Int(@blocks_in_extent(run)))),
+    block_records: min(@block_records, max(longest, 1)),
   }
 
-  prove every run in runs { fitted_setup.blocks_of(run) == setup.blocks_of(run) }
-  proof same_blocks_take_same_time(setup, fitted_setup, runs)
+  prove every run in runs { fitted_setup.blocks_in_extent(run) == @blocks_in_extent(run) }
+  proof same_blocks_take_same_time(self, fitted_setup, runs)
   fitted_setup
 }
 
-internal spec fn Setup.allows(self, runs: [Extent]) -> Bool {
+internal spec fn Setup.can_merge_extents(self, runs: [Extent]) -> Bool {
   (every run in runs { run.disk < @disk_read_ns.size })
     and @buffers >= runs.count(run => run.needs_reading())
-    and @time_of_all(runs) <= Int.max_value()
+    and @serial_ns_of_extents(runs) <= Int.max_value()
 }
 
 // How long all of the reads and the merging would take, one after another.
-internal spec fn Setup.time_of_all(self, runs: [Extent]) -> Int { runs.sum(run => @time_of(run)) }
-
-internal spec fn Setup.time_of(self, run: Extent) -> Int {
-  @reads_of(run) * @read_ns(run) + run.records * @record_ns
+internal spec fn Setup.serial_ns_of_extents(self, runs: [Extent]) -> Int {
+  runs.sum(run => @serial_ns_of_extent(run))
 }
 
-internal spec fn Setup.read_ns(self, run: Extent) -> Int { Int(@disk_read_ns.get(run.disk) else 1) }
+internal spec fn Setup.serial_ns_of_extent(self, run: Extent) -> Int {
+  @reads_in_extent(run) * @block_ns_of_extent(run) + run.records * @record_ns
+}
+
+internal spec fn Setup.block_ns_of_extent(self, run: Extent) -> Int {
+  Int(@disk_read_ns.get(run.disk) else 1)
+}

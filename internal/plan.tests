@@ -24,11 +24,11 @@ test "a merge that could overflow the clock is refused" {
 
 test "a run with no length needs a buffer and time for one read, although it may be empty" {
   open = Extent { records: 0, disk: 0, end: :open }
-  expect check(two_disks(), [open, open, open]) fails :too_few_buffers(3)
+  expect two_disks().check_extents([open, open, open]) fails :too_few_buffers(3)
 
   slow_disk = Setup { ..two_disks(), buffers: 256, disk_read_ns: [1 << 55] }
-  expect check(slow_disk, List.filled(255, open)) succeeds
-  expect check(slow_disk, List.filled(256, open)) fails :too_long
+  expect slow_disk.check_extents(List.filled(255, open)) succeeds
+  expect slow_disk.check_extents(List.filled(256, open)) fails :too_long
 }
 
 test "the pool is only fitted to runs that all have lengths" {
@@ -36,5 +36,6 @@ test "the pool is only fitted to runs that all have lengths" {
   setup = Setup { ..two_disks(), buffers: 9 }
   expect setup.blocks_in(run) == 1
   expect setup.fitted_to([run]) == Setup { ..setup, buffers: 1, block_records: 3 }
-  expect fitted(setup, [extent_of(run), Extent { records: 0, disk: 0, end: :open }]) == setup
+  expect setup.fitted_to_extents([extent_of(run), Extent { records: 0, disk: 0, end: :open }])
+    == setup
 }

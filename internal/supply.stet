@@ -31,7 +31,7 @@ internal fn Supply.start<T: Copy + Owned, K: Ordered + Copy + Owned, E>(
   key: pure fn(T) -> K,
   read: fn(Read, edit [T]) -> Size fails E,
 ) -> Supply<T, K> fails E | SetupError | Unsorted {
-  proved require setup.allows(runs) and extent.are_unread(runs)
+  proved require setup.can_merge_extents(runs) and extent.are_unread(runs)
   claim if extent.have_ends(runs) { never fails SetupError(_) }
   claim if succeeds {
     result.is_fresh(key)

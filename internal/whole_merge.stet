@@ -59,12 +59,12 @@ pub fn run<T: Copy + Owned, K: Ordered + Copy + Owned, E>(
   }
 
   // Only an open run can make a setup that passed its check turn out too long.
-  claim if not setup.allows(runs) { fails SetupError(_) }
-  claim if setup.allows(runs) and extent.have_ends(runs) { never fails SetupError(_) }
-  claim if succeeds { setup.time_of_all(result.runs) <= Int.max_value() }
+  claim if not setup.can_merge_extents(runs) { fails SetupError(_) }
+  claim if setup.can_merge_extents(runs) and extent.have_ends(runs) { never fails SetupError(_) }
+  claim if succeeds { setup.serial_ns_of_extents(result.runs) <= Int.max_value() }
 
-  plan.check(setup, runs)
-  var supply = Supply<T, K>.start(runs, plan.fitted(setup, runs), blanks, key, read)
+  setup.check_extents(runs)
+  var supply = Supply<T, K>.start(runs, setup.fitted_to_extents(runs), blanks, key, read)
   output = if by_window.suits(supply.forecaster.runs, supply.setup) {
     by_window.merge(edit supply, by_window.Tuning {}, blanks, key, read, emit)
   } else {

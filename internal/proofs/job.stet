@@ -4,8 +4,8 @@ part of job
 
 internal proof fn time_is_reading_and_merging(setup: Setup, runs: [Extent], blocks: [Size]) {
   require blocks.size >= runs.size,
-    every number, run in runs { blocks[number] == setup.reads_of(run) }
-  claim setup.time_of_all(runs)
+    every number, run in runs { blocks[number] == setup.reads_in_extent(run) }
+  claim setup.serial_ns_of_extents(runs)
     == reading_ns(setup, runs, blocks) + total_records(runs) * setup.record_ns
 
   if runs.size > 0 {
@@ -23,7 +23,8 @@ internal proof fn one_block_fewer(
   require run < before.size, after.size == before.size, after[run] == before[run] - 1
   require every other in 0..before.size { other == run or after[other] == before[other] }
   claim reading_ns(setup, runs, before)
-    == reading_ns(setup, runs, after) + if run < runs.size { setup.read_ns(runs[run]) } else { 0 }
+    == reading_ns(setup, runs, after)
+      + if run < runs.size { setup.block_ns_of_extent(runs[run]) } else { 0 }
 
   if runs.size > 0 {
     one_block_fewer(setup, runs[..runs.size - 1], before, after, run)
@@ -42,8 +43,13 @@ proof fn same_disks_take_same_time(setup: Setup, a: [Extent], b: [Extent], block
 proof fn one_run_differs(setup: Setup, before: [Extent], after: [Extent], run: Size) {
   require before.size == after.size
   require every other in 0..before.size { other == run or after[other] == before[other] }
-  claim setup.time_of_all(after) - setup.time_of_all(before)
-    == if run < before.size { setup.time_of(after[run]) - setup.time_of(before[run]) } else { 0 }
+  claim setup.serial_ns_of_extents(after) - setup.serial_ns_of_extents(before)
+    == if run < before.size {
+      setup.serial_ns_of_extent(after[run]) - setup.serial_ns_of_extent(before[run])
+    } else {
+      0
+    }
+
   claim total_records(after) - total_records(before)
     == if run < before.size { after[run].records - before[run].records } else { 0 }
 
@@ -55,7 +61,9 @@ proof fn one_run_differs(setup: Setup, before: [Extent], after: [Extent], run: S
 internal proof fn lengthening_adds_time(job: Job, run: Size, found: Extent) {
   require run < job.runs.size
   claim job.with_run(run, found).serial_ns()
-    == job.serial_ns() - job.setup.time_of(job.runs[run]) + job.setup.time_of(found)
+    == job.serial_ns()
+      - job.setup.serial_ns_of_extent(job.runs[run])
+      + job.setup.serial_ns_of_extent(found)
 }
 
 // A longer run adds as much to what's left to do as to the whole job.

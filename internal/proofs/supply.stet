@@ -209,7 +209,7 @@ spec fn Supply.stretch_of(self, run: Int) -> Stretch {
     records: @forecaster.runs[run].records,
     is_open: @forecaster.runs[run].is_open(),
     block_records: @setup.block_records,
-    blocks: @setup.blocks_of(@forecaster.runs[run]),
+    blocks: @setup.blocks_in_extent(@forecaster.runs[run]),
     unread_blocks: @forecaster.pool.unread()[run] - Int(@forecaster.runs[run].is_open()),
     front: @fronts[run],
     back: @history().tags[run].size,

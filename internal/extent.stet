@@ -41,8 +41,9 @@ pub spec fn have_grown(runs: [Extent], before: [Extent]) -> Bool {
   }
 }
 
-pub spec fn are_unread(runs: [Extent]) -> Bool {
-  every run in runs { run.end is :known or (run.is_open() and run.records == 0) }
+// This isn't a spec function, because the `require` of `whole_merge.run` may have to run it.
+pub fn are_unread(runs: [Extent]) -> Bool {
+  runs.all(run => run.end is :known or (run.is_open() and run.records == 0))
 }
 
 pub spec fn have_ends(runs: [Extent]) -> Bool {

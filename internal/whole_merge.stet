@@ -36,7 +36,7 @@ pub fn run<T: Copy + Owned, K: Ordered + Copy + Owned, E>(
   read: fn(Read, edit [T]) -> Size fails E,
   emit: fn([T]) fails E,
 ) -> Outcome<T> fails E | SetupError | Unsorted {
-  require every run in runs { run.end is :known or (run.is_open() and run.records == 0) }
+  require extent.are_unread(runs)
 
   // Every record comes out once, in order of key, with ties by run number and then as they were.
   claim if succeeds { result.output.is_merge_of(result.inputs, key) }

@@ -1,4 +1,4 @@
-// Keeps the runs that have blocks left to read, in the order that they're forecast to empty.
+// Keeps the runs that have reads left, in the order that they're forecast to empty.
 
 import ./extent { Extent }
 
@@ -75,7 +75,7 @@ pub type Agenda<K: Ordered + Copy + Owned> {
   claim every run, entry in @forecasts {
     if entry is some(forecast) { forecast.run == run }
   }
-  // Each run with blocks left to read is in one queue, and nothing else is in any.
+  // Each run with reads left is in one queue, and nothing else is in any.
   claim every forecast: Forecast<K> {
     if @candidates.has(forecast) {
       is_current(forecast, @forecasts)
@@ -185,7 +185,7 @@ internal fn Agenda.first(self) -> Size? {
 }
 
 // The first run's disk has begun to read it. `next` is the run's new forecast, or none if that was
-// its last block.
+// its last read.
 internal fn Agenda.serve_first(edit self, disk: Size, take next: Forecast<K>?) {
   proved require @first() is some(run)
     and @runs[run].disk == disk

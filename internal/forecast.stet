@@ -5,7 +5,7 @@ part proofs/forecast
 import ./agenda { Agenda, Forecast, is_sooner }
 import ./extent { Extent }
 import ./job {
-  Job, lengthening_adds_time, lengthening_leaves_room, one_block_fewer, time_is_reading_and_merging,
+  Job, lengthening_adds_time, lengthening_leaves_room, one_read_fewer, time_is_reading_and_merging,
 }
 import ./plan { Setup, SetupError }
 import ./pool { Pool }
@@ -36,16 +36,15 @@ pub type Forecaster<K: Ordered + Copy + Owned> {
   pub readonly timing: Timing,
   free_ns: ProofOnly<List<Int>>,  // When each disk's latest read ends.
 }
-  claim @pool.unread().size == @runs.size and @agenda.runs.size == @runs.size
+  claim @pool.reads_left().size == @runs.size and @agenda.runs.size == @runs.size
   claim every number, run in @runs {
     @agenda.runs[number].disk == run.disk and @setup.has_full_blocks(run)
   }
   claim @pool.buffer_count() == @setup.buffers and @ready_ns.size == @setup.buffers
   claim @free_ns.size == @setup.disk_read_ns.size and @agenda.is_free.size == @free_ns.size
-  // The agenda knows which runs have blocks left to read, and which disks are free.
-  claim every run, blocks in @pool.unread() {
-    blocks <= @setup.reads_in_extent(@runs[run])
-      and (@agenda.forecasts[run] is none) == (blocks == 0)
+  // The agenda knows which runs have reads left, and which disks are free.
+  claim every run, reads in @pool.reads_left() {
+    reads <= @setup.reads_in_extent(@runs[run]) and (@agenda.forecasts[run] is none) == (reads == 0)
   }
   claim every disk, is_free in @agenda.is_free { is_free == (@free_ns[disk] <= @now_ns) }
   claim lists_busy_disks(@busy_disks.items(), @agenda.is_free, @free_ns)
@@ -69,7 +68,7 @@ internal fn Forecaster.new(runs: [Extent], setup: Setup) -> Forecaster<K> {
   proved require setup.can_merge_extents(runs) and every run in runs { setup.has_full_blocks(run) }
   claim result.runs == runs and result.setup == setup and result.timing == Timing {}
   claim every number, run in runs {
-    result.pool.unread()[number] == setup.reads_in_extent(run)
+    result.pool.reads_left()[number] == setup.reads_in_extent(run)
       and result.pool.held()[number].is_empty()
       and result.last_key(number) is none
   }
@@ -127,7 +126,7 @@ internal fn Forecaster.next_read(self) -> Assignment? {
   claim if result is some(Assignment { block, buffer }) {
     file = @runs[block.run]
     block.first_record
-        == (@setup.reads_in_extent(file) - @pool.unread()[block.run]) * @setup.block_records
+        == (@setup.reads_in_extent(file) - @pool.reads_left()[block.run]) * @setup.block_records
       and block.records
         == if file.end is :known {
           min(@setup.block_records, file.records - block.first_record)
@@ -151,14 +150,14 @@ internal fn Forecaster.next_read(self) -> Assignment? {
   buffer = try @pool.offer(run)
 
   file = @runs[run]
-  proof one_block_fewer(
+  proof one_read_fewer(
     @setup,
     @runs,
-    @pool.unread(),
-    @pool.unread().with_item_at(run, @pool.unread()[run] - 1),
+    @pool.reads_left(),
+    @pool.reads_left().with_item_at(run, @pool.reads_left()[run] - 1),
     run,
   )
-  first_record = (@setup.reads_in_extent(file) - @pool.unread_blocks(run)) * @setup.block_records
+  first_record = (@setup.reads_in_extent(file) - @pool.reads_left_in(run)) * @setup.block_records
   prove first_record <= (@setup.reads_in_extent(file) - 1) * @setup.block_records <= file.records
   var records: Size = @setup.block_records
   if file.end is :known { records = min(records, file.records - first_record) }
@@ -169,7 +168,7 @@ internal fn Forecaster.next_read(self) -> Assignment? {
 
 // The read that's about to start is of an open run, and has shown this much of it.
 internal fn Forecaster.lengthen(edit self, run: Size, found: Extent) fails SetupError {
-  proved require run < @runs.size and @pool.unread()[run] > 0
+  proved require run < @runs.size and @pool.reads_left()[run] > 0
   proved require @setup.lengthens(@runs[run], found)
 
   // It's only too long if the reads and the records that are certain to come would overflow the
@@ -177,8 +176,8 @@ internal fn Forecaster.lengthen(edit self, run: Size, found: Extent) fails Setup
   claim fails == ((old self).job().with_run(run, found).serial_ns() > Int.max_value())
   claim if succeeds {
     @runs == (old @runs).with_item_at(run, found)
-      and @pool.unread()
-        == (old @pool).unread().with_item_at(run, (old @pool).unread()[run] + Int(found.is_open()))
+      and @pool.reads_left() == (old @pool).reads_left()
+        .with_item_at(run, (old @pool).reads_left()[run] + Int(found.is_open()))
       and @pool.held() == (old @pool).held()
       and @pool.offer(run) == (old @pool).offer(run)
       and identical(@agenda, old @agenda)
@@ -187,7 +186,7 @@ internal fn Forecaster.lengthen(edit self, run: Size, found: Extent) fails Setup
       and @steps_left() == (old self).steps_left() + 2 * Int(found.is_open())
   }
 
-  spec (job, unread) = (@job(), @pool.unread())
+  spec (job, reads_left) = (@job(), @pool.reads_left())
   proof {
     lengthening_adds_time(job, run, found)
     plan.reads_after_lengthening(@setup, @runs[run], found)
@@ -199,8 +198,8 @@ internal fn Forecaster.lengthen(edit self, run: Size, found: Extent) fails Setup
   if serial_ns > Int.max_value() { fail :too_long }
   @serial_ns = Int(serial_ns)
   @runs[run] = found
-  if found.is_open() { @pool.add_block(run) }
-  proof lengthening_leaves_room(job, run, found, unread, @pool.unread(), @timing)
+  if found.is_open() { @pool.add_read(run) }
+  proof lengthening_leaves_room(job, run, found, reads_left, @pool.reads_left(), @timing)
 }
 
 // The records are really loaded at once. But their last key can't sway a decision before the read
@@ -211,7 +210,7 @@ internal fn Forecaster.start_read(edit self, next: Assignment, take last_key: K?
   proved require if last_key is some(loaded) {
     if @last_key(served) is some(previous) { previous <= loaded }
   } else {
-    @pool.unread()[served] == 1
+    @pool.reads_left()[served] == 1
   }
 
   claim never panics
@@ -219,7 +218,7 @@ internal fn Forecaster.start_read(edit self, next: Assignment, take last_key: K?
     and @now_ns == old @now_ns
     and @steps_left() == (old self).steps_left() - if last_key is none { 1 } else { 3 }
   claim @free_ns == (old @free_ns).with_item_at(@runs[served].disk, next.block.end_ns)
-  claim @pool.unread()[served] == (old @pool).unread()[served] - 1
+  claim @pool.reads_left()[served] == (old @pool).reads_left()[served] - 1
   claim @pool.held()[served]
     == if last_key is none {
       (old @pool).held()[served]
@@ -227,10 +226,10 @@ internal fn Forecaster.start_read(edit self, next: Assignment, take last_key: K?
       (old @pool).held()[served] + [next.buffer]
     }
 
-  claim @pool.unread()[served] == 0 or @last_key(served) == last_key
+  claim @pool.reads_left()[served] == 0 or @last_key(served) == last_key
   claim every other in 0..@runs.size {
     if other != served {
-      @pool.unread()[other] == (old @pool).unread()[other]
+      @pool.reads_left()[other] == (old @pool).reads_left()[other]
         and @pool.held()[other] == (old @pool).held()[other]
         and @last_key(other) == (old self).last_key(other)
     }
@@ -238,7 +237,7 @@ internal fn Forecaster.start_read(edit self, next: Assignment, take last_key: K?
 
   run = next.block.run
   disk = @runs[run].disk
-  spec unread = @pool.unread()
+  spec reads_left = @pool.reads_left()
   proof first_keeps_to_limit(self)
   if last_key is none {
     @pool.start_probe(run)
@@ -247,8 +246,8 @@ internal fn Forecaster.start_read(edit self, next: Assignment, take last_key: K?
     _ = @pool.give(run)
   }
 
-  proof one_block_fewer(@setup, @runs, unread, @pool.unread(), run)
-  prove @pool.unread() == unread.with_item_at(run, unread[run] - 1)
+  proof one_read_fewer(@setup, @runs, reads_left, @pool.reads_left(), run)
+  prove @pool.reads_left() == reads_left.with_item_at(run, reads_left[run] - 1)
   mark_busy(
     edit @busy_disks,
     BusyDisk { disk, until_ns: next.block.end_ns },
@@ -259,7 +258,7 @@ internal fn Forecaster.start_read(edit self, next: Assignment, take last_key: K?
   @ready_ns[next.buffer] = next.block.end_ns
   @agenda.serve_first(
     disk,
-    if @pool.unread_blocks(run) > 0 { Forecast { last_key, run } } else { none },
+    if @pool.reads_left_in(run) > 0 { Forecast { last_key, run } } else { none },
   )
 }
 
@@ -289,9 +288,9 @@ internal fn Forecaster.release(edit self, run: Size) {
   proved require @now_ns == @timing.elapsed_ns
 
   // If that leaves it starving, it has to be the run that was forecast to empty first.
-  proved require if @pool.held()[run].size == 1 and @pool.unread()[run] > 0 {
+  proved require if @pool.held()[run].size == 1 and @pool.reads_left()[run] > 0 {
     every other in 0..@runs.size {
-      if other != run and @pool.unread()[other] > 0 {
+      if other != run and @pool.reads_left()[other] > 0 {
         is_sooner(@forecast_of(run), @forecast_of(other))
       }
     }
@@ -299,7 +298,8 @@ internal fn Forecaster.release(edit self, run: Size) {
 
   claim never panics
   claim @timing == old @timing and @now_ns == old @now_ns
-  claim @agenda.forecasts == old @agenda.forecasts and @pool.unread() == (old @pool).unread()
+  claim @agenda.forecasts == old @agenda.forecasts
+    and @pool.reads_left() == (old @pool).reads_left()
   claim every other, buffers in (old @pool).held() {
     @pool.held()[other] == if other == run { buffers[1..] } else { buffers }
   }
@@ -315,7 +315,7 @@ internal fn Forecaster.is_waiting_for(self, run: Size) -> Bool {
   if @pool.oldest(run) is some(buffer) {
     @ready_ns[buffer] > @now_ns
   } else {
-    @pool.unread_blocks(run) > 0 or @pool.is_probing(run)
+    @pool.reads_left_in(run) > 0 or @pool.is_probing(run)
   }
 }
 
@@ -421,11 +421,10 @@ internal spec fn Forecaster.is_due(self, next: Assignment) -> Bool {
     and next.block.end_ns == @now_ns + @setup.block_ns_of_extent(@runs[run])
 }
 
-// Whether the run has blocks left to read, on a disk that's free, and is starving if that's at its
-// limit.
+// Whether the run has reads left, on a disk that's free, and is starving if that's at its limit.
 internal spec fn Forecaster.can_read(self, run: Int) -> Bool {
   0 <= run < @runs.size
-    and @pool.unread()[run] > 0
+    and @pool.reads_left()[run] > 0
     and @free_ns[@runs[run].disk] <= @now_ns
     and (@is_starving(run) or not @is_at_limit(@runs[run].disk))
 }
@@ -435,7 +434,7 @@ internal spec fn Forecaster.is_at_limit(self, disk: Size) -> Bool {
 }
 
 internal spec fn Forecaster.is_starving(self, run: Int) -> Bool {
-  0 <= run < @runs.size and @pool.held()[run].is_empty() and @pool.unread()[run] > 0
+  0 <= run < @runs.size and @pool.held()[run].is_empty() and @pool.reads_left()[run] > 0
 }
 
 // The last key that was loaded, of a run that has more to read.

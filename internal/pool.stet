@@ -8,7 +8,7 @@ import ./quota { Quota }
 
 // A run's buffers, from the oldest to the newest. `first` and `last` mean nothing if it holds none.
 type Chain {
-  unread_blocks: Size,
+  reads_left: Size,  // How many are known of, and haven't begun. The last may be a probe.
   held: Size = 0,
   first: Size = 0,
   last: Size = 0,
@@ -17,7 +17,7 @@ type Chain {
 }
 
 // The merge can't get past a starving run until that run is given a buffer.
-fn Chain.is_starving(self) -> Bool { @held == 0 and @unread_blocks > 0 }
+fn Chain.is_starving(self) -> Bool { @held == 0 and @reads_left > 0 }
 
 pub type Pool {
   chains: List<Chain>,
@@ -45,7 +45,7 @@ pub type Pool {
   // Following a chain's links gives its buffers in the order that it got them.
   claim every chain in @chains { chain.is_linked(@next_in_chain) }
   // A probe is its run's last read.
-  claim every chain in @chains { chain.probe is none or chain.unread_blocks == 0 }
+  claim every chain in @chains { chain.probe is none or chain.reads_left == 0 }
   // A buffer counts against its disk from the start of its read until it's spare.
   claim if @quota is some(quota) {
     quota.holdings.size == @chains.size and every run, chain in @chains {
@@ -54,45 +54,45 @@ pub type Pool {
     }
   }
 
-internal fn Pool.new(blocks_of_runs: [Size], buffers: Size, take quota: Quota? = none) -> Pool {
-  require buffers >= blocks_of_runs.count(blocks => blocks > 0)
+internal fn Pool.new(reads_of_runs: [Size], buffers: Size, take quota: Quota? = none) -> Pool {
+  require buffers >= reads_of_runs.count(reads => reads > 0)
   proved require if quota is some(unused) {
-    unused.holdings.size == blocks_of_runs.size and every run, holding in unused.holdings {
-      holding.buffers == 0 and holding.is_starving == (blocks_of_runs[run] > 0)
+    unused.holdings.size == reads_of_runs.size and every run, holding in unused.holdings {
+      holding.buffers == 0 and holding.is_starving == (reads_of_runs[run] > 0)
     }
   }
 
   claim identical(result.quota, quota)
   claim result.next_in_chain.size == buffers and result.spare.size == buffers
-  claim result.chains.map(chain => chain.unread_blocks) == blocks_of_runs
+  claim result.chains.map(chain => chain.reads_left) == reads_of_runs
   claim every chain in result.chains { chain.held == 0 and chain.probe is none }
 
   Pool {
-    chains: blocks_of_runs.map(blocks => Chain { unread_blocks: blocks }),
+    chains: reads_of_runs.map(reads_left => Chain { reads_left }),
     next_in_chain: List.filled(buffers, 0),
     spare: List.filled_by(buffers, buffer => buffer),
-    starving: blocks_of_runs.count(blocks => blocks > 0),
+    starving: reads_of_runs.count(reads => reads > 0),
     quota,
     holders: proof_only(List.filled(buffers, none)),
   }
 }
 
-internal fn Pool.unread_blocks(self, run: Size) -> Size { @chains[run].unread_blocks }
+internal fn Pool.reads_left_in(self, run: Size) -> Size { @chains[run].reads_left }
 
 internal fn Pool.is_probing(self, run: Size) -> Bool { @chains[run].probe is not none }
 
 // Whether the disk is at its limit, and has no starving run.
 internal fn Pool.bars(self, disk: Size) -> Bool { @quota is some(quota) and quota.bars(disk) }
 
-// The run's next block has turned out not to be its last.
-internal fn Pool.add_block(edit self, run: Size) {
-  require run < @chains.size and @chains[run].unread_blocks > 0
-  claim @unread() == (old self).unread().with_item_at(run, (old self).unread()[run] + 1)
+// The run's next read has turned out not to be its last.
+internal fn Pool.add_read(edit self, run: Size) {
+  require run < @chains.size and @chains[run].reads_left > 0
+  claim @reads_left() == (old self).reads_left().with_item_at(run, (old self).reads_left()[run] + 1)
   claim @held() == (old self).held() and @probing() == (old self).probing()
   claim @unchained() == (old self).unchained() and identical(@quota, old @quota)
   claim @spare == old @spare and @starving == old @starving and @only_changed(run, old self)
 
-  @chains[run].unread_blocks += 1
+  @chains[run].reads_left += 1
 }
 
 // The buffer that has the run's earliest block that isn't merged yet.
@@ -119,7 +119,7 @@ internal fn Pool.offer(self, run: Size) -> Size? {
   require run < @chains.size
 
   chain = @chains[run]
-  if chain.unread_blocks == 0 or (chain.held > 0 and @spare.size <= @starving) { return none }
+  if chain.reads_left == 0 or (chain.held > 0 and @spare.size <= @starving) { return none }
   @spare.last() else panic("a buffer is kept for each starving run")
 }
 
@@ -135,12 +135,12 @@ internal fn Pool.give(edit self, run: Size) -> Size? {
   // starve.
   spec before = old @chains[run]
   claim (result is not none)
-    == (before.unread_blocks > 0 and (before.held == 0 or old @spare.size > old @starving))
+    == (before.reads_left > 0 and (before.held == 0 or old @spare.size > old @starving))
 
   claim if result is none {
     identical(self, old self)
   } else {
-    @chains[run].held == before.held + 1 and @chains[run].unread_blocks == before.unread_blocks - 1
+    @chains[run].held == before.held + 1 and @chains[run].reads_left == before.reads_left - 1
   }
 
   claim @only_changed(run, old self) and @probing() == (old self).probing()
@@ -166,7 +166,7 @@ internal fn Pool.give(edit self, run: Size) -> Size? {
 
   chain.last = buffer
   chain.held += 1
-  chain.unread_blocks -= 1
+  chain.reads_left -= 1
   chain.buffers = proof_only(chain.buffers + [buffer])
   @holders = proof_only(with_holder(@holders, buffer, run))
   buffer
@@ -177,7 +177,7 @@ internal fn Pool.release(edit self, run: Size) {
   require run < @chains.size and @chains[run].held > 0
   claim never panics
   claim @chains[run].buffers == (old @chains)[run].buffers[1..]
-  claim @chains[run].unread_blocks == old @chains[run].unread_blocks
+  claim @chains[run].reads_left == old @chains[run].reads_left
   claim if @quota is some(quota) and @bars(quota.disks[run]) { (old self).bars(quota.disks[run]) }
   claim @only_changed(run, old self) and @probing() == (old self).probing()
 
@@ -193,12 +193,13 @@ internal fn Pool.release(edit self, run: Size) {
 
 // Takes the buffer that's on offer for the run's last read, which gives no records.
 internal fn Pool.start_probe(edit self, run: Size) {
-  require run < @chains.size and @chains[run].unread_blocks == 1
+  require run < @chains.size and @chains[run].reads_left == 1
   require @offer(run) is not none and not @is_probing(run)
   proved require @has_room_for(run)
   claim never panics
   claim @chains[run].probe == (old self).offer(run) and @only_changed(run, old self)
-  claim @unread() == (old self).unread().with_item_at(run, 0) and @held() == (old self).held()
+  claim @reads_left() == (old self).reads_left().with_item_at(run, 0)
+    and @held() == (old self).held()
   claim @probing() == (old self).probing().with_item_at(run, true)
     and @unchained() == (old self).unchained()
 
@@ -206,7 +207,7 @@ internal fn Pool.start_probe(edit self, run: Size) {
   edit chain = @chains[run]
   if chain.is_starving() { @starving -= 1 }
   if edit @quota is some(quota) { quota.add_buffer(run, chain.is_starving()) }
-  chain.unread_blocks = 0
+  chain.reads_left = 0
   chain.probe = buffer
   @holders = proof_only(with_holder(@holders, buffer, run))
 }
@@ -226,7 +227,7 @@ internal fn Pool.end_probe(edit self, run: Size) {
 // Each run's buffers, from the oldest to the newest.
 internal spec fn Pool.held(self) -> [List<Size>] { @chains.map(chain => chain.buffers[..]) }
 
-internal spec fn Pool.unread(self) -> [Size] { @chains.map(chain => chain.unread_blocks) }
+internal spec fn Pool.reads_left(self) -> [Size] { @chains.map(chain => chain.reads_left) }
 
 internal spec fn Pool.probing(self) -> [Bool] { @chains.map(chain => chain.probe is not none) }
 
@@ -234,7 +235,7 @@ internal spec fn Pool.buffer_count(self) -> Int { @next_in_chain.size }
 
 internal spec fn Pool.has_same_chains(self, other: Pool) -> Bool {
   @held() == other.held()
-    and @unread() == other.unread()
+    and @reads_left() == other.reads_left()
     and @buffer_count() == other.buffer_count()
     and @unchained() == other.unchained()
 }

@@ -20,7 +20,7 @@ test "a finished run's buffer floats to another run" {
 
 test "a probe's buffer is spare when it ends, although older ones aren't" {
   var pool = Pool([1, 5], 3)
-  pool.add_block(0)
+  pool.add_read(0)
   block = pool.give(0)
   probe = pool.offer(0)
   pool.start_probe(0)

@@ -35,7 +35,7 @@ spec fn Share.is_right_for(self, disk: Size, holdings: [Holding], limit: Int) ->
       or every run in holdings { run.disk != disk or run.buffers <= 1 })
 }
 
-// No run has a buffer yet, so each one that has blocks is starving.
+// No run has a buffer yet, so each one that needs reading is starving.
 internal fn Quota.new(limit: Positive, runs: [Extent], disk_count: Size) -> Quota {
   proved require every run in runs { run.disk < disk_count }
   claim result.limit == limit and result.is_for(runs, disk_count)

@@ -249,7 +249,7 @@ fn Supply.start_read<T: Owned, K: Ordered + Copy + Owned, E>(
   }
 
   @forecaster.start_read(next, last_key)
-  prove @forecaster.pool.unread()[next.block.run] == 0
+  prove @forecaster.pool.reads_left()[next.block.run] == 0
     or @forecaster.last_key(next.block.run) == @history().last_key(next.block.run)
   prove every run in 0..@fronts.size {
     run == next.block.run or @forecaster.last_key(run) == before.forecaster.last_key(run)

@@ -6,13 +6,13 @@ part of forecast
 internal spec fn Forecaster.steps_left(self) -> Int {
   claim result >= 0
 
-  2 * (@pool.unread().sum() + @pool.unchained()) + @busy_disks.size
+  2 * (@pool.reads_left().sum() + @pool.unchained()) + @busy_disks.size
 }
 
 internal spec fn Forecaster.job(self) -> Job { Job { runs: @runs, setup: @setup } }
 
 internal spec fn Forecaster.latest_ns(self) -> Int {
-  @job().latest_ns(@pool.unread(), @job().work_left_ns(@timing))
+  @job().latest_ns(@pool.reads_left(), @job().work_left_ns(@timing))
 }
 
 internal spec fn Forecaster.only_time_passed(self, before: Forecaster<K>) -> Bool {
@@ -55,7 +55,7 @@ spec fn lists_probes(probes: [Size?], probing: [Bool], runs: [Extent], is_free: 
     }
 }
 
-// A run with blocks to read and no buffer has either loaded nothing, or is the most urgent of all.
+// A run with reads left and no buffer has either loaded nothing, or is the most urgent of all.
 spec fn starving_runs_come_first<K: Ordered + Owned>(
   forecasts: [Forecast<K>?],
   held: [List<Size>],

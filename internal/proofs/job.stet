@@ -2,18 +2,18 @@
 
 part of job
 
-internal proof fn time_is_reading_and_merging(setup: Setup, runs: [Extent], blocks: [Size]) {
-  require blocks.size >= runs.size,
-    every number, run in runs { blocks[number] == setup.reads_in_extent(run) }
+internal proof fn time_is_reading_and_merging(setup: Setup, runs: [Extent], reads: [Size]) {
+  require reads.size >= runs.size,
+    every number, run in runs { reads[number] == setup.reads_in_extent(run) }
   claim setup.serial_ns_of_extents(runs)
-    == reading_ns(setup, runs, blocks) + total_records(runs) * setup.record_ns
+    == reading_ns(setup, runs, reads) + total_records(runs) * setup.record_ns
 
   if runs.size > 0 {
-    time_is_reading_and_merging(setup, runs[..runs.size - 1], blocks)
+    time_is_reading_and_merging(setup, runs[..runs.size - 1], reads)
   }
 }
 
-internal proof fn one_block_fewer(
+internal proof fn one_read_fewer(
   setup: Setup,
   runs: [Extent],
   before: [Size],
@@ -27,16 +27,16 @@ internal proof fn one_block_fewer(
       + if run < runs.size { setup.block_ns_of_extent(runs[run]) } else { 0 }
 
   if runs.size > 0 {
-    one_block_fewer(setup, runs[..runs.size - 1], before, after, run)
+    one_read_fewer(setup, runs[..runs.size - 1], before, after, run)
   }
 }
 
-proof fn same_disks_take_same_time(setup: Setup, a: [Extent], b: [Extent], blocks: [Size]) {
+proof fn same_disks_take_same_time(setup: Setup, a: [Extent], b: [Extent], reads: [Size]) {
   require a.size == b.size, every number, run in a { b[number].disk == run.disk }
-  claim reading_ns(setup, a, blocks) == reading_ns(setup, b, blocks)
+  claim reading_ns(setup, a, reads) == reading_ns(setup, b, reads)
 
   if a.size > 0 {
-    same_disks_take_same_time(setup, a[..a.size - 1], b[..b.size - 1], blocks)
+    same_disks_take_same_time(setup, a[..a.size - 1], b[..b.size - 1], reads)
   }
 }
 
@@ -90,7 +90,7 @@ internal proof fn lengthening_leaves_room(
   one_run_differs(job.setup, job.runs, longer.runs, run)
   same_disks_take_same_time(job.setup, job.runs, longer.runs, after)
   if found.is_open() {
-    one_block_fewer(job.setup, job.runs, after, before, run)
+    one_read_fewer(job.setup, job.runs, after, before, run)
   } else {
     prove after == before
   }

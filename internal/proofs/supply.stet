@@ -180,15 +180,16 @@ internal spec fn Supply.has_chains_loaded(self) -> Bool {
   @fronts.size == @forecaster.runs.size
     and @fronts.size == @history().runs.size
     and (every run in 0..@fronts.size { @stretch_of(run).is_in(@memory.blocks) })
-    and every run, unread in @forecaster.pool.unread() {
-      unread == 0
+    and every run, reads in @forecaster.pool.reads_left() {
+      reads == 0
         or (@forecaster.runs[run].end is not :probed
           and @forecaster.last_key(run) == @history().last_key(run))
     }
 }
 
 // The part of a run that's in memory, from record `front` up to `back`, and the buffers that hold
-// it. Its blocks are those that are known to have records.
+// it. Its blocks are those that are known to have records, so unlike the pool's `reads_left`, they
+// leave out the read that an open run has yet to make.
 spec data Stretch {
   run: Int,
   records: Int,
@@ -210,7 +211,7 @@ spec fn Supply.stretch_of(self, run: Int) -> Stretch {
     is_open: @forecaster.runs[run].is_open(),
     block_records: @setup.block_records,
     blocks: @setup.blocks_in_extent(@forecaster.runs[run]),
-    unread_blocks: @forecaster.pool.unread()[run] - Int(@forecaster.runs[run].is_open()),
+    unread_blocks: @forecaster.pool.reads_left()[run] - Int(@forecaster.runs[run].is_open()),
     front: @fronts[run],
     back: @history().tags[run].size,
     chain: @forecaster.pool.held()[run],
@@ -262,7 +263,8 @@ proof fn next_read_follows_on<T: Owned, K: Ordered + Copy + Owned>(
 
   claim supply.memory.can_load(next.block, next.buffer) and supply.history().may_have_more(run)
   claim if supply.forecaster.runs[run].is_open() {
-    supply.forecaster.pool.unread()[run] == 1 and next.block.records == supply.setup.block_records
+    supply.forecaster.pool.reads_left()[run] == 1
+      and next.block.records == supply.setup.block_records
   }
 
   unfold supply.stretch_of(run).is_in(supply.memory.blocks)

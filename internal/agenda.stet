@@ -61,16 +61,16 @@ fn Queue.pop(edit self) -> Forecast<K>? {
 }
 
 pub type Agenda<K: Ordered + Copy + Owned> {
-  candidates: Queue<K>,  // The most urgent run of each free disk that isn't passed over.
+  candidates: Queue<K>,  // The most urgent run of each free disk that isn't barred.
   waiting: List<Queue<K>>,  // Each disk's other runs.
-  pub readonly is_passed_over: List<Bool>,  // Whether each disk is free, but out of the choice.
+  pub readonly is_free_but_barred: List<Bool>,  // For each disk. See `Quota.bars`.
   pub readonly runs: ProofOnly<List<Extent>>,
   pub readonly forecasts: ProofOnly<List<Forecast<K>?>>,  // None for a run with nothing to read.
   pub readonly is_free: ProofOnly<List<Bool>>,            // For each disk.
 }
   claim @forecasts.size == @runs.size and @is_free.size == @waiting.size
-  claim @is_passed_over.size == @waiting.size
-  claim every disk, is_passed_over in @is_passed_over { @is_free[disk] or not is_passed_over }
+  claim @is_free_but_barred.size == @waiting.size
+  claim every disk, is_out in @is_free_but_barred { @is_free[disk] or not is_out }
   claim every run in @runs { run.disk < @waiting.size }
   claim every run, entry in @forecasts {
     if entry is some(forecast) { forecast.run == run }
@@ -80,7 +80,7 @@ pub type Agenda<K: Ordered + Copy + Owned> {
     if @candidates.has(forecast) {
       is_current(forecast, @forecasts)
         and @is_free[@runs[forecast.run].disk]
-        and not @is_passed_over[@runs[forecast.run].disk]
+        and not @is_free_but_barred[@runs[forecast.run].disk]
     }
   }
   claim every disk, queue in @waiting {
@@ -95,7 +95,7 @@ pub type Agenda<K: Ordered + Copy + Owned> {
   claim every run, entry in @forecasts {
     if entry is some(forecast)
         and @is_free[@runs[run].disk]
-        and not @is_passed_over[@runs[run].disk] {
+        and not @is_free_but_barred[@runs[run].disk] {
       any first: Forecast<K> {
         @candidates.has(first)
           and @runs[first.run].disk == @runs[run].disk
@@ -116,7 +116,7 @@ spec fn is_current<K: Ordered + Owned>(forecast: Forecast<K>, forecasts: [Foreca
 }
 
 internal spec fn Agenda.is_in_choice(self, disk: Size) -> Bool {
-  disk < @is_free.size and @is_free[disk] and not @is_passed_over[disk]
+  disk < @is_free.size and @is_free[disk] and not @is_free_but_barred[disk]
 }
 
 // Every disk starts out free.
@@ -151,7 +151,7 @@ internal fn Agenda.new(runs: [Extent], disks: Size) -> Agenda<K> {
   var agenda = Agenda<K> {
     candidates: Queue<K>.new(),
     waiting,
-    is_passed_over: List.filled(disks, false),
+    is_free_but_barred: List.filled(disks, false),
     runs: proof_only(runs),
     forecasts: proof_only(forecasts),
     is_free: proof_only(List.filled(disks, false)),
@@ -167,7 +167,7 @@ internal fn Agenda.new(runs: [Extent], disks: Size) -> Agenda<K> {
   agenda
 }
 
-// The most urgent run on a free disk that isn't passed over.
+// The most urgent run on a free disk that isn't barred.
 internal fn Agenda.first(self) -> Size? {
   claim if result is some(run) {
     run < @runs.size and @is_in_choice(@runs[run].disk) and @forecasts[run] is not none
@@ -191,7 +191,7 @@ internal fn Agenda.serve_first(edit self, disk: Size, take next: Forecast<K>?) {
     and @runs[run].disk == disk
     and if next is some(forecast) { forecast.run == run }
   claim @runs == old @runs and @is_free == (old @is_free).with_item_at(disk, false)
-  claim @is_passed_over == old @is_passed_over
+  claim @is_free_but_barred == old @is_free_but_barred
   claim (old self).first() is some(run) and @forecasts == (old @forecasts).with_item_at(run, next)
 
   spec served = @first() else 0
@@ -205,29 +205,29 @@ internal fn Agenda.free_disk(edit self, disk: Size) {
   proved require disk < @is_free.size and not @is_free[disk]
   claim @runs == old @runs and @forecasts == old @forecasts
   claim @is_free == (old @is_free).with_item_at(disk, true)
-  claim @is_passed_over == old @is_passed_over
+  claim @is_free_but_barred == old @is_free_but_barred
 
   if @waiting[disk].pop() is some(first) { @candidates.push(first) }
   @is_free = proof_only(@is_free.with_item_at(disk, true))
 }
 
-// The disk has finished its read, but stays out of the choice.
-internal fn Agenda.pass_over(edit self, disk: Size) {
+// The disk has finished its read, but the limit keeps it out of the choice.
+internal fn Agenda.free_barred_disk(edit self, disk: Size) {
   proved require disk < @is_free.size and not @is_free[disk]
   claim @runs == old @runs and @forecasts == old @forecasts
   claim @is_free == (old @is_free).with_item_at(disk, true)
-  claim @is_passed_over == (old @is_passed_over).with_item_at(disk, true)
+  claim @is_free_but_barred == (old @is_free_but_barred).with_item_at(disk, true)
 
-  @is_passed_over[disk] = true
+  @is_free_but_barred[disk] = true
   @is_free = proof_only(@is_free.with_item_at(disk, true))
 }
 
-// Puts a disk that was passed over back in the choice.
+// Puts a free disk that was barred back in the choice.
 internal fn Agenda.readmit(edit self, disk: Size) {
-  proved require disk < @is_free.size and @is_passed_over[disk]
+  proved require disk < @is_free.size and @is_free_but_barred[disk]
   claim @runs == old @runs and @forecasts == old @forecasts and @is_free == old @is_free
-  claim @is_passed_over == (old @is_passed_over).with_item_at(disk, false)
+  claim @is_free_but_barred == (old @is_free_but_barred).with_item_at(disk, false)
 
   if @waiting[disk].pop() is some(first) { @candidates.push(first) }
-  @is_passed_over[disk] = false
+  @is_free_but_barred[disk] = false
 }

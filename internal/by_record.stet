@@ -7,7 +7,7 @@ import ./buffers { Unsorted }
 import ./extent
 import ./forecast { Read }
 import ./history { Seen, all_seen }
-import ./ledger { Ledger, Output, are_records_of, finish, read_more, take_next, within_total }
+import ./ledger { Ledger, Output, are_records_of, finish, read_more, take_one, within_total }
 import ./outlet
 import ./plan { SetupError }
 import ./supply { Supply, ready_to_merge }
@@ -216,7 +216,7 @@ fn merge_some<T: Copy + Owned, K: Ordered + Copy + Owned>(
     spec tag = known.tags[run][done.taken[run]]
     proof {
       winner_is_next(run, cursors, tree, done, supply)
-      take_next(done, tag, known)
+      take_one(done, tag, known)
     }
 
     done = proof_only(done.after(tag))

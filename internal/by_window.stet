@@ -95,7 +95,7 @@ internal fn merge<T: Copy + Owned, K: Ordered + Copy + Owned, E>(
     decreases Size.largest() - sink.merged
 
     spec known = supply.history()
-    pieces = window.take_next(supply, edit progress, edit peeks, key) else break
+    pieces = window.take_window(supply, edit progress, edit peeks, key) else break
     sink.merge_window(
       pieces,
       edit peeks,

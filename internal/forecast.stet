@@ -53,9 +53,9 @@ pub type Forecaster<K: Ordered + Copy + Owned> {
   }
   claim lists_probes(@probes, @pool.probing(), @agenda.runs, @agenda.is_free)
   claim starving_runs_come_first(@agenda.forecasts, @pool.held())
-  // A free disk is passed over for just as long as the setup's limit bars it.
+  // A free disk is out of the choice for just as long as the setup's limit bars it.
   claim has_limit_of(@setup, @runs, @pool)
-  claim lists_barred_disks(@agenda.is_passed_over, @agenda.is_free, @pool)
+  claim lists_barred_disks(@agenda.is_free_but_barred, @agenda.is_free, @pool)
   // The clock has room for all the reading and merging that's left, after any time that's known.
   claim @serial_ns == @job().serial_ns()
   claim timing.is_consistent(@timing) and @job().work_left_ns(@timing) >= 0
@@ -203,11 +203,14 @@ internal fn Forecaster.lengthen(edit self, run: Size, found: Extent) fails Setup
 }
 
 // The records are really loaded at once. But their last key can't sway a decision before the read
-// ends, because the run's disk is busy until then. There's no key if the read gave no records.
-internal fn Forecaster.start_read(edit self, next: Assignment, take last_key: K?) {
+// ends, because the run's disk is busy until then.
+//
+// `loaded_key` is the last key that this read gave, or none for a probe. A probe is its run's last
+// read, so that none never reaches a `Forecast`, where it would mean that nothing has been read.
+internal fn Forecaster.start_read(edit self, next: Assignment, take loaded_key: K?) {
   spec served = next.block.run
   proved require @is_due(next)
-  proved require if last_key is some(loaded) {
+  proved require if loaded_key is some(loaded) {
     if @last_key(served) is some(previous) { previous <= loaded }
   } else {
     @pool.reads_left()[served] == 1
@@ -216,17 +219,17 @@ internal fn Forecaster.start_read(edit self, next: Assignment, take last_key: K?
   claim never panics
   claim @timing == old @timing
     and @now_ns == old @now_ns
-    and @steps_left() == (old self).steps_left() - if last_key is none { 1 } else { 3 }
+    and @steps_left() == (old self).steps_left() - if loaded_key is none { 1 } else { 3 }
   claim @free_ns == (old @free_ns).with_item_at(@runs[served].disk, next.block.end_ns)
   claim @pool.reads_left()[served] == (old @pool).reads_left()[served] - 1
   claim @pool.held()[served]
-    == if last_key is none {
+    == if loaded_key is none {
       (old @pool).held()[served]
     } else {
       (old @pool).held()[served] + [next.buffer]
     }
 
-  claim @pool.reads_left()[served] == 0 or @last_key(served) == last_key
+  claim @pool.reads_left()[served] == 0 or @last_key(served) == loaded_key
   claim every other in 0..@runs.size {
     if other != served {
       @pool.reads_left()[other] == (old @pool).reads_left()[other]
@@ -239,7 +242,7 @@ internal fn Forecaster.start_read(edit self, next: Assignment, take last_key: K?
   disk = @runs[run].disk
   spec reads_left = @pool.reads_left()
   proof first_keeps_to_limit(self)
-  if last_key is none {
+  if loaded_key is none {
     @pool.start_probe(run)
     @probes[disk] = run
   } else {
@@ -258,7 +261,7 @@ internal fn Forecaster.start_read(edit self, next: Assignment, take last_key: K?
   @ready_ns[next.buffer] = next.block.end_ns
   @agenda.serve_first(
     disk,
-    if @pool.reads_left_in(run) > 0 { Forecast { last_key, run } } else { none },
+    if @pool.reads_left_in(run) > 0 { Forecast { last_key: loaded_key, run } } else { none },
   )
 }
 
@@ -307,7 +310,7 @@ internal fn Forecaster.release(edit self, run: Size) {
   @pool.release(run)
   if @setup.max_buffers_per_disk is none { return }
   disk = @runs[run].disk
-  if @agenda.is_passed_over[disk] and not @pool.bars(disk) { @agenda.readmit(disk) }
+  if @agenda.is_free_but_barred[disk] and not @pool.bars(disk) { @agenda.readmit(disk) }
 }
 
 // Whether the run's next block, or its end, has yet to arrive.
@@ -377,12 +380,17 @@ fn Forecaster.move_to(edit self, now_ns: Int) {
 
     invariant lists_probes(@probes, @pool.probing(), @agenda.runs, @agenda.is_free)
     invariant has_limit_of(@setup, @runs, @pool)
-    invariant lists_barred_disks(@agenda.is_passed_over, @agenda.is_free, @pool)
+    invariant lists_barred_disks(@agenda.is_free_but_barred, @agenda.is_free, @pool)
     invariant @busy_disks.size < old @busy_disks.size or identical(@busy_disks, old @busy_disks)
     decreases @busy_disks.size
 
     if @probes[busy.disk].take() is some(run) { @pool.end_probe(run) }
-    if @pool.bars(busy.disk) { @agenda.pass_over(busy.disk) } else { @agenda.free_disk(busy.disk) }
+    if @pool.bars(busy.disk) {
+      @agenda.free_barred_disk(busy.disk)
+    } else {
+      @agenda.free_disk(busy.disk)
+    }
+
     @busy_disks.pop(finishes_sooner)
   }
 

@@ -198,7 +198,7 @@ inline fn Part.take_from<K: Ordered + Copy + Owned, T: Owned>(
   }
 
   front = piece.start + piece.shift
-  first = peeks.take_next(piece.run, front, known) else key(records[piece.start])
+  first = peeks.take_kept_key(piece.run, front, known) else key(records[piece.start])
   if bound is some(last) and not last.is_after(first, number, piece.start) {
     peeks.keep_next(piece.run, Peek { position: front, key: first }, known)
     return piece.start

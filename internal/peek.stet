@@ -33,7 +33,7 @@ internal inline fn Peeks.keep_next(
 }
 
 // Hands over the key of the record at this position, if that's the one that was kept.
-internal inline fn Peeks.take_next(
+internal inline fn Peeks.take_kept_key(
   edit self,
   run: Size,
   position: Int,

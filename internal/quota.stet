@@ -51,8 +51,8 @@ internal fn Quota.new(limit: Positive, runs: [Extent], disk_count: Size) -> Quot
   Quota { limit, disks: runs.map(run => run.disk), shares, holdings: proof_only(holdings) }
 }
 
-// Whether the disk has to be passed over. A starving run is read even at the limit, or a disk with
-// more runs than that would stop the merge for ever.
+// Whether the limit keeps the disk from starting a read. A starving run is read even at the limit,
+// or a disk with more runs than that would stop the merge for ever.
 internal fn Quota.bars(self, disk: Size) -> Bool {
   require disk < @shares.size
 

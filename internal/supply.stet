@@ -238,7 +238,7 @@ fn Supply.start_read<T: Owned, K: Ordered + Copy + Owned, E>(
   proof next_read_follows_on(self, next)
 
   file = @forecaster.runs[next.block.run]
-  (found, last_key) = @memory.load(next.block, next.buffer, file, key, read)
+  (found, loaded_key) = @memory.load(next.block, next.buffer, file, key, read)
 
   // Without this step the proof only just passes for some keys.
   proof history.last_key_rises(before.history(), @history(), next.block.run)
@@ -248,7 +248,7 @@ fn Supply.start_read<T: Owned, K: Ordered + Copy + Owned, E>(
     @baseline.lengthen(next.block.run, found)
   }
 
-  @forecaster.start_read(next, last_key)
+  @forecaster.start_read(next, loaded_key)
   prove @forecaster.pool.reads_left()[next.block.run] == 0
     or @forecaster.last_key(next.block.run) == @history().last_key(next.block.run)
   prove every run in 0..@fronts.size {

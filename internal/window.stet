@@ -39,7 +39,7 @@ const samples_per_part = 48
 
 // Takes every record up to the horizon, which is where a run that has more to come first runs out.
 // Returns none when the runs are finished.
-internal fn take_next<T: Owned, K: Ordered + Copy + Owned>(
+internal fn take_window<T: Owned, K: Ordered + Copy + Owned>(
   supply: Supply<T, K>,
   edit runs: [Progress],
   edit peeks: Peeks<K>,
@@ -73,7 +73,7 @@ internal fn take_next<T: Owned, K: Ordered + Copy + Owned>(
   }
 
   horizon = find_horizon(supply, runs, 3 + blocks_on_offer / unfinished)
-  prove if horizon is some(limit) { limit.last.position >= taken[limit.last.run] }
+  prove if horizon is some(found) { found.last.position >= taken[found.last.run] }
   prove every run, progress in runs {
     progress.taken == known.runs[run].records
       or (taken[run] < known.tags[run].size and known.has(known.tags[run][taken[run]]))
@@ -126,8 +126,8 @@ fn list_pieces<T: Owned, K: Ordered + Copy + Owned>(
     and progress.is_current(run, supply)
   proved require taken.size == known.tags.size
     and taken[run] == supply.fronts[run] + progress.offset
-  proved require if horizon is some(limit) {
-    limit.is_in(supply) and limit.last.position >= taken[limit.last.run]
+  proved require if horizon is some(found) {
+    found.is_in(supply) and found.last.position >= taken[found.last.run]
   }
 
   proved require is_listed_to(run, 0, pieces, bound, horizon, taken, known)
@@ -153,18 +153,18 @@ fn list_pieces<T: Owned, K: Ordered + Copy + Owned>(
       position >= known.tags[run].size
     }
 
-    invariant if horizon is some(limit) and limit.last.run == run {
-      link <= limit.link and position <= limit.last.position
+    invariant if horizon is some(found) and found.last.run == run {
+      link <= found.link and position <= found.last.position
     }
 
     invariant is_listed_to(run, position, pieces, bound, horizon, taken, known)
 
     prove position - offset == supply.fronts[run] + link * supply.setup.block_records
-    if horizon is some(limit) {
+    if horizon is some(found) {
       // Ties only come before the horizon in its own run and those before it.
       first = supply.memory.first_key(buffer)
       prove first <= known.tags[run][position].key
-      last = limit.key(supply)
+      last = found.key(supply)
       if first > last or (bound is not none and first == last) { break }
     }
 
@@ -176,18 +176,18 @@ fn list_pieces<T: Owned, K: Ordered + Copy + Owned>(
     spec (listed, unbounded) = (pieces, bound)
     pieces.push(piece)
     spec position = piece.beyond()
-    if horizon is some(limit) and limit.buffer == buffer {
-      proof chains_are_in_order(supply, limit.last.run)
-      prove limit.last.run == run and limit.last.position == position - 1
-      bound = Bound { key: limit.key(supply), piece: pieces.size - 1, end, last: limit.last }
+    if horizon is some(found) and found.buffer == buffer {
+      proof chains_are_in_order(supply, found.last.run)
+      prove found.last.run == run and found.last.position == position - 1
+      bound = Bound { key: found.key(supply), piece: pieces.size - 1, end, last: found.last }
       proof list_piece(piece, listed, unbounded, bound, horizon, taken, known)
       break
     }
 
-    prove if horizon is some(limit) and limit.last.run == run {
-      link < limit.link
-        and (link + 1) * supply.setup.block_records <= limit.link * supply.setup.block_records
-        and position <= limit.last.position
+    prove if horizon is some(found) and found.last.run == run {
+      link < found.link
+        and (link + 1) * supply.setup.block_records <= found.link * supply.setup.block_records
+        and position <= found.last.position
     }
 
     proof list_piece(piece, listed, bound, bound, horizon, taken, known)
@@ -281,7 +281,7 @@ inline fn Horizon.key<K: Ordered + Copy + Owned, T: Owned>(self, supply: Supply<
   supply.memory.last_key(@buffer)
 }
 
-// Each run offers its loaded blocks, up to a limit. This finds the offer that runs out first, of
+// Each run offers at most `most_blocks` loaded blocks. This finds the offer that runs out first, of
 // those that aren't known to finish their run.
 fn find_horizon<T: Owned, K: Ordered + Copy + Owned>(
   supply: Supply<T, K>,
@@ -291,13 +291,13 @@ fn find_horizon<T: Owned, K: Ordered + Copy + Owned>(
   spec known = supply.history()
   proved require supply.is_in_step() and supply.has_chains_loaded() and runs.size == known.runs.size
   proved require every run, progress in runs { progress.is_current(run, supply) }
-  claim if result is some(limit) { limit.is_in(supply) }
+  claim if result is some(found) { found.is_in(supply) }
   claim every run in 0..runs.size { is_loaded_to(result, run, known) }
 
   block_records = supply.setup.block_records
   var horizon: Horizon<K>? = none
   for run, progress in runs {
-    invariant if horizon is some(limit) { limit.is_in(supply) and limit.last.run < run }
+    invariant if horizon is some(found) { found.is_in(supply) and found.last.run < run }
     invariant every earlier in 0..run { is_loaded_to(horizon, earlier, known) }
 
     proof chains_are_in_order(supply, run)

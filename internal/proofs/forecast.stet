@@ -78,10 +78,10 @@ spec fn has_limit_of(setup: Setup, runs: [Extent], pool: Pool) -> Bool {
   quota.limit == setup.max_buffers_per_disk and quota.is_for(runs, setup.disk_read_ns.size)
 }
 
-spec fn lists_barred_disks(is_passed_over: [Bool], is_free: [Bool], pool: Pool) -> Bool {
-  is_passed_over.size == is_free.size
+spec fn lists_barred_disks(is_free_but_barred: [Bool], is_free: [Bool], pool: Pool) -> Bool {
+  is_free_but_barred.size == is_free.size
     and (if pool.quota is some(quota) { quota.disk_count() == is_free.size })
-    and every disk, is_out in is_passed_over { is_out == (is_free[disk] and pool.bars(disk)) }
+    and every disk, is_out in is_free_but_barred { is_out == (is_free[disk] and pool.bars(disk)) }
 }
 
 // The agenda chooses among whole disks. That's enough, since a disk's starving runs come first.

@@ -2,7 +2,7 @@
 
 part of ledger
 
-internal proof fn take_next<K: Ordered + Owned>(
+internal proof fn take_one<K: Ordered + Owned>(
   ledger: Ledger<K>,
   tag: Tag<K>,
   history: History<K>,
@@ -39,7 +39,7 @@ internal proof fn take_all<K: Ordered + Owned>(
   so_far = ledger.after_all(tags[..count])
   take_all(ledger, tags[..count], history)
   rest_are_next(ledger, so_far, tags, count, history)
-  take_next(so_far, tags[count], history)
+  take_one(so_far, tags[count], history)
   adds_up(ledger, so_far, so_far.after(tags[count]), tags[..count], [tags[count]])
 }
 

@@ -120,7 +120,7 @@ internal spec fn left_after<K: Ordered + Owned>(
 }
 
 spec fn is_within<K: Ordered + Owned>(tag: Tag<K>, bound: read Bound<K>?) -> Bool {
-  if bound is some(limit) { not limit.last.precedes(tag) }
+  if bound is some(end) { not end.last.precedes(tag) }
 }
 
 // Whether the piece has lost just its records that are within the bound.

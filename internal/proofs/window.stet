@@ -199,7 +199,7 @@ spec fn Horizon.is_in<K: Ordered + Copy + Owned, T: Owned>(self, supply: Supply<
 }
 
 spec fn is_within<K: Ordered + Owned>(tag: Tag<K>, horizon: Horizon<K>?) -> Bool {
-  if horizon is some(limit) { not limit.last.precedes(tag) }
+  if horizon is some(found) { not found.last.precedes(tag) }
 }
 
 proof fn pieces_leave_no_gap<K: Ordered + Owned>(
@@ -236,7 +236,7 @@ spec fn is_listed_to<K: Ordered + Owned>(
   opaque
 
   claim if result {
-    (bound is not none) == (horizon is some(limit) and is_earlier(limit.last, run, position))
+    (bound is not none) == (horizon is some(found) and is_earlier(found.last, run, position))
   }
 
   are_pieces(pieces, known)
@@ -255,9 +255,9 @@ spec fn is_listed_to<K: Ordered + Owned>(
         hold(pieces, tag)
       }
     })
-    and (bound is not none) == (horizon is some(limit) and is_earlier(limit.last, run, position))
-    and if bound is some(end) and horizon is some(limit) {
-      end.last == limit.last
+    and (bound is not none) == (horizon is some(found) and is_earlier(found.last, run, position))
+    and if bound is some(end) and horizon is some(found) {
+      end.last == found.last
         and end.marks(pieces, known)
         and pieces[end.piece].start < end.end == pieces[end.piece].end
     }
@@ -282,12 +282,12 @@ proof fn list_piece<K: Ordered + Owned>(
     piece.ends_block,
     piece.run < taken.size,
     piece.first() >= taken[piece.run]
-  require if horizon is some(limit) and piece.has(limit.last) {
-    known.has(limit.last)
-      and limit.last.position == piece.beyond() - 1
+  require if horizon is some(found) and piece.has(found.last) {
+    known.has(found.last)
+      and found.last.position == piece.beyond() - 1
       and after is some(end)
-      and end.last == limit.last
-      and end.key == limit.last.key
+      and end.last == found.last
+      and end.key == found.last.key
       and end.piece == pieces.size
       and end.end == piece.end
   } else {
@@ -309,7 +309,7 @@ proof fn skip_rest_of_run<K: Ordered + Owned>(
   require is_listed_to(run, position, pieces, bound, horizon, taken, known)
   require 0 <= run < known.tags.size,
     0 <= position,
-    if horizon is some(limit) { known.has(limit.last) }
+    if horizon is some(found) { known.has(found.last) }
   require position >= known.tags[run].size or not is_within(known.tags[run][position], horizon)
   claim is_listed_to(run + 1, 0, pieces, bound, horizon, taken, known)
 }
@@ -325,7 +325,7 @@ proof fn skip_taken<K: Ordered + Owned>(
   require is_listed_to(run, 0, pieces, bound, horizon, taken, known),
     0 <= run < taken.size,
     taken[run] >= 0
-  require if horizon is some(limit) and limit.last.run == run { limit.last.position >= taken[run] }
+  require if horizon is some(found) and found.last.run == run { found.last.position >= taken[run] }
   claim is_listed_to(run, taken[run], pieces, bound, horizon, taken, known)
 }
 
@@ -369,7 +369,7 @@ spec fn is_loaded_to<K: Ordered + Owned>(
 
   tags = known.tags[run]
   not known.may_have_more(run)
-    or (horizon is some(limit) and tags.size > 0 and not tags[tags.size - 1].precedes(limit.last))
+    or (horizon is some(found) and tags.size > 0 and not tags[tags.size - 1].precedes(found.last))
 }
 
 // Whether the piece's keys that are before the bound all come first.

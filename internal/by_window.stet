@@ -6,6 +6,7 @@
 
 part proofs/by_window
 
+import ./bound { choose_bounds }
 import ./buffers { Unsorted }
 import ./extent { Extent }
 import ./forecast { Read }
@@ -17,9 +18,10 @@ import ./ledger {
 import ./outlet { Outlet }
 import ./part { Part, are_front_of, are_merged_fronts, left_after }
 import ./peek { Peeks, peeks_stay_right }
+import ./piece { Piece, are_pieces, count_records, hold }
 import ./plan { Positive, Setup, SetupError }
 import ./supply { Supply, ready_to_merge }
-import ./window { Piece, Progress, are_pieces, hold, is_up_to_date, is_window, starts_block }
+import ./window { Progress, is_up_to_date, is_window, starts_block }
 
 // How many parts are merged before their records are emitted. The caller's thread takes their keys
 // one after another, and then has time to merge one while three other threads each merge two.
@@ -157,7 +159,7 @@ fn Sink.merge_window<T: Copy + Owned, K: Ordered + Copy + Owned, E>(
   }
 
   count = tuning.parts_for(pieces)
-  bounds = window.choose_bounds(supply.memory.records, pieces, count, key, proof_only(known))
+  bounds = choose_bounds(supply.memory.records, pieces, count, key, proof_only(known))
   for first in 0..count by parts_at_once {
     // What's left of the pieces is still a window, although more blocks have been read since.
     invariant are_pieces(pieces, known) and is_window(pieces, @ledger.taken, to, known)
@@ -315,7 +317,7 @@ fn Sink.empty_block<T: Copy + Owned, K: Ordered + Copy + Owned, E>(
 
 // Every part looks at every piece, so it needs a few records from each to be worth having.
 fn Tuning.parts_for(self, pieces: [Piece]) -> Size {
-  records = window.count_records(pieces)
+  records = count_records(pieces)
   rounds = records.ceil_div(@round_records)
   max(1, min(rounds * parts_at_once, records / max(@least_part_records, 8 * pieces.size)))
 }

@@ -6,10 +6,11 @@
 part proofs/part
 
 import parallel
+import ./bound { Bound, bound_divides_piece }
 import ./history { History, Tag, are_in_order }
 import ./merge_order { are_run_edges, comes_first, is_order_of }
 import ./peek { Peek, Peeks }
-import ./window { Bound, Piece, are_pieces, are_rest_of, bound_divides_piece, hold }
+import ./piece { Piece, are_pieces, are_rest_of, hold }
 
 // How far ahead to prefetch. The records were loaded long ago, so they've often left the cache.
 const pieces_ahead = 6

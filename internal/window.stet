@@ -1,31 +1,13 @@
-// Finds the loaded records that can be merged without waiting for another read, and divides them by
-// key into parts that can be merged independently.
+// Finds the loaded records that can be merged without waiting for another read.
 
 part proofs/window
 
+import ./bound { Bound }
 import ./history { History, Tag }
-import ./peek { Peek, Peeks }
+import ./peek { Peeks }
+import ./piece { Piece, are_pieces, hold }
+import ./search
 import ./supply { Supply, chains_are_in_order, ready_to_merge }
-
-// Records of one block, as positions in `Buffers.records`. Pieces are always listed by run and then
-// by block, which is the order in which their equal keys come out.
-pub data Piece {
-  run: Size,
-  start: Size,
-  end: Size,
-  ends_block: Bool,
-  shift: Int,  // What to add to those positions, to get positions in the run.
-}
-
-internal fn Piece.size(self) -> Size { @end - @start }
-
-// A place in the output: just after the record with this key that's at `end - 1`, in this piece.
-pub data Bound<K: Ordered + Owned> { key: K, piece: Size, end: Size, last: ProofOnly<Tag<K>> }
-
-// Whether the record with this key, at this place in this piece, comes out before the bound.
-internal inline fn Bound.is_after(self, key: K, piece: Size, place: Size) -> Bool {
-  if piece < @piece { key <= @key } else if piece > @piece { key < @key } else { place < @end }
-}
 
 // How many records windows have taken from a run, and how many of those are in its current block.
 pub data Progress { taken: Size = 0, offset: Size = 0 }
@@ -33,9 +15,6 @@ pub data Progress { taken: Size = 0, offset: Size = 0 }
 // The runs offer a window about this many blocks between them, beyond three each. Every part
 // looks at each piece, so a window has to stay short even if the pool holds the whole input.
 const blocks_on_offer = 256
-
-// Part sizes are then within about a seventh of each other.
-const samples_per_part = 48
 
 // Takes every record up to the horizon, which is where a run that has more to come first runs out.
 // Returns none when the runs are finished.
@@ -221,7 +200,7 @@ fn trim<T: Owned, K: Ordered + Copy + Owned>(
     }
   }
 
-  ends = cut(records, pieces, bound, edit peeks, key, known)
+  ends = search.cut(records, pieces, bound, edit peeks, key, known)
   for number, edit piece in pieces {
     piece.ends_block = ends[number] == piece.end
     piece.end = ends[number]
@@ -319,171 +298,4 @@ fn find_horizon<T: Owned, K: Ordered + Copy + Owned>(
   }
 
   horizon
-}
-
-internal fn count_records(pieces: [Piece]) -> Size { pieces.sum(piece => Int(piece.size())) }
-
-// Chooses the bounds between this many parts of about equal size, from an even sample of the keys.
-internal fn choose_bounds<T: Owned, K: Ordered + Copy + Owned>(
-  records: [T],
-  pieces: [Piece],
-  parts: Size,
-  key: pure fn(T) -> K,
-  known: ProofOnly<History<K>>,
-) -> List<Bound<K>> {
-  proved require are_pieces(pieces, known)
-    and every piece in pieces { piece.is_in(records, known, key) }
-  claim result.size == max(parts - 1, 0) and every bound in result { bound.marks(pieces, known) }
-
-  if parts <= 1 { return [] }
-  stride = max(1, count_records(pieces) / (parts * samples_per_part))
-  var samples = List<Bound<K>>()
-  for number, piece in pieces {
-    invariant every sample in samples { sample.marks(pieces, known) }
-
-    // If every piece were sampled at the same places, the samples of similar runs would bunch up.
-    var at = piece.start + Int((u64(number) *% 0x9e37_79b9_7f4a_7c15).mul_high(u64(stride)))
-    while at < piece.end {
-      spec last = known.tags[piece.run][at + piece.shift]
-      samples.push(Bound {
-        key: key(records[at]),
-        piece: number,
-        end: at + 1,
-        last: proof_only(last),
-      })
-
-      at += stride
-    }
-  }
-
-  samples.sort_by(sample => sample.key)
-  List.filled_by(parts - 1, part => samples[(part + 1) * samples.size / parts])
-}
-
-// A binary search that has narrowed its answer to `at..=at + size`.
-type Search { at: Size, size: Size }
-
-// Returns, for each piece, where the records that come after the bound begin.
-fn cut<T: Owned, K: Ordered + Copy + Owned>(
-  records: [T],
-  pieces: [Piece],
-  bound: Bound<K>,
-  edit peeks: Peeks<K>,
-  key: pure fn(T) -> K,
-  known: ProofOnly<History<K>>,
-) -> List<Size> {
-  proved require are_pieces(pieces, known)
-    and bound.marks(pieces, known)
-    and pieces[bound.piece].start < bound.end == pieces[bound.piece].end
-  proved require every piece in pieces { piece.is_in(records, known, key) }
-  proved require peeks.are_right(known)
-  claim peeks.are_right(known)
-  claim result.size == pieces.size and every number, piece in pieces {
-    piece.start <= result[number] <= piece.end and every position in piece.first()..piece.beyond() {
-      (position - piece.shift >= result[number])
-        == bound.last.precedes(known.tags[piece.run][position])
-    }
-  }
-
-  // A key that ties with the bound's is only before it in the bound's piece and those before that.
-  prove every number, piece in pieces { bound.divides(piece, number, known) } by {
-    bound_divides_piece(bound, pieces, number, known)
-  }
-
-  split = bound.piece + 1
-  search_all(records, pieces[..split], edit peeks, key, next => next <= bound.key, known)
-    + search_all(records, pieces[split..], edit peeks, key, next => next < bound.key, known)
-}
-
-// Returns, for each piece, where the keys that are before the bound end. Most steps miss the cache.
-// The searches take turns, so that many of those misses overlap.
-//
-// No two searches make the same record's key: either it's in this window, or its key is kept.
-fn search_all<T: Owned, K: Ordered + Copy + Owned>(
-  records: [T],
-  pieces: [Piece],
-  edit peeks: Peeks<K>,
-  key: pure fn(T) -> K,
-  is_before: pure fn(K) -> Bool,
-  known: ProofOnly<History<K>>,
-) -> List<Size> {
-  proved require peeks.are_right(known)
-  proved require every piece in pieces {
-    piece.is_in(records, known, key) and piece.is_divided_by(known, is_before)
-  }
-
-  claim peeks.are_right(known)
-  claim result.size == pieces.size and every number, piece in pieces {
-    piece.divides_within(result[number], result[number], known, is_before)
-  }
-
-  var searches = List.filled(pieces.size, Search { at: 0, size: 0 })
-  for number, piece in pieces {
-    invariant every done in 0..number { searches[done].narrows(pieces[done], known, is_before) }
-
-    search = start_search(piece, edit peeks, is_before, known)
-    records.prefetch(search.at + search.size / 2)
-    searches[number] = search
-  }
-
-  var unfinished = List.filled_by(searches.size, number => number)
-  while not unfinished.is_empty() {
-    invariant every at, search in searches { search.size == 0 or unfinished.has(at) }
-
-    unfinished.retain(number => searches[number].size > 0)
-    for number in unfinished {
-      invariant every at, piece in pieces { searches[at].narrows(piece, known, is_before) }
-      invariant every at, search in searches { search.size == 0 or unfinished.has(at) }
-
-      searches[number].halve(records, pieces[number], edit peeks, key, is_before, known)
-    }
-  }
-
-  searches.map(search => search.at)
-}
-
-// Goes as far as it can with the keys that earlier searches kept.
-inline fn start_search<K: Ordered + Owned>(
-  piece: Piece,
-  edit peeks: Peeks<K>,
-  is_before: pure fn(K) -> Bool,
-  known: ProofOnly<History<K>>,
-) -> Search {
-  proved require peeks.are_right(known) and piece.is_divided_by(known, is_before)
-  claim peeks.are_right(known) and result.narrows(piece, known, is_before)
-
-  var at = piece.start
-  while peeks.nearest(piece.run, known) is some(nearest) {
-    place = nearest.position - piece.shift
-    if not at <= place < piece.end { panic("keys are only kept for the rest of a run's block") }
-    if not is_before(nearest.key) { return Search { at, size: place - at } }
-    at = place + 1
-    peeks.reach_nearest(piece.run, piece.start + piece.shift, known)
-  }
-
-  Search { at, size: piece.end - at }
-}
-
-// The comparison's result can't be predicted, so this is written to compile with no branch on it.
-inline fn Search.halve<T: Owned, K: Ordered + Owned>(
-  edit self,
-  records: [T],
-  piece: Piece,
-  edit peeks: Peeks<K>,
-  key: pure fn(T) -> K,
-  is_before: pure fn(K) -> Bool,
-  known: ProofOnly<History<K>>,
-) {
-  require @size > 0
-  proved require piece.is_in(records, known, key) and piece.is_divided_by(known, is_before)
-  proved require peeks.are_right(known) and @narrows(piece, known, is_before)
-  claim peeks.are_right(known) and @narrows(piece, known, is_before)
-
-  half = @size / 2
-  middle = Peek { position: @at + half + piece.shift, key: key(records[@at + half]) }
-  is_passed = is_before(middle.key)
-  peeks.keep_later_unless(is_passed, piece.run, middle, known)
-  @at += (half + 1) * Int(is_passed)
-  @size = (@size - Int(is_passed)) / 2
-  records.prefetch(@at + @size / 2)
 }

@@ -1,106 +1,7 @@
-// What pieces, bounds and progress stand for, in terms of the records that have been read.
+// What a window, its horizon and the runs' progress stand for, in terms of the records that have
+// been read.
 
 part of window
-
-// Where the piece starts and ends in its run.
-internal spec fn Piece.first(self) -> Int { @start + @shift }
-internal spec fn Piece.beyond(self) -> Int { @end + @shift }
-
-internal spec fn Piece.has<K: Ordered + Owned>(self, tag: Tag<K>) -> Bool {
-  tag.run == @run and @first() <= tag.position < @beyond()
-}
-
-internal spec fn hold<K: Ordered + Owned>(pieces: [Piece], tag: Tag<K>) -> Bool {
-  any piece in pieces { piece.has(tag) }
-}
-
-internal spec fn Piece.fits<K: Ordered + Owned>(self, known: History<K>) -> Bool {
-  @run < known.tags.size
-    and 0 <= @first() <= @beyond() <= known.tags[@run].size
-    and every position in @first()..@beyond() {
-      tag = known.tags[@run][position]
-      tag.place == position - @shift
-        and tag.ends_block == (@ends_block and position == @beyond() - 1)
-    }
-}
-
-internal spec fn Piece.ends_by(self, run: Int, position: Int) -> Bool {
-  @run < run or (@run == run and @beyond() <= position)
-}
-
-internal spec fn are_pieces<K: Ordered + Owned>(pieces: [Piece], known: History<K>) -> Bool {
-  known.is_valid() and (every piece in pieces { piece.fits(known) }) and every j in 0..pieces.size {
-    every i in 0..j { pieces[i].ends_by(pieces[j].run, pieces[j].first()) }
-  }
-}
-
-// Whether the piece's records are still in memory.
-internal spec fn Piece.is_in<T: Owned, K: Ordered + Owned>(
-  self,
-  records: [T],
-  known: History<K>,
-  key: pure fn(T) -> K,
-) -> Bool {
-  opaque
-
-  @run < known.tags.size
-    and 0 <= @first()
-    and @beyond() <= known.tags[@run].size
-    and every position in @first()..@beyond() {
-      position - @shift < records.size
-        and key(records[position - @shift]) == known.tags[@run][position].key
-    }
-}
-
-// Whether these are the same pieces as before, less some records at their fronts.
-internal spec fn are_rest_of(pieces: [Piece], before: [Piece]) -> Bool {
-  pieces.size == before.size and every number, piece in pieces {
-    was = before[number]
-    was.start <= piece.start <= piece.end
-      and piece.end == was.end
-      and piece.run == was.run
-      and piece.shift == was.shift
-      and piece.ends_block == was.ends_block
-  }
-}
-
-// Whether the bound is just after this record.
-internal spec fn Bound.marks(self, pieces: [Piece], known: History<K>) -> Bool {
-  known.has(@last)
-    and @key == @last.key
-    and @piece < pieces.size
-    and @last.run == pieces[@piece].run
-    and @last.position == @end - 1 + pieces[@piece].shift
-    and @end <= pieces[@piece].end
-    and every earlier in 0..@piece { pieces[earlier].ends_by(@last.run, @last.position) }
-}
-
-// Whether `is_after` is right about each record of the piece that has this number.
-internal spec fn Bound.divides(self, piece: Piece, number: Int, known: History<K>) -> Bool {
-  piece.fits(known)
-    and (number != @piece or @end <= piece.end)
-    and every position in piece.first()..piece.beyond() {
-      tag = known.tags[piece.run][position]
-      @last.precedes(tag)
-        == if number < @piece {
-          tag.key > @key
-        } else if number > @piece {
-          tag.key >= @key
-        } else {
-          position - piece.shift >= @end
-        }
-    }
-}
-
-internal proof fn bound_divides_piece<K: Ordered + Owned>(
-  bound: Bound<K>,
-  pieces: [Piece],
-  number: Int,
-  known: History<K>,
-) {
-  require are_pieces(pieces, known), bound.marks(pieces, known), 0 <= number < pieces.size
-  claim bound.divides(pieces[number], number, known)
-}
 
 // Whether a block starts at `front`, and hasn't ended before `position`.
 internal spec fn starts_block<K: Ordered + Owned>(
@@ -370,49 +271,4 @@ spec fn is_loaded_to<K: Ordered + Owned>(
   tags = known.tags[run]
   not known.may_have_more(run)
     or (horizon is some(found) and tags.size > 0 and not tags[tags.size - 1].precedes(found.last))
-}
-
-// Whether the piece's keys that are before the bound all come first.
-spec fn Piece.is_divided_by<K: Ordered + Owned>(
-  self,
-  known: History<K>,
-  is_before: pure fn(K) -> Bool,
-) -> Bool {
-  opaque
-
-  @run < known.tags.size
-    and 0 <= @first() <= @beyond() <= known.tags[@run].size
-    and every j in @first()..@beyond() {
-      every i in @first()..j {
-        is_before(known.tags[@run][i].key) or not is_before(known.tags[@run][j].key)
-      }
-    }
-}
-
-// Whether its keys are before the bound up to the place `low`, and aren't from `high` on.
-spec fn Piece.divides_within<K: Ordered + Owned>(
-  self,
-  low: Int,
-  high: Int,
-  known: History<K>,
-  is_before: pure fn(K) -> Bool,
-) -> Bool {
-  @run < known.tags.size
-    and 0 <= @first() <= @beyond() <= known.tags[@run].size
-    and @start <= low <= high <= @end
-    and every position in @first()..@beyond() {
-      place = position - @shift
-      low <= place < high or is_before(known.tags[@run][position].key) == (place < low)
-    }
-}
-
-spec fn Search.narrows<K: Ordered + Owned>(
-  self,
-  piece: Piece,
-  known: History<K>,
-  is_before: pure fn(K) -> Bool,
-) -> Bool {
-  opaque
-
-  piece.divides_within(@at, @at + @size, known, is_before)
 }

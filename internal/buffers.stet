@@ -86,7 +86,8 @@ internal fn Buffers.last_key(self, buffer: Size) -> read K {
 
 // Has `fill` load a block of `file`. Returns what's then known of that run, and the block's last
 // key if it has any records. The order is checked here, before any of the block is merged, because
-// the forecast depends on it as much as the output does.
+// the forecast depends on it as much as the output does. Each call of `key` here counts toward the
+// seven that peek.stet adds up.
 internal fn Buffers.load<T: Owned, K: Ordered + Copy + Owned, E>(
   edit self,
   block: Read,

@@ -1,5 +1,6 @@
-// Merges one record at a time, through a winner tree. This is for blocks that are too short, or
-// runs that are too many, for by_window.stet.
+// Merges one record at a time, through a winner tree. This is for the merges that windows don't
+// suit, as `by_window.suits` decides: those with four runs or fewer, very short blocks, far more
+// runs than a window would have records, or a pool too large for a u32 to index.
 
 part proofs/by_record
 

@@ -73,6 +73,8 @@ internal fn merge_all<T: Owned, K: Ordered + Copy + Owned, most>(
   if parts.size == 1 {
     parts[0].merge()
   } else if most > 1 {
+    // This is always true here, as 1 < parts.size <= most. It stops the compiler from making levels
+    // without end.
     parts.edit_split(1, (edit taken, edit later) => {
       _ = parallel.both_complete(
         () => merge_all<T, K, most - 1>(
@@ -241,7 +243,8 @@ inline fn Part.add_span(edit self, piece: Piece, end: Size, added: ProofOnly<Lis
   }
 }
 
-// Takes keys from `start` on, and returns where it stopped.
+// Takes keys from `start` on, and returns where it stopped. The key that stopped it is dropped. The
+// next part makes that again, and keeps it if it has to wait longer.
 inline fn Part.take_while<K: Ordered + Owned, T>(
   edit self,
   records: [T],

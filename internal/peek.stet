@@ -1,5 +1,19 @@
 // Keeps the keys that had to be made before their records' turn. A record may wait for any number
 // of windows and parts, and its key may take a lot of work to make.
+//
+// This is what limits a record's key to being made seven times. These are all the places that make
+// one, so a new call of `key` belongs in this list, and has to leave the totals at seven or less:
+// - `Buffers.load` makes it once to check the order, once more if it's the first of its block, once
+//   more if it's the last, and once more if it's the first of its run. Finding the record at fault
+//   in an unsorted block also stays within four, and ends the merge.
+// - `Search.halve` makes it once at most. Either it's in the window, and is never searched again,
+//   or it's kept in `later`.
+// - `choose_bounds` samples it once at most, since a record is only in one window.
+// - A part makes it once to take it, or to keep it in `next`. Before that, `Part.take_while` may
+//   have made it once and stopped there, but not if it's the first of its block.
+//
+// So the only record of a run's first block can reach 4 + 1 + 1 + 1, and any other at most 6. The
+// winner tree makes a key once after loading it. by_window.tests counts them on generated merges.
 
 import ./history { History }
 
@@ -7,10 +21,15 @@ import ./history { History }
 pub data Peek<K: Owned> { position: Int, key: K }
 
 pub type Peeks<K: Ordered + Owned> {
-  // For each run, the record that a part will take next.
+  // For each run, the record that a part will take next. One place is enough, since a part goes no
+  // further in a run than the first record that it can't take.
   next: List<Peek<K>?>,
   // For each run, the records that searches have found to be beyond a window, with the nearest
   // last. They're the steps of one binary search of a block, so there are only a few.
+  //
+  // They're all in the run's current block, and no window has taken any of them. That's because a
+  // window only stops partway through a run's last piece, and the next one to list that block drops
+  // each key that it reaches. `start_search` relies on this, and checks it, since it isn't proved.
   later: List<List<Peek<K>>>,
 }
 
@@ -72,7 +91,10 @@ internal fn Peeks.nearest(self, run: Size, known: ProofOnly<History<K>>) -> read
   @later[run].last()
 }
 
-// A window that starts at this position in the run has reached its nearest record.
+// A window that starts at this position in the run has reached its nearest record, so no search
+// will need that key again. If it's the window's first in the run, it's handed on to the parts.
+// Otherwise it's dropped, which is harmless: a kept key only saves work, and the part that takes
+// the record makes it again, as it does for any key that a search made inside a window.
 internal fn Peeks.reach_nearest(edit self, run: Size, first: Int, known: ProofOnly<History<K>>) {
   proved require @are_right(known)
   claim @are_right(known)

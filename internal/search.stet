@@ -43,7 +43,8 @@ internal fn cut<T: Owned, K: Ordered + Copy + Owned>(
 // Returns, for each piece, where the keys that are before the bound end. Most steps miss the cache.
 // The searches take turns, so that many of those misses overlap.
 //
-// No two searches make the same record's key: either it's in this window, or its key is kept.
+// No two searches make the same record's key: either it's in this window, or its key is kept. The
+// count of keys in peek.stet depends on that.
 fn search_all<T: Owned, K: Ordered + Copy + Owned>(
   records: [T],
   pieces: [Piece],
@@ -87,7 +88,8 @@ fn search_all<T: Owned, K: Ordered + Copy + Owned>(
   searches.map(search => search.at)
 }
 
-// Goes as far as it can with the keys that earlier searches kept.
+// Goes as far as it can with the keys that earlier searches kept. A run's pieces come here in
+// order, so any keys that it still has are in this piece, as `Peeks.later` explains.
 inline fn start_search<K: Ordered + Owned>(
   piece: Piece,
   edit peeks: Peeks<K>,

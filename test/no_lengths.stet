@@ -1,65 +1,37 @@
 // Merges runs with no lengths that are far larger than the memory it's allowed, in both ways of
 // merging, and checks each record that comes out.
 
-import forecast_merge { Report, Setup, Stream, merge_streams }
+import forecast_merge { Report, Stream, merge_streams }
 import tasks
+import ./helpers/records { Checker, Record, block_records, disk_count, fill, number_at, setup_with }
 
-const block_records = 512
-
-data Record { key: Int, run: Int, position: Int }
-
-// Each run's keys rise at a rate of its own, and many of them tie.
-fn record_at(run: Int, position: Int) -> Record {
-  Record { key: position * (1 + run % 17) / 3, run, position }
-}
-
-fn order_of(record: Record) -> (Int, Int, Int) { (record.key, record.run, record.position) }
-
-fn merge_checking(lengths: [Int]) -> Report {
-  setup = Setup {
-    buffers: lengths.size * 3 / 2,
-    block_records,
-    disk_read_ns: List.filled(8, 60_000),
-    record_ns: 20,
-  }
-
-  blank = Record { key: -1, run: 0, position: 0 }
-  var previous = blank, emitted = List.filled(lengths.size, 0)
-  var has_ended = List.filled(lengths.size, false)
+fn merge_without_lengths(lengths: [Int]) -> Report {
+  var checker = Checker<Int>.new(lengths.size), has_ended = List.filled(lengths.size, false)
   report = merge_streams(
-    List.filled_by(lengths.size, run => Stream { disk: run % 8 }),
-    setup,
-    blank,
+    List.filled_by(lengths.size, run => Stream { disk: run % disk_count }),
+    setup_with(lengths.size * 3 / 2),
+    Record { key: -1, run: 0, position: 0 },
     record => record.key,
     (block, edit into) => {
       if has_ended[block.run] { panic("a run was read after its end") }
-      for index, edit record in into { record = record_at(block.run, block.first_record + index) }
+      fill(block, edit into, number_at)
       count = min(into.size, lengths[block.run] - block.first_record)
       has_ended[block.run] = count < into.size
       count
     },
-    slice => {
-      for record in slice {
-        if record != record_at(record.run, emitted[record.run]) {
-          panic("a record was lost or changed")
-        }
-
-        if order_of(record) <= order_of(previous) { panic("a record is out of order") }
-        emitted[record.run] += 1
-        previous = record
-      }
-    },
+    slice => checker.check_slice(slice, number_at),
   )
 
-  if emitted != lengths or has_ended.has(false) { panic("a run wasn't merged to just its end") }
+  checker.check_end(lengths)
+  if has_ended.has(false) { panic("a run's end wasn't read") }
   report
 }
 
 fn check(lengths: [Int], memory: Int) {
-  report = tasks.isolated(limits: tasks.Limits { memory }, () => merge_checking(lengths))
+  report = tasks.isolated(limits: tasks.Limits { memory }, () => merge_without_lengths(lengths))
 
   // Under a limit, parallel work stays on one core.
-  if report != merge_checking(lengths) { panic("the report depends on the number of cores") }
+  if report != merge_without_lengths(lengths) { panic("the report depends on the number of cores") }
 }
 
 fn main() {

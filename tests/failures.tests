@@ -1,6 +1,6 @@
 // A caller whose `read` or `emit` fails has to hear of it, or it would lose records and not know.
 
-import forecast_merge { BadCount, Run, Setup, Stream, merge, merge_lists, merge_streams }
+import forecast_merge { BadCount, Read, Run, Setup, Stream, merge, merge_lists, merge_streams }
 import ../internal/by_window
 import ../internal/plan
 
@@ -24,22 +24,6 @@ fn runs_of(count: Size) -> List<Run> {
   List.filled_by(count, run => Run { records: 590, disk: run % 4 })
 }
 
-fn merge_counting(runs: [Run], edit calls: Calls) {
-  with Caller = edit calls {
-    _ = merge(
-      runs,
-      long_blocks(),
-      0,
-      n => n,
-      (block, edit into) => {
-        Caller.call()
-        for index, edit record in into { record = block.first_record + index }
-      },
-      _ => Caller.call(),
-    )
-  }
-}
-
 port Caller {
   call() fails Broken
   calls_made() -> Size
@@ -50,18 +34,57 @@ Calls is Caller {
   fn calls_made(self) -> Size { @made }
 }
 
+type Way = with_lengths | without_lengths
+
+// With no lengths, each run has three full blocks, so its last read gives no records. If the call
+// that's numbered `miscounted` is a read, it answers too many.
+fn merge_counting(way: Way, count: Size, edit calls: Calls, miscounted: Size? = none) {
+  with Caller = edit calls {
+    _ = match way {
+      :with_lengths => merge(
+        runs_of(count),
+        long_blocks(),
+        0,
+        n => n,
+        (block, edit into) => _ = read_counting(block, edit into, miscounted),
+        _ => Caller.call(),
+      )
+      :without_lengths => merge_streams(
+        runs_of(count).map(run => Stream { disk: run.disk }),
+        long_blocks(),
+        0,
+        n => n,
+        (block, edit into) => read_counting(block, edit into, miscounted),
+        _ => Caller.call(),
+      )
+    }
+  }
+}
+
+fn read_counting(block: Read, edit into: [Int], miscounted: Size?) -> Int {
+  Caller.call()
+  for index, edit record in into { record = block.first_record + index }
+  if Caller.calls_made() == miscounted { return 201 }
+  min(600 - block.first_record, 200)
+}
+
 test "whichever read or emit fails, the merge stops there and passes the failure on" {
+  way = each(Way.all)
   (count, is_by_window) = each((3, false), (5, true))
-  runs = runs_of(count)
-  expect by_window.suits(runs.map(plan.extent_of), long_blocks()) == is_by_window
+  expect by_window.suits(runs_of(count).map(plan.extent_of), long_blocks()) == is_by_window
 
   var all = Calls {}
-  merge_counting(runs, edit all)
-  expect all.made == 3 * count + (590 * count).ceil_div(200)
+  merge_counting(way, count, edit all)
+  (reads, emits) = match way {
+    :with_lengths => (3 * count, (590 * count).ceil_div(200))
+    :without_lengths => (4 * count, 3 * count)
+  }
+
+  expect all.made == reads + emits
 
   for call in 1..=all.made {
     var calls = Calls { failing: call }
-    expect merge_counting(runs, edit calls) fails Broken {}
+    expect merge_counting(way, count, edit calls) fails Broken {}
     expect calls.made == call
   }
 }
@@ -75,45 +98,12 @@ test "merge_lists passes on the failure of any emit" {
   }
 }
 
-// The runs end on full blocks, so each one's last read gives no records. If the call that's
-// numbered `miscounted` is a read, it answers too many.
-fn merge_streams_counting(count: Size, edit calls: Calls, miscounted: Size? = none) {
-  with Caller = edit calls {
-    _ = merge_streams(
-      runs_of(count).map(run => Stream { disk: run.disk }),
-      long_blocks(),
-      0,
-      n => n,
-      (block, edit into) => {
-        Caller.call()
-        for index, edit record in into { record = block.first_record + index }
-        if Caller.calls_made() == miscounted { return 201 }
-        min(600 - block.first_record, 200)
-      },
-      _ => Caller.call(),
-    )
-  }
-}
-
-test "with no lengths, the merge also stops at whichever read or emit fails" {
-  count = each(3, 5)
-  var all = Calls {}
-  merge_streams_counting(count, edit all)
-  expect all.made == 4 * count + 3 * count
-
-  for call in 1..=all.made {
-    var calls = Calls { failing: call }
-    expect merge_streams_counting(count, edit calls) fails Broken {}
-    expect calls.made == call
-  }
-}
-
 test "whichever read answers a bad count, it's the last call" {
   count = each(3, 5)
   var refusals = 0
   for call in 1..=7 * count {
     var calls = Calls {}
-    merge_streams_counting(count, edit calls, call) catch BadCount(fault) {
+    merge_counting(:without_lengths, count, edit calls, call) catch BadCount(fault) {
       expect fault.count == 201 and calls.made == call
       refusals += 1
     }

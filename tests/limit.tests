@@ -1,7 +1,8 @@
-// Worked examples of merges that limit the buffers of each disk.
+// Merges that limit the buffers of each disk: worked examples, and then rules for any merge.
 
 import forecast_merge { Positive, Report, Setup, Timing, merge_lists }
 import random
+import ./cases { Observed, drop_lengths, observe_streams, random_case, with_lengths, with_limit }
 import ./journal { Journal, Seen, merge_keys, merge_with_lengths, on_disks, timing }
 
 with Journal = Seen {}
@@ -147,3 +148,34 @@ test "one fast disk and three slow ones take the times that README.md shows" {
 }
 
 fn elapsed_ms(taken: Timing) -> Int { taken.elapsed_ns / 1_000_000 }
+
+fn blocks_read(real: Observed) -> List<(Size, Size, Size)> {
+  real.reads.map(read => (read.run, read.first_record, read.records)).sorted()
+}
+
+test "a limit changes neither the output, nor which blocks are read, nor double buffering" (
+  seed: Int,
+) {
+  var case = random_case(seed)
+  runs = if each(false, true) { drop_lengths(edit case, seed) } else { with_lengths(case) }
+  unlimited = observe_streams(case, runs)
+  limited = observe_streams(with_limit(case, seed), runs)
+  expect limited.output == unlimited.output and blocks_read(limited) == blocks_read(unlimited)
+  expect limited.report.double_buffering == unlimited.report.double_buffering
+}
+
+test "a limit as large as the pool changes no read and no time" (seed: Int) {
+  var case = random_case(seed)
+  runs = if each(false, true) { drop_lengths(edit case, seed) } else { with_lengths(case) }
+  unlimited = observe_streams(case, runs)
+  case.setup.max_buffers_per_disk = max(case.setup.buffers, 1)
+  expect observe_streams(case, runs) == unlimited
+}
+
+// README.md warns of this. It follows from giving every spare buffer to a free disk.
+test "a fast disk can fill the pool with blocks that are needed last" {
+  lists = [List.filled_by(100, n => n), List.filled_by(100, n => 100 + n)]
+  setup = Setup { buffers: 4, block_records: 10, disk_read_ns: [10, 1], record_ns: 1 }
+  report = merge_lists(lists, setup, n => n, _ => {})
+  expect report.forecasting.stall_ns == 90 and report.double_buffering.stall_ns == 0
+}

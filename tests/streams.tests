@@ -1,6 +1,7 @@
-// Worked examples of merges whose runs leave out their lengths.
+// Merges whose runs leave out their lengths: worked examples, and then rules for any merge.
 
 import forecast_merge { BadCount, Run, Setup, Stream, Unsorted, merge, merge_streams }
+import ./cases { drop_lengths, observe, observe_streams, random_case, with_lengths }
 import ./journal { Journal, Seen, merge_keys, on_disks, timing }
 
 with Journal = Seen {}
@@ -178,4 +179,40 @@ test "disks that work at once are still too long if they would be one after anot
   setup = Setup { buffers: 4, block_records: 1, disk_read_ns: [1 << 61, 1 << 61], record_ns: 0 }
   expect merge_keys([[1], []], on_disks([0, 1]), setup) succeeds
   expect merge_keys([[1], [2]], on_disks([0, 1]), setup) fails :too_long
+}
+
+test "merge_streams with every length is the same as merge" (seed: Int) {
+  case = random_case(seed)
+  expect observe_streams(case, with_lengths(case)) == observe(case)
+}
+
+test "with one buffer for each run, each is read to its end and never again" (seed: Int) {
+  var case = random_case(seed)
+  runs = drop_lengths(edit case, seed)
+  case.setup.buffers = runs.count(run => run.records != 0)
+  real = observe_streams(case, runs)
+  expect real.output == case.records.flatten().sorted_by(record => record.key)
+
+  block = case.setup.block_records
+  for number, run in runs {
+    length = case.records[number].size
+    reads = if run.records is none { length / block + 1 } else { length.ceil_div(block) }
+    expect real.reads.filter(read => read.run == number).map(read => Int(read.first_record))
+      == List.filled_by(reads, n => n * block)
+  }
+}
+
+test "a merge with lengths missing is too long just when its reads and merging add up to that" (
+  seed: Int,
+) {
+  var case = random_case(seed)
+  runs = drop_lengths(edit case, seed)
+  real = observe_streams(case, runs)
+  if real.reads.is_empty() { return }
+
+  longest_read_ns = (Int.max_value() - real.output.size * case.setup.record_ns) / real.reads.size
+  case.setup.disk_read_ns.fill(longest_read_ns)
+  expect observe_streams(case, runs).output == real.output
+  case.setup.disk_read_ns.fill(longest_read_ns.checked_add(1) else return)
+  expect observe_streams(case, runs) fails :too_long
 }

@@ -6,7 +6,7 @@ Your records are really merged, and come back as slices. The disks are simulated
 ## Using it
 Add the package with `stet add DIR local/forecast_merge`, where DIR is this folder.
 
-```stet
+```stet file=lists.stet
 import local/forecast_merge { Setup, merge_lists }
 
 fn main() {
@@ -24,7 +24,18 @@ fn main() {
 }
 ```
 
-This prints `[1, 2]` to `[11, 12]`, and stalls of 0 ns and 200 ns.
+This prints:
+
+```text file=lists.out
+[1, 2]
+[3, 4]
+[5, 6]
+[7, 8]
+[9, 10]
+[11, 12]
+stalled 0 ns with 5 buffers
+stalled 200 ns with double buffering's 6
+```
 
 | Call | What it merges |
 |-|-|
@@ -47,7 +58,7 @@ This prints `[1, 2]` to `[11, 12]`, and stalls of 0 ns and 200 ns.
 ## Runs whose lengths aren't known
 This merges the sorted lines of the files or pipes that are named on its command line, and reads each just once. A line is all the bytes before its LF, so it uses `read_until`: `read_line` would drop a CR or a byte-order mark. A last line with no LF is given one, and a line that isn't UTF-8 is refused.
 
-```stet
+```stet file=lines.stet
 import io
 import local/forecast_merge { Setup, Stream, merge_streams }
 
@@ -98,7 +109,7 @@ Once a program has a claim of its own, anywhere, `stet release` proves about 190
 
 The search for those proofs has a limit, and depends on your closures' code as well as your types, so it can't be promised for every key. It's tested with keys that are integers, pairs of integers and text. Those split lines, parse dates, loop, recurse or decode JSON, and some panic on a bad line. To merge JSON logs by time, give the example above `import json`, the key `line => time_of(line)`, and this:
 
-```stet
+```stet file=time_of.stet
 data Event { time: Int }
 Event is json.Json
 

@@ -1,5 +1,6 @@
 // README.md's example that merges lines. It's here so that the package's claims are proved for
-// records that are plain text, as an importer's release may have to prove them.
+// records that are plain text, as an importer's release may have to prove them. test/readme.sh
+// fails if the two differ.
 //
 //     lines INPUT...
 

@@ -7,41 +7,19 @@ set -e
 
 printf '%s\n' '{"time": 1}' '{"time": 10}' > a
 printf '%s\n' '{"time": 2}' '{"time": 10, "n": 1}' > b
-printf '%s\n' '{"time": 1}' '{"time": 2}' '{"time": 10}' '{"time": 10, "n": 1}' > expected
-
-# Takes what `time_of` does with a bad line, and then sed's edits to README.md's example.
-expect_released() {
-  on_bad_line=$1
-  shift
-  with_claim > src/main.stet <<STET
-import json
-$(lines_example | sed "$@")
-
-data Event { time: Int }
-Event is json.Json
-
-fn time_of(line: Str) -> Int {
-  (json.decode<Event>(line) catch _ { $on_bad_line }).time
-}
-STET
-  rm -rf proofs
-  stet needs --fix
-  stet release
-  out/main a b > merged
-  cmp merged expected
-}
+merged='{"time": 1}\n{"time": 2}\n{"time": 10}\n{"time": 10, "n": 1}\n'
 
 # Takes what the program should say as it stops, and then the lines of its one file.
 expect_refused() {
   message=$1
   shift
   printf '%s\n' "$@" > bad
-  if out/main bad > merged 2> log; then
+  if out/main bad > printed 2> log; then
     echo "this wasn't refused: $*"
     exit 1
   fi
 
-  test ! -s merged
+  test ! -s printed
   grep -F "$message" log
 }
 
@@ -50,20 +28,22 @@ expect_bad_logs_refused() {
   expect_refused 'run 0 is out of order at record 1' '{"time": 10}' '{"time": 2}'
 }
 
-expect_released 'panic("not JSON")' -e 's/line => line,/line => time_of(line),/'
+json_example | with_claim | expect_released "$merged" a b
 expect_bad_logs_refused
 
-expect_released 'panic("not JSON")' -e 's/line => line,/line => (time_of(line), 0),/'
+json_example | sed 's/line => time_of(line),/line => (time_of(line), 0),/' |
+  with_claim | expect_released "$merged" a b
 expect_bad_logs_refused
 
-expect_released 'return 0' -e 's/line => line,/line => time_of(line),/'
+json_example | sed 's/panic("not JSON")/return 0/' | with_claim | expect_released "$merged" a b
 
 # Here `read` makes the key, and keeps it in the record.
-expect_released 'panic("not JSON")' \
+json_example | sed \
   -e 's/into: \[Text\]/into: [(Int, Text)]/' \
   -e 's/edit line in into/edit record in into/' \
   -e 's/^    line = .*/&\n    record = (time_of(line), line)/' \
   -e 's/^    "",/    (0, copy ""),/' \
-  -e 's/line => line,/record => record.0,/' \
-  -e 's/for line in lines/for (_, line) in lines/'
+  -e 's/line => time_of(line),/record => record.0,/' \
+  -e 's/for line in lines/for (_, line) in lines/' |
+  with_claim | expect_released "$merged" a b
 expect_bad_logs_refused

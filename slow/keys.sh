@@ -8,7 +8,7 @@ set -e
 
 printf '{"day": %s}\n' 11 13 > a
 printf '{"day": %s}\n' 12 > b
-printf '{"day": %s}\n' 11 12 13 > expected
+merged='{"day": 11}\n{"day": 12}\n{"day": 13}\n'
 
 mkdir ../kinds
 cat > ../kinds/json <<'STET'
@@ -55,12 +55,9 @@ for key in 'number_of(line)' '(number_of(line), 0)' '"{number_of(line)}"'; do
   for kind in ../kinds/*; do
     {
       sed -n '/^import/p' "$kind"
-      lines_example | sed "s/line => line,/line => $key,/"
+      from_readme lines.stet | sed "s/line => line,/line => $key,/"
       sed '/^import/d' "$kind"
-    } | with_claim > src/main.stet
-    rm -rf proofs
-    stet needs --fix
-    stet release && out/main a b > merged && cmp merged expected ||
+    } | with_claim | expect_released "$merged" a b ||
       failed="$failed\n  $key, by $(basename "$kind")"
   done
 done

@@ -6,19 +6,7 @@ set -e
 
 . test/helpers/app.sh
 for size in 256 1024; do
-  {
-    echo 'import json'
-    lines_example | sed "s/line => line,/line => time_of(line),/; s/records: 1024/records: $size/"
-    cat <<'STET'
-
-data Event { time: Int }
-Event is json.Json
-
-fn time_of(line: Str) -> Int {
-  (json.decode<Event>(line) catch _ { panic("not JSON") }).time
-}
-STET
-  } > src/main.stet
+  json_example | sed "s/records: 1024/records: $size/" > src/main.stet
   stet needs --fix
   stet build -o "blocks$size"
 done

@@ -5,14 +5,9 @@ set -e
 
 . test/helpers/app.sh
 
-# Releases the program on standard input, which should print these lines.
-expect_released() {
-  cat > src/main.stet
-  stet release
-  test "$(out/main)" = "$(printf '%s\n' "$@")"
-}
+letters='["a"]\n["b"]\n["c"]\n'
 
-with_claim <<'STET' | expect_released 4 '["a"]' '["b"]' '["c"]'
+with_claim <<'STET' | expect_released "4\n$letters"
 import local/forecast_merge { Setup, merge_lists }
 
 fn main() {
@@ -23,7 +18,7 @@ fn main() {
 }
 STET
 
-with_claim <<'STET' | expect_released 4 '["a"]' '["b"]' '["c"]'
+with_claim <<'STET' | expect_released "4\n$letters"
 import local/forecast_merge { Run, Setup, merge }
 
 fn main() {
@@ -41,7 +36,7 @@ fn main() {
 }
 STET
 
-with_claim <<'STET' | expect_released 4 '["a"]' '["b"]' '["c"]'
+with_claim <<'STET' | expect_released "4\n$letters"
 import local/forecast_merge { Setup, Stream, merge_streams }
 
 fn main() {
@@ -62,7 +57,7 @@ fn main() {
 }
 STET
 
-expect_released '["a"]' '["b"]' '["c"]' 2 <<'STET'
+expect_released "${letters}2\n" <<'STET'
 import local/forecast_merge { Setup, merge_lists }
 
 fn print_merged(runs: [List<Text>]) -> Int {
@@ -77,7 +72,7 @@ fn main() { Console.print("{print_merged([["a", "c"], ["b"]])}") }
 STET
 
 # Its `emit` edits a variable, which the prover treats quite differently.
-expect_released '[1, 2]' <<'STET'
+expect_released '[1, 2]\n' <<'STET'
 import local/forecast_merge { Setup, merge_lists }
 
 fn first_two(runs: [List<Int>]) -> List<Int> {
@@ -94,14 +89,14 @@ fn main() { Console.print("{first_two([[1, 3], [2]])}") }
 STET
 
 # Its `read` edits a variable, and its key has a loop and captures a value.
-lines_example | sed -e 's/^  var inputs/  column = Env.args().size\n&/' \
-  -e "s/line => line,/line => copy (line.split(',').get(column) else \"\"),/" | with_claim > src/main.stet
-stet needs --fix
-stet release
+printf 'b,1\na,2\n' > rows
+from_readme lines.stet | sed -e 's/^  var inputs/  column = Env.args().size\n&/' \
+  -e "s/line => line,/line => copy (line.split(',').get(column) else \"\"),/" |
+  with_claim | expect_released 'b,1\na,2\n' rows
 test "$(printf 'b,1\na,2\n' | out/main /dev/stdin | tr '\n' ' ')" = "b,1 a,2 "
 
 # README.md's ways to ship with floats as keys, and with a claim about when `emit` prints.
-expect_released '-1.5 -1' '0 1' '0 -1' '2.5 1' <<'STET'
+expect_released '-1.5 -1\n0 1\n0 -1\n2.5 1\n' <<'STET'
 import local/forecast_merge { Setup, merge_lists }
 
 fn print_merged(runs: [List<F64>]) {

@@ -1,11 +1,13 @@
 #!/bin/sh
-# A program with no claims of its own has to be released without proving the package's again.
-# Its keys are floats, which those proofs don't cover. See internal/whole_merge.stet.
+# Releases three programs that import the package, none of which has to prove the merge's claims
+# again: one that has no claims, one whose claims are only about its setup, and README.md's example
+# that merges lines. slow/ has the releases that do prove them.
 set -e
 
 . test/helpers/app.sh
 
-cat > src/main.stet <<'STET'
+# These keys are floats, which the package's proofs don't cover. See internal/whole_merge.stet.
+expect_released '[0.5, 1.5, 2.5]\n' <<'STET'
 import local/forecast_merge { Setup, merge_lists }
 
 fn main() {
@@ -17,11 +19,8 @@ fn main() {
 }
 STET
 
-stet release
-test "$(out/main)" = "[0.5, 1.5, 2.5]"
-
 # An importer can say that a setup can merge its runs, and rely on what the setup's calls claim.
-cat > src/main.stet <<'STET'
+expect_released '3 3\n' <<'STET'
 import local/forecast_merge { Run, Setup }
 
 fn smaller(setup: Setup, runs: [Run]) -> Setup {
@@ -55,12 +54,7 @@ fn main() {
 }
 STET
 
-stet release
-test "$(out/main)" = "3 3"
-
-# README.md's second example merges lines of text.
-lines_example > src/main.stet
-stet needs --fix
-stet release
+# The example reads files, and pipes too.
 printf 'ant\ndog\n' > animals
+from_readme lines.stet | expect_released 'ant\ndog\n' animals
 test "$(printf 'bee\ncat\nelk' | out/main animals /dev/null /dev/stdin | tr '\n' ' ')" = "ant bee cat dog elk "

@@ -3,7 +3,7 @@
 set -e
 
 . test/helpers/app.sh
-lines_example > src/main.stet
+from_readme lines.stet > src/main.stet
 stet needs --fix
 stet build --dev -o lines
 
